@@ -1,0 +1,29 @@
+import ./blend { unit }
+
+test "a table fades between its points, and holds beyond its ends" {
+  bone = parse("# Rock\n10 0\n\n100 0 0 0 0  # Bone begins\r\n200\t1 200 100 50\n")
+  expect bone.material(0) == Material { color: [255, 255, 255], opacity: 0 }
+  expect bone.material(100).opacity == 0
+  expect bone.material(101).opacity > 0
+  expect bone.material(125) == Material { color: [50, 25, 13], opacity: unit / 4 }
+  expect bone.material(200) == Material { color: [200, 100, 50], opacity: unit }
+  expect bone.material(65535) == bone.material(200)
+}
+
+test "one point covers every density, and a byte-order mark is ignored" {
+  expect parse("\u{feff}7 0.5").materials(9).all(material => material.opacity == unit / 2)
+}
+
+test "a mistake is refused, with its line" {
+  expect parse("# Nothing\n\n") fails :no_points
+  expect parse("\n5") fails :at_line(2, :bad_fields)
+  expect parse("5 1 2 3") fails :at_line(1, :bad_fields)
+  expect parse("{each("-1", "65536", "1.5", "rock")} 1") fails :at_line(1, :bad_density)
+  expect parse("5 1\n5 0") fails :at_line(2, :out_of_order)
+  expect parse("5 1\n6 1\n4 0") fails :at_line(3, :out_of_order)
+}
+
+test "opacities and colors have to be in range" {
+  expect parse("5 {each("1.01", "-0.1", "nan", "inf", "half")}") fails :at_line(1, :bad_opacity)
+  expect parse("5 1 0 0 {each("256", "-1", "red")}") fails :at_line(1, :bad_color)
+}
