@@ -1,0 +1,140 @@
+import ./blend { Color, unit }
+import ./fixtures { Grid, rock }
+import ./transfer { Material }
+import ./view { Tilt, Turn }
+
+fn picture_of(grid: Grid, turn: Turn, tilt: Tilt) -> Picture {
+  view = View(grid.extent, turn, tilt)
+  var scanned = grid.block()
+  scanned.prepare_for(view.axis)
+  draw(scanned, view, view.canvas())
+}
+
+// What someone who walks around the block sees. A direction is 1, 2 or 3 for x, y or z, and is
+// negative if it runs backward.
+table Face         | turn: F64 | tilt: F64 | right: Int | down: Int | away: Int {
+  front            | 0.0       | 0.0       | 1          | 2         | 3
+  right_side       | 90.0      | 0.0       | 3          | 2         | -1
+  back             | 180.0     | 0.0       | -1         | 2         | -3
+  left_side        | -90.0     | 0.0       | -3         | 2         | 1
+  top              | 0.0       | 90.0      | 1          | -3        | 2
+  top_from_right   | 450.0     | 90.0      | 3          | 1         | 2
+  bottom           | 0.0       | -90.0     | 1          | 3         | -2
+  bottom_from_back | 180.0     | -90.0     | -1         | -3        | -2
+}
+
+fn Grid.size_toward(self, direction: Int) -> Int { @extent[direction.abs() - 1] }
+
+// The samples behind a pixel, from front to back.
+fn Grid.column(self, face: Face, x: Int, y: Int) -> List<Material> {
+  List.filled_by(@size_toward(face.away), depth => {
+    var at = [0; 3]
+    for (direction, steps) in [(face.right, x), (face.down, y), (face.away, depth)] {
+      at[direction.abs() - 1] = if direction > 0 {
+        steps
+      } else {
+        @size_toward(direction) - 1 - steps
+      }
+    }
+
+    @materials[@density(at) else panic("it's inside the block")]
+  })
+}
+
+test "a view along an axis is the plain blend of each column" (face: Face) {
+  grid = fixtures.any_grid()
+  drawn = picture_of(grid, face.turn, face.tilt)
+  expect (drawn.width, drawn.height) == (grid.size_toward(face.right), grid.size_toward(face.down))
+  for i, color in drawn.pixels {
+    var pixel = blend.empty, exact = [0.0; 3], light = 1.0
+    for material in grid.column(face, i % drawn.width, i / drawn.width) {
+      pixel = blend.add_behind(pixel, blend.paint_of(material.color, material.opacity))
+      opacity = F64(material.opacity) / F64(unit)
+      for k in 0..3 { exact[k] += light * opacity * F64(material.color[k]) }
+      light *= 1.0 - opacity
+    }
+
+    expect color == blend.color_of(pixel)
+    for k in 0..3 { expect (F64(color[k]) - exact[k]).abs() < 1.0 }
+  }
+}
+
+test "transparent rock looks like nothing, whatever its color" (
+  turn: Turn,
+  tilt: Tilt,
+  dye: Color,
+) {
+  grid = fixtures.any_grid()
+  dyed = grid.materials.map(material => {
+    if material.opacity == 0 { Material { color: dye, opacity: 0 } } else { material }
+  })
+
+  expect picture_of(Grid { ..grid, materials: dyed }, turn, tilt) == picture_of(grid, turn, tilt)
+  all_rock = Grid { ..grid, materials: List.filled(4, Material { color: dye, opacity: 0 }) }
+  expect picture_of(all_rock, turn, tilt).pixels.all(color => color == picture.black)
+}
+
+// Turns a point as the turntable does, and returns how far right, down and away it ends up.
+fn rotate(point: [F64; 3], turn: F64, tilt: F64) -> [F64; 3] {
+  (a, b) = (turn.to_radians(), tilt.to_radians())
+  x = point[0] * a.cos() + point[2] * a.sin()
+  z = point[2] * a.cos() - point[0] * a.sin()
+  [x, point[1] * b.cos() - z * b.sin(), z * b.cos() + point[1] * b.sin()]
+}
+
+const red = Material { color: [255, 0, 0], opacity: unit }
+const green = Material { color: [0, 255, 0], opacity: unit }
+
+type Place = Int where 0 <= it < 7
+
+test "a speck of bone is drawn where it lies, even in a corner" (
+  speck: [Place; 3],
+  turn: i16,
+  tilt: i8,
+) {
+  (around, above) = (F64(turn) * 7.3, F64(tilt) * 90.0 / 128.0)
+  at = [speck[0], speck[1] * 2, speck[2] * 3]
+  grid = Grid.filled_by([7, 13, 19], [rock, red], place => u16(Int(place == at)))
+  drawn = picture_of(grid, around, above)
+  canvas = View(grid.extent, around, above).canvas()
+  [x, y, _] = rotate([F64(at[0] - 3), F64(at[1] - 6), F64(at[2] - 9)], around, above)
+
+  // The pixel nearest to it is lit, and its blur is centered there.
+  nearest = (y.round() - F64(canvas.top)) * F64(drawn.width) + x.round() - F64(canvas.left)
+  expect drawn.pixels[nearest.to_int() else panic("it's finite")][0] > 0
+  var total = 0.0, x_sum = 0.0, y_sum = 0.0
+  for i, color in drawn.pixels {
+    total += F64(color[0])
+    x_sum += F64(color[0]) * F64(canvas.left + i % drawn.width)
+    y_sum += F64(color[0]) * F64(canvas.top + i / drawn.width)
+  }
+
+  expect (x_sum / total - x).hypot(y_sum / total - y) < 0.5
+}
+
+fn color_at_pivot(grid: Grid, turn: Turn, tilt: Tilt) -> Color {
+  drawn = picture_of(grid, turn, tilt)
+  canvas = View(grid.extent, turn, tilt).canvas()
+  drawn.pixels[-canvas.top * drawn.width - canvas.left]
+}
+
+test "nearer bone covers farther bone" (turn: i16, tilt: i8) {
+  (around, above) = (F64(turn) * 7.3, F64(tilt) * 90.0 / 128.0)
+  grid = Grid.filled_by([9, 9, 9], [red, green], at => {
+    [_, _, away] = rotate([F64(at[0] - 4), F64(at[1] - 4), F64(at[2] - 4)], around, above)
+    if away < 0.0 { 0 } else { 1 }
+  })
+
+  expect color_at_pivot(grid, around, above) == red.color
+}
+
+test "a faint ball is as bright from every side" {
+  mist = Material { color: [255; 3], opacity: unit / 30 }
+  grid = Grid.filled_by([23, 23, 23], [rock, mist], at => {
+    u16(Int(at.sum(place => (place - 11) * (place - 11)) <= 110))
+  })
+
+  // Its 21 samples cover 51% of the black behind them. A ray toward a corner only meets 12.
+  brightness = color_at_pivot(grid, each(0.0, 25.0, 45.0), each(0.0, 35.0))[0]
+  expect 122 <= brightness <= 138
+}
