@@ -1,0 +1,21 @@
+// Splits a file into its chunks, and checks their checksums.
+fn chunks_of(file: [u8]) -> List<(Text, List<u8>)> {
+  expect file.starts_with([137, 80, 78, 71, 13, 10, 26, 10])
+  var chunks = List<(Text, List<u8>)>(), at = 8
+  while at < file.size {
+    end = at + 8 + file.load_be32(at)
+    expect file.load_be32(end) == crc.crc32(0, file[at + 4..end])
+    chunks.push((file[at + 4..at + 8].utf8_lossy(), copy file[at + 8..end]))
+    at = end + 4
+  }
+
+  chunks
+}
+
+test "a still picture has a header, and rows of differences" {
+  image = Picture { width: 2, height: 1, pixels: [[10, 20, 30], [10, 25, 29]] }
+  chunks = chunks_of(still(Frame.of(image)))
+  expect chunks.map(chunk => chunk.0) == ["IHDR", "IDAT", "IEND"]
+  expect chunks[0].1 == [0, 0, 0, 2, 0, 0, 0, 1, 8, 2, 0, 0, 0]
+  expect chunks[1].1 == zlib.compress([1, 10, 20, 30, 0, 5, 255])
+}
