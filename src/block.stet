@@ -36,6 +36,8 @@ pub fn Block.new(
   }
 }
 
+pub fn Block.is_empty(self) -> Bool { @sheets.all(sheet => sheet.samples.is_empty()) }
+
 pub fn Block.is_ready_for(self, axis: Axis) -> Bool { @is_by_columns == (axis == :x) }
 
 pub fn Block.prepare_for(edit self, axis: Axis) {
