@@ -4,7 +4,7 @@ import io
 import system
 import ./block { Block }
 import ./png { Frame }
-import ./render
+import ./render { FrameCount }
 import ./stack
 import ./transfer { Table }
 import ./view { Tilt, Turn, View }
@@ -12,7 +12,8 @@ import ./view { Tilt, Turn, View }
 // Draws the bone inside a scanned block of rock. SCAN is a folder with a binary PGM file for each
 // slice. Each line of TABLE is DENSITY OPACITY, and perhaps RED GREEN BLUE.
 type Command =
-  | draw(scan: cli.File, table: cli.File, Draw)  // draw one picture
+  | draw(scan: cli.File, table: cli.File, Draw)            // draw one picture
+  | turntable(scan: cli.File, table: cli.File, Turntable)  // draw a full turn
 
 data Draw {
   out: cli.File,     // the PNG file to write
@@ -20,10 +21,24 @@ data Draw {
   tilt: Tilt = 0.0,  // degrees to look down on it, from -90 to 90
 }
 
+data Turntable {
+  out: cli.File,            // the folder for the frames and their animation
+  frames: FrameCount = 36,  // how many pictures to draw
+  turn: Turn = 0.0,         // the first frame's angle around the block
+  tilt: Tilt = 0.0,         // degrees to look down on it, from -90 to 90
+}
+
 Command is cli.Cli
 
 Draw is cli.Cli {
   out as "-o --out FILE", turn as "--turn DEGREES", tilt as "--tilt DEGREES"
+}
+
+Turntable is cli.Cli {
+  out as "-o --out FOLDER",
+  frames as "-n --frames N",
+  turn as "--turn DEGREES",
+  tilt as "--tilt DEGREES"
 }
 
 // The ways that a run can fail. Each one holds the message for the user.
@@ -72,13 +87,55 @@ fn check_output(path: Path, inputs: Inputs) {
   }
 }
 
+// A picture can be drawn again, so it isn't worth the wait for it to reach the disk.
+fn save_picture(path: Path, inputs: Inputs, fill: fn(fn([u8]) fails io.Error) fails io.Error) {
+  check_output(path, inputs)
+  io.save_with(path, durable: false, fill) catch e { fail Failure.write_failed(e.unquoted()) }
+}
+
 fn draw_one(inputs: Inputs, turn: Turn, tilt: Tilt, out: Path) {
   check_output(out, inputs)
   var scanned = read_block(inputs)
   angle = View(scanned.extent, turn, tilt)
   scanned.prepare_for(angle.axis)
   frame = Frame.of(render.draw(scanned, angle, angle.canvas()))
-  io.save(out, png.still(frame)) catch e { fail Failure.write_failed(e.unquoted()) }
+  save_picture(out, inputs, add => add(png.still(frame)))
+}
+
+fn draw_turntable(inputs: Inputs, turn: Turn, tilt: Tilt, count: FrameCount, folder: Path) {
+  check_output(folder, inputs)
+  names = frame_names(count)
+  check_for_old_frames(folder, names)
+  var scanned = read_block(inputs)
+  frames = render.turntable(edit scanned, turn, tilt, count)
+  io.make_folders(folder) catch e { fail Failure.write_failed(e.unquoted()) }
+  for i, name in names {
+    save_picture("{folder}/{name}", inputs, add => add(png.still(frames[i])))
+  }
+
+  save_picture("{folder}/turntable.png", inputs, add => png.animation(frames, add))
+}
+
+fn frame_names(count: FrameCount) -> List<Text> {
+  digits = max(3, "{count - 1}".size)
+  List.filled_by(count, i => "frame-{i.zero_pad(digits)}.png")
+}
+
+// Frames that were left from a longer turntable would pass for part of this one.
+fn check_for_old_frames(folder: Path, names: [Text]) {
+  present = io.list_names(folder) catch e {
+    if e.reason is :missing { return }
+    fail Failure.write_failed(e.unquoted())
+  }
+
+  replaced = Set.of(names)
+  for name in present {
+    if name.starts_with("frame-") and name.ends_with(".png") and not replaced.has(name) {
+      fail Failure.bad_usage(
+        "--out has frames that this turntable wouldn't replace, such as {name}"
+      )
+    }
+  }
 }
 
 fn run(command: Command) {
@@ -86,6 +143,10 @@ fn run(command: Command) {
     :draw(scan, table, options) => {
       inputs = Inputs { scan: scan.path(), table: table.path() }
       draw_one(inputs, options.turn, options.tilt, options.out.path())
+    }
+    :turntable(scan, table, options) => {
+      inputs = Inputs { scan: scan.path(), table: table.path() }
+      draw_turntable(inputs, options.turn, options.tilt, options.frames, options.out.path())
     }
   }
 }

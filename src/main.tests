@@ -85,3 +85,34 @@ test "an angle out of range is refused" with scenarios {
     }
   })
 }
+
+test "a turntable has a file for each frame, and an animation of them" with scenarios {
+  with_tool(() => {
+    expect run_command("turntable scan table -o spin/a -n 4") == CommandResult {}
+
+    // The pivot is the middle sample of the second slice, and stays in the middle of each frame.
+    (dark, mixed, blue): (Color, Color, Color) = ([0, 0, 0], [100, 0, 50], [0, 0, 100])
+    expect read_file_bytes("spin/a/frame-000.png") == row_of([dark, mixed, blue])
+    expect read_file_bytes("spin/a/frame-001.png") == row_of([blue, mixed, dark])
+    expect read_file_bytes("spin/a/frame-002.png") == row_of([mixed, blue, dark])
+    expect read_file_bytes("spin/a/frame-003.png") == row_of([dark, blue, mixed])
+    expect read_file_bytes("spin/a/frame-004.png") is none
+    expect (read_file_bytes("spin/a/turntable.png") else []).contains("acTL\u{0}\u{0}\u{0}\u{4}")
+  })
+}
+
+test "a turntable isn't mixed up with an earlier one, or with its inputs" with scenarios {
+  with_tool(() => {
+    expect run_command("turntable scan table -o spin -n 3") == CommandResult {}
+    expect run_command("turntable scan table -o spin -n 3 --tilt 5") == CommandResult {}
+    expect run_command("turntable scan table -o spin -n 2")
+      == refusal(2, "--out has frames that this turntable wouldn't replace, such as frame-002.png")
+    expect run_command("turntable scan table -o spin -n 0").exit_code == 2
+
+    is_input = refusal(2, "--out can't be the table, or be in the scan's folder")
+    expect run_command("turntable scan table -o scan/spin") == is_input
+    write_file("spin/turntable.png", lookup)
+    expect run_command("turntable scan spin/turntable.png -o spin") == is_input
+    expect read_file("spin/turntable.png") == lookup
+  })
+}

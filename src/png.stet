@@ -6,6 +6,7 @@ import ./zlib
 
 const signature: [u8; 8] = [0x89, 'P', 'N', 'G', '\r', '\n', 0x1a, '\n']
 const max_chunk_bytes = 1 << 30  // PNG's chunks have to be below 2 GiB.
+const frames_per_second = 12
 
 // A compressed picture.
 pub type Frame { pub readonly width: Size, pub readonly height: Size, stream: List<u8> }
@@ -38,6 +39,42 @@ pub fn still(frame: Frame) -> List<u8> {
   for part in frame.stream.chunks(max_chunk_bytes) { add_chunk(edit file, "IDAT", part) }
   add_chunk(edit file, "IEND", [])
   file
+}
+
+// Passes on the pieces of an animated PNG, which loops for ever. A viewer that can't animate it
+// shows the first frame.
+pub fn animation<E>(frames: [Frame], add: fn([u8]) fails E) {
+  require frames.size > 0
+
+  var piece = start_file(frames[0]), sequence: u32 = 0
+  add_chunk(edit piece, "acTL", concat([u32(frames.size).be_bytes(), u32(0).be_bytes()]))
+  for number, frame in frames {
+    add_chunk(edit piece, "fcTL", frame_control(frame, sequence))
+    sequence += 1
+    for part in frame.stream.chunks(max_chunk_bytes) {
+      if number == 0 {
+        add_chunk(edit piece, "IDAT", part)
+      } else {
+        add_chunk(edit piece, "fdAT", concat([sequence.be_bytes(), part]))
+        sequence += 1
+      }
+    }
+
+    add(piece)
+    piece.clear()
+  }
+
+  add_chunk(edit piece, "IEND", [])
+  add(piece)
+}
+
+fn frame_control(frame: Frame, sequence: u32) -> List<u8> {
+  var control = List<u8>()
+  for field in [sequence, u32(frame.width), u32(frame.height), 0, 0] { control.put_be32(field) }
+  control.put_be16(1)
+  control.put_be16(frames_per_second)
+  control.extend([0, 0])  // Each frame just replaces the last.
+  control
 }
 
 fn start_file(frame: Frame) -> List<u8> {

@@ -19,3 +19,15 @@ test "a still picture has a header, and rows of differences" {
   expect chunks[0].1 == [0, 0, 0, 2, 0, 0, 0, 1, 8, 2, 0, 0, 0]
   expect chunks[1].1 == zlib.compress([1, 10, 20, 30, 0, 5, 255])
 }
+
+test "an animation numbers its frames' chunks in one sequence" {
+  frames = [u8(1), 2, 3].map(gray => Frame.of(Picture { width: 1, height: 1, pixels: [[gray; 3]] }))
+  var file = List<u8>()
+  animation(frames, piece => file.extend(piece))
+  chunks = chunks_of(file)
+  expect chunks.map(chunk => chunk.0)
+    == ["IHDR", "acTL", "fcTL", "IDAT", "fcTL", "fdAT", "fcTL", "fdAT", "IEND"]
+  expect chunks[1].1 == [0, 0, 0, 3, 0, 0, 0, 0]
+  expect [2, 4, 5, 6, 7].map(i => chunks[i].1.load_be32(0)) == [0, 1, 2, 3, 4]
+  expect chunks[3].1 == frames[0].stream and chunks[7].1[4..] == frames[2].stream
+}

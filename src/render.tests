@@ -138,3 +138,21 @@ test "a faint ball is as bright from every side" {
   brightness = color_at_pivot(grid, each(0.0, 25.0, 45.0), each(0.0, 35.0))[0]
   expect 122 <= brightness <= 138
 }
+
+test "a turntable's frames are its views in order, on one canvas" (
+  tilt: Tilt,
+  is_transposed: Bool,
+) {
+  grid = fixtures.any_grid()
+  var scanned = grid.block()
+  if is_transposed { scanned.prepare_for(:x) }
+  frames = turntable(edit scanned, -350.0, tilt, 3)
+
+  views = [10.0, 130.0, 250.0].map(turn => View(grid.extent, turn, tilt))
+  canvas = views[0].canvas().union(views[1].canvas()).union(views[2].canvas())
+  expect frames.size == 3
+  for i, view in views {
+    scanned.prepare_for(view.axis)
+    expect frames[i] == Frame.of(draw(scanned, view, canvas))
+  }
+}

@@ -151,6 +151,15 @@ pub data Canvas { left: Int, right: Int, top: Int, bottom: Int } where left <= r
 pub fn Canvas.width(self) -> Size { @right - @left + 1 }
 pub fn Canvas.height(self) -> Size { @bottom - @top + 1 }
 
+pub fn Canvas.union(self, other: Canvas) -> Canvas {
+  Canvas {
+    left: min(@left, other.left),
+    right: max(@right, other.right),
+    top: min(@top, other.top),
+    bottom: max(@bottom, other.bottom),
+  }
+}
+
 // Returns the smallest canvas that holds the whole block.
 pub fn View.canvas(self) -> Canvas {
   (left, right) = @reach(@right)
