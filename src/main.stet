@@ -1,10 +1,13 @@
 // The command line, the files that it names, and the messages.
 import cli
+import cores
 import io
 import system
 import ./block { Block }
+import ./pgm
 import ./png { Frame }
 import ./render { FrameCount }
+import ./sample { Specimen }
 import ./stack
 import ./transfer { Table }
 import ./view { Tilt, Turn, View }
@@ -14,6 +17,7 @@ import ./view { Tilt, Turn, View }
 type Command =
   | draw(scan: cli.File, table: cli.File, Draw)            // draw one picture
   | turntable(scan: cli.File, table: cli.File, Turntable)  // draw a full turn
+  | sample(Sample)                                         // make up a scan and two tables to try
 
 data Draw {
   out: cli.File,     // the PNG file to write
@@ -28,7 +32,15 @@ data Turntable {
   tilt: Tilt = 0.0,         // degrees to look down on it, from -90 to 90
 }
 
+data Sample {
+  out: cli.File,       // a new or empty folder
+  width: Width = 500,  // how many samples wide the block is
+}
+
+type Width = Int where 1 <= it <= pgm.max_side, "has to be from 1 to 2^30"
+
 Command is cli.Cli
+Sample is cli.Cli { out as "-o --out FOLDER", width as "--width N" }
 
 Draw is cli.Cli {
   out as "-o --out FILE", turn as "--turn DEGREES", tilt as "--tilt DEGREES"
@@ -138,6 +150,19 @@ fn check_for_old_frames(folder: Path, names: [Text]) {
   }
 }
 
+fn write_sample(width: Width, folder: Path) {
+  io.make_folders(folder)
+  if not io.list_names(folder).is_empty() { fail io.error(folder, :not_empty) }
+  io.make_folders("{folder}/scan")
+  specimen = Specimen(width)
+  _ = cores.map(List.filled_by(specimen.depth, z => z), z => {
+    io.save("{folder}/scan/slice-{z}.pgm", specimen.slice(z).encode(), durable: false)
+  })
+
+  io.save("{folder}/bone.txt", sample.bone_table)
+  io.save("{folder}/ghost.txt", sample.ghost_table)
+}
+
 fn run(command: Command) {
   match command {
     :draw(scan, table, options) => {
@@ -147,6 +172,9 @@ fn run(command: Command) {
     :turntable(scan, table, options) => {
       inputs = Inputs { scan: scan.path(), table: table.path() }
       draw_turntable(inputs, options.turn, options.tilt, options.frames, options.out.path())
+    }
+    :sample(options) => write_sample(options.width, options.out.path()) catch e {
+      fail Failure.write_failed(e.unquoted())
     }
   }
 }

@@ -116,3 +116,13 @@ test "a turntable isn't mixed up with an earlier one, or with its inputs" with s
     expect read_file("spin/turntable.png") == lookup
   })
 }
+
+test "the sample shows bone with both of its tables, and never replaces a scan" with scenarios {
+  with_tool(() => {
+    expect run_command("sample -o demo --width 24") == CommandResult {}
+    expect run_command("draw demo/scan demo/bone.txt -o a.png") == CommandResult {}
+    expect run_command("draw demo/scan demo/ghost.txt -o b.png") == CommandResult {}
+    expect read_file_bytes("a.png") != read_file_bytes("b.png")
+    expect run_command("sample -o demo") == refusal(3, "demo: the folder isn't empty")
+  })
+}
