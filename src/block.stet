@@ -3,7 +3,7 @@
 // Slices across z or y are made of the scanned rows, and slices across x of the scanned columns. A
 // block holds just one of the two at a time, which halves its memory.
 import ./pgm { Format }
-import ./runs { Run, Sheet }
+import ./runs { Run, Sample, Sheet }
 import ./transfer { Material }
 import ./view { Axis, Extent }
 
@@ -47,7 +47,7 @@ pub fn Block.prepare_for(edit self, axis: Axis) {
 }
 
 // A line's runs, and the samples that they refer to.
-pub data Line { runs: [Run], samples: [u16] }
+pub data Line { runs: [Run], samples: [Sample] }
 
 // Returns a line of a slice across the axis. A line outside the slice is empty.
 pub inline fn Block.line(self, axis: Axis, slice: Int, number: Int) -> Line {

@@ -24,6 +24,6 @@ test "a slice across any axis has the visible samples that lie there" (axes: [Ax
 
 fn places_in(line: Line) -> List<(Int, u16)> {
   line.runs.flat_map(run => {
-    List.filled_by(run.end - run.start, i => (run.start + i, line.samples[run.first + i]))
+    List.filled_by(run.end - run.start, i => (run.start + i, line.samples[run.first + i].density))
   })
 }

@@ -26,10 +26,10 @@ fn paint_at(grid: Grid, axis: Axis, slice: Int, u: Int, v: Int, palette: Palette
   for corner in 0..4 {
     at[axis.along] = u.floor_div(subpixels) + corner % 2
     at[axis.stacked] = v.floor_div(subpixels) + corner / 2
-    density = grid.density(at) else continue
+    sample = grid.sample(at) else continue
     weight = (subpixels - (at[axis.along] * subpixels - u).abs())
       * (subpixels - (at[axis.stacked] * subpixels - v).abs())
-    for k in 0..4 { sums[k] += weight * palette.paint(density)[k] }
+    for k in 0..4 { sums[k] += weight * palette.paint(sample)[k] }
   }
 
   var paint = blend.clear
@@ -49,8 +49,9 @@ fn expect_same_as_plain(grid: Grid, turn: Turn, tilt: Tilt) {
   expect fast_sheared_image(grid, view, palette) == plain_sheared_image(grid, view, palette)
 }
 
-test "skipping runs never changes a pixel" (turn: i16, tilt: i8) {
-  expect_same_as_plain(fixtures.any_grid(), F64(turn) * 7.3, F64(tilt) * 90.0 / 128.0)
+test "skipping runs never changes a pixel" (turn: i16, tilt: i8, is_lit: Bool) {
+  grid = Grid { ..fixtures.any_grid(), is_lit }
+  expect_same_as_plain(grid, F64(turn) * 7.3, F64(tilt) * 90.0 / 128.0)
 }
 
 const solid = Material { color: [250, 240, 200], opacity: unit }

@@ -2,12 +2,18 @@
 import sim
 import ./blend { Level, unit }
 import ./block { Block }
+import ./light { Surroundings }
 import ./pgm { Format, Side, Slice }
-import ./runs { Sheet }
+import ./runs { Sample, Sheet }
 import ./transfer { Material }
 import ./view { Extent }
 
-pub data Grid { extent: Extent, densities: List<u16>, materials: List<Material> }
+pub data Grid {
+  extent: Extent,
+  densities: List<u16>,
+  materials: List<Material>,
+  is_lit: Bool = false,
+}
 
 pub fn Grid.filled_by(extent: Extent, materials: [Material], f: fn([Int; 3]) -> u16) -> Grid {
   var densities = List<u16>()
@@ -29,6 +35,20 @@ pub fn Grid.density(self, at: [Int; 3]) -> u16? {
   @densities[(at[2] * @extent[1] + at[1]) * @extent[0] + at[0]]
 }
 
+pub fn Grid.sample(self, at: [Int; 3]) -> Sample? {
+  density = try @density(at)
+  if not @is_lit { return Sample { density } }
+  var change = [0; 3]
+  for k in 0..3 {
+    var before = at, after = at
+    before[k] -= 1
+    after[k] += 1
+    change[k] = Int(@density(after) else 0) - (@density(before) else 0)
+  }
+
+  Sample { density, facing: light.facing_of(change) }
+}
+
 pub fn Grid.slices(self) -> List<Slice> {
   format = Format { width: @extent[0], height: @extent[1], max_density: u16(@materials.size - 1) }
   @densities.chunks(format.width * format.height)
@@ -38,7 +58,22 @@ pub fn Grid.slices(self) -> List<Slice> {
 pub fn Grid.block(self) -> Block {
   slices = @slices()
   is_visible = block.visibility(@materials)
-  Block(slices[0].format, @materials, slices.map(slice => Sheet.of(slice, is_visible)))
+  outside = Slice.empty(slices[0].format)
+  padded = [outside] + slices + [outside]
+  sheets = List.filled_by(slices.size, z => {
+    var sheet = Sheet.of(slices[z], is_visible)
+    if @is_lit {
+      sheet.add_facings(Surroundings {
+        before: padded[z],
+        slice: padded[z + 1],
+        after: padded[z + 2],
+      })
+    }
+
+    sheet
+  })
+
+  Block(slices[0].format, @materials, sheets)
 }
 
 pub const rock = Material { color: [90, 80, 70], opacity: 0 }

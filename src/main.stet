@@ -23,6 +23,7 @@ data Draw {
   out: cli.File,     // the PNG file to write
   turn: Turn = 0.0,  // degrees to walk around the block, to its right
   tilt: Tilt = 0.0,  // degrees to look down on it, from -90 to 90
+  light: Bool,       // shade the bone, to show its shape
 }
 
 data Turntable {
@@ -30,6 +31,7 @@ data Turntable {
   frames: FrameCount = 36,  // how many pictures to draw
   turn: Turn = 0.0,         // the first frame's angle around the block
   tilt: Tilt = 0.0,         // degrees to look down on it, from -90 to 90
+  light: Bool,              // shade the bone, to show its shape
 }
 
 data Sample {
@@ -56,7 +58,7 @@ Turntable is cli.Cli {
 // The ways that a run can fail. Each one holds the message for the user.
 type Failure = bad_input(Text) | bad_usage(Text) | write_failed(Text)
 
-data Inputs { scan: Path, table: Path }
+data Inputs { scan: Path, table: Path, is_lit: Bool }
 
 fn read_table(path: Path) -> Table {
   text = io.read(path) catch e { fail Failure.bad_input(e.unquoted()) }
@@ -70,7 +72,7 @@ fn read_table(path: Path) -> Table {
 
 fn read_block(inputs: Inputs) -> Block {
   lookup = read_table(inputs.table)
-  scanned = stack.load(inputs.scan, lookup) catch e {
+  scanned = stack.load(inputs.scan, lookup, inputs.is_lit) catch e {
     fail Failure.bad_input(match e {
       io.Error(reason) => reason.unquoted()
       stack.Problem(:no_slices) => "the scan's folder has no .pgm files"
@@ -166,11 +168,11 @@ fn write_sample(width: Width, folder: Path) {
 fn run(command: Command) {
   match command {
     :draw(scan, table, options) => {
-      inputs = Inputs { scan: scan.path(), table: table.path() }
+      inputs = Inputs { scan: scan.path(), table: table.path(), is_lit: options.light }
       draw_one(inputs, options.turn, options.tilt, options.out.path())
     }
     :turntable(scan, table, options) => {
-      inputs = Inputs { scan: scan.path(), table: table.path() }
+      inputs = Inputs { scan: scan.path(), table: table.path(), is_lit: options.light }
       draw_turntable(inputs, options.turn, options.tilt, options.frames, options.out.path())
     }
     :sample(options) => write_sample(options.width, options.out.path()) catch e {

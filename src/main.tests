@@ -1,6 +1,7 @@
 // These tests run the real main on a simulated machine.
 import server/scenarios { CommandResult, read_file, read_file_bytes, run_command, write_file }
 import ./blend { Color }
+import ./fixtures { Grid }
 import ./picture { Picture }
 
 // The densities are letters: a is rock, h is half-clear red, and x is solid blue.
@@ -124,5 +125,24 @@ test "the sample shows bone with both of its tables, and never replaces a scan" 
     expect run_command("draw demo/scan demo/ghost.txt -o b.png") == CommandResult {}
     expect read_file_bytes("a.png") != read_file_bytes("b.png")
     expect run_command("sample -o demo") == refusal(3, "demo: the folder isn't empty")
+  })
+}
+
+test "a stack of several batches is read in order, with or without light" with scenarios {
+  is_lit = each(false, true)
+  materials = transfer.parse(lookup).materials(255)
+  plain =
+    Grid.filled_by([3, 2, 35], materials, ([x, y, z]) => u16(90 + (z * z + 7 * x + 11 * y) % 31))
+  grid = Grid { ..plain, is_lit }
+  angle = View(grid.extent, 80.0, 10.0)
+  var scanned = grid.block()
+  scanned.prepare_for(angle.axis)
+  expected = png.still(Frame.of(render.draw(scanned, angle, angle.canvas())))
+
+  with_tool(() => {
+    for z, slice in grid.slices() { write_file("long/{z}.pgm", slice.encode()) }
+    flag = if is_lit { "--light" } else { "" }
+    expect run_command("draw long table -o a.png --turn 80 --tilt 10 {flag}") == CommandResult {}
+    expect read_file_bytes("a.png") == expected
   })
 }

@@ -1,9 +1,14 @@
-// The paint of each density, in one view.
+// The paint of each density, and the shade of each facing, in one view.
 import ./blend { Level, Paint, unit }
+import ./light { Brightness, full_brightness }
+import ./runs { Sample }
 import ./transfer { Material }
 import ./view { View }
 
-pub data Palette { paints: List<Paint> }
+// A factor for each lane of a paint.
+type Shade = [Brightness; 4]
+
+pub type Palette { paints: List<Paint>, shades: List<Shade> }
 
 pub fn Palette.new(materials: [Material], view: View) -> Palette {
   ray_step = view.ray_step()
@@ -11,10 +16,17 @@ pub fn Palette.new(materials: [Material], view: View) -> Palette {
     blend.paint_of(material.color, opacity_over(material.opacity, ray_step))
   })
 
-  Palette { paints }
+  // Shade darkens a paint, but leaves its opacity alone.
+  shades: List<Shade> = light.brightnesses(view).map(b => [b, b, b, full_brightness])
+  Palette { paints, shades }
 }
 
-pub inline fn Palette.paint(self, density: u16) -> Paint { @paints[density] }
+pub inline fn Palette.paint(self, sample: Sample) -> Paint {
+  shade = @shades[sample.facing]
+  var paint = @paints[sample.density]
+  for k in 0..4 { paint[k] = paint[k] * shade[k] / full_brightness }
+  paint
+}
 
 // The table gives the opacity of one sample's thickness. A slanting ray crosses fewer slices for
 // the same distance, so without this, faint rock would fade and thicken as the block turned.

@@ -14,6 +14,10 @@ pub data Format { width: Side, height: Side, max_density: MaxDensity }
 pub data Slice { format: Format, densities: List<u16> }
   where densities.size == format.width * format.height
 
+pub fn Slice.empty(format: Format) -> Slice {
+  Slice { format, densities: List.filled(format.width * format.height, u16(0)) }
+}
+
 pub table Problem | message: Str {
   not_pgm         | "it isn't a binary PGM file, which starts with P5"
   bad_header      | "its header should have a width, a height and a maximum density"

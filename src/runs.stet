@@ -1,6 +1,9 @@
 // A slice with its transparent runs taken out. Memory and time then depend on how much of the
 // block is visible, and not on how large it is.
+import ./light { Facing, Surroundings }
 import ./pgm { Side, Slice }
+
+pub data Sample { density: u16, facing: Facing = light.unlit }
 
 // The visible samples from `start` up to `end` in a line. They begin at `samples[first]`.
 pub data Run { start: u32, end: u32, first: Size }
@@ -11,7 +14,7 @@ pub type Sheet {
   line_length: Side,
   line_starts: List<Size>,
   runs: List<Run>,
-  pub readonly samples: List<u16>,
+  pub readonly samples: List<Sample>,
 }
 
 pub fn Sheet.line(self, number: Int) -> [Run] {
@@ -29,7 +32,7 @@ pub fn Sheet.of(slice: Slice, is_visible: [Bool]) -> Sheet {
       start = x
       while x < row.size and is_visible[row[x]] { x += 1 }
       sheet.runs.push(Run { start: u32(start), end: u32(x), first: sheet.samples.size })
-      sheet.samples.extend(row[start..x])
+      for density in row[start..x] { sheet.samples.push(Sample { density }) }
       x = next_visible(row, x, faintest, is_visible)
     }
 
@@ -47,6 +50,17 @@ simd fn next_visible(row: [u16], from: Size, faintest: u16, is_visible: [Bool]) 
     while x < row.size and row[x] < faintest { x += 1 }
     if x >= row.size or is_visible[row[x]] { return x }
     x += 1
+  }
+}
+
+// Works out which way each sample faces. The sheet's lines have to be the slice's rows.
+pub fn Sheet.add_facings(edit self, around: Surroundings) {
+  for y in 0..@line_starts.size - 1 {
+    for run in @runs[@line_starts[y]..@line_starts[y + 1]] {
+      for i, edit sample in @samples[run.first..run.first + (run.end - run.start)] {
+        sample.facing = around.facing(run.start + i, y)
+      }
+    }
   }
 }
 
@@ -91,7 +105,7 @@ pub fn Sheet.transposed(self) -> Sheet {
 data Cursor { run: Size = 0, sample: Size = 0, run_end: Int = -1 }
 
 // Visits each sample with its line's number and its place in that line.
-inline fn Sheet.each_sample(self, visit: fn(Int, Int, u16)) {
+inline fn Sheet.each_sample(self, visit: fn(Int, Int, Sample)) {
   for number in 0..@line_starts.size - 1 {
     for run in @line(number) {
       for i, sample in @samples[run.first..run.first + (run.end - run.start)] {

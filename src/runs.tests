@@ -10,7 +10,7 @@ fn slice_of(width: Side, densities: List<u16>) -> Slice {
 
 test "only the visible runs are kept" {
   sheet = Sheet.of(slice_of(4, [1, 3, 2, 1, 0, 2, 0, 0, 0, 3, 3, 3]), is_visible)
-  expect sheet.samples == [1, 3, 1, 3, 3, 3]
+  expect sheet.samples.map(sample => sample.density) == [1, 3, 1, 3, 3, 3]
   expect sheet.line(0) == [Run { start: 0, end: 2, first: 0 }, Run { start: 3, end: 4, first: 2 }]
   expect sheet.line(1).is_empty()
   expect sheet.line(2) == [Run { start: 1, end: 4, first: 3 }]

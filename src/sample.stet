@@ -7,9 +7,9 @@ import ./pgm { Format, Side, Slice }
 pub const bone_table = """
   # DENSITY OPACITY RED GREEN BLUE
   # Air is about 10 and rock is about 90, so both are transparent.
-  125  0  190 140  90
-  145  1  235 205 160
-  190  1  245 228 195
+  125  0  235 195 140
+  145  1  255 230 190
+  190  1  255 240 215
   # Teeth are denser than bone.
   230  1  255 255 255
 
@@ -18,12 +18,12 @@ pub const bone_table = """
 pub const ghost_table = """
   # DENSITY OPACITY RED GREEN BLUE
   # This leaves a haze of the rock, to show how deep the bone lies.
-   40  0       70 110 160
-   70  0.002   70 110 160
-  125  0.004  110 150 190
-  126  0.004  190 140  90
-  145  1      235 205 160
-  190  1      245 228 195
+   40  0       90 150 230
+   70  0.001   90 150 230
+  125  0.003  130 180 240
+  126  0.003  235 195 140
+  145  1      255 230 190
+  190  1      255 240 215
   230  1      255 255 255
 
   """

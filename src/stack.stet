@@ -3,25 +3,49 @@
 import cores
 import io
 import ./block { Block }
-import ./pgm { Slice }
+import ./light { Surroundings }
+import ./pgm { Format, Slice }
 import ./runs { Sheet }
 import ./transfer { Table }
 
 pub type Problem = no_slices | damaged(name: Text, pgm.Problem) | unlike(name: Text, first: Text)
 
-pub fn load(folder: Path, lookup: Table) -> Block {
+// A core reads this many slices in a row, and the one at either end for their lighting.
+const batch_size = 16
+
+pub fn load(folder: Path, lookup: Table, is_lit: Bool) -> Block {
   names = slice_names(io.list_names(folder))
   first = names.first() else fail Problem.no_slices
   format = read_slice(folder, first).format
   materials = lookup.materials(format.max_density)
   is_visible = block.visibility(materials)
-  sheets = cores.map(names, name => {
-    slice = read_slice(folder, name)
-    if slice.format != format { fail Problem.unlike(name, first) }
-    Sheet.of(slice, is_visible)
+  starts = List.filled_by(names.size.ceil_div(batch_size), n => n * batch_size)
+  batches = cores.map(starts, start => {
+    var sheets = List<Sheet>()
+    var before = slice_at(start - 1, folder, names, format)
+    var slice = slice_at(start, folder, names, format)
+    for z in start..min(start + batch_size, names.size) {
+      after = slice_at(z + 1, folder, names, format)
+      var sheet = Sheet.of(slice, is_visible)
+      if is_lit { sheet.add_facings(Surroundings { before, slice, after }) }
+      sheets.push(sheet)
+      before = replace(edit slice, after)
+    }
+
+    sheets
   })
 
+  var sheets = List<Sheet>()
+  for batch in take batches { sheets.append(batch) }
   Block(format, materials, sheets)
+}
+
+// Beyond the ends of the stack, a slice is empty.
+fn slice_at(z: Int, folder: Path, names: [Text], format: Format) -> Slice {
+  name = names.get(z) else return Slice.empty(format)
+  slice = read_slice(folder, name)
+  if slice.format != format { fail Problem.unlike(name, names[0]) }
+  slice
 }
 
 fn read_slice(folder: Path, name: Str) -> Slice {
