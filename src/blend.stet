@@ -20,8 +20,7 @@ const full = all_light * unit
 
 // The sum of each lane of the paints so far, each weighted by the light that reached it. The sums
 // aren't rounded, so errors don't build up over thousands of faint samples.
-pub type Pixel = [Sum; 4]
-type Sum = u32 where it <= full
+pub type Pixel = [u32; 4]
 pub const empty: Pixel = [0; 4]
 
 pub fn level_of(fraction: F64) -> Level {
@@ -64,7 +63,7 @@ pub inline fn color_of(pixel: Pixel) -> Color {
   [channel_of(pixel[0]), channel_of(pixel[1]), channel_of(pixel[2])]
 }
 
-inline fn channel_of(sum: Sum) -> u8 { u8((Int(sum) * 255 + full / 2) / full) }
+inline fn channel_of(sum: u32) -> u8 { u8((Int(sum) * 255 + full / 2) / full) }
 
 pub proof fn solid_paint_keeps_its_color(color: Color) {
   claim if add_behind(empty, paint_of(color, unit)) returns pixel { color_of(pixel) == color }

@@ -3,7 +3,7 @@
 // A slice slides by a fraction of a pixel too, so each pixel mixes four of its samples: two from a
 // line, and two from the line above. Work is only done where one of those is in a visible run, and
 // the pixel isn't opaque yet.
-import ./blend { Paint, Pixel, unit }
+import ./blend { Level, Paint, Pixel, unit }
 import ./block { Block, Line }
 import ./palette { Palette }
 import ./picture { Picture }
@@ -70,9 +70,8 @@ inline fn Row.find(self, is_opaque: Bool, from: Size, to: Size) -> Size {
   to
 }
 
-// The sum of two paints, one above the other, whose weights add up to `subpixels`.
-type Pair = [PairLevel; 4]
-type PairLevel = u32 where it <= unit * subpixels
+// Scratch space, for the paints of two lines over a stretch of pixels.
+type Paints { upper: List<Paint>, lower: List<Paint> }
 
 simd fn blend_band(
   edit rows: [Row],
@@ -82,30 +81,30 @@ simd fn blend_band(
   front_to_back: [Placement],
   palette: Palette,
 ) {
-  var pairs: List<Pair> = List.filled(block.extent[axis.along] + 2, [0; 4])
+  room = List.filled(block.extent[axis.along] + 2, blend.clear)
+  var paints = Paints { upper: room, lower: room }
   for placement in front_to_back {
     first = top - placement.stacked.whole
     var upper = block.line(axis, placement.slice, first - 1)
     for y in 0..rows.size {
       lower = block.line(axis, placement.slice, first + y)
       if placement.stacked.spill == 0 { upper.runs = [] }
-      blend_lines(edit rows[y], upper, lower, placement, palette, edit pairs)
+      blend_lines(edit rows[y], upper, lower, placement, palette, edit paints)
       upper = lower
     }
   }
 }
 
-// Blends two lines into a row. `pairs` is scratch space.
+// Blends two lines into a row.
 inline fn blend_lines(
   edit row: Row,
   take upper: Line,
   take lower: Line,
   placement: Placement,
   palette: Palette,
-  edit pairs: [Pair],
+  edit paints: Paints,
 ) {
   shift = placement.along.whole
-  upper_weight = placement.stacked.spill
   var done: Size = 0  // The row is finished up to here.
   while not (upper.runs.is_empty() and lower.runs.is_empty()) {
     // Skip transparent samples, and then opaque pixels.
@@ -118,11 +117,10 @@ inline fn blend_lines(
       done = row.find(true, from, limit)
 
       // A pixel also needs the sample before its own.
-      edit needed = pairs[..done - from + 1]
-      needed.fill([0; 4])
-      add_line(edit needed, from - shift - 1, edit upper, upper_weight, palette)
-      add_line(edit needed, from - shift - 1, edit lower, subpixels - upper_weight, palette)
-      row.blend_pairs(from, needed, placement.along.spill)
+      count = done - from + 1
+      look_up(edit paints.upper[..count], from - shift - 1, edit upper, palette)
+      look_up(edit paints.lower[..count], from - shift - 1, edit lower, palette)
+      row.blend_squares(from, paints.upper[..count], paints.lower[..count], placement)
     }
 
     drop_runs_before(edit upper, end)
@@ -158,42 +156,66 @@ inline fn drop_runs_before(edit line: Line, place: Int) {
   while not line.runs.is_empty() and line.runs[0].end <= place { line.runs = line.runs[1..] }
 }
 
-// Adds the line's samples from `start` on to `pairs`, for as far as those go.
-inline fn add_line(
-  edit pairs: [Pair],
-  start: Int,
-  edit line: Line,
-  weight: Weight,
-  palette: Palette,
-) {
+// Fills `paints` with those of the line's samples from `start` on.
+inline fn look_up(edit paints: [Paint], start: Int, edit line: Line, palette: Palette) {
   drop_runs_before(edit line, start)
-  end = start + pairs.size
+  end = start + paints.size
+  var filled: Size = 0
   for run in line.runs {
     if run.start >= end { break }
     (from, to) = (max(Int(run.start), start), min(Int(run.end), end))
+    paints[filled..from - start].fill(blend.clear)
+    filled = to - start
+    edit targets = paints[from - start..filled]
     first = run.first + (from - run.start)
-    edit targets = pairs[from - start..to - start]
     for i, sample in line.samples[first..first + targets.size] {
-      paint = palette.paint(sample)
-      var pair = targets[i]
-      for k in 0..4 { pair[k] += paint[k] * weight }
-      targets[i] = pair
+      targets[i] = palette.paint(sample)
     }
+  }
+
+  paints[filled..].fill(blend.clear)
+}
+
+// Blends each square of four paints into a pixel, starting at `from`.
+inline fn Row.blend_squares(
+  edit self,
+  from: Size,
+  upper: [Paint],
+  lower: [Paint],
+  placement: Placement,
+) {
+  require upper.size == lower.size, upper.size > 0
+
+  (upper_weight, left_weight) = (placement.stacked.spill, placement.along.spill)
+  edit pixels = @pixels[from..from + upper.size - 1]
+  for i in 0..upper.size - 1 {
+    (upper_left, upper_right) = (upper[i], upper[i + 1])
+    (lower_left, lower_right) = (lower[i], lower[i + 1])
+    var paint = blend.clear
+    for k in 0..4 {
+      left = pair_of(upper_left[k], lower_left[k], upper_weight)
+      right = pair_of(upper_right[k], lower_right[k], upper_weight)
+      paint[k] = mix(left, right, left_weight)
+    }
+
+    pixel = blend.add_behind(pixels[i], paint)
+    pixels[i] = pixel
+    if blend.is_opaque(pixel) { @opaque[(from + i) >> 6] |= u64(1) << ((from + i) & 63) }
   }
 }
 
-// Mixes each two neighboring pairs, and blends the result into a pixel, starting at `from`.
-inline fn Row.blend_pairs(edit self, from: Size, pairs: [Pair], spill: Weight) {
-  for i in 1..pairs.size {
-    (left, right) = (pairs[i - 1], pairs[i])
-    var paint: Paint = blend.clear
-    for k in 0..4 {
-      paint[k] = (left[k] * spill + right[k] * (subpixels - spill)) / (subpixels * subpixels)
-    }
+// The sum of two levels, whose weights add up to `subpixels`.
+type Pair = u32 where it <= unit * subpixels
 
-    x = from + i - 1
-    pixel = blend.add_behind(@pixels[x], paint)
-    @pixels[x] = pixel
-    @opaque[x >> 6] |= u64(Int(blend.is_opaque(pixel))) << (x & 63)
-  }
+// This claim and the next take the range checks out of the loop above, so that it's vectorized.
+inline fn pair_of(upper: Level, lower: Level, upper_weight: Weight) -> u32 {
+  claim result <= unit * subpixels
+
+  upper * upper_weight + lower * (subpixels - upper_weight)
+}
+
+inline fn mix(left: Pair, right: Pair, left_weight: Weight) -> u32 {
+  claim result <= unit
+
+  (left * left_weight + right * (subpixels - left_weight)) / (subpixels * subpixels)
 }

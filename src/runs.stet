@@ -47,8 +47,8 @@ pub fn Sheet.of(slice: Slice, is_visible: [Bool]) -> Sheet {
 simd fn next_visible(row: [u16], from: Size, faintest: u16, is_visible: [Bool]) -> Size {
   var x = from
   loop {
-    while x < row.size and row[x] < faintest { x += 1 }
-    if x >= row.size or is_visible[row[x]] { return x }
+    x += row[x..].find_where(density => density >= faintest) else return row.size
+    if is_visible[row[x]] { return x }
     x += 1
   }
 }

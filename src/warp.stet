@@ -44,6 +44,7 @@ inline fn interpolate(image: Picture, u: Int, v: Int) -> Color {
   if not (-1 <= x < image.width and -1 <= y < image.height) { return picture.black }
 
   corners = [at(image, x, y), at(image, x + 1, y), at(image, x, y + 1), at(image, x + 1, y + 1)]
+  if corners.all(corner => corner == picture.black) { return picture.black }
   mix(corners, (u >> (fraction_bits - 8)) & 255, (v >> (fraction_bits - 8)) & 255)
 }
 
