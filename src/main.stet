@@ -166,6 +166,9 @@ fn write_sample(width: Width, folder: Path) {
 }
 
 fn run(command: Command) {
+  // No picture is saved until its path has been checked against the inputs.
+  claim before io.save_with(saved, _, _) { check_output(path: saved) returned _ }
+
   match command {
     :draw(scan, table, options) => {
       inputs = Inputs { scan: scan.path(), table: table.path(), is_lit: options.light }

@@ -109,6 +109,7 @@ test "a turntable isn't mixed up with an earlier one, or with its inputs" with s
     expect run_command("turntable scan table -o spin -n 2")
       == refusal(2, "--out has frames that this turntable wouldn't replace, such as frame-002.png")
     expect run_command("turntable scan table -o spin -n 0").exit_code == 2
+    expect run_command("turntable scan table -o spin -n 9000000000000000000").exit_code == 2
 
     is_input = refusal(2, "--out can't be the table, or be in the scan's folder")
     expect run_command("turntable scan table -o scan/spin") == is_input

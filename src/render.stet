@@ -13,7 +13,8 @@ pub fn draw(block: Block, view: View, canvas: Canvas) -> Picture {
   warp.straighten(sheared, view, canvas)
 }
 
-pub type FrameCount = Int where it >= 1, "has to be at least 1"
+// An animated PNG numbers two chunks for each frame, and its numbers have to be below 2^31.
+pub type FrameCount = Int where 1 <= it <= 1 << 30, "has to be from 1 to 2^30"
 
 // Draws the block from evenly spaced angles around a full turn. The frames are all the same size.
 pub fn turntable(edit block: Block, first: Turn, tilt: Tilt, count: FrameCount) -> List<Frame> {

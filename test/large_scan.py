@@ -1,0 +1,108 @@
+#!/usr/bin/env python3
+# Draws a 16-bit scan of 512 x 512 x 512 samples, and reads the pictures back with Python's zlib.
+import os
+import random
+import struct
+import subprocess
+import time
+import zlib
+
+SIDE = 512
+ROCK, CRUST, BONE = 9000, 30000, 50000
+MATERIALS = {ROCK: (0, (0, 0, 0)), CRUST: (0.01, (40, 120, 250)), BONE: (1, (250, 230, 180))}
+
+
+def boxes():
+    rng = random.Random(1)
+    for density in [CRUST, BONE] * 12:
+        starts = [rng.randrange(SIDE - 150) for _ in range(3)]
+        yield density, [range(start, start + rng.randrange(1, 150)) for start in starts]
+
+
+BOXES = list(boxes())
+
+
+def density_at(point):
+    inside = [d for d, box in BOXES if all(place in span for place, span in zip(point, box))]
+    return inside[-1] if inside else ROCK
+
+
+def write_inputs():
+    os.mkdir("scan")
+    for z in range(SIDE):
+        samples = bytearray(struct.pack(">H", ROCK) * (SIDE * SIDE))
+        for density, (xs, ys, zs) in BOXES:
+            for y in ys if z in zs else []:
+                start = 2 * (y * SIDE + xs.start)
+                samples[start : start + 2 * len(xs)] = struct.pack(">H", density) * len(xs)
+        with open(f"scan/{z}.pgm", "wb") as file:
+            file.write(b"P5 %d %d 65535\n" % (SIDE, SIDE) + samples)
+    with open("table", "w") as file:
+        for density, (opacity, color) in MATERIALS.items():
+            print(density, opacity, *color, file=file)
+
+
+def run(command, *options):
+    start = time.monotonic()
+    subprocess.run([os.environ["PROGRAM"], command, "scan", "table", *options], check=True)
+    print(command, *options, f"took {time.monotonic() - start:.2f} s")
+
+
+def read_png(path):
+    """Returns the width, the height, and the filtered rows of each frame."""
+    with open(path, "rb") as file:
+        data = file.read()
+    assert data[:8] == b"\x89PNG\r\n\x1a\n"
+    at, frames = 8, []
+    while at < len(data):
+        size, kind = struct.unpack_from(">I4s", data, at)
+        body = data[at + 8 : at + 8 + size]
+        assert struct.unpack_from(">I", data, at + 8 + size)[0] == zlib.crc32(kind + body)
+        if kind == b"IHDR":
+            width, height = struct.unpack_from(">II", body)
+        elif kind in (b"IDAT", b"fdAT"):
+            frames.append(zlib.decompress(body if kind == b"IDAT" else body[4:]))
+        at += 12 + size
+    assert kind == b"IEND" and all(len(frame) == height * (1 + 3 * width) for frame in frames)
+    return width, height, frames
+
+
+def color_at(frame, width, x, y):
+    start = y * (1 + 3 * width)
+    assert frame[start] == 1
+    return [sum(frame[start + 1 + k : start + 4 + 3 * x : 3]) % 256 for k in range(3)]
+
+
+def plain_blend(points):
+    color, light = [0, 0, 0], 1
+    for point in points:
+        opacity, paint = MATERIALS[density_at(point)]
+        color = [so_far + light * opacity * channel for so_far, channel in zip(color, paint)]
+        light *= 1 - opacity
+    return color
+
+
+def check_view(options, point_at):
+    run("draw", "-o", "view.png", *options)
+    width, height, [frame] = read_png("view.png")
+    assert (width, height) == (SIDE, SIDE)
+    rng, lit = random.Random(2), 0
+    for _ in range(100):
+        x, y = rng.randrange(SIDE), rng.randrange(SIDE)
+        expected = plain_blend(point_at(x, y, depth) for depth in range(SIDE))
+        drawn = color_at(frame, width, x, y)
+        assert all(abs(a - b) < 1 for a, b in zip(drawn, expected)), (options, x, y, drawn, expected)
+        lit += any(drawn)
+    assert lit >= 10
+
+
+write_inputs()
+check_view([], lambda x, y, depth: (x, y, depth))
+check_view(["--turn", "90"], lambda x, y, depth: (SIDE - 1 - depth, y, x))
+check_view(["--tilt", "90"], lambda x, y, depth: (x, depth, SIDE - 1 - y))
+
+run("turntable", "-o", "spin", "--tilt", "40", "--light")
+width, height, frames = read_png("spin/turntable.png")
+assert len(set(frames)) == 36
+for number, frame in enumerate(frames):
+    assert read_png(f"spin/frame-{number:03}.png") == (width, height, [frame])
