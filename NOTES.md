@@ -15,7 +15,26 @@ SPEC.md is silent on these, so the program does what follows each one.
 1. Skipping runs never changes a pixel.
 2. Slices are always taken across the axis closest to the viewing direction.
 3. A view straight along an axis equals the plain front-to-back blend of each column of samples.
+   With `--light`, those are the shaded samples.
 4. Rock that the table makes transparent never shows, and never hides the bone.
 5. Bone is drawn where it lies: at any angle it's in its place, nearer bone covers farther bone, and
    nothing is mirrored or cut off.
 6. A damaged scan or table is refused, and not drawn. Drawing never changes the scan or the table.
+
+## Other rules
+- If two axes are equally close to the viewing direction, z comes before y, and y before x.
+- A pixel is opaque once less than 1/1024 of the light gets through it. That's part of the blend, and
+  is the same with or without skipping.
+- Opacities are kept in steps of 2^-21, so one below about 0.0000002 is transparent.
+- A slanting view makes up for the longer way between slices, so haze is as thick from every side.
+- Files in a scan's folder that are hidden or don't end in .pgm are ignored. The numbers in names
+  only set the order, so a gap in them isn't noticed, and a minus sign or a point is just text.
+- If the table hides every sample, the picture is black, and a warning says so.
+- `draw` makes the smallest picture that holds the block. A turntable's frames all have the size that
+  holds it from each of their angles, and play at 12 a second.
+- `--out` can't be the table, or be in the scan's folder. Pictures from an earlier run are replaced,
+  but a turntable refuses a folder that has frames it wouldn't replace, and `sample` refuses one that
+  isn't empty.
+- A turntable that's interrupted may leave some new frames and some old ones. A power cut soon after
+  a run may leave a picture incomplete. Run it again.
+- A side of a scan, and a number of frames, can be at most 2^30, since PNG can't hold more.
