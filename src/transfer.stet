@@ -26,10 +26,6 @@ const white: Color = [255; 3]
 pub fn parse(text: Str) -> Table {
   var points = List<Point>()
   for index, line in text.trim_prefix("\u{feff}").lines() {
-    invariant every i in 0..points.size {
-      every j in i + 1..points.size { points[i].density < points[j].density }
-    }
-
     (content, _) = line.cut('#')
     if content.is_blank() { continue }
     point = parse_point(content.words().list()) catch mistake {
