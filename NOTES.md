@@ -30,7 +30,7 @@ SPEC.md is silent on these, so the program does what follows each one.
 - Files in a scan's folder that are hidden or don't end in .pgm are ignored. The numbers in names
   only set the order, so a gap in them isn't noticed, and a minus sign or a point is just text.
 - If the table hides every sample, the picture is black, and a warning says so.
-- `draw` makes the smallest picture that holds the block. A turntable's frames all have the size that
+- `draw` makes a picture that just holds the block. A turntable's frames all have the size that
   holds it from each of their angles, and play at 12 a second.
 - `--out` can't be the table, or be in the scan's folder. Pictures from an earlier run are replaced,
   but a turntable refuses a folder that has frames it wouldn't replace, and `sample` refuses one that

@@ -112,6 +112,26 @@ test "a speck of bone is drawn where it lies, even in a corner" (
   expect (x_sum / total - x).hypot(y_sum / total - y) < 0.5
 }
 
+// A larger canvas should only add black.
+fn expect_nothing_cut_off(grid: Grid, turn: Turn, tilt: Tilt) {
+  view = View(grid.extent, turn, tilt)
+  var scanned = grid.block()
+  scanned.prepare_for(view.axis)
+  Canvas { left, right, top, bottom } = view.canvas()
+  roomy = Canvas { left: left - 3, right: right + 3, top: top - 3, bottom: bottom + 3 }
+  expect draw(scanned, view, roomy).pixels.filter(color => color != picture.black)
+    == draw(scanned, view, view.canvas()).pixels.filter(color => color != picture.black)
+}
+
+test "no edge of the block is cut off" (turn: i16, tilt: i8) {
+  expect_nothing_cut_off(fixtures.any_grid(), F64(turn) * 7.5, F64(tilt) * 90.0 / 128.0)
+}
+
+test "the blur of a speck in a corner isn't cut off" {
+  grid = Grid.filled_by([7, 13, 19], [rock, red], at => u16(Int(at == [0, 0, 0])))
+  expect_nothing_cut_off(grid, 80.3, -28.125)
+}
+
 fn color_at_pivot(grid: Grid, turn: Turn, tilt: Tilt) -> Color {
   drawn = picture_of(grid, turn, tilt)
   canvas = View(grid.extent, turn, tilt).canvas()

@@ -160,22 +160,29 @@ pub fn Canvas.union(self, other: Canvas) -> Canvas {
   }
 }
 
-// Returns the smallest canvas that holds the whole block.
+// Returns a canvas that just holds the whole block.
 pub fn View.canvas(self) -> Canvas {
   (left, right) = @reach(@right)
   (top, bottom) = @reach(@down)
   Canvas { left, right, top, bottom }
 }
 
-// Returns the first and last pixels whose centers the block reaches in a direction.
+// Returns the first and last pixels that any sample can color, in a direction.
 fn View.reach(self, toward: Vec3<F64>) -> (Int, Int) {
   var low = 0.0, high = 0.0
   for index, size in @extent {
-    near = (F64(-pivot(size)) - 0.5) * toward.component(index)
-    far = (F64(size - pivot(size)) - 0.5) * toward.component(index)
+    near = (F64(-pivot(size)) - @blur(index)) * toward.component(index)
+    far = (F64(size - 1 - pivot(size)) + @blur(index)) * toward.component(index)
     low += min(near, far)
     high += max(near, far)
   }
 
-  (nearest_int(low.ceil()), nearest_int(high.floor()))
+  // The blur has faded to nothing at its very edge.
+  (nearest_int(low.floor()) + 1, nearest_int(high.ceil()) - 1)
+}
+
+// How far a sample spreads along an axis: by one pixel in the warp, and one more if its slice
+// slides.
+fn View.blur(self, along: vectors.Axis) -> F64 {
+  if along == @axis.index { 0.0 } else if @direction[along] == 0 { 1.0 } else { 2.0 }
 }
