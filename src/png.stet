@@ -1,7 +1,6 @@
 // Writes pictures as PNG files, in 8-bit RGB.
 import crc
-import ./blend { Color }
-import ./picture { Picture }
+import ./picture { Picture, Rgb }
 import ./zlib
 
 const signature: [u8; 8] = [0x89, 'P', 'N', 'G', '\r', '\n', 0x1a, '\n']
@@ -12,26 +11,73 @@ const frames_per_second = 12
 pub type Frame { pub readonly width: Size, pub readonly height: Size, stream: List<u8> }
 
 pub fn Frame.of(image: Picture) -> Frame {
-  row_bytes = 1 + 3 * image.width
-  var filtered = List.filled(image.height * row_bytes, u8(0))
-  for y in 0..image.height {
-    row = image.pixels[y * image.width..(y + 1) * image.width]
-    filter(row, edit filtered[y * row_bytes..(y + 1) * row_bytes])
+  var encoder = Encoder(image.width)
+  for row in image.pixels.chunks(image.width) {
+    encoder.add_row(0, row.map(color => picture.rgb_of(color)))
   }
 
-  Frame { width: image.width, height: image.height, stream: zlib.compress(filtered) }
+  encoder.finish()
+}
+
+// Compresses a picture a row at a time, from the top.
+pub type Encoder { width: Size, height: Size, filtered: List<u8>, compressor: zlib.Compressor }
+
+pub fn Encoder.new(width: Size) -> Encoder {
+  Encoder {
+    width,
+    height: 0,
+    filtered: List.filled(3 * width + 16, u8(0)),
+    compressor: zlib.Compressor(),
+  }
+}
+
+// Adds a row that has these pixels from `start` on, and is black elsewhere.
+pub fn Encoder.add_row(edit self, start: Size, pixels: [Rgb]) {
+  require start + pixels.size <= @width
+
+  // The first black pixel afterward differs from the one before it too.
+  count = min(pixels.size + 1, @width - start)
+  filter(pixels, edit @filtered)
+  @compressor.add([1])
+  @compressor.add_zeros(3 * start)
+  @compressor.add(@filtered[..3 * count])
+  @compressor.add_zeros(3 * (@width - start - count))
+  @height += 1
+}
+
+pub fn Encoder.finish(take self) -> Frame {
+  Frame { width: @width, height: @height, stream: (take @compressor).finish() }
 }
 
 // PNG's filter 1 stores each pixel's difference from the last, so that any flat color is zeros.
-fn filter(row: [Color], edit out: [u8]) {
-  require out.size == 1 + 3 * row.size
+// This takes the pixels to lie between two black ones, and may write a few bytes too many.
+simd fn filter(pixels: [Rgb], edit out: [u8]) {
+  require out.size >= 3 * pixels.size + 4
 
-  out[0] = 1
-  var previous = picture.black
-  for x, color in row {
-    for k in 0..3 { out[1 + 3 * x + k] = color[k] -% previous[k] }
-    previous = color
+  var x: Size = 0
+  while x <= pixels.size {
+    if x > 0 and x + 4 <= pixels.size {
+      (here, before) = (bytes_of(pixels[x..x + 4]), bytes_of(pixels[x - 1..x + 3]))
+      var steps = [u8(0); 16], packed = [u8(0); 16]
+      for k in 0..16 { steps[k] = here[k] -% before[k] }
+      for k in 0..16 { packed[k] = steps[(k + k / 3) % 16] }
+      out[3 * x..3 * x + 16].copy_from(packed)
+      x += 4
+    } else {
+      (here, before) = (pixels.get(x) else 0, pixels.get(x - 1) else 0)
+      for k in 0..3 { out[3 * x + k] = here.le_bytes()[k] -% before.le_bytes()[k] }
+      x += 1
+    }
   }
+}
+
+inline fn bytes_of(pixels: [Rgb]) -> [u8; 16] {
+  require pixels.size == 4
+
+  var words = [u32(0); 4], bytes = [u8(0); 16]
+  for k in 0..4 { words[k] = pixels[k] }
+  for k in 0..16 { bytes[k] = u8.wrap(words[k / 4] >> (k % 4 * 8)) }
+  bytes
 }
 
 pub fn still(frame: Frame) -> List<u8> {

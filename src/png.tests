@@ -17,7 +17,30 @@ test "a still picture has a header, and rows of differences" {
   chunks = chunks_of(still(Frame.of(image)))
   expect chunks.map(chunk => chunk.0) == ["IHDR", "IDAT", "IEND"]
   expect chunks[0].1 == [0, 0, 0, 2, 0, 0, 0, 1, 8, 2, 0, 0, 0]
-  expect chunks[1].1 == zlib.compress([1, 10, 20, 30, 0, 5, 255])
+  expect chunks[1].1 == compress([1, 10, 20, 30, 0, 5, 255])
+}
+
+fn compress(bytes: [u8]) -> List<u8> {
+  var compressor = zlib.Compressor()
+  compressor.add(bytes)
+  compressor.finish()
+}
+
+test "a row's black ends can be left out" (left: u8, middle: List<[u8; 3]>, right: u8) {
+  row = List.filled(left % 3, picture.black) + middle + List.filled(right % 3, picture.black)
+  var filtered: List<u8> = [1], previous = picture.black
+  for color in row {
+    for k in 0..3 { filtered.push(color[k] -% previous[k]) }
+    previous = color
+  }
+
+  var encoder = Encoder(row.size)
+  for _ in 0..2 {
+    encoder.add_row(left % 3, middle.map(color => picture.rgb_of(color)))
+  }
+
+  expect encoder.finish()
+    == Frame { width: row.size, height: 2, stream: compress(filtered + filtered) }
 }
 
 test "an animation numbers its frames' chunks in one sequence" {
