@@ -6,7 +6,7 @@
 import ./blend { Level, Paint, Pixel, unit }
 import ./block { Block, Line }
 import ./palette { Palette }
-import ./picture { Picture }
+import ./picture { Patch }
 import ./runs { Run }
 import ./view { Axis, View, subpixels }
 
@@ -23,7 +23,7 @@ fn shift_of(offset: Size) -> Shift {
   Shift { whole: offset / subpixels, spill: u32(offset % subpixels) }
 }
 
-pub fn sheared_image(block: Block, view: View, palette: Palette) -> Picture {
+pub fn sheared_image(block: Block, view: View, palette: Palette) -> Patch {
   require block.is_ready_for(view.axis)
 
   along = view.shear(view.axis.along)
@@ -43,11 +43,11 @@ pub fn sheared_image(block: Block, view: View, palette: Palette) -> Picture {
     var rows = List.filled(band.size / width, Row(width))
     blend_band(edit rows, start / width, block, view.axis, front_to_back, palette)
     for y, row in rows {
-      for x, pixel in row.pixels { band[y * width + x] = blend.color_of(pixel) }
+      for x, pixel in row.pixels { band[y * width + x] = picture.rgb_of(blend.color_of(pixel)) }
     }
   })
 
-  Picture { width, height, pixels }
+  Patch { width, height, pixels }
 }
 
 // A row of the sheared image, with a bit for each pixel that's opaque.

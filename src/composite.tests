@@ -3,7 +3,7 @@ import ./transfer { Material }
 import ./view { Tilt, Turn }
 
 // The plain version has no runs and skips nothing: it blends every slice into every pixel.
-fn plain_sheared_image(grid: Grid, view: View, palette: Palette) -> Picture {
+fn plain_sheared_image(grid: Grid, view: View, palette: Palette) -> Patch {
   along = view.shear(view.axis.along)
   stacked = view.shear(view.axis.stacked)
   (width, height) = (along.size(), stacked.size())
@@ -17,7 +17,7 @@ fn plain_sheared_image(grid: Grid, view: View, palette: Palette) -> Picture {
     }
   }
 
-  Picture { width, height, pixels: pixels.map(pixel => blend.color_of(pixel)) }
+  Patch { width, height, pixels: pixels.map(pixel => picture.rgb_of(blend.color_of(pixel))) }
 }
 
 // Interpolates a slice at a point that's given in subpixels.
@@ -37,7 +37,7 @@ fn paint_at(grid: Grid, axis: Axis, slice: Int, u: Int, v: Int, palette: Palette
   paint
 }
 
-fn fast_sheared_image(grid: Grid, view: View, palette: Palette) -> Picture {
+fn fast_sheared_image(grid: Grid, view: View, palette: Palette) -> Patch {
   var scanned = grid.block()
   scanned.prepare_for(view.axis)
   sheared_image(scanned, view, palette)

@@ -1,12 +1,15 @@
 // Small blocks for the tests, with every sample in one plain list.
 import sim
-import ./blend { Level, unit }
+import ./blend { Color, Level, unit }
 import ./block { Block }
 import ./light { Surroundings }
 import ./pgm { Format, Side, Slice }
 import ./runs { Sample, Sheet }
 import ./transfer { Material }
-import ./view { Extent }
+import ./view { Canvas, Extent, View }
+import ./picture { Patch, Rgb }
+import ./png { Frame }
+import ./warp
 
 pub data Grid {
   extent: Extent,
@@ -99,3 +102,32 @@ pub fn any_grid() -> Grid {
 }
 
 fn any_side(longest: Int) -> Side { 1 + Sim.below(longest) }
+
+// A finished picture, which the program never holds whole. The pixels are in rows, from the top
+// left.
+pub data Picture { width: Size, height: Size, pixels: List<Color> }
+  where pixels.size == width * height
+
+pub const black: Color = [0; 3]
+
+pub fn color_of(rgb: Rgb) -> Color { [u8(rgb & 255), u8((rgb >> 8) & 255), u8(rgb >> 16)] }
+
+pub fn frame_of(image: Picture) -> Frame {
+  var encoder = png.Encoder(image.width)
+  for row in image.pixels.chunks(image.width) {
+    encoder.add_row(0, row.map(color => picture.rgb_of(color)))
+  }
+
+  encoder.finish()
+}
+
+pub fn straightened(sheared: Patch, angle: View, canvas: Canvas) -> Picture {
+  var pixels = List<Color>()
+  warp.straighten(sheared, angle, canvas, (start, row) => {
+    pixels.grow_by(start, black)
+    for rgb in row { pixels.push(color_of(rgb)) }
+    pixels.grow_by(canvas.width() - start - row.size, black)
+  })
+
+  Picture { width: canvas.width(), height: canvas.height(), pixels }
+}

@@ -5,7 +5,7 @@ import io
 import system
 import ./block { Block }
 import ./pgm
-import ./png { Frame }
+import ./png
 import ./render { FrameCount }
 import ./sample { Specimen }
 import ./stack
@@ -112,7 +112,7 @@ fn draw_one(inputs: Inputs, turn: Turn, tilt: Tilt, out: Path) {
   var scanned = read_block(inputs)
   angle = View(scanned.extent, turn, tilt)
   scanned.prepare_for(angle.axis)
-  frame = Frame.of(render.draw(scanned, angle, angle.canvas()))
+  frame = render.draw(scanned, angle, angle.canvas())
   save_picture(out, inputs, add => add(png.still(frame)))
 }
 

@@ -1,8 +1,7 @@
 // These tests run the real main on a simulated machine.
 import server/scenarios { CommandResult, read_file, read_file_bytes, run_command, write_file }
 import ./blend { Color }
-import ./fixtures { Grid }
-import ./picture { Picture }
+import ./fixtures { Grid, Picture }
 
 // The densities are letters: a is rock, h is half-clear red, and x is solid blue.
 const lookup = "97 0\n104 0.5 200 0 0\n120 1 0 0 100\n"
@@ -19,7 +18,7 @@ fn with_tool(scene: fn()) {
 }
 
 fn row_of(pixels: List<Color>) -> List<u8> {
-  png.still(Frame.of(Picture { width: pixels.size, height: 1, pixels }))
+  png.still(fixtures.frame_of(Picture { width: pixels.size, height: 1, pixels }))
 }
 
 fn refusal(exit_code: u8, message: Str) -> CommandResult {
@@ -138,7 +137,7 @@ test "a stack of several batches is read in order, with or without light" with s
   angle = View(grid.extent, 80.0, 10.0)
   var scanned = grid.block()
   scanned.prepare_for(angle.axis)
-  expected = png.still(Frame.of(render.draw(scanned, angle, angle.canvas())))
+  expected = png.still(render.draw(scanned, angle, angle.canvas()))
 
   with_tool(() => {
     for z, slice in grid.slices() { write_file("long/{z}.pgm", slice.encode()) }

@@ -1,14 +1,18 @@
 import ./blend { Color }
 
-// The pixels are in rows, from the top left.
-pub data Picture { width: Size, height: Size, pixels: List<Color> }
-  where pixels.size == width * height
-
-pub const black: Color = [0; 3]
-
-// A color in one word, with red in the lowest byte and nothing in the highest. Black is 0.
+// A color in one word, with red in the lowest byte and nothing in the highest.
 pub type Rgb = u32
+pub const black: Rgb = 0
 
 pub inline fn rgb_of(color: Color) -> Rgb {
   u32(color[0]) | (u32(color[1]) << 8) | (u32(color[2]) << 16)
+}
+
+// A rectangle of an image that's black everywhere else. The pixels are in rows, from the top left.
+pub data Patch { left: Int = 0, top: Int = 0, width: Size, height: Size, pixels: List<Rgb> }
+  where pixels.size == width * height
+
+pub inline fn Patch.at(self, x: Int, y: Int) -> Rgb {
+  (column, row) = (x - @left, y - @top)
+  if 0 <= column < @width and 0 <= row < @height { @pixels[row * @width + column] } else { black }
 }

@@ -1,6 +1,6 @@
 // Writes pictures as PNG files, in 8-bit RGB.
 import crc
-import ./picture { Picture, Rgb }
+import ./picture { Rgb }
 import ./zlib
 
 const signature: [u8; 8] = [0x89, 'P', 'N', 'G', '\r', '\n', 0x1a, '\n']
@@ -9,15 +9,6 @@ const frames_per_second = 12
 
 // A compressed picture.
 pub type Frame { pub readonly width: Size, pub readonly height: Size, stream: List<u8> }
-
-pub fn Frame.of(image: Picture) -> Frame {
-  var encoder = Encoder(image.width)
-  for row in image.pixels.chunks(image.width) {
-    encoder.add_row(0, row.map(color => picture.rgb_of(color)))
-  }
-
-  encoder.finish()
-}
 
 // Compresses a picture a row at a time, from the top.
 pub type Encoder { width: Size, height: Size, filtered: List<u8>, compressor: zlib.Compressor }

@@ -1,3 +1,5 @@
+import ./fixtures { Picture }
+
 // Splits a file into its chunks, and checks their checksums.
 fn chunks_of(file: [u8]) -> List<(Text, List<u8>)> {
   expect file.starts_with([137, 80, 78, 71, 13, 10, 26, 10])
@@ -14,7 +16,7 @@ fn chunks_of(file: [u8]) -> List<(Text, List<u8>)> {
 
 test "a still picture has a header, and rows of differences" {
   image = Picture { width: 2, height: 1, pixels: [[10, 20, 30], [10, 25, 29]] }
-  chunks = chunks_of(still(Frame.of(image)))
+  chunks = chunks_of(still(fixtures.frame_of(image)))
   expect chunks.map(chunk => chunk.0) == ["IHDR", "IDAT", "IEND"]
   expect chunks[0].1 == [0, 0, 0, 2, 0, 0, 0, 1, 8, 2, 0, 0, 0]
   expect chunks[1].1 == compress([1, 10, 20, 30, 0, 5, 255])
@@ -27,8 +29,8 @@ fn compress(bytes: [u8]) -> List<u8> {
 }
 
 test "a row's black ends can be left out" (left: u8, middle: List<[u8; 3]>, right: u8) {
-  row = List.filled(left % 3, picture.black) + middle + List.filled(right % 3, picture.black)
-  var filtered: List<u8> = [1], previous = picture.black
+  row = List.filled(left % 3, fixtures.black) + middle + List.filled(right % 3, fixtures.black)
+  var filtered: List<u8> = [1], previous = fixtures.black
   for color in row {
     for k in 0..3 { filtered.push(color[k] -% previous[k]) }
     previous = color
@@ -44,7 +46,12 @@ test "a row's black ends can be left out" (left: u8, middle: List<[u8; 3]>, righ
 }
 
 test "an animation numbers its frames' chunks in one sequence" {
-  frames = [u8(1), 2, 3].map(gray => Frame.of(Picture { width: 1, height: 1, pixels: [[gray; 3]] }))
+  frames = [u8(1), 2, 3].map(gray => fixtures.frame_of(Picture {
+    width: 1,
+    height: 1,
+    pixels: [[gray; 3]],
+  }))
+
   var file = List<u8>()
   animation(frames, piece => file.extend(piece))
   chunks = chunks_of(file)

@@ -3,14 +3,19 @@ import parallel
 import ./block { Block }
 import ./composite
 import ./palette { Palette }
-import ./picture { Picture }
+import ./picture { Patch }
 import ./png { Frame }
 import ./view { Canvas, Extent, Tilt, Turn, View }
 import ./warp
 
-pub fn draw(block: Block, view: View, canvas: Canvas) -> Picture {
-  sheared = composite.sheared_image(block, view, Palette(block.materials, view))
-  warp.straighten(sheared, view, canvas)
+pub fn draw(block: Block, view: View, canvas: Canvas) -> Frame {
+  frame_of(composite.sheared_image(block, view, Palette(block.materials, view)), view, canvas)
+}
+
+fn frame_of(sheared: Patch, view: View, canvas: Canvas) -> Frame {
+  var encoder = png.Encoder(canvas.width())
+  warp.straighten(sheared, view, canvas, (start, row) => encoder.add_row(start, row))
+  encoder.finish()
 }
 
 // An animated PNG numbers two chunks for each frame, and its numbers have to be below 2^31.
@@ -24,13 +29,13 @@ pub fn turntable(edit block: Block, first: Turn, tilt: Tilt, count: FrameCount) 
 
   // The block is only transposed once: the frames that can do without that are drawn first.
   var frames = parallel.map(views, view => {
-    if block.is_ready_for(view.axis) { some(Frame.of(draw(block, view, canvas))) } else { none }
+    if block.is_ready_for(view.axis) { some(draw(block, view, canvas)) } else { none }
   })
 
   if frames.find_where(frame => frame is none) is some(waiting) {
     block.prepare_for(views[waiting].axis)
     frames.parallel_each((i, edit frame) => {
-      if frame is none { frame = Frame.of(draw(block, views[i], canvas)) }
+      if frame is none { frame = draw(block, views[i], canvas) }
     })
   }
 

@@ -1,13 +1,18 @@
 import ./blend { Color, unit }
-import ./fixtures { Grid, rock }
+import ./fixtures { Grid, Picture, rock }
 import ./transfer { Material }
 import ./view { Tilt, Turn }
+
+fn picture_on(scanned: Block, view: View, canvas: Canvas) -> Picture {
+  sheared = composite.sheared_image(scanned, view, Palette(scanned.materials, view))
+  fixtures.straightened(sheared, view, canvas)
+}
 
 fn picture_of(grid: Grid, turn: Turn, tilt: Tilt) -> Picture {
   view = View(grid.extent, turn, tilt)
   var scanned = grid.block()
   scanned.prepare_for(view.axis)
-  draw(scanned, view, view.canvas())
+  picture_on(scanned, view, view.canvas())
 }
 
 // What someone who walks around the block sees. A direction is 1, 2 or 3 for x, y or z, and is
@@ -71,7 +76,7 @@ test "transparent rock looks like nothing, whatever its color" (
 
   expect picture_of(Grid { ..grid, materials: dyed }, turn, tilt) == picture_of(grid, turn, tilt)
   all_rock = Grid { ..grid, materials: List.filled(4, Material { color: dye, opacity: 0 }) }
-  expect picture_of(all_rock, turn, tilt).pixels.all(color => color == picture.black)
+  expect picture_of(all_rock, turn, tilt).pixels.all(color => color == fixtures.black)
 }
 
 // Turns a point as the turntable does, and returns how far right, down and away it ends up.
@@ -119,8 +124,8 @@ fn expect_nothing_cut_off(grid: Grid, turn: Turn, tilt: Tilt) {
   scanned.prepare_for(view.axis)
   Canvas { left, right, top, bottom } = view.canvas()
   roomy = Canvas { left: left - 3, right: right + 3, top: top - 3, bottom: bottom + 3 }
-  expect draw(scanned, view, roomy).pixels.filter(color => color != picture.black)
-    == draw(scanned, view, view.canvas()).pixels.filter(color => color != picture.black)
+  expect picture_on(scanned, view, roomy).pixels.filter(color => color != fixtures.black)
+    == picture_on(scanned, view, view.canvas()).pixels.filter(color => color != fixtures.black)
 }
 
 test "no edge of the block is cut off" (turn: i16, tilt: i8) {
@@ -173,6 +178,6 @@ test "a turntable's frames are its views in order, on one canvas" (
   expect frames.size == 3
   for i, view in views {
     scanned.prepare_for(view.axis)
-    expect frames[i] == Frame.of(draw(scanned, view, canvas))
+    expect frames[i] == fixtures.frame_of(picture_on(scanned, view, canvas))
   }
 }
