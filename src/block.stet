@@ -4,36 +4,19 @@
 // block holds just one of the two at a time, which halves its memory.
 import ./pgm { Format }
 import ./runs { Run, Sample, Sheet }
-import ./transfer { Material }
+import ./legend { Legend }
 import ./view { Axis, Extent }
 
 pub type Block {
   pub readonly extent: Extent,
-  pub readonly materials: List<Material>,  // One for each density.
+  pub readonly legend: Legend,
   sheets: List<Sheet>,
   is_by_columns: Bool,
 }
 
-pub fn visibility(materials: [Material]) -> List<Bool> {
-  // Only what the table makes wholly transparent is left out.
-  claim result.size == materials.size
-  claim every density, material in materials { result[density] == (material.opacity != 0) }
-
-  materials.map(material => material.opacity > 0)
-}
-
-// The sheets have to be by rows, and made with the materials' `visibility`.
-pub fn Block.new(
-  format: Format,
-  take materials: List<Material>,
-  take sheets: List<Sheet>,
-) -> Block {
-  Block {
-    extent: [format.width, format.height, sheets.size],
-    materials,
-    sheets,
-    is_by_columns: false,
-  }
+// The sheets have to be by rows, and made with this legend.
+pub fn Block.new(format: Format, take legend: Legend, take sheets: List<Sheet>) -> Block {
+  Block { extent: [format.width, format.height, sheets.size], legend, sheets, is_by_columns: false }
 }
 
 pub fn Block.is_empty(self) -> Bool { @sheets.all(sheet => sheet.samples.is_empty()) }

@@ -1,3 +1,4 @@
+import ./legend
 import ./fixtures { Grid }
 import ./transfer { Material }
 import ./view { Tilt, Turn }
@@ -45,8 +46,8 @@ fn fast_sheared_image(grid: Grid, view: View, palette: Palette) -> Patch {
 
 fn expect_same_as_plain(grid: Grid, turn: Turn, tilt: Tilt) {
   view = View(grid.extent, turn, tilt)
-  palette = Palette(grid.materials, view)
-  expect fast_sheared_image(grid, view, palette) == plain_sheared_image(grid, view, palette)
+  expect fast_sheared_image(grid, view, Palette(legend.Legend(grid.materials).materials, view))
+    == plain_sheared_image(grid, view, Palette(grid.materials, view))
 }
 
 test "skipping runs never changes a pixel" (turn: i16, tilt: i8, is_lit: Bool) {

@@ -2,7 +2,8 @@
 import sim
 import ./blend { Color, Level, unit }
 import ./block { Block }
-import ./light { Surroundings }
+import ./legend { Legend }
+import ./light { Neighbors }
 import ./pgm { Format, Side, Slice }
 import ./runs { Sample, Sheet }
 import ./transfer { Material }
@@ -38,9 +39,13 @@ pub fn Grid.density(self, at: [Int; 3]) -> u16? {
   @densities[(at[2] * @extent[1] + at[1]) * @extent[0] + at[0]]
 }
 
+// Its material is numbered by its density.
 pub fn Grid.sample(self, at: [Int; 3]) -> Sample? {
-  density = try @density(at)
-  if not @is_lit { return Sample { density } }
+  Sample { material: try @density(at), facing: @facing(at) }
+}
+
+pub fn Grid.facing(self, at: [Int; 3]) -> light.Facing {
+  if not @is_lit { return light.unlit }
   var change = [0; 3]
   for k in 0..3 {
     var before = at, after = at
@@ -49,34 +54,29 @@ pub fn Grid.sample(self, at: [Int; 3]) -> Sample? {
     change[k] = Int(@density(after) else 0) - (@density(before) else 0)
   }
 
-  Sample { density, facing: light.facing_of(change) }
+  facing_of(change)
+}
+
+pub fn Grid.format(self) -> Format {
+  Format { width: @extent[0], height: @extent[1], max_density: u16(@materials.size - 1) }
 }
 
 pub fn Grid.slices(self) -> List<Slice> {
-  format = Format { width: @extent[0], height: @extent[1], max_density: u16(@materials.size - 1) }
-  @densities.chunks(format.width * format.height)
-    .map(part => Slice { format, densities: copy part })
+  @densities.chunks(@extent[0] * @extent[1]).map(part => pgm.decode(pgm.encode(@format(), part)))
 }
 
 pub fn Grid.block(self) -> Block {
-  slices = @slices()
-  is_visible = block.visibility(@materials)
-  outside = Slice.empty(slices[0].format)
-  padded = [outside] + slices + [outside]
+  (slices, key) = (@slices(), Legend(@materials))
   sheets = List.filled_by(slices.size, z => {
-    var sheet = Sheet.of(slices[z], is_visible)
-    if @is_lit {
-      sheet.add_facings(Surroundings {
-        before: padded[z],
-        slice: padded[z + 1],
-        after: padded[z + 2],
-      })
+    around = Neighbors {
+      before: slices.get(z - 1)?.body() else [],
+      after: slices.get(z + 1)?.body() else [],
     }
 
-    sheet
+    Sheet.of(slices[z], key, if @is_lit { around } else { none })
   })
 
-  Block(slices[0].format, @materials, sheets)
+  Block(@format(), key, sheets)
 }
 
 pub const rock = Material { color: [90, 80, 70], opacity: 0 }
@@ -93,10 +93,13 @@ pub fn any_grid() -> Grid {
     opacity: sim.one_of(opacities),
   })
 
+  // Some grids have enough densities to need two bytes.
+  shades = sim.one_of([1, 1, 50, 200])
+  by_density = materials.flat_map(material => List.filled(shades, material))
   streak = sim.one_of([1, 4, 100])
   var density: u16 = 0
-  Grid.filled_by(extent, materials, _ => {
-    if Sim.below(streak) == 0 { density = u16(Sim.below(4)) }
+  Grid.filled_by(extent, by_density, _ => {
+    if Sim.below(streak) == 0 { density = u16(Sim.below(by_density.size)) }
     density
   })
 }
@@ -131,3 +134,24 @@ pub fn straightened(sheared: Patch, angle: View, canvas: Canvas) -> Picture {
 
   Picture { width: canvas.width(), height: canvas.height(), pixels }
 }
+
+const steps = 16
+const leans = 2 * steps + 1
+
+// The plain version of a facing, in whole numbers.
+pub fn facing_of(change: [Int; 3]) -> light.Facing {
+  [x, y, z] = change
+  (axis, main, first, second) = if x.abs() >= max(y.abs(), z.abs()) {
+    (0, x, y, z)
+  } else if y.abs() >= z.abs() {
+    (1, y, z, x)
+  } else {
+    (2, z, x, y)
+  }
+
+  if main == 0 { return light.unlit }
+  u16(1 + (axis * leans + lean(first, main)) * leans + lean(second, main))
+}
+
+// Rounds `steps * sideways / main`, and adds `steps` so that it isn't negative.
+fn lean(sideways: Int, main: Int) -> Int { (2 * steps * sideways + leans * main) / (2 * main) }

@@ -2,7 +2,7 @@
 // fastest. That's worked out once, and stored as a small code, so a view only has to light each
 // code.
 import vectors { vec3 }
-import ./pgm { Slice }
+import ./raw { Words, lanes }
 import ./view { View }
 
 // Opposite directions are lit alike, and share a code. It says which axis is nearest, and how far
@@ -16,41 +16,79 @@ pub type Facing = u16 where it < facing_count
 // A sample that faces no way keeps the table's color.
 pub const unlit: Facing = 0
 
-// A slice, and its neighbors in the stack.
-pub data Surroundings { before: read Slice, slice: read Slice, after: read Slice }
-
-pub fn Surroundings.facing(self, x: Int, y: Int) -> Facing {
-  facing_of([
-    density(@slice, x + 1, y) - density(@slice, x - 1, y),
-    density(@slice, x, y + 1) - density(@slice, x, y - 1),
-    density(@after, x, y) - density(@before, x, y),
-  ])
+// A line of samples, and the four lines beside it. There's nothing outside the scan, so a line
+// there is all zeros, and a bone that's cut off by the scan's edge has a flat end.
+pub data Surroundings {
+  is_wide: Bool,
+  along: vectors.Axis,
+  line: [u8],
+  first: Neighbors,  // These are across the other two axes, in the order x, y, z.
+  second: Neighbors,
 }
 
-// There's nothing outside the scan, so a bone that's cut off by its edge has a flat end.
-inline fn density(slice: Slice, x: Int, y: Int) -> Int {
-  (width, height) = (slice.format.width, slice.format.height)
-  if 0 <= x < width and 0 <= y < height { slice.densities[y * width + x] } else { 0 }
-}
+pub data Neighbors { before: [u8], after: [u8] }
 
-pub inline fn facing_of(change: [Int; 3]) -> Facing {
-  [x, y, z] = change
-  (axis, main, first, second) = if x.abs() >= max(y.abs(), z.abs()) {
-    (0, x, y, z)
-  } else if y.abs() >= z.abs() {
-    (1, y, z, x)
-  } else {
-    (2, z, x, y)
+// Returns the facings of the samples from `at` on.
+pub inline fn Surroundings.facings(self, at: Size) -> Words {
+  ahead = change_between(@line, at - 1, @line, at + 1, @is_wide)
+  first = change_between(@first.before, at, @first.after, at, @is_wide)
+  second = change_between(@second.before, at, @second.after, at, @is_wide)
+  (x, y, z) = match @along {
+    0 => (ahead, first, second)
+    1 => (first, ahead, second)
+    else => (first, second, ahead)
   }
 
-  if main == 0 { return unlit }
-  u16(1 + (axis * leans + lean(first, main)) * leans + lean(second, main))
+  facings_of(x, y, z)
 }
 
-// Rounds `steps * sideways / main`, and adds `steps` so that it isn't negative.
-inline fn lean(sideways: Int, main: Int) -> Int {
-  (2 * steps * sideways + leans * main) / (2 * main)
+pub type Changes = [F32; lanes]
+
+inline fn change_between(before: [u8], from: Int, after: [u8], to: Int, is_wide: Bool) -> Changes {
+  change_of(raw.padded_densities(before, is_wide, from), raw.padded_densities(after, is_wide, to))
 }
+
+pub inline fn change_of(before: Words, after: Words) -> Changes {
+  var changes = [F32(0); lanes]
+  for k in 0..lanes { changes[k] = F32(i32.wrap(after[k] -% before[k])) }
+  changes
+}
+
+// A lean is `steps * sideways / main`, rounded with halves going up. Floats give exactly that: a
+// ratio of 16-bit changes that isn't on a half is at least 2^-17 from one, its error is below
+// 2^-18, and this nudge is between the two.
+const nudge: F32 = 1.0 / 262_144.0
+
+// Adding this rounds a small float to a whole number, which is then in the low bits of the sum.
+const rounder: F32 = 12_582_912.0
+
+pub inline fn facings_of(x: Changes, y: Changes, z: Changes) -> Words {
+  var facings = [u32(0); lanes]
+  for k in 0..lanes {
+    is_y = y[k].abs() >= z[k].abs()
+    other = if is_y { y[k] } else { z[k] }
+    is_x = x[k].abs() >= other.abs()
+    main = if is_x { x[k] } else { other }
+    first = if is_x { y[k] } else if is_y { z[k] } else { x[k] }
+    second = if is_x { z[k] } else if is_y { x[k] } else { y[k] }
+    upright = if is_x {
+      upright_facing(0)
+    } else if is_y {
+      upright_facing(1)
+    } else {
+      upright_facing(2)
+    }
+
+    scale = F32(steps) / main
+    first_lean = (first * scale + nudge + rounder) - rounder
+    code = (second * scale + nudge + rounder) + (first_lean * F32(leans) + upright)
+    facings[k] = if main == 0.0 { u32(unlit) } else { code.bits() & 0xffff }
+  }
+
+  facings
+}
+
+inline fn upright_facing(axis: Int) -> F32 { F32(1 + (axis * leans + steps) * leans + steps) }
 
 fn direction_of(facing: Facing) -> vectors.Vec3<F64> {
   require facing != unlit

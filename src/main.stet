@@ -72,7 +72,7 @@ fn read_table(path: Path) -> Table {
 
 fn read_block(inputs: Inputs) -> Block {
   lookup = read_table(inputs.table)
-  scanned = stack.load(inputs.scan, lookup, inputs.is_lit) catch e {
+  scanned = stack.Scan.open(inputs.scan, lookup, inputs.is_lit).block() catch e {
     fail Failure.bad_input(match e {
       io.Error(reason) => reason.unquoted()
       stack.Problem(:no_slices) => "the scan's folder has no .pgm files"
@@ -83,7 +83,7 @@ fn read_block(inputs: Inputs) -> Block {
   }
 
   if scanned.is_empty() {
-    highest = scanned.materials.size - 1
+    highest = scanned.legend.max_density()
     Log.line("fossil: the table hides every sample. This scan's densities are from 0 to {highest}")
   }
 
@@ -158,7 +158,7 @@ fn write_sample(width: Width, folder: Path) {
   io.make_folders("{folder}/scan")
   specimen = Specimen(width)
   _ = cores.map(List.filled_by(specimen.depth, z => z), z => {
-    io.save("{folder}/scan/slice-{z}.pgm", specimen.slice(z).encode(), durable: false)
+    io.save("{folder}/scan/slice-{z}.pgm", specimen.slice_file(z), durable: false)
   })
 
   io.save("{folder}/bone.txt", sample.bone_table)

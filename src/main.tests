@@ -140,7 +140,7 @@ test "a stack of several batches is read in order, with or without light" with s
   expected = png.still(render.draw(scanned, angle, angle.canvas()))
 
   with_tool(() => {
-    for z, slice in grid.slices() { write_file("long/{z}.pgm", slice.encode()) }
+    for z, slice in grid.slices() { write_file("long/{z}.pgm", slice.file) }
     flag = if is_lit { "--light" } else { "" }
     expect run_command("draw long table -o a.png --turn 80 --tilt 10 {flag}") == CommandResult {}
     expect read_file_bytes("a.png") == expected

@@ -1,4 +1,4 @@
-// The paint of each density, and the shade of each facing, in one view.
+// The paint of each material, and the shade of each facing, in one view.
 import ./blend { Level, Paint, unit }
 import ./light { Brightness, full_brightness }
 import ./runs { Sample }
@@ -23,7 +23,7 @@ pub fn Palette.new(materials: [Material], view: View) -> Palette {
 
 pub inline fn Palette.paint(self, sample: Sample) -> Paint {
   shade = @shades[sample.facing]
-  var paint = @paints[sample.density]
+  var paint = @paints[sample.material]
   for k in 0..4 { paint[k] = paint[k] * shade[k] / full_brightness }
   paint
 }

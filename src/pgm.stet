@@ -10,13 +10,23 @@ pub type MaxDensity = u16 where it >= 1
 // What a PGM's header says. All the slices of a scan have the same one.
 pub data Format { width: Side, height: Side, max_density: MaxDensity }
 
-// The densities are in rows, from the top left.
-pub data Slice { format: Format, densities: List<u16> }
-  where densities.size == format.width * format.height
+pub fn Format.is_wide(self) -> Bool { @max_density > 255 }
 
-pub fn Slice.empty(format: Format) -> Slice {
-  Slice { format, densities: List.filled(format.width * format.height, u16(0)) }
+pub fn Format.sample_bytes(self) -> Size {
+  if @is_wide() { 2 } else { 1 }
 }
+
+pub fn Format.row_bytes(self) -> Size { @width * @sample_bytes() }
+
+// A slice stays in the form of its file, since most of its samples are only ever glanced at.
+pub type Slice { pub readonly format: Format, pub readonly file: List<u8>, body_start: Size }
+  where body_start <= file.size
+
+// The densities are in rows, from the top left. One that has two bytes has the high one first.
+pub fn Slice.body(self) -> [u8] { @file[@body_start..] }
+
+// Gives up the memory, to read another file into.
+pub fn Slice.into_file(take self) -> List<u8> { take @file }
 
 pub table Problem | message: Str {
   not_pgm         | "it isn't a binary PGM file, which starts with P5"
@@ -31,7 +41,7 @@ pub table Problem | message: Str {
 const whitespace = ascii_set(" \t\r\n")
 const digits = ascii_set("0123456789")
 
-pub fn decode(file: [u8]) -> Slice {
+pub fn decode(take file: List<u8>) -> Slice {
   if not file.starts_with("P5") { fail Problem.not_pgm }
   var at: Size = 2
   width = Side.of(read_number(file, edit at)) else fail Problem.bad_size
@@ -43,22 +53,19 @@ pub fn decode(file: [u8]) -> Slice {
   if not whitespace.has(separator) { fail Problem.bad_header }
   body = file[at + 1..]
 
+  format = Format { width, height, max_density }
   count = width * height
-  is_wide = max_density > 255
-  expected_size = if is_wide { 2 * count } else { count }
+  expected_size = if format.is_wide() { 2 * count } else { count }
   if body.size < expected_size { fail Problem.cut_short }
   if body.size > expected_size { fail Problem.too_long }
 
-  var densities = List.filled(count, u16(0))
-  highest = if is_wide {
-    read_wide(body, edit densities)
-  } else {
-    read_narrow(body, edit densities)
+  // No sample can be above the usual maximums.
+  if max_density != 255 and max_density != 65_535 {
+    highest = if format.is_wide() { highest_wide(body) } else { highest_narrow(body) }
+    if highest > max_density { fail Problem.too_dense }
   }
 
-  if highest > max_density { fail Problem.too_dense }
-
-  Slice { format: Format { width, height, max_density }, densities }
+  Slice { format, file, body_start: at + 1 }
 }
 
 // Reads a number of the header, after the whitespace and comments that come before it.
@@ -77,36 +84,22 @@ fn read_number(file: [u8], edit at: Size) -> Int {
   file[start..at].to_int() else fail Problem.bad_header
 }
 
-// Reads samples of one byte each, and returns the highest.
-simd fn read_narrow(body: [u8], edit densities: [u16]) -> u16 {
-  require body.size == densities.size
-
-  var highest: u16 = 0
-  for i in 0..densities.size {
-    densities[i] = body[i]
-    highest = max(highest, densities[i])
-  }
-
+simd fn highest_narrow(body: [u8]) -> u16 {
+  var highest: u8 = 0
+  for density in body { highest = max(highest, density) }
   highest
 }
 
-// Reads samples of two bytes each, and returns the highest.
-simd fn read_wide(body: [u8], edit densities: [u16]) -> u16 {
-  require body.size == 2 * densities.size
-
+simd fn highest_wide(body: [u8]) -> u16 {
   var highest: u16 = 0
-  for i in 0..densities.size {
-    densities[i] = body.load_be16(2 * i)
-    highest = max(highest, densities[i])
-  }
-
+  for i in 0..body.size / 2 { highest = max(highest, body.load_be16(2 * i)) }
   highest
 }
 
-pub fn Slice.encode(self) -> List<u8> {
-  var file = copy "P5\n{@format.width} {@format.height}\n{@format.max_density}\n".bytes
-  for density in @densities {
-    if @format.max_density > 255 { file.push(u8(density >> 8)) }
+pub fn encode(format: Format, densities: [u16]) -> List<u8> {
+  var file = copy "P5\n{format.width} {format.height}\n{format.max_density}\n".bytes
+  for density in densities {
+    if format.is_wide() { file.push(u8(density >> 8)) }
     file.push(u8(density & 0xff))
   }
 

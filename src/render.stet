@@ -9,7 +9,11 @@ import ./view { Canvas, Extent, Tilt, Turn, View }
 import ./warp
 
 pub fn draw(block: Block, view: View, canvas: Canvas) -> Frame {
-  frame_of(composite.sheared_image(block, view, Palette(block.materials, view)), view, canvas)
+  frame_of(
+    composite.sheared_image(block, view, Palette(block.legend.materials, view)),
+    view,
+    canvas,
+  )
 }
 
 fn frame_of(sheared: Patch, view: View, canvas: Canvas) -> Frame {

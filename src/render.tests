@@ -4,7 +4,7 @@ import ./transfer { Material }
 import ./view { Tilt, Turn }
 
 fn picture_on(scanned: Block, view: View, canvas: Canvas) -> Picture {
-  sheared = composite.sheared_image(scanned, view, Palette(scanned.materials, view))
+  sheared = composite.sheared_image(scanned, view, Palette(scanned.legend.materials, view))
   fixtures.straightened(sheared, view, canvas)
 }
 
@@ -75,7 +75,11 @@ test "transparent rock looks like nothing, whatever its color" (
   })
 
   expect picture_of(Grid { ..grid, materials: dyed }, turn, tilt) == picture_of(grid, turn, tilt)
-  all_rock = Grid { ..grid, materials: List.filled(4, Material { color: dye, opacity: 0 }) }
+  all_rock = Grid {
+    ..grid,
+    materials: List.filled(grid.materials.size, Material { color: dye, opacity: 0 }),
+  }
+
   expect picture_of(all_rock, turn, tilt).pixels.all(color => color == fixtures.black)
 }
 

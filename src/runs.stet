@@ -1,9 +1,11 @@
 // A slice with its transparent runs taken out. Memory and time then depend on how much of the
 // block is visible, and not on how large it is.
-import ./light { Facing, Surroundings }
+import ./legend { Legend }
+import ./light { Facing, Neighbors, Surroundings }
 import ./pgm { Side, Slice }
+import ./raw { lanes, row_of }
 
-pub data Sample { density: u16, facing: Facing = light.unlit }
+pub data Sample { material: u16, facing: Facing = light.unlit }
 
 // The visible samples from `start` up to `end` in a line. They begin at `samples[first]`.
 pub data Run { start: u32, end: u32, first: Size }
@@ -21,47 +23,68 @@ pub fn Sheet.line(self, number: Int) -> [Run] {
   @runs[@line_starts[number]..@line_starts[number + 1]]
 }
 
-// Makes a sheet whose lines are the slice's rows. `is_visible` has an entry for each density.
-pub fn Sheet.of(slice: Slice, is_visible: [Bool]) -> Sheet {
-  width = slice.format.width
-  faintest = u16.of(is_visible.find(true) else is_visible.size) else u16.max_value()
-  var sheet = Sheet { line_length: width, line_starts: [0], runs: [], samples: [] }
-  for row in slice.densities.chunks(width) {
-    var x = next_visible(row, 0, faintest, is_visible)
-    while x < row.size {
-      start = x
-      while x < row.size and is_visible[row[x]] { x += 1 }
-      sheet.runs.push(Run { start: u32(start), end: u32(x), first: sheet.samples.size })
-      for density in row[start..x] { sheet.samples.push(Sample { density }) }
-      x = next_visible(row, x, faintest, is_visible)
+// Makes a sheet whose lines are the slice's rows. To light it, pass the bodies of the slices on
+// either side, which are empty beyond the ends of the stack.
+pub simd fn Sheet.of(slice: Slice, legend: Legend, lit_by: Neighbors?) -> Sheet {
+  (format, body) = (slice.format, slice.body())
+  (width, is_wide) = (format.width, format.is_wide())
+  zeros = List.filled(format.row_bytes(), u8(0))
+  var sheet = Sheet { line_length: width, line_starts: [], runs: [], samples: [] }
+  sheet.line_starts.reserve_exact(format.height + 1)
+  var at = next_visible(body, is_wide, 0, legend)
+  while at < width * format.height {
+    (y, start) = (at / width, at % width)
+    row = body.chunk(y, zeros.size)
+    var end = start + 1
+    while end < width and legend.is_visible[raw.density(row, is_wide, end)] { end += 1 }
+
+    sheet.line_starts.grow_to(y + 1, sheet.runs.size)
+    sheet.runs.push(Run { start: u32(start), end: u32(end), first: sheet.samples.size })
+    for x in start..end by lanes {
+      var facings = [u32(light.unlit); lanes]
+      if lit_by is some(slices) {
+        facings = Surroundings {
+          is_wide,
+          along: 0,
+          line: row,
+          first: Neighbors {
+            before: row_of(body, y - 1, zeros),
+            after: row_of(body, y + 1, zeros),
+          },
+          second: Neighbors {
+            before: row_of(slices.before, y, zeros),
+            after: row_of(slices.after, y, zeros),
+          },
+        }.facings(x)
+      }
+
+      for k in 0..min(lanes, end - x) {
+        material = legend.numbers[raw.density(row, is_wide, x + k)]
+        sheet.samples.push(Sample { material, facing: u16(facings[k]) })
+      }
     }
 
-    sheet.line_starts.push(sheet.runs.size)
+    at = next_visible(body, is_wide, y * width + end, legend)
   }
 
+  sheet.line_starts.grow_to(format.height + 1, sheet.runs.size)
   sheet
 }
 
-// Returns the row's size if the rest of it is transparent. Air and rock are usually less dense than
-// anything that's visible, so most of a row is passed over by a comparison that can be vectorized.
-simd fn next_visible(row: [u16], from: Size, faintest: u16, is_visible: [Bool]) -> Size {
-  var x = from
-  loop {
-    x += row[x..].find_where(density => density >= faintest) else return row.size
-    if is_visible[row[x]] { return x }
-    x += 1
-  }
-}
-
-// Works out which way each sample faces. The sheet's lines have to be the slice's rows.
-pub fn Sheet.add_facings(edit self, around: Surroundings) {
-  for y in 0..@line_starts.size - 1 {
-    for run in @runs[@line_starts[y]..@line_starts[y + 1]] {
-      for i, edit sample in @samples[run.first..run.first + (run.end - run.start)] {
-        sample.facing = around.facing(run.start + i, y)
-      }
+// Returns the number of samples if the rest are all transparent.
+inline fn next_visible(body: [u8], is_wide: Bool, from: Size, legend: Legend) -> Size {
+  count = if is_wide { body.size / 2 } else { body.size }
+  var at = from
+  while at < count {
+    at = raw.find_near(body, is_wide, at, legend.visible)
+    stop = min(at + lanes, count)
+    while at < stop {
+      if legend.is_visible[raw.density(body, is_wide, at)] { return at }
+      at += 1
     }
   }
+
+  count
 }
 
 // Returns the same samples, with columns for lines in place of rows, or the other way around.

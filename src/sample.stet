@@ -2,7 +2,7 @@
 // here are in block widths, from the block's middle.
 import random
 import vectors { vec3 }
-import ./pgm { Format, Side, Slice }
+import ./pgm { Format, Side }
 
 pub const bone_table = """
   # DENSITY OPACITY RED GREEN BLUE
@@ -145,7 +145,7 @@ fn Specimen.rock_density(self, point: Point) -> F64 {
   air + (rock + layers - air) * @share_inside(corner.length() - 0.09 + lumps)
 }
 
-pub fn Specimen.slice(self, z: Int) -> Slice {
+pub fn Specimen.slice_file(self, z: Int) -> List<u8> {
   (width, height) = (@format.width, @format.height)
   step = 1.0 / F64(width)
   var noise = random.stream(1, z), densities = List<u16>()
@@ -169,5 +169,5 @@ pub fn Specimen.slice(self, z: Int) -> Slice {
     }
   }
 
-  Slice { format: @format, densities }
+  pgm.encode(@format, densities)
 }

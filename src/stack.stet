@@ -1,56 +1,97 @@
-// Reads a scan, which is a folder with a PGM file for each slice. Each slice is turned into runs as
-// it's read, so the whole scan is never in memory.
+// Reads a scan, which is a folder with a PGM file for each slice.
 import cores
 import io
 import ./block { Block }
-import ./light { Surroundings }
+import ./legend { Legend }
+import ./light { Neighbors }
 import ./pgm { Format, Slice }
 import ./runs { Sheet }
 import ./transfer { Table }
 
 pub type Problem = no_slices | damaged(name: Text, pgm.Problem) | unlike(name: Text, first: Text)
 
-// A core reads this many slices in a row, and the one at either end for their lighting.
-const batch_size = 16
+pub type Scan {
+  folder: Path,
+  names: List<Text>,
+  pub readonly format: Format,
+  pub readonly legend: Legend,
+  pub readonly is_lit: Bool,
+}
 
-pub fn load(folder: Path, lookup: Table, is_lit: Bool) -> Block {
+// This only reads the first slice.
+pub fn Scan.open(folder: Path, lookup: Table, is_lit: Bool) -> Scan {
   names = slice_names(io.list_names(folder))
   first = names.first() else fail Problem.no_slices
-  format = read_slice(folder, first).format
-  materials = lookup.materials(format.max_density)
-  is_visible = block.visibility(materials)
-  starts = List.filled_by(names.size.ceil_div(batch_size), n => n * batch_size)
-  batches = cores.map(starts, start => {
-    var sheets = List<Sheet>()
-    var before = slice_at(start - 1, folder, names, format)
-    var slice = slice_at(start, folder, names, format)
-    for z in start..min(start + batch_size, names.size) {
-      after = slice_at(z + 1, folder, names, format)
-      var sheet = Sheet.of(slice, is_visible)
-      if is_lit { sheet.add_facings(Surroundings { before, slice, after }) }
-      sheets.push(sheet)
-      before = replace(edit slice, after)
-    }
+  format = read_slice(folder, first, []).format
+  Scan { folder, names, format, legend: Legend(lookup.materials(format.max_density)), is_lit }
+}
 
-    sheets
+// Reads a slice into the memory of one that's finished with, if there is one.
+pub fn Scan.slice(self, z: Int, take spare: Slice? = none) -> Slice {
+  memory = if take spare is some(finished) { finished.into_file() } else { List<u8>() }
+  slice = read_slice(@folder, @names[z], memory)
+  if slice.format != @format { fail Problem.unlike(@names[z], @names[0]) }
+  slice
+}
+
+fn read_slice(folder: Path, name: Str, take file: List<u8>) -> Slice {
+  path: Path = "{folder}/{name}"
+
+  // If anything is amiss, the ordinary read tries again, or says what's wrong.
+  refill(edit file, path) catch _ { file = io.read(path) }
+  pgm.decode(file) catch problem { fail Problem.damaged(name, problem) }
+}
+
+fn refill(edit bytes: List<u8>, path: Path) {
+  file = io.open(path)
+  before = file.stat()
+  if before.kind != :file { fail file.error(:not_file) }
+
+  // The extra byte would show a file that's longer than it says.
+  bytes.grow_to(before.size + 1, 0)
+  count = file.read_at(0, edit bytes)
+  if count != before.size or file.stat() != before { fail file.error(:changed) }
+  bytes.truncate(count)
+}
+
+// A core reads up to this many slices in a row, and the one at either end for their lighting.
+const max_batch_size = 40
+
+// Each slice is turned into runs as it's read, so the whole scan is never in memory.
+pub fn Scan.block(self) -> Block {
+  depth = @names.size
+  count = min(depth.ceil_div(max_batch_size).round_up(cores.count()), depth.ceil_div(4))
+  batches = cores.map(List.filled_by(count, n => n), n => {
+    @sheets(n * depth / count, (n + 1) * depth / count)
   })
 
   var sheets = List<Sheet>()
   for batch in take batches { sheets.append(batch) }
-  Block(format, materials, sheets)
+  Block(@format, @legend, sheets)
 }
 
-// Beyond the ends of the stack, a slice is empty.
-fn slice_at(z: Int, folder: Path, names: [Text], format: Format) -> Slice {
-  name = names.get(z) else return Slice.empty(format)
-  slice = read_slice(folder, name)
-  if slice.format != format { fail Problem.unlike(name, names[0]) }
-  slice
-}
+fn Scan.sheets(self, from: Int, to: Int) -> List<Sheet> {
+  var sheets = List<Sheet>(), spare: Slice? = none
+  if not @is_lit {
+    for z in from..to {
+      slice = @slice(z, spare.take())
+      sheets.push(Sheet.of(slice, @legend, none))
+      spare = slice
+    }
 
-fn read_slice(folder: Path, name: Str) -> Slice {
-  file = io.read("{folder}/{name}")
-  pgm.decode(file) catch problem { fail Problem.damaged(name, problem) }
+    return sheets
+  }
+
+  var before: Slice? = if from > 0 { @slice(from - 1) } else { none }
+  var slice = @slice(from)
+  for z in from..to {
+    after: Slice? = if z + 1 < @names.size { @slice(z + 1, spare.take()) } else { none }
+    around = Neighbors { before: before?.body() else [], after: after?.body() else [] }
+    sheets.push(Sheet.of(slice, @legend, around))
+    if take after is some(next) { spare = replace(edit before, replace(edit slice, next)) }
+  }
+
+  sheets
 }
 
 // Picks out the slices, and puts them in order. Hidden files are left out, since a Mac leaves one

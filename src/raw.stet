@@ -1,0 +1,61 @@
+// Densities as a file has them, in one byte each, or if they're wide, in two with the high one
+// first.
+import masks
+
+pub const lanes = 16
+
+// One number for each of several samples in a row, which makes a vector.
+pub type Words = [u32; lanes]
+
+pub inline fn density(bytes: [u8], is_wide: Bool, at: Int) -> u16 {
+  if is_wide { bytes.load_be16(2 * at) } else { bytes[at] }
+}
+
+// Returns the densities from `at` on, which all have to be there.
+pub inline fn densities(bytes: [u8], is_wide: Bool, at: Size) -> Words {
+  var words = [u32(0); lanes]
+  if is_wide {
+    part = bytes[2 * at..2 * at + 2 * lanes]
+    for k in 0..lanes { words[k] = part.load_be16(2 * k) }
+  } else {
+    part = bytes[at..at + lanes]
+    for k in 0..lanes { words[k] = part[k] }
+  }
+
+  words
+}
+
+// Returns the densities from `at` on, with 0 for those beyond either end.
+pub inline fn padded_densities(bytes: [u8], is_wide: Bool, at: Int) -> Words {
+  count = if is_wide { bytes.size / 2 } else { bytes.size }
+  if 0 <= at <= count - lanes { return densities(bytes, is_wide, at) }
+  var words = [u32(0); lanes]
+  for i in max(at, 0)..min(at + lanes, count) { words[i - at] = density(bytes, is_wide, i) }
+  words
+}
+
+// Returns a row that's as long as `zeros`, or `zeros` itself if there's no such row.
+pub inline fn row_of(rows: [u8], number: Int, zeros: [u8]) -> [u8] {
+  rows.slice(number * zeros.size, (number + 1) * zeros.size) else zeros
+}
+
+// The densities from `low` to `high`, including both. There are none if `low` is the higher.
+pub data Range { low: u16, high: u16 }
+
+// Returns the first sample from `from` on that may be in the range, or else the number of samples.
+// Only the high byte of a wide one is looked at.
+pub inline fn find_near(bytes: [u8], is_wide: Bool, from: Size, range: Range) -> Size {
+  shift = Int(is_wide)
+  (low, high) = (u8(range.low >> (8 * shift)), u8(range.high >> (8 * shift)))
+  high_bytes: u64 = if is_wide { 0x5555_5555_5555_5555 } else { u64.max_value() }
+  var at: Size = from << shift
+  while at + 64 <= bytes.size {
+    part = bytes[at..at + 64]
+    found = masks.bitmask_x64(k => (part[k] >= low) & (part[k] <= high)) & high_bytes
+    if found != 0 { return (at + masks.first_set_bit(found)) >> shift }
+    at += 64
+  }
+
+  while at < bytes.size and not (low <= bytes[at] <= high) { at += 1 + shift }
+  at >> shift
+}
