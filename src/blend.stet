@@ -38,11 +38,16 @@ fn scale(channel: u8, coverage: Level) -> Level { (u32(channel) * coverage + 127
 
 inline fn light_through(pixel: Pixel) -> u32 { (full - pixel[opacity]) >> level_bits }
 
+// The same from the opacity's sum alone. Vector code leaves out the check that it's at most `full`,
+// which `add_behind` claims that it always is.
+pub inline fn light_behind(opacity_sum: u32) -> u32 { (full -% opacity_sum) >> level_bits }
+
 pub inline fn is_opaque(pixel: Pixel) -> Bool { light_through(pixel) == 0 }
 
 // Returns the pixel with one more sample behind all those that it has.
 pub inline fn add_behind(pixel: Pixel, paint: Paint) -> Pixel {
   claim every k in 0..4 { result[k] == pixel[k] + light_through(pixel) * paint[k] }
+  claim result[opacity] <= full
 
   // These two are why runs can be skipped.
   claim if paint == clear { result == pixel }
@@ -64,6 +69,13 @@ pub inline fn color_of(pixel: Pixel) -> Color {
 }
 
 inline fn channel_of(sum: u32) -> u8 { u8((Int(sum) * 255 + full / 2) / full) }
+
+// The same in 32 bits, for vector code.
+pub inline fn narrow_channel_of(sum: u32) -> u32 {
+  claim if sum <= full { result == channel_of(sum) }
+
+  (sum -% ((sum +% 255) >> 8) +% (1 << 22)) >> 23
+}
 
 pub proof fn solid_paint_keeps_its_color(color: Color) {
   claim if add_behind(empty, paint_of(color, unit)) returns pixel { color_of(pixel) == color }

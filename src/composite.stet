@@ -8,35 +8,17 @@ import ./block { Block, Line }
 import ./palette { Palette }
 import ./picture { Patch }
 import ./runs { Run }
-import ./view { Axis, View, subpixels }
+import ./view { Axis, Placement, View, Weight, subpixels }
 
 // Cores take bands of this many rows, which stay in the cache while all the slices pass over them.
 const band_rows = 8
-
-type Weight = u32 where it <= subpixels
-
-// A slice's sample n lands on pixel `whole + n`, apart from `spill` subpixels that go on the next.
-data Shift { whole: Size, spill: Weight }
-data Placement { slice: Size, along: Shift, stacked: Shift }
-
-fn shift_of(offset: Size) -> Shift {
-  Shift { whole: offset / subpixels, spill: u32(offset % subpixels) }
-}
 
 pub fn sheared_image(block: Block, view: View, palette: Palette) -> Patch {
   require block.is_ready_for(view.axis)
 
   along = view.shear(view.axis.along)
   stacked = view.shear(view.axis.stacked)
-  front_to_back = List.filled_by(view.slice_count(), rank => {
-    slice = view.slice_from_front(rank)
-    Placement {
-      slice,
-      along: shift_of(along.offset(slice)),
-      stacked: shift_of(stacked.offset(slice)),
-    }
-  })
-
+  front_to_back = view.placements()
   (width, height) = (along.size(), stacked.size())
   var pixels = List.filled(width * height, picture.black)
   pixels.parallel_chunks(width * band_rows, (start, edit band) => {

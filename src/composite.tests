@@ -1,42 +1,8 @@
+import ./plain
 import ./legend
 import ./fixtures { Grid }
 import ./transfer { Material }
 import ./view { Tilt, Turn }
-
-// The plain version has no runs and skips nothing: it blends every slice into every pixel.
-fn plain_sheared_image(grid: Grid, view: View, palette: Palette) -> Patch {
-  along = view.shear(view.axis.along)
-  stacked = view.shear(view.axis.stacked)
-  (width, height) = (along.size(), stacked.size())
-  var pixels = List.filled(width * height, blend.empty)
-  for rank in 0..view.slice_count() {
-    slice = view.slice_from_front(rank)
-    (left, top) = (along.offset(slice), stacked.offset(slice))
-    for i, edit pixel in pixels {
-      (u, v) = (i % width * subpixels - left, i / width * subpixels - top)
-      pixel = blend.add_behind(pixel, paint_at(grid, view.axis, slice, u, v, palette))
-    }
-  }
-
-  Patch { width, height, pixels: pixels.map(pixel => picture.rgb_of(blend.color_of(pixel))) }
-}
-
-// Interpolates a slice at a point that's given in subpixels.
-fn paint_at(grid: Grid, axis: Axis, slice: Int, u: Int, v: Int, palette: Palette) -> Paint {
-  var sums = [0; 4], at = [slice; 3]
-  for corner in 0..4 {
-    at[axis.along] = u.floor_div(subpixels) + corner % 2
-    at[axis.stacked] = v.floor_div(subpixels) + corner / 2
-    sample = grid.sample(at) else continue
-    weight = (subpixels - (at[axis.along] * subpixels - u).abs())
-      * (subpixels - (at[axis.stacked] * subpixels - v).abs())
-    for k in 0..4 { sums[k] += weight * palette.paint(sample)[k] }
-  }
-
-  var paint = blend.clear
-  for k in 0..4 { paint[k] = u32(sums[k] / (subpixels * subpixels)) }
-  paint
-}
 
 fn fast_sheared_image(grid: Grid, view: View, palette: Palette) -> Patch {
   var scanned = grid.block()
@@ -47,7 +13,7 @@ fn fast_sheared_image(grid: Grid, view: View, palette: Palette) -> Patch {
 fn expect_same_as_plain(grid: Grid, turn: Turn, tilt: Tilt) {
   view = View(grid.extent, turn, tilt)
   expect fast_sheared_image(grid, view, Palette(legend.Legend(grid.materials).materials, view))
-    == plain_sheared_image(grid, view, Palette(grid.materials, view))
+    == plain.sheared_image(grid, view)
 }
 
 test "skipping runs never changes a pixel" (turn: i16, tilt: i8, is_lit: Bool) {
@@ -78,6 +44,5 @@ test "samples that are transparent, or behind opaque pixels, are never looked at
   })
 
   view = View(grid.extent, each(0.0, 30.0, 100.0), each(0.0, 20.0, -80.0))
-  expect fast_sheared_image(grid, view, Palette([solid], view))
-    == plain_sheared_image(grid, view, Palette(grid.materials, view))
+  expect fast_sheared_image(grid, view, Palette([solid], view)) == plain.sheared_image(grid, view)
 }

@@ -1,5 +1,7 @@
 // Small blocks for the tests, with every sample in one plain list.
+import io
 import sim
+import ./stack { Scan }
 import ./blend { Color, Level, unit }
 import ./block { Block }
 import ./legend { Legend }
@@ -61,9 +63,11 @@ pub fn Grid.format(self) -> Format {
   Format { width: @extent[0], height: @extent[1], max_density: u16(@materials.size - 1) }
 }
 
-pub fn Grid.slices(self) -> List<Slice> {
-  @densities.chunks(@extent[0] * @extent[1]).map(part => pgm.decode(pgm.encode(@format(), part)))
+pub fn Grid.files(self) -> List<List<u8>> {
+  @densities.chunks(@extent[0] * @extent[1]).map(part => pgm.encode(@format(), part))
 }
+
+pub fn Grid.slices(self) -> List<Slice> { @files().map(file => pgm.decode(file)) }
 
 pub fn Grid.block(self) -> Block {
   (slices, key) = (@slices(), Legend(@materials))
@@ -155,3 +159,11 @@ pub fn facing_of(change: [Int; 3]) -> light.Facing {
 
 // Rounds `steps * sideways / main`, and adds `steps` so that it isn't negative.
 fn lean(sideways: Int, main: Int) -> Int { (2 * steps * sideways + leans * main) / (2 * main) }
+
+// Saves the slices on the test's disk, in place of any earlier ones.
+pub fn Grid.scan(self) -> Scan {
+  io.remove_tree("scan")
+  io.make_folders("scan")
+  for z, file in @files() { io.save("scan/{z}.pgm", file, durable: false) }
+  Scan.open("scan", @is_lit, _ => @materials)
+}

@@ -39,7 +39,7 @@ fn look_alike(a: Material, b: Material) -> Bool {
   a.opacity == b.opacity and (a.opacity == 0 or a.color == b.color)
 }
 
-pub fn Legend.max_density(self) -> Int { @numbers.size - 1 }
+pub fn Legend.material(self, density: u16) -> Material { @materials[@numbers[density]] }
 
 // Returns the smallest range that has every density whose item passes the test.
 pub fn range_where<T: Plain>(by_density: [T], passes: fn(T) -> Bool) -> Range {

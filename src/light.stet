@@ -33,13 +33,69 @@ pub inline fn Surroundings.facings(self, at: Size) -> Words {
   ahead = change_between(@line, at - 1, @line, at + 1, @is_wide)
   first = change_between(@first.before, at, @first.after, at, @is_wide)
   second = change_between(@second.before, at, @second.after, at, @is_wide)
-  (x, y, z) = match @along {
+  (x, y, z) = in_axis_order(@along, ahead, first, second)
+  facings_of(x, y, z)
+}
+
+// Fills `out` with the facings of the samples from `at` on. It has to hold whole vectors.
+pub simd fn Surroundings.fill(self, at: Size, edit out: [u16]) {
+  require out.size % lanes == 0
+
+  // Most vectors have a neighbor at each end, and need no padding.
+  size = 1 + Int(@is_wide)
+  from = min(if at == 0 { lanes } else { 0 }, out.size)
+  to = ((@line.size / size - 1 - at) / lanes * lanes).clamp(from, out.size)
+  if from < to {
+    (start, end) = ((at + from) * size, (at + to) * size)
+    ahead = Neighbors {
+      before: @line[start - size..end - size],
+      after: @line[start + size..end + size],
+    }
+
+    (x, y, z) = in_axis_order(@along, ahead, @first.part(start, end), @second.part(start, end))
+    if @is_wide {
+      fill_between(x, y, z, true, edit out[from..to])
+    } else {
+      fill_between(x, y, z, false, edit out[from..to])
+    }
+  }
+
+  var i = if from > 0 { 0 } else { to }
+  while i < out.size {
+    raw.store(@facings(at + i), edit out[i..i + lanes])
+    i = max(i + lanes, to)
+  }
+}
+
+inline fn Neighbors.part(self, start: Int, end: Int) -> Neighbors {
+  Neighbors { before: @before[start..end], after: @after[start..end] }
+}
+
+inline fn in_axis_order<T: Any>(
+  along: vectors.Axis,
+  take ahead: T,
+  take first: T,
+  take second: T,
+) -> (T, T, T) {
+  match along {
     0 => (ahead, first, second)
     1 => (first, ahead, second)
     else => (first, second, ahead)
   }
+}
 
-  facings_of(x, y, z)
+inline fn fill_between(x: Neighbors, y: Neighbors, z: Neighbors, is_wide: Bool, edit out: [u16]) {
+  size = if is_wide { 2 * out.size } else { out.size }
+  (xs, ys, zs) = (x.part(0, size), y.part(0, size), z.part(0, size))
+  for n in 0..out.size / lanes {
+    at = n * lanes
+    facings = facings_of(xs.change(at, is_wide), ys.change(at, is_wide), zs.change(at, is_wide))
+    raw.store(facings, edit out[at..at + lanes])
+  }
+}
+
+inline fn Neighbors.change(self, at: Size, is_wide: Bool) -> Changes {
+  change_of(raw.densities(@before, is_wide, at), raw.densities(@after, is_wide, at))
 }
 
 pub type Changes = [F32; lanes]
@@ -80,8 +136,8 @@ pub inline fn facings_of(x: Changes, y: Changes, z: Changes) -> Words {
     }
 
     scale = F32(steps) / main
-    first_lean = (first * scale + nudge + rounder) - rounder
-    code = (second * scale + nudge + rounder) + (first_lean * F32(leans) + upright)
+    first_lean = (first.mul_add(scale, nudge) + rounder) - rounder
+    code = (second.mul_add(scale, nudge) + rounder) + first_lean.mul_add(F32(leans), upright)
     facings[k] = if main == 0.0 { u32(unlit) } else { code.bits() & 0xffff }
   }
 

@@ -3,14 +3,13 @@ import cli
 import cores
 import io
 import system
-import ./block { Block }
 import ./pgm
-import ./png
+import ./png { Frame }
 import ./render { FrameCount }
 import ./sample { Specimen }
-import ./stack
+import ./stack { Scan }
 import ./transfer { Table }
-import ./view { Tilt, Turn, View }
+import ./view { Tilt, Turn }
 
 // Draws the bone inside a scanned block of rock. SCAN is a folder with a binary PGM file for each
 // slice. Each line of TABLE is DENSITY OPACITY, and perhaps RED GREEN BLUE.
@@ -70,9 +69,13 @@ fn read_table(path: Path) -> Table {
   }
 }
 
-fn read_block(inputs: Inputs) -> Block {
+// Draws the block from evenly spaced angles around a full turn.
+fn draw_frames(inputs: Inputs, turn: Turn, tilt: Tilt, count: FrameCount) -> List<Frame> {
   lookup = read_table(inputs.table)
-  scanned = stack.Scan.open(inputs.scan, lookup, inputs.is_lit).block() catch e {
+  (drawing, highest) = {
+    scan = Scan.open(inputs.scan, inputs.is_lit, max_density => lookup.materials(max_density))
+    (render.turntable(scan, turn, tilt, count), scan.format.max_density)
+  } catch e {
     fail Failure.bad_input(match e {
       io.Error(reason) => reason.unquoted()
       stack.Problem(:no_slices) => "the scan's folder has no .pgm files"
@@ -82,12 +85,11 @@ fn read_block(inputs: Inputs) -> Block {
     })
   }
 
-  if scanned.is_empty() {
-    highest = scanned.legend.max_density()
+  if drawing.is_all_hidden {
     Log.line("fossil: the table hides every sample. This scan's densities are from 0 to {highest}")
   }
 
-  scanned
+  take drawing.frames
 }
 
 // A scan may be all that's left of a block, so nothing is ever written in its folder.
@@ -109,19 +111,15 @@ fn save_picture(path: Path, inputs: Inputs, fill: fn(fn([u8]) fails io.Error) fa
 
 fn draw_one(inputs: Inputs, turn: Turn, tilt: Tilt, out: Path) {
   check_output(out, inputs)
-  var scanned = read_block(inputs)
-  angle = View(scanned.extent, turn, tilt)
-  scanned.prepare_for(angle.axis)
-  frame = render.draw(scanned, angle, angle.canvas())
-  save_picture(out, inputs, add => add(png.still(frame)))
+  frames = draw_frames(inputs, turn, tilt, 1)
+  save_picture(out, inputs, add => add(png.still(frames[0])))
 }
 
 fn draw_turntable(inputs: Inputs, turn: Turn, tilt: Tilt, count: FrameCount, folder: Path) {
   check_output(folder, inputs)
   names = frame_names(count)
   check_for_old_frames(folder, names)
-  var scanned = read_block(inputs)
-  frames = render.turntable(edit scanned, turn, tilt, count)
+  frames = draw_frames(inputs, turn, tilt, count)
   io.make_folders(folder) catch e { fail Failure.write_failed(e.unquoted()) }
   for i, name in names {
     save_picture("{folder}/{name}", inputs, add => add(png.still(frames[i])))

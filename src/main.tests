@@ -1,5 +1,7 @@
 // These tests run the real main on a simulated machine.
 import server/scenarios { CommandResult, read_file, read_file_bytes, run_command, write_file }
+import ./plain
+import ./view { View }
 import ./blend { Color }
 import ./fixtures { Grid, Picture }
 
@@ -67,6 +69,17 @@ test "a damaged scan or table is refused, and nothing is drawn" with scenarios {
   })
 }
 
+test "the first bad slice is named, whichever way the scan is read" with scenarios {
+  with_tool(() => {
+    for z in 0..40 {
+      write_file("long/{z}.pgm", if z < 3 { "P5 1 1 255 h" } else { "P5 1 1 255 " })
+    }
+
+    expect run_command("draw long table -o a.png --turn 180")
+      == refusal(1, "3.pgm: it ends before its last sample")
+  })
+}
+
 test "a picture never replaces an input" with scenarios {
   with_tool(() => {
     for out in ["table", "./table", "scan/s9.pgm", "scan/s11.pgm"] {
@@ -131,16 +144,15 @@ test "the sample shows bone with both of its tables, and never replaces a scan" 
 test "a stack of several batches is read in order, with or without light" with scenarios {
   is_lit = each(false, true)
   materials = transfer.parse(lookup).materials(255)
-  plain =
+  unlit =
     Grid.filled_by([3, 2, 35], materials, ([x, y, z]) => u16(90 + (z * z + 7 * x + 11 * y) % 31))
-  grid = Grid { ..plain, is_lit }
+  grid = Grid { ..unlit, is_lit }
   angle = View(grid.extent, 80.0, 10.0)
-  var scanned = grid.block()
-  scanned.prepare_for(angle.axis)
-  expected = png.still(render.draw(scanned, angle, angle.canvas()))
+  image = fixtures.straightened(plain.sheared_image(grid, angle), angle, angle.canvas())
+  expected = png.still(fixtures.frame_of(image))
 
   with_tool(() => {
-    for z, slice in grid.slices() { write_file("long/{z}.pgm", slice.file) }
+    for z, file in grid.files() { write_file("long/{z}.pgm", file) }
     flag = if is_lit { "--light" } else { "" }
     expect run_command("draw long table -o a.png --turn 80 --tilt 10 {flag}") == CommandResult {}
     expect read_file_bytes("a.png") == expected

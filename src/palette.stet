@@ -11,14 +11,16 @@ type Shade = [Brightness; 4]
 pub type Palette { paints: List<Paint>, shades: List<Shade> }
 
 pub fn Palette.new(materials: [Material], view: View) -> Palette {
-  ray_step = view.ray_step()
-  paints = materials.map(material => {
-    blend.paint_of(material.color, opacity_over(material.opacity, ray_step))
-  })
-
   // Shade darkens a paint, but leaves its opacity alone.
   shades: List<Shade> = light.brightnesses(view).map(b => [b, b, b, full_brightness])
-  Palette { paints, shades }
+  Palette { paints: paints_of(materials, view), shades }
+}
+
+pub fn paints_of(materials: [Material], view: View) -> List<Paint> {
+  ray_step = view.ray_step()
+  materials.map(
+    material => blend.paint_of(material.color, opacity_over(material.opacity, ray_step))
+  )
 }
 
 pub inline fn Palette.paint(self, sample: Sample) -> Paint {

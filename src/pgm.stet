@@ -19,14 +19,18 @@ pub fn Format.sample_bytes(self) -> Size {
 pub fn Format.row_bytes(self) -> Size { @width * @sample_bytes() }
 
 // A slice stays in the form of its file, since most of its samples are only ever glanced at.
-pub type Slice { pub readonly format: Format, pub readonly file: List<u8>, body_start: Size }
-  where body_start <= file.size
+pub type Slice { pub readonly format: Format, bytes: List<u8>, body_start: Size }
+  where body_start <= bytes.size
+
+pub fn Slice.of_body(format: Format, take body: List<u8>) -> Slice {
+  Slice { format, bytes: body, body_start: 0 }
+}
 
 // The densities are in rows, from the top left. One that has two bytes has the high one first.
-pub fn Slice.body(self) -> [u8] { @file[@body_start..] }
+pub fn Slice.body(self) -> [u8] { @bytes[@body_start..] }
 
 // Gives up the memory, to read another file into.
-pub fn Slice.into_file(take self) -> List<u8> { take @file }
+pub fn Slice.into_memory(take self) -> List<u8> { take @bytes }
 
 pub table Problem | message: Str {
   not_pgm         | "it isn't a binary PGM file, which starts with P5"
@@ -65,7 +69,7 @@ pub fn decode(take file: List<u8>) -> Slice {
     if highest > max_density { fail Problem.too_dense }
   }
 
-  Slice { format, file, body_start: at + 1 }
+  Slice { format, bytes: file, body_start: at + 1 }
 }
 
 // Reads a number of the header, after the whitespace and comments that come before it.

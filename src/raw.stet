@@ -34,6 +34,13 @@ pub inline fn padded_densities(bytes: [u8], is_wide: Bool, at: Int) -> Words {
   words
 }
 
+// Keeps the low half of each word.
+pub inline fn store(words: Words, edit out: [u16]) {
+  require out.size == lanes
+
+  for k in 0..lanes { out[k] = u16.wrap(words[k]) }
+}
+
 // Returns a row that's as long as `zeros`, or `zeros` itself if there's no such row.
 pub inline fn row_of(rows: [u8], number: Int, zeros: [u8]) -> [u8] {
   rows.slice(number * zeros.size, (number + 1) * zeros.size) else zeros
@@ -41,6 +48,12 @@ pub inline fn row_of(rows: [u8], number: Int, zeros: [u8]) -> [u8] {
 
 // The densities from `low` to `high`, including both. There are none if `low` is the higher.
 pub data Range { low: u16, high: u16 }
+
+pub inline fn Range.has_any(self, group: [u16]) -> Bool {
+  require group.size == lanes
+
+  masks.bitmask_x16(k => (group[k] >= @low) & (group[k] <= @high)) != 0
+}
 
 // Returns the first sample from `from` on that may be in the range, or else the number of samples.
 // Only the high byte of a wide one is looked at.

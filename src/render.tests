@@ -1,7 +1,11 @@
+import system { FakeDisk }
+import ./block { Block }
 import ./blend { Color, unit }
 import ./fixtures { Grid, Picture, rock }
 import ./transfer { Material }
 import ./view { Tilt, Turn }
+
+with Fs, Disk, FileInfo, FileControl = FakeDisk.new()
 
 fn picture_on(scanned: Block, view: View, canvas: Canvas) -> Picture {
   sheared = composite.sheared_image(scanned, view, Palette(scanned.legend.materials, view))
@@ -168,18 +172,15 @@ test "a faint ball is as bright from every side" {
   expect 122 <= brightness <= 138
 }
 
-test "a turntable's frames are its views in order, on one canvas" (
-  tilt: Tilt,
-  is_transposed: Bool,
-) {
+test "a turntable's frames are its views in order, on one canvas" (tilt: Tilt, method: Method) {
   grid = fixtures.any_grid()
   var scanned = grid.block()
-  if is_transposed { scanned.prepare_for(:x) }
-  frames = turntable(edit scanned, -350.0, tilt, 3)
+  frames = turntable(grid.scan(), -350.0, tilt, 3).frames
 
   views = [10.0, 130.0, 250.0].map(turn => View(grid.extent, turn, tilt))
   canvas = views[0].canvas().union(views[1].canvas()).union(views[2].canvas())
   expect frames.size == 3
+  expect draw(grid.scan(), views, canvas, method).frames == frames
   for i, view in views {
     scanned.prepare_for(view.axis)
     expect frames[i] == fixtures.frame_of(picture_on(scanned, view, canvas))

@@ -1,12 +1,16 @@
 // Reads a scan, which is a folder with a PGM file for each slice.
 import cores
 import io
+import random
+import ./raw
 import ./block { Block }
 import ./legend { Legend }
 import ./light { Neighbors }
 import ./pgm { Format, Slice }
 import ./runs { Sheet }
-import ./transfer { Table }
+import ./transfer { Material }
+import ./transpose
+import ./view { Extent }
 
 pub type Problem = no_slices | damaged(name: Text, pgm.Problem) | unlike(name: Text, first: Text)
 
@@ -18,20 +22,100 @@ pub type Scan {
   pub readonly is_lit: Bool,
 }
 
-// This only reads the first slice.
-pub fn Scan.open(folder: Path, lookup: Table, is_lit: Bool) -> Scan {
+// Reads just the first slice, and asks for the material of each density up to its maximum.
+pub fn Scan.open(folder: Path, is_lit: Bool, materials: fn(u16) -> List<Material>) -> Scan {
   names = slice_names(io.list_names(folder))
   first = names.first() else fail Problem.no_slices
   format = read_slice(folder, first, []).format
-  Scan { folder, names, format, legend: Legend(lookup.materials(format.max_density)), is_lit }
+  Scan { folder, names, format, legend: Legend(materials(format.max_density)), is_lit }
 }
+
+pub fn Scan.extent(self) -> Extent { [@format.width, @format.height, @names.size] }
 
 // Reads a slice into the memory of one that's finished with, if there is one.
 pub fn Scan.slice(self, z: Int, take spare: Slice? = none) -> Slice {
-  memory = if take spare is some(finished) { finished.into_file() } else { List<u8>() }
-  slice = read_slice(@folder, @names[z], memory)
+  slice = read_slice(@folder, @names[z], memory_of(spare))
   if slice.format != @format { fail Problem.unlike(@names[z], @names[0]) }
   slice
+}
+
+// Reads the slices in order, and fails at the first that can't be used.
+pub fn Scan.check(self) {
+  var spare: Slice? = none
+  for z in 0..@names.size { spare = @slice(z, spare.take()) }
+}
+
+const surveyed_slices = 8
+const surveyed_per_slice = 2000
+
+// Returns the densities at some places all through the block, to guess at what it holds.
+pub fn Scan.survey(self) -> List<u16> {
+  (count, area) = (min(surveyed_slices, @names.size), @format.width * @format.height)
+  cores
+    .map(List.filled_by(count, n => n), n => {
+      slice = @slice((2 * n + 1) * @names.size / (2 * count))
+      var places = random.stream(0, n)
+      List.filled_by(min(surveyed_per_slice, area), _ => {
+        raw.density(slice.body(), @format.is_wide(), places.below(area))
+      })
+    })
+    .flatten()
+}
+
+fn memory_of(take spare: Slice?) -> List<u8> {
+  if take spare is some(finished) { finished.into_memory() } else { [] }
+}
+
+// One core's part of a stretch of slices, and the memory for it to reuse.
+type Share { from: Int, to: Int, spares: List<Slice> }
+
+// Reads a stretch of slices on all cores, and transposes them if they're wanted by columns.
+pub fn Scan.slices(
+  self,
+  from: Int,
+  to: Int,
+  by_columns: Bool,
+  edit spares: List<Slice>,
+) -> List<Slice> {
+  if from == to { return [] }
+  count = min(cores.count(), to - from)
+  var shares = List.filled_by(count, n => {
+    (first, end) = (from + (to - from) * n / count, from + (to - from) * (n + 1) / count)
+    needed = min(end - first + Int(by_columns), spares.size)
+    Share { from: first, to: end, spares: spares.split_off(spares.size - needed) }
+  })
+
+  shares.reverse()
+  ((slices, left_over), _) = cores.fold_stream(
+    shares,
+    (edit waiting) => waiting.pop(),
+    :in_order,
+    (List<Slice>(), List<Slice>()),
+    (take share) => @read_share(share, by_columns),
+    (edit total, take part) => {
+      total.0.append(take part.0)
+      total.1.append(take part.1)
+    },
+  )
+
+  spares.append(left_over)
+  slices
+}
+
+// Also returns the spares that are left.
+fn Scan.read_share(self, take share: Share, by_columns: Bool) -> (List<Slice>, List<Slice>) {
+  var slices = List<Slice>()
+  for z in share.from..share.to {
+    slice = @slice(z, share.spares.pop())
+    if by_columns {
+      slices.push(transpose.transposed(slice, memory_of(share.spares.pop())))
+      share.spares.push(slice)
+    } else {
+      slices.push(slice)
+    }
+  }
+
+  (slices, take share.spares)
 }
 
 fn read_slice(folder: Path, name: Str, take file: List<u8>) -> Slice {

@@ -131,6 +131,29 @@ pub fn Shear.size(self) -> Size {
   max(@offset(0), @offset(@slices - 1)) / subpixels + @samples + 1
 }
 
+pub type Weight = u32 where it < subpixels
+
+// A slice's sample n lands on pixel `whole + n`, apart from `spill` subpixels that go on the next.
+pub data Shift { whole: Size, spill: Weight }
+pub data Placement { slice: Size, along: Shift, stacked: Shift }
+
+fn Shear.shift(self, slice: Int) -> Shift {
+  offset = @offset(slice)
+  Shift { whole: offset / subpixels, spill: u32(offset % subpixels) }
+}
+
+// Says where each slice lands, from front to back.
+pub fn View.placements(self) -> List<Placement> {
+  (along, stacked) = (@shear(@axis.along), @shear(@axis.stacked))
+  List.filled_by(@slice_count(), rank => {
+    slice = @slice_from_front(rank)
+    Placement { slice, along: along.shift(slice), stacked: stacked.shift(slice) }
+  })
+}
+
+// Whether rays go toward the lower numbers on an axis.
+pub fn View.runs_down(self, axis: vectors.Axis) -> Bool { @direction[axis] < 0 }
+
 // The warp, for one coordinate: the pixel (x, y) from the pivot in the finished picture shows
 // `at_pivot + x * per_column + y * per_row` in the sheared image.
 pub data Warp { at_pivot: F64, per_column: F64, per_row: F64 }

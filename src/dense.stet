@@ -1,0 +1,438 @@
+// Blends a scan that's too full to be worth keeping as runs. Its slices pass through memory a few
+// at a time, in the order that the rays meet them, and are blended straight from their bytes.
+//
+// A line is taken in vectors of 16 samples, and one is skipped if it's all transparent, or if the
+// pixels that it would reach are all opaque. The arithmetic is blend's, a vector at a time. It's
+// written to wrap so that it needs no checks, but a level times two weights or a light is at most
+// 2^31.
+import masks
+import ./blend { Paint, opacity }
+import ./light { Neighbors, Surroundings, full_brightness }
+import ./palette
+import ./pgm { Slice }
+import ./picture { Patch, Rgb }
+import ./raw { Range, Words, lanes }
+import ./shuffle
+import ./stack { Scan }
+import ./view { Axis, Extent, Placement, View, Weight, subpixels }
+
+// How many scanned slices are blended at once. They should all fit in the largest cache.
+const round_size = 16
+
+// Cores take bands of at most this many rows.
+const max_band_rows = 16
+
+// Each view that's being blended takes 16 bytes for each of its pixels.
+const max_group_size = 10
+
+// A group's views need the scanned slices in the same order, and the same way around.
+pub fn can_join(group: [View], view: View) -> Bool {
+  group.size < max_group_size
+    and group[0].runs_down(2) == view.runs_down(2)
+    and (group[0].axis == :x) == (view.axis == :x)
+}
+
+// Reads the scan once for a whole group.
+pub fn sheared_images(scan: Scan, views: [View]) -> List<Patch> {
+  require views.size > 0
+
+  var images = views.map(view => Image(scan, view))
+  var window = Window { first: 0, slices: [], spares: [] }
+  depth = scan.extent()[2]
+  var rounds = List.filled_by(depth.ceil_div(round_size), n => n * round_size)
+  if views[0].runs_down(2) { rounds.reverse() }
+  for from in rounds {
+    // A pixel also mixes in the line before its own, and lighting needs one more on either side.
+    to = min(from + round_size, depth)
+    window.move_to(scan, max(from - 2, 0), min(to + 1, depth), views[0].axis == :x)
+    for edit image in images { image.blend_round(scan, window, from, to) }
+  }
+
+  window.slices.clear()
+  window.spares.clear()
+  var patches = List<Patch>()
+  for image in take images { patches.push(image.patch()) }
+  patches
+}
+
+// The scanned slices that are in memory, from `first` on.
+type Window { first: Int, slices: List<Slice>, spares: List<Slice> }
+
+fn Window.move_to(edit self, scan: Scan, from: Int, to: Int, by_columns: Bool) {
+  if @slices.is_empty() { @first = from }
+  for _ in @first..from { @spares.push(@slices.remove(0)) }
+  @first = max(@first, from)
+  @spares.append(@slices.split_off(min(to - @first, @slices.size)))
+
+  var slices = scan.slices(from, @first, by_columns, edit @spares)
+  slices.append(@slices.take())
+  slices.append(scan.slices(from + slices.size, to, by_columns, edit @spares))
+  (@first, @slices) = (from, slices)
+}
+
+// Returns a line of a slice across the axis, or `zeros` if it's outside the scan.
+inline fn Window.line(self, axis: Axis, slice: Int, number: Int, zeros: [u8]) -> [u8] {
+  (z, row) = if axis == :z { (slice, number) } else { (number, slice) }
+  scanned = @slices.get(z - @first) else return zeros
+  raw.row_of(scanned.body(), row, zeros)
+}
+
+// Both tables have room for any u16, so that an index needs no check.
+const table_size = 1 << 16
+
+type Tables { paints: List<Paint>, shades: List<u16> }
+
+// A sheared image as it's being blended. Each row has all its red sums, and then the green, the
+// blue and the opacity. Each of those takes up `stride`, which leaves room for a last vector to
+// overhang.
+type Image {
+  view: View,
+  placements: List<Placement>,
+  tables: Tables,
+  stride: Size,
+  sums: List<u32>,
+}
+
+fn Image.new(scan: Scan, view: View) -> Image {
+  by_material = palette.paints_of(scan.legend.materials, view)
+  var tables = Tables {
+    paints: List.filled(table_size, blend.clear),
+    shades: List.filled(table_size, u16(0)),
+  }
+
+  for density, number in scan.legend.numbers { tables.paints[density] = by_material[number] }
+  for facing, brightness in light.brightnesses(view) { tables.shades[facing] = u16(brightness) }
+
+  stride = view.shear(view.axis.along).size().round_up(lanes) + 2 * lanes
+  sums = List.filled(4 * stride * view.shear(view.axis.stacked).size(), u32(0))
+  Image { view, placements: view.placements(), tables, stride, sums }
+}
+
+// A slice, and which of its lines to blend.
+data Strip { placement: Placement, from: Int, to: Int }
+
+// Blends the scanned slices from `from` up to `to`.
+fn Image.blend_round(edit self, scan: Scan, window: Window, from: Int, to: Int) {
+  // One more row than there are lines gets the last line's spill.
+  (axis, stride) = (@view.axis, @stride)
+  lines = @view.extent[axis.stacked]
+  strips = @placements.filter_map(placement => {
+    if axis != :z {
+      return some(Strip { placement, from, to: to + Int(to == lines) })
+    }
+
+    if from <= placement.slice < to {
+      some(Strip { placement, from: 0, to: lines + 1 })
+    } else {
+      none
+    }
+  })
+
+  (front, back) = (strips[0], strips[strips.size - 1])
+  top = front.from + min(front.placement.stacked.whole, back.placement.stacked.whole)
+  bottom = front.to + max(front.placement.stacked.whole, back.placement.stacked.whole)
+  band_rows = ((bottom - top) / 8).clamp(4, max_band_rows)
+  tables = @tables
+  @sums[4 * stride * top..4 * stride * bottom].parallel_chunks(
+    4 * stride * band_rows,
+    (start, edit band) => {
+      blend_band(edit band, top + start / (4 * stride), stride, scan, window, axis, strips, tables)
+    },
+  )
+}
+
+// Red, green, blue and opacity, for a vector of samples or pixels.
+type Channels = [Words; 4]
+const nothing: Channels = [[0; lanes]; 4]
+
+// A line as it's being looked up, which is done in several short loops because that's much faster
+// than one long one. Each list has room for a last vector to overhang.
+type Scratch {
+  densities: List<u16>,
+  shades: List<u16>,
+  spills: List<Bool>,     // Whether each vector of the line above has any paint.
+  is_needed: List<Bool>,  // Whether each vector of pixels gets any paint.
+  upper: List<Channels>,  // The line above, already mixed sideways.
+}
+
+fn Scratch.new(length: Size) -> Scratch {
+  count = (length + 1).ceil_div(lanes)
+  Scratch {
+    densities: List.filled(count * lanes, u16(0)),
+    shades: List.filled(count * lanes, u16(full_brightness)),
+    spills: List.filled(count, false),
+    is_needed: List.filled(count, false),
+    upper: List.filled(count, nothing),
+  }
+}
+
+fn blend_band(
+  edit band: [u32],
+  top: Size,
+  stride: Size,
+  scan: Scan,
+  window: Window,
+  axis: Axis,
+  strips: [Strip],
+  tables: Tables,
+) {
+  extent: Extent = scan.extent()
+  length = extent[axis.along]
+  zeros = List.filled(length * scan.format.sample_bytes(), u8(0))
+  var scratch = Scratch(length)
+  onward = (strips[strips.size - 1].placement.slice - strips[0].placement.slice).sign()
+  ahead = onward * (1 + Int(scan.is_lit))
+  for strip in strips {
+    Placement { slice, along, stacked } = strip.placement
+    first = max(strip.from, top - stacked.whole)
+    end = min(strip.to, top + band.size / (4 * stride) - stacked.whole)
+    if first >= end { continue }
+    for number in first - Int(stacked.spill > 0)..end {
+      across = Neighbors {
+        before: window.line(axis, slice - 1, number, zeros),
+        after: window.line(axis, slice + 1, number, zeros),
+      }
+
+      beside = Neighbors {
+        before: window.line(axis, slice, number - 1, zeros),
+        after: window.line(axis, slice, number + 1, zeros),
+      }
+
+      // Each line is far from the last in memory, so ask for the next early.
+      if axis != :z { prefetch(window.line(axis, slice + ahead, number, zeros)) }
+      source = Source {
+        around: Surroundings {
+          is_wide: scan.format.is_wide(),
+          along: axis.along,
+          line: window.line(axis, slice, number, zeros),
+          first: if axis == :z { beside } else { across },
+          second: if axis == :z { across } else { beside },
+        },
+        length: if 0 <= number < extent[axis.stacked] { length } else { 0 },
+        visible: scan.legend.visible,
+        is_lit: scan.is_lit,
+      }
+
+      start = (stacked.whole - top) * 4 * stride + along.whole
+      target = Target {
+        at: start + max(number, first) * 4 * stride,
+        next_at: start + min(number + 1, end - 1) * 4 * stride,
+        stride,
+        is_blended: number >= first,
+      }
+
+      blend_line(edit band, target, source, strip.placement, tables, edit scratch)
+    }
+  }
+}
+
+inline fn prefetch(bytes: [u8]) {
+  for at in 0..bytes.size by 64 { bytes.prefetch(at) }
+}
+
+data Source { around: Surroundings, length: Size, visible: Range, is_lit: Bool }
+
+// Where a line's pixels start in the band, and those that it spills into. The line before a band's
+// first isn't blended, and is only there to spill.
+data Target { at: Size, next_at: Size, stride: Size, is_blended: Bool }
+
+fn blend_line(
+  edit band: [u32],
+  target: Target,
+  source: Source,
+  placement: Placement,
+  tables: Tables,
+  edit scratch: Scratch,
+) {
+  unpack(source.around.line, source.around.is_wide, edit scratch.densities)
+  mark_needed(band, target, source, placement, edit scratch)
+  var end: Size = 0
+  while scratch.is_needed[end..].find(true) is some(skipped) {
+    start = end + skipped
+    end = start + (scratch.is_needed[start..].find(false) else (scratch.is_needed.size - start))
+    if source.is_lit {
+      source.around.fill(start * lanes, edit scratch.shades[start * lanes..end * lanes])
+      light_up(edit scratch.shades[start * lanes..end * lanes], tables.shades)
+    }
+
+    blend_stretch(
+      edit band,
+      target,
+      start,
+      end,
+      source.length,
+      placement,
+      tables.paints,
+      edit scratch,
+    )
+  }
+}
+
+simd fn unpack(line: [u8], is_wide: Bool, edit densities: [u16]) {
+  edit out = densities[..line.size >> Int(is_wide)]
+  if is_wide {
+    pairs = line[..2 * out.size]
+    for i in 0..out.size { out[i] = pairs.load_be16(2 * i) }
+  } else {
+    for i, density in line[..out.size] { out[i] = density }
+  }
+}
+
+simd fn mark_needed(
+  band: [u32],
+  target: Target,
+  source: Source,
+  placement: Placement,
+  edit scratch: Scratch,
+) {
+  (visible, length) = (source.visible, source.length)
+  (spills_right, spills_down) = (placement.along.spill > 0, placement.stacked.spill > 0)
+  edit is_needed = scratch.is_needed[..]
+  edit spills = scratch.spills[..is_needed.size]
+  densities = scratch.densities[..lanes * is_needed.size]
+  own = band[target.at + opacity * target.stride..][..densities.size + 1]
+  next = band[target.next_at + opacity * target.stride..][..densities.size + 1]
+  var is_left_seen = false
+  for vector in 0..is_needed.size {
+    x = vector * lanes
+    is_seen = x < length
+      and visible.has_any(densities[x..x + lanes])
+      and not (is_opaque(own, x) and is_opaque(next, x))
+    has_paint = is_seen | (is_left_seen & spills_right)
+    was_needed = is_needed[vector]
+    is_needed[vector] = has_paint | (spills[vector] & spills_down)
+    if was_needed and not is_needed[vector] { scratch.upper[vector] = nothing }
+    (spills[vector], is_left_seen) = (has_paint, is_seen)
+  }
+}
+
+// Turns facings into their shades.
+fn light_up(edit facings: [u16], shades: [u16]) {
+  require shades.size == table_size
+
+  for n in 0..facings.size / lanes {
+    for k in 0..lanes { facings[n * lanes + k] = shades[facings[n * lanes + k]] }
+  }
+}
+
+simd fn blend_stretch(
+  edit band: [u32],
+  target: Target,
+  start: Size,
+  end: Size,
+  length: Size,
+  placement: Placement,
+  paints: [Paint],
+  edit scratch: Scratch,
+) {
+  require paints.size == table_size
+
+  (left_weight, upper_weight) = (placement.along.spill, placement.stacked.spill)
+  (densities, shades) = (scratch.densities[..end * lanes], scratch.shades[..end * lanes])
+  edit upper = scratch.upper[..end]
+  Target { at, stride, is_blended, .. } = target
+  var left = nothing
+  for vector in start..end {
+    x = vector * lanes
+    var paint = look_up(densities[x..x + lanes], shades[x..x + lanes], paints, length - x)
+    if left_weight > 0 or upper_weight > 0 {
+      for c in 0..4 {
+        mixed = weighted(shifted(left[c], paint[c]), paint[c], left_weight)
+        sum = weighted(upper[vector][c], mixed, upper_weight)
+        (left[c], upper[vector][c]) = (paint[c], mixed)
+        for k in 0..lanes { paint[c][k] = sum[k] / (subpixels * subpixels) }
+      }
+    }
+
+    if is_blended { add_behind(edit band, at + x, stride, paint) }
+  }
+}
+
+// A vector of samples reaches one more pixel than it has lanes.
+inline fn is_opaque(band: [u32], at: Size) -> Bool {
+  sums = band[at..at + lanes + 1]
+  blend.light_behind(sums[lanes]) == 0
+    and masks.bitmask_x16(k => blend.light_behind(sums[k]) != 0) == 0
+}
+
+// Only the first `count` samples are inside the block.
+inline fn look_up(densities: [u16], shades: [u16], paints: [Paint], count: Int) -> Channels {
+  var own = shuffle.transposed_groups(
+    every_fourth(densities, 0, paints),
+    every_fourth(densities, 1, paints),
+    every_fourth(densities, 2, paints),
+    every_fourth(densities, 3, paints),
+  )
+
+  for c in 0..opacity {
+    for k in 0..lanes { own[c][k] = (own[c][k] *% u32(shades[k])) / full_brightness }
+  }
+
+  if count < lanes {
+    inside = u32(max(count, 0))
+    for c in 0..4 {
+      for k in 0..lanes {
+        own[c][k] = if u32(k) < inside { own[c][k] } else { 0 }
+      }
+    }
+  }
+
+  own
+}
+
+inline fn every_fourth(densities: [u16], first: Size, paints: [Paint]) -> Words {
+  var row = [u32(0); lanes]
+  for j in 0..4 {
+    paint = paints[densities[first + 4 * j]]
+    for c in 0..4 { row[4 * j + c] = paint[c] }
+  }
+
+  row
+}
+
+// Returns the lanes that are one place to the left of `own`'s.
+inline fn shifted(left: Words, own: Words) -> Words {
+  var moved = own
+  for k in 0..lanes {
+    moved[k] = if k == 0 { left[lanes - 1] } else { own[k - 1] }
+  }
+
+  moved
+}
+
+// The two weights add up to `subpixels`.
+inline fn weighted(first: Words, second: Words, first_weight: Weight) -> Words {
+  var sum = first
+  for k in 0..lanes {
+    sum[k] = first[k] *% first_weight +% second[k] *% (subpixels - first_weight)
+  }
+
+  sum
+}
+
+inline fn add_behind(edit band: [u32], at: Size, stride: Size, paint: Channels) {
+  opacities = band[at + opacity * stride..at + opacity * stride + lanes]
+  var lights = [u32(0); lanes]
+  for k in 0..lanes { lights[k] = blend.light_behind(opacities[k]) }
+  for c in 0..4 {
+    edit sums = band[at + c * stride..at + c * stride + lanes]
+    for k in 0..lanes { sums[k] = sums[k] +% lights[k] *% paint[c][k] }
+  }
+}
+
+fn Image.patch(self) -> Patch {
+  (width, height) = (@view.shear(@view.axis.along).size(), @sums.size / (4 * @stride))
+  var pixels = List.filled(width * height, picture.black)
+  pixels.parallel_chunks(width, (start, edit row) => {
+    sums = @sums.chunk(start / width, 4 * @stride)
+    color_row(edit row, sums[..width], sums[@stride..][..width], sums[2 * @stride..][..width])
+  })
+
+  Patch { width, height, pixels }
+}
+
+simd fn color_row(edit row: [Rgb], red: [u32], green: [u32], blue: [u32]) {
+  require red.size == row.size, green.size == row.size, blue.size == row.size
+
+  for x in 0..row.size { row[x] = picture.rgb_of_sums(red[x], green[x], blue[x]) }
+}

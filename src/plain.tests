@@ -1,0 +1,50 @@
+// What each way of blending the slices is compared with.
+import ./blend { Paint }
+import ./fixtures { Grid }
+import ./palette { Palette }
+import ./picture { Patch }
+import ./view { Axis, View, subpixels }
+
+// The plain version has no runs and skips nothing: it blends every slice into every pixel.
+pub fn sheared_image(grid: Grid, view: View) -> Patch {
+  palette = Palette(grid.materials, view)
+  along = view.shear(view.axis.along)
+  stacked = view.shear(view.axis.stacked)
+  (width, height) = (along.size(), stacked.size())
+  var pixels = List.filled(width * height, blend.empty)
+  for rank in 0..view.slice_count() {
+    slice = view.slice_from_front(rank)
+    (left, top) = (along.offset(slice), stacked.offset(slice))
+    for i, edit pixel in pixels {
+      (u, v) = (i % width * subpixels - left, i / width * subpixels - top)
+      pixel = blend.add_behind(pixel, paint_at(grid, view.axis, slice, u, v, palette))
+    }
+  }
+
+  Patch { width, height, pixels: pixels.map(pixel => picture.rgb_of(blend.color_of(pixel))) }
+}
+
+// Interpolates a slice at a point that's given in subpixels.
+fn paint_at(grid: Grid, axis: Axis, slice: Int, u: Int, v: Int, palette: Palette) -> Paint {
+  var sums = [0; 4], at = [slice; 3]
+  for corner in 0..4 {
+    at[axis.along] = u.floor_div(subpixels) + corner % 2
+    at[axis.stacked] = v.floor_div(subpixels) + corner / 2
+    sample = grid.sample(at) else continue
+    weight = (subpixels - (at[axis.along] * subpixels - u).abs())
+      * (subpixels - (at[axis.stacked] * subpixels - v).abs())
+    for k in 0..4 { sums[k] += weight * palette.paint(sample)[k] }
+  }
+
+  var paint = blend.clear
+  for k in 0..4 { paint[k] = u32(sums[k] / (subpixels * subpixels)) }
+  paint
+}
+
+// Adds the black that a patch leaves out of a sheared image.
+pub fn whole(patch: Patch, view: View) -> Patch {
+  (width, height) = (view.shear(view.axis.along).size(), view.shear(view.axis.stacked).size())
+  pixels = List.filled_by(width * height, i => patch.at(i % width, i / width))
+  expect pixels.count(rgb => rgb != 0) == patch.pixels.count(rgb => rgb != 0)
+  Patch { width, height, pixels }
+}

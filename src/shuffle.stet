@@ -1,0 +1,60 @@
+// Rearranges vectors of words. Each of the zips is one instruction.
+import ./raw { Words, lanes }
+
+// These two interleave the low or the high half of each group of four lanes, in ones or in twos.
+inline fn zip_ones(a: Words, b: Words, half: Int) -> Words {
+  var zipped = a
+  for k in 0..lanes {
+    from = k / 4 * 4 + 2 * half + k % 4 / 2
+    zipped[k] = if k % 2 == 0 { a[from] } else { b[from] }
+  }
+
+  zipped
+}
+
+inline fn zip_twos(a: Words, b: Words, half: Int) -> Words {
+  var zipped = a
+  for k in 0..lanes {
+    from = k / 4 * 4 + 2 * half + k % 2
+    zipped[k] = if k % 4 < 2 { a[from] } else { b[from] }
+  }
+
+  zipped
+}
+
+// Returns the even or the odd groups of four lanes from a, and then those from b.
+inline fn zip_groups(a: Words, b: Words, parity: Int) -> Words {
+  var zipped = a
+  for k in 0..lanes {
+    from = k % 8 / 4 * 8 + 4 * parity + k % 4
+    zipped[k] = if k < 8 { a[from] } else { b[from] }
+  }
+
+  zipped
+}
+
+// Transposes each square that a group of four lanes makes with the four vectors.
+pub inline fn transposed_groups(a: Words, b: Words, c: Words, d: Words) -> [Words; 4] {
+  var columns = [[u32(0); lanes]; 4]
+  for half in 0..2 {
+    (first, second) = (zip_ones(a, b, half), zip_ones(c, d, half))
+    for j in 0..2 { columns[2 * half + j] = zip_twos(first, second, j) }
+  }
+
+  columns
+}
+
+pub inline fn transposed(rows: [Words; lanes]) -> [Words; lanes] {
+  var a = [[u32(0); lanes]; lanes], b = [[u32(0); lanes]; lanes]
+  for i in 0..4 {
+    four = transposed_groups(rows[4 * i], rows[4 * i + 1], rows[4 * i + 2], rows[4 * i + 3])
+    for j in 0..4 { a[4 * i + j] = four[j] }
+  }
+
+  for i in 0..lanes {
+    b[i] = zip_groups(a[i / 8 * 8 + i % 4], a[i / 8 * 8 + i % 4 + 4], i % 8 / 4)
+  }
+
+  for i in 0..lanes { a[i] = zip_groups(b[i % 8], b[i % 8 + 8], i / 8) }
+  a
+}
