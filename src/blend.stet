@@ -34,6 +34,12 @@ pub fn paint_of(color: Color, coverage: Level) -> Paint {
   [scale(color[0], coverage), scale(color[1], coverage), scale(color[2], coverage), coverage]
 }
 
+pub inline fn words_of(paint: Paint) -> [u32; 4] {
+  var words = [u32(0); 4]
+  for k in 0..4 { words[k] = paint[k] }
+  words
+}
+
 fn scale(channel: u8, coverage: Level) -> Level { (u32(channel) * coverage + 127) / 255 }
 
 inline fn light_through(pixel: Pixel) -> u32 { (full - pixel[opacity]) >> level_bits }

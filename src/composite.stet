@@ -3,201 +3,167 @@
 // A slice slides by a fraction of a pixel too, so each pixel mixes four of its samples: two from a
 // line, and two from the line above. Work is only done where one of those is in a visible run, and
 // the pixel isn't opaque yet.
-import ./blend { Level, Paint, Pixel, unit }
-import ./block { Block, Line }
+import masks
+import ./blend { Pixel, opacity }
+import ./layer { Layer, Pair, Span, max_span }
 import ./palette { Palette }
-import ./picture { Patch }
-import ./runs { Run }
-import ./view { Axis, Placement, View, Weight, subpixels }
+import ./picture { Patch, Rgb }
+import ./raw { lanes }
+import ./shuffle
+import ./view { Placement, View, subpixels }
 
 // Cores take bands of this many rows, which stay in the cache while all the slices pass over them.
-const band_rows = 8
+const band_rows = 48
 
-pub fn sheared_image(block: Block, view: View, palette: Palette) -> Patch {
-  require block.is_ready_for(view.axis)
+// The layers have to be those across the view's axis.
+pub fn sheared_image(layers: [Layer], view: View, palette: Palette) -> Patch {
+  front_to_back = view.placements().filter(placement => not layers[placement.slice].is_empty())
+  var patch = black_patch(layers, front_to_back)
+  if patch.pixels.is_empty() { return patch }
+  (left, top, width) = (patch.left, patch.top, patch.width)
+  patch.pixels.parallel_chunks(width * band_rows, (start, edit colors) => {
+    var band = Band(colors.size)
+    for rank, placement in front_to_back {
+      if front_to_back.get(rank + 2) is some(later) {
+        line = top + start / width - later.stacked.whole
+        layers[later.slice].prefetch(line, line + colors.size / width)
+      }
 
-  along = view.shear(view.axis.along)
-  stacked = view.shear(view.axis.stacked)
-  front_to_back = view.placements()
-  (width, height) = (along.size(), stacked.size())
-  var pixels = List.filled(width * height, picture.black)
-  pixels.parallel_chunks(width * band_rows, (start, edit band) => {
-    var rows = List.filled(band.size / width, Row(width))
-    blend_band(edit rows, start / width, block, view.axis, front_to_back, palette)
-    for y, row in rows {
-      for x, pixel in row.pixels { band[y * width + x] = picture.rgb_of(blend.color_of(pixel)) }
+      slice = layers[placement.slice]
+      first_line = top + start / width - placement.stacked.whole
+      spans = slice.spans_in(first_line, first_line + colors.size / width)
+      if spans.is_empty() { continue }
+      count = band.list_squares(
+        spans,
+        slice.pairs,
+        width,
+        placement.along.whole - left - first_line * width,
+      )
+      band.blend_squares(count, slice.pairs, placement, palette)
     }
+
+    color(band.pixels, edit colors)
   })
 
-  Patch { width, height, pixels }
+  patch
 }
 
-// A row of the sheared image, with a bit for each pixel that's opaque.
-type Row { pixels: List<Pixel>, opaque: List<u64> }
-
-fn Row.new(width: Size) -> Row {
-  Row { pixels: List.filled(width, blend.empty), opaque: List.filled(width.ceil_div(64), u64(0)) }
+// Covers all that the layers can reach, with rows of whole vectors.
+fn black_patch(layers: [Layer], placements: [Placement]) -> Patch {
+  left = placements.map(at => layers[at.slice].left + at.along.whole).min() else 0
+  right = placements.map(at => layers[at.slice].right + at.along.whole).max() else 0
+  top = placements.map(at => layers[at.slice].top + at.stacked.whole).min() else 0
+  bottom = placements.map(at => layers[at.slice].bottom() + at.stacked.whole).max() else 0
+  (width, height) = ((right - left).round_up(lanes), bottom - top)
+  Patch { left, top, width, height, pixels: List.filled(width * height, picture.black) }
 }
 
-// Returns the first pixel in `from..to` that is or isn't opaque, or else `to`.
-inline fn Row.find(self, is_opaque: Bool, from: Size, to: Size) -> Size {
-  var at = from
-  while at < to {
-    word = if is_opaque { @opaque[at >> 6] } else { ~@opaque[at >> 6] }
-    rest = word >> (at & 63)
-    if rest != 0 { return min(at + rest.trailing_zeros(), to) }
-    at = (at | 63) + 1
-  }
-
-  to
+// Rows of the sheared image. A slice's squares are listed first and blended afterward, so that
+// neither loop has a branch that's hard to predict.
+type Band {
+  pixels: List<Pixel>,
+  is_opaque: List<Bool>,
+  sources: List<Int>,  // Each listed square's first pair.
+  targets: List<Int>,  // And its pixel.
 }
 
-// Scratch space, for the paints of two lines over a stretch of pixels.
-type Paints { upper: List<Paint>, lower: List<Paint> }
-
-simd fn blend_band(
-  edit rows: [Row],
-  top: Size,
-  block: Block,
-  axis: Axis,
-  front_to_back: [Placement],
-  palette: Palette,
-) {
-  room = List.filled(block.extent[axis.along] + 2, blend.clear)
-  var paints = Paints { upper: room, lower: room }
-  for placement in front_to_back {
-    first = top - placement.stacked.whole
-    var upper = block.line(axis, placement.slice, first - 1)
-    for y in 0..rows.size {
-      lower = block.line(axis, placement.slice, first + y)
-      if placement.stacked.spill == 0 { upper.runs = [] }
-      blend_lines(edit rows[y], upper, lower, placement, palette, edit paints)
-      upper = lower
-    }
+fn Band.new(size: Size) -> Band {
+  Band {
+    pixels: List.filled(size, blend.empty),
+    is_opaque: List.filled(size + max_span, false),
+    sources: [],
+    targets: [],
   }
 }
 
-// Blends two lines into a row.
-inline fn blend_lines(
-  edit row: Row,
-  take upper: Line,
-  take lower: Line,
-  placement: Placement,
-  palette: Palette,
-  edit paints: Paints,
-) {
-  shift = placement.along.whole
-  var done: Size = 0  // The row is finished up to here.
-  while not (upper.runs.is_empty() and lower.runs.is_empty()) {
-    // Skip transparent samples, and then opaque pixels.
-    (start, end) = first_span(upper.runs, lower.runs)
-    done = max(done, start + shift)
-    limit = end + shift + 1
-    loop {
-      from = row.find(false, done, limit)
-      if from == limit { break }
-      done = row.find(true, from, limit)
-
-      // A pixel also needs the sample before its own.
-      count = done - from + 1
-      look_up(edit paints.upper[..count], from - shift - 1, edit upper, palette)
-      look_up(edit paints.lower[..count], from - shift - 1, edit lower, palette)
-      row.blend_squares(from, paints.upper[..count], paints.lower[..count], placement)
-    }
-
-    drop_runs_before(edit upper, end)
-    drop_runs_before(edit lower, end)
-  }
-}
-
-// Returns where the first run of either line starts, and where the runs that join up with it end.
-inline fn first_span(upper: [Run], lower: [Run]) -> (Size, Size) {
-  start = if upper.is_empty() {
-    lower[0].start
-  } else if lower.is_empty() {
-    upper[0].start
-  } else {
-    min(upper[0].start, lower[0].start)
+// The places of the bits that are set in each byte.
+const set_bits: List<[u8; 8]> = List.filled_by(256, byte => {
+  var places = [u8(0); 8]
+  for i, bit in List.filled_by(8, n => u8(n)).filter(n => ((byte >> n) & 1) == 1) {
+    places[i] = bit
   }
 
-  var end = start, i = 0, j = 0
-  loop {
-    if i < upper.size and upper[i].start <= end {
-      end = max(end, upper[i].end)
-      i += 1
-    } else if j < lower.size and lower[j].start <= end {
-      end = max(end, lower[j].end)
-      j += 1
-    } else {
-      return (start, end)
-    }
-  }
-}
+  places
+})
 
-inline fn drop_runs_before(edit line: Line, place: Int) {
-  while not line.runs.is_empty() and line.runs[0].end <= place { line.runs = line.runs[1..] }
-}
-
-// Fills `paints` with those of the line's samples from `start` on.
-inline fn look_up(edit paints: [Paint], start: Int, edit line: Line, palette: Palette) {
-  drop_runs_before(edit line, start)
-  end = start + paints.size
-  var filled: Size = 0
-  for run in line.runs {
-    if run.start >= end { break }
-    (from, to) = (max(Int(run.start), start), min(Int(run.end), end))
-    paints[filled..from - start].fill(blend.clear)
-    filled = to - start
-    edit targets = paints[from - start..filled]
-    first = run.first + (from - run.start)
-    for i, sample in line.samples[first..first + targets.size] {
-      targets[i] = palette.paint(sample)
-    }
-  }
-
-  paints[filled..].fill(blend.clear)
-}
-
-// Blends each square of four paints into a pixel, starting at `from`.
-inline fn Row.blend_squares(
+// Lists the squares whose pixels aren't opaque yet, and returns how many there are.
+simd fn Band.list_squares(
   edit self,
-  from: Size,
-  upper: [Paint],
-  lower: [Paint],
-  placement: Placement,
-) {
-  require upper.size == lower.size, upper.size > 0
+  spans: [Span],
+  pairs: [Pair],
+  width: Size,
+  origin: Int,
+) -> Size {
+  @sources.grow_to(spans.size * max_span, 0)
+  @targets.grow_to(spans.size * max_span, 0)
+  edit sources = @sources[..]
+  edit targets = @targets[..sources.size]
+  var count: Size = 0
+  for span in spans {
+    start = origin + span.line * width + span.start
+    is_opaque = @is_opaque[start..start + max_span]
+    open = span.bits & ~masks.bitmask_x16(k => is_opaque[k])
+    pairs.prefetch(span.first + masks.first_set_bit(open))
+    pairs.prefetch(span.first + open.bit_width())
+    for half in 0..2 {
+      byte = u8.wrap(open >> (8 * half))
+      places = set_bits[byte]
+      add_to_each(places, span.first + 8 * half, edit sources[count..count + 8])
+      add_to_each(places, start + 8 * half, edit targets[count..count + 8])
+      count += byte.count_ones()
+    }
+  }
 
-  (upper_weight, left_weight) = (placement.stacked.spill, placement.along.spill)
-  edit pixels = @pixels[from..from + upper.size - 1]
-  for i in 0..upper.size - 1 {
-    (upper_left, upper_right) = (upper[i], upper[i + 1])
-    (lower_left, lower_right) = (lower[i], lower[i + 1])
-    var paint = blend.clear
-    for k in 0..4 {
-      left = pair_of(upper_left[k], lower_left[k], upper_weight)
-      right = pair_of(upper_right[k], lower_right[k], upper_weight)
-      paint[k] = mix(left, right, left_weight)
+  count
+}
+
+inline fn add_to_each(places: [u8; 8], offset: Size, edit out: [Int]) {
+  var sums = [0; 8]
+  for k in 0..8 { sums[k] = offset + places[k] }
+  out.copy_from(sums)
+}
+
+// This is blend's arithmetic. It's written to wrap so that it needs no checks, but a level times a
+// weight or a light is at most 2^31.
+simd fn Band.blend_squares(
+  edit self,
+  count: Size,
+  pairs: [Pair],
+  placement: Placement,
+  palette: Palette,
+) {
+  (left, upper) = (placement.along.spill, placement.stacked.spill)
+  (right, lower) = (subpixels - left, subpixels - upper)
+  weights = [left * upper, left * lower, right * upper, right * lower]
+  edit pixels = @pixels[..]
+  edit is_opaque = @is_opaque[..pixels.size]
+  (sources, targets) = (@sources[..count], @targets[..count])
+  for i, target in targets {
+    square = pairs[sources[i]..sources[i] + 2]
+    var sum = [u32(0); 4]
+    for corner in 0..4 {
+      paint = palette.paint(square[corner / 2][corner % 2])
+      for k in 0..4 { sum[k] = sum[k] +% paint[k] *% weights[corner] }
     }
 
-    pixel = blend.add_behind(pixels[i], paint)
-    pixels[i] = pixel
-    if blend.is_opaque(pixel) { @opaque[(from + i) >> 6] |= u64(1) << ((from + i) & 63) }
+    var pixel = pixels[target]
+    light = blend.light_behind(pixels[target][opacity])
+    for k in 0..4 {
+      pixel[k] = pixel[k] +% light *% (sum[k] / (subpixels * subpixels))
+    }
+
+    pixels[target] = pixel
+    is_opaque[target] = blend.light_behind(pixel[opacity]) == 0
   }
 }
 
-// The sum of two levels, whose weights add up to `subpixels`.
-type Pair = u32 where it <= unit * subpixels
+simd fn color(pixels: [Pixel], edit colors: [Rgb]) {
+  require pixels.size == colors.size
 
-// This claim and the next take the range checks out of the loop above, so that it's vectorized.
-inline fn pair_of(upper: Level, lower: Level, upper_weight: Weight) -> u32 {
-  claim result <= unit * subpixels
-
-  upper * upper_weight + lower * (subpixels - upper_weight)
-}
-
-inline fn mix(left: Pair, right: Pair, left_weight: Weight) -> u32 {
-  claim result <= unit
-
-  (left * left_weight + right * (subpixels - left_weight)) / (subpixels * subpixels)
+  for n in 0..colors.size / lanes {
+    part = pixels.chunk(n, lanes)
+    [red, green, blue, _] = shuffle.split_quads(k => part[k])
+    edit out = colors.chunk(n, lanes)
+    for k in 0..lanes { out[k] = picture.rgb_of_sums(red[k], green[k], blue[k]) }
+  }
 }

@@ -7,7 +7,7 @@ import ./view { Tilt, Turn }
 fn fast_sheared_image(grid: Grid, view: View, palette: Palette) -> Patch {
   var scanned = grid.block()
   scanned.prepare_for(view.axis)
-  sheared_image(scanned, view, palette)
+  plain.whole(sheared_image(layer.all_across(scanned, view.axis), view, palette), view)
 }
 
 fn expect_same_as_plain(grid: Grid, turn: Turn, tilt: Tilt) {
@@ -21,8 +21,8 @@ test "skipping runs never changes a pixel" (turn: i16, tilt: i8, is_lit: Bool) {
   expect_same_as_plain(grid, F64(turn) * 7.3, F64(tilt) * 90.0 / 128.0)
 }
 
-const solid = Material { color: [250, 240, 200], opacity: unit }
-const faint = Material { color: [10, 200, 90], opacity: unit / 3 }
+const solid = Material { color: [250, 240, 200], opacity: blend.unit }
+const faint = Material { color: [10, 200, 90], opacity: blend.unit / 3 }
 
 test "skipping changes no pixel where opaque stretches cross words and bands" {
   set_time_limit(120s)

@@ -357,13 +357,7 @@ inline fn is_opaque(band: [u32], at: Size) -> Bool {
 
 // Only the first `count` samples are inside the block.
 inline fn look_up(densities: [u16], shades: [u16], paints: [Paint], count: Int) -> Channels {
-  var own = shuffle.transposed_groups(
-    every_fourth(densities, 0, paints),
-    every_fourth(densities, 1, paints),
-    every_fourth(densities, 2, paints),
-    every_fourth(densities, 3, paints),
-  )
-
+  var own = shuffle.split_quads(k => blend.words_of(paints[densities[k]]))
   for c in 0..opacity {
     for k in 0..lanes { own[c][k] = (own[c][k] *% u32(shades[k])) / full_brightness }
   }
@@ -378,16 +372,6 @@ inline fn look_up(densities: [u16], shades: [u16], paints: [Paint], count: Int) 
   }
 
   own
-}
-
-inline fn every_fourth(densities: [u16], first: Size, paints: [Paint]) -> Words {
-  var row = [u32(0); lanes]
-  for j in 0..4 {
-    paint = paints[densities[first + 4 * j]]
-    for c in 0..4 { row[4 * j + c] = paint[c] }
-  }
-
-  row
 }
 
 // Returns the lanes that are one place to the left of `own`'s.

@@ -11,10 +11,13 @@ const steps = 16
 const leans = 2 * steps + 1
 const facing_count = 1 + 3 * leans * leans
 
-pub type Facing = u16 where it < facing_count
+pub type Facing = u16 where it <= facing_count
 
 // A sample that faces no way keeps the table's color.
 pub const unlit: Facing = 0
+
+// This marks a place that has no sample, and so no paint at all.
+pub const absent: Facing = facing_count
 
 // A line of samples, and the four lines beside it. There's nothing outside the scan, so a line
 // there is all zeros, and a bone that's cut off by the scan's edge has a flat end.

@@ -8,11 +8,12 @@ import ./view { View }
 // A factor for each lane of a paint.
 type Shade = [Brightness; 4]
 
-pub type Palette { paints: List<Paint>, shades: List<Shade> }
+pub type Palette { paints: List<Paint>, shades: List<Shade> } where shades.size > light.absent
 
 pub fn Palette.new(materials: [Material], view: View) -> Palette {
   // Shade darkens a paint, but leaves its opacity alone.
-  shades: List<Shade> = light.brightnesses(view).map(b => [b, b, b, full_brightness])
+  var shades = List<Shade>.filled(light.absent + 1, [0; 4])
+  for facing, b in light.brightnesses(view) { shades[facing] = [b, b, b, full_brightness] }
   Palette { paints: paints_of(materials, view), shades }
 }
 
@@ -23,11 +24,11 @@ pub fn paints_of(materials: [Material], view: View) -> List<Paint> {
   )
 }
 
-pub inline fn Palette.paint(self, sample: Sample) -> Paint {
-  shade = @shades[sample.facing]
-  var paint = @paints[sample.material]
-  for k in 0..4 { paint[k] = paint[k] * shade[k] / full_brightness }
-  paint
+pub inline fn Palette.paint(self, sample: Sample) -> [u32; 4] {
+  (paint, shade) = (@paints[sample.material], @shades[sample.facing])
+  var shaded = [u32(0); 4]
+  for k in 0..4 { shaded[k] = paint[k] * shade[k] / full_brightness }
+  shaded
 }
 
 // The table gives the opacity of one sample's thickness. A slanting ray crosses fewer slices for

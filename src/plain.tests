@@ -1,13 +1,14 @@
 // What each way of blending the slices is compared with.
 import ./blend { Paint }
 import ./fixtures { Grid }
-import ./palette { Palette }
+import ./light { Brightness, full_brightness }
+import ./palette
 import ./picture { Patch }
 import ./view { Axis, View, subpixels }
 
 // The plain version has no runs and skips nothing: it blends every slice into every pixel.
 pub fn sheared_image(grid: Grid, view: View) -> Patch {
-  palette = Palette(grid.materials, view)
+  (paints, shades) = (palette.paints_of(grid.materials, view), light.brightnesses(view))
   along = view.shear(view.axis.along)
   stacked = view.shear(view.axis.stacked)
   (width, height) = (along.size(), stacked.size())
@@ -17,7 +18,7 @@ pub fn sheared_image(grid: Grid, view: View) -> Patch {
     (left, top) = (along.offset(slice), stacked.offset(slice))
     for i, edit pixel in pixels {
       (u, v) = (i % width * subpixels - left, i / width * subpixels - top)
-      pixel = blend.add_behind(pixel, paint_at(grid, view.axis, slice, u, v, palette))
+      pixel = blend.add_behind(pixel, paint_at(grid, view.axis, slice, u, v, paints, shades))
     }
   }
 
@@ -25,7 +26,15 @@ pub fn sheared_image(grid: Grid, view: View) -> Patch {
 }
 
 // Interpolates a slice at a point that's given in subpixels.
-fn paint_at(grid: Grid, axis: Axis, slice: Int, u: Int, v: Int, palette: Palette) -> Paint {
+fn paint_at(
+  grid: Grid,
+  axis: Axis,
+  slice: Int,
+  u: Int,
+  v: Int,
+  paints: [Paint],
+  shades: [Brightness],
+) -> Paint {
   var sums = [0; 4], at = [slice; 3]
   for corner in 0..4 {
     at[axis.along] = u.floor_div(subpixels) + corner % 2
@@ -33,7 +42,10 @@ fn paint_at(grid: Grid, axis: Axis, slice: Int, u: Int, v: Int, palette: Palette
     sample = grid.sample(at) else continue
     weight = (subpixels - (at[axis.along] * subpixels - u).abs())
       * (subpixels - (at[axis.stacked] * subpixels - v).abs())
-    for k in 0..4 { sums[k] += weight * palette.paint(sample)[k] }
+    for k, level in paints[sample.material] {
+      shade = if k == blend.opacity { full_brightness } else { shades[sample.facing] }
+      sums[k] += weight * (level * shade / full_brightness)
+    }
   }
 
   var paint = blend.clear

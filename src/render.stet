@@ -9,6 +9,7 @@ import ./picture { Patch }
 import ./png { Frame }
 import ./view { Axis, Canvas, Extent, Tilt, Turn, View }
 import ./warp
+import ./layer
 
 // An animated PNG numbers two chunks for each frame, and its numbers have to be below 2^31.
 pub type FrameCount = Int where 1 <= it <= 1 << 30, "has to be from 1 to 2^30"
@@ -59,9 +60,10 @@ fn draw(scan: Scan, views: [View], canvas: Canvas, method: Method) -> Drawing {
         numbers = numbers_where(views, view => view.axis == axis)
         if numbers.is_empty() { continue }
         block.prepare_for(axis)
+        layers = layer.all_across(block, axis)
         frames.append(parallel.map(numbers, n => {
           sheared =
-            composite.sheared_image(block, views[n], Palette(scan.legend.materials, views[n]))
+            composite.sheared_image(layers, views[n], Palette(scan.legend.materials, views[n]))
           (n, frame_of(sheared, views[n], canvas))
         }))
       }

@@ -8,7 +8,11 @@ import ./view { Tilt, Turn }
 with Fs, Disk, FileInfo, FileControl = FakeDisk.new()
 
 fn picture_on(scanned: Block, view: View, canvas: Canvas) -> Picture {
-  sheared = composite.sheared_image(scanned, view, Palette(scanned.legend.materials, view))
+  sheared = composite.sheared_image(
+    layer.all_across(scanned, view.axis),
+    view,
+    Palette(scanned.legend.materials, view),
+  )
   fixtures.straightened(sheared, view, canvas)
 }
 

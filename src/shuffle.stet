@@ -34,7 +34,7 @@ inline fn zip_groups(a: Words, b: Words, parity: Int) -> Words {
 }
 
 // Transposes each square that a group of four lanes makes with the four vectors.
-pub inline fn transposed_groups(a: Words, b: Words, c: Words, d: Words) -> [Words; 4] {
+inline fn transposed_groups(a: Words, b: Words, c: Words, d: Words) -> [Words; 4] {
   var columns = [[u32(0); lanes]; 4]
   for half in 0..2 {
     (first, second) = (zip_ones(a, b, half), zip_ones(c, d, half))
@@ -42,6 +42,27 @@ pub inline fn transposed_groups(a: Words, b: Words, c: Words, d: Words) -> [Word
   }
 
   columns
+}
+
+// Takes four words for each lane, and returns a vector of the first ones, one of the second, and so
+// on.
+pub inline fn split_quads(quad: fn(Int) -> [u32; 4]) -> [Words; 4] {
+  transposed_groups(
+    every_fourth(0, quad),
+    every_fourth(1, quad),
+    every_fourth(2, quad),
+    every_fourth(3, quad),
+  )
+}
+
+inline fn every_fourth(first: Int, quad: fn(Int) -> [u32; 4]) -> Words {
+  var row = [u32(0); lanes]
+  for j in 0..4 {
+    words = quad(first + 4 * j)
+    for c in 0..4 { row[4 * j + c] = words[c] }
+  }
+
+  row
 }
 
 pub inline fn transposed(rows: [Words; lanes]) -> [Words; lanes] {
