@@ -10,7 +10,7 @@ import ./palette { Palette }
 import ./picture { Patch, Rgb }
 import ./raw { lanes }
 import ./shuffle
-import ./view { Placement, View, subpixels }
+import ./view { Placement, View }
 
 // Cores take bands of this many rows, which stay in the cache while all the slices pass over them.
 const band_rows = 48
@@ -132,26 +132,16 @@ simd fn Band.blend_squares(
   placement: Placement,
   palette: Palette,
 ) {
-  (left, upper) = (placement.along.spill, placement.stacked.spill)
-  (right, lower) = (subpixels - left, subpixels - upper)
-  weights = [left * upper, left * lower, right * upper, right * lower]
+  weights = placement.weights()
   edit pixels = @pixels[..]
   edit is_opaque = @is_opaque[..pixels.size]
   (sources, targets) = (@sources[..count], @targets[..count])
   for i, target in targets {
     square = pairs[sources[i]..sources[i] + 2]
-    var sum = [u32(0); 4]
-    for corner in 0..4 {
-      paint = palette.paint(square[corner / 2][corner % 2])
-      for k in 0..4 { sum[k] = sum[k] +% paint[k] *% weights[corner] }
-    }
-
+    paint = view.mix(weights, corner => palette.paint(square[corner / 2][corner % 2]))
     var pixel = pixels[target]
-    light = blend.light_behind(pixels[target][opacity])
-    for k in 0..4 {
-      pixel[k] = pixel[k] +% light *% (sum[k] / (subpixels * subpixels))
-    }
-
+    light = blend.light_behind(pixel[opacity])
+    for k in 0..4 { pixel[k] = pixel[k] +% light *% paint[k] }
     pixels[target] = pixel
     is_opaque[target] = blend.light_behind(pixel[opacity]) == 0
   }

@@ -94,7 +94,7 @@ type Image {
 }
 
 fn Image.new(scan: Scan, view: View) -> Image {
-  by_material = palette.paints_of(scan.legend.materials, view)
+  by_material = palette.paints_of(scan.legend.materials, view.ray_step())
   var tables = Tables {
     paints: List.filled(table_size, blend.clear),
     shades: List.filled(table_size, u16(0)),
@@ -199,7 +199,10 @@ fn blend_band(
       }
 
       // Each line is far from the last in memory, so ask for the next early.
-      if axis != :z { prefetch(window.line(axis, slice + ahead, number, zeros)) }
+      if axis != :z {
+        raw.prefetch(window.line(axis, slice + ahead, number, zeros))
+      }
+
       source = Source {
         around: Surroundings {
           is_wide: scan.format.is_wide(),
@@ -224,10 +227,6 @@ fn blend_band(
       blend_line(edit band, target, source, strip.placement, tables, edit scratch)
     }
   }
-}
-
-inline fn prefetch(bytes: [u8]) {
-  for at in 0..bytes.size by 64 { bytes.prefetch(at) }
 }
 
 data Source { around: Surroundings, length: Size, visible: Range, is_lit: Bool }
@@ -269,13 +268,7 @@ fn blend_line(
 }
 
 simd fn unpack(line: [u8], is_wide: Bool, edit densities: [u16]) {
-  edit out = densities[..line.size >> Int(is_wide)]
-  if is_wide {
-    pairs = line[..2 * out.size]
-    for i in 0..out.size { out[i] = pairs.load_be16(2 * i) }
-  } else {
-    for i, density in line[..out.size] { out[i] = density }
-  }
+  raw.unpack(line, is_wide, 0, edit densities[..line.size >> Int(is_wide)])
 }
 
 simd fn mark_needed(

@@ -91,7 +91,7 @@ pub fn any_grid() -> Grid {
   var extent: Extent = [any_side(5), any_side(5), any_side(5)]
   if Sim.below(4) == 0 { extent[Sim.below(3)] = 60 + any_side(80) }
 
-  opacities: [Level] = [0, 0, unit, unit, unit - 1, unit / 2, unit / 50, 1]
+  opacities: [Level] = [0, 0, unit, unit, unit - 1, unit / 2, unit / 50, unit / 80, 9000, 1]
   materials = List.filled_by(4, _ => Material {
     color: [u8(Sim.below(256)), u8(Sim.below(256)), sim.one_of([u8(0), 255])],
     opacity: sim.one_of(opacities),

@@ -41,8 +41,10 @@ fn look_alike(a: Material, b: Material) -> Bool {
 
 pub fn Legend.material(self, density: u16) -> Material { @materials[@numbers[density]] }
 
-// Returns the smallest range that has every density whose item passes the test.
-pub fn range_where<T: Plain>(by_density: [T], passes: fn(T) -> Bool) -> Range {
+// Returns the smallest range that has every density whose material's number passes the test.
+pub fn Legend.range_of(self, passes: fn(u16) -> Bool) -> Range { range_where(@numbers, passes) }
+
+fn range_where<T: Plain>(by_density: [T], passes: fn(T) -> Bool) -> Range {
   low = by_density.find_where(passes) else return Range { low: 1, high: 0 }
   Range { low: u16(low), high: u16(by_density.find_last_where(passes) else low) }
 }

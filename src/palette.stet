@@ -14,11 +14,10 @@ pub fn Palette.new(materials: [Material], view: View) -> Palette {
   // Shade darkens a paint, but leaves its opacity alone.
   var shades = List<Shade>.filled(light.absent + 1, [0; 4])
   for facing, b in light.brightnesses(view) { shades[facing] = [b, b, b, full_brightness] }
-  Palette { paints: paints_of(materials, view), shades }
+  Palette { paints: paints_of(materials, view.ray_step()), shades }
 }
 
-pub fn paints_of(materials: [Material], view: View) -> List<Paint> {
-  ray_step = view.ray_step()
+pub fn paints_of(materials: [Material], ray_step: F64) -> List<Paint> {
   materials.map(
     material => blend.paint_of(material.color, opacity_over(material.opacity, ray_step))
   )

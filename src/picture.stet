@@ -16,8 +16,14 @@ pub inline fn rgb_of_sums(red: u32, green: u32, blue: u32) -> Rgb {
 }
 
 // A rectangle of an image that's black everywhere else. The pixels are in rows, from the top left.
-pub data Patch { left: Int = 0, top: Int = 0, width: Size, height: Size, pixels: List<Rgb> }
-  where pixels.size == width * height
+pub data Patch {
+  left: Int = 0,
+  top: Int = 0,
+  width: Size,
+  height: Size,
+  pixels: List<Rgb>,
+  is_transposed: Bool = false,  // Whether the image has its rows and columns swapped.
+} where pixels.size == width * height
 
 pub inline fn Patch.at(self, x: Int, y: Int) -> Rgb {
   (column, row) = (x - @left, y - @top)

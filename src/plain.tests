@@ -7,8 +7,8 @@ import ./picture { Patch }
 import ./view { Axis, View, subpixels }
 
 // The plain version has no runs and skips nothing: it blends every slice into every pixel.
-pub fn sheared_image(grid: Grid, view: View) -> Patch {
-  (paints, shades) = (palette.paints_of(grid.materials, view), light.brightnesses(view))
+pub fn sums(grid: Grid, view: View) -> List<blend.Pixel> {
+  (paints, shades) = (palette.paints_of(grid.materials, view.ray_step()), light.brightnesses(view))
   along = view.shear(view.axis.along)
   stacked = view.shear(view.axis.stacked)
   (width, height) = (along.size(), stacked.size())
@@ -22,7 +22,15 @@ pub fn sheared_image(grid: Grid, view: View) -> Patch {
     }
   }
 
-  Patch { width, height, pixels: pixels.map(pixel => picture.rgb_of(blend.color_of(pixel))) }
+  pixels
+}
+
+pub fn sheared_image(grid: Grid, view: View) -> Patch {
+  Patch {
+    width: view.shear(view.axis.along).size(),
+    height: view.shear(view.axis.stacked).size(),
+    pixels: sums(grid, view).map(pixel => picture.rgb_of(blend.color_of(pixel))),
+  }
 }
 
 // Interpolates a slice at a point that's given in subpixels.
@@ -56,7 +64,14 @@ fn paint_at(
 // Adds the black that a patch leaves out of a sheared image.
 pub fn whole(patch: Patch, view: View) -> Patch {
   (width, height) = (view.shear(view.axis.along).size(), view.shear(view.axis.stacked).size())
-  pixels = List.filled_by(width * height, i => patch.at(i % width, i / width))
+  pixels = List.filled_by(width * height, i => {
+    if patch.is_transposed {
+      patch.at(i / width, i % width)
+    } else {
+      patch.at(i % width, i / width)
+    }
+  })
+
   expect pixels.count(rgb => rgb != 0) == patch.pixels.count(rgb => rgb != 0)
   Patch { width, height, pixels }
 }

@@ -34,6 +34,20 @@ pub inline fn padded_densities(bytes: [u8], is_wide: Bool, at: Int) -> Words {
   words
 }
 
+// Fills `out` with the densities from `at` on.
+pub inline fn unpack(bytes: [u8], is_wide: Bool, at: Size, edit out: [u16]) {
+  if is_wide {
+    part = bytes[2 * at..2 * (at + out.size)]
+    for i in 0..out.size { out[i] = part.load_be16(2 * i) }
+  } else {
+    for i, byte in bytes[at..at + out.size] { out[i] = byte }
+  }
+}
+
+pub inline fn prefetch(bytes: [u8]) {
+  for at in 0..bytes.size by 64 { bytes.prefetch(at) }
+}
+
 // Keeps the low half of each word.
 pub inline fn store(words: Words, edit out: [u16]) {
   require out.size == lanes
@@ -53,6 +67,13 @@ pub inline fn Range.has_any(self, group: [u16]) -> Bool {
   require group.size == lanes
 
   masks.bitmask_x16(k => (group[k] >= @low) & (group[k] <= @high)) != 0
+}
+
+// Returns a bit for each of 32 densities, which is set if it's in the range.
+pub inline fn Range.mask(self, block: [u16]) -> u32 {
+  require block.size == 32
+
+  masks.bitmask_x32(k => (block[k] >= @low) & (block[k] <= @high))
 }
 
 // Returns the first sample from `from` on that may be in the range, or else the number of samples.

@@ -1,7 +1,11 @@
 // Shear-warp rendering, from a block to its pictures.
+import cores
 import parallel
 import ./blend
 import ./dense
+import ./haze
+import ./group { Group }
+import ./volume { Volume }
 import ./stack { Scan }
 import ./composite
 import ./palette { Palette }
@@ -30,12 +34,14 @@ pub fn turntable(scan: Scan, first: Turn, tilt: Tilt, count: FrameCount) -> Draw
 }
 
 // The ways to blend the slices. They all give the same pixels.
-type Method = by_runs | streamed
+type Method = by_runs | streamed | in_groups
 
 // Only `by_runs` notices that nothing is visible, so the others need a visible sample in the
 // survey.
 fn quickest_method(scan: Scan, views: [View]) -> Method {
-  opacities = scan.survey().map(density => scan.legend.material(density).opacity)
+  densities = scan.survey()
+  if suits_groups(scan, views, densities) { return :in_groups }
+  opacities = densities.map(density => scan.legend.material(density).opacity)
   visible = opacities.count(opacity => opacity > 0)
   translucent = opacities.count(opacity => 0 < opacity < blend.unit / 16)
 
@@ -46,6 +52,20 @@ fn quickest_method(scan: Scan, views: [View]) -> Method {
   } else {
     :by_runs
   }
+}
+
+// A group takes about as long as two views do singly, and longer for each sample that isn't faint.
+// Its tables aren't worth making for a small scan.
+fn suits_groups(scan: Scan, views: [View], surveyed: [u16]) -> Bool {
+  // At a slant, an opacity is often half as much again.
+  materials = scan.legend.materials
+  range = scan.legend.range_of(number => materials[number].opacity > group.max_faint * 2 / 3)
+  strong = surveyed.count(density => range.low <= density <= range.high)
+  faint = surveyed.count(density => scan.legend.is_visible[density]) - strong
+  [width, height, depth] = scan.extent()
+  faint > max(surveyed.size / 16, 2 * strong)
+    and width * height > (1 << 18) / depth
+    and views.size > 2 * groups_of(views, group.can_join).size
 }
 
 fn draw(scan: Scan, views: [View], canvas: Canvas, method: Method) -> Drawing {
@@ -70,14 +90,41 @@ fn draw(scan: Scan, views: [View], canvas: Canvas, method: Method) -> Drawing {
     }
     :streamed => for numbers in groups_of(views, dense.can_join) {
       sheared = dense.sheared_images(scan, numbers.map(n => views[n]))
-      frames.append(frames_of(sheared, numbers, views, canvas))
+      frames.append(parallel.filled_by(numbers.size, i => {
+        (numbers[i], frame_of(sheared[i], views[numbers[i]], canvas))
+      }))
     }
+    :in_groups => frames = draw_in_groups(scan, views, canvas)
   }
 
   frames.sort_by(frame => frame.0)
   var drawing = Drawing { frames: [], is_all_hidden }
   for (_, frame) in take frames { drawing.frames.push(frame) }
   drawing
+}
+
+fn draw_in_groups(scan: Scan, views: [View], canvas: Canvas) -> List<(Int, Frame)> {
+  var volume = Volume.read(scan), frames = List<(Int, Frame)>()
+  (groups, core_count) = (groups_of(views, group.can_join), cores.count())
+  for axis in reverse Axis.all {
+    for batch in groups.filter(numbers => views[numbers[0]].axis == axis).chunks(core_count) {
+      volume.prepare_for(axis)
+
+      // The groups are cut into as few parts as give each core the same number.
+      part_count = core_count / core_count.gcd(batch.size)
+      drawn = parallel.map(batch, numbers => {
+        together = Group(numbers.map(n => views[n]), scan.legend, scan.is_lit)
+        images = haze.sheared_images(volume, together, part_count)
+        parallel.filled_by(numbers.size, i => {
+          (numbers[i], frame_of(images.patch(i), views[numbers[i]], canvas))
+        })
+      })
+
+      for some_frames in take drawn { frames.append(some_frames) }
+    }
+  }
+
+  frames
 }
 
 fn numbers_where(views: [View], passes: fn(View) -> Bool) -> List<Int> {
@@ -87,7 +134,10 @@ fn numbers_where(views: [View], passes: fn(View) -> Bool) -> List<Int> {
 // Puts each view in a group that it can join, and returns the numbers of each group's views.
 fn groups_of(views: [View], can_join: fn([View], View) -> Bool) -> List<List<Int>> {
   var members = List<List<View>>(), numbers = List<List<Int>>()
-  for n, view in views {
+
+  // Views at the same slant go best together.
+  for n in List.filled_by(views.size, n => n).sorted_by(n => views[n].ray_step()) {
+    view = views[n]
     if members.find_last_where(group => can_join(group, view)) is some(at) {
       members[at].push(view)
       numbers[at].push(n)
@@ -98,18 +148,6 @@ fn groups_of(views: [View], can_join: fn([View], View) -> Bool) -> List<List<Int
   }
 
   numbers
-}
-
-fn frames_of(
-  sheared: [Patch],
-  numbers: [Int],
-  views: [View],
-  canvas: Canvas,
-) -> List<(Int, Frame)> {
-  parallel.filled_by(
-    numbers.size,
-    i => (numbers[i], frame_of(sheared[i], views[numbers[i]], canvas)),
-  )
 }
 
 fn frame_of(sheared: Patch, view: View, canvas: Canvas) -> Frame {

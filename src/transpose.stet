@@ -8,13 +8,16 @@ pub fn transposed(slice: Slice, take memory: List<u8>) -> Slice {
   (format, body) = (slice.format, slice.body())
   memory.grow_to(body.size, 0)
   memory.truncate(body.size)
-  if min(format.width, format.height) < tile_bytes {
-    transpose_singly(body, format, edit memory)
-  } else {
-    transpose_tiles(body, format, edit memory)
-  }
-
+  transpose_body(body, format, edit memory)
   Slice.of_body(Format { ..format, width: format.height, height: format.width }, memory)
+}
+
+pub fn transpose_body(body: [u8], format: Format, edit out: [u8]) {
+  if min(format.width, format.height) < tile_bytes {
+    transpose_singly(body, format, edit out)
+  } else {
+    transpose_tiles(body, format, edit out)
+  }
 }
 
 fn transpose_singly(body: [u8], format: Format, edit out: [u8]) {

@@ -137,14 +137,38 @@ pub type Weight = u32 where it < subpixels
 pub data Shift { whole: Size, spill: Weight }
 pub data Placement { slice: Size, along: Shift, stacked: Shift }
 
+// The weights of the four samples that a pixel mixes: the upper left, the lower left, and the two
+// on their right.
+pub inline fn Placement.weights(self) -> [u32; 4] {
+  (left, upper) = (@along.spill, @stacked.spill)
+  (right, lower) = (subpixels - left, subpixels - upper)
+  [left * upper, left * lower, right * upper, right * lower]
+}
+
+// Mixes the paints of those four. It's written to wrap so that it needs no checks, but the weights
+// add up to 2^10, so the sum is at most 2^31.
+pub inline fn mix(weights: [u32; 4], paint_at: fn(Int) -> [u32; 4]) -> [u32; 4] {
+  var sum = [u32(0); 4]
+  for corner in 0..4 {
+    paint = paint_at(corner)
+    for k in 0..4 { sum[k] = sum[k] +% paint[k] *% weights[corner] }
+  }
+
+  for k in 0..4 { sum[k] /= subpixels * subpixels }
+  sum
+}
+
 fn Shear.shift(self, slice: Int) -> Shift {
   offset = @offset(slice)
   Shift { whole: offset / subpixels, spill: u32(offset % subpixels) }
 }
 
 // Says where each slice lands, from front to back.
-pub fn View.placements(self) -> List<Placement> {
-  (along, stacked) = (@shear(@axis.along), @shear(@axis.stacked))
+pub fn View.placements(self) -> List<Placement> { @placements_by(@axis.along, @axis.stacked) }
+
+// The same, for lines that run along the first axis and are stacked along the second.
+pub fn View.placements_by(self, first: vectors.Axis, second: vectors.Axis) -> List<Placement> {
+  (along, stacked) = (@shear(first), @shear(second))
   List.filled_by(@slice_count(), rank => {
     slice = @slice_from_front(rank)
     Placement { slice, along: along.shift(slice), stacked: stacked.shift(slice) }

@@ -19,8 +19,8 @@ inline fn Point.after(self, steps: Int, step: Point) -> Point {
 
 // Passes on each row from the top, as where its pixels start and what they are. The rest is black.
 pub fn straighten(sheared: Patch, view: View, canvas: Canvas, add_row: fn(Size, [Rgb])) {
-  along = view.warp(view.axis.along)
-  stacked = view.warp(view.axis.stacked)
+  var along = view.warp(view.axis.along), stacked = view.warp(view.axis.stacked)
+  if sheared.is_transposed { swap(edit along, edit stacked) }
   step = Point { u: to_fixed(along.per_column), v: to_fixed(stacked.per_column) }
   colored = ColorMap(sheared)
   var row = List.filled(canvas.width().round_up(lanes), picture.black)

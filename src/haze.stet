@@ -1,0 +1,287 @@
+// Blends a group of views of a scan that's mostly a faint haze. Faint samples are blended 32 pixels
+// at a time, in 16-bit lanes, and the few squares that have a strong one are blended singly.
+// Transparent blocks and opaque pixels are skipped.
+import masks
+import parallel
+import ./blend { Pixel, opacity }
+import ./faint { Levels, Line, block_size }
+import ./group { Group, Lanes, Member }
+import ./picture { Patch }
+import ./raw { Words, lanes }
+import ./sums { Row, Rows, Sums, sum_at }
+import ./view { Placement, subpixels }
+import ./volume { Volume }
+
+// This many rows of each view stay in the cache while all the slices pass over them.
+const band_rows = 14
+
+// A group's sheared images. Each part has some of the rows of each of them.
+pub type Images { parts: List<List<List<Row>>>, is_transposed: Bool }
+
+pub fn Images.patch(self, n: Int) -> Patch {
+  var parts = List<[Row]>()
+  for part in @parts { parts.push(part[n]) }
+  sums.patch_of(parts, @is_transposed)
+}
+
+// Each part can go to a core. The lines near where two parts meet are mixed by both.
+pub fn sheared_images(volume: Volume, group: Group, part_count: Size) -> Images {
+  require volume.is_ready_for(group.axis)
+
+  parts = parallel.filled_by(part_count, part => {
+    var finished = List.filled(group.members.size, List<Row>())
+    blend_part(volume, group, part, part_count, (n, row) => finished[n].push(Row.of(row)))
+    finished
+  })
+
+  Images { parts, is_transposed: group.axis == :x }
+}
+
+// Passes on each view's number with each of its rows in this part, from the top.
+fn blend_part(volume: Volume, group: Group, part: Int, count: Int, finish: fn(Int, [Sums])) {
+  (length, lines) = volume.slice_size(group.axis)
+  lags = lags_of(group)
+  (first, last) = (lags[0], lags[lags.size - 1])
+  var top = Int.max_value(), bottom = Int.min_value()
+  var images = List.filled_by(group.members.size, n => {
+    Member { width, height, .. } = group.members[n]
+    (from, to) = (first_row(part, count, height, lines), first_row(part + 1, count, height, lines))
+    (top, bottom) = (min(top, from + first[n]), max(bottom, to + last[n]))
+    Rows(width, from, to, band_rows + last[n] - first[n])
+  })
+
+  var scratch = Scratch { upper: Line(length), lower: Line(length), zeros: volume.zeros() }
+  for band in top..bottom by band_rows {
+    for rank, lag in lags {
+      blend_slice(volume, group, rank, n => band - lag[n], edit images, edit scratch)
+    }
+
+    for n, edit image in images {
+      image.finish_above(band + band_rows - last[n], row => finish(n, row))
+    }
+  }
+}
+
+// The parts share out the lines of the middle slice evenly.
+fn first_row(part: Int, count: Int, height: Size, lines: Size) -> Int {
+  if part == 0 {
+    0
+  } else if part == count {
+    height
+  } else {
+    (height - lines) / 2 + lines * part / count
+  }
+}
+
+// The views slide by different amounts, so to need the same lines, their bands have to slide too.
+// At each slice, a view's band starts this many rows above the leading view's. A lag never falls,
+// so a row can only move on to a later band, and still meets its slices from front to back.
+fn lags_of(group: Group) -> List<List<Int>> {
+  tops = group.members.map(member => member.placements.map(placement => placement.stacked.whole))
+  leader = tops.max_by(top => top[top.size - 1] - top[0]) else panic("a group has a view")
+  var lags = List.filled(tops.size, Int.min_value())
+  List.filled_by(leader.size, rank => {
+    for n, top in tops { lags[n] = max(lags[n], leader[rank] - top[rank]) }
+    lags
+  })
+}
+
+type Scratch {
+  upper: Line,
+  lower: Line,
+  zeros: List<u8>,
+  wanted: List<(Int, Int)> = [],       // The range of lines that each view blends.
+  stretches: List<(Size, Size)> = [],  // The ranges of blocks that are visible in either line.
+  strong: List<Size> = [],             // The squares that have a strong sample.
+  pixels: List<(Size, Pixel)> = [],    // What those make of their pixels in one view.
+}
+
+fn blend_slice(
+  volume: Volume,
+  group: Group,
+  rank: Size,
+  band_top: fn(Int) -> Int,
+  edit images: [Rows],
+  edit scratch: Scratch,
+) {
+  (slice, (_, lines)) = (group.members[0].placements[rank].slice, volume.slice_size(group.axis))
+  var first = lines + 1, end = 0
+  scratch.wanted.clear()
+  for n, image in images {
+    whole = group.members[n].placements[rank].stacked.whole
+    from = max(max(band_top(n), image.top) - whole, 0)
+    to = min(min(band_top(n) + band_rows, image.bottom) - whole, lines + 1)
+    scratch.wanted.push((from, to))
+    if from < to { (first, end) = (min(first, from), max(end, to)) }
+  }
+
+  later = group.members[0].placements.get(rank + 2)?.slice else slice
+  for number in first - 1..end {
+    swap(edit scratch.upper, edit scratch.lower)
+    if 0 <= number < lines {
+      scratch.lower.read(volume.surroundings(group.axis, slice, number, scratch.zeros), group)
+    } else {
+      scratch.lower.clear()
+    }
+
+    // Each line is far from the last in memory, so ask for a later slice's early.
+    raw.prefetch(volume.line(group.axis, later, number, scratch.zeros))
+    faint.list_visible(scratch.upper, scratch.lower, edit scratch.stretches)
+    faint.list_strong(scratch.upper, scratch.lower, edit scratch.strong)
+    for n, member in group.members {
+      if not (scratch.wanted[n].0 <= number < scratch.wanted[n].1) { continue }
+      placement = member.placements[rank]
+      blend_line(
+        edit images[n].row(number + placement.stacked.whole),
+        group,
+        member,
+        placement,
+        edit scratch,
+      )
+    }
+  }
+}
+
+fn blend_line(
+  edit row: [Sums],
+  group: Group,
+  member: Member,
+  placement: Placement,
+  edit scratch: Scratch,
+) {
+  // The vectors get a strong square wrong, so its pixel is worked out first, and stored afterward.
+  scratch.pixels.clear()
+  if not scratch.strong.is_empty() { blend_strong(row, group, member, placement, edit scratch) }
+  (upper, lower) = (scratch.upper.levels[..], scratch.lower.levels[..])
+  for (from, to) in scratch.stretches {
+    start = placement.along.whole / block_size + from - 1
+    blend_faint(
+      edit row[start..start + to - from + 1],
+      upper[from - 1..to + 1],
+      lower[from - 1..to + 1],
+      member,
+      placement,
+    )
+  }
+
+  for (x, pixel) in scratch.pixels {
+    for c in 0..4 { sum_at(edit row, x, c) = pixel[c] }
+  }
+}
+
+simd fn blend_strong(
+  row: [Sums],
+  group: Group,
+  member: Member,
+  placement: Placement,
+  edit scratch: Scratch,
+) {
+  (paints, weights) = (group.strong_paints[member.slant][..], placement.weights())
+  for place in scratch.strong {
+    x = place - block_size + placement.along.whole
+    light = blend.light_behind(sum_at(row, x, opacity))
+    if light == 0 { continue }
+    paint = view.mix(weights, corner => {
+      at = place - 1 + corner / 2
+      if corner % 2 == 0 {
+        scratch.upper.paint(at, group, paints, member.shade_lane)
+      } else {
+        scratch.lower.paint(at, group, paints, member.shade_lane)
+      }
+    })
+
+    var pixel = blend.empty
+    for c in 0..4 { pixel[c] = sum_at(row, x, c) + light * paint[c] }
+    scratch.pixels.push((x, pixel))
+  }
+}
+
+// Each block of pixels gets the end of one block of the lines, and the start of the next.
+simd fn blend_faint(
+  edit row: [Sums],
+  upper: [Levels],
+  lower: [Levels],
+  member: Member,
+  placement: Placement,
+) {
+  require upper.size == row.size + 1, lower.size == upper.size
+
+  [upper_left, lower_left, upper_right, lower_right] = placement.weights()
+  upper_weights = faint.halves_of([upper_left | (upper_right << 16); lanes])
+  lower_weights = faint.halves_of([lower_left | (lower_right << 16); lanes])
+
+  // These put the two samples of each even pixel, or of each odd one, in a word.
+  var picks = [[u16(0); block_size]; 2]
+  offset = u16(block_size - 1 - placement.along.whole % block_size)
+  for side in 0..2 {
+    for k in 0..block_size { picks[side][k] = offset + u16(side + k) }
+  }
+
+  (first, shade) = (4 * member.slant, member.shade_lane)
+  var upper_before = [[u16(0); block_size]; 4], lower_before = [[u16(0); block_size]; 4]
+  for c in 0..4 {
+    upper_before[c] = shaded(upper[0][first + c], upper[0][shade], c)
+    lower_before[c] = shaded(lower[0][first + c], lower[0][shade], c)
+  }
+
+  for b in 0..row.size {
+    var lights = [[u32(0); lanes]; 2]
+    for side in 0..2 {
+      for k in 0..lanes {
+        lights[side][k] = blend.light_behind(row[b][opacity][side][k])
+      }
+    }
+
+    is_open = masks.bitmask_x16(k => (lights[0][k] | lights[1][k]) != 0) != 0
+    (upper_shades, lower_shades) = (upper[b + 1][shade], lower[b + 1][shade])
+    var above = upper_before, below = lower_before
+    for c in 0..4 {
+      above[c] = shaded(upper[b + 1][first + c], upper_shades, c)
+      below[c] = shaded(lower[b + 1][first + c], lower_shades, c)
+    }
+
+    if is_open {
+      for c in 0..4 {
+        for side in 0..2 {
+          on_top =
+            add_products([0; lanes], pick(upper_before[c], above[c], picks[side]), upper_weights)
+          var paint =
+            add_products(on_top, pick(lower_before[c], below[c], picks[side]), lower_weights)
+          for k in 0..lanes { paint[k] /= subpixels * subpixels }
+          row[b][c][side] =
+            add_products(row[b][c][side], faint.halves_of(paint), faint.halves_of(lights[side]))
+        }
+      }
+    }
+
+    (upper_before, lower_before) = (above, below)
+  }
+}
+
+inline fn shaded(levels: Lanes, shades: Lanes, channel: Int) -> Lanes {
+  if channel == opacity { return levels }
+  var products = levels
+  for k in 0..block_size { products[k] = u16((u32(levels[k]) * u32(shades[k])) >> 16) }
+  products
+}
+
+inline fn pick(before: Lanes, own: Lanes, places: Lanes) -> Lanes {
+  var both = [u16(0); 2 * block_size], picked = own
+  for k in 0..block_size { both[k] = before[k] }
+  for k in 0..block_size { both[block_size + k] = own[k] }
+  for k in 0..block_size { picked[k] = both[places[k] % (2 * block_size)] }
+  picked
+}
+
+// Adds the products of each word's two halves to it, which is one instruction. Each half has to fit
+// in 15 bits.
+inline fn add_products(take words: Words, a: Lanes, b: Lanes) -> Words {
+  var x = [i16(0); block_size], y = [i16(0); block_size]
+  for k in 0..block_size { (x[k], y[k]) = (i16.wrap(a[k]), i16.wrap(b[k])) }
+  for k in 0..lanes {
+    (low, high) = (i32(x[2 * k]) * i32(y[2 * k]), i32(x[2 * k + 1]) * i32(y[2 * k + 1]))
+    words[k] = words[k] +% u32.wrap(low +% high)
+  }
+
+  words
+}

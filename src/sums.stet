@@ -1,0 +1,84 @@
+// The rows of one view's sheared image that a group is still blending, and those that are finished.
+import ./faint { block_size }
+import ./picture { Patch, Rgb }
+import ./raw { Words, lanes }
+
+// A block of pixels. Each of their four sums has a vector for the even pixels and one for the odd.
+pub type Sums = [[Words; 2]; 4]
+const empty: Sums = [[[0; lanes]; 2]; 4]
+
+pub inline fn sum_at(row: [Sums], x: Size, channel: Size) -> edit u32 {
+  row[x / block_size][channel][x % 2][x % block_size / 2]
+}
+
+// A finished row, without the black at its ends.
+pub type Row { start: Size, pixels: List<Rgb> }
+
+// Covers the rows in `top..bottom`. Those that are unfinished take turns in a ring.
+pub type Rows {
+  pub readonly top: Int,
+  pub readonly bottom: Int,
+  blocks: Size,
+  room: Size,
+  ring: List<Sums>,
+  next: Int,  // The first unfinished row.
+}
+
+// At most `room` rows can be unfinished at once.
+pub fn Rows.new(width: Size, top: Int, bottom: Int, room: Size) -> Rows {
+  blocks = width.ceil_div(block_size) + 1  // A line's last block may overhang.
+  ring = List.filled(min(room, bottom - top) * blocks, empty)
+  Rows { top, bottom, blocks, room, ring, next: top }
+}
+
+pub inline fn Rows.row(self, number: Int) -> edit [Sums] {
+  require 0 <= number - @next < @room
+
+  @ring.chunk((number - @top) % @room, @blocks)
+}
+
+pub fn Rows.finish_above(edit self, end: Int, finish: fn([Sums])) {
+  while @next < min(end, @bottom) {
+    edit row = @row(@next)
+    finish(row)
+    row.fill(empty)
+    @next += 1
+  }
+}
+
+pub fn Row.of(row: [Sums]) -> Row {
+  var colors = List.filled(row.size * block_size, picture.black)
+  color(row, edit colors)
+  start = colors.find_where(rgb => rgb != picture.black) else 0
+  last = colors.find_last_where(rgb => rgb != picture.black) else -1
+  Row { start, pixels: copy colors[start..last + 1] }
+}
+
+simd fn color(row: [Sums], edit colors: [Rgb]) {
+  for b, sums in row {
+    edit block = colors.chunk(b, block_size)
+    var words = [[picture.black; lanes]; 2]
+    for side in 0..2 {
+      for k in 0..lanes {
+        words[side][k] = picture.rgb_of_sums(sums[0][side][k], sums[1][side][k], sums[2][side][k])
+      }
+    }
+
+    for k in 0..block_size { block[k] = words[k % 2][k / 2] }
+  }
+}
+
+// Joins the finished parts of an image, from its top.
+pub fn patch_of(parts: [[Row]], is_transposed: Bool) -> Patch {
+  width = parts.flat_map(part => part.map(row => row.start + row.pixels.size)).max() else 0
+  height = parts.sum(part => part.size)
+  var pixels = List.filled(width * height, picture.black), y = 0
+  for part in parts {
+    for row in part {
+      pixels[y * width + row.start..][..row.pixels.size].copy_from(row.pixels)
+      y += 1
+    }
+  }
+
+  Patch { width, height, pixels, is_transposed }
+}
