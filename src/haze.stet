@@ -13,7 +13,7 @@ import ./view { Placement, subpixels }
 import ./volume { Volume }
 
 // This many rows of each view stay in the cache while all the slices pass over them.
-const band_rows = 14
+const band_rows = 28
 
 // A group's sheared images. Each part has some of the rows of each of them.
 pub type Images { parts: List<List<List<Row>>>, is_transposed: Bool }

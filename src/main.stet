@@ -121,11 +121,15 @@ fn draw_turntable(inputs: Inputs, turn: Turn, tilt: Tilt, count: FrameCount, fol
   check_for_old_frames(folder, names)
   frames = draw_frames(inputs, turn, tilt, count)
   io.make_folders(folder) catch e { fail Failure.write_failed(e.unquoted()) }
-  for i, name in names {
-    save_picture("{folder}/{name}", inputs, add => add(png.still(frames[i])))
-  }
 
-  save_picture("{folder}/turntable.png", inputs, add => png.animation(frames, add))
+  // The animation goes first, since it takes the longest.
+  _ = cores.map(List.filled_by(count + 1, n => n - 1), n => {
+    if n < 0 {
+      save_picture("{folder}/turntable.png", inputs, add => png.animation(frames, add))
+    } else {
+      save_picture("{folder}/{names[n]}", inputs, add => add(png.still(frames[n])))
+    }
+  })
 }
 
 fn frame_names(count: FrameCount) -> List<Text> {

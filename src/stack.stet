@@ -129,13 +129,12 @@ fn read_slice(folder: Path, name: Str, take file: List<u8>) -> Slice {
 fn refill(edit bytes: List<u8>, path: Path) {
   file = io.open(path)
   before = file.stat()
-  if before.kind != :file { fail file.error(:not_file) }
+  if before.kind != :file or before.size == 0 { fail file.error(:not_file) }
 
-  // The extra byte would show a file that's longer than it says.
-  bytes.grow_to(before.size + 1, 0)
+  bytes.grow_to(before.size, 0)
+  bytes.truncate(before.size)
   count = file.read_at(0, edit bytes)
   if count != before.size or file.stat() != before { fail file.error(:changed) }
-  bytes.truncate(count)
 }
 
 // A core reads up to this many slices in a row, and the one at either end for their lighting.
