@@ -48,7 +48,14 @@ inline fn light_through(pixel: Pixel) -> u32 { (full - pixel[opacity]) >> level_
 // which `add_behind` claims that it always is.
 pub inline fn light_behind(opacity_sum: u32) -> u32 { (full -% opacity_sum) >> level_bits }
 
-pub inline fn is_opaque(pixel: Pixel) -> Bool { light_through(pixel) == 0 }
+// The highest sum of opacities that lets any light through.
+pub const nearly_opaque = full - unit
+
+pub inline fn is_opaque(pixel: Pixel) -> Bool {
+  claim result == (pixel[opacity] > nearly_opaque)
+
+  light_through(pixel) == 0
+}
 
 // Returns the pixel with one more sample behind all those that it has.
 pub inline fn add_behind(pixel: Pixel, paint: Paint) -> Pixel {

@@ -139,11 +139,12 @@ simd fn Band.blend_squares(
   for i, target in targets {
     square = pairs[sources[i]..sources[i] + 2]
     paint = view.mix(weights, corner => palette.paint(square[corner / 2][corner % 2]))
-    var pixel = pixels[target]
-    light = blend.light_behind(pixel[opacity])
-    for k in 0..4 { pixel[k] = pixel[k] +% light *% paint[k] }
+    var pixel = pixels[target], lights = [u32(0); 4], light = [u32(0); 4]
+    for k in 0..4 { lights[k] = blend.light_behind(pixel[k]) }
+    for k in 0..4 { light[k] = lights[opacity] }
+    for k in 0..4 { pixel[k] = pixel[k] +% light[k] *% paint[k] }
     pixels[target] = pixel
-    is_opaque[target] = blend.light_behind(pixel[opacity]) == 0
+    is_opaque[target] = pixel[opacity] > blend.nearly_opaque
   }
 }
 

@@ -78,20 +78,26 @@ inline fn area_between(a: Point, b: Point, left: Int, top: Int) -> Area {
 
 inline fn interpolate(image: Patch, first: Point, step: Point) -> [Rgb; lanes] {
   area = area_between(first, first.after(lanes - 1, step), image.left, image.top)
-  var corners = [[picture.black; lanes]; 4], point = first
+  var upper = [picture.black; 2 * lanes], lower = [picture.black; 2 * lanes], point = first
   if area.left >= 0 and area.right < image.width and area.top >= 0 and area.bottom < image.height {
-    (pixels, width) = (image.pixels[..], image.width)
-    origin = image.top * width + image.left
-    for k in 0..lanes {
-      at = (point.v >> fraction_bits) * width + (point.u >> fraction_bits) - origin
-      for corner in 0..4 {
-        corners[corner][k] = pixels[at + corner / 2 * width + corner % 2]
-      }
+    width = image.width
+    below = image.pixels[width..]
+    above = image.pixels[..below.size]
+    point = Point {
+      u: first.u - (image.left << fraction_bits),
+      v: first.v - (image.top << fraction_bits),
+    }
 
+    for k in 0..lanes {
+      at: Size = (point.v >> fraction_bits) * width + (point.u >> fraction_bits)
+      (top, bottom) = (above[at..at + 2], below[at..at + 2])
+      for side in 0..2 { upper[2 * k + side] = top[side] }
+      for side in 0..2 { lower[2 * k + side] = bottom[side] }
       point = point.after(1, step)
     }
   } else {
-    corners = corners_near_edge(image, first, step)
+    (upper, lower) =
+      (pairs_near_edge(image, first, step, 0), pairs_near_edge(image, first, step, 1))
   }
 
   // The weights only depend on the low bits of a position.
@@ -99,25 +105,24 @@ inline fn interpolate(image: Patch, first: Point, step: Point) -> [Rgb; lanes] {
   for k in 0..lanes {
     u = u32.wrap(first.u) +% u32(k) *% u32.wrap(step.u)
     v = u32.wrap(first.v) +% u32(k) *% u32.wrap(step.v)
-    (right, lower) = ((u >> (fraction_bits - 8)) & 255, (v >> (fraction_bits - 8)) & 255)
-    colors[k] = mix_colors(corners[0][k], corners[1][k], corners[2][k], corners[3][k], right, lower)
+    (right, down) = ((u >> (fraction_bits - 8)) & 255, (v >> (fraction_bits - 8)) & 255)
+    colors[k] =
+      mix_colors(upper[2 * k], upper[2 * k + 1], lower[2 * k], lower[2 * k + 1], right, down)
   }
 
   colors
 }
 
-fn corners_near_edge(image: Patch, first: Point, step: Point) -> [[Rgb; lanes]; 4] {
+fn pairs_near_edge(image: Patch, first: Point, step: Point, down: Int) -> [Rgb; 2 * lanes] {
   hint.no_inline()
-  var corners = [[picture.black; lanes]; 4]
+  var pairs = [picture.black; 2 * lanes]
   for k in 0..lanes {
     point = first.after(k, step)
     (x, y) = (point.u >> fraction_bits, point.v >> fraction_bits)
-    for corner in 0..4 {
-      corners[corner][k] = image.at(x + corner % 2, y + corner / 2)
-    }
+    for side in 0..2 { pairs[2 * k + side] = image.at(x + side, y + down) }
   }
 
-  corners
+  pairs
 }
 
 type Byte = u32 where it < 256
