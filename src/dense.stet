@@ -1,23 +1,25 @@
 // Blends a scan that's too full to be worth keeping as runs. Its slices pass through memory a few
 // at a time, in the order that the rays meet them, and are blended straight from their bytes.
 //
-// A line is taken in vectors of 16 samples, and one is skipped if it's all transparent, or if the
+// A line is taken in blocks of 32 samples, and one is skipped if it's all transparent, or if the
 // pixels that it would reach are all opaque. The arithmetic is blend's, a vector at a time. It's
 // written to wrap so that it needs no checks, but a level times two weights or a light is at most
 // 2^31.
 import masks
-import ./blend { Paint, opacity }
+import ./blend { Paint, nearly_opaque, opacity }
 import ./light { Neighbors, Surroundings, full_brightness }
 import ./palette
 import ./pgm { Slice }
 import ./picture { Patch, Rgb }
-import ./raw { Range, Words, lanes }
+import ./raw { Range, Words, block_size, lanes }
 import ./shuffle
 import ./stack { Scan }
 import ./view { Axis, Extent, Placement, View, Weight, subpixels }
 
 // How many scanned slices are blended at once. They should all fit in the largest cache.
 const round_size = 16
+
+const block_vectors = block_size / lanes
 
 // Cores take bands of at most this many rows.
 const max_band_rows = 16
@@ -83,7 +85,7 @@ const table_size = 1 << 16
 type Tables { paints: List<Paint>, shades: List<u16> }
 
 // A sheared image as it's being blended. Each row has all its red sums, and then the green, the
-// blue and the opacity. Each of those takes up `stride`, which leaves room for a last vector to
+// blue and the opacity. Each of those takes up `stride`, which leaves room for a last block to
 // overhang.
 type Image {
   view: View,
@@ -103,7 +105,7 @@ fn Image.new(scan: Scan, view: View) -> Image {
   for density, number in scan.legend.numbers { tables.paints[density] = by_material[number] }
   for facing, brightness in light.brightnesses(view) { tables.shades[facing] = u16(brightness) }
 
-  stride = view.shear(view.axis.along).size().round_up(lanes) + 2 * lanes
+  stride = view.shear(view.axis.along).size().round_up(lanes) + block_size + lanes
   sums = List.filled(4 * stride * view.shear(view.axis.stacked).size(), u32(0))
   Image { view, placements: view.placements(), tables, stride, sums }
 }
@@ -146,23 +148,25 @@ type Channels = [Words; 4]
 const nothing: Channels = [[0; lanes]; 4]
 
 // A line as it's being looked up, which is done in several short loops because that's much faster
-// than one long one. Each list has room for a last vector to overhang.
+// than one long one. Each list has room for a last block to overhang.
 type Scratch {
   densities: List<u16>,
+  facings: List<u16>,
   shades: List<u16>,
-  spills: List<Bool>,     // Whether each vector of the line above has any paint.
-  is_needed: List<Bool>,  // Whether each vector of pixels gets any paint.
+  spills: List<Bool>,     // Whether each block of the line above has any paint.
+  is_needed: List<Bool>,  // Whether each block of pixels gets any paint.
   upper: List<Channels>,  // The line above, already mixed sideways.
 }
 
 fn Scratch.new(length: Size) -> Scratch {
-  count = (length + 1).ceil_div(lanes)
+  count = (length + 1).ceil_div(block_size)
   Scratch {
-    densities: List.filled(count * lanes, u16(0)),
-    shades: List.filled(count * lanes, u16(full_brightness)),
+    densities: List.filled(count * block_size, u16(0)),
+    facings: List.filled(count * block_size, u16(0)),
+    shades: List.filled(count * block_size, u16(full_brightness)),
     spills: List.filled(count, false),
     is_needed: List.filled(count, false),
-    upper: List.filled(count, nothing),
+    upper: List.filled(count * block_vectors, nothing),
   }
 }
 
@@ -181,7 +185,8 @@ fn blend_band(
   zeros = List.filled(length * scan.format.sample_bytes(), u8(0))
   var scratch = Scratch(length)
   onward = (strips[strips.size - 1].placement.slice - strips[0].placement.slice).sign()
-  ahead = onward * (1 + Int(scan.is_lit))
+  slices_ahead = onward * (Int(axis != :z) + Int(scan.is_lit))
+  lines_ahead = 2 * Int(axis == :z)
   for strip in strips {
     Placement { slice, along, stacked } = strip.placement
     first = max(strip.from, top - stacked.whole)
@@ -198,10 +203,8 @@ fn blend_band(
         after: window.line(axis, slice, number + 1, zeros),
       }
 
-      // Each line is far from the last in memory, so ask for the next early.
-      if axis != :z {
-        raw.prefetch(window.line(axis, slice + ahead, number, zeros))
-      }
+      // Another core may have read the lines, so ask for them early.
+      raw.prefetch(window.line(axis, slice + slices_ahead, number + lines_ahead, zeros))
 
       source = Source {
         around: Surroundings {
@@ -250,15 +253,16 @@ fn blend_line(
     start = end + skipped
     end = start + (scratch.is_needed[start..].find(false) else (scratch.is_needed.size - start))
     if source.is_lit {
-      source.around.fill(start * lanes, edit scratch.shades[start * lanes..end * lanes])
-      light_up(edit scratch.shades[start * lanes..end * lanes], tables.shades)
+      (from, to) = (start * block_size, end * block_size)
+      source.around.fill(from, edit scratch.facings[from..to])
+      light_up(scratch.facings[from..to], tables.shades, edit scratch.shades[from..to])
     }
 
     blend_stretch(
       edit band,
       target,
-      start,
-      end,
+      start * block_vectors,
+      end * block_vectors,
       source.length,
       placement,
       tables.paints,
@@ -282,29 +286,31 @@ simd fn mark_needed(
   (spills_right, spills_down) = (placement.along.spill > 0, placement.stacked.spill > 0)
   edit is_needed = scratch.is_needed[..]
   edit spills = scratch.spills[..is_needed.size]
-  densities = scratch.densities[..lanes * is_needed.size]
+  densities = scratch.densities[..block_size * is_needed.size]
   own = band[target.at + opacity * target.stride..][..densities.size + 1]
   next = band[target.next_at + opacity * target.stride..][..densities.size + 1]
   var is_left_seen = false
-  for vector in 0..is_needed.size {
-    x = vector * lanes
+  for b in 0..is_needed.size {
+    x = b * block_size
     is_seen = x < length
-      and visible.has_any(densities[x..x + lanes])
+      and visible.mask(densities[x..x + block_size]) != 0
       and not (is_opaque(own, x) and is_opaque(next, x))
     has_paint = is_seen | (is_left_seen & spills_right)
-    was_needed = is_needed[vector]
-    is_needed[vector] = has_paint | (spills[vector] & spills_down)
-    if was_needed and not is_needed[vector] { scratch.upper[vector] = nothing }
-    (spills[vector], is_left_seen) = (has_paint, is_seen)
+    was_needed = is_needed[b]
+    is_needed[b] = has_paint | (spills[b] & spills_down)
+    if was_needed and not is_needed[b] {
+      for n in 0..block_vectors { scratch.upper[b * block_vectors + n] = nothing }
+    }
+
+    (spills[b], is_left_seen) = (has_paint, is_seen)
   }
 }
 
-// Turns facings into their shades.
-fn light_up(edit facings: [u16], shades: [u16]) {
-  require shades.size == table_size
+simd fn light_up(facings: [u16], table: [u16], edit shades: [u16]) {
+  require table.size == table_size, shades.size == facings.size
 
   for n in 0..facings.size / lanes {
-    for k in 0..lanes { facings[n * lanes + k] = shades[facings[n * lanes + k]] }
+    for k in 0..lanes { shades[n * lanes + k] = table[facings[n * lanes + k]] }
   }
 }
 
@@ -341,11 +347,10 @@ simd fn blend_stretch(
   }
 }
 
-// A vector of samples reaches one more pixel than it has lanes.
-inline fn is_opaque(band: [u32], at: Size) -> Bool {
-  sums = band[at..at + lanes + 1]
-  blend.light_behind(sums[lanes]) == 0
-    and masks.bitmask_x16(k => blend.light_behind(sums[k]) != 0) == 0
+// A block reaches one more pixel than it has samples.
+inline fn is_opaque(opacities: [u32], at: Size) -> Bool {
+  sums = opacities[at..at + block_size + 1]
+  sums[block_size] > nearly_opaque and masks.bitmask_x32(k => sums[k] <= nearly_opaque) == 0
 }
 
 // Only the first `count` samples are inside the block.

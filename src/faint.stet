@@ -2,12 +2,9 @@
 import masks
 import ./group { Group, Lanes, Shades, lane_count, shade_lanes, shade_scale, table_size }
 import ./light { Surroundings }
-import ./raw { Words, lanes }
+import ./raw { Words, block_size, lanes }
 import ./shuffle
 import ./blend
-
-// Samples are taken in blocks that fill a vector.
-pub const block_size = 32
 
 // For each of the group's lanes, its value in each sample of a block. The spare vector keeps a
 // lane's blocks from all landing in the same part of the cache.

@@ -4,10 +4,10 @@
 import masks
 import parallel
 import ./blend { Pixel, opacity }
-import ./faint { Levels, Line, block_size }
+import ./faint { Levels, Line }
 import ./group { Group, Lanes, Member }
 import ./picture { Patch }
-import ./raw { Words, lanes }
+import ./raw { Words, block_size, lanes }
 import ./sums { Row, Rows, Sums, sum_at }
 import ./view { Placement, subpixels }
 import ./volume { Volume }

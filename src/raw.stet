@@ -7,6 +7,9 @@ pub const lanes = 16
 // One number for each of several samples in a row, which makes a vector.
 pub type Words = [u32; lanes]
 
+// Twice as many 16-bit numbers fill a vector.
+pub const block_size = 2 * lanes
+
 pub inline fn density(bytes: [u8], is_wide: Bool, at: Int) -> u16 {
   if is_wide { bytes.load_be16(2 * at) } else { bytes[at] }
 }
@@ -63,15 +66,9 @@ pub inline fn row_of(rows: [u8], number: Int, zeros: [u8]) -> [u8] {
 // The densities from `low` to `high`, including both. There are none if `low` is the higher.
 pub data Range { low: u16, high: u16 }
 
-pub inline fn Range.has_any(self, group: [u16]) -> Bool {
-  require group.size == lanes
-
-  masks.bitmask_x16(k => (group[k] >= @low) & (group[k] <= @high)) != 0
-}
-
-// Returns a bit for each of 32 densities, which is set if it's in the range.
+// Returns a bit for each density of a block, which is set if it's in the range.
 pub inline fn Range.mask(self, block: [u16]) -> u32 {
-  require block.size == 32
+  require block.size == block_size
 
   masks.bitmask_x32(k => (block[k] >= @low) & (block[k] <= @high))
 }

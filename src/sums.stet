@@ -1,7 +1,6 @@
 // The rows of one view's sheared image that a group is still blending, and those that are finished.
-import ./faint { block_size }
 import ./picture { Patch, Rgb }
-import ./raw { Words, lanes }
+import ./raw { Words, block_size, lanes }
 
 // A block of pixels. Each of their four sums has a vector for the even pixels and one for the odd.
 pub type Sums = [[Words; 2]; 4]
