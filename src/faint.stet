@@ -1,4 +1,5 @@
 // A line of samples, looked up for all of a group's views at once.
+import hint
 import masks
 import ./group { Group, Lanes, Shades, lane_count, shade_lanes, shade_scale, table_size }
 import ./light { Surroundings }
@@ -6,15 +7,11 @@ import ./raw { Words, block_size, lanes }
 import ./shuffle
 import ./blend
 
-// For each of the group's lanes, its value in each sample of a block. The spare vector keeps a
-// lane's blocks from all landing in the same part of the cache.
-pub type Levels = [Lanes; lane_count + 1]
-const clear: Levels = [[0; block_size]; lane_count + 1]
-
 // Block n has samples from `(n - 1) * block_size` on, so there's a clear one beyond each end. Each
 // block has a mask of the samples that may be visible, and one of those that may be strong.
 pub type Line {
-  pub readonly levels: List<Levels>,
+  levels: List<u16>,  // A row for each of the group's lanes, with its value in each sample.
+  stride: Size,
   visible: List<u32>,
   strong: List<u32>,
   densities: List<u16>,
@@ -24,9 +21,13 @@ pub type Line {
 
 pub fn Line.new(length: Size) -> Line {
   blocks = length.ceil_div(block_size) + 2
+
+  // With an odd number of blocks, the rows don't all land in the same part of the cache.
+  stride = (blocks | 1) * block_size
   (no_bits, zeros) = (List.filled(blocks, u32(0)), List.filled(blocks * block_size, u16(0)))
   Line {
-    levels: List.filled(blocks, clear),
+    levels: List.filled(lane_count * stride, u16(0)),
+    stride,
     visible: no_bits,
     strong: no_bits,
     densities: zeros,
@@ -35,10 +36,15 @@ pub fn Line.new(length: Size) -> Line {
   }
 }
 
+// Returns `size` values of a lane, from any sample on.
+pub inline fn Line.lane(self, lane: Size, from: Size, size: Size) -> [u16] {
+  @levels[lane * @stride + from..][..size]
+}
+
 // Makes this a line that's outside the block.
 pub fn Line.clear(edit self) {
   for b, bits in @visible {
-    if bits != 0 { @levels[b] = clear }
+    if bits != 0 { keep_only(0, b, @stride, edit @levels) }
   }
 
   @visible.fill(0)
@@ -55,12 +61,12 @@ pub fn Line.read(edit self, around: Surroundings, group: Group) {
     (from, to) => {
       (start, end) = (from * block_size, to * block_size)
       if group.is_lit { around.fill(start - block_size, edit facings[start..end]) }
-      look_up(@densities[start..end], facings[start..end], group, edit levels[from..to])
+      look_up(@densities[start..end], facings[start..end], group, @stride, edit levels[start..])
     },
   )
 
   last = @visible.size - 2
-  if @visible[last] != 0 { keep_only(@visible[last], edit @levels[last]) }
+  if @visible[last] != 0 { keep_only(@visible[last], last, @stride, edit @levels) }
 }
 
 // Visits each stretch of blocks that pass the test.
@@ -82,13 +88,16 @@ simd fn Line.classify(edit self, around: Surroundings, group: Group) {
     block = @densities.chunk(b, block_size)
     inside = u32.max_value() >> max(b * block_size - @length, 0)
     bits = visible.mask(block) & inside
-    if bits == 0 and @visible[b] != 0 { @levels[b] = clear }
+    if bits == 0 and @visible[b] != 0 { keep_only(0, b, @stride, edit @levels) }
     (@visible[b], @strong[b]) = (bits, strong.mask(block) & inside)
   }
 }
 
-simd fn keep_only(bits: u32, edit levels: Levels) {
-  for edit lane in levels {
+// Clears the samples of block b whose bits aren't set.
+simd fn keep_only(bits: u32, b: Size, stride: Size, edit levels: [u16]) {
+  hint.no_inline()
+  for row in 0..lane_count {
+    edit lane = levels[row * stride..].chunk(b, block_size)
     for k in 0..block_size {
       lane[k] = if ((bits >> k) & 1) == 1 { lane[k] } else { 0 }
     }
@@ -96,12 +105,12 @@ simd fn keep_only(bits: u32, edit levels: Levels) {
 }
 
 // Loads each sample's lanes, and transposes them.
-simd fn look_up(densities: [u16], facings: [u16], group: Group, edit levels: [Levels]) {
-  require densities.size == levels.size * block_size, facings.size == densities.size
+simd fn look_up(densities: [u16], facings: [u16], group: Group, stride: Size, edit levels: [u16]) {
+  require facings.size == densities.size, levels.size >= (lane_count - 1) * stride + densities.size
 
   numbers = group.numbers[..table_size]
   (paints, shades) = (group.paints[..table_size], group.shades[..table_size])
-  for b in 0..levels.size {
+  for b in 0..densities.size / block_size {
     // Each word gets a lane of two samples side by side.
     var pairs = [[[u32(0); lanes]; lanes]; 2]
     for pair in 0..lanes {
@@ -114,7 +123,9 @@ simd fn look_up(densities: [u16], facings: [u16], group: Group, edit levels: [Le
     for half in 0..2 {
       rows = shuffle.transposed(pairs[half])
       for word in 0..lanes {
-        levels[b][word / 4 * 8 + 4 * half + word % 4] = halves_of(rows[word])
+        at = (word / 4 * 8 + 4 * half + word % 4) * stride + b * block_size
+        row = halves_of(rows[word])
+        for k in 0..block_size { levels[at + k] = row[k] }
       }
     }
   }
@@ -162,7 +173,7 @@ pub inline fn Line.paint(
 ) -> [u32; 4] {
   (b, k) = (at / block_size, at % block_size)
   is_visible = (@visible[b] >> k) & 1
-  brightness = u32(@levels[b][shade_lane][k]) / shade_scale * is_visible
+  brightness = u32(@levels[shade_lane * @stride + at]) / shade_scale * is_visible
   shade = [brightness, brightness, brightness, light.full_brightness * is_visible]
   paint = paints[group.numbers[@densities[at]]]
   var shaded = [u32(0); 4]

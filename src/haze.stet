@@ -4,7 +4,7 @@
 import masks
 import parallel
 import ./blend { Pixel, opacity }
-import ./faint { Levels, Line }
+import ./faint { Line }
 import ./group { Group, Lanes, Member }
 import ./picture { Patch }
 import ./raw { Words, block_size, lanes }
@@ -152,16 +152,12 @@ fn blend_line(
   // The vectors get a strong square wrong, so its pixel is worked out first, and stored afterward.
   scratch.pixels.clear()
   if not scratch.strong.is_empty() { blend_strong(row, group, member, placement, edit scratch) }
-  (upper, lower) = (scratch.upper.levels[..], scratch.lower.levels[..])
   for (from, to) in scratch.stretches {
+    // Pixels are taken in whole blocks, so their samples start in the clear block before the
+    // stretch.
     start = placement.along.whole / block_size + from - 1
-    blend_faint(
-      edit row[start..start + to - from + 1],
-      upper[from - 1..to + 1],
-      lower[from - 1..to + 1],
-      member,
-      placement,
-    )
+    first = from * block_size - placement.along.whole % block_size
+    blend_faint(edit row[start..start + to - from + 1], scratch, first, member, placement)
   }
 
   for (x, pixel) in scratch.pixels {
@@ -196,34 +192,22 @@ simd fn blend_strong(
   }
 }
 
-// Each block of pixels gets the end of one block of the lines, and the start of the next.
+// Blends the two lines' samples from `first` on into blocks of pixels.
 simd fn blend_faint(
   edit row: [Sums],
-  upper: [Levels],
-  lower: [Levels],
+  scratch: Scratch,
+  first: Size,
   member: Member,
   placement: Placement,
 ) {
-  require upper.size == row.size + 1, lower.size == upper.size
-
+  size = row.size * block_size
+  upper = Paints(scratch.upper, member, first, size)
+  lower = Paints(scratch.lower, member, first, size)
   [upper_left, lower_left, upper_right, lower_right] = placement.weights()
   upper_weights = faint.halves_of([upper_left | (upper_right << 16); lanes])
   lower_weights = faint.halves_of([lower_left | (lower_right << 16); lanes])
 
-  // These put the two samples of each even pixel, or of each odd one, in a word.
-  var picks = [[u16(0); block_size]; 2]
-  offset = u16(block_size - 1 - placement.along.whole % block_size)
-  for side in 0..2 {
-    for k in 0..block_size { picks[side][k] = offset + u16(side + k) }
-  }
-
-  (first, shade) = (4 * member.slant, member.shade_lane)
   var upper_before = [[u16(0); block_size]; 4], lower_before = [[u16(0); block_size]; 4]
-  for c in 0..4 {
-    upper_before[c] = shaded(upper[0][first + c], upper[0][shade], c)
-    lower_before[c] = shaded(lower[0][first + c], lower[0][shade], c)
-  }
-
   for b in 0..row.size {
     var lights = [[u32(0); lanes]; 2]
     for side in 0..2 {
@@ -232,21 +216,15 @@ simd fn blend_faint(
       }
     }
 
-    is_open = masks.bitmask_x16(k => (lights[0][k] | lights[1][k]) != 0) != 0
-    (upper_shades, lower_shades) = (upper[b + 1][shade], lower[b + 1][shade])
-    var above = upper_before, below = lower_before
-    for c in 0..4 {
-      above[c] = shaded(upper[b + 1][first + c], upper_shades, c)
-      below[c] = shaded(lower[b + 1][first + c], lower_shades, c)
-    }
-
-    if is_open {
+    (above, below) = (upper.shaded(b), lower.shaded(b))
+    if masks.bitmask_x16(k => (lights[0][k] | lights[1][k]) != 0) != 0 {
       for c in 0..4 {
+        // A word already has an odd pixel's two samples. An even pixel's are one place earlier.
+        tops = [shifted(upper_before[c], above[c]), above[c]]
+        bottoms = [shifted(lower_before[c], below[c]), below[c]]
         for side in 0..2 {
-          on_top =
-            add_products([0; lanes], pick(upper_before[c], above[c], picks[side]), upper_weights)
-          var paint =
-            add_products(on_top, pick(lower_before[c], below[c], picks[side]), lower_weights)
+          on_top = add_products([0; lanes], tops[side], upper_weights)
+          var paint = add_products(on_top, bottoms[side], lower_weights)
           for k in 0..lanes { paint[k] /= subpixels * subpixels }
           row[b][c][side] =
             add_products(row[b][c][side], faint.halves_of(paint), faint.halves_of(lights[side]))
@@ -258,19 +236,50 @@ simd fn blend_faint(
   }
 }
 
-inline fn shaded(levels: Lanes, shades: Lanes, channel: Int) -> Lanes {
-  if channel == opacity { return levels }
-  var products = levels
-  for k in 0..block_size { products[k] = u16((u32(levels[k]) * u32(shades[k])) >> 16) }
+// The lanes of a line that one view needs.
+data Paints { red: [u16], green: [u16], blue: [u16], opacities: [u16], shades: [u16] }
+
+inline fn Paints.new(line: Line, member: Member, first: Size, size: Size) -> Paints {
+  Paints {
+    red: line.lane(4 * member.slant, first, size),
+    green: line.lane(4 * member.slant + 1, first, size),
+    blue: line.lane(4 * member.slant + 2, first, size),
+    opacities: line.lane(4 * member.slant + opacity, first, size),
+    shades: line.lane(member.shade_lane, first, size),
+  }
+}
+
+inline fn Paints.shaded(self, b: Size) -> [Lanes; 4] {
+  shades = block_of(@shades, b)
+  [
+    high_products(block_of(@red, b), shades),
+    high_products(block_of(@green, b), shades),
+    high_products(block_of(@blue, b), shades),
+    block_of(@opacities, b),
+  ]
+}
+
+inline fn block_of(lane: [u16], b: Size) -> Lanes {
+  part = lane.chunk(b, block_size)
+  var block = [u16(0); block_size]
+  for k in 0..block_size { block[k] = part[k] }
+  block
+}
+
+inline fn high_products(a: Lanes, b: Lanes) -> Lanes {
+  var products = a
+  for k in 0..block_size { products[k] = u16((u32(a[k]) * u32(b[k])) >> 16) }
   products
 }
 
-inline fn pick(before: Lanes, own: Lanes, places: Lanes) -> Lanes {
-  var both = [u16(0); 2 * block_size], picked = own
-  for k in 0..block_size { both[k] = before[k] }
-  for k in 0..block_size { both[block_size + k] = own[k] }
-  for k in 0..block_size { picked[k] = both[places[k] % (2 * block_size)] }
-  picked
+// Returns the lanes that are one place to the left of `own`'s.
+inline fn shifted(before: Lanes, own: Lanes) -> Lanes {
+  var moved = own
+  for k in 0..block_size {
+    moved[k] = if k == 0 { before[block_size - 1] } else { own[k - 1] }
+  }
+
+  moved
 }
 
 // Adds the products of each word's two halves to it, which is one instruction. Each half has to fit
