@@ -1,7 +1,7 @@
 // Shear-warp rendering, from a block to its pictures.
 import cores
 import parallel
-import ./blend
+import ./block { Block }
 import ./dense
 import ./haze
 import ./group { Group }
@@ -13,6 +13,8 @@ import ./picture { Patch }
 import ./png { Frame }
 import ./view { Axis, Canvas, Extent, Tilt, Turn, View }
 import ./warp
+import ./legend { Legend }
+import ./raw { block_size }
 import ./layer
 
 // An animated PNG numbers two chunks for each frame, and its numbers have to be below 2^31.
@@ -33,68 +35,49 @@ pub fn turntable(scan: Scan, first: Turn, tilt: Tilt, count: FrameCount) -> Draw
   }
 }
 
-// The ways to blend the slices. They all give the same pixels.
+// The ways to blend the slices, which all give the same pixels. They're in composite, dense and
+// haze.
 type Method = by_runs | streamed | in_groups
 
 // Only `by_runs` notices that nothing is visible, so the others need a visible sample in the
 // survey.
 fn quickest_method(scan: Scan, views: [View]) -> Method {
-  densities = scan.survey()
-  if suits_groups(scan, views, densities) { return :in_groups }
-  opacities = densities.map(density => scan.legend.material(density).opacity)
-  visible = opacities.count(opacity => opacity > 0)
-  translucent = opacities.count(opacity => 0 < opacity < blend.unit / 16)
-
-  // Runs are slow to make. They pay if they're few, or if most are soon hidden in each of many
-  // views.
-  if translucent > opacities.size / 8 or visible > opacities.size * views.size / 40 {
-    :streamed
-  } else {
-    :by_runs
-  }
-}
-
-// A group takes about as long as two views do singly, and longer for each sample that isn't faint.
-// Its tables aren't worth making for a small scan.
-fn suits_groups(scan: Scan, views: [View], surveyed: [u16]) -> Bool {
-  // At a slant, an opacity is often half as much again.
-  materials = scan.legend.materials
-  range = scan.legend.range_of(number => materials[number].opacity > group.max_faint * 2 / 3)
-  strong = surveyed.count(density => range.low <= density <= range.high)
-  faint = surveyed.count(density => scan.legend.is_visible[density]) - strong
+  // The others take lines in blocks, which short ones wouldn't fill.
   [width, height, depth] = scan.extent()
-  faint > max(surveyed.size / 16, 2 * strong)
-    and width * height > (1 << 18) / depth
-    and views.size > 2 * groups_of(views, group.can_join).size
+  if min(width, height) < block_size { return :by_runs }
+
+  densities = scan.survey()
+  if depth >= block_size and suits_groups(scan.legend, views, densities) { return :in_groups }
+
+  // Runs are slow to make. They pay if they're few, and more so if several views use them.
+  visible = densities.count(density => scan.legend.is_visible[density])
+  if visible > densities.size * min(views.size, 5) / 40 { :streamed } else { :by_runs }
 }
+
+// A group takes about as long as three views do singly, and longer for each sample that isn't
+// faint.
+fn suits_groups(legend: Legend, views: [View], densities: [u16]) -> Bool {
+  // At a slant, an opacity is often half as much again.
+  range = legend.range_of(number => legend.materials[number].opacity > group.max_faint * 2 / 3)
+  strong = densities.count(density => range.low <= density <= range.high)
+  faint = densities.count(density => legend.is_visible[density]) - strong
+  faint > max(densities.size / 16, 2 * strong)
+    and views.size >= 3 * groups_of(views, group.can_join).size
+}
+
+// Frames are drawn in any order, so each comes with its view's number.
+type Numbered = List<(Int, Frame)>
 
 fn draw(scan: Scan, views: [View], canvas: Canvas, method: Method) -> Drawing {
-  var frames = List<(Int, Frame)>(), is_all_hidden = false
-  match method {
+  var is_all_hidden = false
+  var frames = match method {
     :by_runs => {
       var block = scan.block()
       is_all_hidden = block.is_empty()
-
-      // The block is only transposed once: the frames that can do without that are drawn first.
-      for axis in reverse Axis.all {
-        numbers = numbers_where(views, view => view.axis == axis)
-        if numbers.is_empty() { continue }
-        block.prepare_for(axis)
-        layers = layer.all_across(block, axis)
-        frames.append(parallel.map(numbers, n => {
-          sheared =
-            composite.sheared_image(layers, views[n], Palette(scan.legend.materials, views[n]))
-          (n, frame_of(sheared, views[n], canvas))
-        }))
-      }
+      draw_by_runs(edit block, views, canvas)
     }
-    :streamed => for numbers in groups_of(views, dense.can_join) {
-      sheared = dense.sheared_images(scan, numbers.map(n => views[n]))
-      frames.append(parallel.filled_by(numbers.size, i => {
-        (numbers[i], frame_of(sheared[i], views[numbers[i]], canvas))
-      }))
-    }
-    :in_groups => frames = draw_in_groups(scan, views, canvas)
+    :streamed => draw_streamed(scan, views, canvas)
+    :in_groups => draw_in_groups(scan, views, canvas)
   }
 
   frames.sort_by(frame => frame.0)
@@ -103,8 +86,37 @@ fn draw(scan: Scan, views: [View], canvas: Canvas, method: Method) -> Drawing {
   drawing
 }
 
-fn draw_in_groups(scan: Scan, views: [View], canvas: Canvas) -> List<(Int, Frame)> {
-  var volume = Volume.read(scan), frames = List<(Int, Frame)>()
+fn draw_by_runs(edit block: Block, views: [View], canvas: Canvas) -> Numbered {
+  // The block is only transposed once: the frames that can do without that are drawn first.
+  var frames: Numbered = []
+  for axis in reverse Axis.all {
+    numbers = List.filled_by(views.size, n => n).filter(n => views[n].axis == axis)
+    if numbers.is_empty() { continue }
+    block.prepare_for(axis)
+    layers = layer.all_across(block, axis)
+    frames.append(parallel.map(numbers, n => {
+      palette = Palette(block.legend.materials, views[n])
+      (n, frame_of(composite.sheared_image(layers, views[n], palette), views[n], canvas))
+    }))
+  }
+
+  frames
+}
+
+fn draw_streamed(scan: Scan, views: [View], canvas: Canvas) -> Numbered {
+  var frames: Numbered = []
+  for numbers in groups_of(views, dense.can_join) {
+    sheared = dense.sheared_images(scan, numbers.map(n => views[n]))
+    frames.append(parallel.filled_by(numbers.size, i => {
+      (numbers[i], frame_of(sheared[i], views[numbers[i]], canvas))
+    }))
+  }
+
+  frames
+}
+
+fn draw_in_groups(scan: Scan, views: [View], canvas: Canvas) -> Numbered {
+  var volume = Volume.read(scan), frames: Numbered = []
   (groups, core_count) = (groups_of(views, group.can_join), cores.count())
   for axis in reverse Axis.all {
     for batch in groups.filter(numbers => views[numbers[0]].axis == axis).chunks(core_count) {
@@ -125,10 +137,6 @@ fn draw_in_groups(scan: Scan, views: [View], canvas: Canvas) -> List<(Int, Frame
   }
 
   frames
-}
-
-fn numbers_where(views: [View], passes: fn(View) -> Bool) -> List<Int> {
-  List.filled_by(views.size, n => n).filter(n => passes(views[n]))
 }
 
 // Puts each view in a group that it can join, and returns the numbers of each group's views.

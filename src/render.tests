@@ -1,5 +1,4 @@
 import system { FakeDisk }
-import ./block { Block }
 import ./blend { Color, unit }
 import ./fixtures { Grid, Picture, rock }
 import ./transfer { Material }
@@ -188,5 +187,22 @@ test "a turntable's frames are its views in order, on one canvas" (tilt: Tilt, m
   for i, view in views {
     scanned.prepare_for(view.axis)
     expect frames[i] == fixtures.frame_of(picture_on(scanned, view, canvas))
+  }
+}
+
+test "a scan is blended in the way that suits what's visible in it" {
+  set_time_limit(120s)
+  haze = Material { color: [90, 150, 230], opacity: unit / 500 }
+  cases: [(Material, Int, Method)] = [
+    (rock, 1, :by_runs),
+    (rock, 36, :by_runs),
+    (haze, 1, :streamed),
+    (haze, 36, :in_groups),
+    (green, 36, :streamed),
+  ]
+
+  for (around, count, method) in cases {
+    grid = Grid.filled_by([32, 32, 32], [around, red], ([x, y, _]) => u16(Int(x < 3 and y < 3)))
+    expect quickest_method(grid.scan(), views_around(grid.extent, 0.0, 20.0, count)) == method
   }
 }
