@@ -27,7 +27,7 @@ def density_at(point):
     return inside[-1] if inside else ROCK
 
 
-def write_inputs():
+def write_scan():
     os.mkdir("scan")
     for z in range(SIDE):
         samples = bytearray(struct.pack(">H", ROCK) * (SIDE * SIDE))
@@ -37,6 +37,9 @@ def write_inputs():
                 samples[start : start + 2 * len(xs)] = struct.pack(">H", density) * len(xs)
         with open(f"scan/{z}.pgm", "wb") as file:
             file.write(b"P5 %d %d 65535\n" % (SIDE, SIDE) + samples)
+
+
+def write_table():
     with open("table", "w") as file:
         for density, (opacity, color) in MATERIALS.items():
             print(density, opacity, *color, file=file)
@@ -96,7 +99,8 @@ def check_view(options, point_at):
     assert lit >= 10
 
 
-write_inputs()
+write_scan()
+write_table()
 check_view([], lambda x, y, depth: (x, y, depth))
 check_view(["--turn", "90"], lambda x, y, depth: (SIDE - 1 - depth, y, x))
 check_view(["--tilt", "90"], lambda x, y, depth: (x, depth, SIDE - 1 - y))
@@ -106,3 +110,26 @@ width, height, frames = read_png("spin/turntable.png")
 assert len(set(frames)) == 36
 for number, frame in enumerate(frames):
     assert read_png(f"spin/frame-{number:03}.png") == (width, height, [frame])
+
+
+def without_margins(frame, width):
+    size = 1 + 3 * width
+    rows = [frame[at + 1 : at + size].strip(b"\0") for at in range(0, len(frame), size)]
+    return [row for row in rows if row]
+
+
+# With the rock as a haze, a picture is streamed, and a turntable's views are blended in groups.
+MATERIALS[ROCK] = (0.002, (90, 150, 230))
+write_table()
+check_view(["--turn", "90"], lambda x, y, depth: (SIDE - 1 - depth, y, x))
+run("turntable", "-o", "spin", "--tilt", "20", "--light")
+for number in (3, 11, 20, 28):
+    run("draw", "-o", "view.png", "--turn", str(10 * number), "--tilt", "20", "--light")
+    width, _, [frame] = read_png("view.png")
+    alone = without_margins(frame, width)
+    width, _, [frame] = read_png(f"spin/frame-{number:03}.png")
+    together = without_margins(frame, width)
+
+    # On the wider canvas, a row may have one more step, back to black.
+    assert len(alone) == len(together) > SIDE
+    assert all(b.startswith(a) and len(b) <= len(a) + 5 for a, b in zip(alone, together)), number
