@@ -16,7 +16,7 @@ pub type Color = [u8; 3]
 
 // Light is counted in 1,024ths, which is a quarter of the smallest step in a picture's colors.
 const all_light = 1 << 10
-const full = all_light * unit
+pub const full = all_light * unit
 
 // The sum of each lane of the paints so far, each weighted by the light that reached it. The sums
 // aren't rounded, so errors don't build up over thousands of faint samples.
@@ -34,19 +34,13 @@ pub fn paint_of(color: Color, coverage: Level) -> Paint {
   [scale(color[0], coverage), scale(color[1], coverage), scale(color[2], coverage), coverage]
 }
 
-pub inline fn words_of(paint: Paint) -> [u32; 4] {
-  var words = [u32(0); 4]
-  for k in 0..4 { words[k] = paint[k] }
-  words
-}
-
 fn scale(channel: u8, coverage: Level) -> Level { (u32(channel) * coverage + 127) / 255 }
 
-inline fn light_through(pixel: Pixel) -> u32 { (full - pixel[opacity]) >> level_bits }
+pub type Light = u32 where it <= all_light
 
-// The same from the opacity's sum alone. Vector code leaves out the check that it's at most `full`,
-// which `add_behind` claims that it always is.
-pub inline fn light_behind(opacity_sum: u32) -> u32 { (full -% opacity_sum) >> level_bits }
+pub inline fn light_behind(opacity_sum: u32) -> Light { (full - opacity_sum) >> level_bits }
+
+inline fn light_through(pixel: Pixel) -> u32 { light_behind(pixel[opacity]) }
 
 // The highest sum of opacities that lets any light through.
 pub const nearly_opaque = full - unit
@@ -87,7 +81,7 @@ inline fn channel_of(sum: u32) -> u8 { u8((Int(sum) * 255 + full / 2) / full) }
 pub inline fn narrow_channel_of(sum: u32) -> u32 {
   claim if sum <= full { result == channel_of(sum) }
 
-  (sum -% ((sum +% 255) >> 8) +% (1 << 22)) >> 23
+  ((sum >> 8) * 255 + (((sum & 255) * 255) >> 8) + (1 << 22)) >> 23
 }
 
 pub proof fn solid_paint_keeps_its_color(color: Color) {

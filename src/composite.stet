@@ -8,6 +8,7 @@ import ./blend { Pixel, opacity }
 import ./layer { Layer, Pair, Span, max_span }
 import ./palette { Palette }
 import ./picture { Patch, Rgb }
+import ./mixing
 import ./raw { lanes }
 import ./shuffle
 import ./view { Placement, View }
@@ -123,8 +124,6 @@ inline fn add_to_each(places: [u8; 8], offset: Size, edit out: [Int]) {
   out.copy_from(sums)
 }
 
-// This is blend's arithmetic. It's written to wrap so that it needs no checks, but a level times a
-// weight or a light is at most 2^31.
 simd fn Band.blend_squares(
   edit self,
   count: Size,
@@ -132,17 +131,13 @@ simd fn Band.blend_squares(
   placement: Placement,
   palette: Palette,
 ) {
-  weights = placement.weights()
   edit pixels = @pixels[..]
   edit is_opaque = @is_opaque[..pixels.size]
   (sources, targets) = (@sources[..count], @targets[..count])
   for i, target in targets {
     square = pairs[sources[i]..sources[i] + 2]
-    paint = view.mix(weights, corner => palette.paint(square[corner / 2][corner % 2]))
-    var pixel = pixels[target], lights = [u32(0); 4], light = [u32(0); 4]
-    for k in 0..4 { lights[k] = blend.light_behind(pixel[k]) }
-    for k in 0..4 { light[k] = lights[opacity] }
-    for k in 0..4 { pixel[k] = pixel[k] +% light[k] *% paint[k] }
+    paint = mixing.square(placement, corner => palette.paint(square[corner / 2][corner % 2]))
+    pixel = blend.add_behind(pixels[target], paint)
     pixels[target] = pixel
     is_opaque[target] = pixel[opacity] > blend.nearly_opaque
   }

@@ -2,19 +2,18 @@
 // at a time, in the order that the rays meet them, and are blended straight from their bytes.
 //
 // A line is taken in blocks of 32 samples, and one is skipped if it's all transparent, or if the
-// pixels that it would reach are all opaque. The arithmetic is blend's, a vector at a time. It's
-// written to wrap so that it needs no checks, but a level times two weights or a light is at most
-// 2^31.
+// pixels that it would reach are all opaque.
 import masks
-import ./blend { Paint, nearly_opaque, opacity }
+import ./blend { Level, Light, Paint, nearly_opaque, opacity }
 import ./light { Neighbors, Surroundings, full_brightness }
+import ./mixing
 import ./palette
 import ./pgm { Slice }
 import ./picture { Patch, Rgb }
-import ./raw { Range, Words, block_size, lanes }
+import ./raw { Range, block_size, lanes }
 import ./shuffle
 import ./stack { Scan }
-import ./view { Axis, Extent, Placement, View, Weight, subpixels }
+import ./view { Axis, Extent, Placement, View }
 
 // How many scanned slices are blended at once. They should all fit in the largest cache.
 const round_size = 16
@@ -82,7 +81,8 @@ inline fn Window.line(self, axis: Axis, slice: Int, number: Int, zeros: [u8]) ->
 // Both tables have room for any u16, so that an index needs no check.
 const table_size = 1 << 16
 
-type Tables { paints: List<Paint>, shades: List<u16> }
+type Shade = u16 where it <= full_brightness
+type Tables { paints: List<Paint>, shades: List<Shade> }
 
 // A sheared image as it's being blended. Each row has all its red sums, and then the green, the
 // blue and the opacity. Each of those takes up `stride`, which leaves room for a last block to
@@ -99,7 +99,7 @@ fn Image.new(scan: Scan, view: View) -> Image {
   by_material = palette.paints_of(scan.legend.materials, view.ray_step())
   var tables = Tables {
     paints: List.filled(table_size, blend.clear),
-    shades: List.filled(table_size, u16(0)),
+    shades: List<Shade>.filled(table_size, 0),
   }
 
   for density, number in scan.legend.numbers { tables.paints[density] = by_material[number] }
@@ -144,18 +144,23 @@ fn Image.blend_round(edit self, scan: Scan, window: Window, from: Int, to: Int) 
 }
 
 // Red, green, blue and opacity, for a vector of samples or pixels.
-type Channels = [Words; 4]
+type Levels = [Level; lanes]
+type Channels = [Levels; 4]
 const nothing: Channels = [[0; lanes]; 4]
+
+// The same, once each sample is mixed with the one on its left.
+type Pairs = [[mixing.Pair; lanes]; 4]
+const no_pairs: Pairs = [[0; lanes]; 4]
 
 // A line as it's being looked up, which is done in several short loops because that's much faster
 // than one long one. Each list has room for a last block to overhang.
 type Scratch {
   densities: List<u16>,
   facings: List<u16>,
-  shades: List<u16>,
+  shades: List<Shade>,
   spills: List<Bool>,     // Whether each block of the line above has any paint.
   is_needed: List<Bool>,  // Whether each block of pixels gets any paint.
-  upper: List<Channels>,  // The line above, already mixed sideways.
+  upper: List<Pairs>,     // The line above, already mixed sideways.
 }
 
 fn Scratch.new(length: Size) -> Scratch {
@@ -163,10 +168,10 @@ fn Scratch.new(length: Size) -> Scratch {
   Scratch {
     densities: List.filled(count * block_size, u16(0)),
     facings: List.filled(count * block_size, u16(0)),
-    shades: List.filled(count * block_size, u16(full_brightness)),
+    shades: List<Shade>.filled(count * block_size, full_brightness),
     spills: List.filled(count, false),
     is_needed: List.filled(count, false),
-    upper: List.filled(count * block_vectors, nothing),
+    upper: List.filled(count * block_vectors, no_pairs),
   }
 }
 
@@ -299,14 +304,14 @@ simd fn mark_needed(
     was_needed = is_needed[b]
     is_needed[b] = has_paint | (spills[b] & spills_down)
     if was_needed and not is_needed[b] {
-      for n in 0..block_vectors { scratch.upper[b * block_vectors + n] = nothing }
+      for n in 0..block_vectors { scratch.upper[b * block_vectors + n] = no_pairs }
     }
 
     (spills[b], is_left_seen) = (has_paint, is_seen)
   }
 }
 
-simd fn light_up(facings: [u16], table: [u16], edit shades: [u16]) {
+simd fn light_up(facings: [u16], table: [Shade], edit shades: [Shade]) {
   require table.size == table_size, shades.size == facings.size
 
   for n in 0..facings.size / lanes {
@@ -336,10 +341,14 @@ simd fn blend_stretch(
     var paint = look_up(densities[x..x + lanes], shades[x..x + lanes], paints, length - x)
     if left_weight > 0 or upper_weight > 0 {
       for c in 0..4 {
-        mixed = weighted(shifted(left[c], paint[c]), paint[c], left_weight)
-        sum = weighted(upper[vector][c], mixed, upper_weight)
-        (left[c], upper[vector][c]) = (paint[c], mixed)
-        for k in 0..lanes { paint[c][k] = sum[k] / (subpixels * subpixels) }
+        (own, on_left, above) = (paint[c], shifted(left[c], paint[c]), upper[vector][c])
+        var pairs = no_pairs[c]
+        for k in 0..lanes { pairs[k] = mixing.pair_of(on_left[k], own[k], left_weight) }
+        for k in 0..lanes {
+          paint[c][k] = mixing.level_of(above[k], pairs[k], upper_weight)
+        }
+
+        (left[c], upper[vector][c]) = (own, pairs)
       }
     }
 
@@ -354,10 +363,10 @@ inline fn is_opaque(opacities: [u32], at: Size) -> Bool {
 }
 
 // Only the first `count` samples are inside the block.
-inline fn look_up(densities: [u16], shades: [u16], paints: [Paint], count: Int) -> Channels {
-  var own = shuffle.split_quads(k => blend.words_of(paints[densities[k]]))
+inline fn look_up(densities: [u16], shades: [Shade], paints: [Paint], count: Int) -> Channels {
+  var own = shuffle.split_quads(k => paints[densities[k]])
   for c in 0..opacity {
-    for k in 0..lanes { own[c][k] = (own[c][k] *% u32(shades[k])) / full_brightness }
+    for k in 0..lanes { own[c][k] = mixing.shaded(own[c][k], u32(shades[k])) }
   }
 
   if count < lanes {
@@ -373,7 +382,7 @@ inline fn look_up(densities: [u16], shades: [u16], paints: [Paint], count: Int) 
 }
 
 // Returns the lanes that are one place to the left of `own`'s.
-inline fn shifted(left: Words, own: Words) -> Words {
+inline fn shifted(left: Levels, own: Levels) -> Levels {
   var moved = own
   for k in 0..lanes {
     moved[k] = if k == 0 { left[lanes - 1] } else { own[k - 1] }
@@ -382,24 +391,22 @@ inline fn shifted(left: Words, own: Words) -> Words {
   moved
 }
 
-// The two weights add up to `subpixels`.
-inline fn weighted(first: Words, second: Words, first_weight: Weight) -> Words {
-  var sum = first
-  for k in 0..lanes {
-    sum[k] = first[k] *% first_weight +% second[k] *% (subpixels - first_weight)
-  }
-
-  sum
-}
-
 inline fn add_behind(edit band: [u32], at: Size, stride: Size, paint: Channels) {
-  opacities = band[at + opacity * stride..at + opacity * stride + lanes]
-  var lights = [u32(0); lanes]
+  opacities = sums_at(band, at + opacity * stride)
+  var lights: [Light; lanes] = [0; lanes]
   for k in 0..lanes { lights[k] = blend.light_behind(opacities[k]) }
   for c in 0..4 {
-    edit sums = band[at + c * stride..at + c * stride + lanes]
-    for k in 0..lanes { sums[k] = sums[k] +% lights[k] *% paint[c][k] }
+    var sums = sums_at(band, at + c * stride)
+    for k in 0..lanes { sums[k] += lights[k] * paint[c][k] }
+    band[at + c * stride..at + c * stride + lanes].copy_from(sums)
   }
+}
+
+inline fn sums_at(band: [u32], at: Size) -> raw.Words {
+  part = band[at..at + lanes]
+  var sums = [u32(0); lanes]
+  for k in 0..lanes { sums[k] = part[k] }
+  sums
 }
 
 fn Image.patch(self) -> Patch {

@@ -1,8 +1,8 @@
 // A line of samples, looked up for all of a group's views at once.
-import hint
 import masks
 import ./group { Group, Lanes, Shades, lane_count, shade_lanes, shade_scale, table_size }
 import ./light { Surroundings }
+import ./mixing
 import ./raw { Words, block_size, lanes }
 import ./shuffle
 import ./blend
@@ -95,7 +95,6 @@ simd fn Line.classify(edit self, around: Surroundings, group: Group) {
 
 // Clears the samples of block b whose bits aren't set.
 simd fn keep_only(bits: u32, b: Size, stride: Size, edit levels: [u16]) {
-  hint.no_inline()
   for row in 0..lane_count {
     edit lane = levels[row * stride..].chunk(b, block_size)
     for k in 0..block_size {
@@ -170,14 +169,19 @@ pub inline fn Line.paint(
   group: Group,
   paints: [blend.Paint],
   shade_lane: Size,
-) -> [u32; 4] {
+) -> blend.Paint {
   (b, k) = (at / block_size, at % block_size)
   is_visible = (@visible[b] >> k) & 1
   brightness = u32(@levels[shade_lane * @stride + at]) / shade_scale * is_visible
-  shade = [brightness, brightness, brightness, light.full_brightness * is_visible]
+  shade: [light.Brightness; 4] = [
+    brightness,
+    brightness,
+    brightness,
+    light.full_brightness * is_visible,
+  ]
   paint = paints[group.numbers[@densities[at]]]
-  var shaded = [u32(0); 4]
-  for c in 0..4 { shaded[c] = paint[c] * shade[c] / light.full_brightness }
+  var shaded = blend.clear
+  for c in 0..4 { shaded[c] = mixing.shaded(paint[c], shade[c]) }
   shaded
 }
 

@@ -7,6 +7,7 @@ import ./blend { Pixel, opacity }
 import ./faint { Line }
 import ./group { Group, Lanes, Member }
 import ./picture { Patch }
+import ./mixing
 import ./raw { Words, block_size, lanes }
 import ./sums { Row, Rows, Sums, sum_at }
 import ./view { Placement, subpixels }
@@ -172,12 +173,11 @@ simd fn blend_strong(
   placement: Placement,
   edit scratch: Scratch,
 ) {
-  (paints, weights) = (group.strong_paints[member.slant][..], placement.weights())
+  paints = group.strong_paints[member.slant][..]
   for place in scratch.strong {
     x = place - block_size + placement.along.whole
-    light = blend.light_behind(sum_at(row, x, opacity))
-    if light == 0 { continue }
-    paint = view.mix(weights, corner => {
+    if sum_at(row, x, opacity) > blend.nearly_opaque { continue }
+    paint = mixing.square(placement, corner => {
       at = place - 1 + corner / 2
       if corner % 2 == 0 {
         scratch.upper.paint(at, group, paints, member.shade_lane)
@@ -187,8 +187,8 @@ simd fn blend_strong(
     })
 
     var pixel = blend.empty
-    for c in 0..4 { pixel[c] = sum_at(row, x, c) + light * paint[c] }
-    scratch.pixels.push((x, pixel))
+    for c in 0..4 { pixel[c] = sum_at(row, x, c) }
+    scratch.pixels.push((x, blend.add_behind(pixel, paint)))
   }
 }
 
@@ -208,6 +208,7 @@ simd fn blend_faint(
   lower_weights = faint.halves_of([lower_left | (lower_right << 16); lanes])
 
   var upper_before = [[u16(0); block_size]; 4], lower_before = [[u16(0); block_size]; 4]
+  var highest = [u32(0); lanes]
   for b in 0..row.size {
     var lights = [[u32(0); lanes]; 2]
     for side in 0..2 {
@@ -226,14 +227,18 @@ simd fn blend_faint(
           on_top = add_products([0; lanes], tops[side], upper_weights)
           var paint = add_products(on_top, bottoms[side], lower_weights)
           for k in 0..lanes { paint[k] /= subpixels * subpixels }
-          row[b][c][side] =
-            add_products(row[b][c][side], faint.halves_of(paint), faint.halves_of(lights[side]))
+          sum = add_products(row[b][c][side], faint.halves_of(paint), faint.halves_of(lights[side]))
+          for k in 0..lanes { highest[k] = max(highest[k], sum[k]) }
+          row[b][c][side] = sum
         }
       }
     }
 
     (upper_before, lower_before) = (above, below)
   }
+
+  // A sum grows by less than 2^25 at a time, so this would stop it long before it could wrap.
+  if masks.bitmask_x16(k => highest[k] > blend.full) != 0 { panic("no sum is more than full") }
 }
 
 // The lanes of a line that one view needs.
@@ -282,8 +287,8 @@ inline fn shifted(before: Lanes, own: Lanes) -> Lanes {
   moved
 }
 
-// Adds the products of each word's two halves to it, which is one instruction. Each half has to fit
-// in 15 bits.
+// Adds the products of each word's two halves to it. This is exactly what one instruction does,
+// which takes the halves as signed, so each has to fit in 15 bits.
 inline fn add_products(take words: Words, a: Lanes, b: Lanes) -> Words {
   var x = [i16(0); block_size], y = [i16(0); block_size]
   for k in 0..block_size { (x[k], y[k]) = (i16.wrap(a[k]), i16.wrap(b[k])) }

@@ -2,7 +2,7 @@
 // fastest. That's worked out once, and stored as a small code, so a view only has to light each
 // code.
 import vectors { vec3 }
-import ./raw { Words, lanes }
+import ./raw { Widened, lanes }
 import ./view { View }
 
 // Opposite directions are lit alike, and share a code. It says which axis is nearest, and how far
@@ -32,7 +32,7 @@ pub data Surroundings {
 pub data Neighbors { before: [u8], after: [u8] }
 
 // Returns the facings of the samples from `at` on.
-pub inline fn Surroundings.facings(self, at: Size) -> Words {
+pub inline fn Surroundings.facings(self, at: Size) -> Widened {
   ahead = change_between(@line, at - 1, @line, at + 1, @is_wide)
   first = change_between(@first.before, at, @first.after, at, @is_wide)
   second = change_between(@second.before, at, @second.after, at, @is_wide)
@@ -107,9 +107,9 @@ inline fn change_between(before: [u8], from: Int, after: [u8], to: Int, is_wide:
   change_of(raw.padded_densities(before, is_wide, from), raw.padded_densities(after, is_wide, to))
 }
 
-pub inline fn change_of(before: Words, after: Words) -> Changes {
+pub inline fn change_of(before: Widened, after: Widened) -> Changes {
   var changes = [F32(0); lanes]
-  for k in 0..lanes { changes[k] = F32(i32.wrap(after[k] -% before[k])) }
+  for k in 0..lanes { changes[k] = F32(i32(after[k]) - i32(before[k])) }
   changes
 }
 
@@ -121,8 +121,8 @@ const nudge: F32 = 1.0 / 262_144.0
 // Adding this rounds a small float to a whole number, which is then in the low bits of the sum.
 const rounder: F32 = 12_582_912.0
 
-pub inline fn facings_of(x: Changes, y: Changes, z: Changes) -> Words {
-  var facings = [u32(0); lanes]
+pub inline fn facings_of(x: Changes, y: Changes, z: Changes) -> Widened {
+  var facings: Widened = [0; lanes]
   for k in 0..lanes {
     is_y = y[k].abs() >= z[k].abs()
     other = if is_y { y[k] } else { z[k] }

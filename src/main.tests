@@ -145,7 +145,7 @@ test "a stack of several batches is read in order, with or without light" with s
   is_lit = each(false, true)
   materials = transfer.parse(lookup).materials(255)
   unlit =
-    Grid.filled_by([3, 2, 35], materials, ([x, y, z]) => u16(90 + (z * z + 7 * x + 11 * y) % 31))
+    Grid.filled_by([3, 2, 95], materials, ([x, y, z]) => u16(90 + (z * z + 7 * x + 11 * y) % 31))
   grid = Grid { ..unlit, is_lit }
   angle = View(grid.extent, 80.0, 10.0)
   image = fixtures.straightened(plain.sheared_image(grid, angle), angle, angle.canvas())

@@ -1,6 +1,7 @@
 // The paint of each material, and the shade of each facing, in one view.
 import ./blend { Level, Paint, unit }
 import ./light { Brightness, full_brightness }
+import ./mixing
 import ./runs { Sample }
 import ./transfer { Material }
 import ./view { View }
@@ -23,10 +24,10 @@ pub fn paints_of(materials: [Material], ray_step: F64) -> List<Paint> {
   )
 }
 
-pub inline fn Palette.paint(self, sample: Sample) -> [u32; 4] {
+pub inline fn Palette.paint(self, sample: Sample) -> Paint {
   (paint, shade) = (@paints[sample.material], @shades[sample.facing])
-  var shaded = [u32(0); 4]
-  for k in 0..4 { shaded[k] = paint[k] * shade[k] / full_brightness }
+  var shaded = blend.clear
+  for k in 0..4 { shaded[k] = mixing.shaded(paint[k], shade[k]) }
   shaded
 }
 

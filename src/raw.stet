@@ -7,6 +7,10 @@ pub const lanes = 16
 // One number for each of several samples in a row, which makes a vector.
 pub type Words = [u32; lanes]
 
+// 16-bit numbers, in a word each.
+pub type Widened = [Short; lanes]
+pub type Short = u32 where it <= 0xffff
+
 // Twice as many 16-bit numbers fill a vector.
 pub const block_size = 2 * lanes
 
@@ -15,8 +19,8 @@ pub inline fn density(bytes: [u8], is_wide: Bool, at: Int) -> u16 {
 }
 
 // Returns the densities from `at` on, which all have to be there.
-pub inline fn densities(bytes: [u8], is_wide: Bool, at: Size) -> Words {
-  var words = [u32(0); lanes]
+pub inline fn densities(bytes: [u8], is_wide: Bool, at: Size) -> Widened {
+  var words: Widened = [0; lanes]
   if is_wide {
     part = bytes[2 * at..2 * at + 2 * lanes]
     for k in 0..lanes { words[k] = part.load_be16(2 * k) }
@@ -29,10 +33,10 @@ pub inline fn densities(bytes: [u8], is_wide: Bool, at: Size) -> Words {
 }
 
 // Returns the densities from `at` on, with 0 for those beyond either end.
-pub inline fn padded_densities(bytes: [u8], is_wide: Bool, at: Int) -> Words {
+pub inline fn padded_densities(bytes: [u8], is_wide: Bool, at: Int) -> Widened {
   count = if is_wide { bytes.size / 2 } else { bytes.size }
   if 0 <= at <= count - lanes { return densities(bytes, is_wide, at) }
-  var words = [u32(0); lanes]
+  var words: Widened = [0; lanes]
   for i in max(at, 0)..min(at + lanes, count) { words[i - at] = density(bytes, is_wide, i) }
   words
 }
@@ -51,11 +55,10 @@ pub inline fn prefetch(bytes: [u8]) {
   for at in 0..bytes.size by 64 { bytes.prefetch(at) }
 }
 
-// Keeps the low half of each word.
-pub inline fn store(words: Words, edit out: [u16]) {
+pub inline fn store(words: Widened, edit out: [u16]) {
   require out.size == lanes
 
-  for k in 0..lanes { out[k] = u16.wrap(words[k]) }
+  for k in 0..lanes { out[k] = u16(words[k]) }
 }
 
 // Returns a row that's as long as `zeros`, or `zeros` itself if there's no such row.

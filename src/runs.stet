@@ -41,7 +41,7 @@ pub simd fn Sheet.of(slice: Slice, legend: Legend, lit_by: Neighbors?) -> Sheet 
     sheet.line_starts.grow_to(y + 1, sheet.runs.size)
     sheet.runs.push(Run { start: u32(start), end: u32(end), first: sheet.samples.size })
     for x in start..end by lanes {
-      var facings = [u32(light.unlit); lanes]
+      var facings: raw.Widened = [u32(light.unlit); lanes]
       if lit_by is some(slices) {
         facings = Surroundings {
           is_wide,

@@ -2,7 +2,7 @@
 import ./raw { Words, lanes }
 
 // These two interleave the low or the high half of each group of four lanes, in ones or in twos.
-inline fn zip_ones(a: Words, b: Words, half: Int) -> Words {
+inline fn zip_ones<T: Plain>(a: [T; lanes], b: [T; lanes], half: Int) -> [T; lanes] {
   var zipped = a
   for k in 0..lanes {
     from = k / 4 * 4 + 2 * half + k % 4 / 2
@@ -12,7 +12,7 @@ inline fn zip_ones(a: Words, b: Words, half: Int) -> Words {
   zipped
 }
 
-inline fn zip_twos(a: Words, b: Words, half: Int) -> Words {
+inline fn zip_twos<T: Plain>(a: [T; lanes], b: [T; lanes], half: Int) -> [T; lanes] {
   var zipped = a
   for k in 0..lanes {
     from = k / 4 * 4 + 2 * half + k % 2
@@ -23,7 +23,7 @@ inline fn zip_twos(a: Words, b: Words, half: Int) -> Words {
 }
 
 // Returns the even or the odd groups of four lanes from a, and then those from b.
-inline fn zip_groups(a: Words, b: Words, parity: Int) -> Words {
+inline fn zip_groups<T: Plain>(a: [T; lanes], b: [T; lanes], parity: Int) -> [T; lanes] {
   var zipped = a
   for k in 0..lanes {
     from = k % 8 / 4 * 8 + 4 * parity + k % 4
@@ -34,8 +34,13 @@ inline fn zip_groups(a: Words, b: Words, parity: Int) -> Words {
 }
 
 // Transposes each square that a group of four lanes makes with the four vectors.
-inline fn transposed_groups(a: Words, b: Words, c: Words, d: Words) -> [Words; 4] {
-  var columns = [[u32(0); lanes]; 4]
+inline fn transposed_groups<T: Plain>(
+  a: [T; lanes],
+  b: [T; lanes],
+  c: [T; lanes],
+  d: [T; lanes],
+) -> [[T; lanes]; 4] {
+  var columns = [a; 4]
   for half in 0..2 {
     (first, second) = (zip_ones(a, b, half), zip_ones(c, d, half))
     for j in 0..2 { columns[2 * half + j] = zip_twos(first, second, j) }
@@ -46,7 +51,7 @@ inline fn transposed_groups(a: Words, b: Words, c: Words, d: Words) -> [Words; 4
 
 // Takes four words for each lane, and returns a vector of the first ones, one of the second, and so
 // on.
-pub inline fn split_quads(quad: fn(Int) -> [u32; 4]) -> [Words; 4] {
+pub inline fn split_quads<T: Plain>(quad: fn(Int) -> [T; 4]) -> [[T; lanes]; 4] {
   transposed_groups(
     every_fourth(0, quad),
     every_fourth(1, quad),
@@ -55,8 +60,8 @@ pub inline fn split_quads(quad: fn(Int) -> [u32; 4]) -> [Words; 4] {
   )
 }
 
-inline fn every_fourth(first: Int, quad: fn(Int) -> [u32; 4]) -> Words {
-  var row = [u32(0); lanes]
+inline fn every_fourth<T: Plain>(first: Int, quad: fn(Int) -> [T; 4]) -> [T; lanes] {
+  var row = [quad(first)[0]; lanes]
   for j in 0..4 {
     words = quad(first + 4 * j)
     for c in 0..4 { row[4 * j + c] = words[c] }

@@ -62,7 +62,7 @@ inline fn transpose_tile<n>(from: [u8], from_stride: Size, edit to: [u8], to_str
         at = (n * i + j) * from_stride
         row = words_of(from[at..at + tile_bytes])
         for k in 0..lanes {
-          pieces[i][k] |= ((row[k] >> (bits * column)) & u32((1 << bits) - 1)) <<% (bits * j)
+          pieces[i][k] |= ((row[k] >> (bits * column)) & u32((1 << bits) - 1)) << (bits * j)
         }
       }
     }

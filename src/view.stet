@@ -145,19 +145,6 @@ pub inline fn Placement.weights(self) -> [u32; 4] {
   [left * upper, left * lower, right * upper, right * lower]
 }
 
-// Mixes the paints of those four. It's written to wrap so that it needs no checks, but the weights
-// add up to 2^10, so the sum is at most 2^31.
-pub inline fn mix(weights: [u32; 4], paint_at: fn(Int) -> [u32; 4]) -> [u32; 4] {
-  var sum = [u32(0); 4]
-  for corner in 0..4 {
-    paint = paint_at(corner)
-    for k in 0..4 { sum[k] = sum[k] +% paint[k] *% weights[corner] }
-  }
-
-  for k in 0..4 { sum[k] /= subpixels * subpixels }
-  sum
-}
-
 fn Shear.shift(self, slice: Int) -> Shift {
   offset = @offset(slice)
   Shift { whole: offset / subpixels, spill: u32(offset % subpixels) }

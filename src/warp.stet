@@ -1,5 +1,4 @@
 // Straightens the sheared image into the finished picture.
-import hint
 import ./picture { Patch, Rgb }
 import ./view { Canvas, View, Warp }
 
@@ -96,8 +95,8 @@ inline fn interpolate(image: Patch, first: Point, step: Point) -> [Rgb; lanes] {
       point = point.after(1, step)
     }
   } else {
-    (upper, lower) =
-      (pairs_near_edge(image, first, step, 0), pairs_near_edge(image, first, step, 1))
+    fill_near_edge(image, first, step, edit upper)
+    fill_near_edge(image, Point { ..first, v: first.v + (1 << fraction_bits) }, step, edit lower)
   }
 
   // The weights only depend on the low bits of a position.
@@ -113,16 +112,13 @@ inline fn interpolate(image: Patch, first: Point, step: Point) -> [Rgb; lanes] {
   colors
 }
 
-fn pairs_near_edge(image: Patch, first: Point, step: Point, down: Int) -> [Rgb; 2 * lanes] {
-  hint.no_inline()
-  var pairs = [picture.black; 2 * lanes]
-  for k in 0..lanes {
-    point = first.after(k, step)
+simd fn fill_near_edge(image: Patch, first: Point, step: Point, edit pairs: [Rgb]) {
+  var point = first, at: Size = 0
+  while at < pairs.size {
     (x, y) = (point.u >> fraction_bits, point.v >> fraction_bits)
-    for side in 0..2 { pairs[2 * k + side] = image.at(x + side, y + down) }
+    (pairs[at], pairs[at + 1]) = (image.at(x, y), image.at(x + 1, y))
+    (point, at) = (point.after(1, step), at + 2)
   }
-
-  pairs
 }
 
 type Byte = u32 where it < 256

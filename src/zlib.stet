@@ -127,7 +127,7 @@ simd fn write_windows(bytes: [u8], from: Size, edit saved: Writer, edit out: [u8
       var bits: u64 = 0, size = 0
       for k in 0..literals_per_put {
         code = literal_codes[Int(here[start + k]) + 256 * Int(start + k >= count)]
-        bits |= u64(code.bits) <<% size
+        bits |= u64(code.bits) << size
         size += code.size
       }
 
@@ -168,7 +168,7 @@ data Writer { at: Size, bits: u64, count: Int where 0 <= it < 8 }
 inline fn Writer.put(edit self, edit out: [u8], bits: u64, size: Int) {
   require 0 <= size <= 56
 
-  (all, count) = (@bits | (bits <<% @count), @count + size)
+  (all, count) = (@bits | (bits << @count), @count + size)
   out.store_le64(@at, all)
   self = Writer { at: @at + (count >> 3), bits: all >> (count & 56), count: count & 7 }
 }
@@ -199,22 +199,20 @@ fn Adler.add_zeros(edit self, count: Size) {
   @high = (@high + count % adler_modulus * @low) % adler_modulus
 }
 
-// Each lane keeps both sums for every 32nd byte. A chunk is too short for them to wrap.
+// Each lane keeps both sums for every 32nd byte. A chunk is short enough for them to fit.
 simd fn Adler.add(edit self, bytes: [u8]) {
   for chunk in bytes.chunks(4096) {
     var sums = [u32(0); 32], earlier = [u32(0); 32]
     rows = chunk.size / 32
     for number in 0..rows {
       row = chunk.chunk(number, 32)
-      for k in 0..32 { earlier[k] = earlier[k] +% sums[k] }
-      for k in 0..32 { sums[k] = sums[k] +% u32(row[k]) }
+      for k in 0..32 { earlier[k] = earlier[k] + sums[k] }
+      for k in 0..32 { sums[k] = sums[k] + u32(row[k]) }
     }
 
-    var sum: u32 = 0, weighted: u32 = 0
-    for k in 0..32 { sum = sum +% sums[k] }
-    for k in 0..32 {
-      weighted = weighted +% (earlier[k] *% 32 +% sums[k] *% u32(32 - k))
-    }
+    var sum = 0, weighted = 0
+    for k in 0..32 { sum += sums[k] }
+    for k in 0..32 { weighted += Int(earlier[k]) * 32 + Int(sums[k]) * (32 - k) }
 
     var low = @low + sum, high = @high + @low * 32 * rows + weighted
     for byte in chunk[32 * rows..] {
