@@ -25,7 +25,7 @@ pub fn Images.patch(self, n: Int) -> Patch {
   sums.patch_of(parts, @is_transposed)
 }
 
-// Each part can go to a core. The lines near where two parts meet are mixed by both.
+// Each part can go to a core. The lines near where two parts meet are looked up by both.
 pub fn sheared_images(volume: Volume, group: Group, part_count: Size) -> Images {
   require volume.is_ready_for(group.axis)
 
