@@ -21,13 +21,27 @@ pub fn Format.row_bytes(self) -> Size { @width * @sample_bytes() }
 // A slice stays in the form of its file, since most of its samples are only ever glanced at.
 pub type Slice { pub readonly format: Format, bytes: List<u8>, body_start: Size }
   where body_start <= bytes.size
+  // It holds exactly width times height samples.
+  claim @bytes.size - @body_start == @format.width * @format.height * @format.sample_bytes()
 
 pub fn Slice.of_body(format: Format, take body: List<u8>) -> Slice {
+  proved require body.size == format.width * format.height * format.sample_bytes()
+
   Slice { format, bytes: body, body_start: 0 }
 }
 
 // The densities are in rows, from the top left. One that has two bytes has the high one first.
 pub fn Slice.body(self) -> [u8] { @bytes[@body_start..] }
+
+pub spec fn sample_count(bytes: [u8], is_wide: Bool) -> Int {
+  if is_wide { bytes.size / 2 } else { bytes.size }
+}
+
+// A density in a body, or in one of its rows. It's 0 beyond either end.
+pub spec fn density_at(bytes: [u8], is_wide: Bool, at: Int) -> Int {
+  if not (0 <= at < sample_count(bytes, is_wide)) { return 0 }
+  if is_wide { 256 * bytes[2 * at] + bytes[2 * at + 1] } else { bytes[at] }
+}
 
 // Gives up the memory, to read another file into.
 pub fn Slice.into_memory(take self) -> List<u8> { take @bytes }
@@ -46,6 +60,14 @@ const whitespace = ascii_set(" \t\r\n")
 const digits = ascii_set("0123456789")
 
 pub fn decode(take file: List<u8>) -> Slice {
+  // The samples are the file's last bytes, and none is above the header's maximum.
+  claim if succeeds { file.ends_with(result.body()) }
+  claim if succeeds {
+    every i in 0..result.format.width * result.format.height {
+      density_at(result.body(), result.format.is_wide(), i) <= result.format.max_density
+    }
+  }
+
   if not file.starts_with("P5") { fail Problem.not_pgm }
   var at: Size = 2
   width = Side.of(read_number(file, edit at)) else fail Problem.bad_size
@@ -89,12 +111,16 @@ fn read_number(file: [u8], edit at: Size) -> Int {
 }
 
 simd fn highest_narrow(body: [u8]) -> u16 {
+  claim every i in 0..body.size { density_at(body, false, i) <= result }
+
   var highest: u8 = 0
   for density in body { highest = max(highest, density) }
   highest
 }
 
 simd fn highest_wide(body: [u8]) -> u16 {
+  claim every i in 0..body.size / 2 { density_at(body, true, i) <= result }
+
   var highest: u16 = 0
   for i in 0..body.size / 2 { highest = max(highest, body.load_be16(2 * i)) }
   highest

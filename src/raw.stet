@@ -1,6 +1,7 @@
 // Densities as a file has them, in one byte each, or if they're wide, in two with the high one
 // first.
 import masks
+import ./pgm { density_at }
 
 pub const lanes = 16
 
@@ -15,6 +16,8 @@ pub type Short = u32 where it <= 0xffff
 pub const block_size = 2 * lanes
 
 pub inline fn density(bytes: [u8], is_wide: Bool, at: Int) -> u16 {
+  claim result == density_at(bytes, is_wide, at)
+
   if is_wide { bytes.load_be16(2 * at) } else { bytes[at] }
 }
 

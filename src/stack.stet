@@ -34,6 +34,8 @@ pub fn Scan.extent(self) -> Extent { [@format.width, @format.height, @names.size
 
 // Reads a slice into the memory of one that's finished with, if there is one.
 pub fn Scan.slice(self, z: Int, take spare: Slice? = none) -> Slice {
+  claim if succeeds { result.format == @format }
+
   slice = read_slice(@folder, @names[z], memory_of(spare))
   if slice.format != @format { fail Problem.unlike(@names[z], @names[0]) }
   slice
