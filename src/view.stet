@@ -37,6 +37,10 @@ pub type View {
 }
   // No axis is closer to the viewing direction.
   claim every other in 0..3 { @direction[other].abs() <= @direction[@axis.index].abs() }
+  // If two are equally close, z comes before y, and y before x.
+  claim every later in @axis.index + 1..3 {
+    @direction[later].abs() < @direction[@axis.index].abs()
+  }
 
 pub fn View.new(extent: Extent, turn: Turn, tilt: Tilt) -> View {
   (sin_turn, cos_turn) = sin_cos(turn)

@@ -11,6 +11,18 @@ test "the axis changes where another becomes closer" {
   expect axis_at(45.0, 35.2) != :y and axis_at(45.0, 35.3) == :y
 }
 
+test "of two equally close axes, z comes before y, and y before x" {
+  tilt = each(45.0, -45.0)
+  for turn in [45.0, 135.0, 225.0, -45.0] { expect axis_at(turn, 0.0) == :z }
+  for turn in [0.0, 180.0] { expect axis_at(turn, tilt) == :z }
+  for turn in [90.0, -90.0] { expect axis_at(turn, tilt) == :y }
+}
+
+test "toward a corner, where all three axes are equally close, z comes first" {
+  tilt = F64(0.5).sqrt().atan().to_degrees()
+  expect axis_at(each(45.0, 135.0, 225.0, -45.0), each(tilt, -tilt)) == :z
+}
+
 test "the axis is the closest one, by plain trigonometry" (turn: i16, tilt: i8) {
   (around, above) = (F64(turn) / 16.0, F64(tilt) * 90.0 / 128.0)
   (a, b) = (around * pi / 180.0, above * pi / 180.0)
