@@ -35,6 +35,7 @@ SPEC.md is silent on these, so the program does what follows each one.
 - `--out` can't be the table, or be in the scan's folder. Pictures from an earlier run are replaced,
   but a turntable refuses a folder that has frames it wouldn't replace, and `sample` refuses one that
   isn't empty.
+- No picture is saved through a broken link, wherever it points, since it could add a file to the scan.
 - If several slices are damaged, the first in the stack is the one that's named.
 - A slice may be read more than once, so a scan shouldn't be changed while it's being drawn.
 - A turntable that's interrupted, or can't save one of its files, may leave some new files and some

@@ -101,6 +101,15 @@ fn check_output(path: Path, inputs: Inputs) {
   if is_input {
     fail Failure.bad_usage("--out can't be the table, or be in the scan's folder")
   }
+
+  // Those checks don't follow a broken link, but a save would create the file that it names.
+  is_broken_link = (io.stat(path) is none and io.exists(path)) catch e {
+    fail Failure.write_failed(e.unquoted())
+  }
+
+  if is_broken_link {
+    fail Failure.bad_usage("--out can't lead through a broken link")
+  }
 }
 
 // A picture can be drawn again, so it isn't worth the wait for it to reach the disk.

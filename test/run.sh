@@ -31,6 +31,29 @@ ln -s scan/1.pgm link.png
 expect_exit 2 "$PROGRAM" draw scan table -o link.png
 expect_text scan/1.pgm 'P5 2 1 255 ax'
 
+# A broken link mustn't add a slice to the scan, whether it's --out or one of a turntable's files.
+ln -s scan/2.pgm broken.png
+expect_exit 2 "$PROGRAM" draw scan table -o broken.png
+expect_text err 'broken link'
+expect_exit 2 "$PROGRAM" turntable scan table -o broken.png
+mv broken.png turntable.png
+expect_exit 2 "$PROGRAM" turntable scan table -o . -n 1
+expect_text err 'broken link'
+
+# Nor does another name for the scan's folder, or for the table, get past the check.
+ln -s scan alias
+ln -s table table.png
+expect_exit 2 "$PROGRAM" draw scan table -o alias/2.pgm
+expect_exit 2 "$PROGRAM" draw alias table -o scan/2.pgm
+expect_exit 2 "$PROGRAM" draw scan table -o table.png
+
+# A hard link is replaced, which leaves the slice as it was.
+ln scan/1.pgm hard.png
+expect_exit 0 "$PROGRAM" draw scan table -o hard.png
+expect_text scan/1.pgm 'P5 2 1 255 ax'
+expect_text table '120 1'
+[ "$(ls -A scan)" = 1.pgm ] || { echo "the scan now has: $(ls -A scan)"; exit 1; }
+
 expect_exit 3 "$PROGRAM" draw scan table -o missing/bone.png
 expect_text err 'no such file or folder'
 
