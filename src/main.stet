@@ -176,9 +176,35 @@ fn write_sample(width: Width, folder: Path) {
   io.save("{folder}/ghost.txt", sample.ghost_table)
 }
 
+spec fn is_apart_from_inputs(path: Path, command: Command) -> Bool {
+  match command {
+    :draw(scan, table, _) | :turntable(scan, table, _) => io.is_within(
+      path,
+      scan.path(),
+    ) returned false
+      and io.is_same_file(path, table.path()) returned false
+      and (io.stat(path) returned some(_) or io.exists(path) returned false)
+    :sample(_) => false
+  }
+}
+
 fn run(command: Command) {
   // No picture is saved until its path has been checked against the inputs.
   claim before io.save_with(saved, _, _) { check_output(path: saved) returned _ }
+
+  // That is, the system has said that it's neither in the command's scan nor its table, and that it
+  // isn't a broken link.
+  claim before io.save_with(saved, _, _) { is_apart_from_inputs(saved, command) }
+  claim before io.make_folders(made, _) {
+    command is :sample(_) or is_apart_from_inputs(made, command)
+  }
+
+  // Drawing changes files in no other way.
+  claim before io.save(_, _, _) { command is :sample(_) }
+  claim never uses files except [files.read, io.save_with, io.make_folders, io.save]
+
+  // Nothing is saved from a scan or a table that was refused.
+  claim before io.save_with(_, _, _) { transfer.parse returned _ and render.turntable returned _ }
 
   match command {
     :draw(scan, table, options) => {
