@@ -80,6 +80,24 @@ test "the first bad slice is named, whichever way the scan is read" with scenari
   })
 }
 
+// These slices are large enough to be streamed for a picture, and grouped for a turntable.
+test "a large hazy scan with a damaged slice is refused too, and nothing is drawn" with scenarios {
+  with_tool(() => {
+    write_file("table", "0 0.002\n")
+    for z in 0..40 {
+      write_file(
+        "long/{z}.pgm",
+        "P5 32 32 255 " + "h".repeat(if z is 3 | 39 { 1023 } else { 1024 }),
+      )
+    }
+
+    refused = refusal(1, "3.pgm: it ends before its last sample")
+    expect run_command("draw long table -o a.png --turn 180") == refused
+    expect run_command("turntable long table -o spin") == refused
+    expect read_file_bytes("a.png") is none and read_file_bytes("spin/frame-000.png") is none
+  })
+}
+
 test "a picture never replaces an input" with scenarios {
   with_tool(() => {
     for out in ["table", "./table", "scan/s9.pgm", "scan/s11.pgm"] {

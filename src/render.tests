@@ -1,8 +1,11 @@
+import io
+import sim
 import system { FakeDisk }
 import ./blend { Color, unit }
 import ./fixtures { Grid, Picture, rock }
 import ./transfer { Material }
 import ./view { Tilt, Turn }
+import ./pgm
 
 with Fs, Disk, FileInfo, FileControl = FakeDisk.new()
 
@@ -100,6 +103,7 @@ fn rotate(point: [F64; 3], turn: F64, tilt: F64) -> [F64; 3] {
 
 const red = Material { color: [255, 0, 0], opacity: unit }
 const green = Material { color: [0, 255, 0], opacity: unit }
+const mist = Material { color: [90, 150, 230], opacity: unit / 500 }
 
 type Place = Int where 0 <= it < 7
 
@@ -165,8 +169,8 @@ test "nearer bone covers farther bone" (turn: i16, tilt: i8) {
 }
 
 test "a faint ball is as bright from every side" {
-  mist = Material { color: [255; 3], opacity: unit / 30 }
-  grid = Grid.filled_by([23, 23, 23], [rock, mist], at => {
+  fog = Material { color: [255; 3], opacity: unit / 30 }
+  grid = Grid.filled_by([23, 23, 23], [rock, fog], at => {
     u16(Int(at.sum(place => (place - 11) * (place - 11)) <= 110))
   })
 
@@ -192,12 +196,11 @@ test "a turntable's frames are its views in order, on one canvas" (tilt: Tilt, m
 
 test "a scan is blended in the way that suits what's visible in it" {
   set_time_limit(120s)
-  haze = Material { color: [90, 150, 230], opacity: unit / 500 }
   cases: [(Material, Int, Method)] = [
     (rock, 1, :by_runs),
     (rock, 36, :by_runs),
-    (haze, 1, :streamed),
-    (haze, 36, :in_groups),
+    (mist, 1, :streamed),
+    (mist, 36, :in_groups),
     (green, 36, :streamed),
   ]
 
@@ -205,4 +208,59 @@ test "a scan is blended in the way that suits what's visible in it" {
     grid = Grid.filled_by([32, 32, 32], [around, red], ([x, y, _]) => u16(Int(x < 3 and y < 3)))
     expect quickest_method(grid.scan(), views_around(grid.extent, 0.0, 20.0, count)) == method
   }
+}
+
+// What can be wrong with one slice of a scan whose maximum density is 1.
+type Damage = cut_short | too_long | too_dense | emptied | other_maximum
+
+// Damages a slice on the test's disk, and returns the problem that should be reported.
+fn spoil(grid: Grid, z: Int, damage: Damage) -> stack.Problem {
+  (format, name) = (grid.format(), "{z}.pgm")
+  densities = grid.densities.chunk(z, format.width * format.height)
+  file = pgm.encode(format, densities)
+  (spoiled, problem): (List<u8>, stack.Problem) = match damage {
+    :cut_short => (copy file[..file.size - 1], :damaged(name, :cut_short))
+    :too_long => (file + [0], :damaged(name, :too_long))
+    :too_dense => (file[..file.size - 1] + [2], :damaged(name, :too_dense))
+    :emptied => ([], :damaged(name, :not_pgm))
+    :other_maximum =>
+      (pgm.encode(pgm.Format { ..format, max_density: 2 }, densities), :unlike(name, "0.pgm"))
+  }
+
+  io.save("scan/{name}", spoiled, durable: false)
+  problem
+}
+
+test "each way refuses any damaged slice, even one that solid bone hides" (
+  damage: Damage,
+  face: Face,
+  is_lit: Bool,
+) {
+  grid = Grid { ..Grid.filled_by([2, 3, 50], [rock, red], _ => 1), is_lit }
+  (scan, view) = (grid.scan(), View(grid.extent, face.turn, face.tilt))
+  problem = spoil(grid, 49 - Sim.below(49), damage)
+  for method in Method.all {
+    expect draw(scan, [view], view.canvas(), method) fails stack.Problem(found) and found == problem
+  }
+}
+
+test "the first bad slice is named in each way, though the survey saw none of them" {
+  set_time_limit(120s)
+  (around, count, method): (Material, Int, Method) =
+    each((rock, 1, Method.by_runs), (mist, 1, Method.streamed), (mist, 36, Method.in_groups))
+  turn = each(0.0, 90.0, 180.0)
+  grid = Grid.filled_by([32, 32, 40], [around, red], ([x, y, _]) => u16(Int(x < 3 and y < 3)))
+  scan = grid.scan()
+  first = spoil(grid, 3, :cut_short)
+  for z in [14, 20, 39] { _ = spoil(grid, z, :too_dense) }
+
+  expect quickest_method(scan, views_around(grid.extent, turn, 20.0, count)) == method
+  expect turntable(scan, turn, 20.0, count) fails stack.Problem(found) and found == first
+}
+
+test "each way refuses a scan that has lost a slice since it was listed" {
+  grid = Grid.filled_by([2, 3, 50], [rock, red], _ => 1)
+  (scan, view) = (grid.scan(), View(grid.extent, 0.0, 0.0))
+  io.remove("scan/40.pgm")
+  expect draw(scan, [view], view.canvas(), each(Method.all)) fails io.Error { reason: :missing, .. }
 }
