@@ -2,6 +2,7 @@ import io
 import sim
 import system { FakeDisk }
 import ./blend { Color, unit }
+import ./decoding
 import ./fixtures { Grid, Picture, rock }
 import ./transfer { Material }
 import ./view { Tilt, Turn }
@@ -9,20 +10,17 @@ import ./pgm
 
 with Fs, Disk, FileInfo, FileControl = FakeDisk.new()
 
-fn picture_on(scanned: Block, view: View, canvas: Canvas) -> Picture {
-  sheared = composite.sheared_image(
-    layer.all_across(scanned, view.axis),
-    view,
-    Palette(scanned.legend.materials, view),
-  )
-  fixtures.straightened(sheared, view, canvas)
+// Draws in all three ways, so that each test of a picture is a test of them all.
+fn picture_on(grid: Grid, view: View, canvas: Canvas) -> Picture {
+  scan = grid.scan()
+  frames = Method.all.flat_map(method => draw(scan, [view], canvas, method).frames)
+  for method in Method.all { expect frames[Int(method)] == frames[0] }
+  decoding.picture_in(frames[0])
 }
 
 fn picture_of(grid: Grid, turn: Turn, tilt: Tilt) -> Picture {
   view = View(grid.extent, turn, tilt)
-  var scanned = grid.block()
-  scanned.prepare_for(view.axis)
-  picture_on(scanned, view, view.canvas())
+  picture_on(grid, view, view.canvas())
 }
 
 // What someone who walks around the block sees. A direction is 1, 2 or 3 for x, y or z, and is
@@ -135,12 +133,10 @@ test "a speck of bone is drawn where it lies, even in a corner" (
 // A larger canvas should only add black.
 fn expect_nothing_cut_off(grid: Grid, turn: Turn, tilt: Tilt) {
   view = View(grid.extent, turn, tilt)
-  var scanned = grid.block()
-  scanned.prepare_for(view.axis)
   Canvas { left, right, top, bottom } = view.canvas()
   roomy = Canvas { left: left - 3, right: right + 3, top: top - 3, bottom: bottom + 3 }
-  expect picture_on(scanned, view, roomy).pixels.filter(color => color != fixtures.black)
-    == picture_on(scanned, view, view.canvas()).pixels.filter(color => color != fixtures.black)
+  expect picture_on(grid, view, roomy).pixels.filter(color => color != fixtures.black)
+    == picture_on(grid, view, view.canvas()).pixels.filter(color => color != fixtures.black)
 }
 
 test "no edge of the block is cut off" (turn: i16, tilt: i8) {
@@ -181,7 +177,6 @@ test "a faint ball is as bright from every side" {
 
 test "a turntable's frames are its views in order, on one canvas" (tilt: Tilt, method: Method) {
   grid = fixtures.any_grid()
-  var scanned = grid.block()
   frames = turntable(grid.scan(), -350.0, tilt, 3).frames
 
   views = [10.0, 130.0, 250.0].map(turn => View(grid.extent, turn, tilt))
@@ -189,8 +184,7 @@ test "a turntable's frames are its views in order, on one canvas" (tilt: Tilt, m
   expect frames.size == 3
   expect draw(grid.scan(), views, canvas, method).frames == frames
   for i, view in views {
-    scanned.prepare_for(view.axis)
-    expect frames[i] == fixtures.frame_of(picture_on(scanned, view, canvas))
+    expect frames[i] == fixtures.frame_of(picture_on(grid, view, canvas))
   }
 }
 
