@@ -7,7 +7,7 @@ import ./block { Block }
 import ./legend { Legend }
 import ./light { Neighbors }
 import ./pgm { Format, Side, Slice }
-import ./runs { Sample, Sheet }
+import ./runs { Sheet }
 import ./transfer { Material }
 import ./view { Canvas, Extent, View }
 import ./picture { Patch, Rgb }
@@ -32,22 +32,23 @@ pub fn Grid.filled_by(extent: Extent, materials: [Material], f: fn([Int; 3]) -> 
   Grid { extent, densities, materials: copy materials }
 }
 
-// Returns none outside the block.
-pub fn Grid.density(self, at: [Int; 3]) -> u16? {
+// Both return none outside the block.
+pub fn Grid.density(self, at: [Int; 3]) -> u16? { @densities[try @index(at)] }
+
+pub fn Grid.index(self, at: [Int; 3]) -> Int? {
   for k in 0..3 {
     if not (0 <= at[k] < @extent[k]) { return none }
   }
 
-  @densities[(at[2] * @extent[1] + at[1]) * @extent[0] + at[0]]
-}
-
-// Its material is numbered by its density.
-pub fn Grid.sample(self, at: [Int; 3]) -> Sample? {
-  Sample { material: try @density(at), facing: @facing(at) }
+  (at[2] * @extent[1] + at[1]) * @extent[0] + at[0]
 }
 
 pub fn Grid.facing(self, at: [Int; 3]) -> light.Facing {
-  if not @is_lit { return light.unlit }
+  if @is_lit { facing_of(@change(at)) } else { light.unlit }
+}
+
+// How much the density changes across a sample, along each axis.
+pub fn Grid.change(self, at: [Int; 3]) -> [Int; 3] {
   var change = [0; 3]
   for k in 0..3 {
     var before = at, after = at
@@ -56,7 +57,7 @@ pub fn Grid.facing(self, at: [Int; 3]) -> light.Facing {
     change[k] = Int(@density(after) else 0) - (@density(before) else 0)
   }
 
-  facing_of(change)
+  change
 }
 
 pub fn Grid.format(self) -> Format {

@@ -31,7 +31,7 @@ fn expect_same_as_plain(grid: Grid, turns: [F64], tilt: F64, part_count: Size) {
   for n, view in views {
     drawn = plain.whole(images.patch(n), view)
     for i, pixel in plain.sums(grid, view) {
-      expect drawn.pixels[i] == picture.rgb_of(blend.color_of(pixel))
+      expect drawn.pixels[i] == picture.rgb_of(plain.color_of(pixel))
       var x = i % drawn.width, y = i / drawn.width
       if images.is_transposed { swap(edit x, edit y) }
       for c in 0..4 { expect sum_at(rows[n][y], x, c) == pixel[c] }

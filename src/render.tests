@@ -4,6 +4,7 @@ import system { FakeDisk }
 import ./blend { Color, unit }
 import ./decoding
 import ./fixtures { Grid, Picture, rock }
+import ./plain
 import ./transfer { Material }
 import ./view { Tilt, Turn }
 import ./pgm
@@ -38,8 +39,8 @@ table Face         | turn: F64 | tilt: F64 | right: Int | down: Int | away: Int 
 
 fn Grid.size_toward(self, direction: Int) -> Int { @extent[direction.abs() - 1] }
 
-// The samples behind a pixel, from front to back.
-fn Grid.column(self, face: Face, x: Int, y: Int) -> List<Material> {
+// The places of the samples behind a pixel, from front to back.
+fn Grid.column(self, face: Face, x: Int, y: Int) -> List<[Int; 3]> {
   List.filled_by(@size_toward(face.away), depth => {
     var at = [0; 3]
     for (direction, steps) in [(face.right, x), (face.down, y), (face.away, depth)] {
@@ -50,34 +51,47 @@ fn Grid.column(self, face: Face, x: Int, y: Int) -> List<Material> {
       }
     }
 
-    @materials[@density(at) else panic("it's inside the block")]
+    at
   })
 }
 
-test "a view along an axis is the plain blend of each column" (face: Face) {
-  grid = fixtures.any_grid()
+fn step_toward(direction: Int) -> [F64; 3] {
+  var step = [0.0; 3]
+  step[direction.abs() - 1] = F64(direction.sign())
+  step
+}
+
+fn expect_blend_of_columns(grid: Grid, face: Face) {
   drawn = picture_of(grid, face.turn, face.tilt)
   expect (drawn.width, drawn.height) == (grid.size_toward(face.right), grid.size_toward(face.down))
+  lamp = plain.lamp_of(step_toward(face.right), step_toward(face.down), step_toward(face.away))
   for i, color in drawn.pixels {
-    var pixel = blend.empty, exact = [0.0; 3], light = 1.0
-    for material in grid.column(face, i % drawn.width, i / drawn.width) {
-      pixel = blend.add_behind(pixel, blend.paint_of(material.color, material.opacity))
-      opacity = F64(material.opacity) / F64(unit)
-      for k in 0..3 { exact[k] += light * opacity * F64(material.color[k]) }
+    var pixel = [u32(0); 4], exact = [0.0; 3], light = 1.0
+    for at in grid.column(face, i % drawn.width, i / drawn.width) {
+      material = grid.materials[grid.density(at) else panic("it's inside the block")]
+      brightness = plain.brightness_at(grid, at, lamp)
+      pixel = plain.add_behind(pixel, plain.paint_of(material, 1.0, brightness))
+      (opacity, shade) = (F64(material.opacity) / F64(unit), F64(brightness) / 256.0)
+      for k in 0..3 { exact[k] += light * opacity * shade * F64(material.color[k]) }
       light *= 1.0 - opacity
     }
 
-    expect color == blend.color_of(pixel)
+    expect color == plain.color_of(pixel)
     for k in 0..3 { expect (F64(color[k]) - exact[k]).abs() < 1.0 }
   }
+}
+
+test "a view along an axis is the plain blend of each column" (face: Face, is_lit: Bool) {
+  expect_blend_of_columns(Grid { ..fixtures.any_grid(), is_lit }, face)
 }
 
 test "transparent rock looks like nothing, whatever its color" (
   turn: Turn,
   tilt: Tilt,
   dye: Color,
+  is_lit: Bool,
 ) {
-  grid = fixtures.any_grid()
+  grid = Grid { ..fixtures.any_grid(), is_lit }
   dyed = grid.materials.map(material => {
     if material.opacity == 0 { Material { color: dye, opacity: 0 } } else { material }
   })
