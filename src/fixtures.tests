@@ -1,5 +1,6 @@
-// Small blocks for the tests, with every sample in one plain list.
+// Blocks for the tests, with every sample in one plain list.
 import io
+import random
 import sim
 import ./stack { Scan }
 import ./blend { Color, Level, unit }
@@ -92,6 +93,40 @@ pub fn any_grid() -> Grid {
   var extent: Extent = [any_side(5), any_side(5), any_side(5)]
   if Sim.below(4) == 0 { extent[Sim.below(3)] = 60 + any_side(80) }
 
+  by_density = any_materials()
+  streak = sim.one_of([1, 4, 100])
+  var density: u16 = 0
+  Grid.filled_by(extent, by_density, _ => {
+    if Sim.below(streak) == 0 { density = u16(Sim.below(by_density.size)) }
+    density
+  })
+}
+
+// Makes a block that's large enough for the program to stream it or group its views. It's made of
+// boxes, so that whole blocks of a line are transparent or hidden, and has a few specks.
+pub fn any_large_grid() -> Grid {
+  var extent: Extent = [31 + any_side(4), 31 + any_side(4), 31 + any_side(4)]
+  extent[Sim.below(3)] += sim.one_of([0, 31, 50])
+  by_density = any_materials()
+
+  // Each axis is cut in three, often right beside the edge of a block of samples.
+  cuts = List.filled_by(6, n => sim.one_of([31, 32, 33, Sim.below(extent[n / 2])]))
+  boxes = List.filled_by(27, _ => u16(Sim.below(by_density.size)))
+  rarity = sim.one_of([5, 300, 10_000])
+  var specks = random.new(Sim.below(1000))
+  Grid.filled_by(extent, by_density, at => {
+    if specks.below(rarity) == 0 { return u16(specks.below(by_density.size)) }
+    var box = 0
+    for k in 0..3 {
+      box = 3 * box + Int(at[k] >= cuts[2 * k]) + Int(at[k] >= cuts[2 * k + 1])
+    }
+
+    boxes[box]
+  })
+}
+
+// Returns the material of each density.
+fn any_materials() -> List<Material> {
   opacities: [Level] = [0, 0, unit, unit, unit - 1, unit / 2, unit / 50, unit / 80, 9000, 1]
   materials = List.filled_by(4, _ => Material {
     color: [u8(Sim.below(256)), u8(Sim.below(256)), sim.one_of([u8(0), 255])],
@@ -100,13 +135,7 @@ pub fn any_grid() -> Grid {
 
   // Some grids have enough densities to need two bytes.
   shades = sim.one_of([1, 1, 50, 200])
-  by_density = materials.flat_map(material => List.filled(shades, material))
-  streak = sim.one_of([1, 4, 100])
-  var density: u16 = 0
-  Grid.filled_by(extent, by_density, _ => {
-    if Sim.below(streak) == 0 { density = u16(Sim.below(by_density.size)) }
-    density
-  })
+  materials.flat_map(material => List.filled(shades, material))
 }
 
 fn any_side(longest: Int) -> Side { 1 + Sim.below(longest) }

@@ -85,6 +85,26 @@ test "a view along an axis is the plain blend of each column" (face: Face, is_li
   expect_blend_of_columns(Grid { ..fixtures.any_grid(), is_lit }, face)
 }
 
+test "a large block's view along an axis is the blend of each column" (face: Face, is_lit: Bool) {
+  set_time_limit(120s)
+  expect_blend_of_columns(Grid { ..fixtures.any_large_grid(), is_lit }, face)
+}
+
+test "a large block's turntable is the plain one, in each way" (turn: i8, tilt: i8, is_lit: Bool) {
+  set_time_limit(120s)
+  (around, above) = (F64(turn) * 7.5, F64(tilt) * 90.0 / 128.0)
+  grid = Grid { ..fixtures.any_large_grid(), is_lit }
+  (scan, views) = (grid.scan(), views_around(grid.extent, around, above, 12))
+  var canvas = views[0].canvas()
+  for view in views { canvas = canvas.union(view.canvas()) }
+
+  frames = turntable(scan, around, above, 12).frames
+  for method in Method.all { expect draw(scan, views, canvas, method).frames == frames }
+  n = Sim.below(12)
+  expect decoding.picture_in(frames[n])
+    == fixtures.straightened(plain.sheared_image(grid, views[n]), views[n], canvas)
+}
+
 test "transparent rock looks like nothing, whatever its color" (
   turn: Turn,
   tilt: Tilt,
