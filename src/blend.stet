@@ -27,7 +27,13 @@ pub fn level_of(fraction: F64) -> Level {
   u32((fraction * F64(unit)).round().to_int(0, unit) else panic("a fraction is from 0 to 1"))
 }
 
+// No color is more than the opacity that it was multiplied by.
+pub spec fn is_proper(paint: Paint) -> Bool {
+  every c in 0..4 { paint[c] <= paint[opacity] }
+}
+
 pub fn paint_of(color: Color, coverage: Level) -> Paint {
+  claim is_proper(result)
   claim result[opacity] == coverage
   claim if coverage == 0 { result == clear }
 

@@ -99,6 +99,6 @@ pub fn Group.new(views: [View], legend: Legend, is_lit: Bool) -> Group {
 
   var numbers = legend.numbers
   numbers.grow_to(table_size, 0)
-  (visible, strong) = (legend.visible, legend.range_of(number => is_strong[number]))
+  (visible, strong) = (legend.visible, legend.range_of(is_strong))
   Group { axis, members, is_lit, visible, numbers, paints, shades, strong, strong_paints }
 }

@@ -9,6 +9,17 @@ pub type Legend {
   pub readonly is_visible: List<Bool>,  // One for each density.
   pub readonly visible: Range,          // All densities outside this are transparent.
 }
+  // Every density has a material, and only a transparent one is skipped, by either test.
+  claim @is_visible.size == @numbers.size
+  claim every density, number in @numbers {
+    number < @materials.size and @is_visible[density] == (@materials[number].opacity != 0)
+  }
+  claim every density, is_visible in @is_visible { not is_visible or @visible.has(density) }
+
+// Whether the table makes a density wholly transparent. So are those that the scan can't have.
+pub spec fn Legend.hides(self, density: Int) -> Bool {
+  not (0 <= density < @numbers.size) or @materials[@numbers[density]].opacity == 0
+}
 
 // Takes the material of each density.
 pub fn Legend.new(by_density: [Material]) -> Legend {
@@ -18,14 +29,19 @@ pub fn Legend.new(by_density: [Material]) -> Legend {
     result.is_visible[density] == (material.opacity != 0)
   }
 
-  var materials = List<Material>()
-  numbers = by_density.map(material => {
+  // Each density is painted with its own opacity, and with its own color unless it's transparent.
+  claim is_numbering_of(by_density, result.numbers, result.materials)
+
+  var materials = List<Material>(), numbers = List<u16>()
+  for density, material in by_density {
+    invariant is_numbering_of(by_density[..density], numbers, materials)
+
     if not (materials.last() is some(last) and look_alike(last, material)) {
       materials.push(material)
     }
 
-    u16(materials.size - 1)
-  })
+    numbers.push(u16(materials.size - 1))
+  }
 
   Legend {
     materials,
@@ -35,14 +51,25 @@ pub fn Legend.new(by_density: [Material]) -> Legend {
   }
 }
 
+spec fn is_numbering_of(by_density: [Material], numbers: [u16], materials: [Material]) -> Bool {
+  numbers.size == by_density.size and every density, wanted in by_density {
+    numbers[density] < materials.size
+      and materials[numbers[density]].opacity == wanted.opacity
+      and (wanted.opacity == 0 or materials[numbers[density]].color == wanted.color)
+  }
+}
+
 fn look_alike(a: Material, b: Material) -> Bool {
   a.opacity == b.opacity and (a.opacity == 0 or a.color == b.color)
 }
 
-pub fn Legend.material(self, density: u16) -> Material { @materials[@numbers[density]] }
+// Takes a flag for each material, and returns the smallest range that has every flagged density.
+pub fn Legend.range_of(self, is_wanted: [Bool]) -> Range {
+  require is_wanted.size == @materials.size
+  claim every density, number in @numbers { not is_wanted[number] or result.has(density) }
 
-// Returns the smallest range that has every density whose material's number passes the test.
-pub fn Legend.range_of(self, passes: fn(u16) -> Bool) -> Range { range_where(@numbers, passes) }
+  range_where(@numbers, number => is_wanted[number])
+}
 
 fn range_where<T: Plain>(by_density: [T], passes: fn(T) -> Bool) -> Range {
   low = by_density.find_where(passes) else return Range { low: 1, high: 0 }

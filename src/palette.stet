@@ -18,7 +18,17 @@ pub fn Palette.new(materials: [Material], view: View) -> Palette {
   Palette { paints: paints_of(materials, view.ray_step()), shades }
 }
 
+// Transparent rock has no paint, and along an axis, a paint is just what the table says.
+pub spec fn is_paint_of(material: Material, ray_step: F64, paint: Paint) -> Bool {
+  blend.is_proper(paint)
+    and (material.opacity != 0 or paint == blend.clear)
+    and (ray_step != 1.0 or paint == blend.paint_of(material.color, material.opacity))
+}
+
 pub fn paints_of(materials: [Material], ray_step: F64) -> List<Paint> {
+  claim result.size == materials.size
+  claim every n, material in materials { is_paint_of(material, ray_step, result[n]) }
+
   materials.map(
     material => blend.paint_of(material.color, opacity_over(material.opacity, ray_step))
   )
@@ -36,6 +46,7 @@ pub inline fn Palette.paint(self, sample: Sample) -> Paint {
 fn opacity_over(opacity: Level, thickness: F64) -> Level {
   // Transparent rock stays transparent at every angle, and solid bone stays solid.
   claim if opacity == 0 or opacity == unit { result == opacity }
+  claim if thickness == 1.0 { result == opacity }
 
   if opacity == 0 or opacity == unit or thickness == 1.0 { return opacity }
   blend.level_of(1.0 - (1.0 - F64(opacity) / F64(unit)).pow(thickness))

@@ -1,7 +1,7 @@
 // Densities as a file has them, in one byte each, or if they're wide, in two with the high one
 // first.
 import masks
-import ./pgm { density_at }
+import ./pgm { density_at, sample_count }
 
 pub const lanes = 16
 
@@ -72,9 +72,12 @@ pub inline fn row_of(rows: [u8], number: Int, zeros: [u8]) -> [u8] {
 // The densities from `low` to `high`, including both. There are none if `low` is the higher.
 pub data Range { low: u16, high: u16 }
 
+pub spec fn Range.has(self, density: Int) -> Bool { @low <= density <= @high }
+
 // Returns a bit for each density of a block, which is set if it's in the range.
 pub inline fn Range.mask(self, block: [u16]) -> u32 {
   require block.size == block_size
+  claim every k in 0..block_size { has_bit(result, k) == @has(block[k]) }
 
   masks.bitmask_x32(k => (block[k] >= @low) & (block[k] <= @high))
 }
@@ -82,17 +85,30 @@ pub inline fn Range.mask(self, block: [u16]) -> u32 {
 // Returns the first sample from `from` on that may be in the range, or else the number of samples.
 // Only the high byte of a wide one is looked at.
 pub inline fn find_near(bytes: [u8], is_wide: Bool, from: Size, range: Range) -> Size {
+  proved require from <= sample_count(bytes, is_wide), not is_wide or bytes.size % 2 == 0
+  claim from <= result <= sample_count(bytes, is_wide)
+  claim every i in from..result { not range.has(density_at(bytes, is_wide, i)) }
+
   shift = Int(is_wide)
   (low, high) = (u8(range.low >> (8 * shift)), u8(range.high >> (8 * shift)))
   high_bytes: u64 = if is_wide { 0x5555_5555_5555_5555 } else { u64.max_value() }
   var at: Size = from << shift
   while at + 64 <= bytes.size {
+    invariant from <= at >> shift and at <= bytes.size and (not is_wide or at % 2 == 0)
+    invariant every i in from..at >> shift { not range.has(density_at(bytes, is_wide, i)) }
+
     part = bytes[at..at + 64]
     found = masks.bitmask_x64(k => (part[k] >= low) & (part[k] <= high)) & high_bytes
     if found != 0 { return (at + masks.first_set_bit(found)) >> shift }
     at += 64
   }
 
-  while at < bytes.size and not (low <= bytes[at] <= high) { at += 1 + shift }
+  while at < bytes.size and not (low <= bytes[at] <= high) {
+    invariant from <= at >> shift and at <= bytes.size and (not is_wide or at % 2 == 0)
+    invariant every i in from..at >> shift { not range.has(density_at(bytes, is_wide, i)) }
+
+    at += 1 + shift
+  }
+
   at >> shift
 }

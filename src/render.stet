@@ -58,7 +58,8 @@ fn quickest_method(scan: Scan, views: [View]) -> Method {
 // faint.
 fn suits_groups(legend: Legend, views: [View], densities: [u16]) -> Bool {
   // At a slant, an opacity is often half as much again.
-  range = legend.range_of(number => legend.materials[number].opacity > group.max_faint * 2 / 3)
+  range =
+    legend.range_of(legend.materials.map(material => material.opacity > group.max_faint * 2 / 3))
   strong = densities.count(density => range.low <= density <= range.high)
   faint = densities.count(density => legend.is_visible[density]) - strong
   faint > max(densities.size / 16, 2 * strong)

@@ -2,7 +2,7 @@
 // block is visible, and not on how large it is.
 import ./legend { Legend }
 import ./light { Facing, Neighbors, Surroundings }
-import ./pgm { Side, Slice }
+import ./pgm { Side, Slice, density_at, sample_count }
 import ./raw { lanes, row_of }
 
 pub data Sample { material: u16, facing: Facing = light.unlit }
@@ -73,6 +73,10 @@ pub simd fn Sheet.of(slice: Slice, legend: Legend, lit_by: Neighbors?) -> Sheet 
 
 // Returns the number of samples if the rest are all transparent.
 inline fn next_visible(body: [u8], is_wide: Bool, from: Size, legend: Legend) -> Size {
+  proved require from <= sample_count(body, is_wide), not is_wide or body.size % 2 == 0
+  claim from <= result <= sample_count(body, is_wide)
+  claim every i in from..result { legend.hides(density_at(body, is_wide, i)) }
+
   count = if is_wide { body.size / 2 } else { body.size }
   var at = from
   while at < count {
