@@ -2,6 +2,7 @@
 // fastest. That's worked out once, and stored as a small code, so a view only has to light each
 // code.
 import vectors { vec3 }
+import ./pgm { density_at }
 import ./raw { Widened, lanes }
 import ./view { View }
 
@@ -31,8 +32,28 @@ pub data Surroundings {
 
 pub data Neighbors { before: [u8], after: [u8] }
 
+// A sample's facing depends only on its six neighbors, and not on what was skipped around it.
+pub spec fn Surroundings.facing_at(self, at: Int) -> raw.Short {
+  opaque
+
+  ahead = change_at(@line, at - 1, @line, at + 1, @is_wide)
+  first = change_at(@first.before, at, @first.after, at, @is_wide)
+  second = change_at(@second.before, at, @second.after, at, @is_wide)
+  match @along {
+    0 => facing_toward(ahead, first, second)
+    1 => facing_toward(first, ahead, second)
+    else => facing_toward(first, second, ahead)
+  }
+}
+
+spec fn change_at(before: [u8], from: Int, after: [u8], to: Int, is_wide: Bool) -> F32 {
+  F32(i32(density_at(after, is_wide, to) - density_at(before, is_wide, from)))
+}
+
 // Returns the facings of the samples from `at` on.
 pub inline fn Surroundings.facings(self, at: Size) -> Widened {
+  claim every k in 0..lanes { result[k] == @facing_at(at + k) }
+
   ahead = change_between(@line, at - 1, @line, at + 1, @is_wide)
   first = change_between(@first.before, at, @first.after, at, @is_wide)
   second = change_between(@second.before, at, @second.after, at, @is_wide)
@@ -43,6 +64,7 @@ pub inline fn Surroundings.facings(self, at: Size) -> Widened {
 // Fills `out` with the facings of the samples from `at` on. It has to hold whole vectors.
 pub simd fn Surroundings.fill(self, at: Size, edit out: [u16]) {
   require out.size % lanes == 0
+  claim every i in 0..out.size { out[i] == @facing_at(at + i) }
 
   // Most vectors have a neighbor at each end, and need no padding.
   size = 1 + Int(@is_wide)
@@ -64,7 +86,13 @@ pub simd fn Surroundings.fill(self, at: Size, edit out: [u16]) {
   }
 
   var i = if from > 0 { 0 } else { to }
+  prove every j in from..to { out[j] == @facing_at(at + j) }
   while i < out.size {
+    invariant i == 0 or i >= to
+    invariant every j in 0..out.size {
+      if j < i or from <= j < to { out[j] == @facing_at(at + j) }
+    }
+
     raw.store(@facings(at + i), edit out[i..i + lanes])
     i = max(i + lanes, to)
   }
@@ -87,10 +115,23 @@ inline fn in_axis_order<T: Any>(
   }
 }
 
+spec fn facing_between(x: Neighbors, y: Neighbors, z: Neighbors, is_wide: Bool, at: Int) -> Int {
+  facing_toward(
+    change_at(x.before, at, x.after, at, is_wide),
+    change_at(y.before, at, y.after, at, is_wide),
+    change_at(z.before, at, z.after, at, is_wide),
+  )
+}
+
 inline fn fill_between(x: Neighbors, y: Neighbors, z: Neighbors, is_wide: Bool, edit out: [u16]) {
+  proved require out.size % lanes == 0
+  claim every i in 0..out.size { out[i] == facing_between(x, y, z, is_wide, i) }
+
   size = if is_wide { 2 * out.size } else { out.size }
   (xs, ys, zs) = (x.part(0, size), y.part(0, size), z.part(0, size))
   for n in 0..out.size / lanes {
+    invariant every i in 0..n * lanes { out[i] == facing_between(x, y, z, is_wide, i) }
+
     at = n * lanes
     facings = facings_of(xs.change(at, is_wide), ys.change(at, is_wide), zs.change(at, is_wide))
     raw.store(facings, edit out[at..at + lanes])
@@ -98,12 +139,20 @@ inline fn fill_between(x: Neighbors, y: Neighbors, z: Neighbors, is_wide: Bool, 
 }
 
 inline fn Neighbors.change(self, at: Size, is_wide: Bool) -> Changes {
+  claim every k in 0..lanes {
+    identical(result[k], change_at(@before, at + k, @after, at + k, is_wide))
+  }
+
   change_of(raw.densities(@before, is_wide, at), raw.densities(@after, is_wide, at))
 }
 
 pub type Changes = [F32; lanes]
 
 inline fn change_between(before: [u8], from: Int, after: [u8], to: Int, is_wide: Bool) -> Changes {
+  claim every k in 0..lanes {
+    identical(result[k], change_at(before, from + k, after, to + k, is_wide))
+  }
+
   change_of(raw.padded_densities(before, is_wide, from), raw.padded_densities(after, is_wide, to))
 }
 
@@ -122,29 +171,32 @@ const nudge: F32 = 1.0 / 262_144.0
 const rounder: F32 = 12_582_912.0
 
 pub inline fn facings_of(x: Changes, y: Changes, z: Changes) -> Widened {
-  var facings: Widened = [0; lanes]
-  for k in 0..lanes {
-    is_y = y[k].abs() >= z[k].abs()
-    other = if is_y { y[k] } else { z[k] }
-    is_x = x[k].abs() >= other.abs()
-    main = if is_x { x[k] } else { other }
-    first = if is_x { y[k] } else if is_y { z[k] } else { x[k] }
-    second = if is_x { z[k] } else if is_y { x[k] } else { y[k] }
-    upright = if is_x {
-      upright_facing(0)
-    } else if is_y {
-      upright_facing(1)
-    } else {
-      upright_facing(2)
-    }
+  claim every k in 0..lanes { result[k] == facing_toward(x[k], y[k], z[k]) }
 
-    scale = F32(steps) / main
-    first_lean = (first.mul_add(scale, nudge) + rounder) - rounder
-    code = (second.mul_add(scale, nudge) + rounder) + first_lean.mul_add(F32(leans), upright)
-    facings[k] = if main == 0.0 { u32(unlit) } else { code.bits() & 0xffff }
+  var facings: Widened = [0; lanes]
+  for k in 0..lanes { facings[k] = facing_toward(x[k], y[k], z[k]) }
+  facings
+}
+
+inline fn facing_toward(x: F32, y: F32, z: F32) -> raw.Short {
+  is_y = y.abs() >= z.abs()
+  other = if is_y { y } else { z }
+  is_x = x.abs() >= other.abs()
+  main = if is_x { x } else { other }
+  first = if is_x { y } else if is_y { z } else { x }
+  second = if is_x { z } else if is_y { x } else { y }
+  upright = if is_x {
+    upright_facing(0)
+  } else if is_y {
+    upright_facing(1)
+  } else {
+    upright_facing(2)
   }
 
-  facings
+  scale = F32(steps) / main
+  first_lean = (first.mul_add(scale, nudge) + rounder) - rounder
+  code = (second.mul_add(scale, nudge) + rounder) + first_lean.mul_add(F32(leans), upright)
+  if main == 0.0 { u32(unlit) } else { code.bits() & 0xffff }
 }
 
 inline fn upright_facing(axis: Int) -> F32 { F32(1 + (axis * leans + steps) * leans + steps) }

@@ -23,6 +23,8 @@ pub inline fn density(bytes: [u8], is_wide: Bool, at: Int) -> u16 {
 
 // Returns the densities from `at` on, which all have to be there.
 pub inline fn densities(bytes: [u8], is_wide: Bool, at: Size) -> Widened {
+  claim every k in 0..lanes { result[k] == density_at(bytes, is_wide, at + k) }
+
   var words: Widened = [0; lanes]
   if is_wide {
     part = bytes[2 * at..2 * at + 2 * lanes]
@@ -37,6 +39,8 @@ pub inline fn densities(bytes: [u8], is_wide: Bool, at: Size) -> Widened {
 
 // Returns the densities from `at` on, with 0 for those beyond either end.
 pub inline fn padded_densities(bytes: [u8], is_wide: Bool, at: Int) -> Widened {
+  claim every k in 0..lanes { result[k] == density_at(bytes, is_wide, at + k) }
+
   count = if is_wide { bytes.size / 2 } else { bytes.size }
   if 0 <= at <= count - lanes { return densities(bytes, is_wide, at) }
   var words: Widened = [0; lanes]
@@ -46,6 +50,8 @@ pub inline fn padded_densities(bytes: [u8], is_wide: Bool, at: Int) -> Widened {
 
 // Fills `out` with the densities from `at` on.
 pub inline fn unpack(bytes: [u8], is_wide: Bool, at: Size, edit out: [u16]) {
+  claim every i in 0..out.size { out[i] == density_at(bytes, is_wide, at + i) }
+
   if is_wide {
     part = bytes[2 * at..2 * (at + out.size)]
     for i in 0..out.size { out[i] = part.load_be16(2 * i) }
