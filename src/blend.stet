@@ -1,5 +1,6 @@
 // The front-to-back blend. It's all in integers, so that "clear" and "opaque" are exact, and a
 // skipped sample is one that would have added nothing at all.
+import ./model
 
 const level_bits = 21
 pub const unit = 1 << level_bits
@@ -60,6 +61,7 @@ pub inline fn is_opaque(pixel: Pixel) -> Bool {
 // Returns the pixel with one more sample behind all those that it has.
 pub inline fn add_behind(pixel: Pixel, paint: Paint) -> Pixel {
   claim every k in 0..4 { result[k] == pixel[k] + light_through(pixel) * paint[k] }
+  claim every k in 0..4 { result[k] == pixel[k] + model.gain(pixel[opacity], paint[k]) }
   claim result[opacity] <= full
 
   // These two are why runs can be skipped.

@@ -3,10 +3,13 @@
 //
 // A line is taken in blocks of 32 samples, and one is skipped if it's all transparent, or if the
 // pixels that it would reach are all opaque.
+part dense_terms
+
 import masks
 import ./blend { Level, Light, Paint, nearly_opaque, opacity }
 import ./light { Neighbors, Surroundings, full_brightness }
 import ./mixing
+import ./model { Channel }
 import ./palette
 import ./pgm { Slice }
 import ./picture { Patch, Rgb }
@@ -82,7 +85,9 @@ inline fn Window.line(self, axis: Axis, slice: Int, number: Int, zeros: [u8]) ->
 const table_size = 1 << 16
 
 type Shade = u16 where it <= full_brightness
+
 type Tables { paints: List<Paint>, shades: List<Shade> }
+  claim @paints.size == table_size and @shades.size == table_size
 
 // A sheared image as it's being blended. Each row has all its red sums, and then the green, the
 // blue and the opacity. Each of those takes up `stride`, which leaves room for a last block to
@@ -330,6 +335,11 @@ simd fn blend_stretch(
   edit scratch: Scratch,
 ) {
   require paints.size == table_size
+  require end * lanes <= target.stride
+  proved require start <= end
+  spec was = old scratch
+  claim has_upper(scratch.upper, was, paints, length, placement, start, end)
+  claim has_stretch(band, old band, target, was, paints, length, placement, start, end)
 
   (left_weight, upper_weight) = (placement.along.spill, placement.stacked.spill)
   (densities, shades) = (scratch.densities[..end * lanes], scratch.shades[..end * lanes])
@@ -337,22 +347,53 @@ simd fn blend_stretch(
   Target { at, stride, is_blended, .. } = target
   var left = nothing
   for vector in start..end {
+    invariant has_upper(upper, was, paints, length, placement, start, vector)
+    invariant has_stretch(band, old band, target, was, paints, length, placement, start, vector)
+    invariant left_weight == 0 or every c in 0..4 {
+      left[c][lanes - 1] == was.level(paints, start * lanes, length, vector * lanes - 1, c)
+    }
+
     x = vector * lanes
     var paint = look_up(densities[x..x + lanes], shades[x..x + lanes], paints, length - x)
     if left_weight > 0 or upper_weight > 0 {
-      for c in 0..4 {
-        (own, on_left, above) = (paint[c], shifted(left[c], paint[c]), upper[vector][c])
-        var pairs = no_pairs[c]
-        for k in 0..lanes { pairs[k] = mixing.pair_of(on_left[k], own[k], left_weight) }
-        for k in 0..lanes {
-          paint[c][k] = mixing.level_of(above[k], pairs[k], upper_weight)
-        }
+      mix(edit paint, edit left, edit upper[vector], placement)
+    }
 
-        (left[c], upper[vector][c]) = (own, pairs)
+    prove every c in 0..4 {
+      every k in 0..lanes {
+        paint[c][k] == was.square(paints, start * lanes, length, placement, x + k, c)
       }
     }
 
     if is_blended { add_behind(edit band, at + x, stride, paint) }
+  }
+}
+
+// Mixes a vector with the one on its left and the one above, and then takes their places.
+inline fn mix(edit paint: Channels, edit left: Channels, edit upper: Pairs, placement: Placement) {
+  claim left == old paint
+  claim every c in 0..4 {
+    every k in 0..lanes {
+      upper[c][k] == model.pair(
+        placement,
+        if k == 0 { (old left)[c][lanes - 1] } else { left[c][k - 1] },
+        left[c][k],
+      ) and paint[c][k] == model.square(placement, (old upper)[c][k], upper[c][k])
+    }
+  }
+
+  for c in 0..4 {
+    (own, on_left, above) = (paint[c], shifted(left[c], paint[c]), upper[c])
+    var pairs = no_pairs[c]
+    for k in 0..lanes {
+      pairs[k] = mixing.pair_of(on_left[k], own[k], placement.along.spill)
+    }
+
+    for k in 0..lanes {
+      paint[c][k] = mixing.level_of(above[k], pairs[k], placement.stacked.spill)
+    }
+
+    (left[c], upper[c]) = (own, pairs)
   }
 }
 
@@ -364,6 +405,13 @@ inline fn is_opaque(opacities: [u32], at: Size) -> Bool {
 
 // Only the first `count` samples are inside the block.
 inline fn look_up(densities: [u16], shades: [Shade], paints: [Paint], count: Int) -> Channels {
+  proved require densities.size == lanes, shades.size == lanes, paints.size == table_size
+  claim every c in 0..4 {
+    every k in 0..lanes {
+      result[c][k] == if k < count { model.lit(paints[densities[k]], shades[k], c) } else { 0 }
+    }
+  }
+
   var own = shuffle.split_quads(k => paints[densities[k]])
   for c in 0..opacity {
     for k in 0..lanes { own[c][k] = mixing.shaded(own[c][k], u32(shades[k])) }
@@ -383,6 +431,10 @@ inline fn look_up(densities: [u16], shades: [Shade], paints: [Paint], count: Int
 
 // Returns the lanes that are one place to the left of `own`'s.
 inline fn shifted(left: Levels, own: Levels) -> Levels {
+  claim every k in 0..lanes {
+    result[k] == if k == 0 { left[lanes - 1] } else { own[k - 1] }
+  }
+
   var moved = own
   for k in 0..lanes {
     moved[k] = if k == 0 { left[lanes - 1] } else { own[k - 1] }
@@ -392,6 +444,16 @@ inline fn shifted(left: Levels, own: Levels) -> Levels {
 }
 
 inline fn add_behind(edit band: [u32], at: Size, stride: Size, paint: Channels) {
+  proved require stride >= lanes
+  claim differs_only_in(band, old band, stride, at, at + lanes)
+  claim every c in 0..4 {
+    every k in 0..lanes {
+      sum_of(band, stride, at + k, c)
+        == sum_of(old band, stride, at + k, c)
+          + model.gain(sum_of(old band, stride, at + k, opacity), paint[c][k])
+    }
+  }
+
   opacities = sums_at(band, at + opacity * stride)
   var lights: [Light; lanes] = [0; lanes]
   for k in 0..lanes { lights[k] = blend.light_behind(opacities[k]) }

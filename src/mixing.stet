@@ -2,6 +2,7 @@
 // vector code.
 import ./blend { Level, Paint, unit }
 import ./light { Brightness, full_brightness }
+import ./model
 import ./view { Placement, Weight, subpixels }
 
 pub inline fn shaded(level: Level, brightness: Brightness) -> u32 {
@@ -27,8 +28,24 @@ pub inline fn level_of(upper: Pair, lower: Pair, upper_weight: Weight) -> u32 {
 
 // The corners are in the order of `Placement.weights`.
 pub inline fn square(placement: Placement, paint_at: fn(Int) -> Paint) -> Paint {
-  (upper_left, lower_left) = (paint_at(0), paint_at(1))
-  (upper_right, lower_right) = (paint_at(2), paint_at(3))
+  mix(placement, paint_at(0), paint_at(1), paint_at(2), paint_at(3))
+}
+
+inline fn mix(
+  placement: Placement,
+  upper_left: Paint,
+  lower_left: Paint,
+  upper_right: Paint,
+  lower_right: Paint,
+) -> Paint {
+  claim every c in 0..4 {
+    result[c] == model.square(
+      placement,
+      model.pair(placement, upper_left[c], upper_right[c]),
+      model.pair(placement, lower_left[c], lower_right[c]),
+    )
+  }
+
   var paint = blend.clear
   for k in 0..4 {
     upper = pair_of(upper_left[k], upper_right[k], placement.along.spill)

@@ -1,0 +1,30 @@
+// The plain blend, which skips nothing. The three ways of blending make their claims in its terms.
+// It's never compiled, and its arithmetic is exact, so a sum that matches it hasn't wrapped.
+import ./blend { Paint, full, nearly_opaque, opacity, unit }
+import ./light { full_brightness }
+import ./view { Placement, subpixels }
+
+pub type Channel = Int where 0 <= it < 4
+
+// Shade darkens a paint, but leaves its opacity alone.
+pub spec fn lit(paint: Paint, brightness: Int, c: Channel) -> Int {
+  if c == opacity { paint[c] } else { paint[c] * brightness / full_brightness }
+}
+
+// A sample's level, mixed with the one on its left.
+pub spec fn pair(placement: Placement, left: Int, own: Int) -> Int {
+  left * placement.along.spill + own * (subpixels - placement.along.spill)
+}
+
+// A pair, mixed with the one in the line above.
+pub spec fn square(placement: Placement, upper: Int, lower: Int) -> Int {
+  (upper * placement.stacked.spill + lower * (subpixels - placement.stacked.spill))
+    / (subpixels * subpixels)
+}
+
+// What a level adds to one of a pixel's sums, if that's the pixel's sum of opacities so far.
+pub spec fn gain(opacity_sum: Int, level: Int) -> Int {
+  claim if level == 0 or opacity_sum > nearly_opaque { result == 0 }
+
+  max(full - opacity_sum, 0) / unit * level
+}
