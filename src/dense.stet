@@ -7,6 +7,7 @@ part dense_terms
 
 import masks
 import ./blend { Level, Light, Paint, nearly_opaque, opacity }
+import ./legend { Legend }
 import ./light { Neighbors, Surroundings, full_brightness }
 import ./mixing
 import ./model { Channel }
@@ -76,6 +77,8 @@ fn Window.move_to(edit self, scan: Scan, from: Int, to: Int, by_columns: Bool) {
 
 // Returns a line of a slice across the axis, or `zeros` if it's outside the scan.
 inline fn Window.line(self, axis: Axis, slice: Int, number: Int, zeros: [u8]) -> [u8] {
+  claim result == @line_at(axis, slice, number, zeros)
+
   (z, row) = if axis == :z { (slice, number) } else { (number, slice) }
   scanned = @slices.get(z - @first) else return zeros
   raw.row_of(scanned.body(), row, zeros)
@@ -86,8 +89,22 @@ const table_size = 1 << 16
 
 type Shade = u16 where it <= full_brightness
 
-type Tables { paints: List<Paint>, shades: List<Shade> }
+type Tables { paints: List<Paint>, shades: List<Shade>, visible: Range }
   claim @paints.size == table_size and @shades.size == table_size
+  // A density that's skipped has no paint.
+  claim @is_clear_outside(@visible)
+
+fn Tables.new(legend: Legend, view: View) -> Tables {
+  claim every density, number in legend.numbers {
+    palette.is_paint_of(legend.materials[number], view.ray_step(), result.paints[density])
+  }
+
+  by_material = palette.paints_of(legend.materials, view.ray_step())
+  var paints = List.filled(table_size, blend.clear), shades = List<Shade>.filled(table_size, 0)
+  for density, number in legend.numbers { paints[density] = by_material[number] }
+  for facing, brightness in light.brightnesses(view) { shades[facing] = u16(brightness) }
+  Tables { paints, shades, visible: legend.visible }
+}
 
 // A sheared image as it's being blended. Each row has all its red sums, and then the green, the
 // blue and the opacity. Each of those takes up `stride`, which leaves room for a last block to
@@ -101,18 +118,9 @@ type Image {
 }
 
 fn Image.new(scan: Scan, view: View) -> Image {
-  by_material = palette.paints_of(scan.legend.materials, view.ray_step())
-  var tables = Tables {
-    paints: List.filled(table_size, blend.clear),
-    shades: List<Shade>.filled(table_size, 0),
-  }
-
-  for density, number in scan.legend.numbers { tables.paints[density] = by_material[number] }
-  for facing, brightness in light.brightnesses(view) { tables.shades[facing] = u16(brightness) }
-
   stride = view.shear(view.axis.along).size().round_up(lanes) + block_size + lanes
   sums = List.filled(4 * stride * view.shear(view.axis.stacked).size(), u32(0))
-  Image { view, placements: view.placements(), tables, stride, sums }
+  Image { view, placements: view.placements(), tables: Tables(scan.legend, view), stride, sums }
 }
 
 // A slice, and which of its lines to blend.
@@ -139,11 +147,13 @@ fn Image.blend_round(edit self, scan: Scan, window: Window, from: Int, to: Int) 
   top = front.from + min(front.placement.stacked.whole, back.placement.stacked.whole)
   bottom = front.to + max(front.placement.stacked.whole, back.placement.stacked.whole)
   band_rows = ((bottom - top) / 8).clamp(4, max_band_rows)
-  tables = @tables
+  (extent, is_wide) = (scan.extent(), scan.format.is_wide())
+  zeros = List.filled(extent[axis.along] << Int(is_wide), u8(0))
+  round = Round { extent, is_wide, is_lit: scan.is_lit, window, tables: @tables, axis, zeros }
   @sums[4 * stride * top..4 * stride * bottom].parallel_chunks(
     4 * stride * band_rows,
     (start, edit band) => {
-      blend_band(edit band, top + start / (4 * stride), stride, scan, window, axis, strips, tables)
+      blend_band(edit band, top + start / (4 * stride), stride, round, strips)
     },
   )
 }
@@ -167,6 +177,9 @@ type Scratch {
   is_needed: List<Bool>,  // Whether each block of pixels gets any paint.
   upper: List<Pairs>,     // The line above, already mixed sideways.
 }
+  claim @densities.size == block_size * @is_needed.size and @spills.size == @is_needed.size
+  claim @facings.size == @densities.size and @shades.size == @densities.size
+  claim @upper.size * lanes == @densities.size
 
 fn Scratch.new(length: Size) -> Scratch {
   count = (length + 1).ceil_div(block_size)
@@ -180,65 +193,120 @@ fn Scratch.new(length: Size) -> Scratch {
   }
 }
 
-fn blend_band(
+// What all the bands of a round are blended from.
+data Round {
+  extent: Extent,
+  is_wide: Bool,
+  is_lit: Bool,
+  window: read Window,
+  tables: read Tables,
+  axis: Axis,
+  zeros: [u8],
+} where zeros.size == extent[axis.along] << Int(is_wide)
+
+inline fn Round.source(self, slice: Int, number: Int) -> Source {
+  claim identical(result, @source_at(slice, number))
+
+  (window, axis, zeros) = (@window, @axis, @zeros)
+  across = Neighbors {
+    before: window.line(axis, slice - 1, number, zeros),
+    after: window.line(axis, slice + 1, number, zeros),
+  }
+
+  beside = Neighbors {
+    before: window.line(axis, slice, number - 1, zeros),
+    after: window.line(axis, slice, number + 1, zeros),
+  }
+
+  Source {
+    around: Surroundings {
+      is_wide: @is_wide,
+      along: axis.along,
+      line: window.line(axis, slice, number, zeros),
+      first: if axis == :z { beside } else { across },
+      second: if axis == :z { across } else { beside },
+    },
+    length: if 0 <= number < @extent[axis.stacked] { @extent[axis.along] } else { 0 },
+    visible: @tables.visible,
+    is_lit: @is_lit,
+  }
+}
+
+fn blend_band(edit band: [u32], top: Size, stride: Size, round: Round, strips: [Strip]) {
+  var scratch = Scratch(round.extent[round.axis.along])
+  onward = (strips[strips.size - 1].placement.slice - strips[0].placement.slice).sign()
+  for strip in strips {
+    blend_strip(edit band, top, stride, round, strip, onward, edit scratch)
+  }
+}
+
+// The next strip's slice is `onward` from this one's.
+inline fn blend_strip(
   edit band: [u32],
   top: Size,
   stride: Size,
-  scan: Scan,
-  window: Window,
-  axis: Axis,
-  strips: [Strip],
-  tables: Tables,
+  round: Round,
+  strip: Strip,
+  onward: Int,
+  edit scratch: Scratch,
 ) {
-  extent: Extent = scan.extent()
-  length = extent[axis.along]
-  zeros = List.filled(length * scan.format.sample_bytes(), u8(0))
-  var scratch = Scratch(length)
-  onward = (strips[strips.size - 1].placement.slice - strips[0].placement.slice).sign()
-  slices_ahead = onward * (Int(axis != :z) + Int(scan.is_lit))
-  lines_ahead = 2 * Int(axis == :z)
-  for strip in strips {
-    Placement { slice, along, stacked } = strip.placement
-    first = max(strip.from, top - stacked.whole)
-    end = min(strip.to, top + band.size / (4 * stride) - stacked.whole)
-    if first >= end { continue }
-    for number in first - Int(stacked.spill > 0)..end {
-      across = Neighbors {
-        before: window.line(axis, slice - 1, number, zeros),
-        after: window.line(axis, slice + 1, number, zeros),
-      }
+  require strip.placement.along.whole + scratch.densities.size <= stride
+  proved require scratch.suits(round)
+  claim scratch.suits(round)
+  claim has_strip(band, old band, top, stride, round, strip, strip.to)
 
-      beside = Neighbors {
-        before: window.line(axis, slice, number - 1, zeros),
-        after: window.line(axis, slice, number + 1, zeros),
-      }
-
-      // Another core may have read the lines, so ask for them early.
-      raw.prefetch(window.line(axis, slice + slices_ahead, number + lines_ahead, zeros))
-
-      source = Source {
-        around: Surroundings {
-          is_wide: scan.format.is_wide(),
-          along: axis.along,
-          line: window.line(axis, slice, number, zeros),
-          first: if axis == :z { beside } else { across },
-          second: if axis == :z { across } else { beside },
-        },
-        length: if 0 <= number < extent[axis.stacked] { length } else { 0 },
-        visible: scan.legend.visible,
-        is_lit: scan.is_lit,
-      }
-
-      start = (stacked.whole - top) * 4 * stride + along.whole
-      target = Target {
-        at: start + max(number, first) * 4 * stride,
-        next_at: start + min(number + 1, end - 1) * 4 * stride,
+  Placement { slice, along, stacked } = strip.placement
+  first = max(strip.from, top - stacked.whole)
+  end = min(strip.to, top + band.size / (4 * stride) - stacked.whole)
+  if first >= end { return }
+  slices_ahead = onward * (Int(round.axis != :z) + Int(round.is_lit))
+  lines_ahead = 2 * Int(round.axis == :z)
+  for number in first - Int(stacked.spill > 0)..end {
+    invariant scratch.suits(round) and scratch.densities.size == old scratch.densities.size
+    invariant has_strip(band, old band, top, stride, round, strip, number)
+    invariant not (first <= number < end)
+      or scratch.remembers(
+        round.source_at(slice, number - 1),
+        round.tables,
+        strip.placement,
+        band,
         stride,
-        is_blended: number >= first,
-      }
+        place_of(stride, along.whole, number + stacked.whole - top),
+      )
 
-      blend_line(edit band, target, source, strip.placement, tables, edit scratch)
+    // Another core may have read the lines, so ask for them early.
+    raw.prefetch(
+      round.window.line(round.axis, slice + slices_ahead, number + lines_ahead, round.zeros)
+    )
+
+    (row, next_row) =
+      (max(number, first) + stacked.whole - top, min(number + 1, end - 1) + stacked.whole - top)
+    target = Target {
+      at: row * 4 * stride + along.whole,
+      next_at: next_row * 4 * stride + along.whole,
+      stride,
+      is_blended: number >= first,
     }
+
+    source = round.source(slice, number)
+    spec before = band
+    blend_line(
+      edit band,
+      target,
+      source,
+      strip.placement,
+      round.tables,
+      edit scratch,
+      proof_only(round.source_at(slice, number - 1)),
+    )
+    proof only_one_row_changes(
+      band,
+      before,
+      stride,
+      row,
+      along.whole,
+      along.whole + scratch.densities.size,
+    )
   }
 }
 
@@ -255,17 +323,100 @@ fn blend_line(
   placement: Placement,
   tables: Tables,
   edit scratch: Scratch,
+  above: ProofOnly<Source>,
 ) {
+  proved require tables.is_clear_outside(source.visible)
+  proved require source.length <= pgm.sample_count(source.around.line, source.around.is_wide)
+  proved require scratch.is_tidy(source.is_lit), scratch.densities.size <= target.stride
+  proved require not target.is_blended
+    or scratch.remembers(above, tables, placement, band, target.stride, target.at)
+  spec size = old scratch.densities.size
+
+  // Skipping blocks changes no pixel of this row, and none that this line spills into.
+  claim has_line(band, old band, target, above, source, tables, placement, size)
+  claim scratch.remembers(source, tables, placement, old band, target.stride, target.next_at)
+  claim scratch.is_tidy(source.is_lit) and scratch.densities.size == size
+
   unpack(source.around.line, source.around.is_wide, edit scratch.densities)
   mark_needed(band, target, source, placement, edit scratch)
+  spec marked = scratch
+  prove every x in 0..size {
+    every c in 0..4 {
+      scratch.may_show(source, x) or source.level(tables, x, c) == 0
+    }
+  }
+
+  prove every x in 0..size {
+    every c in 0..4 {
+      scratch.spills[x / block_size]
+        or target.is_hidden(band, x)
+        or source.pair(tables, placement, x, c) == 0
+    }
+  }
+
+  prove every x in 0..size {
+    every c in 0..4 {
+      scratch.is_needed[x / block_size]
+        or not target.is_blended
+        or gain_of(band, target, above, source, tables, placement, x, c) == 0
+    }
+  }
+
   var end: Size = 0
   while scratch.is_needed[end..].find(true) is some(skipped) {
+    invariant end <= scratch.is_needed.size and scratch.is_tidy(source.is_lit)
+    invariant end == 0 or end == scratch.is_needed.size or not scratch.is_needed[end]
+    invariant has_line(band, old band, target, above, source, tables, placement, end * block_size)
+    invariant has_pairs(
+      scratch.upper,
+      marked.upper,
+      old band,
+      target,
+      source,
+      tables,
+      placement,
+      end * block_size,
+    )
+
     start = end + skipped
+    prove not marked.may_show(source, start * block_size - 1)
+      or target.is_hidden(old band, start * block_size)
+    prove every c in 0..4 {
+      source.level(tables, start * block_size - 1, c) == 0
+        or target.is_hidden(old band, start * block_size)
+    }
+
+    prove has_line(band, old band, target, above, source, tables, placement, start * block_size)
+    prove has_pairs(
+      scratch.upper,
+      marked.upper,
+      old band,
+      target,
+      source,
+      tables,
+      placement,
+      start * block_size,
+    )
     end = start + (scratch.is_needed[start..].find(false) else (scratch.is_needed.size - start))
     if source.is_lit {
       (from, to) = (start * block_size, end * block_size)
       source.around.fill(from, edit scratch.facings[from..to])
       light_up(scratch.facings[from..to], tables.shades, edit scratch.shades[from..to])
+    }
+
+    prove every x in start * block_size..end * block_size {
+      every c in 0..4 {
+        scratch.level(tables.paints, start * block_size, source.length, x, c)
+          == source.level(tables, x, c)
+      }
+    }
+
+    prove every x in start * block_size..end * block_size {
+      every c in 0..4 {
+        target.is_hidden(old band, x)
+          or scratch.pair(tables.paints, start * block_size, source.length, placement, x, c)
+            == source.pair(tables, placement, x, c)
+      }
     }
 
     blend_stretch(
@@ -282,6 +433,11 @@ fn blend_line(
 }
 
 simd fn unpack(line: [u8], is_wide: Bool, edit densities: [u16]) {
+  claim pgm.sample_count(line, is_wide) <= densities.size
+  claim every x in 0..pgm.sample_count(line, is_wide) {
+    densities[x] == pgm.density_at(line, is_wide, x)
+  }
+
   raw.unpack(line, is_wide, 0, edit densities[..line.size >> Int(is_wide)])
 }
 
@@ -292,6 +448,12 @@ simd fn mark_needed(
   placement: Placement,
   edit scratch: Scratch,
 ) {
+  proved require scratch.is_tidy(source.is_lit)
+  claim scratch.is_tidy(source.is_lit)
+  claim every x in 0..scratch.densities.size {
+    scratch.is_marked(old scratch, band, target, source, placement, x)
+  }
+
   (visible, length) = (source.visible, source.length)
   (spills_right, spills_down) = (placement.along.spill > 0, placement.stacked.spill > 0)
   edit is_needed = scratch.is_needed[..]
@@ -301,6 +463,19 @@ simd fn mark_needed(
   next = band[target.next_at + opacity * target.stride..][..densities.size + 1]
   var is_left_seen = false
   for b in 0..is_needed.size {
+    invariant scratch.is_tidy(source.is_lit)
+    invariant every done in 0..b * block_size {
+      scratch.is_marked(old scratch, band, target, source, placement, done)
+    }
+
+    invariant is_left_seen
+      or not scratch.may_show(source, b * block_size - 1)
+      or target.is_hidden(band, b * block_size)
+    invariant every n in b..spills.size { spills[n] == (old scratch).spills[n] }
+    invariant every n in b * block_vectors..scratch.upper.size {
+      scratch.upper[n] == (old scratch).upper[n]
+    }
+
     x = b * block_size
     is_seen = x < length
       and visible.mask(densities[x..x + block_size]) != 0
@@ -318,6 +493,8 @@ simd fn mark_needed(
 
 simd fn light_up(facings: [u16], table: [Shade], edit shades: [Shade]) {
   require table.size == table_size, shades.size == facings.size
+  proved require facings.size % lanes == 0
+  claim every i, facing in facings { shades[i] == table[facing] }
 
   for n in 0..facings.size / lanes {
     for k in 0..lanes { shades[n * lanes + k] = table[facings[n * lanes + k]] }
@@ -335,8 +512,7 @@ simd fn blend_stretch(
   edit scratch: Scratch,
 ) {
   require paints.size == table_size
-  require end * lanes <= target.stride
-  proved require start <= end
+  proved require start <= end, end * lanes <= target.stride
   spec was = old scratch
   claim has_upper(scratch.upper, was, paints, length, placement, start, end)
   claim has_stretch(band, old band, target, was, paints, length, placement, start, end)
@@ -399,6 +575,10 @@ inline fn mix(edit paint: Channels, edit left: Channels, edit upper: Pairs, plac
 
 // A block reaches one more pixel than it has samples.
 inline fn is_opaque(opacities: [u32], at: Size) -> Bool {
+  claim if result {
+    every x in at..at + block_size + 1 { opacities[x] > nearly_opaque }
+  }
+
   sums = opacities[at..at + block_size + 1]
   sums[block_size] > nearly_opaque and masks.bitmask_x32(k => sums[k] <= nearly_opaque) == 0
 }

@@ -28,3 +28,13 @@ pub spec fn gain(opacity_sum: Int, level: Int) -> Int {
 
   max(full - opacity_sum, 0) / unit * level
 }
+
+// One channel of a paint or of a pixel, along with its opacity.
+pub spec data Tone { level: Int, opacity: Int }
+
+pub spec fn behind(pixel: Tone, paint: Tone) -> Tone {
+  Tone {
+    level: pixel.level + gain(pixel.opacity, paint.level),
+    opacity: pixel.opacity + gain(pixel.opacity, paint.opacity),
+  }
+}

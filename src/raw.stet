@@ -70,8 +70,17 @@ pub inline fn store(words: Widened, edit out: [u16]) {
   for k in 0..lanes { out[k] = u16(words[k]) }
 }
 
+pub spec fn row_at(rows: [u8], number: Int, zeros: [u8]) -> [u8] {
+  claim result.size == zeros.size
+
+  start = number * zeros.size
+  if 0 <= start <= rows.size - zeros.size { rows[start..start + zeros.size] } else { zeros }
+}
+
 // Returns a row that's as long as `zeros`, or `zeros` itself if there's no such row.
 pub inline fn row_of(rows: [u8], number: Int, zeros: [u8]) -> [u8] {
+  claim result == row_at(rows, number, zeros)
+
   rows.slice(number * zeros.size, (number + 1) * zeros.size) else zeros
 }
 
