@@ -233,9 +233,29 @@ inline fn Round.source(self, slice: Int, number: Int) -> Source {
 }
 
 fn blend_band(edit band: [u32], top: Size, stride: Size, round: Round, strips: [Strip]) {
+  // Skipping never changes a pixel: each is the plain blend of every slice, from front to back.
+  claim has_strips(band, old band, top, stride, round, strips)
+
+  // Along an axis, that's the plain blend of its column of samples.
+  claim every x in 0..stride {
+    every y in 0..band.size / (4 * stride) {
+      every c in 0..4 {
+        if are_still_over(strips, top + y) {
+          pixel_in(band, stride, x, y, c) == model.front_to_back(
+            pixel_in(old band, stride, x, y, c),
+            round.column(strips, x, top + y, c),
+          )
+        }
+      }
+    }
+  }
+
   var scratch = Scratch(round.extent[round.axis.along])
   onward = (strips[strips.size - 1].placement.slice - strips[0].placement.slice).sign()
-  for strip in strips {
+  for rank, strip in strips {
+    invariant scratch.suits(round)
+    invariant has_strips(band, old band, top, stride, round, strips[..rank])
+
     blend_strip(edit band, top, stride, round, strip, onward, edit scratch)
   }
 }

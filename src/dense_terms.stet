@@ -354,3 +354,43 @@ proof fn only_one_row_changes(
     }
   }
 }
+
+// No slice slides, and each has line y.
+spec fn are_still_over(strips: [Strip], y: Int) -> Bool {
+  every strip in strips { strip.placement.is_still() and strip.from <= y < strip.to }
+}
+
+// The paints that a pixel's ray meets.
+spec fn Round.ray(self, strips: [Strip], x: Int, y: Int, c: Channel) -> [model.Tone] {
+  claim if are_still_over(strips, y) { result == @column(strips, x, y, c) }
+
+  strips.map(strip => @paint(strip, strip.to, x, y, c))
+}
+
+// Sample x of line y in each slice.
+spec fn Round.column(self, strips: [Strip], x: Int, y: Int, c: Channel) -> [model.Tone] {
+  strips.map(strip => {
+    line = @source_at(strip.placement.slice, y)
+    model.Tone { level: line.level(@tables, x, c), opacity: line.level(@tables, x, opacity) }
+  })
+}
+
+spec fn has_strips(
+  band: [u32],
+  before: [u32],
+  top: Int,
+  stride: Int,
+  round: Round,
+  strips: [Strip],
+) -> Bool {
+  every x in 0..stride {
+    every y in 0..band.size / (4 * stride) {
+      every c in 0..4 {
+        pixel_in(band, stride, x, y, c) == model.front_to_back(
+          pixel_in(before, stride, x, y, c),
+          round.ray(strips, x, top + y, c),
+        )
+      }
+    }
+  }
+}

@@ -38,3 +38,8 @@ pub spec fn behind(pixel: Tone, paint: Tone) -> Tone {
     opacity: pixel.opacity + gain(pixel.opacity, paint.opacity),
   }
 }
+
+pub spec fn front_to_back(pixel: Tone, paints: [Tone]) -> Tone {
+  last = paints.last() else return pixel
+  behind(front_to_back(pixel, paints[..paints.size - 1]), last)
+}

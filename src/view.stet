@@ -141,6 +141,10 @@ pub type Weight = u32 where it < subpixels
 pub data Shift { whole: Size, spill: Weight }
 pub data Placement { slice: Size, along: Shift, stacked: Shift }
 
+pub spec fn Placement.is_still(self) -> Bool {
+  @along.whole == 0 and @along.spill == 0 and @stacked.whole == 0 and @stacked.spill == 0
+}
+
 // The weights of the four samples that a pixel mixes: the upper left, the lower left, and the two
 // on their right.
 pub inline fn Placement.weights(self) -> [u32; 4] {
@@ -155,10 +159,23 @@ fn Shear.shift(self, slice: Int) -> Shift {
 }
 
 // Says where each slice lands, from front to back.
-pub fn View.placements(self) -> List<Placement> { @placements_by(@axis.along, @axis.stacked) }
+pub fn View.placements(self) -> List<Placement> {
+  // Nothing slides in a view straight along an axis.
+  claim if @direction[@axis.along] == 0 and @direction[@axis.stacked] == 0 {
+    every placement in result { placement.is_still() }
+  }
+
+  @placements_by(@axis.along, @axis.stacked)
+}
 
 // The same, for lines that run along the first axis and are stacked along the second.
 pub fn View.placements_by(self, first: vectors.Axis, second: vectors.Axis) -> List<Placement> {
+  // Each slice is there once, and the one that a ray meets first comes first.
+  claim result.size == @slice_count()
+  claim every rank, placement in result {
+    placement.slice == if @runs_down(@axis.index) { result.size - 1 - rank } else { rank }
+  }
+
   (along, stacked) = (@shear(first), @shear(second))
   List.filled_by(@slice_count(), rank => {
     slice = @slice_from_front(rank)
