@@ -5,6 +5,7 @@
 import ./blend { Paint, opacity }
 import ./legend { Legend }
 import ./light { full_brightness }
+import ./model
 import ./palette
 import ./raw { Range }
 import ./view { Axis, Placement, View }
@@ -52,20 +53,90 @@ pub data Member {
 // These tables have room for any u16, so that an index needs no check.
 pub const table_size = 1 << 16
 
-pub data Group {
-  axis: Axis,
-  members: List<Member>,
-  is_lit: Bool,
-  visible: Range,
-  numbers: List<u16>,                // By density.
-  paints: List<Lanes>,               // By material.
-  shades: List<Shades>,              // By facing.
-  strong: Range,                     // The densities that may be too opaque for the lanes.
-  strong_paints: List<List<Paint>>,  // By slant, and then by material.
+pub type Group {
+  pub readonly axis: Axis,
+  pub readonly members: List<Member>,
+  pub readonly is_lit: Bool,
+  pub readonly visible: Range,
+  pub readonly numbers: List<u16>,                // By density.
+  pub readonly paints: List<Lanes>,               // By material.
+  pub readonly shades: List<Shades>,              // By facing.
+  pub readonly strong: Range,                     // Densities that may be too opaque for the lanes.
+  pub readonly strong_paints: List<List<Paint>>,  // By slant, and then by material.
+}
+  claim @numbers.size == table_size and @paints.size == table_size and @shades.size == table_size
+  // No lane holds both a paint and a shade.
+  claim 4 * @strong_paints.size + @members.size <= lane_count and @members.size <= shade_lanes
+  claim every member in @members { @has(member) }
+  claim are_packed(@paints, @strong_paints) and are_scaled(@shades, @members.size)
+  // A density that's skipped has no paint, and one that's left to the lanes fits in them.
+  claim every slant in 0..@strong_paints.size {
+    every density in 0..table_size {
+      is_classed_by(@visible, @strong, density, @paint(slant, density))
+    }
+  }
+
+pub spec fn Group.has(self, member: Member) -> Bool {
+  member.slant < @strong_paints.size and member.shade_lane >= lane_count - @members.size
+}
+
+pub spec fn Group.paint(self, slant: Int, density: Int) -> Paint {
+  paint_in(@strong_paints, slant, @numbers.get(density) else 0)
+}
+
+spec fn paint_in(by_slant: [List<Paint>], slant: Int, number: Int) -> Paint {
+  if 0 <= slant < by_slant.size and 0 <= number < by_slant[slant].size {
+    by_slant[slant][number]
+  } else {
+    blend.clear
+  }
+}
+
+spec fn is_classed_by(visible: Range, strong: Range, density: Int, paint: Paint) -> Bool {
+  blend.is_proper(paint)
+    and (visible.has(density) or paint == blend.clear)
+    and (strong.has(density) or paint[opacity] <= max_faint)
+}
+
+// What a lane holds of a paint.
+pub spec fn packed(paint: Paint, c: model.Channel) -> Int {
+  if paint[opacity] > max_faint { 0 } else if c == opacity { paint[c] } else { 2 * paint[c] }
+}
+
+spec fn are_packed(paints: [Lanes], by_slant: [List<Paint>]) -> Bool {
+  every number in 0..paints.size {
+    every lane in 0..lane_count {
+      paints[number][lane] == packed(paint_in(by_slant, lane / 4, number), lane % 4)
+    }
+  }
+}
+
+// The last `count` lanes each have a brightness, and the rest have nothing.
+spec fn are_scaled(shades: [Shades], count: Int) -> Bool {
+  every facing in 0..shades.size {
+    every lane in 0..shade_lanes {
+      shades[facing][lane] % shade_scale == 0
+        and shades[facing][lane]
+          <= if lane < shade_lanes - count { 0 } else { full_brightness * shade_scale }
+    }
+  }
 }
 
 pub fn Group.new(views: [View], legend: Legend, is_lit: Bool) -> Group {
+  require views.size <= max_members
+  claim result.members.size == views.size
+  claim every n, view in views {
+    every density, number in legend.numbers {
+      palette.is_paint_of(
+        legend.materials[number],
+        view.ray_step(),
+        result.paint(result.members[n].slant, density),
+      )
+    }
+  }
+
   (axis, steps) = (views[0].axis, ray_steps(views))
+  if 4 * steps.size + views.size > lane_count { panic("a view only joins a group that has room") }
   (along, stacked) = volume.directions(axis)
   members = List.filled_by(views.size, n => Member {
     width: views[n].shear(along).size(),
@@ -75,30 +146,59 @@ pub fn Group.new(views: [View], legend: Legend, is_lit: Bool) -> Group {
     shade_lane: lane_count - 1 - n,
   })
 
-  strong_paints = steps.map(step => palette.paints_of(legend.materials, step))
+  // One more material, which is clear, is for the densities that the scan can't have.
+  strong_paints = steps.map(step => palette.paints_of(legend.materials, step) + [blend.clear])
+  numbers = List.filled_by(
+    table_size,
+    density => legend.numbers.get(density) else u16(legend.materials.size),
+  )
+  is_strong = List.filled_by(legend.materials.size, number => {
+    strong_paints.any(paints => paints[number][opacity] > max_faint)
+  })
+
+  (paints, shades) = (lanes_of(strong_paints), shades_of(views))
+  (visible, strong) = (legend.visible, legend.range_of(is_strong))
+  Group { axis, members, is_lit, visible, numbers, paints, shades, strong, strong_paints }
+}
+
+fn lanes_of(by_slant: [List<Paint>]) -> List<Lanes> {
+  claim result.size == table_size and are_packed(result, by_slant)
+
   var paints = List<Lanes>.filled(table_size, [0; lane_count])
-  var is_strong = List.filled(legend.materials.size, false)
-  for slant, by_material in strong_paints {
+  for slant, by_material in by_slant {
+    invariant are_packed(paints, by_slant[..slant])
+
     for number, paint in by_material {
-      if paint[opacity] > max_faint {
-        is_strong[number] = true
-      } else {
-        for c in 0..4 {
-          paints[number][4 * slant + c] = u16(if c == opacity { paint[c] } else { 2 * paint[c] })
+      invariant every other in 0..table_size {
+        every lane in 0..lane_count {
+          paints[other][lane]
+            == if lane / 4 < slant + Int(other < number) {
+              packed(paint_in(by_slant, lane / 4, other), lane % 4)
+            } else {
+              0
+            }
         }
+      }
+
+      if paint[opacity] > max_faint { continue }
+      for c in 0..4 {
+        paints[number][4 * slant + c] = u16(if c == opacity { paint[c] } else { 2 * paint[c] })
       }
     }
   }
 
+  paints
+}
+
+fn shades_of(views: [View]) -> List<Shades> {
+  claim result.size == table_size and are_scaled(result, views.size)
+
   var shades = List<Shades>.filled(table_size, [0; shade_lanes])
   for n, view in views {
     for facing, brightness in light.brightnesses(view) {
-      shades[facing][members[n].shade_lane - shade_lanes] = u16(brightness * shade_scale)
+      shades[facing][shade_lanes - 1 - n] = u16(brightness * shade_scale)
     }
   }
 
-  var numbers = legend.numbers
-  numbers.grow_to(table_size, 0)
-  (visible, strong) = (legend.visible, legend.range_of(is_strong))
-  Group { axis, members, is_lit, visible, numbers, paints, shades, strong, strong_paints }
+  shades
 }

@@ -70,3 +70,12 @@ test "nothing is left over from a line that started farther left" {
   grid = Grid.filled_by([40, 8, 3], [fixtures.rock, haze], ([x, y, _]) => u16(Int(y < 3 or x > 35)))
   expect_same_as_plain(grid, [-20.0, 20.0], 0.0, 1)
 }
+
+test "a group whose slants and shades fill every lane changes no pixel" {
+  haze = Material { color: [255, 150, 230], opacity: 20_000 }
+  grid = Grid.filled_by([5, 4, 3], [fixtures.rock, haze, haze], ([x, y, z]) => u16((x * y + z) % 3))
+
+  // The first eight have six slants, so the last has no room.
+  turns = [5.0, -5.0, 10.0, -10.0, 15.0, 20.0, 25.0, 30.0, -30.0]
+  expect_same_as_plain(Grid { ..grid, is_lit: true }, turns, 20.0, 1)
+}

@@ -10,7 +10,7 @@ pub type Legend {
   pub readonly visible: Range,          // All densities outside this are transparent.
 }
   // Every density has a material, and only a transparent one is skipped, by either test.
-  claim @is_visible.size == @numbers.size
+  claim @is_visible.size == @numbers.size and @numbers.size <= 1 << 16
   claim every density, number in @numbers {
     number < @materials.size and @is_visible[density] == (@materials[number].opacity != 0)
   }
@@ -23,6 +23,8 @@ pub spec fn Legend.hides(self, density: Int) -> Bool {
 
 // Takes the material of each density.
 pub fn Legend.new(by_density: [Material]) -> Legend {
+  require by_density.size <= 1 << 16
+
   // Only what the table makes wholly transparent is left out.
   claim result.is_visible.size == by_density.size
   claim every density, material in by_density {
