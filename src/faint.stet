@@ -1,8 +1,12 @@
 // A line of samples, looked up for all of a group's views at once.
+part faint_terms
+
 import masks
-import ./group { Group, Lanes, Shades, lane_count, shade_lanes, shade_scale, table_size }
+import ./group { Group, Lanes, Member, Shades, lane_count, shade_lanes, shade_scale, table_size }
 import ./light { Surroundings }
 import ./mixing
+import ./model { Channel }
+import ./pgm
 import ./raw { Words, block_size, lanes }
 import ./shuffle
 import ./blend
@@ -17,9 +21,15 @@ pub type Line {
   densities: List<u16>,
   facings: List<u16>,
   length: Size,
+  is_inside: ProofOnly<Bool> = proof_only(false),  // Whether it's one of the block's lines.
 }
+  claim @visible.size == @length.ceil_div(block_size) + 2 and @strong.size == @visible.size
+  claim @densities.size == @visible.size * block_size and @facings.size == @densities.size
+  claim @stride >= @densities.size and @levels.size == lane_count * @stride
 
 pub fn Line.new(length: Size) -> Line {
+  claim result.is_blank() and result.sample_count() == length
+
   blocks = length.ceil_div(block_size) + 2
 
   // With an odd number of blocks, the rows don't all land in the same part of the cache.
@@ -38,53 +48,101 @@ pub fn Line.new(length: Size) -> Line {
 
 // Returns `size` values of a lane, from any sample on.
 pub inline fn Line.lane(self, lane: Size, from: Size, size: Size) -> [u16] {
+  claim result.size == size
+  claim every i in 0..size { result[i] == @value(lane, from + i) }
+
   @levels[lane * @stride + from..][..size]
 }
 
 // Makes this a line that's outside the block.
 pub fn Line.clear(edit self) {
+  proved require @is_tidy()
+  claim @is_blank() and @sample_count() == old @sample_count()
+
   for b, bits in @visible {
+    invariant @levels.size == lane_count * @stride
+    invariant every i in 0..@size() {
+      every lane in 0..lane_count {
+        (i >= b * block_size and @visible[i / block_size] != 0)
+          or value_in(@levels, @stride, lane, i) == 0
+      }
+    }
+
     if bits != 0 { keep_only(0, b, @stride, edit @levels) }
   }
 
   @visible.fill(0)
   @strong.fill(0)
+  @is_inside = proof_only(false)
 }
 
 pub fn Line.read(edit self, around: Surroundings, group: Group) {
+  proved require @is_tidy()
+  claim @is_tidy() and @is_sound(group) and @sample_count() == old @sample_count()
+  claim @has_samples_of(around, group)
+
   @classify(around, group)
   edit facings = @facings[..]
   edit levels = @levels[..]
-  each_stretch(
-    @visible.size,
-    b => @visible[b] != 0,
-    (from, to) => {
-      (start, end) = (from * block_size, to * block_size)
-      if group.is_lit { around.fill(start - block_size, edit facings[start..end]) }
-      look_up(@densities[start..end], facings[start..end], group, @stride, edit levels[start..])
-    },
-  )
+  var done: Size = 0
+  while done < @visible.size {
+    invariant is_looked_up(levels, @stride, @visible, @densities, facings, around, group, done)
 
+    (from, to) = next_stretch(done, @visible.size, b => @visible[b] != 0)
+    prove is_looked_up(levels, @stride, @visible, @densities, facings, around, group, from)
+    done = to
+    if from == to { break }
+    (start, end) = (from * block_size, to * block_size)
+    if group.is_lit { around.fill(start - block_size, edit facings[start..end]) }
+    spec before = levels
+    look_up(@densities[start..end], facings[start..end], group, @stride, edit levels[start..])
+    prove every i in 0..@densities.size {
+      every lane in 0..lane_count {
+        value_in(levels, @stride, lane, i)
+          == if start <= i < end {
+            lane_of(group, @densities[i], facings[i], lane)
+          } else {
+            value_in(before, @stride, lane, i)
+          }
+      }
+    } by {
+      prove value_in(levels[start..], @stride, lane, i - start)
+        == if start <= i < end {
+          lane_of(group, @densities[i], facings[i], lane)
+        } else {
+          value_in(before[start..], @stride, lane, i - start)
+        }
+    }
+  }
+
+  prove is_looked_up(@levels, @stride, @visible, @densities, @facings, around, group, @visible.size)
   last = @visible.size - 2
   if @visible[last] != 0 { keep_only(@visible[last], last, @stride, edit @levels) }
 }
 
-// Visits each stretch of blocks that pass the test.
-inline fn each_stretch(count: Size, passes: fn(Size) -> Bool, visit: fn(Size, Size)) {
-  var b: Size = 0
-  loop {
-    while b < count and not passes(b) { b += 1 }
-    if b == count { return }
-    from = b
-    while b < count and passes(b) { b += 1 }
-    visit(from, b)
-  }
+// Returns the first stretch of blocks in `start..count` that pass the test, or an empty one.
+inline fn next_stretch(start: Size, count: Size, passes: fn(Size) -> Bool) -> (Size, Size) {
+  var from = start
+  while from < count and not passes(from) { from += 1 }
+  var to = from
+  while to < count and passes(to) { to += 1 }
+  (from, to)
 }
 
 simd fn Line.classify(edit self, around: Surroundings, group: Group) {
+  proved require @is_tidy()
+  claim @is_tidy() and @is_inside and @has_masks(group)
+  claim every x in 0..@length {
+    @densities[block_size + x] == pgm.density_at(around.line, around.is_wide, x)
+  }
+
+  @is_inside = proof_only(true)
   raw.unpack(around.line, around.is_wide, 0, edit @densities[block_size..block_size + @length])
   (visible, strong) = (group.visible, group.strong)
   for b in 1..@visible.size - 1 {
+    invariant @is_tidy()
+    invariant every i in 0..b * block_size { @has_bits(group, i) }
+
     block = @densities.chunk(b, block_size)
     inside = u32.max_value() >> max(b * block_size - @length, 0)
     bits = visible.mask(block) & inside
@@ -95,7 +153,12 @@ simd fn Line.classify(edit self, around: Surroundings, group: Group) {
 
 // Clears the samples of block b whose bits aren't set.
 simd fn keep_only(bits: u32, b: Size, stride: Size, edit levels: [u16]) {
+  proved require (b + 1) * block_size <= stride
+  claim keeps_only(levels, old levels, stride, bits, b, lane_count)
+
   for row in 0..lane_count {
+    invariant keeps_only(levels, old levels, stride, bits, b, row)
+
     edit lane = levels[row * stride..].chunk(b, block_size)
     for k in 0..block_size {
       lane[k] = if ((bits >> k) & 1) == 1 { lane[k] } else { 0 }
@@ -106,31 +169,87 @@ simd fn keep_only(bits: u32, b: Size, stride: Size, edit levels: [u16]) {
 // Loads each sample's lanes, and transposes them.
 simd fn look_up(densities: [u16], facings: [u16], group: Group, stride: Size, edit levels: [u16]) {
   require facings.size == densities.size, levels.size >= (lane_count - 1) * stride + densities.size
+  proved require densities.size % block_size == 0, densities.size <= stride
+  claim has_lanes(levels, old levels, stride, densities, facings, group, densities.size)
 
   numbers = group.numbers[..table_size]
   (paints, shades) = (group.paints[..table_size], group.shades[..table_size])
   for b in 0..densities.size / block_size {
+    invariant has_lanes(levels, old levels, stride, densities, facings, group, b * block_size)
+
     // Each word gets a lane of two samples side by side.
     var pairs = [[[u32(0); lanes]; lanes]; 2]
     for pair in 0..lanes {
+      invariant every done in 0..pair {
+        has_pair(
+          pairs[0][done],
+          pairs[1][done],
+          densities,
+          facings,
+          group,
+          b * block_size + 2 * done,
+        )
+      }
+
       i = b * block_size + 2 * pair
       left = with_shades(paints[numbers[densities[i]]], shades[facings[i]])
       right = with_shades(paints[numbers[densities[i + 1]]], shades[facings[i + 1]])
       for half in 0..2 { pairs[half][pair] = zip(left, right, half) }
     }
 
-    for half in 0..2 {
-      rows = shuffle.transposed(pairs[half])
-      for word in 0..lanes {
-        at = (word / 4 * 8 + 4 * half + word % 4) * stride + b * block_size
-        row = halves_of(rows[word])
-        for k in 0..block_size { levels[at + k] = row[k] }
+    prove every k in 0..block_size {
+      every lane in 0..lane_count {
+        zipped(pairs[half_of(lane)][k / 2], lane, k % 2)
+          == lane_of(group, densities[b * block_size + k], facings[b * block_size + k], lane)
       }
+    } by {
+      cases k % 2
     }
+
+    store_half(pairs[0], 0, stride, b * block_size, edit levels)
+    store_half(pairs[1], 1, stride, b * block_size, edit levels)
   }
 }
 
+// Stores half of the lanes of the block of samples from `start` on.
+inline fn store_half(
+  pairs: [Words; lanes],
+  half: Int,
+  stride: Size,
+  start: Size,
+  edit levels: [u16],
+) {
+  proved require 0 <= half < 2, start + block_size <= stride
+  claim has_half(levels, old levels, stride, start, pairs, half, lanes)
+
+  rows = shuffle.transposed(pairs)
+  for word in 0..lanes {
+    invariant has_half(levels, old levels, stride, start, pairs, half, word)
+
+    store_row(halves_of(rows[word]), word / 4 * 8 + 4 * half + word % 4, stride, start, edit levels)
+  }
+}
+
+inline fn store_row(row: Lanes, lane: Size, stride: Size, start: Size, edit levels: [u16]) {
+  proved require start + block_size <= stride
+  claim every i in start + block_size - stride..stride {
+    every other in 0..lane_count {
+      value_in(levels, stride, other, i)
+        == if other == lane and 0 <= i - start < block_size {
+          row[i - start]
+        } else {
+          value_in(old levels, stride, other, i)
+        }
+    }
+  }
+
+  at = lane * stride + start
+  for k in 0..block_size { levels[at + k] = row[k] }
+}
+
 inline fn with_shades(paints: Lanes, shades: Shades) -> Lanes {
+  claim every lane in 0..lane_count { result[lane] == joined(paints, shades, lane) }
+
   var twice = [u16(0); lane_count], all = paints
   for k in 0..lane_count { twice[k] = shades[k % shade_lanes] }
   for k in 0..lane_count {
@@ -142,6 +261,12 @@ inline fn with_shades(paints: Lanes, shades: Shades) -> Lanes {
 
 // Pairs up the first or the last four of each eight lanes.
 inline fn zip(left: Lanes, right: Lanes, half: Int) -> Words {
+  claim every lane in 0..lane_count {
+    if half_of(lane) == half {
+      zipped(result, lane, 0) == left[lane] and zipped(result, lane, 1) == right[lane]
+    }
+  }
+
   var pairs = [u16(0); lane_count], words = [u32(0); lanes]
   for k in 0..lane_count {
     from = k / 8 * 8 + 4 * half + k % 8 / 2
@@ -153,6 +278,8 @@ inline fn zip(left: Lanes, right: Lanes, half: Int) -> Words {
 }
 
 pub inline fn halves_of(words: Words) -> Lanes {
+  claim every k in 0..lane_count { result[k] == side_of(words[k / 2], k % 2) }
+
   var halves = [u16(0); lane_count]
   for k in 0..lanes {
     halves[2 * k] = u16.wrap(words[k])
@@ -188,11 +315,14 @@ pub inline fn Line.paint(
 // Lists the ranges of blocks that are visible in either of two lines.
 pub fn list_visible(upper: Line, lower: Line, edit stretches: List<(Size, Size)>) {
   stretches.clear()
-  each_stretch(
-    lower.visible.size,
-    b => (upper.visible[b] | lower.visible[b]) != 0,
-    (from, to) => stretches.push((from, to)),
-  )
+  var done: Size = 0
+  loop {
+    (from, to) =
+      next_stretch(done, lower.visible.size, b => (upper.visible[b] | lower.visible[b]) != 0)
+    if from == to { return }
+    stretches.push((from, to))
+    done = to
+  }
 }
 
 // Lists where each square of two lines that has a strong sample ends.

@@ -84,6 +84,10 @@ pub spec fn Group.paint(self, slant: Int, density: Int) -> Paint {
   paint_in(@strong_paints, slant, @numbers.get(density) else 0)
 }
 
+pub spec fn Group.brightness(self, member: Member, facing: u16) -> Int {
+  (@shades[facing].get(member.shade_lane - shade_lanes) else 0) / shade_scale
+}
+
 spec fn paint_in(by_slant: [List<Paint>], slant: Int, number: Int) -> Paint {
   if 0 <= slant < by_slant.size and 0 <= number < by_slant[slant].size {
     by_slant[slant][number]

@@ -53,7 +53,11 @@ fn blend_part(volume: Volume, group: Group, part: Int, count: Int, finish: fn(In
 
   var scratch = Scratch { upper: Line(length), lower: Line(length), zeros: volume.zeros() }
   for band in top..bottom by band_rows {
+    invariant scratch.is_tidy()
+
     for rank, lag in lags {
+      invariant scratch.is_tidy()
+
       blend_slice(volume, group, rank, n => band - lag[n], edit images, edit scratch)
     }
 
@@ -97,6 +101,8 @@ type Scratch {
   pixels: List<(Size, Pixel)> = [],    // What those make of their pixels in one view.
 }
 
+spec fn Scratch.is_tidy(self) -> Bool { @upper.is_tidy() and @lower.is_tidy() }
+
 fn blend_slice(
   volume: Volume,
   group: Group,
@@ -105,6 +111,9 @@ fn blend_slice(
   edit images: [Rows],
   edit scratch: Scratch,
 ) {
+  proved require scratch.is_tidy()
+  claim scratch.is_tidy()
+
   (slice, (_, lines)) = (group.members[0].placements[rank].slice, volume.slice_size(group.axis))
   var first = lines + 1, end = 0
   scratch.wanted.clear()
@@ -118,6 +127,8 @@ fn blend_slice(
 
   later = group.members[0].placements.get(rank + 2)?.slice else slice
   for number in first - 1..end {
+    invariant scratch.is_tidy()
+
     swap(edit scratch.upper, edit scratch.lower)
     if 0 <= number < lines {
       scratch.lower.read(volume.surroundings(group.axis, slice, number, scratch.zeros), group)

@@ -71,6 +71,10 @@ inline fn every_fourth<T: Plain>(first: Int, quad: fn(Int) -> [T; 4]) -> [T; lan
 }
 
 pub inline fn transposed(rows: [Words; lanes]) -> [Words; lanes] {
+  claim every i in 0..lanes {
+    every k in 0..lanes { result[i][k] == rows[k][i] }
+  }
+
   var a = [[u32(0); lanes]; lanes], b = [[u32(0); lanes]; lanes]
   for i in 0..4 {
     four = transposed_groups(rows[4 * i], rows[4 * i + 1], rows[4 * i + 2], rows[4 * i + 3])
