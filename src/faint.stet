@@ -2,7 +2,9 @@
 part faint_terms
 
 import masks
-import ./group { Group, Lanes, Member, Shades, lane_count, shade_lanes, shade_scale, table_size }
+import ./group {
+  Group, Lanes, Member, Shades, lane_count, max_faint, packed, shade_lanes, shade_scale, table_size,
+}
 import ./light { Surroundings }
 import ./mixing
 import ./model { Channel }
@@ -48,6 +50,7 @@ pub fn Line.new(length: Size) -> Line {
 
 // Returns `size` values of a lane, from any sample on.
 pub inline fn Line.lane(self, lane: Size, from: Size, size: Size) -> [u16] {
+  proved require from + size <= @size()
   claim result.size == size
   claim every i in 0..size { result[i] == @value(lane, from + i) }
 
@@ -295,11 +298,15 @@ pub inline fn Line.paint(
   at: Size,
   group: Group,
   paints: [blend.Paint],
-  shade_lane: Size,
+  member: Member,
 ) -> blend.Paint {
+  proved require @is_sound(group), group.has(member), paints == group.strong_paints[member.slant]
+  claim every c in 0..4 { result[c] == @level(group, member, at, c) }
+
+  proof lanes_are_apart(group, member, @densities.get(at) else 0, @facings.get(at) else 0)
   (b, k) = (at / block_size, at % block_size)
   is_visible = (@visible[b] >> k) & 1
-  brightness = u32(@levels[shade_lane * @stride + at]) / shade_scale * is_visible
+  brightness = u32(@levels[member.shade_lane * @stride + at]) / shade_scale * is_visible
   shade: [light.Brightness; 4] = [
     brightness,
     brightness,
@@ -314,11 +321,18 @@ pub inline fn Line.paint(
 
 // Lists the ranges of blocks that are visible in either of two lines.
 pub fn list_visible(upper: Line, lower: Line, edit stretches: List<(Size, Size)>) {
+  proved require upper.is_tidy(), lower.is_tidy(), upper.size() == lower.size()
+  claim has_visible(stretches, upper, lower, lower.size() / block_size)
+
   stretches.clear()
   var done: Size = 0
   loop {
+    invariant done == end_of(stretches, stretches.size) and done < lower.visible.size
+    invariant has_visible(stretches, upper, lower, done) and is_skipped(upper, lower, done)
+
     (from, to) =
       next_stretch(done, lower.visible.size, b => (upper.visible[b] | lower.visible[b]) != 0)
+    prove every b in done..from { is_skipped(upper, lower, b) }
     if from == to { return }
     stretches.push((from, to))
     done = to
@@ -327,12 +341,35 @@ pub fn list_visible(upper: Line, lower: Line, edit stretches: List<(Size, Size)>
 
 // Lists where each square of two lines that has a strong sample ends.
 pub fn list_strong(upper: Line, lower: Line, edit places: List<Size>) {
+  proved require upper.size() == lower.size()
+  claim has_strong(places, upper, lower, lower.size())
+
   places.clear()
   var before: u32 = 0
   for b, bits in lower.strong {
+    invariant has_strong(places, upper, lower, b * block_size)
+    invariant has_bit(before, 31)
+      == (upper.is_strong(b * block_size - 1) or lower.is_strong(b * block_size - 1))
+
     own = bits | upper.strong[b]
     var squares: u64 = own | (own <<% 1) | (before >> 31)
+    prove every k in 0..block_size {
+      has_bit(squares, k)
+        == (has_bit(own, k) or if k == 0 { has_bit(before, 31) } else { has_bit(own, k - 1) })
+    }
+
+    prove every k in 0..block_size {
+      has_bit(own, k)
+        == (upper.is_strong(b * block_size + k) or lower.is_strong(b * block_size + k))
+    }
+
     while squares != 0 {
+      invariant every at in 0..(b + 1) * block_size {
+        not is_strong_square(upper, lower, at)
+          or places.has(at)
+          or has_bit(squares, at - b * block_size)
+      }
+
       places.push(b * block_size + masks.first_set_bit(squares))
       squares = masks.clear_first_set_bit(squares)
     }

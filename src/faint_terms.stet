@@ -202,3 +202,115 @@ spec fn has_half(
     }
   }
 }
+
+// A sample's level as the vectors work it out from its lanes.
+pub spec fn Line.faint_level(self, member: Member, at: Int, c: Channel) -> Int {
+  opaque
+
+  if not (0 <= at < @size()) { return 0 }
+  level = @value(4 * member.slant + c, at)
+  if c == blend.opacity { level } else { level * @value(member.shade_lane, at) / (1 << 16) }
+}
+
+// Each of those fits in 15 bits, and no color is more than its opacity.
+pub spec fn Line.is_faint_for(self, member: Member) -> Bool {
+  every at in 0..@size() {
+    every c in 0..4 {
+      0 <= @faint_level(member, at, c) <= @faint_level(member, at, blend.opacity) <= max_faint
+    }
+  }
+}
+
+// The lanes give the plain level of every sample that isn't marked as strong.
+pub proof fn lanes_give_the_level(line: Line, group: Group, member: Member, at: Int, c: Channel) {
+  require line.is_sound(group), group.has(member)
+  claim line.is_strong(at) or line.faint_level(member, at, c) == line.level(group, member, at, c)
+  claim 0
+    <= line.faint_level(member, at, c)
+    <= line.faint_level(member, at, blend.opacity)
+    <= max_faint
+
+  if line.has(at) {
+    lanes_are_apart(group, member, line.densities[at], line.facings[at])
+  }
+}
+
+proof fn lanes_are_apart(group: Group, member: Member, density: u16, facing: u16) {
+  require group.has(member)
+  claim every c in 0..4 {
+    lane_of(group, density, facing, 4 * member.slant + c)
+      == packed(group.paint(member.slant, density), c)
+  }
+
+  claim lane_of(group, density, facing, member.shade_lane)
+    == group.brightness(member, facing) * shade_scale
+  claim 0 <= group.brightness(member, facing) <= light.full_brightness
+}
+
+pub spec fn is_skipped(upper: Line, lower: Line, b: Int) -> Bool {
+  not (0 <= b < min(upper.visible.size, lower.visible.size))
+    or (upper.visible[b] | lower.visible[b]) == 0
+}
+
+pub proof fn skipped_lanes_are_clear(
+  upper: Line,
+  lower: Line,
+  member: Member,
+  at: Int,
+  c: Channel,
+) {
+  require upper.is_tidy(), lower.is_tidy(), upper.size() == lower.size()
+  require is_skipped(upper, lower, at / block_size)
+  claim upper.faint_level(member, at, c) == 0 and lower.faint_level(member, at, c) == 0
+}
+
+// Where the first `count` stretches end.
+pub spec fn end_of(stretches: [(Size, Size)], count: Int) -> Int {
+  if 0 < count <= stretches.size { stretches[count - 1].1 } else { 0 }
+}
+
+// The stretches are in order, with gaps between them, and miss no visible block before `end`.
+pub spec fn has_visible(stretches: [(Size, Size)], upper: Line, lower: Line, end: Int) -> Bool {
+  (every b in end_of(stretches, stretches.size)..end { is_skipped(upper, lower, b) })
+    and every n, stretch in stretches {
+      end_of(stretches, n) < stretch.0 < stretch.1 < lower.size() / block_size
+        and is_skipped(upper, lower, stretch.1)
+        and every b in end_of(stretches, n)..stretch.0 { is_skipped(upper, lower, b) }
+    }
+}
+
+pub spec fn is_strong_square(upper: Line, lower: Line, at: Int) -> Bool {
+  upper.is_strong(at - 1) or upper.is_strong(at) or lower.is_strong(at - 1) or lower.is_strong(at)
+}
+
+pub spec fn has_strong(places: [Size], upper: Line, lower: Line, end: Size) -> Bool {
+  every at in 0..end { not is_strong_square(upper, lower, at) or places.has(at) }
+}
+
+pub proof fn a_sound_line_is_faint(line: Line, group: Group, member: Member) {
+  require line.is_sound(group), group.has(member)
+  claim line.is_faint_for(member)
+
+  prove every at in 0..line.size() {
+    every c in 0..4 {
+      0
+        <= line.faint_level(member, at, c)
+        <= line.faint_level(member, at, blend.opacity)
+        <= max_faint
+    }
+  } by {
+    lanes_give_the_level(line, group, member, at, c)
+  }
+}
+
+pub proof fn a_level_is_proper(line: Line, group: Group, member: Member, at: Int, c: Channel) {
+  require group.has(member)
+  claim 0
+    <= line.level(group, member, at, c)
+    <= line.level(group, member, at, blend.opacity)
+    <= blend.unit
+
+  if line.has(at) {
+    lanes_are_apart(group, member, line.densities[at], line.facings[at])
+  }
+}

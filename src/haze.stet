@@ -1,15 +1,18 @@
 // Blends a group of views of a scan that's mostly a faint haze. Faint samples are blended 32 pixels
 // at a time, in 16-bit lanes, and the few squares that have a strong one are blended singly.
 // Transparent blocks and opaque pixels are skipped.
+part haze_terms
+
 import masks
 import parallel
 import ./blend { Pixel, opacity }
 import ./faint { Line }
-import ./group { Group, Lanes, Member }
+import ./group { Group, Lanes, Member, max_faint }
 import ./picture { Patch }
 import ./mixing
+import ./model { Channel }
 import ./raw { Words, block_size, lanes }
-import ./sums { Row, Rows, Sums, sum_at }
+import ./sums { Row, Rows, Sums, sum_at, sum_in }
 import ./view { Placement, subpixels }
 import ./volume { Volume }
 
@@ -44,19 +47,22 @@ fn blend_part(volume: Volume, group: Group, part: Int, count: Int, finish: fn(In
   lags = lags_of(group)
   (first, last) = (lags[0], lags[lags.size - 1])
   var top = Int.max_value(), bottom = Int.min_value()
-  var images = List.filled_by(group.members.size, n => {
-    Member { width, height, .. } = group.members[n]
+  var images = List<Rows>()
+  for n, member in group.members {
+    invariant every image in images { image.are_proper() }
+
+    Member { width, height, .. } = member
     (from, to) = (first_row(part, count, height, lines), first_row(part + 1, count, height, lines))
     (top, bottom) = (min(top, from + first[n]), max(bottom, to + last[n]))
-    Rows(width, from, to, band_rows + last[n] - first[n])
-  })
+    images.push(Rows(width, from, to, band_rows + last[n] - first[n]))
+  }
 
   var scratch = Scratch { upper: Line(length), lower: Line(length), zeros: volume.zeros() }
   for band in top..bottom by band_rows {
-    invariant scratch.is_tidy()
+    invariant is_in_order(scratch, images, group)
 
     for rank, lag in lags {
-      invariant scratch.is_tidy()
+      invariant is_in_order(scratch, images, group)
 
       blend_slice(volume, group, rank, n => band - lag[n], edit images, edit scratch)
     }
@@ -101,8 +107,6 @@ type Scratch {
   pixels: List<(Size, Pixel)> = [],    // What those make of their pixels in one view.
 }
 
-spec fn Scratch.is_tidy(self) -> Bool { @upper.is_tidy() and @lower.is_tidy() }
-
 fn blend_slice(
   volume: Volume,
   group: Group,
@@ -111,8 +115,8 @@ fn blend_slice(
   edit images: [Rows],
   edit scratch: Scratch,
 ) {
-  proved require scratch.is_tidy()
-  claim scratch.is_tidy()
+  proved require is_in_order(scratch, images, group)
+  claim is_in_order(scratch, images, group)
 
   (slice, (_, lines)) = (group.members[0].placements[rank].slice, volume.slice_size(group.axis))
   var first = lines + 1, end = 0
@@ -127,7 +131,7 @@ fn blend_slice(
 
   later = group.members[0].placements.get(rank + 2)?.slice else slice
   for number in first - 1..end {
-    invariant scratch.is_tidy()
+    invariant is_in_order(scratch, images, group)
 
     swap(edit scratch.upper, edit scratch.lower)
     if 0 <= number < lines {
@@ -141,6 +145,8 @@ fn blend_slice(
     faint.list_visible(scratch.upper, scratch.lower, edit scratch.stretches)
     faint.list_strong(scratch.upper, scratch.lower, edit scratch.strong)
     for n, member in group.members {
+      invariant is_in_order(scratch, images, group) and scratch.is_listed()
+
       if not (scratch.wanted[n].0 <= number < scratch.wanted[n].1) { continue }
       placement = member.placements[rank]
       blend_line(
@@ -161,19 +167,95 @@ fn blend_line(
   placement: Placement,
   edit scratch: Scratch,
 ) {
+  proved require sums.are_proper(row), group.has(member)
+  proved require scratch.is_tidy(), scratch.is_sound(group), scratch.is_listed()
+
+  // Skipping never changes a pixel: the whole row gets the plain blend of the two lines.
+  claim every x in 0..row.size * block_size {
+    every c in 0..4 {
+      sum_of(row, x, c) == (old scratch).blended(old row, group, member, placement, x, c)
+    }
+  }
+
+  claim sums.are_proper(row)
+
   // The vectors get a strong square wrong, so its pixel is worked out first, and stored afterward.
   scratch.pixels.clear()
   if not scratch.strong.is_empty() { blend_strong(row, group, member, placement, edit scratch) }
-  for (from, to) in scratch.stretches {
+  proof lines_are_faint(scratch, group, member)
+  blend_stretches(edit row, scratch, member, placement)
+  prove every x in 0..row.size * block_size {
+    every c in 0..4 {
+      is_among(scratch.pixels, x)
+        or sum_of(row, x, c) == scratch.blended(old row, group, member, placement, x, c)
+    }
+  } by {
+    lanes_give_the_square(scratch, group, member, placement, place_of(placement, x), c)
+  }
+
+  store(scratch.pixels, edit row)
+  prove every x in 0..row.size * block_size {
+    every c in 0..4 {
+      sum_of(row, x, c) == scratch.blended(old row, group, member, placement, x, c)
+    }
+  }
+
+  proof a_blended_row_is_proper(row, old row, scratch, group, member, placement)
+}
+
+inline fn store(pixels: [(Size, Pixel)], edit row: [Sums]) {
+  claim has_stored(row, old row, pixels)
+
+  for i, (x, pixel) in pixels {
+    invariant has_stored(row, old row, pixels[..i])
+
+    store_pixel(pixel, x, edit row)
+  }
+}
+
+inline fn store_pixel(pixel: Pixel, at: Size, edit row: [Sums]) {
+  claim every x in 0..row.size * block_size {
+    every c in 0..4 {
+      sum_of(row, x, c) == if x == at { pixel[c] } else { sum_of(old row, x, c) }
+    }
+  }
+
+  for c in 0..4 { sum_at(edit row, at, c) = pixel[c] }
+}
+
+inline fn blend_stretches(
+  edit row: [Sums],
+  scratch: Scratch,
+  member: Member,
+  placement: Placement,
+) {
+  proved require sums.are_proper(row), scratch.is_tidy(), scratch.is_listed()
+  proved require scratch.upper.is_faint_for(member), scratch.lower.is_faint_for(member)
+  claim every x in 0..row.size * block_size {
+    has_faint(row, old row, scratch, member, placement, x, place_of(placement, x), 0)
+  }
+
+  proof skipped_blocks_are_clear(scratch, member)
+  for n, (from, to) in scratch.stretches {
+    invariant sums.are_proper(row)
+    invariant has_faint_before(
+      row,
+      old row,
+      scratch,
+      member,
+      placement,
+      placement.along.whole / block_size + faint.end_of(scratch.stretches, n),
+    )
+
     // Pixels are taken in whole blocks, so their samples start in the clear block before the
     // stretch.
     start = placement.along.whole / block_size + from - 1
     first = from * block_size - placement.along.whole % block_size
-    blend_faint(edit row[start..start + to - from + 1], scratch, first, member, placement)
-  }
-
-  for (x, pixel) in scratch.pixels {
-    for c in 0..4 { sum_at(edit row, x, c) = pixel[c] }
+    end = start + to - from + 1
+    prove has_faint_before(row, old row, scratch, member, placement, start)
+    spec before = row
+    blend_faint(edit row[start..end], scratch, first, member, placement)
+    proof a_stretch_extends_the_row(row, before, old row, scratch, member, placement, start, end)
   }
 }
 
@@ -184,16 +266,29 @@ simd fn blend_strong(
   placement: Placement,
   edit scratch: Scratch,
 ) {
+  proved require scratch.is_sound(group), group.has(member), scratch.pixels.is_empty()
+  claim has_singles(scratch.pixels, scratch.strong, row, old scratch, group, member, placement)
+
   paints = group.strong_paints[member.slant][..]
-  for place in scratch.strong {
+  for i, place in scratch.strong {
+    invariant has_singles(
+      scratch.pixels,
+      scratch.strong[..i],
+      row,
+      old scratch,
+      group,
+      member,
+      placement,
+    )
+
     x = place - block_size + placement.along.whole
     if sum_at(row, x, opacity) > blend.nearly_opaque { continue }
     paint = mixing.square(placement, corner => {
       at = place - 1 + corner / 2
       if corner % 2 == 0 {
-        scratch.upper.paint(at, group, paints, member.shade_lane)
+        scratch.upper.paint(at, group, paints, member)
       } else {
-        scratch.lower.paint(at, group, paints, member.shade_lane)
+        scratch.lower.paint(at, group, paints, member)
       }
     })
 
@@ -211,51 +306,156 @@ simd fn blend_faint(
   member: Member,
   placement: Placement,
 ) {
+  proved require sums.are_proper(row)
+  proved require first + row.size * block_size <= min(scratch.upper.size(), scratch.lower.size())
+  proved require scratch.upper.is_faint_for(member), scratch.lower.is_faint_for(member)
+
+  // These are the plain blend's exact sums, so nothing has wrapped.
+  claim every x in 0..row.size * block_size {
+    has_faint(row, old row, scratch, member, placement, x, first + x, first)
+  }
+
+  claim sums.are_proper(row)
+
   size = row.size * block_size
   upper = Paints(scratch.upper, member, first, size)
   lower = Paints(scratch.lower, member, first, size)
-  [upper_left, lower_left, upper_right, lower_right] = placement.weights()
-  upper_weights = faint.halves_of([upper_left | (upper_right << 16); lanes])
-  lower_weights = faint.halves_of([lower_left | (lower_right << 16); lanes])
-
+  weights = Weights(placement)
   var upper_before = [[u16(0); block_size]; 4], lower_before = [[u16(0); block_size]; 4]
-  var highest = [u32(0); lanes]
   for b in 0..row.size {
-    var lights = [[u32(0); lanes]; 2]
-    for side in 0..2 {
-      for k in 0..lanes {
-        lights[side][k] = blend.light_behind(row[b][opacity][side][k])
-      }
+    invariant sums.are_proper(row)
+    invariant every later in b..row.size { row[later] == (old row)[later] }
+    invariant every x in 0..b * block_size {
+      has_faint(row, old row, scratch, member, placement, x, first + x, first)
+    }
+
+    invariant are_faint(upper_before) and are_faint(lower_before)
+    invariant every c in 0..4 {
+      upper_before[c][block_size - 1]
+          == level_from(scratch.upper, member, first, first + b * block_size - 1, c)
+        and lower_before[c][block_size - 1]
+          == level_from(scratch.lower, member, first, first + b * block_size - 1, c)
     }
 
     (above, below) = (upper.shaded(b), lower.shaded(b))
-    if masks.bitmask_x16(k => (lights[0][k] | lights[1][k]) != 0) != 0 {
-      for c in 0..4 {
-        // A word already has an odd pixel's two samples. An even pixel's are one place earlier.
-        tops = [shifted(upper_before[c], above[c]), above[c]]
-        bottoms = [shifted(lower_before[c], below[c]), below[c]]
-        for side in 0..2 {
-          on_top = add_products([0; lanes], tops[side], upper_weights)
-          var paint = add_products(on_top, bottoms[side], lower_weights)
-          for k in 0..lanes { paint[k] /= subpixels * subpixels }
-          sum = add_products(row[b][c][side], faint.halves_of(paint), faint.halves_of(lights[side]))
-          for k in 0..lanes { highest[k] = max(highest[k], sum[k]) }
-          row[b][c][side] = sum
-        }
+    prove every c in 0..4 {
+      every k in 0..block_size {
+        above[c][k] == scratch.upper.faint_level(member, first + b * block_size + k, c)
+          and below[c][k] == scratch.lower.faint_level(member, first + b * block_size + k, c)
       }
     }
 
+    add_block(edit row[b], Squares { upper_before, above, lower_before, below }, weights)
     (upper_before, lower_before) = (above, below)
   }
+}
 
-  // A sum grows by less than 2^25 at a time, so this would stop it long before it could wrap.
-  if masks.bitmask_x16(k => highest[k] > blend.full) != 0 { panic("no sum is more than full") }
+// The weights of a square's left and right samples, side by side in each word.
+type Weights { upper: Lanes, lower: Lanes, placement: ProofOnly<Placement> }
+  claim every k in 0..block_size {
+    @upper[k] == @placement.weights()[k % 2 * 2]
+      and @lower[k] == @placement.weights()[k % 2 * 2 + 1]
+  }
+
+inline fn Weights.new(placement: Placement) -> Weights {
+  [upper_left, lower_left, upper_right, lower_right] = placement.weights()
+  Weights {
+    upper: faint.halves_of([upper_left | (upper_right << 16); lanes]),
+    lower: faint.halves_of([lower_left | (lower_right << 16); lanes]),
+    placement: proof_only(placement),
+  }
+}
+
+// The levels of a block of samples in each of two lines, and of the blocks before those.
+data Squares {
+  upper_before: [Lanes; 4],
+  above: [Lanes; 4],
+  lower_before: [Lanes; 4],
+  below: [Lanes; 4],
+}
+
+inline fn add_block(edit block: Sums, squares: Squares, weights: Weights) {
+  proved require sums.is_proper(block), squares.are_faint()
+  claim sums.is_proper(block)
+  claim every x in 0..block_size {
+    every c in 0..4 {
+      sum_in(block, x, c)
+        == sum_in(old block, x, c)
+          + model.gain(sum_in(old block, x, opacity), squares.level(weights.placement, x, c))
+    }
+  }
+
+  var lights = [[u32(0); lanes]; 2]
+  for side in 0..2 {
+    for k in 0..lanes {
+      lights[side][k] = blend.light_behind(block[opacity][side][k])
+    }
+  }
+
+  if masks.bitmask_x16(k => (lights[0][k] | lights[1][k]) != 0) == 0 { return }
+  for c in 0..4 {
+    for side in 0..2 {
+      paint = squares.mixed(weights, c, side)
+      block[c][side] = add_lit(block[c][side], paint, lights[side])
+    }
+  }
+
+  prove every side in 0..2 {
+    every k in 0..lanes {
+      every c in 0..4 {
+        block[c][side][k]
+          == (old block)[c][side][k] + model.gain(
+            (old block)[opacity][side][k],
+            squares.level(weights.placement, 2 * k + side, c),
+          )
+      }
+    }
+  }
+
+  prove every side in 0..2 {
+    every k in 0..lanes {
+      every c in 0..4 { block[c][side][k] <= block[opacity][side][k] <= blend.full }
+    }
+  } by {
+    model.sums_stay_in_range(
+      (old block)[c][side][k],
+      (old block)[opacity][side][k],
+      squares.level(weights.placement, 2 * k + side, c),
+      squares.level(weights.placement, 2 * k + side, opacity),
+    )
+  }
+}
+
+// Returns one channel of the even or the odd pixels' paints.
+inline fn Squares.mixed(self, weights: Weights, c: Channel, side: Int) -> Words {
+  proved require @are_faint(), 0 <= side < 2
+  claim every k in 0..lanes { result[k] == @level(weights.placement, 2 * k + side, c) }
+
+  // A word already has an odd pixel's two samples. An even pixel's are one place earlier.
+  top = if side == 0 { shifted(@upper_before[c], @above[c]) } else { @above[c] }
+  bottom = if side == 0 { shifted(@lower_before[c], @below[c]) } else { @below[c] }
+  var paint = add_products(add_products([0; lanes], top, weights.upper), bottom, weights.lower)
+  for k in 0..lanes { paint[k] /= subpixels * subpixels }
+  paint
+}
+
+inline fn add_lit(words: Words, paint: Words, lights: Words) -> Words {
+  proved require every k in 0..lanes {
+    words[k] <= blend.full and paint[k] <= max_faint and lights[k] < 1 << 15
+  }
+
+  claim every k in 0..lanes { result[k] == words[k] + lights[k] * paint[k] }
+
+  add_products(words, faint.halves_of(paint), faint.halves_of(lights))
 }
 
 // The lanes of a line that one view needs.
 data Paints { red: [u16], green: [u16], blue: [u16], opacities: [u16], shades: [u16] }
 
 inline fn Paints.new(line: Line, member: Member, first: Size, size: Size) -> Paints {
+  proved require first + size <= line.size()
+  claim result.are_of(line, member, first, size)
+
   Paints {
     red: line.lane(4 * member.slant, first, size),
     green: line.lane(4 * member.slant + 1, first, size),
@@ -266,6 +466,10 @@ inline fn Paints.new(line: Line, member: Member, first: Size, size: Size) -> Pai
 }
 
 inline fn Paints.shaded(self, b: Size) -> [Lanes; 4] {
+  claim every c in 0..4 {
+    every k in 0..block_size { result[c][k] == @level(b * block_size + k, c) }
+  }
+
   shades = block_of(@shades, b)
   [
     high_products(block_of(@red, b), shades),
@@ -290,6 +494,8 @@ inline fn high_products(a: Lanes, b: Lanes) -> Lanes {
 
 // Returns the lanes that are one place to the left of `own`'s.
 inline fn shifted(before: Lanes, own: Lanes) -> Lanes {
+  claim every k in 0..block_size { result[k] == left_of(before, own, k) }
+
   var moved = own
   for k in 0..block_size {
     moved[k] = if k == 0 { before[block_size - 1] } else { own[k - 1] }
@@ -301,6 +507,12 @@ inline fn shifted(before: Lanes, own: Lanes) -> Lanes {
 // Adds the products of each word's two halves to it. This is exactly what one instruction does,
 // which takes the halves as signed, so each has to fit in 15 bits.
 inline fn add_products(take words: Words, a: Lanes, b: Lanes) -> Words {
+  proved require every k in 0..block_size { a[k] < 1 << 15 and b[k] < 1 << 15 }
+  proved require every k in 0..lanes { words[k] <= blend.full }
+  claim every k in 0..lanes {
+    result[k] == (old words)[k] + a[2 * k] * b[2 * k] + a[2 * k + 1] * b[2 * k + 1]
+  }
+
   var x = [i16(0); block_size], y = [i16(0); block_size]
   for k in 0..block_size { (x[k], y[k]) = (i16.wrap(a[k]), i16.wrap(b[k])) }
   for k in 0..lanes {

@@ -29,6 +29,12 @@ pub spec fn gain(opacity_sum: Int, level: Int) -> Int {
   max(full - opacity_sum, 0) / unit * level
 }
 
+// If no color is more than its opacity, that stays so, and the opacity never passes `full`.
+pub proof fn sums_stay_in_range(sum: Int, opacity_sum: Int, level: Int, coverage: Int) {
+  require sum <= opacity_sum <= full, 0 <= level <= coverage <= unit
+  claim sum + gain(opacity_sum, level) <= opacity_sum + gain(opacity_sum, coverage) <= full
+}
+
 // One channel of a paint or of a pixel, along with its opacity.
 pub spec data Tone { level: Int, opacity: Int }
 

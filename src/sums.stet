@@ -1,4 +1,6 @@
 // The rows of one view's sheared image that a group is still blending, and those that are finished.
+import ./blend { full, opacity }
+import ./model { Channel }
 import ./picture { Patch, Rgb }
 import ./raw { Words, block_size, lanes }
 
@@ -8,6 +10,25 @@ const empty: Sums = [[[0; lanes]; 2]; 4]
 
 pub inline fn sum_at(row: [Sums], x: Size, channel: Size) -> edit u32 {
   row[x / block_size][channel][x % 2][x % block_size / 2]
+}
+
+// No pixel is more than wholly opaque, and none has more color than opacity. So no sum can wrap.
+pub spec fn is_proper(block: Sums) -> Bool {
+  every side in 0..2 {
+    every k in 0..lanes {
+      every c in 0..4 { block[c][side][k] <= block[opacity][side][k] <= full }
+    }
+  }
+}
+
+pub spec fn are_proper(row: [Sums]) -> Bool {
+  every block in row { is_proper(block) }
+}
+
+pub spec fn sum_in(block: Sums, x: Int, c: Channel) -> Int {
+  require x >= 0
+
+  block[c][x % 2][x % block_size / 2]
 }
 
 // A finished row, without the black at its ends.
@@ -23,8 +44,12 @@ pub type Rows {
   next: Int,  // The first unfinished row.
 }
 
+pub spec fn Rows.are_proper(self) -> Bool { are_proper(@ring) }
+
 // At most `room` rows can be unfinished at once.
 pub fn Rows.new(width: Size, top: Int, bottom: Int, room: Size) -> Rows {
+  claim result.are_proper()
+
   blocks = width.ceil_div(block_size) + 1  // A line's last block may overhang.
   ring = List.filled(min(room, bottom - top) * blocks, empty)
   Rows { top, bottom, blocks, room, ring, next: top }
@@ -37,7 +62,12 @@ pub inline fn Rows.row(self, number: Int) -> edit [Sums] {
 }
 
 pub fn Rows.finish_above(edit self, end: Int, finish: fn([Sums])) {
+  proved require @are_proper()
+  claim @are_proper()
+
   while @next < min(end, @bottom) {
+    invariant @are_proper()
+
     edit row = @row(@next)
     finish(row)
     row.fill(empty)
