@@ -1,5 +1,7 @@
 // A slice with its transparent runs taken out. Memory and time then depend on how much of the
 // block is visible, and not on how large it is.
+part runs_terms
+
 import ./legend { Legend }
 import ./light { Facing, Neighbors, Surroundings }
 import ./pgm { Side, Slice, density_at, sample_count }
@@ -26,6 +28,10 @@ pub fn Sheet.line(self, number: Int) -> [Run] {
 // Makes a sheet whose lines are the slice's rows. To light it, pass the bodies of the slices on
 // either side, which are empty beyond the ends of the stack.
 pub simd fn Sheet.of(slice: Slice, legend: Legend, lit_by: Neighbors?) -> Sheet {
+  // Only transparent samples are left out, and each of the others keeps its material.
+  claim result.has_all_visible(slice, legend, slice.format.width * slice.format.height)
+  claim result.has_materials_of(slice, legend)
+
   (format, body) = (slice.format, slice.body())
   (width, is_wide) = (format.width, format.is_wide())
   zeros = List.filled(format.row_bytes(), u8(0))
@@ -33,14 +39,25 @@ pub simd fn Sheet.of(slice: Slice, legend: Legend, lit_by: Neighbors?) -> Sheet 
   sheet.line_starts.reserve_exact(format.height + 1)
   var at = next_visible(body, is_wide, 0, legend)
   while at < width * format.height {
+    invariant at <= width * format.height and sheet.line_starts.size <= at / width + 1
+    invariant every first in sheet.line_starts { first <= sheet.runs.size }
+    invariant sheet.has_all_visible(slice, legend, at)
+    invariant sheet.has_materials_of(slice, legend)
+
     (y, start) = (at / width, at % width)
     row = body.chunk(y, zeros.size)
+    prove every x in 0..width { density_at(row, is_wide, x) == density_in(slice, x, y) }
     var end = start + 1
     while end < width and legend.is_visible[raw.density(row, is_wide, end)] { end += 1 }
 
+    spec before = sheet
     sheet.line_starts.grow_to(y + 1, sheet.runs.size)
     sheet.runs.push(Run { start: u32(start), end: u32(end), first: sheet.samples.size })
-    for x in start..end by lanes {
+    var x = start
+    while x < end {
+      invariant start <= x <= end
+        and has_added(sheet.samples, before.samples, slice, legend, y, start, x)
+
       var facings: raw.Widened = [u32(light.unlit); lanes]
       if lit_by is some(slices) {
         facings = Surroundings {
@@ -59,11 +76,21 @@ pub simd fn Sheet.of(slice: Slice, legend: Legend, lit_by: Neighbors?) -> Sheet 
       }
 
       for k in 0..min(lanes, end - x) {
+        invariant has_added(sheet.samples, before.samples, slice, legend, y, start, x + k)
+
         material = legend.numbers[raw.density(row, is_wide, x + k)]
         sheet.samples.push(Sample { material, facing: u16(facings[k]) })
       }
+
+      x = min(x + lanes, end)
     }
 
+    prove every number in 0..format.height + 1 {
+      sheet.start_of(number) == before.start_of(number) + Int(number > y)
+    }
+
+    prove every done in start..end { sheet.has(done, y) }
+    prove sheet.has_all_visible(slice, legend, y * width + end)
     at = next_visible(body, is_wide, y * width + end, legend)
   }
 
