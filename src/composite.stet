@@ -3,12 +3,15 @@
 // A slice slides by a fraction of a pixel too, so each pixel mixes four of its samples: two from a
 // line, and two from the line above. Work is only done where one of those is in a visible run, and
 // the pixel isn't opaque yet.
+part composite_terms
+
 import masks
 import ./blend { Pixel, opacity }
 import ./layer { Layer, Pair, Span, max_span }
 import ./palette { Palette }
 import ./picture { Patch, Rgb }
 import ./mixing
+import ./model { Channel, Tone }
 import ./raw { lanes }
 import ./shuffle
 import ./view { Placement, View }
@@ -34,13 +37,8 @@ pub fn sheared_image(layers: [Layer], view: View, palette: Palette) -> Patch {
       first_line = top + start / width - placement.stacked.whole
       spans = slice.spans_in(first_line, first_line + colors.size / width)
       if spans.is_empty() { continue }
-      count = band.list_squares(
-        spans,
-        slice.pairs,
-        width,
-        placement.along.whole - left - first_line * width,
-      )
-      band.blend_squares(count, slice.pairs, placement, palette)
+      origin = placement.along.whole - left - first_line * width
+      band.blend_spans(spans, slice.pairs, width, origin, placement, palette)
     }
 
     color(band.pixels, edit colors)
@@ -67,6 +65,8 @@ type Band {
   sources: List<Int>,  // Each listed square's first pair.
   targets: List<Int>,  // And its pixel.
 }
+  // A pixel is only skipped if it really is opaque.
+  claim are_opaque(@is_opaque, @pixels)
 
 fn Band.new(size: Size) -> Band {
   Band {
@@ -75,6 +75,32 @@ fn Band.new(size: Size) -> Band {
     sources: [],
     targets: [],
   }
+}
+
+inline fn Band.blend_spans(
+  edit self,
+  spans: [Span],
+  pairs: [Pair],
+  width: Size,
+  origin: Int,
+  placement: Placement,
+  palette: Palette,
+) {
+  // Skipping opaque pixels changes none: each is as if every square on it had been blended.
+  claim @pixels.size == old @pixels.size
+  claim every at in 0..@pixels.size {
+    has_squares(
+      @pixels[at],
+      (old @pixels)[at],
+      squares_on(at, spans, width, origin),
+      pairs,
+      placement,
+      palette,
+    )
+  }
+
+  count = @list_squares(spans, pairs, width, origin)
+  @blend_squares(count, pairs, placement, palette)
 }
 
 // The places of the bits that are set in each byte.
@@ -95,27 +121,61 @@ simd fn Band.list_squares(
   width: Size,
   origin: Int,
 ) -> Size {
+  claim is_listing(@sources, @targets, result, @is_opaque, spans, width, origin)
+
   @sources.grow_to(spans.size * max_span, 0)
   @targets.grow_to(spans.size * max_span, 0)
   edit sources = @sources[..]
   edit targets = @targets[..sources.size]
   var count: Size = 0
-  for span in spans {
+  for n, span in spans {
+    invariant is_listing(sources, targets, count, @is_opaque, spans[..n], width, origin)
+
     start = origin + span.line * width + span.start
     is_opaque = @is_opaque[start..start + max_span]
     open = span.bits & ~masks.bitmask_x16(k => is_opaque[k])
     pairs.prefetch(span.first + masks.first_set_bit(open))
     pairs.prefetch(span.first + open.bit_width())
-    for half in 0..2 {
-      byte = u8.wrap(open >> (8 * half))
-      places = set_bits[byte]
-      add_to_each(places, span.first + 8 * half, edit sources[count..count + 8])
-      add_to_each(places, start + 8 * half, edit targets[count..count + 8])
-      count += byte.count_ones()
+    (low, high) = (u8.wrap(open), u8(open >> 8))
+    prove every k in 0..max_span {
+      (has_bit(low, k) or has_bit(high, k - 8)) == (has_bit(span.bits, k) and not is_opaque[k])
     }
+
+    list_byte(low, span.first, start, edit sources, edit targets, edit count)
+    list_byte(high, span.first + 8, start + 8, edit sources, edit targets, edit count)
   }
 
   count
+}
+
+// Lists a square for each bit that's set. The lowest stands for pair `first` and pixel `start`.
+inline fn list_byte(
+  byte: u8,
+  first: Size,
+  start: Size,
+  edit sources: [Int],
+  edit targets: [Int],
+  edit count: Size,
+) {
+  claim count <= min(sources.size, targets.size)
+  claim every at: Int {
+    listed_on(at, sources[..count], targets[..count])
+      == listed_on(at, (old sources)[..old count], (old targets)[..old count])
+        + square_on(at, byte, first, start)
+  }
+
+  places = set_bits[byte]
+  add_to_each(places, first, edit sources[count..count + 8])
+  add_to_each(places, start, edit targets[count..count + 8])
+  prove sources[..count] == (old sources)[..count] and targets[..count] == (old targets)[..count]
+  prove every at: Int {
+    listed_on(at, sources[..count + byte.count_ones()], targets[..count + byte.count_ones()])
+      == listed_on(at, sources[..count], targets[..count]) + square_on(at, byte, first, start)
+  } by {
+    a_byte_is_listed(at, sources, targets, count, byte, first, start)
+  }
+
+  count += byte.count_ones()
 }
 
 inline fn add_to_each(places: [u8; 8], offset: Size, edit out: [Int]) {
@@ -131,12 +191,40 @@ simd fn Band.blend_squares(
   placement: Placement,
   palette: Palette,
 ) {
+  claim @pixels.size == old @pixels.size and count <= min(@sources.size, @targets.size)
+  claim every at in 0..@pixels.size {
+    has_squares(
+      @pixels[at],
+      (old @pixels)[at],
+      listed_on(at, @sources[..count], @targets[..count]),
+      pairs,
+      placement,
+      palette,
+    )
+  }
+
   edit pixels = @pixels[..]
   edit is_opaque = @is_opaque[..pixels.size]
   (sources, targets) = (@sources[..count], @targets[..count])
   for i, target in targets {
+    invariant are_opaque(is_opaque, pixels)
+    invariant every at in 0..pixels.size {
+      has_squares(
+        pixels[at],
+        (old @pixels)[at],
+        listed_on(at, sources[..i], targets[..i]),
+        pairs,
+        placement,
+        palette,
+      )
+    }
+
     square = pairs[sources[i]..sources[i] + 2]
     paint = mixing.square(placement, corner => palette.paint(square[corner / 2][corner % 2]))
+    prove every c in 0..4 {
+      paint[c] == level_of(sources[i], pairs, placement, palette, c)
+    }
+
     pixel = blend.add_behind(pixels[target], paint)
     pixels[target] = pixel
     is_opaque[target] = pixel[opacity] > blend.nearly_opaque

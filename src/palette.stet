@@ -2,6 +2,7 @@
 import ./blend { Level, Paint, unit }
 import ./light { Brightness, full_brightness }
 import ./mixing
+import ./model
 import ./runs { Sample }
 import ./transfer { Material }
 import ./view { View }
@@ -12,6 +13,18 @@ type Shade = [Brightness; 4]
 pub type Palette { paints: List<Paint>, shades: List<Shade> } where shades.size > light.absent
 
 pub fn Palette.new(materials: [Material], view: View) -> Palette {
+  claim result.paints.size == materials.size
+  claim every n, material in materials { is_paint_of(material, view.ray_step(), result.paints[n]) }
+
+  // A transparent sample has no paint, and nor has the gap that's left in its place.
+  claim every sample: Sample {
+    every c in 0..4 {
+      if sample.facing == light.absent or materials.get(sample.material)?.opacity == 0 {
+        result.level(sample, c) == 0
+      }
+    }
+  }
+
   // Shade darkens a paint, but leaves its opacity alone.
   var shades = List<Shade>.filled(light.absent + 1, [0; 4])
   for facing, b in light.brightnesses(view) { shades[facing] = [b, b, b, full_brightness] }
@@ -34,7 +47,14 @@ pub fn paints_of(materials: [Material], ray_step: F64) -> List<Paint> {
   )
 }
 
+pub spec fn Palette.level(self, sample: Sample, c: model.Channel) -> Int {
+  if sample.material >= @paints.size { return 0 }
+  @paints[sample.material][c] * @shades[sample.facing][c] / full_brightness
+}
+
 pub inline fn Palette.paint(self, sample: Sample) -> Paint {
+  claim every c in 0..4 { result[c] == @level(sample, c) }
+
   (paint, shade) = (@paints[sample.material], @shades[sample.facing])
   var shaded = blend.clear
   for k in 0..4 { shaded[k] = mixing.shaded(paint[k], shade[k]) }
