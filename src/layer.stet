@@ -1,5 +1,7 @@
 // A slice across an axis, laid out for blending. A view then passes over its transparent runs and
 // empty lines without looking at them. All the views across that axis share it.
+part layer_terms
+
 import ./block { Block, Line }
 import ./light
 import ./runs { Run, Sample }
@@ -80,26 +82,90 @@ fn Layer.add_line(
   take lower: Line,
   edit pairs: List<Pair>,
 ) {
+  spec lines = Lines { upper: old upper, lower: old lower }
+  spec is_valid =
+    are_apart(old upper.runs) and are_apart(old lower.runs) and (old pairs).last() == gap
+
+  // A square is only left out if it has no visible sample. Each of the others is in one span.
+  claim if is_valid {
+    every x: Int { lines.is_placed_once(x, @spans[old @spans.size..]) }
+  }
+
+  claim if is_valid {
+    lines.are_added(number, @spans, old @spans, pairs, old pairs)
+  }
+
   if @is_empty() { @top = number }
   @line_starts.grow_to(number + 1 - @top, @spans.size)
+  spec var done = 0
   while upper.runs.size + lower.runs.size > 0 {
+    invariant if is_valid {
+      is_rest_of(upper, lines.upper, done) and is_rest_of(lower, lines.lower, done)
+    }
+
+    invariant if is_valid {
+      lines.are_added(number, @spans, old @spans, pairs, old pairs)
+    }
+
+    invariant if is_valid {
+      every x: Int {
+        if x < done {
+          lines.is_placed_once(x, @spans[old @spans.size..])
+        } else {
+          times_in(@spans[old @spans.size..], x) == 0
+        }
+      }
+    }
+
     // There's a gap before these pairs already, and they end with another.
     (start, end) = first_stretch(upper.runs, lower.runs)
+    prove if is_valid {
+      every x in done - 1..start { lines.pair_at(x) == gap }
+    }
+
     first = pairs.size
     pairs.grow_by(end - start + 1, gap)
     move_runs(edit upper, 0, start, edit pairs[first..])
     move_runs(edit lower, 1, start, edit pairs[first..])
-    for at in start..end + 1 by max_span {
-      bits = u16((1 << min(end + 1 - at, max_span)) - 1)
-      @spans.push(Span { first: first - 1 + at - start, line: u32(number), start: u32(at), bits })
+    prove if is_valid {
+      every x in start - 1..end + 1 { pairs[first + x - start] == lines.pair_at(x) }
     }
 
+    add_spans(edit @spans, number, first - 1, start, end + 1)
     (@left, @right) = (min(@left, start), max(@right, end + 1))
+    spec done = end + 1
   }
+}
+
+// Adds the squares in `from..to` of a line, whose pairs are those from `first` on.
+inline fn add_spans(edit spans: List<Span>, number: Size, first: Int, from: Size, to: Size) {
+  claim has_spans(spans, old spans, number, first, from, to)
+
+  var at = from
+  while at < to {
+    invariant at >= from and has_spans(spans, old spans, number, first, from, min(at, to))
+
+    bits = low_bits(min(to - at, max_span))
+    spans.push(Span { first: first + at - from, line: u32(number), start: u32(at), bits })
+    at += max_span
+  }
+}
+
+inline fn low_bits(count: Size) -> u16 {
+  claim every k in 0..64 { has_bit(result, k) == (k < count) }
+
+  u16((1 << count) - 1)
 }
 
 // Returns where the first run of either line starts, and where the runs that join up with it end.
 inline fn first_stretch(upper: [Run], lower: [Run]) -> (Size, Size) {
+  claim result.0 <= result.1
+  claim if are_apart(upper) and are_apart(lower) {
+    starts_with(upper, result.0, result.1) and starts_with(lower, result.0, result.1)
+  }
+
+  claim upper.first()?.start == u32(result.0) or lower.first()?.start == u32(result.0)
+
   start = if upper.is_empty() {
     lower[0].start
   } else if lower.is_empty() {
@@ -125,7 +191,32 @@ inline fn first_stretch(upper: [Run], lower: [Run]) -> (Size, Size) {
 // Takes the runs that lie in the pairs off the line, and puts their samples in one side of each
 // pair.
 inline fn move_runs(edit line: Line, side: Int, start: Size, edit pairs: [Pair]) {
+  proved require 0 <= side < 2
+  spec is_valid = are_apart(old line.runs)
+    and starts_with(old line.runs, start, start + pairs.size - 1)
+    and every pair in old pairs { pair[side] == gap[side] }
+  claim if is_valid { is_rest_of(line, old line, start + pairs.size) }
+  claim if is_valid {
+    every i, pair in pairs { pair[side] == sample_at(old line, start + i) }
+  }
+
+  claim every i, pair in pairs { pair[1 - side] == (old pairs)[i][1 - side] }
+
+  spec var done: Int = start
   while line.runs.first() is some(run) and run.end < start + pairs.size {
+    invariant if is_valid {
+      done <= start + pairs.size and is_rest_of(line, old line, done)
+    }
+
+    invariant if is_valid {
+      every i, pair in pairs {
+        pair[side] == if start + i < done { sample_at(old line, start + i) } else { gap[side] }
+      }
+    }
+
+    invariant every i, pair in pairs { pair[1 - side] == (old pairs)[i][1 - side] }
+
+    spec done = run.end + 1
     edit targets = pairs[run.start - start..run.end - start]
     for i, sample in line.samples[run.first..run.first + targets.size] { targets[i][side] = sample }
     line.runs = line.runs[1..]
