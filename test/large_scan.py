@@ -89,12 +89,16 @@ def check_view(options, point_at):
     run("draw", "-o", "view.png", *options)
     width, height, [frame] = read_png("view.png")
     assert (width, height) == (SIDE, SIDE)
+    check_columns(frame, width, 0, 0, SIDE, point_at)
+
+
+def check_columns(frame, width, left, top, slices, point_at):
     rng, lit = random.Random(2), 0
     for _ in range(100):
         x, y = rng.randrange(SIDE), rng.randrange(SIDE)
-        expected = plain_blend(point_at(x, y, depth) for depth in range(SIDE))
-        drawn = color_at(frame, width, x, y)
-        assert all(abs(a - b) < 1 for a, b in zip(drawn, expected)), (options, x, y, drawn, expected)
+        expected = plain_blend(point_at(x, y, depth) for depth in range(slices))
+        drawn = color_at(frame, width, left + x, top + y)
+        assert all(abs(a - b) < 1 for a, b in zip(drawn, expected)), (x, y, drawn, expected)
         lit += any(drawn)
     assert lit >= 10
 
@@ -136,3 +140,23 @@ for number in (3, 11, 20, 28):
     # On the wider canvas, a row may have one more step, back to black.
     assert len(alone) == len(together) > SIDE // 2
     assert all(b.startswith(a) and len(b) <= len(a) + 5 for a, b in zip(alone, together)), number
+
+# Along an axis, the streamed picture and the grouped frame are both the blend of each column.
+run("draw", "-o", "view.png")
+run("turntable", "-o", "spin")
+for path in ("view.png", "spin/frame-000.png"):
+    width, height, [frame] = read_png(path)
+
+    # The haze fills the block, so its corner is the first pixel that isn't black.
+    pixels = ((x, y) for y in range(height) for x in range(width))
+    left, top = next(pixel for pixel in pixels if any(color_at(frame, width, *pixel)))
+    check_columns(frame, width, left, top, 40, lambda x, y, depth: (x, y, 13 * depth))
+
+# Cores come upon these two damaged slices in any order, and the survey reads neither.
+for z in (13 * 3, 13 * 39):
+    os.truncate(f"scan/{z}.pgm", SIDE * SIDE)
+for command in ("draw", "turntable"):
+    words = [os.environ["PROGRAM"], command, "scan", "table", "-o", "refused", "--turn", "180"]
+    result = subprocess.run(words, capture_output=True, text=True)
+    assert result.stderr == "fossil: 39.pgm: it ends before its last sample\n", result
+    assert result.returncode == 1 and not os.path.exists("refused")
