@@ -167,7 +167,6 @@ inline fn list_byte(
   places = set_bits[byte]
   add_to_each(places, first, edit sources[count..count + 8])
   add_to_each(places, start, edit targets[count..count + 8])
-  prove sources[..count] == (old sources)[..count] and targets[..count] == (old targets)[..count]
   prove every at: Int {
     listed_on(at, sources[..count + byte.count_ones()], targets[..count + byte.count_ones()])
       == listed_on(at, sources[..count], targets[..count]) + square_on(at, byte, first, start)

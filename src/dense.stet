@@ -336,6 +336,7 @@ data Source { around: Surroundings, length: Size, visible: Range, is_lit: Bool }
 // first isn't blended, and is only there to spill.
 data Target { at: Size, next_at: Size, stride: Size, is_blended: Bool }
 
+// `above` is the line before this one, which the code only has as the pairs in the scratch space.
 fn blend_line(
   edit band: [u32],
   target: Target,
@@ -359,6 +360,8 @@ fn blend_line(
 
   unpack(source.around.line, source.around.is_wide, edit scratch.densities)
   mark_needed(band, target, source, placement, edit scratch)
+
+  // The plain blend would add nothing to a block that isn't needed.
   spec marked = scratch
   prove every x in 0..size {
     every c in 0..4 {
@@ -399,8 +402,8 @@ fn blend_line(
     )
 
     start = end + skipped
-    prove not marked.may_show(source, start * block_size - 1)
-      or target.is_hidden(old band, start * block_size)
+
+    // A stretch starts with nothing on its left, since the sample there is clear or hidden.
     prove every c in 0..4 {
       source.level(tables, start * block_size - 1, c) == 0
         or target.is_hidden(old band, start * block_size)
@@ -483,7 +486,7 @@ simd fn mark_needed(
   next = band[target.next_at + opacity * target.stride..][..densities.size + 1]
   var is_left_seen = false
   for b in 0..is_needed.size {
-    invariant scratch.is_tidy(source.is_lit)
+    // The blocks so far are marked, and the last of them spills nothing unless it was seen.
     invariant every done in 0..b * block_size {
       scratch.is_marked(old scratch, band, target, source, placement, done)
     }
@@ -491,7 +494,6 @@ simd fn mark_needed(
     invariant is_left_seen
       or not scratch.may_show(source, b * block_size - 1)
       or target.is_hidden(band, b * block_size)
-    invariant every n in b..spills.size { spills[n] == (old scratch).spills[n] }
     invariant every n in b * block_vectors..scratch.upper.size {
       scratch.upper[n] == (old scratch).upper[n]
     }

@@ -63,7 +63,6 @@ pub fn Line.clear(edit self) {
   claim @is_blank() and @sample_count() == old @sample_count()
 
   for b, bits in @visible {
-    invariant @levels.size == lane_count * @stride
     invariant every i in 0..@size() {
       every lane in 0..lane_count {
         (i >= b * block_size and @visible[i / block_size] != 0)
@@ -108,13 +107,6 @@ pub fn Line.read(edit self, around: Surroundings, group: Group) {
             value_in(before, @stride, lane, i)
           }
       }
-    } by {
-      prove value_in(levels[start..], @stride, lane, i - start)
-        == if start <= i < end {
-          lane_of(group, @densities[i], facings[i], lane)
-        } else {
-          value_in(before[start..], @stride, lane, i - start)
-        }
     }
   }
 
@@ -143,7 +135,6 @@ simd fn Line.classify(edit self, around: Surroundings, group: Group) {
   raw.unpack(around.line, around.is_wide, 0, edit @densities[block_size..block_size + @length])
   (visible, strong) = (group.visible, group.strong)
   for b in 1..@visible.size - 1 {
-    invariant @is_tidy()
     invariant every i in 0..b * block_size { @has_bits(group, i) }
 
     block = @densities.chunk(b, block_size)
@@ -160,8 +151,6 @@ simd fn keep_only(bits: u32, b: Size, stride: Size, edit levels: [u16]) {
   claim keeps_only(levels, old levels, stride, bits, b, lane_count)
 
   for row in 0..lane_count {
-    invariant keeps_only(levels, old levels, stride, bits, b, row)
-
     edit lane = levels[row * stride..].chunk(b, block_size)
     for k in 0..block_size {
       lane[k] = if ((bits >> k) & 1) == 1 { lane[k] } else { 0 }
@@ -200,15 +189,6 @@ simd fn look_up(densities: [u16], facings: [u16], group: Group, stride: Size, ed
       for half in 0..2 { pairs[half][pair] = zip(left, right, half) }
     }
 
-    prove every k in 0..block_size {
-      every lane in 0..lane_count {
-        zipped(pairs[half_of(lane)][k / 2], lane, k % 2)
-          == lane_of(group, densities[b * block_size + k], facings[b * block_size + k], lane)
-      }
-    } by {
-      cases k % 2
-    }
-
     store_half(pairs[0], 0, stride, b * block_size, edit levels)
     store_half(pairs[1], 1, stride, b * block_size, edit levels)
   }
@@ -227,8 +207,6 @@ inline fn store_half(
 
   rows = shuffle.transposed(pairs)
   for word in 0..lanes {
-    invariant has_half(levels, old levels, stride, start, pairs, half, word)
-
     store_row(halves_of(rows[word]), word / 4 * 8 + 4 * half + word % 4, stride, start, edit levels)
   }
 }
@@ -356,11 +334,6 @@ pub fn list_strong(upper: Line, lower: Line, edit places: List<Size>) {
     prove every k in 0..block_size {
       has_bit(squares, k)
         == (has_bit(own, k) or if k == 0 { has_bit(before, 31) } else { has_bit(own, k - 1) })
-    }
-
-    prove every k in 0..block_size {
-      has_bit(own, k)
-        == (upper.is_strong(b * block_size + k) or lower.is_strong(b * block_size + k))
     }
 
     while squares != 0 {

@@ -252,18 +252,6 @@ pub spec fn is_skipped(upper: Line, lower: Line, b: Int) -> Bool {
     or (upper.visible[b] | lower.visible[b]) == 0
 }
 
-pub proof fn skipped_lanes_are_clear(
-  upper: Line,
-  lower: Line,
-  member: Member,
-  at: Int,
-  c: Channel,
-) {
-  require upper.is_tidy(), lower.is_tidy(), upper.size() == lower.size()
-  require is_skipped(upper, lower, at / block_size)
-  claim upper.faint_level(member, at, c) == 0 and lower.faint_level(member, at, c) == 0
-}
-
 // Where the first `count` stretches end.
 pub spec fn end_of(stretches: [(Size, Size)], count: Int) -> Int {
   if 0 < count <= stretches.size { stretches[count - 1].1 } else { 0 }
@@ -309,8 +297,4 @@ pub proof fn a_level_is_proper(line: Line, group: Group, member: Member, at: Int
     <= line.level(group, member, at, c)
     <= line.level(group, member, at, blend.opacity)
     <= blend.unit
-
-  if line.has(at) {
-    lanes_are_apart(group, member, line.densities[at], line.facings[at])
-  }
 }

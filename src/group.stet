@@ -170,8 +170,6 @@ fn lanes_of(by_slant: [List<Paint>]) -> List<Lanes> {
 
   var paints = List<Lanes>.filled(table_size, [0; lane_count])
   for slant, by_material in by_slant {
-    invariant are_packed(paints, by_slant[..slant])
-
     for number, paint in by_material {
       invariant every other in 0..table_size {
         every lane in 0..lane_count {

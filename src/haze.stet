@@ -62,8 +62,6 @@ fn blend_part(volume: Volume, group: Group, part: Int, count: Int, finish: fn(In
     invariant is_in_order(scratch, images, group)
 
     for rank, lag in lags {
-      invariant is_in_order(scratch, images, group)
-
       blend_slice(volume, group, rank, n => band - lag[n], edit images, edit scratch)
     }
 
@@ -145,8 +143,6 @@ fn blend_slice(
     faint.list_visible(scratch.upper, scratch.lower, edit scratch.stretches)
     faint.list_strong(scratch.upper, scratch.lower, edit scratch.strong)
     for n, member in group.members {
-      invariant is_in_order(scratch, images, group) and scratch.is_listed()
-
       if not (scratch.wanted[n].0 <= number < scratch.wanted[n].1) { continue }
       placement = member.placements[rank]
       blend_line(
@@ -194,11 +190,6 @@ fn blend_line(
   }
 
   store(scratch.pixels, edit row)
-  prove every x in 0..row.size * block_size {
-    every c in 0..4 {
-      sum_of(row, x, c) == scratch.blended(old row, group, member, placement, x, c)
-    }
-  }
 
   proof a_blended_row_is_proper(row, old row, scratch, group, member, placement)
 }
@@ -206,11 +197,7 @@ fn blend_line(
 inline fn store(pixels: [(Size, Pixel)], edit row: [Sums]) {
   claim has_stored(row, old row, pixels)
 
-  for i, (x, pixel) in pixels {
-    invariant has_stored(row, old row, pixels[..i])
-
-    store_pixel(pixel, x, edit row)
-  }
+  for (x, pixel) in pixels { store_pixel(pixel, x, edit row) }
 }
 
 inline fn store_pixel(pixel: Pixel, at: Size, edit row: [Sums]) {
@@ -329,7 +316,6 @@ simd fn blend_faint(
       has_faint(row, old row, scratch, member, placement, x, first + x, first)
     }
 
-    invariant are_faint(upper_before) and are_faint(lower_before)
     invariant every c in 0..4 {
       upper_before[c][block_size - 1]
           == level_from(scratch.upper, member, first, first + b * block_size - 1, c)

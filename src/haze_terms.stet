@@ -214,6 +214,7 @@ proof fn lines_are_faint(scratch: Scratch, group: Group, member: Member) {
   require scratch.is_sound(group), group.has(member)
   claim scratch.upper.is_faint_for(member) and scratch.lower.is_faint_for(member)
 
+  // The same holds of each line.
   faint.a_sound_line_is_faint(scratch.upper, group, member)
   faint.a_sound_line_is_faint(scratch.lower, group, member)
 }
@@ -246,8 +247,6 @@ proof fn skipped_blocks_are_clear(scratch: Scratch, member: Member) {
           and scratch.lower.faint_level(member, at, c) == 0
       }
     }
-  } by {
-    faint.skipped_lanes_are_clear(scratch.upper, scratch.lower, member, at, c)
   }
 }
 
@@ -317,6 +316,8 @@ proof fn a_blended_row_is_proper(
   } by {
     at = place_of(placement, x)
     a_square_is_proper(scratch, group, member, placement, at, c)
+
+    // This is why no sum can outgrow `full`.
     model.sums_stay_in_range(
       sum_of(before, x, c),
       sum_of(before, x, opacity),

@@ -214,8 +214,6 @@ inline fn move_runs(edit line: Line, side: Int, start: Size, edit pairs: [Pair])
       }
     }
 
-    invariant every i, pair in pairs { pair[1 - side] == (old pairs)[i][1 - side] }
-
     spec done = run.end + 1
     edit targets = pairs[run.start - start..run.end - start]
     for i, sample in line.samples[run.first..run.first + targets.size] { targets[i][side] = sample }

@@ -35,9 +35,7 @@ pub fn Legend.new(by_density: [Material]) -> Legend {
   claim is_numbering_of(by_density, result.numbers, result.materials)
 
   var materials = List<Material>(), numbers = List<u16>()
-  for density, material in by_density {
-    invariant is_numbering_of(by_density[..density], numbers, materials)
-
+  for material in by_density {
     if not (materials.last() is some(last) and look_alike(last, material)) {
       materials.push(material)
     }

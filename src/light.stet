@@ -88,7 +88,6 @@ pub simd fn Surroundings.fill(self, at: Size, edit out: [u16]) {
   var i = if from > 0 { 0 } else { to }
   prove every j in from..to { out[j] == @facing_at(at + j) }
   while i < out.size {
-    invariant i == 0 or i >= to
     invariant every j in 0..out.size {
       if j < i or from <= j < to { out[j] == @facing_at(at + j) }
     }
@@ -130,8 +129,6 @@ inline fn fill_between(x: Neighbors, y: Neighbors, z: Neighbors, is_wide: Bool, 
   size = if is_wide { 2 * out.size } else { out.size }
   (xs, ys, zs) = (x.part(0, size), y.part(0, size), z.part(0, size))
   for n in 0..out.size / lanes {
-    invariant every i in 0..n * lanes { out[i] == facing_between(x, y, z, is_wide, i) }
-
     at = n * lanes
     facings = facings_of(xs.change(at, is_wide), ys.change(at, is_wide), zs.change(at, is_wide))
     raw.store(facings, edit out[at..at + lanes])

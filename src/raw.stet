@@ -120,7 +120,6 @@ pub inline fn find_near(bytes: [u8], is_wide: Bool, from: Size, range: Range) ->
 
   while at < bytes.size and not (low <= bytes[at] <= high) {
     invariant from <= at >> shift and at <= bytes.size and (not is_wide or at % 2 == 0)
-    invariant every i in from..at >> shift { not range.has(density_at(bytes, is_wide, i)) }
 
     at += 1 + shift
   }

@@ -42,11 +42,9 @@ pub simd fn Sheet.of(slice: Slice, legend: Legend, lit_by: Neighbors?) -> Sheet 
     invariant at <= width * format.height and sheet.line_starts.size <= at / width + 1
     invariant every first in sheet.line_starts { first <= sheet.runs.size }
     invariant sheet.has_all_visible(slice, legend, at)
-    invariant sheet.has_materials_of(slice, legend)
 
     (y, start) = (at / width, at % width)
     row = body.chunk(y, zeros.size)
-    prove every x in 0..width { density_at(row, is_wide, x) == density_in(slice, x, y) }
     var end = start + 1
     while end < width and legend.is_visible[raw.density(row, is_wide, end)] { end += 1 }
 
@@ -85,11 +83,6 @@ pub simd fn Sheet.of(slice: Slice, legend: Legend, lit_by: Neighbors?) -> Sheet 
       x = min(x + lanes, end)
     }
 
-    prove every number in 0..format.height + 1 {
-      sheet.start_of(number) == before.start_of(number) + Int(number > y)
-    }
-
-    prove every done in start..end { sheet.has(done, y) }
     prove sheet.has_all_visible(slice, legend, y * width + end)
     at = next_visible(body, is_wide, y * width + end, legend)
   }

@@ -66,8 +66,6 @@ pub fn Rows.finish_above(edit self, end: Int, finish: fn([Sums])) {
   claim @are_proper()
 
   while @next < min(end, @bottom) {
-    invariant @are_proper()
-
     edit row = @row(@next)
     finish(row)
     row.fill(empty)
