@@ -98,6 +98,19 @@ test "a large hazy scan with a damaged slice is refused too, and nothing is draw
   })
 }
 
+test "a hazy 16-bit turntable is drawn with a table that fades over every density" with scenarios {
+  set_time_limit(120s)
+  with_tool(() => {
+    write_file("table", "0 0\n65535 0.04\n")
+    for z in 0..32 {
+      write_file("wide/{z}.pgm", "P5 32 32 65535 " + "#(".repeat(1024))
+    }
+
+    expect run_command("turntable wide table -o spin -n 12") == CommandResult {}
+    expect read_file_bytes("spin/frame-011.png") is not none
+  })
+}
+
 test "a picture never replaces an input" with scenarios {
   with_tool(() => {
     for out in ["table", "./table", "scan/s9.pgm", "scan/s11.pgm"] {
