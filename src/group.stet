@@ -166,6 +166,14 @@ pub fn Group.new(views: [View], legend: Legend, is_lit: Bool) -> Group {
 }
 
 fn lanes_of(by_slant: [List<Paint>]) -> List<Lanes> {
+  // There's room for every paint, whatever the table.
+  proved require by_slant.size <= lane_count / 4
+  proved require every by_material in by_slant { by_material.size <= table_size }
+  proved require every by_material in by_slant {
+    every paint in by_material { blend.is_proper(paint) }
+  }
+
+  claim never panics
   claim result.size == table_size and are_packed(result, by_slant)
 
   var paints = List<Lanes>.filled(table_size, [0; lane_count])

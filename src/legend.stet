@@ -11,6 +11,7 @@ pub type Legend {
 }
   // Every density has a material, and only a transparent one is skipped, by either test.
   claim @is_visible.size == @numbers.size and @numbers.size <= 1 << 16
+  claim @materials.size <= @numbers.size
   claim every density, number in @numbers {
     number < @materials.size and @is_visible[density] == (@materials[number].opacity != 0)
   }

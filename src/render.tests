@@ -105,6 +105,17 @@ test "a large block's turntable is the plain one, in each way" (turn: i8, tilt: 
     == fixtures.straightened(plain.sheared_image(grid, views[n]), views[n], canvas)
 }
 
+test "a block is drawn in each way, however many of its densities look different" {
+  set_time_limit(120s)
+  count = each(2, 256, 257, 65_535, 65_536)
+  materials = List.filled_by(count, n => {
+    Material { color: [u8(n % 256), u8(n / 256), 255], opacity: u32(20_000 + n) }
+  })
+
+  grid = Grid.filled_by([3, 3, 3], materials, at => u16(at.sum() * (count - 1) / 6))
+  expect_blend_of_columns(Grid { ..grid, is_lit: each(false, true) }, :right_side)
+}
+
 test "transparent rock looks like nothing, whatever its color" (
   turn: Turn,
   tilt: Tilt,
