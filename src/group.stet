@@ -150,12 +150,13 @@ pub fn Group.new(views: [View], legend: Legend, is_lit: Bool) -> Group {
     shade_lane: lane_count - 1 - n,
   })
 
-  // One more material, which is clear, is for the densities that the scan can't have.
-  strong_paints = steps.map(step => palette.paints_of(legend.materials, step) + [blend.clear])
+  // A density that the scan can't have gets the first spare number, whose lanes are clear.
   numbers = List.filled_by(
     table_size,
     density => legend.numbers.get(density) else u16(legend.materials.size),
   )
+
+  strong_paints = steps.map(step => palette.paints_of(legend.materials, step))
   is_strong = List.filled_by(legend.materials.size, number => {
     strong_paints.any(paints => paints[number][opacity] > max_faint)
   })
