@@ -26,6 +26,8 @@ expect_text bone.png IHDR
 
 expect_exit 1 "$PROGRAM" draw missing table -o bone.png
 expect_text err 'no such file or folder'
+expect_exit 1 "$PROGRAM" draw mistyped/block/scan table -o bone.png
+expect_text err 'no such file or folder'
 
 ln -s scan/1.pgm link.png
 expect_exit 2 "$PROGRAM" draw scan table -o link.png
