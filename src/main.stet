@@ -206,6 +206,9 @@ fn run(command: Command) {
   // Nothing is saved from a scan or a table that was refused.
   claim before io.save_with(_, _, _) { transfer.parse returned _ and render.turntable returned _ }
 
+  // An output is only compared with inputs that have opened, so it isn't blamed for their faults.
+  claim before check_output(_, _) { transfer.parse returned _ and Scan.open returned _ }
+
   match command {
     :draw(scan, table, options) => {
       inputs = Inputs { scan: scan.path(), table: table.path(), is_lit: options.light }

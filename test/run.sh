@@ -29,6 +29,16 @@ expect_text err 'no such file or folder'
 expect_exit 1 "$PROGRAM" draw mistyped/block/scan table -o bone.png
 expect_text err 'no such file or folder'
 
+# However an input's path leads nowhere, it's the input that's refused.
+ln -s loop loop
+ln -s nowhere dangling
+for command in draw turntable; do
+  for path in a/b/c a/../scan table/a loop dangling; do
+    expect_exit 1 "$PROGRAM" "$command" "$path" table -o refused
+    expect_exit 1 "$PROGRAM" "$command" scan "$path" -o refused
+  done
+done
+
 ln -s scan/1.pgm link.png
 expect_exit 2 "$PROGRAM" draw scan table -o link.png
 expect_text scan/1.pgm 'P5 2 1 255 ax'
