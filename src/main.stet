@@ -69,13 +69,9 @@ fn read_table(path: Path) -> Table {
   }
 }
 
-// Draws the block from evenly spaced angles around a full turn.
-fn draw_frames(inputs: Inputs, turn: Turn, tilt: Tilt, count: FrameCount) -> List<Frame> {
-  lookup = read_table(inputs.table)
-  (drawing, highest) = {
-    scan = Scan.open(inputs.scan, inputs.is_lit, max_density => lookup.materials(max_density))
-    (render.turntable(scan, turn, tilt, count), scan.format.max_density)
-  } catch e {
+// Puts whatever goes wrong with the scan in the user's words.
+fn reading_scan<T>(work: fn() -> T fails io.Error | stack.Problem) -> T {
+  work() catch e {
     fail Failure.bad_input(match e {
       io.Error(reason) => reason.unquoted()
       stack.Problem(:no_slices) => "the scan's folder has no .pgm files"
@@ -84,8 +80,18 @@ fn draw_frames(inputs: Inputs, turn: Turn, tilt: Tilt, count: FrameCount) -> Lis
         "{name}: its size or maximum density differs from {first}'s"
     })
   }
+}
 
+fn Inputs.open(self) -> Scan {
+  lookup = read_table(@table)
+  reading_scan(() => Scan.open(@scan, @is_lit, max_density => lookup.materials(max_density)))
+}
+
+// Draws the block from evenly spaced angles around a full turn.
+fn draw_frames(scan: Scan, turn: Turn, tilt: Tilt, count: FrameCount) -> List<Frame> {
+  drawing = reading_scan(() => render.turntable(scan, turn, tilt, count))
   if drawing.is_all_hidden {
+    highest = scan.format.max_density
     Log.line("fossil: the table hides every sample. This scan's densities are from 0 to {highest}")
   }
 
@@ -119,16 +125,18 @@ fn save_picture(path: Path, inputs: Inputs, fill: fn(fn([u8]) fails io.Error) fa
 }
 
 fn draw_one(inputs: Inputs, turn: Turn, tilt: Tilt, out: Path) {
+  scan = inputs.open()
   check_output(out, inputs)
-  frames = draw_frames(inputs, turn, tilt, 1)
+  frames = draw_frames(scan, turn, tilt, 1)
   save_picture(out, inputs, add => add(png.still(frames[0])))
 }
 
 fn draw_turntable(inputs: Inputs, turn: Turn, tilt: Tilt, count: FrameCount, folder: Path) {
+  scan = inputs.open()
   check_output(folder, inputs)
   names = frame_names(count)
   check_for_old_frames(folder, names)
-  frames = draw_frames(inputs, turn, tilt, count)
+  frames = draw_frames(scan, turn, tilt, count)
   io.make_folders(folder) catch e { fail Failure.write_failed(e.unquoted()) }
 
   // The animation goes first, since it takes the longest.
