@@ -27,3 +27,7 @@ test "opacities and colors have to be in range" {
   expect parse("5 {each("1.01", "-0.1", "nan", "inf", "half")}") fails :at_line(1, :bad_opacity)
   expect parse("5 1 0 0 {each("256", "-1", "red")}") fails :at_line(1, :bad_color)
 }
+
+test "a comment ends with its line, even if that's just a carriage return" {
+  expect parse("97 0.1  # Rock\r120 1  # Bone\r").material(120).opacity == unit
+}
