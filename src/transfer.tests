@@ -31,3 +31,25 @@ test "opacities and colors have to be in range" {
 test "a comment ends with its line, even if that's just a carriage return" {
   expect parse("97 0.1  # Rock\r120 1  # Bone\r").material(120).opacity == unit
 }
+
+table Ending | text: Str {
+  lf         | "\n"
+  cr_lf      | "\r\n"
+  cr         | "\r"
+}
+
+data WrittenLine { material: Material, has_comment: Bool, ending: Ending }
+
+test "every line of a table is read and counted" (first: WrittenLine, rest: List<WrittenLine>) {
+  var text = "", points = List<Point>()
+  for density, line in [first] + rest {
+    [red, green, blue] = line.material.color
+    text.add("{density} {F64(line.material.opacity) / F64(unit)} {red} {green} {blue}")
+    if line.has_comment { text.add("  # A note") }
+    text.add(line.ending.text)
+    points.push(Point { density: u16(density), material: line.material })
+  }
+
+  expect parse(text).points == points
+  expect parse(text + "bone") fails :at_line(number, :bad_fields) and number == points.size + 1
+}
