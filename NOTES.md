@@ -25,6 +25,7 @@ SPEC.md is silent on these, so the program does what follows each one.
 - If two axes are equally close to the viewing direction, z comes before y, and y before x.
 - A pixel is opaque once less than 1/1024 of the light gets through it. That's part of the blend, and
   is the same with or without skipping.
+- A table's lines may end with LF, CR LF or just CR.
 - Opacities are kept in steps of 2^-21, so one below about 0.0000002 is transparent.
 - A slanting view makes up for the longer way between slices, so haze is as thick from every side.
 - Files in a scan's folder that are hidden or don't end in .pgm are ignored. The numbers in names

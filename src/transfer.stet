@@ -25,7 +25,7 @@ const white: Color = [255; 3]
 
 pub fn parse(text: Str) -> Table {
   var points = List<Point>()
-  for index, line in text.trim_prefix("\u{feff}").lines() {
+  for index, line in text.replace("\r\n", "\n").replace("\r", "\n").lines() {
     (content, _) = line.cut('#')
     if content.is_blank() { continue }
     point = parse_point(content.words().list()) catch mistake {
