@@ -42,7 +42,7 @@ test "says so if the table hides everything" with scenarios {
   with_tool(() => {
     write_file("table", "1000 0\n2000 1\n")
     expect run_command("draw scan table -o a.png")
-      == refusal(0, "the table hides every sample. This scan's densities are from 0 to 255")
+      == refusal(0, "the table hides every sample. This scan's densities are from 97 to 120")
   })
 }
 
