@@ -46,6 +46,19 @@ test "says so if the table hides everything" with scenarios {
   })
 }
 
+test "that warning gives any scan's lowest and highest densities" (is_lit: Bool) with scenarios {
+  grid = fixtures.any_grid()
+  densities = grid.densities.sorted()
+  range = "from {densities[0]} to {densities[densities.size - 1]}"
+  with_tool(() => {
+    write_file("table", "0 0\n")
+    for z, file in grid.files() { write_file("any/{z}.pgm", file) }
+    flag = if is_lit { "--light" } else { "" }
+    expect run_command("draw any table -o a.png {flag}")
+      == refusal(0, "the table hides every sample. This scan's densities are {range}")
+  })
+}
+
 test "a damaged scan or table is refused, and nothing is drawn" with scenarios {
   with_tool(() => {
     command = "draw scan table -o a.png"
