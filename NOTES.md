@@ -31,7 +31,8 @@ SPEC.md is silent on these, so the program does what follows each one.
 - Files in a scan's folder that are hidden or don't end in .pgm are ignored. The numbers in names
   only set the order, so a gap in them isn't noticed, and a minus sign or a point is just text.
 - A slice that's a symbolic link to a file outside the scan's folder is refused.
-- If the table hides every sample, the picture is black, and a warning says so.
+- If the table hides every sample, the picture is black, and a warning gives the lowest and the
+  highest density in the scan.
 - `draw` makes a picture that just holds the block. A turntable's frames all have the size that
   holds it from each of their angles, and play at 12 a second.
 - `--out` can't be the table, or be in the scan's folder. Pictures from an earlier run are replaced,

@@ -5,6 +5,7 @@ import io
 import system
 import ./pgm
 import ./png { Frame }
+import ./raw { Range }
 import ./render { FrameCount }
 import ./sample { Specimen }
 import ./stack { Scan }
@@ -91,8 +92,8 @@ fn Inputs.open(self) -> Scan {
 fn draw_frames(scan: Scan, turn: Turn, tilt: Tilt, count: FrameCount) -> List<Frame> {
   drawing = reading_scan(() => render.turntable(scan, turn, tilt, count))
   if drawing.is_all_hidden {
-    highest = scan.format.max_density
-    Log.line("fossil: the table hides every sample. This scan's densities are from 0 to {highest}")
+    Range { low, high } = reading_scan(() => scan.density_range())
+    Log.line("fossil: the table hides every sample. This scan's densities are from {low} to {high}")
   }
 
   take drawing.frames

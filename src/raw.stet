@@ -89,6 +89,21 @@ pub data Range { low: u16, high: u16 }
 
 pub spec fn Range.has(self, density: Int) -> Bool { @low <= density <= @high }
 
+// Returns the smallest range that has all of these densities.
+pub simd fn range_in(bytes: [u8], is_wide: Bool) -> Range {
+  var low = u16.max_value(), high: u16 = 0
+  for at in 0..bytes.size >> Int(is_wide) {
+    found = density(bytes, is_wide, at)
+    (low, high) = (min(low, found), max(high, found))
+  }
+
+  Range { low, high }
+}
+
+pub fn Range.union(self, other: Range) -> Range {
+  Range { low: min(@low, other.low), high: max(@high, other.high) }
+}
+
 // Returns a bit for each density of a block, which is set if it's in the range.
 pub inline fn Range.mask(self, block: [u16]) -> u32 {
   require block.size == block_size

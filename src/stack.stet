@@ -47,6 +47,17 @@ pub fn Scan.check(self) {
   for z in 0..@names.size { spare = @slice(z, spare.take()) }
 }
 
+// Reads every slice, to find the lowest and the highest density.
+pub fn Scan.density_range(self) -> raw.Range {
+  ranges = cores.map(List.filled_by(@names.size, z => z), z => {
+    raw.range_in(@slice(z).body(), @format.is_wide())
+  })
+
+  var whole = ranges[0]
+  for range in ranges { whole = whole.union(range) }
+  whole
+}
+
 const surveyed_slices = 8
 const surveyed_per_slice = 2000
 
