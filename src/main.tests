@@ -82,6 +82,18 @@ test "a damaged scan or table is refused, and nothing is drawn" with scenarios {
   })
 }
 
+test "warns if a slice is missing from the middle of the stack" with scenarios {
+  with_tool(() => {
+    write_file("scan/s12.pgm", "P5 3 1 255 aaa")
+    expect run_command("draw scan table -o a.png") == refusal(
+      0,
+      "s9.pgm, s10.pgm and s12.pgm aren't evenly numbered, so a slice may be missing or misplaced",
+    )
+
+    expect read_file_bytes("a.png") == row_of([[0, 0, 0], [100, 0, 50], [0, 0, 100]])
+  })
+}
+
 test "the first bad slice is named, whichever way the scan is read" with scenarios {
   with_tool(() => {
     for z in 0..40 {
