@@ -1,4 +1,5 @@
 // These tests run the real main on a simulated machine.
+import sim
 import server/scenarios { CommandResult, read_file, read_file_bytes, run_command, write_file }
 import ./plain
 import ./view { View }
@@ -91,6 +92,39 @@ test "warns if a slice is missing from the middle of the stack" with scenarios {
     )
 
     expect read_file_bytes("a.png") == row_of([[0, 0, 0], [100, 0, 50], [0, 0, 100]])
+  })
+}
+
+// What can make a folder's names differ from the block's slices in order.
+type Mishap = lost | copied | stray | signed | fractional
+
+test "warns of any mishap to the slices' names, and only then" (first: u16, mishap: Mishap?)
+    with scenarios {
+  (count, step, digits) = (4 + Sim.below(9), 1 + Sim.below(20), Sim.below(8))
+  var names = List.filled_by(count, z => match mishap {
+    some(:signed) => "z{(z - count / 2) * step}"
+    some(:fractional) => "z{F64(first + z) / 4.0}"
+    else => "block7-{(first + z * step).zero_pad(digits)}-16bit"
+  })
+
+  middle = 1 + Sim.below(count - 2)
+  match mishap {
+    some(:lost) => _ = names.remove(middle)
+    some(:copied) => names.push("{names[Sim.below(count)]} (copy)")
+    some(:stray) => names.push("preview")
+    else => {}
+  }
+
+  command = sim.one_of(["draw any table -o a.png", "turntable any table -o spin -n 1"])
+  with_tool(() => {
+    for name in names { write_file("any/{name}.pgm", "P5 1 1 255 x") }
+    drawn = run_command(command)
+    expect drawn.exit_code == 0
+    if mishap is none {
+      expect drawn.stderr == ""
+    } else {
+      expect drawn.stderr.ends_with("so a slice may be missing or misplaced\n")
+    }
   })
 }
 
