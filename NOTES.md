@@ -10,6 +10,12 @@ SPEC.md is silent on these, so the program does what follows each one.
 - **Which way does the stack run?** The first slice is the front of the block, seen as it's stored.
   If a scanner numbers its slices from the back, the pictures are mirrored, and a left bone looks
   like a right one.
+- **Should a scan whose slices aren't evenly numbered be refused?** It's drawn, with a warning, since
+  a scanner may just name its files that way. If a slice was lost, the block looks shorter than it is.
+  Slices lost from either end of the stack aren't noticed at all.
+- **Do any scanners name slices by position, as in z-1.5.pgm?** A minus sign or a point is just text,
+  so those can be stacked out of order, with that warning. If all the positions are negative, the
+  stack may just be reversed, with none.
 
 ## Rules that must always hold
 1. Skipping runs never changes a pixel.
@@ -28,8 +34,9 @@ SPEC.md is silent on these, so the program does what follows each one.
 - A table's lines may end with LF, CR LF or just CR.
 - Opacities are kept in steps of 2^-21, so one below about 0.0000002 is transparent.
 - A slanting view makes up for the longer way between slices, so haze is as thick from every side.
-- Files in a scan's folder that are hidden or don't end in .pgm are ignored. The numbers in names
-  only set the order, so a gap in them isn't noticed, and a minus sign or a point is just text.
+- Files in a scan's folder that are hidden or don't end in .pgm are ignored.
+- Slices are evenly numbered if their names differ only in their numbers, by the same step each time.
+  The warning names the first three in a row that aren't.
 - A slice that's a symbolic link to a file outside the scan's folder is refused.
 - If the table hides every sample, the picture is black, and a warning gives the lowest and the
   highest density in the scan.

@@ -91,6 +91,12 @@ fn Inputs.open(self) -> Scan {
 // Draws the block from evenly spaced angles around a full turn.
 fn draw_frames(scan: Scan, turn: Turn, tilt: Tilt, count: FrameCount) -> List<Frame> {
   drawing = reading_scan(() => render.turntable(scan, turn, tilt, count))
+  if scan.uneven_names() is some([a, b, c]) {
+    Log.line(
+      "fossil: {a}, {b} and {c} aren't evenly numbered, so a slice may be missing or misplaced"
+    )
+  }
+
   if drawing.is_all_hidden {
     Range { low, high } = reading_scan(() => scan.density_range())
     Log.line("fossil: the table hides every sample. This scan's densities are from {low} to {high}")

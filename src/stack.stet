@@ -218,3 +218,36 @@ expect slice_names(["._s1.pgm", "S3.PGM", "notes.txt", "s010.pgm", "s100.pgm", "
   == ["s2.pgm", "S3.PGM", "s9.pgm", "s010.pgm", "s100.pgm"]
 
 expect slice_names(["é10-1.pgm", "é9-10.pgm", "é9-2.pgm"]) == ["é9-2.pgm", "é9-10.pgm", "é10-1.pgm"]
+
+// Returns the first three names in a row that aren't evenly numbered.
+pub fn Scan.uneven_names(self) -> [Text]? {
+  for z in 2..@names.size {
+    if not are_evenly_numbered(@names[z - 2], @names[z - 1], @names[z]) {
+      return @names[z - 2..z + 1]
+    }
+  }
+
+  none
+}
+
+// They should differ only in their numbers, and by the same step each time.
+fn are_evenly_numbered(a: Str, b: Str, c: Str) -> Bool {
+  steps_between(a, b) is some(steps) and steps_between(b, c) == steps
+}
+
+fn steps_between(name: Str, next: Str) -> List<Int>? {
+  (from, to) = (numbers_in(name), numbers_in(next))
+  if without_numbers(name) != without_numbers(next) or from.size != to.size { return none }
+  List.filled_by(from.size, i => to[i] - from[i])
+}
+
+// A number that's too long for an Int is an id and not a count, so it's left out.
+fn numbers_in(name: Str) -> List<Int> {
+  name.bytes.chunks_by(byte => byte.is_digit()).filter_map(part => part.to_int())
+}
+
+fn without_numbers(name: Str) -> Text { name.lower_ascii().split_in(digits).join("") }
+
+expect are_evenly_numbered("é9.pgm", "é010.PGM", "é11.pgm")
+expect not are_evenly_numbered("dark0.pgm", "s1.pgm", "s2.pgm")
+expect numbers_in("1.2.99999999999999999999-7.pgm") == [1, 2, 7]
