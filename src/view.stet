@@ -176,6 +176,11 @@ pub fn View.placements_by(self, first: vectors.Axis, second: vectors.Axis) -> Li
     placement.slice == if @runs_down(@axis.index) { result.size - 1 - rank } else { rank }
   }
 
+  // Nothing slides along an axis, whichever way the lines run.
+  claim if @direction[first] == 0 and @direction[second] == 0 {
+    every placement in result { placement.is_still() }
+  }
+
   (along, stacked) = (@shear(first), @shear(second))
   List.filled_by(@slice_count(), rank => {
     slice = @slice_from_front(rank)
