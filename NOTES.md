@@ -16,6 +16,11 @@ SPEC.md is silent on these, so the program does what follows each one.
 - **Do any scanners name slices by position, as in z-1.5.pgm?** A minus sign or a point is just text,
   so those can be stacked out of order, with that warning. If all the positions are negative, the
   stack may just be reversed, with none.
+- **Must bone that's one sample thick hide all that's behind it?** At a slant, such a plate can let up
+  to a quarter of it through, in stripes, since each pixel mixes neighboring samples. A plate of two
+  doesn't. Sliding the slices by whole pixels would stop that, but would make edges jagged.
+- **Are scans ever folders of links?** A slice that's a symbolic link to a file outside the scan's
+  folder is refused. Allowing it would let a scan make the program read any file.
 
 ## Rules that must always hold
 1. Skipping runs never changes a pixel.
@@ -23,8 +28,8 @@ SPEC.md is silent on these, so the program does what follows each one.
 3. A view straight along an axis equals the plain front-to-back blend of each column of samples.
    With `--light`, those are the shaded samples.
 4. Rock that the table makes transparent never shows, and never hides the bone.
-5. Bone is drawn where it lies: at any angle it's in its place, nearer bone covers farther bone, and
-   nothing is mirrored or cut off.
+5. Bone is drawn where it lies: at any angle it's in its place, nearer bone covers farther bone (but see
+   the question on thin bone), and nothing is mirrored or cut off.
 6. A damaged scan or table is refused, and not drawn. Drawing never changes the scan or the table.
 
 ## Other rules
@@ -37,7 +42,6 @@ SPEC.md is silent on these, so the program does what follows each one.
 - Files in a scan's folder that are hidden or don't end in .pgm are ignored.
 - Slices are evenly numbered if their names differ only in their numbers, by the same step each time.
   The warning names the first three in a row that aren't.
-- A slice that's a symbolic link to a file outside the scan's folder is refused.
 - If the table hides every sample, the picture is black, and a warning gives the lowest and the
   highest density in the scan.
 - `draw` makes a picture that just holds the block. A turntable's frames all have the size that
