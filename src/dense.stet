@@ -427,6 +427,7 @@ fn blend_line(
       light_up(scratch.facings[from..to], tables.shades, edit scratch.shades[from..to])
     }
 
+    // The stretch's levels are those of the scan's own samples.
     prove every x in start * block_size..end * block_size {
       every c in 0..4 {
         scratch.level(tables.paints, start * block_size, source.length, x, c)

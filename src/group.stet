@@ -180,6 +180,7 @@ fn lanes_of(by_slant: [List<Paint>]) -> List<Lanes> {
   var paints = List<Lanes>.filled(table_size, [0; lane_count])
   for slant, by_material in by_slant {
     for number, paint in by_material {
+      // The paints so far are packed, and all the other lanes are clear.
       invariant every other in 0..table_size {
         every lane in 0..lane_count {
           paints[other][lane]

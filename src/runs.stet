@@ -53,6 +53,7 @@ pub simd fn Sheet.of(slice: Slice, legend: Legend, lit_by: Neighbors?) -> Sheet 
     sheet.runs.push(Run { start: u32(start), end: u32(end), first: sheet.samples.size })
     var x = start
     while x < end {
+      // The run's samples before x have been added.
       invariant start <= x <= end
         and has_added(sheet.samples, before.samples, slice, legend, y, start, x)
 
