@@ -1,4 +1,5 @@
 // These tests run the real main on a simulated machine.
+import file_details
 import sim
 import server/scenarios { CommandResult, read_file, read_file_bytes, run_command, write_file }
 import ./plain
@@ -26,6 +27,16 @@ fn row_of(pixels: List<Color>) -> List<u8> {
 
 fn refusal(exit_code: u8, message: Str) -> CommandResult {
   CommandResult { exit_code, stderr: "fossil: {message}\n" }
+}
+
+fn make_link(target: Str, at: Str) {
+  scenarios.main_host().run_function(() => {
+    file_details.make_symlink(system.any_path(target), system.any_path(at))
+  })
+}
+
+fn names_in(folder: Path) -> List<Text> {
+  scenarios.main_host().run_function(() => io.list_names(folder))
 }
 
 test "draws a block from the front, the back and the side" with scenarios {
@@ -218,6 +229,43 @@ test "a turntable isn't mixed up with an earlier one, or with its inputs" with s
     write_file("spin/turntable.png", lookup)
     expect run_command("turntable scan spin/turntable.png -o spin") == is_input
     expect read_file("spin/turntable.png") == lookup
+  })
+}
+
+const is_link = "it's a symbolic link, so remove it or choose another --out"
+const is_table = "it's the table, so move it or choose another --out"
+
+test "a turntable that would replace its table saves nothing" with scenarios {
+  (name, count) = each(("frame-002.png", 4), ("turntable.png", 2))
+  with_tool(() => {
+    write_file("spin/{name}", "0 1\n")
+    refused = run_command("turntable scan spin/{name} -n {count} -o spin")
+    expect names_in("spin") == [name] and read_file("spin/{name}") == "0 1\n"
+    expect refused == refusal(2, "spin/{name}: {is_table}")
+
+    // With another table, it's just an old picture.
+    expect run_command("turntable scan table -n 3 -o spin") == CommandResult {}
+  })
+}
+
+test "a turntable that would write to a link saves nothing" with scenarios {
+  target = each("gone.png", "../gone.png", "frame-000.png", "../scan/notes.txt")
+  with_tool(() => {
+    write_file("spin/frame-000.png", "old")
+    make_link(target, "spin/frame-002.png")
+    refused = run_command("turntable scan table -n 4 -o spin")
+    expect names_in("spin") == ["frame-000.png", "frame-002.png"]
+    expect read_file("spin/frame-000.png") == "old"
+    expect refused == refusal(2, "spin/frame-002.png: {is_link}")
+  })
+}
+
+test "the table and links may be among a turntable's other files" with scenarios {
+  with_tool(() => {
+    write_file("spin/t.txt", "0 1\n")
+    make_link("../gone.png", "spin/latest.png")
+    expect run_command("turntable scan spin/t.txt -n 2 -o spin") == CommandResult {}
+    expect read_file("spin/t.txt") == "0 1\n"
   })
 }
 

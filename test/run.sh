@@ -18,6 +18,11 @@ expect_text() {
   grep -qF -- "$2" "$1" || { echo "expected '$2' in $1, but got: $(cat "$1")"; exit 1; }
 }
 
+expect_one_line() {
+  expect_text err "$1"
+  [ "$(wc -l < err)" -eq 1 ] || { echo "expected one line, but got: $(cat err)"; exit 1; }
+}
+
 mkdir scan
 printf 'P5 2 1 255 ax' > scan/1.pgm
 printf '97 0\n120 1\n' > table
@@ -65,6 +70,16 @@ expect_exit 0 "$PROGRAM" draw scan table -o hard.png
 expect_text scan/1.pgm 'P5 2 1 255 ax'
 expect_text table '120 1'
 [ "$(ls -A scan)" = 1.pgm ] || { echo "the scan now has: $(ls -A scan)"; exit 1; }
+
+# A turntable that's refused for a link saves none of its other files.
+mkdir spin
+for target in gone.png ../gone.png ../table ../bone.png frame-030.png; do
+  ln -s "$target" spin/frame-030.png
+  expect_exit 2 "$PROGRAM" turntable scan table -o spin
+  [ "$(ls -A spin)" = frame-030.png ] || { echo "spin now has: $(ls -Am spin)"; exit 1; }
+  expect_one_line "spin/frame-030.png: it's a symbolic link"
+  rm spin/frame-030.png
+done
 
 expect_exit 3 "$PROGRAM" draw scan table -o missing/bone.png
 expect_text err 'no such file or folder'
