@@ -221,6 +221,11 @@ fn run(command: Command) {
   // Nothing is saved from a scan or a table that was refused.
   claim before io.save_with(_, _, _) { transfer.parse returned _ and render.turntable returned _ }
 
+  // A run that's refused, for whatever reason, hasn't even tried to change a file.
+  claim if fails :bad_input(_) | :bad_usage(_) {
+    io.make_folders never called and io.save_with never called and io.save never called
+  }
+
   // An output is only compared with inputs that have opened, so it isn't blamed for their faults.
   claim before check_output(_, _) { transfer.parse returned _ and Scan.open returned _ }
 

@@ -29,14 +29,16 @@ fn refusal(exit_code: u8, message: Str) -> CommandResult {
   CommandResult { exit_code, stderr: "fossil: {message}\n" }
 }
 
+fn on_machine<T>(work: fn() -> T) -> T { scenarios.main_host().run_function(work) }
+
 fn make_link(target: Str, at: Str) {
-  scenarios.main_host().run_function(() => {
-    file_details.make_symlink(system.any_path(target), system.any_path(at))
-  })
+  on_machine(() => file_details.make_symlink(system.any_path(target), system.any_path(at)))
 }
 
-fn names_in(folder: Path) -> List<Text> {
-  scenarios.main_host().run_function(() => io.list_names(folder))
+fn names_in(folder: Path) -> List<Text> { on_machine(() => io.list_names(folder)) }
+
+fn all_files() -> List<(Text, io.Stat)> {
+  on_machine(() => io.walk(".", _ => true)).map(entry => (entry.name, entry.stat))
 }
 
 test "draws a block from the front, the back and the side" with scenarios {
@@ -257,6 +259,46 @@ test "a turntable that would write to a link saves nothing" with scenarios {
     expect names_in("spin") == ["frame-000.png", "frame-002.png"]
     expect read_file("spin/frame-000.png") == "old"
     expect refused == refusal(2, "spin/frame-002.png: {is_link}")
+  })
+}
+
+// What may already have the name of one of a turntable's files.
+type Occupant = nothing | old_picture | symbolic_link | the_table
+
+test "a turntable saves all of its files, or else none and names the first that's in the way" (
+  occupants: [Occupant; 4],
+) with scenarios {
+  names: [Str] = ["frame-000.png", "frame-001.png", "frame-002.png", "turntable.png"]
+  with_tool(() => {
+    write_file("spin/notes.txt", "")
+    make_link("../gone", "spin/a.png")
+    var faults = List<Text>()
+    for n, name in names {
+      path = "spin/{name}"
+      match occupants[n] {
+        :nothing => {}
+        :old_picture => write_file(path, "old")
+        :symbolic_link => {
+          outside = sim.one_of(["../gone", "/gone", "../table", "../scan", "../scan/s11.pgm"])
+          make_link(sim.one_of([outside, sim.one_of(names), "notes.txt", "gone", "."]), path)
+          faults.push("{path}: {is_link}")
+        }
+        :the_table => {
+          on_machine(() => file_details.make_hard_link("table", "spin/{name}"))
+          faults.push("{path}: {is_table}")
+        }
+      }
+    }
+
+    before = all_files()
+    outcome = run_command("turntable scan table -n 3 -o spin")
+    if faults.first() is some(fault) {
+      expect all_files() == before
+      expect outcome == refusal(2, fault)
+    } else {
+      expect outcome == CommandResult {}
+      expect names.all(name => (read_file_bytes("spin/{name}") else []).contains("IHDR"))
+    }
   })
 }
 
