@@ -31,6 +31,8 @@ SPEC.md is silent on these, so the program does what follows each one.
 5. Bone is drawn where it lies: at any angle it's in its place, nearer bone covers farther bone (but see
    the question on thin bone), and nothing is mirrored or cut off.
 6. A damaged scan or table is refused, and not drawn. Drawing never changes the scan or the table.
+7. A `draw` or `turntable` that ends with exit code 1 or 2 has created and changed nothing, so long as
+   no other program moves files meanwhile.
 
 ## Other rules
 - If two axes are equally close to the viewing direction, z comes before y, and y before x.
@@ -50,6 +52,11 @@ SPEC.md is silent on these, so the program does what follows each one.
   but a turntable refuses a folder that has frames it wouldn't replace, and `sample` refuses one that
   isn't empty.
 - No picture is saved through a broken link, wherever it points, since it could add a file to the scan.
+- A turntable is refused with exit code 2 if any file that it would write is a symbolic link, the table
+  (by any name) or the scan's folder. The first by name is reported, ahead of any leftover frames.
+  Links among the folder's other files don't matter.
+- Each output is checked against the inputs again as it's saved. If another program has moved one into
+  its place by then, that's a failed write, with exit code 3.
 - If several slices are damaged, the first in the stack is the one that's named.
 - A slice may be read more than once, so a scan shouldn't be changed while it's being drawn.
 - A turntable that's interrupted, or can't save one of its files, may leave some new files and some

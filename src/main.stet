@@ -128,37 +128,74 @@ fn check_output(path: Path, inputs: Inputs) {
 // A picture can be drawn again, so it isn't worth the wait for it to reach the disk.
 fn save_picture(path: Path, inputs: Inputs, fill: fn(fn([u8]) fails io.Error) fails io.Error) {
   check_output(path, inputs)
-  io.save_with(path, durable: false, fill) catch e { fail Failure.write_failed(e.unquoted()) }
+  io.save_with(path, durable: false, fill)
+}
+
+// Once saving has begun it's too late to refuse the run, so whatever goes wrong is a failed write.
+fn saving(work: fn() fails io.Error | Failure) {
+  work() catch e {
+    fail Failure.write_failed(match e {
+      io.Error(reason) => reason.unquoted()
+      Failure(:bad_input(message) | :bad_usage(message) | :write_failed(message)) => message
+    })
+  }
 }
 
 fn draw_one(inputs: Inputs, turn: Turn, tilt: Tilt, out: Path) {
   scan = inputs.open()
   check_output(out, inputs)
   frames = draw_frames(scan, turn, tilt, 1)
-  save_picture(out, inputs, add => add(png.still(frames[0])))
+  saving(() => save_picture(out, inputs, add => add(png.still(frames[0]))))
 }
 
 fn draw_turntable(inputs: Inputs, turn: Turn, tilt: Tilt, count: FrameCount, folder: Path) {
   scan = inputs.open()
   check_output(folder, inputs)
   names = frame_names(count)
+  for name in names { check_turntable_file(folder, name, inputs) }
+  check_turntable_file(folder, animation_name, inputs)
   check_for_old_frames(folder, names)
   frames = draw_frames(scan, turn, tilt, count)
-  io.make_folders(folder) catch e { fail Failure.write_failed(e.unquoted()) }
+  saving(() => {
+    io.make_folders(folder)
 
-  // The animation goes first, since it takes the longest.
-  _ = cores.map(List.filled_by(count + 1, n => n - 1), n => {
-    if n < 0 {
-      save_picture("{folder}/turntable.png", inputs, add => png.animation(frames, add))
-    } else {
-      save_picture("{folder}/{names[n]}", inputs, add => add(png.still(frames[n])))
-    }
+    // The animation goes first, since it takes the longest.
+    _ = cores.map(List.filled_by(count + 1, n => n - 1), n => {
+      if n < 0 {
+        save_picture("{folder}/{animation_name}", inputs, add => png.animation(frames, add))
+      } else {
+        save_picture("{folder}/{names[n]}", inputs, add => add(png.still(frames[n])))
+      }
+    })
   })
 }
+
+const animation_name = "turntable.png"
 
 fn frame_names(count: FrameCount) -> List<Text> {
   digits = max(3, "{count - 1}".size)
   List.filled_by(count, i => "frame-{i.zero_pad(digits)}.png")
+}
+
+// Refuses the run if what has this name mustn't be replaced by a picture.
+fn check_turntable_file(folder: Path, name: Str, inputs: Inputs) {
+  path: Path = "{folder}/{name}"
+  fault = obstacle_at(path, inputs) catch e { fail Failure.write_failed(e.unquoted()) }
+  if fault is some(obstacle) { fail Failure.bad_usage("{path}: {obstacle.message}") }
+}
+
+table Obstacle | message: Str {
+  link         | "it's a symbolic link, so remove it or choose another --out"
+  table        | "it's the table, so move it or choose another --out"
+  scan         | "it's the scan's folder, so move it or choose another --out"
+}
+
+fn obstacle_at(path: Path, inputs: Inputs) -> Obstacle? {
+  found = try io.stat_no_follow(path)
+  if found.kind == :link { return :link }
+  if io.is_same_file(path, inputs.table) { return :table }
+  if found.kind == :folder and io.is_same_file(path, inputs.scan) { return :scan }
+  none
 }
 
 // Frames that were left from a longer turntable would pass for part of this one.

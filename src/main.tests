@@ -229,7 +229,8 @@ test "a turntable isn't mixed up with an earlier one, or with its inputs" with s
     is_input = refusal(2, "--out can't be the table, or be in the scan's folder")
     expect run_command("turntable scan table -o scan/spin") == is_input
     write_file("spin/turntable.png", lookup)
-    expect run_command("turntable scan spin/turntable.png -o spin") == is_input
+    expect run_command("turntable scan spin/turntable.png -o spin")
+      == refusal(2, "spin/turntable.png: {is_table}")
     expect read_file("spin/turntable.png") == lookup
   })
 }
@@ -259,6 +260,17 @@ test "a turntable that would write to a link saves nothing" with scenarios {
     expect names_in("spin") == ["frame-000.png", "frame-002.png"]
     expect read_file("spin/frame-000.png") == "old"
     expect refused == refusal(2, "spin/frame-002.png: {is_link}")
+  })
+}
+
+test "a turntable that would replace the scan's folder saves nothing" with scenarios {
+  with_tool(() => {
+    write_file("spin/frame-002.png/1.pgm", "P5 1 1 255 x")
+    expect run_command("turntable spin/frame-002.png table -n 4 -o spin") == refusal(
+      2,
+      "spin/frame-002.png: it's the scan's folder, so move it or choose another --out",
+    )
+    expect names_in("spin") == ["frame-002.png"]
   })
 }
 

@@ -55,7 +55,7 @@ expect_text err 'broken link'
 expect_exit 2 "$PROGRAM" turntable scan table -o broken.png
 mv broken.png turntable.png
 expect_exit 2 "$PROGRAM" turntable scan table -o . -n 1
-expect_text err 'broken link'
+expect_one_line "turntable.png: it's a symbolic link"
 
 # Nor does another name for the scan's folder, or for the table, get past the check.
 ln -s scan alias
