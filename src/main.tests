@@ -152,6 +152,17 @@ test "the first bad slice is named, whichever way the scan is read" with scenari
   })
 }
 
+const is_link_out = "it's a link out of the folder, so copy the slices or use hard links"
+
+test "a folder of links to another scan's slices is refused in one line" with scenarios {
+  with_tool(() => {
+    write_file("links/notes.txt", "")
+    for name in ["s9.pgm", "s10.pgm"] { make_link("../scan/{name}", "links/{name}") }
+    expect run_command("draw links table -o a.png") == refusal(1, "s9.pgm: {is_link_out}")
+    expect read_file_bytes("a.png") is none
+  })
+}
+
 // These slices are large enough to be streamed for a picture, and grouped for a turntable.
 test "a large hazy scan with a damaged slice is refused too, and nothing is drawn" with scenarios {
   with_tool(() => {
