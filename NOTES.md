@@ -19,8 +19,6 @@ SPEC.md is silent on these, so the program does what follows each one.
 - **Must bone that's one sample thick hide all that's behind it?** At a slant, such a plate can let up
   to a quarter of it through, in stripes, since each pixel mixes neighboring samples. A plate of two
   doesn't. Sliding the slices by whole pixels would stop that, but would make edges jagged.
-- **Are scans ever folders of links?** A slice that's a symbolic link to a file outside the scan's
-  folder is refused. Allowing it would let a scan make the program read any file.
 
 ## Rules that must always hold
 1. Skipping runs never changes a pixel.
@@ -57,6 +55,9 @@ SPEC.md is silent on these, so the program does what follows each one.
   Links among the folder's other files don't matter.
 - Each output is checked against the inputs again as it's saved. If another program has moved one into
   its place by then, that's a failed write, with exit code 3.
+- A slice that's a link out of the scan's folder counts as damaged, even if the link is broken or comes
+  back in, as ../scan/1.pgm does. An absolute link stays inside if it starts with the folder's real
+  path, or with its path as the command line spells it.
 - If several slices are damaged, the first in the stack is the one that's named.
 - A slice may be read more than once, so a scan shouldn't be changed while it's being drawn.
 - A turntable that's interrupted, or can't save one of its files, may leave some new files and some

@@ -79,6 +79,8 @@ fn reading_scan<T>(work: fn() -> T fails io.Error | stack.Problem) -> T {
       stack.Problem(:damaged(name, problem)) => "{name}: {problem.message}"
       stack.Problem(:unlike(name, first)) =>
         "{name}: its size or maximum density differs from {first}'s"
+      stack.Problem(:link_out(name)) =>
+        "{name}: it's a link out of the folder, so copy the slices or use hard links"
     })
   }
 }

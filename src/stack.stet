@@ -6,13 +6,18 @@ import ./raw
 import ./block { Block }
 import ./legend { Legend }
 import ./light { Neighbors }
+import ./links
 import ./pgm { Format, Slice }
 import ./runs { Sheet }
 import ./transfer { Material }
 import ./transpose
 import ./view { Extent }
 
-pub type Problem = no_slices | damaged(name: Text, pgm.Problem) | unlike(name: Text, first: Text)
+pub type Problem =
+  | no_slices
+  | damaged(name: Text, pgm.Problem)
+  | unlike(name: Text, first: Text)
+  | link_out(name: Text)
 
 pub type Scan {
   folder: Path,
@@ -132,6 +137,8 @@ fn Scan.read_share(self, take share: Share, by_columns: Bool) -> (List<Slice>, L
 }
 
 fn read_slice(folder: Path, name: Str, take file: List<u8>) -> Slice {
+  // If the name can't even be looked up, the read says why.
+  if (links.leads_out(folder, name) catch _ { false }) { fail Problem.link_out(name) }
   path: Path = "{folder}/{name}"
 
   // If anything is amiss, the ordinary read tries again, or says what's wrong.

@@ -17,7 +17,7 @@ def run(command, scan, *options):
     return result.returncode, result.stderr
 
 
-def add_slice(rng, z):
+def add_slice(rng, z, scan):
     """Makes a slice, and returns the message that it should be refused with, if any."""
     here, name, is_out = os.getcwd(), f"s{z}.pgm", False
     contents = f"P5 2 1 255 {z}{9 - z}"
@@ -33,11 +33,13 @@ def add_slice(rng, z):
             place = target
             break
 
-        ways = [up, f"./{up}sub/../", f"{up}deep/../..//", f"{here}/scan/", f"{up}whole/"]
-        if rng.random() < 0.04:
-            ways, is_out = [f"{up}../scan/", f"{up}above/scan/", f"{here}/demo/../scan/"], True
+        inside = [up, f"./{up}sub/../", f"{up}deep/../..//", f"{up}whole/"]
+        inside += [f"{here}/scan/", os.path.join(here, scan, "")]
+        out_and_back = [f"{up}../scan/", f"{up}above/scan/", f"{here}/demo/../scan/"]
+        way = rng.choice(out_and_back if rng.random() < 0.04 else inside)
+        is_out |= way not in inside
         target = rng.choice(["", "sub/", "sub/sub/"]) + f"é{z}-{hop}"
-        os.symlink(rng.choice(ways) + target, place)
+        os.symlink(way + target, place)
         place = f"scan/{target}"
 
     [end] = rng.choices(["whole", "hard link", "short", "missing", "loop"], [30, 5, 1, 1, 1])
@@ -75,7 +77,7 @@ for seed in range(300):
     rng = random.Random(seed)
     enter_new_folder(str(seed))
     scan = rng.choice(["scan", "./scan/", "alias", "demo/../scan", os.path.abspath("alias")])
-    faults = [fault for z in range(rng.randrange(1, 7)) if (fault := add_slice(rng, z))]
+    faults = [fault for z in range(rng.randrange(1, 7)) if (fault := add_slice(rng, z, scan))]
     (command, picture), options = rng.choice(COMMANDS), rng.choice([[], ["--light", "--turn=180"]])
     code, message = run(command, scan, *options)
     if faults:
@@ -103,5 +105,5 @@ enter_new_folder("namesake")
 for folder in ("scan", "demo/scan"):
     Path(folder, "s0.pgm").write_text("P5 1 1 255 0")
 os.symlink(os.path.abspath("demo/scan/s0.pgm"), "scan/s1.pgm")
-for scan in ("scan", os.path.abspath("scan")):
+for scan in ("scan", "./scan/", os.path.abspath("scan")):
     assert run(["draw"], scan) == (1, f"fossil: s1.pgm: {LINK_OUT}\n"), scan
