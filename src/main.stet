@@ -153,10 +153,10 @@ fn draw_one(inputs: Inputs, turn: Turn, tilt: Tilt, out: Path) {
 fn draw_turntable(inputs: Inputs, turn: Turn, tilt: Tilt, count: FrameCount, folder: Path) {
   scan = inputs.open()
   check_output(folder, inputs)
-  names = frame_names(count)
+  (names, present) = (frame_names(count), names_already_in(folder))
   for name in names { check_turntable_file(folder, name, inputs) }
   check_turntable_file(folder, animation_name, inputs)
-  check_for_old_frames(folder, names)
+  check_for_old_frames(present, names)
   frames = draw_frames(scan, turn, tilt, count)
   saving(() => {
     io.make_folders(folder)
@@ -200,13 +200,15 @@ fn obstacle_at(path: Path, inputs: Inputs) -> Obstacle? {
   none
 }
 
-// Frames that were left from a longer turntable would pass for part of this one.
-fn check_for_old_frames(folder: Path, names: [Text]) {
-  present = io.list_names(folder) catch e {
-    if e.reason is :missing { return }
+fn names_already_in(folder: Path) -> List<Text> {
+  io.list_names(folder) catch e {
+    if e.reason is :missing { return [] }
     fail Failure.write_failed(e.unquoted())
   }
+}
 
+// Frames that were left from a longer turntable would pass for part of this one.
+fn check_for_old_frames(present: [Text], names: [Text]) {
   replaced = Set.of(names)
   for name in present {
     if name.starts_with("frame-") and name.ends_with(".png") and not replaced.has(name) {

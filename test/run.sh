@@ -83,6 +83,9 @@ done
 
 expect_exit 3 "$PROGRAM" draw scan table -o missing/bone.png
 expect_text err 'no such file or folder'
+ln -s bone.png latest
+expect_exit 3 "$PROGRAM" turntable scan table -o latest
+expect_one_line "fossil: latest: it isn't a folder"
 
 expect_exit 0 "$PROGRAM" --help
 expect_text out usage
