@@ -81,6 +81,16 @@ for target in gone.png ../gone.png ../table ../bone.png frame-030.png; do
   rm spin/frame-030.png
 done
 
+# The link may be the very name that the table is given by, and lead out of the working folder.
+cd spin
+ln -s ../table turntable.png
+expect_exit 2 "$PROGRAM" turntable ../scan turntable.png -o .
+expect_one_line "turntable.png: it's a symbolic link"
+ln -s gone.png frame-001.png
+expect_exit 2 "$PROGRAM" turntable ../scan turntable.png -o .
+expect_one_line "frame-001.png: it's a symbolic link"
+cd ..
+
 expect_exit 3 "$PROGRAM" draw scan table -o missing/bone.png
 expect_text err 'no such file or folder'
 ln -s bone.png latest
