@@ -3,6 +3,7 @@ import cli
 import cores
 import io
 import system
+import ./links
 import ./pgm
 import ./png { Frame }
 import ./raw { Range }
@@ -151,11 +152,12 @@ fn draw_one(inputs: Inputs, turn: Turn, tilt: Tilt, out: Path) {
 }
 
 fn draw_turntable(inputs: Inputs, turn: Turn, tilt: Tilt, count: FrameCount, folder: Path) {
+  names = turntable_names(count)
+  check_for_linked_table(folder, names, inputs)
   scan = inputs.open()
   check_output(folder, inputs)
-  (names, present) = (frame_names(count), names_already_in(folder))
-  for name in names { check_turntable_file(folder, name, inputs) }
-  check_turntable_file(folder, animation_name, inputs)
+  present = names_already_in(folder)
+  for name in names { check_turntable_file("{folder}/{name}", inputs) }
   check_for_old_frames(present, names)
   frames = draw_frames(scan, turn, tilt, count)
   saving(() => {
@@ -174,14 +176,35 @@ fn draw_turntable(inputs: Inputs, turn: Turn, tilt: Tilt, count: FrameCount, fol
 
 const animation_name = "turntable.png"
 
-fn frame_names(count: FrameCount) -> List<Text> {
+// The frames and then the animation, which is also their order by name.
+fn turntable_names(count: FrameCount) -> List<Text> {
   digits = max(3, "{count - 1}".size)
-  List.filled_by(count, i => "frame-{i.zero_pad(digits)}.png")
+  List.filled_by(count, i => "frame-{i.zero_pad(digits)}.png") + [animation_name]
 }
 
-// Refuses the run if what has this name mustn't be replaced by a picture.
-fn check_turntable_file(folder: Path, name: Str, inputs: Inputs) {
-  path: Path = "{folder}/{name}"
+// The runtime may refuse to read through a link out of --out. So if the table is such a link, and
+// is one of the turntable's files, links have to be refused before the inputs are opened.
+fn check_for_linked_table(folder: Path, names: [Text], inputs: Inputs) {
+  own_name = names.first_where(name => inputs.table.display().ends_with(name)) else return
+
+  // If either can't be looked up, the later checks say why.
+  is_link_out = {
+    io.stat_no_follow(inputs.table) == io.stat_no_follow("{folder}/{own_name}")
+      and links.leads_out(folder, own_name)
+  } catch _ {
+    false
+  }
+
+  if not is_link_out { return }
+  for name in names {
+    path: Path = "{folder}/{name}"
+    found = io.stat_no_follow(path) catch e { fail Failure.write_failed(e.unquoted()) }
+    if found?.kind == :link { fail Failure.bad_usage("{path}: {Obstacle.link.message}") }
+  }
+}
+
+// Refuses the run if what's there mustn't be replaced by a picture.
+fn check_turntable_file(path: Path, inputs: Inputs) {
   fault = obstacle_at(path, inputs) catch e { fail Failure.write_failed(e.unquoted()) }
   if fault is some(obstacle) { fail Failure.bad_usage("{path}: {obstacle.message}") }
 }
