@@ -1,24 +1,12 @@
 # Notes
 
 ## Open questions
-SPEC.md is silent on these, so the program does what follows each one.
-
-- **What do the scanners write?** A scan is a folder of binary PGM files, of 8 or 16 bits, one for
-  each slice. DICOM and TIFF have to be converted first.
-- **Are slices as far apart as their pixels?** They're taken to be, so every sample is a cube. A scan
-  with thicker slices looks squashed.
-- **Which way does the stack run?** The first slice is the front of the block, seen as it's stored.
-  If a scanner numbers its slices from the back, the pictures are mirrored, and a left bone looks
-  like a right one.
-- **Should a scan whose slices aren't evenly numbered be refused?** It's drawn, with a warning, since
-  a scanner may just name its files that way. If a slice was lost, the block looks shorter than it is.
-  Slices lost from either end of the stack aren't noticed at all.
-- **Do any scanners name slices by position, as in z-1.5.pgm?** A minus sign or a point is just text,
-  so those can be stacked out of order, with that warning. If all the positions are negative, the
-  stack may just be reversed, with none.
-- **Must bone that's one sample thick hide all that's behind it?** At a slant, such a plate can let up
-  to a quarter of it through, in stripes, since each pixel mixes neighboring samples. A plate of two
-  doesn't. Sliding the slices by whole pixels would stop that, but would make edges jagged.
+- **May package.stet list the working folder for reading?** It does, since Stet only gives a program
+  that folder's path if it's listed. The path is needed to tell an absolute link that stays in the scan
+  from one to a folder of the same name elsewhere.
+- **Is a scan or a table ever given by a link that's inside `--out`, as with `-o .`?** Such a link is
+  followed within `--out` or the working folder. Beyond them it's refused with exit code 1, and with
+  the runtime's confusing message. Giving its real path works.
 
 ## Rules that must always hold
 1. Skipping runs never changes a pixel.
@@ -27,7 +15,7 @@ SPEC.md is silent on these, so the program does what follows each one.
    With `--light`, those are the shaded samples.
 4. Rock that the table makes transparent never shows, and never hides the bone.
 5. Bone is drawn where it lies: at any angle it's in its place, nearer bone covers farther bone (but see
-   the question on thin bone), and nothing is mirrored or cut off.
+   README.md on thin bone), and nothing is mirrored or cut off.
 6. A damaged scan or table is refused, and not drawn. Drawing never changes the scan or the table.
 7. A `draw` or `turntable` that ends with exit code 1 or 2 has created and changed nothing, so long as
    no other program moves files meanwhile.
@@ -51,8 +39,8 @@ SPEC.md is silent on these, so the program does what follows each one.
   isn't empty.
 - No picture is saved through a broken link, wherever it points, since it could add a file to the scan.
 - A turntable is refused with exit code 2 if any file that it would write is a symbolic link, the table
-  (by any name) or the scan's folder. The first by name is reported, ahead of any leftover frames.
-  Links among the folder's other files don't matter.
+  (by any name) or the scan's folder. The first by name is reported, after a bad table or first slice,
+  and ahead of leftover frames. Links among the folder's other files don't matter.
 - Each output is checked against the inputs again as it's saved. If another program has moved one into
   its place by then, that's a failed write, with exit code 3.
 - A slice that's a link out of the scan's folder counts as damaged, even if the link is broken or comes

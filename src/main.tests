@@ -108,6 +108,14 @@ test "warns if a slice is missing from the middle of the stack" with scenarios {
   })
 }
 
+test "a scan in another format is refused" with scenarios {
+  with_tool(() => {
+    write_file("tiff/s1.tif", "II*")
+    expect run_command("draw tiff table -o a.png")
+      == refusal(1, "the scan's folder has no .pgm files")
+  })
+}
+
 // What can make a folder's names differ from the block's slices in order.
 type Mishap = lost | copied | stray | signed | fractional
 
