@@ -1,12 +1,9 @@
 # Notes
 
 ## Open questions
-- **May package.stet list the working folder for reading?** It does, since Stet only gives a program
-  that folder's path if it's listed. The path is needed to tell an absolute link that stays in the scan
-  from one to a folder of the same name elsewhere.
-- **Is a scan or a table ever given by a link that's inside `--out`, as with `-o .`?** Such a link is
-  followed within `--out` or the working folder. Beyond them it's refused with exit code 1, and with
-  the runtime's confusing message. Giving its real path works.
+- **Is a sample bone if it's too faint for `draw` to keep?** `draw` rounds an opacity below about
+  0.0000002 to nothing, as at the foot of a long, faint fade. `cover` counts such a sample as bone, since
+  the ticket says "however faint", and that's the safer mistake.
 
 ## Rules that must always hold
 1. Skipping runs never changes a pixel.
@@ -16,16 +13,19 @@
 4. Rock that the table makes transparent never shows, and never hides the bone.
 5. Bone is drawn where it lies: at any angle it's in its place, nearer bone covers farther bone (but see
    README.md on thin bone), and nothing is mirrored or cut off.
-6. A damaged scan or table is refused, and not drawn. Drawing never changes the scan or the table.
-7. A `draw` or `turntable` that ends with exit code 1 or 2 has created and changed nothing, so long as
-   no other program moves files meanwhile.
+6. A damaged scan or table is refused, and not drawn or measured. No command changes the scan or the
+   table.
+7. A `draw`, `turntable` or `cover` that ends with exit code 1 or 2 has created and changed nothing, so
+   long as no other program moves files meanwhile.
+8. No cover, trim or map color ever puts bone deeper than it lies.
+9. The program reads only what its command line names.
 
 ## Other rules
 - If two axes are equally close to the viewing direction, z comes before y, and y before x.
 - A pixel is opaque once less than 1/1024 of the light gets through it. That's part of the blend, and
   is the same with or without skipping.
 - A table's lines may end with LF, CR LF or just CR.
-- Opacities are kept in steps of 2^-21, so one below about 0.0000002 is transparent.
+- Opacities are kept in steps of 2^-21, so one below about 0.0000002 is transparent in a picture.
 - A slanting view makes up for the longer way between slices, so haze is as thick from every side.
 - Files in a scan's folder that are hidden or don't end in .pgm are ignored.
 - Slices are evenly numbered if their names differ only in their numbers, by the same step each time.
@@ -44,10 +44,13 @@
 - Each output is checked against the inputs again as it's saved. If another program has moved one into
   its place by then, that's a failed write, with exit code 3.
 - A slice that's a link out of the scan's folder counts as damaged, even if the link is broken or comes
-  back in, as ../scan/1.pgm does. An absolute link stays inside if it starts with the folder's real
-  path, or with its path as the command line spells it.
+  back in, as ../scan/1.pgm does. An absolute link stays inside only if it starts with the folder's
+  real path.
 - If several slices are damaged, the first in the stack is the one that's named.
-- A slice may be read more than once, so a scan shouldn't be changed while it's being drawn.
-- A turntable that's interrupted, or can't save one of its files, may leave some new files and some
-  old ones. A power cut soon after a run may leave a picture incomplete. Run it again.
+- A slice may be read more than once, so a scan shouldn't be changed while it's drawn or measured.
+- A `turntable` or `cover` that's interrupted, or can't save one of its files, may leave some new files
+  and some old ones. A power cut soon after a run may leave a picture incomplete. Run it again.
+- `cover` reports the first of these: a bad table or first slice, a bad `--out`, a map's name that's in
+  the way (the first by name), another damaged slice, uneven numbers, and a scan that's all air.
+- If `cover` saves its maps but can't print its report, the exit code is 3.
 - A side of a scan, and a number of frames, can be at most 2^30, since PNG can't hold more.
