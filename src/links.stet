@@ -55,18 +55,8 @@ fn parts_of(path: Str) -> Parts {
 
 expect parts_of("//a/./../b/") == ["/", "a", "..", "b"] and parts_of("./") == []
 
-// An absolute target stays in the folder if it starts with the folder's real path, or with its path
-// as the user spelled it.
+// An absolute target only stays in the folder if it starts with the folder's real path.
 fn parts_below(folder: Path, target: Parts) -> Parts? {
-  without_start(target, parts_of(io.real_path(folder)))
-    else without_start(target, as_spelled(folder))
-}
-
-fn as_spelled(folder: Path) -> Parts {
-  given = parts_of(folder.display())
-  if is_absolute(given) { given } else { parts_of(io.real_path(".")) + given }
-}
-
-fn without_start(parts: Parts, start: Parts) -> Parts? {
-  if parts.first_items(start.size) == start { copy parts[start.size..] } else { none }
+  start = parts_of(io.real_path(folder))
+  if target.first_items(start.size) == start { copy target[start.size..] } else { none }
 }

@@ -34,9 +34,10 @@ def add_slice(rng, z, scan):
             break
 
         inside = [up, f"./{up}sub/../", f"{up}deep/../..//", f"{up}whole/"]
-        inside += [f"{here}/scan/", os.path.join(here, scan, "")]
+        inside += [f"{here}/scan/", f"{here}/./scan/"]
+        as_spelled = os.path.join(here, scan, "")
         out_and_back = [f"{up}../scan/", f"{up}above/scan/", f"{here}/demo/../scan/"]
-        way = rng.choice(out_and_back if rng.random() < 0.04 else inside)
+        way = rng.choice(out_and_back if rng.random() < 0.04 else [*inside, as_spelled])
         is_out |= way not in inside
         target = rng.choice(["", "sub/", "sub/sub/"]) + f"é{z}-{hop}"
         os.symlink(way + target, place)
@@ -92,12 +93,12 @@ for seed in range(300):
         drawn += 1
 assert min(drawn, refused) > 50, (drawn, refused)
 
-# A link with a full path may spell the folder as the command line does, through another link.
+# A link with a full path has to use the folder's real one, however the command line spells it.
 for n, scan in enumerate(["alias", "./alias/", "demo/../alias", f"{TOP}/spelled-3/alias"]):
     enter_new_folder(f"spelled-{n}")
     Path("scan/s0.pgm").write_text("P5 1 1 255 0")
     os.symlink(os.path.join(os.getcwd(), scan, "s0.pgm"), "scan/s1.pgm")
-    assert run(["draw"], scan) == (0, ""), scan
+    assert run(["draw"], scan) == (1, f"fossil: s1.pgm: {LINK_OUT}\n"), scan
     assert run(["draw"], "scan") == (1, f"fossil: s1.pgm: {LINK_OUT}\n"), scan
 
 # Another folder of the same name isn't this one, though both have the file.
