@@ -3,7 +3,9 @@
 import ./blend { Color, Level }
 
 pub data Material { color: Color, opacity: Level }
-data Point { density: u16, material: Material }
+
+// A material's opacity is rounded, so `is_clear` says whether the table really gave it as 0.
+data Point { density: u16, material: Material, is_clear: Bool }
 
 pub type Table { points: List<Point> }
   claim @points.size > 0
@@ -52,7 +54,13 @@ fn parse_point(fields: [Str]) -> Point {
 
   number = fields[0].to_int() else fail Mistake.bad_density
   density = u16.of(number) else fail Mistake.bad_density
-  Point { density, material: Material { color, opacity: parse_opacity(fields[1]) } }
+  material = Material { color, opacity: parse_opacity(fields[1]) }
+  Point { density, material, is_clear: spells_zero(fields[1]) }
+}
+
+// This goes by the digits, since even a float rounds a small enough number to 0.
+fn spells_zero(number: Str) -> Bool {
+  not number.lower_ascii().cut('e').0.bytes.any(byte => byte is '1'..='9')
 }
 
 fn parse_channel(field: Str) -> u8 {
@@ -108,6 +116,23 @@ fn fade(below: Point, above: Point, density: u16) -> Material {
 
 fn between(from: Int, to: Int, done: Int, whole: Int) -> Int {
   (from * (whole - done) + to * done + whole / 2) / whole
+}
+
+// Whether the table makes a density wholly transparent, and not just too faint to draw.
+pub fn Table.is_clear(self, density: u16) -> Bool {
+  // Each line reaches as far as its neighbors, and no line that has any opacity reaches this
+  // density.
+  claim result == every i, point in @points { point.is_clear or not @reaches(i, density) }
+
+  next = @points.partition_point(point => point.density <= density)
+  if next == 0 { return @points[0].is_clear }
+  below = @points[next - 1]
+  below.is_clear and (next == @points.size or below.density == density or @points[next].is_clear)
+}
+
+spec fn Table.reaches(self, i: Int, density: Int) -> Bool {
+  (if @points.get(i - 1) is some(below) { below.density < density } else { true })
+    and (if @points.get(i + 1) is some(above) { density < above.density } else { true })
 }
 
 // Lists the material of every density that a scan can have.

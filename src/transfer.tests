@@ -47,9 +47,22 @@ test "every line of a table is read and counted" (first: WrittenLine, rest: List
     text.add("{density} {F64(line.material.opacity) / F64(unit)} {red} {green} {blue}")
     if line.has_comment { text.add("  # A note") }
     text.add(line.ending.text)
-    points.push(Point { density: u16(density), material: line.material })
+    is_clear = line.material.opacity == 0
+    points.push(Point { density: u16(density), material: line.material, is_clear })
   }
 
   expect parse(text).points == points
   expect parse(text + "bone") fails :at_line(number, :bad_fields) and number == points.size + 1
+}
+
+test "only a density with no opacity at all is clear" {
+  lookup = parse("10 0.5\n20 0\n30 0.0e5\n40 1\n50 -0\n")
+  density = u16(each(0..60))
+  expect lookup.is_clear(density) == (20 <= density <= 30 or density >= 50)
+}
+
+test "a density that's too faint to draw isn't clear" {
+  lookup = parse(each("0 0\n1 0.0000001", "0 0\n65535 0.001", "0 0\n1 1E-400"))
+  expect lookup.material(1).opacity == 0
+  expect lookup.is_clear(0) and not lookup.is_clear(1)
 }
