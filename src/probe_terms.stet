@@ -1,0 +1,33 @@
+// The terms that probe.stet's claims use.
+part of probe
+
+pub spec fn kind_at(layers: [List<Kind>], depth: Int, i: Int) -> Int {
+  if 0 <= depth < layers.size and 0 <= i < layers[depth].size { layers[depth][i] } else { air }
+}
+
+// The depth of column i's first sample of at least this kind, or else the number of layers.
+pub spec fn depth_to(least: Kind, layers: [List<Kind>], i: Int) -> Int {
+  claim 0 <= result <= layers.size
+  claim every depth in 0..result { kind_at(layers, depth, i) < least }
+  claim result == layers.size or kind_at(layers, result, i) >= least
+
+  if layers.size == 0 { return 0 }
+  last = layers.size - 1
+  so_far = depth_to(least, layers[..last], i)
+  if so_far == last and kind_at(layers, last, i) < least { layers.size } else { so_far }
+}
+
+spec fn column_for(layers: [List<Kind>], i: Int) -> Int {
+  (entry, first_bone) = (depth_to(rock, layers, i), depth_to(bone, layers, i))
+  if entry == layers.size { return in_air }
+  if first_bone == layers.size { entry } else { -1 - (first_bone - entry) }
+}
+
+// Whether that's the first layer with a sample of at least this kind, or else the number of layers.
+spec fn is_first_layer_with(least: Kind, layers: [List<Kind>], size: Int, first: Int) -> Bool {
+  0 <= first <= layers.size
+    and (every depth in 0..first {
+      every i in 0..size { kind_at(layers, depth, i) < least }
+    })
+    and (first == layers.size or any i in 0..size { kind_at(layers, first, i) >= least })
+}
