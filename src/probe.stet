@@ -22,7 +22,7 @@ const in_air: i32 = max_side
 
 pub type Probe {
   columns: List<Column>,
-  depth: Depth,
+  pub readonly depth: Depth,
   pub readonly to_block: Depth,  // How many layers come before the first that touches the block.
   pub readonly to_bone: Depth,   // The same, for bone.
   pub readonly layers: ProofOnly<List<List<Kind>>>,

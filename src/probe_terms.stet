@@ -23,11 +23,16 @@ spec fn column_for(layers: [List<Kind>], i: Int) -> Int {
   if first_bone == layers.size { entry } else { -1 - (first_bone - entry) }
 }
 
+// Whether the layers before `end` have no sample of at least this kind.
+pub spec fn has_none_before(least: Kind, layers: [List<Kind>], size: Int, end: Int) -> Bool {
+  every depth in 0..end {
+    every i in 0..size { kind_at(layers, depth, i) < least }
+  }
+}
+
 // Whether that's the first layer with a sample of at least this kind, or else the number of layers.
-spec fn is_first_layer_with(least: Kind, layers: [List<Kind>], size: Int, first: Int) -> Bool {
+pub spec fn is_first_layer_with(least: Kind, layers: [List<Kind>], size: Int, first: Int) -> Bool {
   0 <= first <= layers.size
-    and (every depth in 0..first {
-      every i in 0..size { kind_at(layers, depth, i) < least }
-    })
+    and has_none_before(least, layers, size, first)
     and (first == layers.size or any i in 0..size { kind_at(layers, first, i) >= least })
 }

@@ -1,0 +1,146 @@
+// What lies under each of the block's six faces.
+import cores
+import ./pgm { Format, Side, Slice, density_at }
+import ./probe { Depth, Kind, Probe, Reading }
+import ./raw
+import ./stack { Scan }
+import ./transfer { Table }
+import ./transpose
+import ./view { Axis, Extent }
+
+// A far face is at the high end of its axis.
+pub table Face | axis: Axis | is_far: Bool {
+  front        | :z         | false
+  right        | :x         | true
+  back         | :z         | true
+  left         | :x         | false
+  top          | :y         | false
+  bottom       | :y         | true
+}
+
+// The faces that meet a face's left and top edges, as it's seen.
+pub table neighbors(face: Face) -> (Face, Face) {
+  :front  => (:left, :top)
+  :right  => (:front, :top)
+  :back   => (:right, :top)
+  :left   => (:back, :top)
+  :top    => (:left, :back)
+  :bottom => (:left, :front)
+}
+
+// Lists the kind of every density that a scan can have.
+pub fn kinds_by_density(lookup: Table, rock: u16, max_density: u16) -> List<Kind> {
+  // Whatever the table shows is bone, even if it's less dense than rock.
+  claim result.size == max_density + 1
+  claim every density, kind in result {
+    (kind >= probe.bone) == (not lookup.is_clear(u16(density)))
+      and (kind >= probe.rock) == (kind >= probe.bone or density >= rock)
+  }
+
+  List.filled_by(Int(max_density) + 1, density => {
+    if not lookup.is_clear(u16(density)) { return probe.bone }
+    if density >= rock { probe.rock } else { probe.air }
+  })
+}
+
+// The front and the back have one probe, and the other faces have one for each slice.
+pub type Relief { pub readonly face: Face, extent: Extent, probes: List<Probe> }
+  where every part in probes { part.depth == extent[face.axis.index] }
+
+// Reads the scan once, a few slices at a time, for its three near faces or its three far ones. The
+// far ones are the near faces of a block that's mirrored along every axis.
+pub fn sweep(scan: Scan, by_density: [Kind], is_far: Bool) -> List<Relief> {
+  extent = scan.extent()
+  [width, height, depth] = extent
+  probes = cores.fold(
+    List.filled_by(depth, n => if is_far { depth - 1 - n } else { n }),
+    :in_order,
+    Probes { along_x: [], along_y: [], along_z: Probe(width * height) },
+    z => probe_slice(kinds_in(scan.slice(z), by_density), scan.format, is_far),
+    (edit so_far, take slice) => {
+      so_far.along_z.add(slice.kinds)
+      so_far.along_x.push(take slice.along_x)
+      so_far.along_y.push(take slice.along_y)
+    },
+  )
+
+  [
+    Relief { face: if is_far { :right } else { :left }, extent, probes: take probes.along_x },
+    Relief { face: if is_far { :bottom } else { :top }, extent, probes: take probes.along_y },
+    Relief { face: if is_far { :back } else { :front }, extent, probes: [take probes.along_z] },
+  ]
+}
+
+type Probes { along_x: List<Probe>, along_y: List<Probe>, along_z: Probe }
+type ProbedSlice { along_x: Probe, along_y: Probe, kinds: List<Kind> }
+
+fn kinds_in(slice: Slice, by_density: [Kind]) -> List<Kind> {
+  claim result.size == slice.format.width * slice.format.height
+  claim every i, kind in result {
+    by_density.get(density_at(slice.body(), slice.format.is_wide(), i)) == kind
+  }
+
+  (format, body) = (slice.format, slice.body())
+  List.filled_by(format.width * format.height, i => {
+    by_density[raw.density(body, format.is_wide(), i)]
+  })
+}
+
+fn probe_slice(take kinds: List<Kind>, format: Format, is_far: Bool) -> ProbedSlice {
+  if is_far { kinds.reverse() }
+  var by_columns = List.filled(kinds.size, probe.air)
+  transpose.transpose_body(kinds, Format { ..format, max_density: probe.bone }, edit by_columns)
+  along_x = Probe.through(by_columns, format.height)
+  along_y = Probe.through(kinds, format.width)
+  ProbedSlice { along_x, along_y, kinds }
+}
+
+pub fn Relief.width(self) -> Side { @extent[neighbors(@face).0.axis.index] }
+pub fn Relief.height(self) -> Side { @extent[neighbors(@face).1.axis.index] }
+
+// Returns the column behind a pixel of the face's picture.
+pub inline fn Relief.at(self, x: Int, y: Int) -> Reading {
+  (left, top) = neighbors(@face)
+  var place = [0; 3]
+  place[left.axis.index] = if left.is_far == @face.is_far { x } else { @width() - 1 - x }
+  place[top.axis.index] = if top.is_far == @face.is_far { y } else { @height() - 1 - y }
+  match @face.axis {
+    :x => @probes[place[2]].reading(place[1])
+    :y => @probes[place[2]].reading(place[0])
+    :z => @probes[0].reading(place[1] * @extent[0] + place[0])
+  }
+}
+
+// How many layers of air lie between the scan's edge and the block, and then how many more layers
+// have no bone.
+pub data Margin { air: Depth, trim: Depth }
+
+pub fn Relief.margin(self) -> Margin {
+  // The block's outermost point is just past the air, and the trim ends at the first bone.
+  claim @is_first_layer_with(probe.rock, result.air)
+  claim @is_first_layer_with(probe.bone, result.air + result.trim)
+
+  // Sawing off the trim touches no bone.
+  claim every part in @probes {
+    every depth in 0..result.air + result.trim {
+      every i in 0..part.size() { probe.kind_at(part.layers, depth, i) < probe.bone }
+    }
+  }
+
+  var to_block = @probes[0].to_block, to_bone = @probes[0].to_bone
+  for part in @probes {
+    to_block = min(to_block, part.to_block)
+    to_bone = min(to_bone, part.to_bone)
+  }
+
+  Margin { air: to_block, trim: to_bone - to_block }
+}
+
+spec fn Relief.is_first_layer_with(self, least: Kind, first: Int) -> Bool {
+  (every part in @probes {
+    probe.has_none_before(least, part.layers, part.size(), first)
+  })
+    and any part in @probes {
+      probe.is_first_layer_with(least, part.layers, part.size(), first)
+    }
+}
