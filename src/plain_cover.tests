@@ -1,7 +1,10 @@
 // The plain version of `cover`. It holds the whole block, and walks each column of each face along
 // the directions of `draw`'s own view.
 import sim
-import ./fixtures { Grid }
+import vectors { Vec3 }
+import ./blend { Color }
+import ./fixtures { Grid, Picture }
+import ./lengths { Band, Spacing }
 import ./probe { Reading }
 import ./relief { Face }
 import ./transfer
@@ -36,7 +39,7 @@ pub fn any_find() -> Find {
 pub fn Find.is_bone(self, density: u16) -> Bool { @grid.materials[density].opacity > 0 }
 pub fn Find.is_block(self, density: u16) -> Bool { @is_bone(density) or density >= @rock }
 
-pub table angles(face: Face) -> (Turn, Tilt) {
+table angles(face: Face) -> (Turn, Tilt) {
   :front  => (0.0, 0.0)
   :right  => (90.0, 0.0)
   :back   => (180.0, 0.0)
@@ -44,6 +47,8 @@ pub table angles(face: Face) -> (Turn, Tilt) {
   :top    => (0.0, 90.0)
   :bottom => (0.0, -90.0)
 }
+
+fn Find.view(self, face: Face) -> View { View(@grid.extent, angles(face).0, angles(face).1) }
 
 // A pixel of a face, and the depths of the first block sample and the first bone behind it.
 pub data Column { x: Int, y: Int, block: Int?, bone: Int? }
@@ -56,7 +61,7 @@ pub fn Column.reading(self) -> Reading {
 
 // Lists a face's columns in rows, from the top left.
 pub fn Find.columns(self, face: Face) -> List<Column> {
-  angle = View(@grid.extent, angles(face).0, angles(face).1)
+  angle = @view(face)
   canvas = angle.canvas()
   List.filled_by(canvas.width() * canvas.height(), n => {
     (x, y) = (n % canvas.width(), n / canvas.width())
@@ -75,4 +80,63 @@ pub fn Find.columns(self, face: Face) -> List<Column> {
     block = densities.find_where(density => @is_block(density))
     Column { x, y, block, bone: densities.find_where(density => @is_bone(density)) }
   })
+}
+
+// A sample's length in a direction, in nanometers.
+fn step_toward(direction: Vec3<F64>, spacing: Spacing) -> Int {
+  if direction.z == 0.0 { spacing.sample } else { spacing.slice }
+}
+
+fn in_millimeters(half_samples: Int, step: Int) -> Text {
+  hundredths = half_samples * step / 20_000
+  "{hundredths / 100}.{(hundredths % 100).zero_pad(2)}"
+}
+
+// Returns none if it's all air.
+pub fn Find.report(self, spacing: Spacing) -> Text? {
+  var sizes = List<Text>(), lines = ""
+  for face in Face.all {
+    angle = @view(face)
+    columns = @columns(face).filter(column => column.block is not none)
+    (xs, ys) = (columns.map(column => column.x), columns.map(column => column.y))
+    (left, top) = (try xs.min(), try ys.min())
+    (across, down) = (step_toward(angle.right, spacing), step_toward(angle.down, spacing))
+    sizes.push(in_millimeters(2 * ((try xs.max()) + 1 - left), across))
+    sizes.push(in_millimeters(2 * ((try ys.max()) + 1 - top), down))
+
+    spots = columns.filter_map(
+      column => some(((try column.bone) - (try column.block), column.y, column.x))
+    )
+    (cover, y, x) = spots.min() else continue
+    to_bone = try columns.filter_map(column => column.bone).min()
+    to_block = try columns.filter_map(column => column.block).min()
+    inward = step_toward(angle.forward, spacing)
+    lines.add("{face.name} cover {in_millimeters(2 * cover, inward)}")
+    lines.add(" across {in_millimeters(2 * (x - left) + 1, across)}")
+    lines.add(" down {in_millimeters(2 * (y - top) + 1, down)}")
+    lines.add(" trim {in_millimeters(2 * (to_bone - to_block), inward)}\n")
+  }
+
+  // The front's width and height are followed by the right's width.
+  "block {sizes[..3].join(" x ")} mm\n" + if lines == "" { "no bone\n" } else { lines }
+}
+
+pub fn Find.map(self, face: Face, spacing: Spacing, band: Band) -> Picture {
+  angle = @view(face)
+  pixels: List<Color> = @columns(face).map(column => match column.reading() {
+    :all_air => fixtures.black
+    :boneless => [90, 90, 90]
+    :cover(cover) => color_at(cover * step_toward(angle.forward, spacing) / band.width)
+  })
+
+  Picture { width: angle.canvas().width(), height: angle.canvas().height(), pixels }
+}
+
+table color_at(whole_bands: Int) -> Color {
+  0      => [255, 0, 0]
+  1      => [255, 160, 0]
+  2..=3  => [255, 255, 120]
+  4..=7  => [160, 230, 255]
+  8..=15 => [60, 150, 255]
+  else   => [0, 40, 200]
 }

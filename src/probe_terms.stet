@@ -17,6 +17,11 @@ pub spec fn depth_to(least: Kind, layers: [List<Kind>], i: Int) -> Int {
   if so_far == last and kind_at(layers, last, i) < least { layers.size } else { so_far }
 }
 
+pub spec fn cover_in(layers: [List<Kind>], i: Int) -> Int? {
+  first_bone = depth_to(bone, layers, i)
+  if first_bone < layers.size { first_bone - depth_to(rock, layers, i) } else { none }
+}
+
 spec fn column_for(layers: [List<Kind>], i: Int) -> Int {
   (entry, first_bone) = (depth_to(rock, layers, i), depth_to(bone, layers, i))
   if entry == layers.size { return in_air }

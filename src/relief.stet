@@ -99,15 +99,31 @@ pub fn Relief.width(self) -> Side { @extent[neighbors(@face).0.axis.index] }
 pub fn Relief.height(self) -> Side { @extent[neighbors(@face).1.axis.index] }
 
 // Returns the column behind a pixel of the face's picture.
-pub inline fn Relief.at(self, x: Int, y: Int) -> Reading {
-  (left, top) = neighbors(@face)
-  var place = [0; 3]
-  place[left.axis.index] = if left.is_far == @face.is_far { x } else { @width() - 1 - x }
-  place[top.axis.index] = if top.is_far == @face.is_far { y } else { @height() - 1 - y }
-  match @face.axis {
-    :x => @probes[place[2]].reading(place[1])
-    :y => @probes[place[2]].reading(place[0])
-    :z => @probes[0].reading(place[1] * @extent[0] + place[0])
+pub inline fn Relief.at(self, x: Depth, y: Depth) -> Reading {
+  claim @cover_at(x, y) == if result is :cover(cover) { some(cover) } else { none }
+
+  (part, column) = place_of(@face, @extent, x, y)
+  @probes[part].reading(column)
+}
+
+// It's none if the column has no bone.
+pub spec fn Relief.cover_at(self, x: Depth, y: Depth) -> Int? {
+  opaque
+  (part, column) = place_of(@face, @extent, x, y)
+  probe.cover_in((try @probes.get(part)).layers, column)
+}
+
+// Returns a pixel's probe, and its column in that probe.
+inline fn place_of(face: Face, extent: Extent, x: Depth, y: Depth) -> (Int, Int) {
+  // Pixels are counted from the left and top faces, and a probe's columns from its own sweep's.
+  (left, top) = neighbors(face)
+  var at = [0; 3]
+  at[left.axis.index] = if left.is_far == face.is_far { x } else { extent[left.axis.index] - 1 - x }
+  at[top.axis.index] = if top.is_far == face.is_far { y } else { extent[top.axis.index] - 1 - y }
+  match face.axis {
+    :x => (at[2], at[1])
+    :y => (at[2], at[0])
+    :z => (0, at[1] * extent[0] + at[0])
   }
 }
 

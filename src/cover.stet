@@ -1,0 +1,146 @@
+// Measures the rock over the bone, as a report and a map of each face.
+import ./blend { Color }
+import ./lengths { Band, Nanometers, Spacing, Step, millimeters }
+import ./picture
+import ./png { Frame }
+import ./probe { Depth, Reading }
+import ./relief { Face, Margin, Relief }
+import ./stack { Scan }
+import ./transfer { Table }
+import ./view { Extent }
+
+// A column that has bone, and its pixel.
+data Spot { cover: Depth, x: Depth, y: Depth }
+
+data Finding { face: Face, margin: Margin, thinnest: Spot?, map: Frame }
+
+// There's a finding for each face, in order.
+pub type Measurement { extent: Extent, spacing: Spacing, findings: List<Finding> }
+
+// Returns none if the scan is all air.
+pub fn measure(scan: Scan, lookup: Table, rock: u16, spacing: Spacing, band: Band) -> Measurement? {
+  by_density = relief.kinds_by_density(lookup, rock, scan.format.max_density)
+  var findings = List<Finding>()
+
+  // The near faces go first, so that it's the first damaged slice that's named.
+  for is_far in [false, true] {
+    for side in relief.sweep(scan, by_density, is_far) {
+      (face, margin) = (side.face, side.margin())
+      if margin.air == scan.extent()[face.axis.index] { return none }
+      map = map_of(side, spacing.along(face.axis), band)
+      findings.push(Finding { face, margin, thinnest: thinnest_spot(side), map })
+    }
+  }
+
+  findings.sort_by(finding => Int(finding.face))
+  Measurement { extent: scan.extent(), spacing, findings }
+}
+
+fn thinnest_spot(side: Relief) -> Spot? {
+  claim if result is some(spot) {
+    spot.x < side.width() and spot.y < side.height() and side.cover_at(spot.x, spot.y) == spot.cover
+  }
+
+  // No column has less cover. Ties go to the topmost, and then the leftmost.
+  claim every y in 0..side.height() {
+    every x in 0..side.width() { is_no_later(result, side.cover_at(x, y), x, y) }
+  }
+
+  var thinnest: Spot? = none
+  for y in 0..side.height() {
+    invariant every above in 0..y {
+      every x in 0..side.width() { is_no_later(thinnest, side.cover_at(x, above), x, above) }
+    }
+
+    for x in 0..side.width() {
+      invariant every left in 0..x { is_no_later(thinnest, side.cover_at(left, y), left, y) }
+      invariant if thinnest is some(spot) { (spot.y, spot.x) <= (y, x) }
+
+      :cover(cover) = side.at(x, y) else continue
+      if thinnest is some(spot) and spot.cover <= cover { continue }
+      thinnest = Spot { cover, x, y }
+    }
+  }
+
+  thinnest
+}
+
+spec fn is_no_later(thinnest: Spot?, other: Int?, x: Int, y: Int) -> Bool {
+  cover = other else return true
+  thinnest is some(spot) and (spot.cover, spot.y, spot.x) <= (cover, y, x)
+}
+
+// The maps' key, which --help repeats. Each color is for cover of at least so many bands.
+table Tint  | bands: Int | color: Color {
+  red       | 0          | [255, 0, 0]
+  orange    | 1          | [255, 160, 0]
+  yellow    | 2          | [255, 255, 120]
+  pale_blue | 4          | [160, 230, 255]
+  blue      | 8          | [60, 150, 255]
+  dark_blue | 16         | [0, 40, 200]
+}
+
+fn tint_of(cover: Nanometers, band: Band) -> Tint {
+  // A color never promises more cover than there is, and no deeper color would do.
+  claim result.bands * band.width <= cover
+  claim every tint: Tint {
+    tint.bands <= result.bands or cover < tint.bands * band.width
+  }
+
+  var deepest = Tint.red
+  for tint in Tint.all {
+    if tint.bands * band.width <= cover { deepest = tint }
+  }
+
+  deepest
+}
+
+fn color_of(reading: Reading, step: Step, band: Band) -> Color {
+  match reading {
+    :all_air => [0, 0, 0]
+    :boneless => [90, 90, 90]
+    :cover(cover) => tint_of(cover * step, band).color
+  }
+}
+
+fn map_of(side: Relief, step: Step, band: Band) -> Frame {
+  var encoder = png.Encoder(side.width()), row = List.filled(side.width(), picture.black)
+  for y in 0..side.height() {
+    for x in 0..row.size { row[x] = picture.rgb_of(color_of(side.at(x, y), step, band)) }
+    encoder.add_row(0, row)
+  }
+
+  encoder.finish()
+}
+
+pub fn Measurement.map(self, face: Face) -> read Frame { @findings[Int(face)].map }
+
+pub fn Measurement.report(self) -> Text {
+  width = millimeters(@block_between(:left, :right))
+  height = millimeters(@block_between(:top, :bottom))
+  depth = millimeters(@block_between(:front, :back))
+  lines = @findings.filter_map(finding => @line(finding))
+  "block {width} x {height} x {depth} mm\n"
+    + if lines.is_empty() { "no bone\n" } else { lines.join("") }
+}
+
+fn Measurement.line(self, finding: Finding) -> Text? {
+  spot = try finding.thinnest
+  (left, top) = relief.neighbors(finding.face)
+  step = @spacing.along(finding.face.axis)
+  (cover, trim) = (millimeters(spot.cover * step), millimeters(finding.margin.trim * step))
+  (across, down) = (millimeters(@to_center(left, spot.x)), millimeters(@to_center(top, spot.y)))
+  "{finding.face.name} cover {cover} across {across} down {down} trim {trim}\n"
+}
+
+fn Measurement.air_before(self, face: Face) -> Depth { @findings[Int(face)].margin.air }
+
+fn Measurement.block_between(self, near: Face, far: Face) -> Nanometers {
+  (@extent[near.axis.index] - @air_before(near) - @air_before(far)) * @spacing.along(near.axis)
+}
+
+// From the block's outermost point on one side to the center of a layer, which is counted from the
+// scan's edge on that side.
+fn Measurement.to_center(self, from: Face, layer: Depth) -> Nanometers {
+  (2 * (layer - @air_before(from)) + 1) * @spacing.along(from.axis) / 2
+}

@@ -1,0 +1,37 @@
+import sim
+import system { FakeDisk }
+import ./fixtures
+import ./plain_cover
+
+with Fs, Disk, FileInfo, FileControl = FakeDisk.new()
+
+// Several of these are multiples of others, so a cover often falls just on a band's edge.
+fn any_step() -> Step {
+  sim.one_of([1, 9999, 87_500, 333_333, 350_000, 700_000, 1_000_000_000])
+}
+
+test "the report and the maps are the plain version's" (is_cubic: Bool) {
+  find = plain_cover.any_find()
+  sample = any_step()
+  spacing = Spacing { sample, slice: if is_cubic { sample } else { any_step() } }
+  band = Band { width: any_step() }
+  measured = measure(find.grid.scan(), transfer.parse(find.lookup), find.rock, spacing, band)
+  expect measured?.report() == find.report(spacing)
+  block = measured else return
+  for face in Face.all {
+    expect png.still(block.map(face)) == png.still(fixtures.frame_of(find.map(face, spacing, band)))
+  }
+}
+
+test "a color starts exactly at its number of bands" {
+  (bands, under, from) = each(
+    (1, Tint.red, Tint.orange),
+    (2, Tint.orange, Tint.yellow),
+    (4, Tint.yellow, Tint.pale_blue),
+    (8, Tint.pale_blue, Tint.blue),
+    (16, Tint.blue, Tint.dark_blue),
+  )
+
+  expect tint_of(bands * 5_000_000 - 1, lengths.default_band) == under
+  expect tint_of(bands * 5_000_000, lengths.default_band) == from
+}
