@@ -3,10 +3,13 @@ import cli
 import cores
 import io
 import system
+import ./cover
+import ./lengths { Band, Spacing }
 import ./links
 import ./pgm
 import ./png { Frame }
 import ./raw { Range }
+import ./relief { Face }
 import ./render { FrameCount }
 import ./sample { Specimen }
 import ./stack { Scan }
@@ -19,6 +22,16 @@ type Command =
   | draw(scan: cli.File, table: cli.File, Draw)            // draw one picture
   | turntable(scan: cli.File, table: cli.File, Turntable)  // draw a full turn
   | sample(Sample)                                         // make up a scan and two tables to try
+  // measure the rock over the bone, and map each face in these colors:
+  // under 1 band    255 0 0      red
+  // under 2 bands   255 160 0    orange
+  // under 4 bands   255 255 120  yellow
+  // under 8 bands   160 230 255  pale blue
+  // under 16 bands  60 150 255   blue
+  // deeper          0 40 200     dark blue
+  // no bone         90 90 90     gray
+  // air             0 0 0        black
+  | cover(scan: cli.File, table: cli.File, Cover)
 
 data Draw {
   out: cli.File,     // the PNG file to write
@@ -40,6 +53,13 @@ data Sample {
   width: Width = 500,  // how many samples wide the block is
 }
 
+data Cover {
+  out: cli.File,  // the folder for the six maps
+  rock: u16,  // the least density that's part of the block
+  spacing: Spacing,  // a sample's width and height, and a slice's thickness if that differs
+  band: Band = lengths.default_band,  // the thickness of one band of cover
+}
+
 type Width = Int where 1 <= it <= pgm.max_side, "has to be from 1 to 2^30"
 
 Command is cli.Cli
@@ -54,6 +74,13 @@ Turntable is cli.Cli {
   frames as "-n --frames N",
   turn as "--turn DEGREES",
   tilt as "--tilt DEGREES"
+}
+
+Cover is cli.Cli {
+  out as "-o --out FOLDER",
+  rock as "--rock DENSITY",
+  spacing as "--spacing MM[,MM]",
+  band as "--band MM"
 }
 
 // The ways that a run can fail. Each one holds the message for the user.
@@ -86,8 +113,9 @@ fn reading_scan<T>(work: fn() -> T fails io.Error | stack.Problem) -> T {
   }
 }
 
-fn Inputs.open(self) -> Scan {
-  lookup = read_table(@table)
+fn Inputs.open(self) -> Scan { @open_scan(read_table(@table)) }
+
+fn Inputs.open_scan(self, lookup: Table) -> Scan {
   reading_scan(() => Scan.open(@scan, @is_lit, max_density => lookup.materials(max_density)))
 }
 
@@ -155,9 +183,7 @@ fn draw_turntable(inputs: Inputs, turn: Turn, tilt: Tilt, count: FrameCount, fol
   names = turntable_names(count)
   check_for_linked_table(folder, names, inputs)
   scan = inputs.open()
-  check_output(folder, inputs)
-  present = names_already_in(folder)
-  for name in names { check_turntable_file("{folder}/{name}", inputs) }
+  present = check_folder(folder, names, inputs)
   check_for_old_frames(present, names)
   frames = draw_frames(scan, turn, tilt, count)
   saving(() => {
@@ -182,8 +208,50 @@ fn turntable_names(count: FrameCount) -> List<Text> {
   List.filled_by(count, i => "frame-{i.zero_pad(digits)}.png") + [animation_name]
 }
 
+fn measure_cover(inputs: Inputs, rock: u16, spacing: Spacing, band: Band, folder: Path) {
+  names = Face.all.map(map_name).sorted()
+  check_for_linked_table(folder, names, inputs)
+  lookup = read_table(inputs.table)
+  scan = inputs.open_scan(lookup)
+  _ = check_folder(folder, names, inputs)
+  check_numbering(scan)
+  measured = reading_scan(() => cover.measure(scan, lookup, rock, spacing, band))
+    else fail Failure.bad_input(
+      "the scan is all air: it has no bone, and nothing as dense as --rock"
+    )
+
+  saving(() => {
+    io.make_folders(folder)
+    for face in Face.all {
+      save_picture("{folder}/{map_name(face)}", inputs, add => add(png.still(measured.map(face))))
+    }
+
+    io.write_stdout(measured.report())
+  })
+}
+
+fn map_name(face: Face) -> Text { "{face.name}.png" }
+
+fn check_numbering(scan: Scan) {
+  some([a, b, c]) = scan.uneven_names() else return
+
+  // A scan that `draw` would refuse gets the same message here.
+  reading_scan(() => scan.check())
+  fail Failure.bad_input(
+    "{a}, {b} and {c} aren't evenly numbered, and a lost slice would make the lengths wrong"
+  )
+}
+
+// Refuses a folder that mustn't be given these files, and returns the names that it already has.
+fn check_folder(folder: Path, names: [Text], inputs: Inputs) -> List<Text> {
+  check_output(folder, inputs)
+  present = names_already_in(folder)
+  for name in names { check_file_in_folder("{folder}/{name}", inputs) }
+  present
+}
+
 // The runtime may refuse to read through a link out of --out. So if the table is such a link, and
-// is one of the turntable's files, links have to be refused before the inputs are opened.
+// is one of the files to write, links have to be refused before the inputs are opened.
 fn check_for_linked_table(folder: Path, names: [Text], inputs: Inputs) {
   own_name = names.first_where(name => inputs.table.display().ends_with(name)) else return
 
@@ -204,7 +272,7 @@ fn check_for_linked_table(folder: Path, names: [Text], inputs: Inputs) {
 }
 
 // Refuses the run if what's there mustn't be replaced by a picture.
-fn check_turntable_file(path: Path, inputs: Inputs) {
+fn check_file_in_folder(path: Path, inputs: Inputs) {
   fault = obstacle_at(path, inputs) catch e { fail Failure.write_failed(e.unquoted()) }
   if fault is some(obstacle) { fail Failure.bad_usage("{path}: {obstacle.message}") }
 }
@@ -257,12 +325,11 @@ fn write_sample(width: Width, folder: Path) {
 
 spec fn is_apart_from_inputs(path: Path, command: Command) -> Bool {
   match command {
-    :draw(scan, table, _) | :turntable(scan, table, _) => io.is_within(
-      path,
-      scan.path(),
-    ) returned false
-      and io.is_same_file(path, table.path()) returned false
-      and (io.stat(path) returned some(_) or io.exists(path) returned false)
+    :draw(scan, table, _) | :turntable(scan, table, _) | :cover(scan, table, _) => {
+      io.is_within(path, scan.path()) returned false
+        and io.is_same_file(path, table.path()) returned false
+        and (io.stat(path) returned some(_) or io.exists(path) returned false)
+    }
     :sample(_) => false
   }
 }
@@ -278,12 +345,19 @@ fn run(command: Command) {
     command is :sample(_) or is_apart_from_inputs(made, command)
   }
 
-  // Drawing changes files in no other way.
+  // Drawing and measuring change files in no other way.
   claim before io.save(_, _, _) { command is :sample(_) }
   claim never uses files except [files.read, io.save_with, io.make_folders, io.save]
 
   // Nothing is saved from a scan or a table that was refused.
-  claim before io.save_with(_, _, _) { transfer.parse returned _ and render.turntable returned _ }
+  claim before io.save_with(_, _, _) {
+    transfer.parse returned _ and (render.turntable returned _ or cover.measure returned some(_))
+  }
+
+  // A report is only printed for evenly numbered slices, and after six saves that all succeeded.
+  claim before io.write_stdout(_) {
+    check_numbering returned _ and io.save_with.calls.size == 6 and not (io.save_with failed _)
+  }
 
   // A run that's refused, for whatever reason, hasn't even tried to change a file.
   claim if fails :bad_input(_) | :bad_usage(_) {
@@ -301,6 +375,10 @@ fn run(command: Command) {
     :turntable(scan, table, options) => {
       inputs = Inputs { scan: scan.path(), table: table.path(), is_lit: options.light }
       draw_turntable(inputs, options.turn, options.tilt, options.frames, options.out.path())
+    }
+    :cover(scan, table, options) => {
+      inputs = Inputs { scan: scan.path(), table: table.path(), is_lit: false }
+      measure_cover(inputs, options.rock, options.spacing, options.band, options.out.path())
     }
     :sample(options) => write_sample(options.width, options.out.path()) catch e {
       fail Failure.write_failed(e.unquoted())

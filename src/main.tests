@@ -369,3 +369,80 @@ test "a stack of several batches is read in order, with or without light" with s
     expect read_file_bytes("a.png") == expected
   })
 }
+
+// In these blocks . is air, R and a are rock, and b and x are bone.
+fn with_block(header: Str, slices: [Str], scene: fn()) {
+  with_tool(() => {
+    write_file("table", "97 0\n120 1\n")
+    for z, body in slices { write_file("block/s{z + 1}.pgm", "P5 {header} 255 {body}") }
+    scene()
+  })
+}
+
+fn run_cover(options: Str) -> CommandResult { run_command("cover block table -o maps {options}") }
+
+fn report_of(lines: [Str]) -> CommandResult { CommandResult { stdout: lines.join("\n") + "\n" } }
+
+test "cover counts a hollow, and its lengths are exact" with scenarios {
+  with_block("1 1", [".", "R", ".", "R", "b", "R"], () => {
+    expect run_cover("--rock 82 --spacing 0.7") == report_of([
+      "block 0.70 x 0.70 x 3.50 mm",
+      "front cover 2.10 across 0.35 down 0.35 trim 2.10",
+      "right cover 0.00 across 2.45 down 0.35 trim 0.00",
+      "back cover 0.70 across 0.35 down 0.35 trim 0.70",
+      "left cover 0.00 across 1.05 down 0.35 trim 0.00",
+      "top cover 0.00 across 0.35 down 1.05 trim 0.00",
+      "bottom cover 0.00 across 0.35 down 2.45 trim 0.00",
+    ])
+  })
+}
+
+test "cover measures a ragged block with thick slices" with scenarios {
+  slices: [Str] = [
+    ".......RR...RRR..RR.",
+    "......RRRR.RRxR.RRRR",
+    "......RRRR.RxxR.RRRx",
+    "......RRRR.RRRR.RRRR",
+    "............R.......",
+  ]
+
+  with_block("5 4", slices, () => {
+    expect run_cover("--rock 60 --spacing 0.333,1.25 --band 0.5") == report_of([
+      "block 1.33 x 0.99 x 6.25 mm",
+      "front cover 1.25 across 0.83 down 0.49 trim 1.25",
+      "right cover 0.00 across 3.12 down 0.83 trim 0.00",
+      "back cover 1.25 across 0.49 down 0.49 trim 2.50",
+      "left cover 0.33 across 3.12 down 0.49 trim 0.33",
+      "top cover 0.33 across 0.49 down 3.12 trim 0.33",
+      "bottom cover 0.00 across 1.16 down 3.12 trim 0.00",
+    ])
+  })
+}
+
+const map_names: List<Text> = [
+  "back.png", "bottom.png", "front.png", "left.png", "right.png", "top.png",
+]
+
+test "a block with no bone still gets its maps, and frames beside them don't matter"
+    with scenarios {
+  with_block("2 2", [".R.a", ".R.."], () => {
+    write_file("maps/frame-000.png", "old")
+    expect run_cover("--rock 60 --spacing 2,3")
+      == report_of(["block 2.00 x 4.00 x 6.00 mm", "no bone"])
+    (black, gray): (Color, Color) = ([0, 0, 0], [90, 90, 90])
+    front = Picture { width: 2, height: 2, pixels: [black, gray, black, gray] }
+    expect read_file_bytes("maps/front.png") == png.still(fixtures.frame_of(front))
+    expect names_in("maps").filter(name => name != "frame-000.png") == map_names
+    expect read_file("maps/frame-000.png") == "old"
+  })
+}
+
+test "a band is 5 mm unless it's given, and colors go by the exact cover" with scenarios {
+  with_block("1 1", ["R", "x"], () => {
+    (red, orange) = (row_of([[255, 0, 0]]), row_of([[255, 160, 0]]))
+    for (options, map) in [("4.999999", red), ("5", orange), ("0.005 --band 0.005", orange)] {
+      expect run_cover("--rock 60 --spacing {options}").exit_code == 0
+      expect read_file_bytes("maps/front.png") == map and read_file_bytes("maps/back.png") == red
+    }
+  })
+}
