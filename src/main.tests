@@ -446,3 +446,94 @@ test "a band is 5 mm unless it's given, and colors go by the exact cover" with s
     }
   })
 }
+
+// Returns how the run ended, once it's known to have changed nothing.
+fn run_harmlessly(command: Str) -> CommandResult {
+  before = all_files()
+  outcome = run_command(command)
+  expect all_files() == before
+  outcome
+}
+
+test "cover refuses a scan that's all air" with scenarios {
+  with_block("2 1", [".R", "R."], () => {
+    expect run_harmlessly("cover block table --rock 83 --spacing 1 -o maps")
+      == refusal(1, "the scan is all air: it has no bone, and nothing as dense as --rock")
+  })
+}
+
+test "cover refuses a scan that has lost a slice" with scenarios {
+  with_block("1 1", ["R", "x"], () => {
+    write_file("block/s4.pgm", "P5 1 1 255 R")
+    expect run_harmlessly("cover block table --rock 60 --spacing 1 -o maps") == refusal(
+      1,
+      "s1.pgm, s2.pgm and s4.pgm aren't evenly numbered, and a lost slice would make the lengths wrong",
+    )
+  })
+}
+
+test "cover refuses a scan or a table just as draw does" with scenarios {
+  with_block("1 1", ["x", "", "x", ""], () => {
+    write_file("bad", "5 2\n")
+    write_file("scan/stray.pgm", "P5 1 1 255 x")
+    for inputs in ["block table", "scan table", "lost table", "block lost", "block bad"] {
+      refused = run_harmlessly("cover {inputs} --rock 60 --spacing 1 -o maps")
+      expect refused.exit_code == 1 and refused == run_command("draw {inputs} -o a.png")
+    }
+
+    expect run_cover("--rock 60 --spacing 1")
+      == refusal(1, "s2.pgm: it ends before its last sample")
+  })
+}
+
+test "cover names an option that's bad or missing" with scenarios {
+  cases: [(Str, Str)] = [
+    ("--rock 60 --spacing 0.5,0", "--spacing"),
+    ("--rock 60", "--spacing"),
+    ("--spacing 1", "--rock"),
+    ("--spacing 1 --rock 65536", "--rock"),
+    ("--spacing 1 --rock -1", "--rock"),
+    ("--spacing 1 --rock 1.5", "--rock"),
+    ("--spacing 1 --rock 60 --band 0", "--band"),
+  ]
+
+  with_block("1 1", ["R", "x", "R"], () => {
+    for (options, name) in cases {
+      refused = run_harmlessly("cover block table -o maps {options}")
+      expect refused.exit_code == 2 and refused.stdout == "" and refused.stderr.contains(name)
+    }
+  })
+}
+
+test "no map replaces a link or the table, or goes in the scan's folder" with scenarios {
+  name = map_names[each(0..6)]
+  with_block("1 1", ["R", "x", "R"], () => {
+    command = "cover --rock 60 --spacing 1 block"
+    write_file("maps/{name}", "97 0\n120 1\n")
+    expect run_harmlessly("{command} maps/{name} -o maps") == refusal(2, "maps/{name}: {is_table}")
+    make_link("block/s1.pgm", name)
+    expect run_harmlessly("{command} table -o .") == refusal(2, "./{name}: {is_link}")
+    for out in ["block", "block/maps"] {
+      expect run_harmlessly("{command} table -o {out}")
+        == refusal(2, "--out can't be the table, or be in the scan's folder")
+    }
+  })
+}
+
+test "there's no report unless every map is saved" with scenarios {
+  name = map_names[each(0..6)]
+  with_block("1 1", ["R", "x", "R"], () => {
+    write_file("maps/{name}/notes.txt", "")
+    outcome = run_cover("--rock 60 --spacing 1")
+    expect outcome.exit_code == 3 and outcome.stdout == "" and outcome.stderr.contains(name)
+  })
+}
+
+test "the help has the maps' key" with scenarios {
+  with_tool(() => {
+    help = run_command(each("--help", "cover --help")).stdout.words().list().join(" ")
+    expect help.contains("under 1 band 255 0 0") and help.contains("under 2 bands 255 160 0")
+    expect help.contains("under 4 bands 255 255 120") and help.contains("under 8 bands 160 230 255")
+    expect help.contains("under 16 bands 60 150 255") and help.contains("deeper 0 40 200")
+  })
+}
