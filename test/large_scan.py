@@ -1,5 +1,6 @@
 #!/usr/bin/env python3
-# Draws a 16-bit scan of 512 x 512 x 512 samples, and reads the pictures back with Python's zlib.
+# Draws and measures a 16-bit scan of 512 x 512 x 512 samples, and reads the pictures back with
+# Python's zlib.
 import os
 import random
 import struct
@@ -10,6 +11,14 @@ import zlib
 SIDE = 512
 ROCK, CRUST, BONE = 9000, 30000, 50000
 MATERIALS = {ROCK: (0, (0, 0, 0)), CRUST: (0.01, (40, 120, 250)), BONE: (1, (250, 230, 180))}
+KEY = [
+    (1, [255, 0, 0]),
+    (2, [255, 160, 0]),
+    (4, [255, 255, 120]),
+    (8, [160, 230, 255]),
+    (16, [60, 150, 255]),
+    (float("inf"), [0, 40, 200]),
+]
 
 
 def boxes():
@@ -103,11 +112,36 @@ def check_columns(frame, width, left, top, slices, point_at):
     assert lit >= 10
 
 
+def check_map(face, options, step, point_at):
+    """The rock fills the scan, so a column's cover is just the depth of its first bone."""
+    run("draw", "-o", "view.png", *options)
+    _, _, [picture] = read_png("view.png")
+    width, height, [frame] = read_png(f"maps/{face}.png")
+    assert (width, height) == (SIDE, SIDE)
+    rng = random.Random(3)
+    for _ in range(60):
+        x, y = rng.randrange(SIDE), rng.randrange(SIDE)
+        depth = next((d for d in range(SIDE) if density_at(point_at(x, y, d)) != ROCK), None)
+        expected = [90, 90, 90]
+        if depth is not None:
+            expected = next(color for bands, color in KEY if depth * step < 5 * bands)
+        assert color_at(frame, width, x, y) == expected, (face, x, y)
+        assert any(color_at(picture, width, x, y)) == (depth is not None), (face, x, y)
+
+
 write_scan()
 write_table()
 check_view([], lambda x, y, depth: (x, y, depth))
 check_view(["--turn", "90"], lambda x, y, depth: (SIDE - 1 - depth, y, x))
 check_view(["--tilt", "90"], lambda x, y, depth: (x, depth, SIDE - 1 - y))
+
+run("cover", "-o", "maps", "--rock", str(ROCK), "--spacing", "0.25,0.5")
+check_map("front", [], 0.5, lambda x, y, depth: (x, y, depth))
+check_map("right", ["--turn=90"], 0.25, lambda x, y, depth: (SIDE - 1 - depth, y, x))
+check_map("back", ["--turn=180"], 0.5, lambda x, y, depth: (SIDE - 1 - x, y, SIDE - 1 - depth))
+check_map("left", ["--turn=270"], 0.25, lambda x, y, depth: (depth, y, SIDE - 1 - x))
+check_map("top", ["--tilt=90"], 0.25, lambda x, y, depth: (x, depth, SIDE - 1 - y))
+check_map("bottom", ["--tilt=-90"], 0.25, lambda x, y, depth: (x, SIDE - 1 - depth, y))
 
 run("turntable", "-o", "spin", "--tilt", "40", "--light")
 width, height, frames = read_png("spin/turntable.png")

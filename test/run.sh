@@ -91,6 +91,29 @@ expect_exit 2 "$PROGRAM" turntable ../scan turntable.png -o .
 expect_one_line "frame-001.png: it's a symbolic link"
 cd ..
 
+# The maps follow the same rules, even if the table is given by one of their names.
+mkdir maps
+ln -s ../table maps/top.png
+ln -s ../scan/2.pgm maps/left.png
+for table in table maps/top.png; do
+  expect_exit 2 "$PROGRAM" cover scan "$table" --rock 60 --spacing 1 -o maps
+  expect_one_line "maps/left.png: it's a symbolic link"
+done
+[ "$(ls -Am maps)" = 'left.png, top.png' ] || { echo "maps now has: $(ls -Am maps)"; exit 1; }
+for folder in alias dangling; do
+  expect_exit 2 "$PROGRAM" cover scan table --rock 60 --spacing 1 -o "$folder"
+done
+
+# The working folder isn't open to the program, so a link in --out can't lead to another file there.
+expect_exit 1 "$PROGRAM" turntable scan maps/top.png -o maps
+
+# Cover may be deeper than 16 bits can count, at the largest spacing.
+mkdir long
+printf 'P5 100001 1 255 %0100000dx' 0 > long/1.pgm
+expect_exit 0 "$PROGRAM" cover long table --rock 48 --spacing 1000 -o long-maps
+expect_text out 'left cover 100000000.00 across 500.00 down 500.00 trim 100000000.00'
+expect_text out 'front cover 0.00 across 100000500.00 down 500.00 trim 0.00'
+
 expect_exit 3 "$PROGRAM" draw scan table -o missing/bone.png
 expect_text err 'no such file or folder'
 ln -s bone.png latest
