@@ -356,7 +356,7 @@ fn run(command: Command) {
 
   // A report is only printed for evenly numbered slices, and after six saves that all succeeded.
   claim before io.write_stdout(_) {
-    check_numbering returned _ and io.save_with.calls.size == 6 and not (io.save_with failed _)
+    Scan.uneven_names returned none and io.save_with.calls.size == 6 and not (io.save_with failed _)
   }
 
   // A run that's refused, for whatever reason, hasn't even tried to change a file.
