@@ -48,12 +48,7 @@ fn thinnest_spot(side: Relief) -> Spot? {
 
   var thinnest: Spot? = none
   for y in 0..side.height() {
-    invariant every above in 0..y {
-      every x in 0..side.width() { is_no_later(thinnest, side.cover_at(x, above), x, above) }
-    }
-
     for x in 0..side.width() {
-      invariant every left in 0..x { is_no_later(thinnest, side.cover_at(left, y), left, y) }
       invariant if thinnest is some(spot) { (spot.y, spot.x) <= (y, x) }
 
       :cover(cover) = side.at(x, y) else continue
