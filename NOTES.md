@@ -1,9 +1,12 @@
 # Notes
 
 ## Open questions
-- **Is a sample bone if it's too faint for `draw` to keep?** `draw` rounds an opacity below about
-  0.0000002 to nothing, as at the foot of a long, faint fade. `cover` counts such a sample as bone, since
-  the ticket says "however faint", and that's the safer mistake.
+- **What if the table shows something in the rows that `--bed` names?** The ticket says to measure those
+  rows as air. But a `--bed` that's too large would then hide real bone, and a trim could run through it,
+  against rule 8. Keeping it as bone would let a bed that's as dense as bone add to the lengths, against
+  rule 10. The program can't tell the two apart, so it refuses the run, with exit code 1, and gives the
+  largest `--bed` that leaves out no bone. So a bed that the table shows can't be left out. Is there
+  such a bed, and should there be a way to insist?
 
 ## Rules that must always hold
 1. Skipping runs never changes a pixel.
@@ -19,6 +22,8 @@
    long as no other program moves files meanwhile.
 8. No cover, trim or map color ever puts bone deeper than it lies.
 9. The program reads only what its command line names.
+10. A bed that `--bed` leaves out never adds to a length in the report, or to a cover on a map.
+11. Without `--bed`, or with 0, nothing is left out of any report, map or picture.
 
 ## Other rules
 - If two axes are equally close to the viewing direction, z comes before y, and y before x.
@@ -26,6 +31,7 @@
   is the same with or without skipping.
 - A table's lines may end with LF, CR LF or just CR.
 - Opacities are kept in steps of 2^-21, so one below about 0.0000002 is transparent in a picture.
+  `cover` still counts it as bone.
 - A slanting view makes up for the longer way between slices, so haze is as thick from every side.
 - Files in a scan's folder that are hidden or don't end in .pgm are ignored.
 - Slices are evenly numbered if their names differ only in their numbers, by the same step each time.
@@ -51,6 +57,7 @@
 - A `turntable` or `cover` that's interrupted, or can't save one of its files, may leave some new files
   and some old ones. A power cut soon after a run may leave a picture incomplete. Run it again.
 - `cover` reports the first of these: a bad table or first slice, a bad `--out`, a map's name that's in
-  the way (the first by name), another damaged slice, uneven numbers, and a scan that's all air.
+  the way (the first by name), a `--bed` as high as the slices, another damaged slice, uneven numbers,
+  a scan that's all air above the bed, and bone in the bed's rows.
 - If `cover` saves its maps but can't print its report, the exit code is 3.
 - A side of a scan, and a number of frames, can be at most 2^30, since PNG can't hold more.
