@@ -1,4 +1,5 @@
 // Measures the rock over the bone, as a report and a map of each face.
+import ./beds { Bed }
 import ./blend { Color }
 import ./lengths { Band, Nanometers, Spacing, Step, millimeters }
 import ./picture
@@ -17,14 +18,21 @@ data Finding { face: Face, margin: Margin, thinnest: Spot?, map: Frame }
 // There's a finding for each face, in order.
 pub type Measurement { extent: Extent, spacing: Spacing, findings: List<Finding> }
 
-// Returns none if the scan is all air.
-pub fn measure(scan: Scan, lookup: Table, rock: u16, spacing: Spacing, band: Band) -> Measurement? {
+// Returns none if the scan is all air above the bed.
+pub fn measure(
+  scan: Scan,
+  lookup: Table,
+  rock: u16,
+  bed: Bed,
+  spacing: Spacing,
+  band: Band,
+) -> Measurement? {
   by_density = relief.kinds_by_density(lookup, rock, scan.format.max_density)
   var findings = List<Finding>()
 
   // The near faces go first, so that it's the first damaged slice that's named.
   for is_far in [false, true] {
-    for side in relief.sweep(scan, by_density, is_far) {
+    for side in relief.sweep(scan, by_density, bed, is_far) {
       (face, margin) = (side.face, side.margin())
       if margin.air == scan.extent()[face.axis.index] { return none }
       map = map_of(side, spacing.along(face.axis), band)

@@ -1,7 +1,7 @@
 import sim
 import system { FakeDisk }
-import ./fixtures
-import ./plain_cover
+import ./fixtures { Grid }
+import ./plain_cover { Find }
 
 with Fs, Disk, FileInfo, FileControl = FakeDisk.new()
 
@@ -10,17 +10,35 @@ fn any_step() -> Step {
   sim.one_of([1, 9999, 87_500, 333_333, 350_000, 700_000, 1_000_000_000])
 }
 
-test "the report and the maps are the plain version's" (is_cubic: Bool) {
-  find = plain_cover.any_find()
+fn measure_find(find: Find, spacing: Spacing, band: Band) -> Measurement? {
+  measure(find.grid.scan(), transfer.parse(find.lookup), find.rock, find.bed, spacing, band)
+}
+
+test "the report and the maps are the plain version's" (is_cubic: Bool, has_bed: Bool) {
+  whole = plain_cover.any_find()
+  find = if has_bed { whole.with_any_bed() } else { whole }
   sample = any_step()
   spacing = Spacing { sample, slice: if is_cubic { sample } else { any_step() } }
   band = Band { width: any_step() }
-  measured = measure(find.grid.scan(), transfer.parse(find.lookup), find.rock, spacing, band)
+  measured = measure_find(find, spacing, band)
   expect measured?.report() == find.report(spacing)
   block = measured else return
   for face in Face.all {
     expect png.still(block.map(face)) == png.still(fixtures.frame_of(find.map(face, spacing, band)))
   }
+}
+
+test "a block on a bed that's left out has the same report as the block alone" (spacing: Spacing) {
+  alone = plain_cover.any_find()
+  [width, height, depth] = alone.grid.extent
+  bed = Bed { rows: 1 + Sim.below(4) }
+  densest: u16 = alone.grid.format().max_density
+  grid = Grid.filled_by([width, height + bed.rows, depth], alone.grid.materials, at => {
+    alone.grid.density(at) else sim.one_of([0, densest, densest])
+  })
+
+  expect measure_find(Find { ..alone, grid, bed }, spacing, lengths.default_band)?.report()
+    == measure_find(alone, spacing, lengths.default_band)?.report()
 }
 
 test "a color starts exactly at its number of bands" {

@@ -3,6 +3,7 @@ import cli
 import cores
 import io
 import system
+import ./beds
 import ./cover
 import ./lengths { Band, Spacing }
 import ./links
@@ -215,7 +216,7 @@ fn measure_cover(inputs: Inputs, rock: u16, spacing: Spacing, band: Band, folder
   scan = inputs.open_scan(lookup)
   _ = check_folder(folder, names, inputs)
   check_numbering(scan)
-  measured = reading_scan(() => cover.measure(scan, lookup, rock, spacing, band))
+  measured = reading_scan(() => cover.measure(scan, lookup, rock, beds.no_bed, spacing, band))
     else fail Failure.bad_input(
       "the scan is all air: it has no bone, and nothing as dense as --rock"
     )

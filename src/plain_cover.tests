@@ -2,6 +2,7 @@
 // the directions of `draw`'s own view.
 import sim
 import vectors { Vec3 }
+import ./beds { Bed }
 import ./blend { Color }
 import ./fixtures { Grid, Picture }
 import ./lengths { Band, Spacing }
@@ -10,8 +11,8 @@ import ./relief { Face }
 import ./transfer
 import ./view { Extent, Tilt, Turn, View }
 
-// A block, with the text of its table and the density of its rock.
-pub data Find { grid: Grid, lookup: Text, rock: u16 }
+// A block, with the text of its table, the density of its rock and the rows to leave out.
+pub data Find { grid: Grid, lookup: Text, rock: u16, bed: Bed = beds.no_bed }
 
 // Makes a ragged lump with air around it. Its bone may be less dense than its rock, or missing.
 pub fn any_find() -> Find {
@@ -34,6 +35,11 @@ pub fn any_find() -> Find {
   })
 
   Find { grid, lookup, rock: u16(scale * sim.one_of([2, 2, 3, 4, 0, 5])) }
+}
+
+// The bed may reach any way up into the block, short of its top row.
+pub fn Find.with_any_bed(self) -> Find {
+  Find { ..self, bed: Bed { rows: Sim.below(@grid.extent[1]) } }
 }
 
 pub fn Find.is_bone(self, density: u16) -> Bool { @grid.materials[density].opacity > 0 }
@@ -65,7 +71,7 @@ pub fn Find.columns(self, face: Face) -> List<Column> {
   canvas = angle.canvas()
   List.filled_by(canvas.width() * canvas.height(), n => {
     (x, y) = (n % canvas.width(), n / canvas.width())
-    densities = List.filled_by(angle.slice_count(), depth => {
+    densities: List<u16?> = List.filled_by(angle.slice_count(), depth => {
       var at = [0; 3]
       for k in 0..3 {
         at[k] = @grid.extent[k] / 2
@@ -74,11 +80,13 @@ pub fn Find.columns(self, face: Face) -> List<Column> {
       }
 
       at[angle.axis.index] = angle.slice_from_front(depth)
-      @grid.density(at) else panic("a view along an axis has no margin")
+      density = @grid.density(at) else panic("a view along an axis has no margin")
+      if at[1] < @grid.extent[1] - @bed.rows { some(density) } else { none }
     })
 
-    block = densities.find_where(density => @is_block(density))
-    Column { x, y, block, bone: densities.find_where(density => @is_bone(density)) }
+    block = densities.find_where(sample => sample is some(density) and @is_block(density))
+    bone = densities.find_where(sample => sample is some(density) and @is_bone(density))
+    Column { x, y, block, bone }
   })
 }
 

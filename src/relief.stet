@@ -1,5 +1,6 @@
 // What lies under each of the block's six faces.
 import cores
+import ./beds { Bed }
 import ./pgm { Format, Side, Slice, density_at }
 import ./probe { Depth, Kind, Probe, Reading }
 import ./raw
@@ -49,14 +50,14 @@ pub type Relief { pub readonly face: Face, extent: Extent, probes: List<Probe> }
 
 // Reads the scan once, a few slices at a time, for its three near faces or its three far ones. The
 // far ones are the near faces of a block that's mirrored along every axis.
-pub fn sweep(scan: Scan, by_density: [Kind], is_far: Bool) -> List<Relief> {
+pub fn sweep(scan: Scan, by_density: [Kind], bed: Bed, is_far: Bool) -> List<Relief> {
   extent = scan.extent()
   [width, height, depth] = extent
   probes = cores.fold(
     List.filled_by(depth, n => if is_far { depth - 1 - n } else { n }),
     :in_order,
     Probes { along_x: [], along_y: [], along_z: Probe(width * height) },
-    z => probe_slice(kinds_in(scan.slice(z), by_density), scan.format, is_far),
+    z => probe_slice(kinds_in(scan.slice(z), by_density), scan.format, bed, is_far),
     (edit so_far, take slice) => {
       so_far.along_z.add(slice.kinds)
       so_far.along_x.push(take slice.along_x)
@@ -86,7 +87,8 @@ fn kinds_in(slice: Slice, by_density: [Kind]) -> List<Kind> {
   })
 }
 
-fn probe_slice(take kinds: List<Kind>, format: Format, is_far: Bool) -> ProbedSlice {
+fn probe_slice(take kinds: List<Kind>, format: Format, bed: Bed, is_far: Bool) -> ProbedSlice {
+  bed.leave_out(edit kinds, format.width)
   if is_far { kinds.reverse() }
   var by_columns = List.filled(kinds.size, probe.air)
   transpose.transpose_body(kinds, Format { ..format, max_density: probe.bone }, edit by_columns)

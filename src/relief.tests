@@ -9,11 +9,12 @@ test "bone is what the table shows, and the block is that and whatever is as den
     == [probe.air, probe.bone, probe.air, probe.rock, probe.rock, probe.bone]
 }
 
-test "each face has the columns that draw sees from it" (is_far: Bool) {
-  find = plain_cover.any_find()
+test "each face has the columns that draw sees from it" (is_far: Bool, has_bed: Bool) {
+  whole = plain_cover.any_find()
+  find = if has_bed { whole.with_any_bed() } else { whole }
   scan = find.grid.scan()
   by_density = kinds_by_density(transfer.parse(find.lookup), find.rock, scan.format.max_density)
-  for relief in sweep(scan, by_density, is_far) {
+  for relief in sweep(scan, by_density, find.bed, is_far) {
     columns = find.columns(relief.face)
     expect relief.face.is_far == is_far and columns.size == relief.width() * relief.height()
     for column in columns { expect relief.at(column.x, column.y) == column.reading() }
