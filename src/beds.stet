@@ -13,3 +13,12 @@ pub fn Bed.leave_out(self, edit kinds: [Kind], width: Side) {
 
   kinds[kinds.size - @rows * width..].fill(probe.air)
 }
+
+// Returns how many of the bed's rows lie below all of a slice's bone.
+pub fn Bed.rows_below_bone(self, kinds: [Kind], width: Side) -> Size {
+  require @rows * width <= kinds.size
+
+  in_bed = kinds[kinds.size - @rows * width..]
+  lowest = in_bed.find_last_where(kind => kind >= probe.bone) else return @rows
+  (in_bed.size - 1 - lowest) / width
+}

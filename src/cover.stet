@@ -18,6 +18,10 @@ data Finding { face: Face, margin: Margin, thinnest: Spot?, map: Frame }
 // There's a finding for each face, in order.
 pub type Measurement { extent: Extent, spacing: Spacing, findings: List<Finding> }
 
+// Bone that was measured as air could be sawn through, so a bed mustn't reach any. This says how
+// many rows could be left out.
+pub data BoneInBed { boneless_rows: Size }
+
 // Returns none if the scan is all air above the bed.
 pub fn measure(
   scan: Scan,
@@ -32,12 +36,15 @@ pub fn measure(
 
   // The near faces go first, so that it's the first damaged slice that's named.
   for is_far in [false, true] {
-    for side in relief.sweep(scan, by_density, bed, is_far) {
+    swept = relief.sweep(scan, by_density, bed, is_far)
+    for side in swept.sides {
       (face, margin) = (side.face, side.margin())
       if margin.air == scan.extent()[face.axis.index] { return none }
       map = map_of(side, spacing.along(face.axis), band)
       findings.push(Finding { face, margin, thinnest: thinnest_spot(side), map })
     }
+
+    if swept.boneless_rows < bed.rows { fail BoneInBed { boneless_rows: swept.boneless_rows } }
   }
 
   findings.sort_by(finding => Int(finding.face))

@@ -20,6 +20,16 @@ test "the report and the maps are the plain version's" (is_cubic: Bool, has_bed:
   sample = any_step()
   spacing = Spacing { sample, slice: if is_cubic { sample } else { any_step() } }
   band = Band { width: any_step() }
+  boneless_rows = find.rows_below_bone()
+  if boneless_rows < find.bed.rows and find.report(spacing) is not none {
+    _ = measure_find(find, spacing, band) catch BoneInBed(found) {
+      expect found.boneless_rows == boneless_rows
+      return
+    }
+
+    panic("a bed that reaches bone wasn't refused")
+  }
+
   measured = measure_find(find, spacing, band)
   expect measured?.report() == find.report(spacing)
   block = measured else return
@@ -39,6 +49,22 @@ test "a block on a bed that's left out has the same report as the block alone" (
 
   expect measure_find(Find { ..alone, grid, bed }, spacing, lengths.default_band)?.report()
     == measure_find(alone, spacing, lengths.default_band)?.report()
+}
+
+test "no bed hides a face's bone, or adds to its cover or its trim" (spacing: Spacing) {
+  find = plain_cover.any_find()
+  whole = measure_find(find, spacing, lengths.default_band) else return
+  measured = measure_find(find.with_any_bed(), spacing, lengths.default_band) catch BoneInBed(_) {
+    return
+  }
+
+  without_bed = measured else return
+  for n, before in whole.findings {
+    spot = before.thinnest else continue
+    after = without_bed.findings[n]
+    expect after.thinnest is some(thinnest) and thinnest.cover <= spot.cover
+    expect after.margin.trim <= before.margin.trim
+  }
 }
 
 test "a color starts exactly at its number of bands" {

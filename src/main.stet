@@ -100,7 +100,7 @@ fn read_table(path: Path) -> Table {
 }
 
 // Puts whatever goes wrong with the scan in the user's words.
-fn reading_scan<T>(work: fn() -> T fails io.Error | stack.Problem) -> T {
+fn reading_scan<T>(work: fn() -> T fails io.Error | stack.Problem | cover.BoneInBed) -> T {
   work() catch e {
     fail Failure.bad_input(match e {
       io.Error(reason) => reason.unquoted()
@@ -110,6 +110,8 @@ fn reading_scan<T>(work: fn() -> T fails io.Error | stack.Problem) -> T {
         "{name}: its size or maximum density differs from {first}'s"
       stack.Problem(:link_out(name)) =>
         "{name}: it's a link out of the folder, so copy the slices or use hard links"
+      cover.BoneInBed(found) =>
+        "--bed would leave out bone. With this table, it can be at most {found.boneless_rows}"
     })
   }
 }

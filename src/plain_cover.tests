@@ -37,9 +37,17 @@ pub fn any_find() -> Find {
   Find { grid, lookup, rock: u16(scale * sim.one_of([2, 2, 3, 4, 0, 5])) }
 }
 
-// The bed may reach any way up into the block, short of its top row.
+// The bed may reach any way up into the block, short of its top row. It often just misses the bone.
 pub fn Find.with_any_bed(self) -> Find {
-  Find { ..self, bed: Bed { rows: Sim.below(@grid.extent[1]) } }
+  height = @grid.extent[1]
+  rows = sim.one_of([Sim.below(height), min(@rows_below_bone(), height - 1)])
+  Find { ..self, bed: Bed { rows } }
+}
+
+// It's the whole height if there's no bone.
+pub fn Find.rows_below_bone(self) -> Int {
+  from_below = Find { ..self, bed: beds.no_bed }.columns(:bottom)
+  from_below.filter_map(column => column.bone).min() else @grid.extent[1]
 }
 
 pub fn Find.is_bone(self, density: u16) -> Bool { @grid.materials[density].opacity > 0 }

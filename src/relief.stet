@@ -48,32 +48,38 @@ pub fn kinds_by_density(lookup: Table, rock: u16, max_density: u16) -> List<Kind
 pub type Relief { pub readonly face: Face, extent: Extent, probes: List<Probe> }
   where every part in probes { part.depth == extent[face.axis.index] }
 
+// Three faces, and how many of the bed's rows lie below all of the scan's bone.
+pub data Sweep { sides: List<Relief>, boneless_rows: Size }
+
 // Reads the scan once, a few slices at a time, for its three near faces or its three far ones. The
 // far ones are the near faces of a block that's mirrored along every axis.
-pub fn sweep(scan: Scan, by_density: [Kind], bed: Bed, is_far: Bool) -> List<Relief> {
+pub fn sweep(scan: Scan, by_density: [Kind], bed: Bed, is_far: Bool) -> Sweep {
   extent = scan.extent()
   [width, height, depth] = extent
   probes = cores.fold(
     List.filled_by(depth, n => if is_far { depth - 1 - n } else { n }),
     :in_order,
-    Probes { along_x: [], along_y: [], along_z: Probe(width * height) },
+    Probes { along_x: [], along_y: [], along_z: Probe(width * height), boneless_rows: bed.rows },
     z => probe_slice(kinds_in(scan.slice(z), by_density), scan.format, bed, is_far),
     (edit so_far, take slice) => {
       so_far.along_z.add(slice.kinds)
       so_far.along_x.push(take slice.along_x)
       so_far.along_y.push(take slice.along_y)
+      so_far.boneless_rows = min(so_far.boneless_rows, slice.boneless_rows)
     },
   )
 
-  [
+  sides: List<Relief> = [
     Relief { face: if is_far { :right } else { :left }, extent, probes: take probes.along_x },
     Relief { face: if is_far { :bottom } else { :top }, extent, probes: take probes.along_y },
     Relief { face: if is_far { :back } else { :front }, extent, probes: [take probes.along_z] },
   ]
+
+  Sweep { sides, boneless_rows: probes.boneless_rows }
 }
 
-type Probes { along_x: List<Probe>, along_y: List<Probe>, along_z: Probe }
-type ProbedSlice { along_x: Probe, along_y: Probe, kinds: List<Kind> }
+type Probes { along_x: List<Probe>, along_y: List<Probe>, along_z: Probe, boneless_rows: Size }
+type ProbedSlice { along_x: Probe, along_y: Probe, kinds: List<Kind>, boneless_rows: Size }
 
 fn kinds_in(slice: Slice, by_density: [Kind]) -> List<Kind> {
   claim result.size == slice.format.width * slice.format.height
@@ -88,13 +94,14 @@ fn kinds_in(slice: Slice, by_density: [Kind]) -> List<Kind> {
 }
 
 fn probe_slice(take kinds: List<Kind>, format: Format, bed: Bed, is_far: Bool) -> ProbedSlice {
+  boneless_rows = bed.rows_below_bone(kinds, format.width)
   bed.leave_out(edit kinds, format.width)
   if is_far { kinds.reverse() }
   var by_columns = List.filled(kinds.size, probe.air)
   transpose.transpose_body(kinds, Format { ..format, max_density: probe.bone }, edit by_columns)
   along_x = Probe.through(by_columns, format.height)
   along_y = Probe.through(kinds, format.width)
-  ProbedSlice { along_x, along_y, kinds }
+  ProbedSlice { along_x, along_y, kinds, boneless_rows }
 }
 
 pub fn Relief.width(self) -> Side { @extent[neighbors(@face).0.axis.index] }

@@ -14,7 +14,9 @@ test "each face has the columns that draw sees from it" (is_far: Bool, has_bed: 
   find = if has_bed { whole.with_any_bed() } else { whole }
   scan = find.grid.scan()
   by_density = kinds_by_density(transfer.parse(find.lookup), find.rock, scan.format.max_density)
-  for relief in sweep(scan, by_density, find.bed, is_far) {
+  swept = sweep(scan, by_density, find.bed, is_far)
+  expect swept.boneless_rows == min(find.bed.rows, find.rows_below_bone())
+  for relief in swept.sides {
     columns = find.columns(relief.face)
     expect relief.face.is_far == is_far and columns.size == relief.width() * relief.height()
     for column in columns { expect relief.at(column.x, column.y) == column.reading() }
