@@ -59,5 +59,6 @@
 - `cover` reports the first of these: a bad table or first slice, a bad `--out`, a map's name that's in
   the way (the first by name), a `--bed` as high as the slices, another damaged slice, uneven numbers,
   a scan that's all air above the bed, and bone in the bed's rows.
+- `--bed` takes plain digits, so +2 and 2.0 give exit code 2.
 - If `cover` saves its maps but can't print its report, the exit code is 3.
 - A side of a scan, and a number of frames, can be at most 2^30, since PNG can't hold more.

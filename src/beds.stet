@@ -7,6 +7,17 @@ pub data Bed { rows: Size }
 
 pub const no_bed = Bed { rows: 0 }
 
+pub Bed is Shown {
+  fn text(self) -> Text { "{@rows}" }
+}
+
+pub Bed is FromText {
+  misfit = "has to be a whole number of rows, 0 or more"
+
+  // A number that's too large for a Size is still a whole number, and is higher than any slice.
+  fn read(text: Str) -> Bed? { Bed { rows: try text.parse_size_clamped() } }
+}
+
 // Turns the bed's rows of a slice into air. The slice is in rows, from the top left.
 pub fn Bed.leave_out(self, edit kinds: [Kind], width: Side) {
   require @rows * width <= kinds.size

@@ -3,7 +3,7 @@ import cli
 import cores
 import io
 import system
-import ./beds
+import ./beds { Bed }
 import ./cover
 import ./lengths { Band, Spacing }
 import ./links
@@ -59,6 +59,7 @@ data Cover {
   rock: u16,  // the least density that's part of the block
   spacing: Spacing,  // a sample's width and height, and a slice's thickness if that differs
   band: Band = lengths.default_band,  // the thickness of one band of cover
+  bed: Bed = beds.no_bed,  // the rows at the bottom of each slice that hold the scanner's bed
 }
 
 type Width = Int where 1 <= it <= pgm.max_side, "has to be from 1 to 2^30"
@@ -81,7 +82,8 @@ Cover is cli.Cli {
   out as "-o --out FOLDER",
   rock as "--rock DENSITY",
   spacing as "--spacing MM[,MM]",
-  band as "--band MM"
+  band as "--band MM",
+  bed as "--bed ROWS"
 }
 
 // The ways that a run can fail. Each one holds the message for the user.
@@ -211,16 +213,18 @@ fn turntable_names(count: FrameCount) -> List<Text> {
   List.filled_by(count, i => "frame-{i.zero_pad(digits)}.png") + [animation_name]
 }
 
-fn measure_cover(inputs: Inputs, rock: u16, spacing: Spacing, band: Band, folder: Path) {
+fn measure_cover(inputs: Inputs, rock: u16, bed: Bed, spacing: Spacing, band: Band, folder: Path) {
   names = Face.all.map(map_name).sorted()
   check_for_linked_table(folder, names, inputs)
   lookup = read_table(inputs.table)
   scan = inputs.open_scan(lookup)
   _ = check_folder(folder, names, inputs)
+  check_bed(bed, scan.format.height)
   check_numbering(scan)
-  measured = reading_scan(() => cover.measure(scan, lookup, rock, beds.no_bed, spacing, band))
+  measured = reading_scan(() => cover.measure(scan, lookup, rock, bed, spacing, band))
     else fail Failure.bad_input(
       "the scan is all air: it has no bone, and nothing as dense as --rock"
+        + if bed.rows > 0 { ", above the bed" } else { "" }
     )
 
   saving(() => {
@@ -234,6 +238,12 @@ fn measure_cover(inputs: Inputs, rock: u16, spacing: Spacing, band: Band, folder
 }
 
 fn map_name(face: Face) -> Text { "{face.name}.png" }
+
+fn check_bed(bed: Bed, height: pgm.Side) {
+  if bed.rows >= height {
+    fail Failure.bad_input("--bed has to be less than the slices' height, which is {height}")
+  }
+}
 
 fn check_numbering(scan: Scan) {
   some([a, b, c]) = scan.uneven_names() else return
@@ -381,7 +391,14 @@ fn run(command: Command) {
     }
     :cover(scan, table, options) => {
       inputs = Inputs { scan: scan.path(), table: table.path(), is_lit: false }
-      measure_cover(inputs, options.rock, options.spacing, options.band, options.out.path())
+      measure_cover(
+        inputs,
+        options.rock,
+        options.bed,
+        options.spacing,
+        options.band,
+        options.out.path(),
+      )
     }
     :sample(options) => write_sample(options.width, options.out.path()) catch e {
       fail Failure.write_failed(e.unquoted())

@@ -486,6 +486,124 @@ test "cover refuses a scan or a table just as draw does" with scenarios {
   })
 }
 
+// In these blocks H is the scanner's bed, which is as dense as --rock.
+test "the bed is left out of the report, and is black on maps of the same size" with scenarios {
+  with_block("3 5", [".R..x..R....HHH"], () => {
+    expect run_cover("--rock 60 --spacing 2 --bed 2") == report_of([
+      "block 2.00 x 6.00 x 2.00 mm",
+      "front cover 0.00 across 1.00 down 3.00 trim 0.00",
+      "right cover 0.00 across 1.00 down 3.00 trim 0.00",
+      "back cover 0.00 across 1.00 down 3.00 trim 0.00",
+      "left cover 0.00 across 1.00 down 3.00 trim 0.00",
+      "top cover 2.00 across 1.00 down 1.00 trim 2.00",
+      "bottom cover 2.00 across 1.00 down 1.00 trim 2.00",
+    ])
+
+    (black, gray, red): (Color, Color, Color) = ([0, 0, 0], [90, 90, 90], [255, 0, 0])
+    middle = [gray, red, gray, black, black]
+    pixels = List.filled_by(15, n => if n % 3 == 1 { middle[n / 3] } else { black })
+    front = Picture { width: 3, height: 5, pixels }
+    expect read_file_bytes("maps/front.png") == png.still(fixtures.frame_of(front))
+    expect read_file_bytes("maps/bottom.png") == row_of([black, red, black])
+  })
+}
+
+test "without --bed, or with 0, the bed counts as block" with scenarios {
+  with_block("3 5", [".R..x..R....HHH"], () => {
+    expect run_cover("--rock 60 --spacing 2 --bed 0") == report_of([
+      "block 6.00 x 10.00 x 2.00 mm",
+      "front cover 0.00 across 3.00 down 3.00 trim 0.00",
+      "right cover 0.00 across 1.00 down 3.00 trim 2.00",
+      "back cover 0.00 across 3.00 down 3.00 trim 0.00",
+      "left cover 0.00 across 1.00 down 3.00 trim 2.00",
+      "top cover 2.00 across 3.00 down 1.00 trim 2.00",
+      "bottom cover 6.00 across 3.00 down 1.00 trim 6.00",
+    ])
+
+    expect run_cover("--rock 60 --spacing 2") == run_cover("--rock 60 --spacing 2 --bed 0")
+  })
+}
+
+test "a curved bed is left out from under a ragged block" with scenarios {
+  slices: [Str] = [
+    ".....RR..RR..RR.H..HHHHH",
+    ".RR.RRxRRxRR.RR.H..HHHHH",
+    ".....RRR.RR.....H..HHHHH",
+  ]
+
+  with_block("4 6", slices, () => {
+    expect run_cover("--rock 60 --spacing 0.7,1.25 --band 1 --bed 2") == report_of([
+      "block 2.80 x 2.80 x 3.75 mm",
+      "front cover 1.25 across 1.75 down 1.05 trim 1.25",
+      "right cover 0.70 across 1.87 down 1.05 trim 0.70",
+      "back cover 1.25 across 1.05 down 1.05 trim 1.25",
+      "left cover 0.70 across 1.87 down 1.75 trim 0.70",
+      "top cover 0.70 across 1.75 down 1.87 trim 0.70",
+      "bottom cover 0.70 across 1.05 down 1.87 trim 0.70",
+    ])
+  })
+}
+
+test "rock that --bed reaches is left out too" with scenarios {
+  with_block("2 6", ["RRRxRRRRRRHH", "RRRxRRRRRRHH"], () => {
+    expect run_cover("--rock 60 --spacing 1 --bed 3") == report_of([
+      "block 2.00 x 3.00 x 2.00 mm",
+      "front cover 0.00 across 1.50 down 1.50 trim 0.00",
+      "right cover 0.00 across 0.50 down 1.50 trim 0.00",
+      "back cover 0.00 across 0.50 down 1.50 trim 0.00",
+      "left cover 1.00 across 0.50 down 1.50 trim 1.00",
+      "top cover 1.00 across 1.50 down 0.50 trim 1.00",
+      "bottom cover 1.00 across 1.50 down 0.50 trim 1.00",
+    ])
+  })
+}
+
+test "a --bed that reaches bone is refused, however faint the bone is" with scenarios {
+  opacity = each("1", "0.0000001")
+  with_block("2 5", ["RxRRRRRRHH", "RRRRxRRRHH", "RRRxRRRRHH"], () => {
+    write_file("table", "97 0\n120 {opacity}\n")
+    for rows in [3, 4] {
+      expect run_harmlessly("cover block table --rock 60 --spacing 1 --bed {rows} -o maps")
+        == refusal(1, "--bed would leave out bone. With this table, it can be at most 2")
+    }
+
+    expect run_cover("--rock 60 --spacing 1 --bed 2").stdout
+      .ends_with("bottom cover 0.00 across 0.50 down 1.50 trim 0.00\n")
+  })
+}
+
+test "a scan with no block above its bed is all air" with scenarios {
+  slice = each("....HH", "....Hx")
+  with_block("2 3", [slice, slice], () => {
+    expect run_harmlessly("cover block table --rock 60 --spacing 1 --bed 1 -o maps") == refusal(
+      1,
+      "the scan is all air: it has no bone, and nothing as dense as --rock, above the bed",
+    )
+  })
+}
+
+test "a --bed as high as the slices is refused, and their height is given" with scenarios {
+  rows = each("2", "3", "99999999999999999999")
+  with_block("3 2", ["RRRHHH"], () => {
+    expect run_harmlessly("cover block table --rock 60 --spacing 1 --bed {rows} -o maps")
+      == refusal(1, "--bed has to be less than the slices' height, which is 2")
+  })
+}
+
+test "a slice that's damaged is named, even in the bed or after bone there" with scenarios {
+  with_block("1 2", ["Rx", "R"], () => {
+    expect run_harmlessly("cover block table --rock 60 --spacing 1 --bed 1 -o maps")
+      == refusal(1, "s2.pgm: it ends before its last sample")
+  })
+}
+
+test "only cover takes --bed" with scenarios {
+  with_tool(() => {
+    refused = run_harmlessly("{each("draw", "turntable")} scan table --bed 0 -o out")
+    expect refused.exit_code == 2 and refused.stderr.contains("--bed")
+  })
+}
+
 test "cover names an option that's bad or missing" with scenarios {
   cases: [(Str, Str)] = [
     ("--rock 60 --spacing 0.5,0", "--spacing"),
@@ -495,6 +613,11 @@ test "cover names an option that's bad or missing" with scenarios {
     ("--spacing 1 --rock -1", "--rock"),
     ("--spacing 1 --rock 1.5", "--rock"),
     ("--spacing 1 --rock 60 --band 0", "--band"),
+    ("--spacing 1 --rock 60 --bed 1.5", "--bed"),
+    ("--spacing 1 --rock 60 --bed -1", "--bed"),
+    ("--spacing 1 --rock 60 --bed 2mm", "--bed"),
+    ("--spacing 1 --rock 60 --bed=", "--bed"),
+    ("--spacing 1 --rock 60 --bed", "--bed"),
   ]
 
   with_block("1 1", ["R", "x", "R"], () => {
