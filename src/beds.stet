@@ -18,9 +18,16 @@ pub Bed is FromText {
   fn read(text: Str) -> Bed? { Bed { rows: try text.parse_size_clamped() } }
 }
 
-// Turns the bed's rows of a slice into air. The slice is in rows, from the top left.
+// How many rows of a slice lie below its sample i. The slice is in rows, from the top left.
+spec fn rows_below(i: Int, kinds: [Kind], width: Side) -> Int { (kinds.size - 1 - i) / width }
+
 pub fn Bed.leave_out(self, edit kinds: [Kind], width: Side) {
   require @rows * width <= kinds.size
+
+  // The bed's rows become air, whatever they held, and no other sample changes.
+  claim every i, kind in kinds {
+    kind == if rows_below(i, kinds, width) < @rows { probe.air } else { (old kinds)[i] }
+  }
 
   kinds[kinds.size - @rows * width..].fill(probe.air)
 }
@@ -28,6 +35,15 @@ pub fn Bed.leave_out(self, edit kinds: [Kind], width: Side) {
 // Returns how many of the bed's rows lie below all of a slice's bone.
 pub fn Bed.rows_below_bone(self, kinds: [Kind], width: Side) -> Size {
   require @rows * width <= kinds.size
+
+  // Leaving out that many hides no bone, and only bone makes it less than the whole bed.
+  claim every i, kind in kinds {
+    if kind >= probe.bone { rows_below(i, kinds, width) >= result }
+  }
+
+  claim result <= @rows
+  claim result == @rows
+    or any i, kind in kinds { kind >= probe.bone and rows_below(i, kinds, width) == result }
 
   in_bed = kinds[kinds.size - @rows * width..]
   lowest = in_bed.find_last_where(kind => kind >= probe.bone) else return @rows

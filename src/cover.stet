@@ -31,6 +31,11 @@ pub fn measure(
   spacing: Spacing,
   band: Band,
 ) -> Measurement? {
+  // Nothing is measured unless a sweep has found no bone in any of the bed's rows.
+  claim if succeeds and result is not none {
+    last relief.sweep(bed: bed) returned swept and swept.boneless_rows >= bed.rows
+  }
+
   by_density = relief.kinds_by_density(lookup, rock, scan.format.max_density)
   var findings = List<Finding>()
 

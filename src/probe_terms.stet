@@ -41,3 +41,14 @@ pub spec fn is_first_layer_with(least: Kind, layers: [List<Kind>], size: Int, fi
     and has_none_before(least, layers, size, first)
     and (first == layers.size or any i in 0..size { kind_at(layers, first, i) >= least })
 }
+
+// Leaving out any of a column's rock, as --bed does, neither hides its bone nor adds to its cover.
+pub proof fn less_rock_is_never_more_cover(whole: [List<Kind>], less: [List<Kind>], i: Int) {
+  require less.size == whole.size
+  require every depth in 0..whole.size {
+    kind_at(less, depth, i) == kind_at(whole, depth, i)
+      or (kind_at(less, depth, i) == air and kind_at(whole, depth, i) < bone)
+  }
+
+  claim if cover_in(whole, i) is some(cover) { cover_in(less, i) is some(left) and left <= cover }
+}
