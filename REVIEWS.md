@@ -64,3 +64,50 @@ Each of these follows the written rules or is a known gap, but could hurt a user
 - Outputs that are hard or symbolic links to the scan, a folder in a map's place, and a full standard
   output. The scan and the table never changed.
 - A 17 GB scan (`cover` takes 22 s and 140 MB), and one of 20,000 slices. I didn't run a side of 2^30.
+
+## 2027-01-08, a second review of the same code
+I found no new bug. The one above is still open. I looked mostly at what that review didn't: slanting
+and lit pictures, other processors, badly chosen tables, and the gaps that README.md names.
+
+### For the owner to decide
+These follow the written rules or are known gaps, but could hurt a user. The worst are first.
+1. **Nothing warns that the block reaches the scan's edge.** That's a sign of each of these mistakes,
+   and each gets a report with exit code 0. Should `cover` warn, and name the side?
+   - `--rock` is within the air's noise. With 60 more slices of the sample's air in front, the front trim
+     is 29.50 at `--rock 15`, and 61.50 at 14. **That cut would run 32 mm past the first bone.**
+   - `--bed` is one row short. On 16 rows of foam and 24 of bed, the bottom trim is 32.50 at `--bed 24`,
+     and 43.50 at 23.
+   - Slices are lost from one end, as after an interrupted copy. The sample's first 55 give `no bone`.
+2. **A table that lets a little of the rock's noise show can make a turntable fill the memory.** README.md
+   gives 2 GB for its own scan, but doesn't say that this grows with the scan, to about five times its size.
+
+       fossil sample --width 2500 -o big    # 5.6 GB
+       printf '97 0\n145 1\n' > t.txt
+       fossil turntable big/scan t.txt --tilt 20 --light -o spin
+
+   That passed 21 GB in 12 s, on a machine with 24, and I stopped it there. With 96 for 97, which shows
+   more, it finishes in 1.3 GB. At `--width 2000`, 97 takes 60 s and 13.6 GB, and 96 takes 33 s and
+   0.85 GB. There, `-n 4` takes 0.16 GB and `-n 5` takes 13.4, so a short trial gives no hint of it.
+   Should a turntable's memory be bounded?
+3. **Blank slices in the middle lengthen a trim.** With the sample's slices 40 to 79 all zeros, as a failed
+   conversion might leave them, the front trim is 38.00 for 29.50. The block's size is unchanged, and
+   neither `cover` nor `draw` warns. Should a slice of nothing but air, inside the block, get a warning?
+4. **Under a sloping face, bone can be little more than half as deep as its cover.** In an octahedron
+   60.5 mm from tip to tip, a bone at the center has a cover of 30.00 on all six faces, and is about 17 mm
+   from the surface. README.md warns of this, but the report doesn't. Should it give the shortest distance?
+
+### What else I tried, and found nothing wrong
+- About 7,500 generated turntables, clear, hazy and solid, with sides of 1 to 330 and up to 120 frames.
+  I compared one whole frame of each with my own renderer in floats, which follows each ray and skips
+  nothing. Every pixel was within 2 levels, or 6 with `--light`, and no edge was cut off.
+- The same turntables from a build without AVX-512, with `STET_CORES` from 1 to 64. The animations were
+  identical, and each had its frames in order, with the right numbers and checksums.
+- Bone that's one sample thick let through up to 24% of what's behind it, at 45 degrees. Two samples let
+  through nothing.
+- Odd PGM headers and slice names, odd spellings of an opacity, bone.txt cut short at every byte, a
+  folder or a pipe for a slice, and `--out` by way of `..`, a link or a device.
+- Two turntables into one folder at once, a new run after a kill, maps that are hard links of each other,
+  and low limits on a file's size and on open files.
+- 36,000 frames, slices with a side of 70,001, and a hazy turntable of over 2^32 samples, where the two
+  frames that I checked equaled `draw`'s pictures. A hazy core of 200 by 120 by 20,000 takes 5 GB at a slant.
+- One row of 2^30 samples. `draw` takes 1.4 s, and I stopped `cover` at 18 GB. It's right at 2^24.
