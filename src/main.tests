@@ -472,6 +472,47 @@ test "cover refuses a scan that has lost a slice" with scenarios {
   })
 }
 
+const may_be_missing = "aren't evenly numbered, so a slice may be missing or misplaced"
+const would_be_wrong = "aren't evenly numbered, and a lost slice would make the lengths wrong"
+
+// Returns the names of three slices, of which the last is bone.
+fn write_numbered(numbers: [Str]) -> List<Text> {
+  names = numbers.map(number => "s{number}.pgm")
+  for z, name in names { write_file("block/{name}", "P5 1 1 255 {"RRx"[z..z + 1]}") }
+  names
+}
+
+test "uneven numbers are noticed even if they're too long for an Int" with scenarios {
+  with_block("1 1", [], () => {
+    zeros = "0".repeat(39)
+    names = if each(false, true) {
+      write_numbered(["1{zeros}0", "2{zeros}0", "3{zeros}1"])
+    } else {
+      write_numbered(["30000000000000000001", "30000000000000000002", "30000000000000000004"])
+    }
+
+    three = "{names[0]}, {names[1]} and {names[2]}"
+    expect run_harmlessly("cover block table --rock 60 --spacing 1 -o maps")
+      == refusal(1, "{three} {would_be_wrong}")
+    expect run_command("draw block table -o a.png") == refusal(0, "{three} {may_be_missing}")
+  })
+}
+
+test "evenly numbered slices are measured, however long their step" with scenarios {
+  with_block("1 1", [], () => {
+    _ = write_numbered(["9".repeat(40), "2{"0".repeat(40)}", "3{"0".repeat(39)}1"])
+    expect run_cover("--rock 60 --spacing 1") == report_of([
+      "block 1.00 x 1.00 x 3.00 mm",
+      "front cover 2.00 across 0.50 down 0.50 trim 2.00",
+      "right cover 0.00 across 2.50 down 0.50 trim 0.00",
+      "back cover 0.00 across 0.50 down 0.50 trim 0.00",
+      "left cover 0.00 across 0.50 down 0.50 trim 0.00",
+      "top cover 0.00 across 0.50 down 0.50 trim 0.00",
+      "bottom cover 0.00 across 0.50 down 2.50 trim 0.00",
+    ])
+  })
+}
+
 test "cover refuses a scan or a table just as draw does" with scenarios {
   with_block("1 1", ["x", "", "x", ""], () => {
     write_file("bad", "5 2\n")
