@@ -1,4 +1,5 @@
 // These tests run the real main on a simulated machine.
+import big { Nat }
 import file_details
 import sim
 import server/scenarios { CommandResult, read_file, read_file_bytes, run_command, write_file }
@@ -475,6 +476,8 @@ test "cover refuses a scan that has lost a slice" with scenarios {
 const may_be_missing = "aren't evenly numbered, so a slice may be missing or misplaced"
 const would_be_wrong = "aren't evenly numbered, and a lost slice would make the lengths wrong"
 
+fn first_three(names: [Text]) -> Text { "{names[0]}, {names[1]} and {names[2]}" }
+
 // Returns the names of three slices, of which the last is bone.
 fn write_numbered(numbers: [Str]) -> List<Text> {
   names = numbers.map(number => "s{number}.pgm")
@@ -491,7 +494,7 @@ test "uneven numbers are noticed even if they're too long for an Int" with scena
       write_numbered(["30000000000000000001", "30000000000000000002", "30000000000000000004"])
     }
 
-    three = "{names[0]}, {names[1]} and {names[2]}"
+    three = first_three(names)
     expect run_harmlessly("cover block table --rock 60 --spacing 1 -o maps")
       == refusal(1, "{three} {would_be_wrong}")
     expect run_command("draw block table -o a.png") == refusal(0, "{three} {may_be_missing}")
@@ -510,6 +513,43 @@ test "evenly numbered slices are measured, however long their step" with scenari
       "top cover 0.00 across 0.50 down 0.50 trim 0.00",
       "bottom cover 0.00 across 0.50 down 2.50 trim 0.00",
     ])
+  })
+}
+
+// It's at least 1, and is often a power of 2 or of 10, or is just short of one.
+fn any_count() -> Nat {
+  (base, power) = sim.one_of([(2, sim.one_of([32, 63, 64, 127, 128])), (10, Sim.below(200))])
+  round = Nat.from_u64(u64(base)).pow(power)
+  round.checked_sub(Nat.from_u64(sim.one_of([u64(0), 2, 3]))) else round
+}
+
+test "slices are measured just if they're evenly numbered, with numbers of any length" (
+  has_gap: Bool,
+) with scenarios {
+  (count, step) = (3 + Sim.below(4), sim.one_of([Nat.from_u64(1), any_count()]))
+  (after_gap, prefix) = (1 + Sim.below(count - 1), sim.one_of(["", "1.3.12.2.1107."]))
+  var number = any_count(), names = List<Text>()
+  for z in 0..count {
+    if has_gap and z == after_gap { number = number.add(sim.one_of([step, any_count()])) }
+    names.push("{prefix}{"0".repeat(Sim.below(3))}{number}.pgm")
+    number = number.add(step)
+  }
+
+  command = sim.one_of(["draw block table -o a.png", "turntable block table -o spin -n 1"])
+  with_tool(() => {
+    for name in names { write_file("block/{name}", "P5 1 1 255 x") }
+    (drawn, measured) = (run_command(command), run_cover("--rock 60 --spacing 1"))
+    if has_gap {
+      uneven = names[max(after_gap - 2, 0)..]
+      expect measured == refusal(1, "{first_three(uneven)} {would_be_wrong}")
+
+      // A warning puts a long name in quotes.
+      quoted = uneven.map(name => if name.size > 63 { "\"{name}\"" } else { name })
+      expect drawn == refusal(0, "{first_three(quoted)} {may_be_missing}")
+    } else {
+      expect measured.exit_code == 0 and drawn == CommandResult {}
+      expect measured.stdout.starts_with("block 1.00 x 1.00 x {count}.00 mm\n")
+    }
   })
 }
 
