@@ -24,6 +24,7 @@
 9. The program reads only what its command line names.
 10. A bed that `--bed` leaves out never adds to a length in the report, or to a cover on a map.
 11. Without `--bed`, or with 0, nothing is left out of any report, map or picture.
+12. Unevenly numbered slices are never measured, however long their numbers.
 
 ## Other rules
 - If two axes are equally close to the viewing direction, z comes before y, and y before x.

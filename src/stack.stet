@@ -1,4 +1,5 @@
 // Reads a scan, which is a folder with a PGM file for each slice.
+import big { Integer, Nat }
 import cores
 import io
 import random
@@ -242,19 +243,23 @@ fn are_evenly_numbered(a: Str, b: Str, c: Str) -> Bool {
   steps_between(a, b) is some(steps) and steps_between(b, c) == steps
 }
 
-fn steps_between(name: Str, next: Str) -> List<Int>? {
+fn steps_between(name: Str, next: Str) -> List<Integer>? {
   (from, to) = (numbers_in(name), numbers_in(next))
   if without_numbers(name) != without_numbers(next) or from.size != to.size { return none }
-  List.filled_by(from.size, i => to[i] - from[i])
+  List.filled_by(from.size, i => to[i].sub(from[i]))
 }
 
-// A number that's too long for an Int is an id and not a count, so it's left out.
-fn numbers_in(name: Str) -> List<Int> {
-  name.bytes.chunks_by(byte => byte.is_digit()).filter_map(part => part.to_int())
+// A number may be far too long for an Int, as DICOM's are.
+fn numbers_in(name: Str) -> List<Integer> {
+  name.bytes
+    .chunks_by(byte => byte.is_digit())
+    .filter_map(part => Nat.parse_decimal(part.utf8_lossy(), part.size)?.to_integer())
 }
 
 fn without_numbers(name: Str) -> Text { name.lower_ascii().split_in(digits).join("") }
 
 expect are_evenly_numbered("é9.pgm", "é010.PGM", "é11.pgm")
 expect not are_evenly_numbered("dark0.pgm", "s1.pgm", "s2.pgm")
-expect numbers_in("1.2.99999999999999999999-7.pgm") == [1, 2, 7]
+
+expect numbers_in("1.2.99999999999999999999-7.pgm").map(number => number.decimal())
+  == ["1", "2", "99999999999999999999", "7"]
