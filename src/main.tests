@@ -382,11 +382,27 @@ fn with_block(header: Str, slices: [Str], scene: fn()) {
 
 fn run_cover(options: Str) -> CommandResult { run_command("cover block table -o maps {options}") }
 
-fn report_of(lines: [Str]) -> CommandResult { CommandResult { stdout: lines.join("\n") + "\n" } }
+fn report_of(warnings: [Text], lines: [Str]) -> CommandResult {
+  stderr = warnings.map(warning => "fossil: {warning}\n").join("")
+  CommandResult { stdout: lines.join("\n") + "\n", stderr }
+}
+
+const every_face = "front, right, back, left, top, bottom"
+
+fn at_edge(faces: Str) -> Text {
+  "the block reaches the scan's edge: {faces}. "
+    + "Check that --rock is above the air's noise, that --bed covers the bed and that the scan is whole"
+}
+
+fn in_pieces(directions: Str) -> Text {
+  "the block is in pieces: {directions}. "
+    + "Check for crumbs, packing, a bed or blank slices, which can make a trim run through bone"
+}
 
 test "cover counts a hollow, and its lengths are exact" with scenarios {
   with_block("1 1", [".", "R", ".", "R", "b", "R"], () => {
-    expect run_cover("--rock 82 --spacing 0.7") == report_of([
+    warnings = [at_edge("right, back, left, top, bottom"), in_pieces("front to back")]
+    expect run_cover("--rock 82 --spacing 0.7") == report_of(warnings, [
       "block 0.70 x 0.70 x 3.50 mm",
       "front cover 2.10 across 0.35 down 0.35 trim 2.10",
       "right cover 0.00 across 2.45 down 0.35 trim 0.00",
@@ -408,7 +424,8 @@ test "cover measures a ragged block with thick slices" with scenarios {
   ]
 
   with_block("5 4", slices, () => {
-    expect run_cover("--rock 60 --spacing 0.333,1.25 --band 0.5") == report_of([
+    warnings = [at_edge("front, right, back, bottom")]
+    expect run_cover("--rock 60 --spacing 0.333,1.25 --band 0.5") == report_of(warnings, [
       "block 1.33 x 0.99 x 6.25 mm",
       "front cover 1.25 across 0.83 down 0.49 trim 1.25",
       "right cover 0.00 across 3.12 down 0.83 trim 0.00",
@@ -428,8 +445,9 @@ test "a block with no bone still gets its maps, and frames beside them don't mat
     with scenarios {
   with_block("2 2", [".R.a", ".R.."], () => {
     write_file("maps/frame-000.png", "old")
+    warnings = [at_edge("front, right, back, top, bottom")]
     expect run_cover("--rock 60 --spacing 2,3")
-      == report_of(["block 2.00 x 4.00 x 6.00 mm", "no bone"])
+      == report_of(warnings, ["block 2.00 x 4.00 x 6.00 mm", "no bone"])
     (black, gray): (Color, Color) = ([0, 0, 0], [90, 90, 90])
     front = Picture { width: 2, height: 2, pixels: [black, gray, black, gray] }
     expect read_file_bytes("maps/front.png") == png.still(fixtures.frame_of(front))
@@ -504,7 +522,8 @@ test "uneven numbers are noticed even if they're too long for an Int" with scena
 test "evenly numbered slices are measured, however long their step" with scenarios {
   with_block("1 1", [], () => {
     _ = write_numbered(["9".repeat(40), "2{"0".repeat(40)}", "3{"0".repeat(39)}1"])
-    expect run_cover("--rock 60 --spacing 1") == report_of([
+    warnings = [at_edge(every_face)]
+    expect run_cover("--rock 60 --spacing 1") == report_of(warnings, [
       "block 1.00 x 1.00 x 3.00 mm",
       "front cover 2.00 across 0.50 down 0.50 trim 2.00",
       "right cover 0.00 across 2.50 down 0.50 trim 0.00",
@@ -570,7 +589,8 @@ test "cover refuses a scan or a table just as draw does" with scenarios {
 // In these blocks H is the scanner's bed, which is as dense as --rock.
 test "the bed is left out of the report, and is black on maps of the same size" with scenarios {
   with_block("3 5", [".R..x..R....HHH"], () => {
-    expect run_cover("--rock 60 --spacing 2 --bed 2") == report_of([
+    warnings = [at_edge("front, back, top, bottom")]
+    expect run_cover("--rock 60 --spacing 2 --bed 2") == report_of(warnings, [
       "block 2.00 x 6.00 x 2.00 mm",
       "front cover 0.00 across 1.00 down 3.00 trim 0.00",
       "right cover 0.00 across 1.00 down 3.00 trim 0.00",
@@ -591,7 +611,8 @@ test "the bed is left out of the report, and is black on maps of the same size" 
 
 test "without --bed, or with 0, the bed counts as block" with scenarios {
   with_block("3 5", [".R..x..R....HHH"], () => {
-    expect run_cover("--rock 60 --spacing 2 --bed 0") == report_of([
+    warnings = [at_edge(every_face), in_pieces("top to bottom")]
+    expect run_cover("--rock 60 --spacing 2 --bed 0") == report_of(warnings, [
       "block 6.00 x 10.00 x 2.00 mm",
       "front cover 0.00 across 3.00 down 3.00 trim 0.00",
       "right cover 0.00 across 1.00 down 3.00 trim 2.00",
@@ -613,7 +634,8 @@ test "a curved bed is left out from under a ragged block" with scenarios {
   ]
 
   with_block("4 6", slices, () => {
-    expect run_cover("--rock 60 --spacing 0.7,1.25 --band 1 --bed 2") == report_of([
+    warnings = [at_edge(every_face)]
+    expect run_cover("--rock 60 --spacing 0.7,1.25 --band 1 --bed 2") == report_of(warnings, [
       "block 2.80 x 2.80 x 3.75 mm",
       "front cover 1.25 across 1.75 down 1.05 trim 1.25",
       "right cover 0.70 across 1.87 down 1.05 trim 0.70",
@@ -627,7 +649,8 @@ test "a curved bed is left out from under a ragged block" with scenarios {
 
 test "rock that --bed reaches is left out too" with scenarios {
   with_block("2 6", ["RRRxRRRRRRHH", "RRRxRRRRRRHH"], () => {
-    expect run_cover("--rock 60 --spacing 1 --bed 3") == report_of([
+    warnings = [at_edge(every_face)]
+    expect run_cover("--rock 60 --spacing 1 --bed 3") == report_of(warnings, [
       "block 2.00 x 3.00 x 2.00 mm",
       "front cover 0.00 across 1.50 down 1.50 trim 0.00",
       "right cover 0.00 across 0.50 down 1.50 trim 0.00",
@@ -675,6 +698,38 @@ test "a slice that's damaged is named, even in the bed or after bone there" with
   with_block("1 2", ["Rx", "R"], () => {
     expect run_harmlessly("cover block table --rock 60 --spacing 1 --bed 1 -o maps")
       == refusal(1, "s2.pgm: it ends before its last sample")
+  })
+}
+
+test "cover warns of a block at the scan's edge, or right on its bed" with scenarios {
+  with_block("3 4", [".........HHH", "....xR.R.HHH", ".........HHH"], () => {
+    warnings = [at_edge("right, bottom")]
+    expect run_cover("--rock 60 --spacing 1 --bed 1") == report_of(warnings, [
+      "block 2.00 x 2.00 x 1.00 mm",
+      "front cover 0.00 across 0.50 down 0.50 trim 0.00",
+      "right cover 1.00 across 0.50 down 0.50 trim 1.00",
+      "back cover 0.00 across 1.50 down 0.50 trim 0.00",
+      "left cover 0.00 across 0.50 down 0.50 trim 0.00",
+      "top cover 0.00 across 0.50 down 0.50 trim 0.00",
+      "bottom cover 1.00 across 0.50 down 0.50 trim 1.00",
+    ])
+  })
+}
+
+test "cover warns of a block that's in pieces" with scenarios {
+  air = ".".repeat(15)
+  slices: [Str] = [air, "....R..........", air, "..........R....", "..........x....", air]
+  with_block("3 5", slices, () => {
+    warnings = [in_pieces("front to back, top to bottom")]
+    expect run_cover("--rock 60 --spacing 1") == report_of(warnings, [
+      "block 1.00 x 3.00 x 4.00 mm",
+      "front cover 1.00 across 0.50 down 2.50 trim 3.00",
+      "right cover 0.00 across 3.50 down 2.50 trim 0.00",
+      "back cover 0.00 across 0.50 down 2.50 trim 0.00",
+      "left cover 0.00 across 0.50 down 2.50 trim 0.00",
+      "top cover 0.00 across 0.50 down 0.50 trim 2.00",
+      "bottom cover 0.00 across 0.50 down 3.50 trim 0.00",
+    ])
   })
 }
 
