@@ -4,6 +4,7 @@ import file_details
 import sim
 import server/scenarios { CommandResult, read_file, read_file_bytes, run_command, write_file }
 import ./plain
+import ./plain_cover { Find }
 import ./view { View }
 import ./blend { Color }
 import ./fixtures { Grid, Picture }
@@ -733,6 +734,34 @@ test "cover warns of a block that's in pieces" with scenarios {
   })
 }
 
+fn warnings_of(find: Find) -> List<Text> {
+  var warnings = List<Text>()
+  if find.faces_at_edge() != "" { warnings.push(at_edge(find.faces_at_edge())) }
+  if find.splits() != "" { warnings.push(in_pieces(find.splits())) }
+  warnings
+}
+
+test "a report has just the warnings that apply, and a refusal has none" (has_bed: Bool)
+    with scenarios {
+  whole = plain_cover.any_find().with_any_blank_layers()
+  find = if has_bed { whole.with_any_bed() } else { whole }
+  spacing = Spacing { sample: 2_000_000, slice: 3_000_000 }
+  with_tool(() => {
+    write_file("table", find.lookup)
+    for z, file in find.grid.files() { write_file("block/{z}.pgm", file) }
+    outcome = run_cover("--rock {find.rock} --spacing {spacing} --bed {find.bed}")
+    if find.report(spacing) is some(report) and find.bed.rows <= find.rows_below_bone() {
+      expect outcome == report_of(warnings_of(find), report.lines())
+      for face in Face.all {
+        map = fixtures.frame_of(find.map(face, spacing, lengths.default_band))
+        expect read_file_bytes("maps/{face.name}.png") == png.still(map)
+      }
+    } else {
+      expect outcome.exit_code == 1 and outcome.stderr.lines().size == 1
+    }
+  })
+}
+
 test "only cover takes --bed" with scenarios {
   with_tool(() => {
     refused = run_harmlessly("{each("draw", "turntable")} scan table --bed 0 -o out")
@@ -785,6 +814,7 @@ test "there's no report unless every map is saved" with scenarios {
     write_file("maps/{name}/notes.txt", "")
     outcome = run_cover("--rock 60 --spacing 1")
     expect outcome.exit_code == 3 and outcome.stdout == "" and outcome.stderr.contains(name)
+    expect outcome.stderr.lines().size == 1
   })
 }
 

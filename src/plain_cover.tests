@@ -9,7 +9,7 @@ import ./lengths { Band, Spacing }
 import ./probe { Reading }
 import ./relief { Face }
 import ./transfer
-import ./view { Extent, Tilt, Turn, View }
+import ./view { Axis, Extent, Tilt, Turn, View }
 
 // A block, with the text of its table, the density of its rock and the rows to leave out.
 pub data Find { grid: Grid, lookup: Text, rock: u16, bed: Bed = beds.no_bed }
@@ -42,6 +42,20 @@ pub fn Find.with_any_bed(self) -> Find {
   height = @grid.extent[1]
   rows = sim.one_of([Sim.below(height), min(@rows_below_bone(), height - 1)])
   Find { ..self, bed: Bed { rows } }
+}
+
+// Blanks up to one layer across each axis, which may split the block.
+pub fn Find.with_any_blank_layers(self) -> Find {
+  blanks = @grid.extent.map(side => Sim.below(side + 2))
+  grid = Grid.filled_by(@grid.extent, @grid.materials, at => {
+    for k in 0..3 {
+      if at[k] == blanks[k] { return 0 }
+    }
+
+    @grid.density(at) else panic("the grids have one extent")
+  })
+
+  Find { ..self, grid }
 }
 
 // It's the whole height if there's no bone.
@@ -155,4 +169,41 @@ table color_at(whole_bands: Int) -> Color {
   4..=7  => [160, 230, 255]
   8..=15 => [60, 150, 255]
   else   => [0, 40, 200]
+}
+
+// Where the block's samples lie along an axis. The bed's rows have none.
+fn Find.layers_with_block(self, axis: Axis) -> Set<Int> {
+  [width, height, depth] = @grid.extent
+  var layers = Set<Int>()
+  for n in 0..width * height * depth {
+    at = [n % width, n / width % height, n / width / height]
+    if at[1] < height - @bed.rows and @is_block(@grid.densities[n]) { layers.add(at[axis.index]) }
+  }
+
+  layers
+}
+
+pub fn Find.faces_at_edge(self) -> Text {
+  [width, height, depth] = @grid.extent
+  outermost: [(Text, Axis, Int)] = [
+    ("front", :z, 0),
+    ("right", :x, width - 1),
+    ("back", :z, depth - 1),
+    ("left", :x, 0),
+    ("top", :y, 0),
+    ("bottom", :y, height - @bed.rows - 1),
+  ]
+
+  reached = outermost.filter(((_, axis, layer)) => @layers_with_block(axis).has(layer))
+  reached.map(face => face.0).join(", ")
+}
+
+pub fn Find.splits(self) -> Text {
+  directions: [(Text, Axis)] = [("front to back", :z), ("left to right", :x), ("top to bottom", :y)]
+  split = directions.filter(((_, axis)) => {
+    layers = @layers_with_block(axis)
+    layers.count(layer => not layers.has(layer - 1)) > 1
+  })
+
+  split.map(direction => direction.0).join(", ")
 }
