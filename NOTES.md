@@ -25,6 +25,8 @@
 10. A bed that `--bed` leaves out never adds to a length in the report, or to a cover on a map.
 11. Without `--bed`, or with 0, nothing is left out of any report, map or picture.
 12. Unevenly numbered slices are never measured, however long their numbers.
+13. A report comes with each warning exactly when that warning's rule, in README.md, applies.
+14. A warning never changes a report, a map or an exit code.
 
 ## Other rules
 - If two axes are equally close to the viewing direction, z comes before y, and y before x.
@@ -61,5 +63,5 @@
   the way (the first by name), a `--bed` as high as the slices, another damaged slice, uneven numbers,
   a scan that's all air above the bed, and bone in the bed's rows.
 - `--bed` takes plain digits, so +2 and 2.0 give exit code 2.
-- If `cover` saves its maps but can't print its report, the exit code is 3.
+- If `cover` saves its maps but can't print its report, the exit code is 3, and it gives no warning.
 - A side of a scan, and a number of frames, can be at most 2^30, since PNG can't hold more.

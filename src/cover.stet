@@ -13,7 +13,14 @@ import ./view { Extent }
 // A column that has bone, and its pixel.
 data Spot { cover: Depth, x: Depth, y: Depth }
 
-data Finding { face: Face, margin: Margin, thinnest: Spot?, map: Frame }
+data Finding {
+  face: Face,
+  margin: Margin,
+  thinnest: Spot?,
+  map: Frame,
+  reaches_edge: Bool,
+  is_in_pieces: Bool,
+}
 
 // There's a finding for each face, in order.
 pub type Measurement { extent: Extent, spacing: Spacing, findings: List<Finding> }
@@ -46,7 +53,14 @@ pub fn measure(
       (face, margin) = (side.face, side.margin())
       if margin.air == scan.extent()[face.axis.index] { return none }
       map = map_of(side, spacing.along(face.axis), band)
-      findings.push(Finding { face, margin, thinnest: thinnest_spot(side), map })
+      findings.push(Finding {
+        face,
+        margin,
+        thinnest: thinnest_spot(side),
+        map,
+        reaches_edge: side.reaches_edge(bed),
+        is_in_pieces: side.is_in_pieces(),
+      })
     }
 
     if swept.boneless_rows < bed.rows { fail BoneInBed { boneless_rows: swept.boneless_rows } }
@@ -129,6 +143,11 @@ fn map_of(side: Relief, step: Step, band: Band) -> Frame {
 }
 
 pub fn Measurement.map(self, face: Face) -> read Frame { @findings[Int(face)].map }
+
+pub fn Measurement.reaches_edge(self, face: Face) -> Bool { @findings[Int(face)].reaches_edge }
+
+// Whether the block is split by a layer of air that's parallel to this face.
+pub fn Measurement.is_in_pieces(self, face: Face) -> Bool { @findings[Int(face)].is_in_pieces }
 
 pub fn Measurement.report(self) -> Text {
   width = millimeters(@block_between(:left, :right))

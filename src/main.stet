@@ -235,7 +235,33 @@ fn measure_cover(inputs: Inputs, rock: u16, bed: Bed, spacing: Spacing, band: Ba
 
     io.write_stdout(measured.report())
   })
+
+  warn_of_doubts(measured)
 }
+
+const opposite_faces: List<(Face, Face)> = [(:front, :back), (:left, :right), (:top, :bottom)]
+
+// These are signs that what was measured isn't just the block, or isn't all of it.
+fn warn_of_doubts(measured: cover.Measurement) {
+  at_edge = Face.all.filter(face => measured.reaches_edge(face))
+  if not at_edge.is_empty() {
+    warn(
+      "the block reaches the scan's edge: {at_edge.map(face => face.name).join(", ")}. Check that "
+        + "--rock is above the air's noise, that --bed covers the bed and that the scan is whole"
+    )
+  }
+
+  splits = opposite_faces.filter(((near, _)) => measured.is_in_pieces(near))
+  if not splits.is_empty() {
+    directions = splits.map(((near, far)) => "{near.name} to {far.name}").join(", ")
+    warn(
+      "the block is in pieces: {directions}. "
+        + "Check for crumbs, packing, a bed or blank slices, which can make a trim run through bone"
+    )
+  }
+}
+
+fn warn(message: Str) { Log.line("fossil: {system.unquoted_line(message)}") }
 
 fn map_name(face: Face) -> Text { "{face.name}.png" }
 
@@ -371,6 +397,10 @@ fn run(command: Command) {
   claim before io.write_stdout(_) {
     Scan.uneven_names returned none and io.save_with.calls.size == 6 and not (io.save_with failed _)
   }
+
+  // `cover` only warns once its maps and its report are out, and then it can't fail.
+  claim before Log.line(_) { command is not :cover(_, _, _) or io.write_stdout returned _ }
+  claim if command is :cover(_, _, _) and fails { Log.line never called }
 
   // A run that's refused, for whatever reason, hasn't even tried to change a file.
   claim if fails :bad_input(_) | :bad_usage(_) {

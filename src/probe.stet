@@ -24,19 +24,22 @@ pub type Probe {
   columns: List<Column>,
   pub readonly depth: Depth,
   pub readonly to_block: Depth,  // How many layers come before the first that touches the block.
-  pub readonly to_bone: Depth,   // The same, for bone.
+  pub readonly to_bone: Depth,  // The same, for bone.
+  pub readonly has_block: List<Bool>,  // Whether each layer touches the block.
   pub readonly layers: ProofOnly<List<List<Kind>>>,
 }
   claim @depth == @layers.size
   claim every i, column in @columns { column == column_for(@layers, i) }
   claim is_first_layer_with(rock, @layers, @columns.size, @to_block)
   claim is_first_layer_with(bone, @layers, @columns.size, @to_bone)
+  claim @has_block.size == @depth
+  claim every depth, found in @has_block { found == has_block_in(@layers, @columns.size, depth) }
 
 pub fn Probe.new(size: Size) -> Probe {
   claim result.size() == size and result.layers.size == 0
 
   columns = List<Column>.filled(size, in_air)
-  Probe { columns, depth: 0, to_block: 0, to_bone: 0, layers: proof_only([]) }
+  Probe { columns, depth: 0, to_block: 0, to_bone: 0, has_block: [], layers: proof_only([]) }
 }
 
 pub fn Probe.size(self) -> Size { @columns.size }
@@ -49,6 +52,7 @@ pub fn Probe.add(edit self, layer: [Kind]) {
   highest = advance(edit @columns, layer, i32(@depth))
   if @to_block == @depth and highest < rock { @to_block += 1 }
   if @to_bone == @depth and highest < bone { @to_bone += 1 }
+  @has_block.push(highest >= rock)
   @depth += 1
   @layers = proof_only(@layers + [layer])
 }
@@ -80,6 +84,7 @@ pub fn Probe.through(kinds: [Kind], size: Size) -> Probe {
   claim every depth, layer in result.layers { layer == kinds.chunk(depth, size) }
 
   var probe = Probe(size)
+  probe.has_block.reserve(kinds.size / size)
   for depth in 0..kinds.size / size { probe.add(kinds.chunk(depth, size)) }
   probe
 }

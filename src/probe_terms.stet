@@ -42,6 +42,10 @@ pub spec fn is_first_layer_with(least: Kind, layers: [List<Kind>], size: Int, fi
     and (first == layers.size or any i in 0..size { kind_at(layers, first, i) >= least })
 }
 
+pub spec fn has_block_in(layers: [List<Kind>], size: Int, depth: Int) -> Bool {
+  any i in 0..size { kind_at(layers, depth, i) >= rock }
+}
+
 // Leaving out any of a column's rock, as --bed does, neither hides its bone nor adds to its cover.
 pub proof fn less_rock_is_never_more_cover(whole: [List<Kind>], less: [List<Kind>], i: Int) {
   require less.size == whole.size

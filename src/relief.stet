@@ -169,3 +169,35 @@ spec fn Relief.is_first_layer_with(self, least: Kind, first: Int) -> Bool {
       probe.is_first_layer_with(least, part.layers, part.size(), first)
     }
 }
+
+// Whether a layer that's parallel to the face has any block sample in it.
+spec fn Relief.has_block_in(self, depth: Int) -> Bool {
+  any part in @probes { probe.has_block_in(part.layers, part.size(), depth) }
+}
+
+fn Relief.has_block(self, depth: Depth) -> Bool {
+  require depth < @extent[@face.axis.index]
+  claim result == @has_block_in(depth)
+
+  @probes.any(part => part.has_block[depth])
+}
+
+// Whether the block is in the outermost layer that's kept.
+pub fn Relief.reaches_edge(self, bed: Bed) -> Bool {
+  @has_block(if @face == :bottom { bed.rows } else { 0 })
+}
+
+pub fn Relief.is_in_pieces(self) -> Bool {
+  // A whole layer of air has block on both sides.
+  spec end = @extent[@face.axis.index]
+  claim result == any gap in 0..end {
+    not @has_block_in(gap)
+      and (any depth in 0..gap { @has_block_in(depth) })
+      and any depth in gap + 1..end { @has_block_in(depth) }
+  }
+
+  layers = List.filled_by(@extent[@face.axis.index], depth => @has_block(depth))
+  start = layers.find(true) else return false
+  gap = start + (layers[start..].find(false) else return false)
+  layers[gap..].has(true)
+}

@@ -37,6 +37,11 @@ assert refused.stdout == "" and not os.path.exists("maps")
 alone = report("demo/scan")
 from_below = Path("maps/bottom.png").read_bytes()
 assert alone.endswith("trim 32.50\n"), alone
-assert report("on-bed").endswith("trim 55.00\n")
+with_bed = cover("on-bed")
+assert with_bed.returncode == 0 and with_bed.stdout.endswith("trim 55.00\n"), with_bed
+assert [line.split(". ")[0] for line in with_bed.stderr.splitlines()] == [
+    "fossil: the block reaches the scan's edge: front, right, back, left, bottom",
+    "fossil: the block is in pieces: top to bottom",
+]
 assert report("on-bed", "--bed", "40") == alone
 assert Path("maps/bottom.png").read_bytes() == from_below
