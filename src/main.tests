@@ -400,6 +400,10 @@ fn in_pieces(directions: Str) -> Text {
     + "Check for crumbs, packing, a bed or blank slices, which can make a trim run through bone"
 }
 
+fn all_hidden(low: u16, high: u16) -> Text {
+  "the table hides every sample. This scan's densities are from {low} to {high}"
+}
+
 test "cover counts a hollow, and its lengths are exact" with scenarios {
   with_block("1 1", [".", "R", ".", "R", "b", "R"], () => {
     warnings = [at_edge("right, back, left, top, bottom"), in_pieces("front to back")]
@@ -446,7 +450,7 @@ test "a block with no bone still gets its maps, and frames beside them don't mat
     with scenarios {
   with_block("2 2", [".R.a", ".R.."], () => {
     write_file("maps/frame-000.png", "old")
-    warnings = [at_edge("front, right, back, top, bottom")]
+    warnings = [at_edge("front, right, back, top, bottom"), all_hidden(46, 97)]
     expect run_cover("--rock 60 --spacing 2,3")
       == report_of(warnings, ["block 2.00 x 4.00 x 6.00 mm", "no bone"])
     (black, gray): (Color, Color) = ([0, 0, 0], [90, 90, 90])
@@ -731,6 +735,14 @@ test "cover warns of a block that's in pieces" with scenarios {
       "top cover 0.00 across 0.50 down 0.50 trim 2.00",
       "bottom cover 0.00 across 0.50 down 3.50 trim 0.00",
     ])
+  })
+}
+
+test "no bone comes with the scan's densities, bed included" with scenarios {
+  with_block("3 4", [".........HHH", "....R....H#H", ".........HHz"], () => {
+    write_file("table", "32000 0\n37000 1\n")
+    expect run_cover("--rock 60 --spacing 1 --bed 1")
+      == report_of([all_hidden(35, 122)], ["block 1.00 x 1.00 x 1.00 mm", "no bone"])
   })
 }
 

@@ -44,6 +44,14 @@ blanked = SLICES[:40] + [HEADER + bytes(AREA)] * 40 + SLICES[80:]
 warned = cover(blanked)
 check(warned, "38.00", ["is in pieces: front to back"])
 
+# This table is for a 16-bit scan.
+Path("wide.txt").write_text("32000 0\n37000 1\n")
+boneless = cover(SLICES, table="wide.txt")
+words = [os.environ["PROGRAM"], "draw", "scan", "wide.txt", "-o", "black.png"]
+drawn = subprocess.run(words, capture_output=True, text=True, check=True)
+assert boneless.stdout.endswith("no bone\n"), boneless
+assert boneless.stderr == drawn.stderr and "hides every sample" in drawn.stderr, boneless
+
 # A warning that can't be printed changes neither the report nor the exit code.
 reader, closed_pipe = os.pipe()
 os.close(reader)
