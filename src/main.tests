@@ -746,16 +746,21 @@ test "no bone comes with the scan's densities, bed included" with scenarios {
   })
 }
 
-fn warnings_of(find: Find) -> List<Text> {
+fn warnings_of(find: Find, report: Str) -> List<Text> {
   var warnings = List<Text>()
   if find.faces_at_edge() != "" { warnings.push(at_edge(find.faces_at_edge())) }
   if find.splits() != "" { warnings.push(in_pieces(find.splits())) }
+  if report.ends_with("no bone\n") {
+    densities = find.grid.densities.sorted()
+    warnings.push(all_hidden(densities[0], densities[densities.size - 1]))
+  }
+
   warnings
 }
 
 test "a report has just the warnings that apply, and a refusal has none" (has_bed: Bool)
     with scenarios {
-  whole = plain_cover.any_find().with_any_blank_layers()
+  whole = plain_cover.any_find().with_any_blank_layers().with_any_speck()
   find = if has_bed { whole.with_any_bed() } else { whole }
   spacing = Spacing { sample: 2_000_000, slice: 3_000_000 }
   with_tool(() => {
@@ -763,7 +768,7 @@ test "a report has just the warnings that apply, and a refusal has none" (has_be
     for z, file in find.grid.files() { write_file("block/{z}.pgm", file) }
     outcome = run_cover("--rock {find.rock} --spacing {spacing} --bed {find.bed}")
     if find.report(spacing) is some(report) and find.bed.rows <= find.rows_below_bone() {
-      expect outcome == report_of(warnings_of(find), report.lines())
+      expect outcome == report_of(warnings_of(find, report), report.lines())
       for face in Face.all {
         map = fixtures.frame_of(find.map(face, spacing, lengths.default_band))
         expect read_file_bytes("maps/{face.name}.png") == png.still(map)

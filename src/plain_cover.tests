@@ -58,6 +58,18 @@ pub fn Find.with_any_blank_layers(self) -> Find {
   Find { ..self, grid }
 }
 
+// Gives one sample the lowest or the highest density, and often makes it the only one.
+pub fn Find.with_any_speck(self) -> Find {
+  var find = copy self
+  densest: u16 = @grid.format().max_density
+  if Sim.below(2) == 0 {
+    for edit density in find.grid.densities { density = density.clamp(1, densest - 1) }
+  }
+
+  find.grid.densities[Sim.below(@grid.densities.size)] = sim.one_of([0, densest])
+  find
+}
+
 // It's the whole height if there's no bone.
 pub fn Find.rows_below_bone(self) -> Int {
   from_below = Find { ..self, bed: beds.no_bed }.columns(:bottom)
