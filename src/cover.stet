@@ -144,6 +144,8 @@ fn map_of(side: Relief, step: Step, band: Band) -> Frame {
 
 pub fn Measurement.map(self, face: Face) -> read Frame { @findings[Int(face)].map }
 
+pub fn Measurement.has_bone(self) -> Bool { @findings.any(finding => finding.thinnest is not none) }
+
 pub fn Measurement.reaches_edge(self, face: Face) -> Bool { @findings[Int(face)].reaches_edge }
 
 // Whether the block is split by a layer of air that's parallel to this face.
@@ -154,8 +156,7 @@ pub fn Measurement.report(self) -> Text {
   height = millimeters(@block_between(:top, :bottom))
   depth = millimeters(@block_between(:front, :back))
   lines = @findings.filter_map(finding => @line(finding))
-  "block {width} x {height} x {depth} mm\n"
-    + if lines.is_empty() { "no bone\n" } else { lines.join("") }
+  "block {width} x {height} x {depth} mm\n" + if @has_bone() { lines.join("") } else { "no bone\n" }
 }
 
 fn Measurement.line(self, finding: Finding) -> Text? {

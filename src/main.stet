@@ -133,12 +133,13 @@ fn draw_frames(scan: Scan, turn: Turn, tilt: Tilt, count: FrameCount) -> List<Fr
     )
   }
 
-  if drawing.is_all_hidden {
-    Range { low, high } = reading_scan(() => scan.density_range())
-    Log.line("fossil: the table hides every sample. This scan's densities are from {low} to {high}")
-  }
-
+  if drawing.is_all_hidden { warn_all_hidden(reading_scan(() => scan.density_range())) }
   take drawing.frames
+}
+
+fn warn_all_hidden(densities: Range) {
+  Range { low, high } = densities
+  Log.line("fossil: the table hides every sample. This scan's densities are from {low} to {high}")
 }
 
 // A scan may be all that's left of a block, so nothing is ever written in its folder.
@@ -227,6 +228,8 @@ fn measure_cover(inputs: Inputs, rock: u16, bed: Bed, spacing: Spacing, band: Ba
         + if bed.rows > 0 { ", above the bed" } else { "" }
     )
 
+  // A read can get the run refused, so this one comes before anything is saved.
+  hidden: Range? = if measured.has_bone() { none } else { reading_scan(() => scan.density_range()) }
   saving(() => {
     io.make_folders(folder)
     for face in Face.all {
@@ -237,6 +240,7 @@ fn measure_cover(inputs: Inputs, rock: u16, bed: Bed, spacing: Spacing, band: Ba
   })
 
   warn_of_doubts(measured)
+  if hidden is some(densities) { warn_all_hidden(densities) }
 }
 
 const opposite_faces: List<(Face, Face)> = [(:front, :back), (:left, :right), (:top, :bottom)]
