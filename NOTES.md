@@ -56,7 +56,8 @@
   back in, as ../scan/1.pgm does. An absolute link stays inside only if it starts with the folder's
   real path.
 - If several slices are damaged, the first in the stack is the one that's named.
-- A slice may be read more than once, so a scan shouldn't be changed while it's drawn or measured.
+- A slice may be read more than once, so a scan mustn't be changed while it's drawn or measured.
+  `cover` only notices a change that leaves it no lengths to report, and then exits with 1.
 - A `turntable` or `cover` that's interrupted, or can't save one of its files, may leave some new files
   and some old ones. A power cut soon after a run may leave a picture incomplete. Run it again.
 - `cover` reports the first of these: a bad table or first slice, a bad `--out`, a map's name that's in

@@ -29,6 +29,9 @@ pub type Measurement { extent: Extent, spacing: Spacing, findings: List<Finding>
 // many rows could be left out.
 pub data BoneInBed { boneless_rows: Size }
 
+// The two sweeps can't have read the same slices.
+pub data ScanChanged {}
+
 // Returns none if the scan is all air above the bed.
 pub fn measure(
   scan: Scan,
@@ -67,7 +70,22 @@ pub fn measure(
   }
 
   findings.sort_by(finding => Int(finding.face))
-  Measurement { extent: scan.extent(), spacing, findings }
+  measured = Measurement { extent: scan.extent(), spacing, findings }
+  if not measured.has_lengths() { fail ScanChanged {} }
+  measured
+}
+
+// The report's lengths join a face from each sweep, so they may be negative if the scan has
+// changed.
+fn Measurement.has_lengths(self) -> Bool {
+  @findings.all(finding => {
+    axis = finding.face.axis
+    air = Face.all.filter(face => face.axis == axis).sum(face => @air_before(face))
+    if air >= @extent[axis.index] { return false }
+    spot = finding.thinnest else return true
+    (left, top) = relief.neighbors(finding.face)
+    spot.x >= @air_before(left) and spot.y >= @air_before(top)
+  })
 }
 
 fn thinnest_spot(side: Relief) -> Spot? {

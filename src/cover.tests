@@ -67,6 +67,22 @@ test "no bed hides a face's bone, or adds to its cover or its trim" (spacing: Sp
   }
 }
 
+// Measures one row of samples, in which . is air, R is rock and x is bone.
+fn measure_row(row: Str) -> Measurement {
+  lookup = "97 0\n120 1\n"
+  grid = Grid.filled_by([row.size, 1, 1], transfer.parse(lookup).materials(255), at => row[at[0]])
+  find = Find { grid, lookup, rock: 60 }
+  measure_find(find, Spacing { sample: 1, slice: 1 }, lengths.default_band)
+    else panic("it's all air")
+}
+
+test "sweeps of different slices are noticed if they'd give a negative length" {
+  (first, second) = each((".x", "x."), ("..R", "R.."), (".xR", "xRR"))
+  (near, far) = (measure_row(first), measure_row(second))
+  findings = Face.all.map(face => (if face.is_far { far } else { near }).findings[Int(face)])
+  expect not Measurement { ..near, findings }.has_lengths()
+}
+
 test "a color starts exactly at its number of bands" {
   (bands, under, from) = each(
     (1, Tint.red, Tint.orange),

@@ -102,7 +102,9 @@ fn read_table(path: Path) -> Table {
 }
 
 // Puts whatever goes wrong with the scan in the user's words.
-fn reading_scan<T>(work: fn() -> T fails io.Error | stack.Problem | cover.BoneInBed) -> T {
+fn reading_scan<T>(
+  work: fn() -> T fails io.Error | stack.Problem | cover.BoneInBed | cover.ScanChanged,
+) -> T {
   work() catch e {
     fail Failure.bad_input(match e {
       io.Error(reason) => reason.unquoted()
@@ -114,6 +116,7 @@ fn reading_scan<T>(work: fn() -> T fails io.Error | stack.Problem | cover.BoneIn
         "{name}: it's a link out of the folder, so copy the slices or use hard links"
       cover.BoneInBed(found) =>
         "--bed would leave out bone. With this table, it can be at most {found.boneless_rows}"
+      cover.ScanChanged(_) => "the scan changed while it was being measured"
     })
   }
 }
