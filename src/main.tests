@@ -825,6 +825,22 @@ test "no map replaces a link or the table, or goes in the scan's folder" with sc
   })
 }
 
+test "an output with .. after a missing folder is refused, until the folder is made"
+    with scenarios {
+  command = each(
+    "cover block table --rock 60 --spacing 1 -o new/../maps",
+    "draw block table -o new/../a.png",
+    "turntable block table -n 1 -o new/../spins/first",
+    "sample --width 4 -o new/../demo",
+  )
+
+  with_block("1 1", ["R", "x", "R"], () => {
+    expect run_harmlessly(command) == refusal(2, "--out has .. after a folder that doesn't exist")
+    write_file("new/notes.txt", "")
+    expect run_command(command).exit_code == 0
+  })
+}
+
 test "there's no report unless every map is saved" with scenarios {
   name = map_names[each(0..6)]
   with_block("1 1", ["R", "x", "R"], () => {

@@ -114,6 +114,9 @@ expect_exit 0 "$PROGRAM" cover long table --rock 48 --spacing 1000 -o long-maps
 expect_text out 'left cover 100000000.00 across 500.00 down 500.00 trim 100000000.00'
 expect_text out 'front cover 0.00 across 100000500.00 down 500.00 trim 0.00'
 
+expect_exit 2 "$PROGRAM" cover scan table --rock 60 --spacing 1 -o new/../maps
+expect_one_line "--out has .. after a folder that doesn't exist"
+
 expect_exit 3 "$PROGRAM" draw scan table -o missing/bone.png
 expect_text err 'no such file or folder'
 ln -s bone.png latest
