@@ -46,6 +46,8 @@
 - `--out` can't be the table, or be in the scan's folder. Pictures from an earlier run are replaced,
   but a turntable refuses a folder that has frames it wouldn't replace, and `sample` refuses one that
   isn't empty.
+- Before a `..` in `--out`, a broken link counts as a folder that doesn't exist, with exit code 2. A file
+  or a loop of links there is a failed write, with 3. A bad table or first slice is reported first.
 - No picture is saved through a broken link, wherever it points, since it could add a file to the scan.
 - A turntable is refused with exit code 2 if any file that it would write is a symbolic link, the table
   (by any name) or the scan's folder. The first by name is reported, after a bad table or first slice,

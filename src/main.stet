@@ -2,9 +2,10 @@
 import cli
 import cores
 import io
-import system
+import system { Setting }
 import ./beds { Bed }
 import ./cover
+import ./detours
 import ./lengths { Band, Spacing }
 import ./links
 import ./pgm
@@ -145,6 +146,13 @@ fn warn_all_hidden(densities: Range) {
   Log.line("fossil: the table hides every sample. This scan's densities are from {low} to {high}")
 }
 
+// This has to come before the output is used, or the runtime denies it in a programmer's words.
+fn check_way_to(out: Setting) {
+  if detours.leaves_missing_folder(out) {
+    fail Failure.bad_usage("--out has .. after a folder that doesn't exist")
+  }
+}
+
 // A scan may be all that's left of a block, so nothing is ever written in its folder.
 fn check_output(path: Path, inputs: Inputs) {
   is_input = (io.is_within(path, inputs.scan) or io.is_same_file(path, inputs.table)) catch e {
@@ -181,17 +189,20 @@ fn saving(work: fn() fails io.Error | Failure) {
   }
 }
 
-fn draw_one(inputs: Inputs, turn: Turn, tilt: Tilt, out: Path) {
+fn draw_one(inputs: Inputs, turn: Turn, tilt: Tilt, out: Setting) {
   scan = inputs.open()
-  check_output(out, inputs)
+  check_way_to(out)
+  check_output("{out}", inputs)
   frames = draw_frames(scan, turn, tilt, 1)
-  saving(() => save_picture(out, inputs, add => add(png.still(frames[0]))))
+  saving(() => save_picture("{out}", inputs, add => add(png.still(frames[0]))))
 }
 
-fn draw_turntable(inputs: Inputs, turn: Turn, tilt: Tilt, count: FrameCount, folder: Path) {
+fn draw_turntable(inputs: Inputs, turn: Turn, tilt: Tilt, count: FrameCount, out: Setting) {
+  folder: Path = "{out}"
   names = turntable_names(count)
   check_for_linked_table(folder, names, inputs)
   scan = inputs.open()
+  check_way_to(out)
   present = check_folder(folder, names, inputs)
   check_for_old_frames(present, names)
   frames = draw_frames(scan, turn, tilt, count)
@@ -217,11 +228,13 @@ fn turntable_names(count: FrameCount) -> List<Text> {
   List.filled_by(count, i => "frame-{i.zero_pad(digits)}.png") + [animation_name]
 }
 
-fn measure_cover(inputs: Inputs, rock: u16, bed: Bed, spacing: Spacing, band: Band, folder: Path) {
+fn measure_cover(inputs: Inputs, rock: u16, bed: Bed, spacing: Spacing, band: Band, out: Setting) {
+  folder: Path = "{out}"
   names = Face.all.map(map_name).sorted()
   check_for_linked_table(folder, names, inputs)
   lookup = read_table(inputs.table)
   scan = inputs.open_scan(lookup)
+  check_way_to(out)
   _ = check_folder(folder, names, inputs)
   check_bed(bed, scan.format.height)
   check_numbering(scan)
@@ -420,11 +433,11 @@ fn run(command: Command) {
   match command {
     :draw(scan, table, options) => {
       inputs = Inputs { scan: scan.path(), table: table.path(), is_lit: options.light }
-      draw_one(inputs, options.turn, options.tilt, options.out.path())
+      draw_one(inputs, options.turn, options.tilt, options.out.setting())
     }
     :turntable(scan, table, options) => {
       inputs = Inputs { scan: scan.path(), table: table.path(), is_lit: options.light }
-      draw_turntable(inputs, options.turn, options.tilt, options.frames, options.out.path())
+      draw_turntable(inputs, options.turn, options.tilt, options.frames, options.out.setting())
     }
     :cover(scan, table, options) => {
       inputs = Inputs { scan: scan.path(), table: table.path(), is_lit: false }
@@ -434,11 +447,14 @@ fn run(command: Command) {
         options.bed,
         options.spacing,
         options.band,
-        options.out.path(),
+        options.out.setting(),
       )
     }
-    :sample(options) => write_sample(options.width, options.out.path()) catch e {
-      fail Failure.write_failed(e.unquoted())
+    :sample(options) => {
+      check_way_to(options.out.setting())
+      write_sample(options.width, options.out.path()) catch e {
+        fail Failure.write_failed(e.unquoted())
+      }
     }
   }
 }

@@ -114,8 +114,12 @@ expect_exit 0 "$PROGRAM" cover long table --rock 48 --spacing 1000 -o long-maps
 expect_text out 'left cover 100000000.00 across 500.00 down 500.00 trim 100000000.00'
 expect_text out 'front cover 0.00 across 100000500.00 down 500.00 trim 0.00'
 
-expect_exit 2 "$PROGRAM" cover scan table --rock 60 --spacing 1 -o new/../maps
-expect_one_line "--out has .. after a folder that doesn't exist"
+for folder in new/../maps new/../loop/../maps; do
+  expect_exit 2 "$PROGRAM" cover scan table --rock 60 --spacing 1 -o "$folder"
+  expect_one_line "--out has .. after a folder that doesn't exist"
+done
+expect_exit 3 "$PROGRAM" draw scan table -o loop/../bone.png
+expect_one_line invalid
 
 expect_exit 3 "$PROGRAM" draw scan table -o missing/bone.png
 expect_text err 'no such file or folder'
