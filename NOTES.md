@@ -1,12 +1,7 @@
 # Notes
 
 ## Open questions
-- **What if the table shows something in the rows that `--bed` names?** The ticket says to measure those
-  rows as air. But a `--bed` that's too large would then hide real bone, and a trim could run through it,
-  against rule 8. Keeping it as bone would let a bed that's as dense as bone add to the lengths, against
-  rule 10. The program can't tell the two apart, so it refuses the run, with exit code 1, and gives the
-  largest `--bed` that leaves out no bone. So a bed that the table shows can't be left out. Is there
-  such a bed, and should there be a way to insist?
+None.
 
 ## Rules that must always hold
 1. Skipping runs never changes a pixel.
@@ -58,8 +53,8 @@
   back in, as ../scan/1.pgm does. An absolute link stays inside only if it starts with the folder's
   real path.
 - If several slices are damaged, the first in the stack is the one that's named.
-- A slice may be read more than once, so a scan mustn't be changed while it's drawn or measured.
-  `cover` only notices a change that leaves it no lengths to report, and then exits with 1.
+- If a scan changes during `cover` so that a length would be negative, or the block would have no size,
+  the run is refused with exit code 1.
 - A `turntable` or `cover` that's interrupted, or can't save one of its files, may leave some new files
   and some old ones. A power cut soon after a run may leave a picture incomplete. Run it again.
 - `cover` reports the first of these: a bad table or first slice, a bad `--out`, a map's name that's in

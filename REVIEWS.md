@@ -1,5 +1,9 @@
 # Reviews
 
+Nothing below is still open. The bug is fixed, and `cover` now warns of a block at the scan's edge, a
+block in pieces and a table that hides every sample. The owner settled the other questions as the
+program stood, though the panic on a changed scan has since become a refusal.
+
 ## 2027-01-08, after `--bed`
 "The sample" is the scan from `fossil sample`, with bone.txt and `--rock 50 --spacing 0.5`. It's
 146.50 mm deep, and its trims are 29.50 at the front, 16.50 at the back and 32.50 at the bottom.
