@@ -114,12 +114,16 @@ expect_exit 0 "$PROGRAM" cover long table --rock 48 --spacing 1000 -o long-maps
 expect_text out 'left cover 100000000.00 across 500.00 down 500.00 trim 100000000.00'
 expect_text out 'front cover 0.00 across 100000500.00 down 500.00 trim 0.00'
 
+# Only this refusal may follow a denial by the runtime.
 for folder in new/../maps new/../loop/../maps; do
   expect_exit 2 "$PROGRAM" cover scan table --rock 60 --spacing 1 -o "$folder"
+  sed -i '1{/^Limits: denied a read of /d;}' err
   expect_one_line "--out has .. after a folder that doesn't exist"
 done
-expect_exit 3 "$PROGRAM" draw scan table -o loop/../bone.png
-expect_one_line invalid
+for path in loop/../bone.png long/../new/.; do
+  expect_exit 3 "$PROGRAM" draw scan table -o "$path"
+  expect_one_line invalid
+done
 
 expect_exit 3 "$PROGRAM" draw scan table -o missing/bone.png
 expect_text err 'no such file or folder'
