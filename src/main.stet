@@ -1,13 +1,17 @@
-// The command line, the files that it names, and the messages.
+// The four commands.
 import cli
 import cores
 import io
 import system { Setting }
 import ./beds { Bed }
+import ./commands/failure { Failure }
+import ./commands/inputs { Inputs, read_table, reading_scan }
+import ./commands/options { Command, Width }
+import ./commands/outputs {
+  check_folder, check_for_linked_table, check_output, check_way_to, save_picture, saving,
+}
 import ./cover
-import ./detours
 import ./lengths { Band, Spacing }
-import ./links
 import ./pgm
 import ./png { Frame }
 import ./raw { Range }
@@ -15,118 +19,8 @@ import ./relief { Face }
 import ./render { FrameCount }
 import ./sample { Specimen }
 import ./stack { Scan }
-import ./transfer { Table }
+import ./transfer
 import ./view { Tilt, Turn }
-
-// Draws the bone inside a scanned block of rock. SCAN is a folder with a binary PGM file for each
-// slice. Each line of TABLE is DENSITY OPACITY, and perhaps RED GREEN BLUE.
-type Command =
-  | draw(scan: cli.File, table: cli.File, Draw)            // draw one picture
-  | turntable(scan: cli.File, table: cli.File, Turntable)  // draw a full turn
-  | sample(Sample)                                         // make up a scan and two tables to try
-  // measure the rock over the bone, and map each face in these colors:
-  // under 1 band    255 0 0      red
-  // under 2 bands   255 160 0    orange
-  // under 4 bands   255 255 120  yellow
-  // under 8 bands   160 230 255  pale blue
-  // under 16 bands  60 150 255   blue
-  // deeper          0 40 200     dark blue
-  // no bone         90 90 90     gray
-  // air             0 0 0        black
-  | cover(scan: cli.File, table: cli.File, Cover)
-
-data Draw {
-  out: cli.File,     // the PNG file to write
-  turn: Turn = 0.0,  // degrees to walk around the block, to its right
-  tilt: Tilt = 0.0,  // degrees to look down on it, from -90 to 90
-  light: Bool,       // shade the bone, to show its shape
-}
-
-data Turntable {
-  out: cli.File,            // the folder for the frames and their animation
-  frames: FrameCount = 36,  // how many pictures to draw
-  turn: Turn = 0.0,         // the first frame's angle around the block
-  tilt: Tilt = 0.0,         // degrees to look down on it, from -90 to 90
-  light: Bool,              // shade the bone, to show its shape
-}
-
-data Sample {
-  out: cli.File,       // a new or empty folder
-  width: Width = 500,  // how many samples wide the block is
-}
-
-data Cover {
-  out: cli.File,  // the folder for the six maps
-  rock: u16,  // the least density that's part of the block
-  spacing: Spacing,  // a sample's width and height, and a slice's thickness if that differs
-  band: Band = lengths.default_band,  // the thickness of one band of cover
-  bed: Bed = beds.no_bed,  // the rows at the bottom of each slice that hold the scanner's bed
-}
-
-type Width = Int where 1 <= it <= pgm.max_side, "has to be from 1 to 2^30"
-
-Command is cli.Cli
-Sample is cli.Cli { out as "-o --out FOLDER", width as "--width N" }
-
-Draw is cli.Cli {
-  out as "-o --out FILE", turn as "--turn DEGREES", tilt as "--tilt DEGREES"
-}
-
-Turntable is cli.Cli {
-  out as "-o --out FOLDER",
-  frames as "-n --frames N",
-  turn as "--turn DEGREES",
-  tilt as "--tilt DEGREES"
-}
-
-Cover is cli.Cli {
-  out as "-o --out FOLDER",
-  rock as "--rock DENSITY",
-  spacing as "--spacing MM[,MM]",
-  band as "--band MM",
-  bed as "--bed ROWS"
-}
-
-// The ways that a run can fail. Each one holds the message for the user.
-type Failure = bad_input(Text) | bad_usage(Text) | write_failed(Text)
-
-data Inputs { scan: Path, table: Path, is_lit: Bool }
-
-fn read_table(path: Path) -> Table {
-  text = io.read(path) catch e { fail Failure.bad_input(e.unquoted()) }
-  transfer.parse(text.utf8_lossy()) catch problem {
-    fail Failure.bad_input(match problem {
-      :no_points => "the table has no densities in it"
-      :at_line(line, mistake) => "line {line} of the table: {mistake.message}"
-    })
-  }
-}
-
-// Puts whatever goes wrong with the scan in the user's words.
-fn reading_scan<T>(
-  work: fn() -> T fails io.Error | stack.Problem | cover.BoneInBed | cover.ScanChanged,
-) -> T {
-  work() catch e {
-    fail Failure.bad_input(match e {
-      io.Error(reason) => reason.unquoted()
-      stack.Problem(:no_slices) => "the scan's folder has no .pgm files"
-      stack.Problem(:damaged(name, problem)) => "{name}: {problem.message}"
-      stack.Problem(:unlike(name, first)) =>
-        "{name}: its size or maximum density differs from {first}'s"
-      stack.Problem(:link_out(name)) =>
-        "{name}: it's a link out of the folder, so copy the slices or use hard links"
-      cover.BoneInBed(found) =>
-        "--bed would leave out bone. With this table, it can be at most {found.boneless_rows}"
-      cover.ScanChanged(_) => "the scan changed while it was being measured"
-    })
-  }
-}
-
-fn Inputs.open(self) -> Scan { @open_scan(read_table(@table)) }
-
-fn Inputs.open_scan(self, lookup: Table) -> Scan {
-  reading_scan(() => Scan.open(@scan, @is_lit, max_density => lookup.materials(max_density)))
-}
 
 // Draws the block from evenly spaced angles around a full turn.
 fn draw_frames(scan: Scan, turn: Turn, tilt: Tilt, count: FrameCount) -> List<Frame> {
@@ -144,49 +38,6 @@ fn draw_frames(scan: Scan, turn: Turn, tilt: Tilt, count: FrameCount) -> List<Fr
 fn warn_all_hidden(densities: Range) {
   Range { low, high } = densities
   Log.line("fossil: the table hides every sample. This scan's densities are from {low} to {high}")
-}
-
-// This has to come before the output is used, or the runtime denies it in a programmer's words.
-fn check_way_to(out: Setting) {
-  if detours.leaves_missing_folder(out) {
-    fail Failure.bad_usage("--out has .. after a folder that doesn't exist")
-  }
-}
-
-// A scan may be all that's left of a block, so nothing is ever written in its folder.
-fn check_output(path: Path, inputs: Inputs) {
-  is_input = (io.is_within(path, inputs.scan) or io.is_same_file(path, inputs.table)) catch e {
-    fail Failure.write_failed(e.unquoted())
-  }
-
-  if is_input {
-    fail Failure.bad_usage("--out can't be the table, or be in the scan's folder")
-  }
-
-  // Those checks don't follow a broken link, but a save would create the file that it names.
-  is_broken_link = (io.stat(path) is none and io.exists(path)) catch e {
-    fail Failure.write_failed(e.unquoted())
-  }
-
-  if is_broken_link {
-    fail Failure.bad_usage("--out can't lead through a broken link")
-  }
-}
-
-// A picture can be drawn again, so it isn't worth the wait for it to reach the disk.
-fn save_picture(path: Path, inputs: Inputs, fill: fn(fn([u8]) fails io.Error) fails io.Error) {
-  check_output(path, inputs)
-  io.save_with(path, durable: false, fill)
-}
-
-// Once saving has begun it's too late to refuse the run, so whatever goes wrong is a failed write.
-fn saving(work: fn() fails io.Error | Failure) {
-  work() catch e {
-    fail Failure.write_failed(match e {
-      io.Error(reason) => reason.unquoted()
-      Failure(:bad_input(message) | :bad_usage(message) | :write_failed(message)) => message
-    })
-  }
 }
 
 fn draw_one(inputs: Inputs, turn: Turn, tilt: Tilt, out: Setting) {
@@ -301,62 +152,6 @@ fn check_numbering(scan: Scan) {
   )
 }
 
-// Refuses a folder that mustn't be given these files, and returns the names that it already has.
-fn check_folder(folder: Path, names: [Text], inputs: Inputs) -> List<Text> {
-  check_output(folder, inputs)
-  present = names_already_in(folder)
-  for name in names { check_file_in_folder("{folder}/{name}", inputs) }
-  present
-}
-
-// The runtime may refuse to read through a link out of --out. So if the table is such a link, and
-// is one of the files to write, links have to be refused before the inputs are opened.
-fn check_for_linked_table(folder: Path, names: [Text], inputs: Inputs) {
-  own_name = names.first_where(name => inputs.table.display().ends_with(name)) else return
-
-  // If either can't be looked up, the later checks say why.
-  is_link_out = {
-    io.stat_no_follow(inputs.table) == io.stat_no_follow("{folder}/{own_name}")
-      and links.leads_out(folder, own_name)
-  } catch _ {
-    false
-  }
-
-  if not is_link_out { return }
-  for name in names {
-    path: Path = "{folder}/{name}"
-    found = io.stat_no_follow(path) catch e { fail Failure.write_failed(e.unquoted()) }
-    if found?.kind == :link { fail Failure.bad_usage("{path}: {Obstacle.link.message}") }
-  }
-}
-
-// Refuses the run if what's there mustn't be replaced by a picture.
-fn check_file_in_folder(path: Path, inputs: Inputs) {
-  fault = obstacle_at(path, inputs) catch e { fail Failure.write_failed(e.unquoted()) }
-  if fault is some(obstacle) { fail Failure.bad_usage("{path}: {obstacle.message}") }
-}
-
-table Obstacle | message: Str {
-  link         | "it's a symbolic link, so remove it or choose another --out"
-  table        | "it's the table, so move it or choose another --out"
-  scan         | "it's the scan's folder, so move it or choose another --out"
-}
-
-fn obstacle_at(path: Path, inputs: Inputs) -> Obstacle? {
-  found = try io.stat_no_follow(path)
-  if found.kind == :link { return :link }
-  if io.is_same_file(path, inputs.table) { return :table }
-  if found.kind == :folder and io.is_same_file(path, inputs.scan) { return :scan }
-  none
-}
-
-fn names_already_in(folder: Path) -> List<Text> {
-  io.list_names(folder) catch e {
-    if e.reason is :missing { return [] }
-    fail Failure.write_failed(e.unquoted())
-  }
-}
-
 // Frames that were left from a longer turntable would pass for part of this one.
 fn check_for_old_frames(present: [Text], names: [Text]) {
   replaced = Set.of(names)
@@ -459,19 +254,8 @@ fn run(command: Command) {
   }
 }
 
-fn report_error(exit_code: u8, message: Str) -> u8 {
-  io.report(exit_code, "fossil: {system.unquoted_line(message)}")
-}
-
 fn main() -> u8 {
   command = cli.read<Command>("fossil") catch e { return cli.report(e) }
-  run(command) catch failure {
-    return match failure {
-      :bad_input(message) => report_error(1, message)
-      :bad_usage(message) => report_error(2, message)
-      :write_failed(message) => report_error(3, message)
-    }
-  }
-
+  run(command) catch failure { return failure.report() }
   0
 }

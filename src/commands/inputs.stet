@@ -1,0 +1,44 @@
+// Opens the scan and the table that a command is given.
+import io
+import /src/cover
+import /src/stack { Scan }
+import /src/transfer { Table }
+import ./failure { Failure }
+
+pub data Inputs { scan: Path, table: Path, is_lit: Bool }
+
+pub fn read_table(path: Path) -> Table {
+  text = io.read(path) catch e { fail Failure.bad_input(e.unquoted()) }
+  transfer.parse(text.utf8_lossy()) catch problem {
+    fail Failure.bad_input(match problem {
+      :no_points => "the table has no densities in it"
+      :at_line(line, mistake) => "line {line} of the table: {mistake.message}"
+    })
+  }
+}
+
+// Puts whatever goes wrong with the scan in the user's words.
+pub fn reading_scan<T>(
+  work: fn() -> T fails io.Error | stack.Problem | cover.BoneInBed | cover.ScanChanged,
+) -> T {
+  work() catch e {
+    fail Failure.bad_input(match e {
+      io.Error(reason) => reason.unquoted()
+      stack.Problem(:no_slices) => "the scan's folder has no .pgm files"
+      stack.Problem(:damaged(name, problem)) => "{name}: {problem.message}"
+      stack.Problem(:unlike(name, first)) =>
+        "{name}: its size or maximum density differs from {first}'s"
+      stack.Problem(:link_out(name)) =>
+        "{name}: it's a link out of the folder, so copy the slices or use hard links"
+      cover.BoneInBed(found) =>
+        "--bed would leave out bone. With this table, it can be at most {found.boneless_rows}"
+      cover.ScanChanged(_) => "the scan changed while it was being measured"
+    })
+  }
+}
+
+pub fn Inputs.open(self) -> Scan { @open_scan(read_table(@table)) }
+
+pub fn Inputs.open_scan(self, lookup: Table) -> Scan {
+  reading_scan(() => Scan.open(@scan, @is_lit, max_density => lookup.materials(max_density)))
+}
