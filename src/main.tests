@@ -2,8 +2,12 @@
 import big { Nat }
 import file_details
 import sim
+import system
 import server/scenarios { CommandResult, read_file, read_file_bytes, run_command, write_file }
+import ./lengths { Spacing }
 import ./plain
+import ./png
+import ./relief { Face }
 import ./plain_cover { Find }
 import ./view { View }
 import ./blend { Color }

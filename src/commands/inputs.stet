@@ -1,4 +1,5 @@
 // Opens the scan and the table that a command is given.
+import cli
 import io
 import /src/cover
 import /src/stack { Scan }
@@ -6,6 +7,10 @@ import /src/transfer { Table }
 import ./failure { Failure }
 
 pub data Inputs { scan: Path, table: Path, is_lit: Bool }
+
+pub fn Inputs.new(scan: cli.File, table: cli.File, is_lit: Bool = false) -> Inputs {
+  Inputs { scan: scan.path(), table: table.path(), is_lit }
+}
 
 pub fn read_table(path: Path) -> Table {
   text = io.read(path) catch e { fail Failure.bad_input(e.unquoted()) }

@@ -1,0 +1,76 @@
+// The command `cover`.
+import io
+import system { Setting }
+import /src/beds { Bed }
+import /src/cover { Measurement }
+import /src/pgm
+import /src/png
+import /src/raw { Range }
+import /src/relief { Face }
+import /src/stack { Scan }
+import ./failure { Failure }
+import ./inputs { Inputs, read_table, reading_scan }
+import ./options { CoverOptions }
+import ./outputs { save_picture, saving }
+import ./warnings
+
+pub fn measure_cover(inputs: Inputs, options: CoverOptions, out: Setting) {
+  CoverOptions { rock, bed, spacing, band, .. } = options
+  folder: Path = "{out}"
+  names = Face.all.map(map_name).sorted()
+  outputs.check_for_linked_table(folder, names, inputs)
+  lookup = read_table(inputs.table)
+  scan = inputs.open_scan(lookup)
+  outputs.check_way_to(out)
+  _ = outputs.check_folder(folder, names, inputs)
+  check_bed(bed, scan.format.height)
+  check_numbering(scan)
+  measured = reading_scan(() => cover.measure(scan, lookup, rock, bed, spacing, band))
+    else fail Failure.bad_input(
+      "the scan is all air: it has no bone, and nothing as dense as --rock"
+        + if bed.rows > 0 { ", above the bed" } else { "" }
+    )
+
+  // A read can get the run refused, so this one comes before anything is saved.
+  hidden: Range? = if measured.has_bone() { none } else { reading_scan(() => scan.density_range()) }
+  saving(() => {
+    io.make_folders(folder)
+    for face in Face.all {
+      save_picture("{folder}/{map_name(face)}", inputs, add => add(png.still(measured.map(face))))
+    }
+
+    io.write_stdout(measured.report())
+  })
+
+  warn_of_doubts(measured)
+  if hidden is some(densities) { warnings.all_hidden(densities) }
+}
+
+fn map_name(face: Face) -> Text { "{face.name}.png" }
+
+fn check_bed(bed: Bed, height: pgm.Side) {
+  if bed.rows >= height {
+    fail Failure.bad_input("--bed has to be less than the slices' height, which is {height}")
+  }
+}
+
+fn check_numbering(scan: Scan) {
+  some([a, b, c]) = scan.uneven_names() else return
+
+  // A scan that `draw` would refuse gets the same message here.
+  reading_scan(() => scan.check())
+  fail Failure.bad_input(
+    "{a}, {b} and {c} aren't evenly numbered, and a lost slice would make the lengths wrong"
+  )
+}
+
+const opposite_faces: List<(Face, Face)> = [(:front, :back), (:left, :right), (:top, :bottom)]
+
+// These are signs that what was measured isn't just the block, or isn't all of it.
+fn warn_of_doubts(measured: Measurement) {
+  at_edge = Face.all.filter(face => measured.reaches_edge(face))
+  if not at_edge.is_empty() { warnings.at_edge(at_edge) }
+
+  splits = opposite_faces.filter(((near, _)) => measured.is_in_pieces(near))
+  if not splits.is_empty() { warnings.in_pieces(splits) }
+}
