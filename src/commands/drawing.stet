@@ -13,9 +13,7 @@ import ./outputs { save_picture, saving }
 import ./warnings
 
 pub fn draw(inputs: Inputs, options: DrawOptions, out: Setting) {
-  scan = inputs.open()
-  outputs.check_way_to(out)
-  outputs.check_output("{out}", inputs)
+  scan = outputs.open_for_output(inputs, out).scan
   frames = draw_frames(scan, options.turn, options.tilt, 1)
   saving(() => save_picture("{out}", inputs, add => add(png.still(frames[0]))))
 }
@@ -23,12 +21,9 @@ pub fn draw(inputs: Inputs, options: DrawOptions, out: Setting) {
 pub fn turntable(inputs: Inputs, options: TurntableOptions, out: Setting) {
   folder: Path = "{out}"
   names = turntable_names(options.frames)
-  outputs.check_for_linked_table(folder, names, inputs)
-  scan = inputs.open()
-  outputs.check_way_to(out)
-  present = outputs.check_folder(folder, names, inputs)
+  (opened, present) = outputs.open_for_folder(inputs, out, names)
   check_for_old_frames(present, names)
-  frames = draw_frames(scan, options.turn, options.tilt, options.frames)
+  frames = draw_frames(opened.scan, options.turn, options.tilt, options.frames)
   saving(() => {
     io.make_folders(folder)
 

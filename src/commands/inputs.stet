@@ -12,7 +12,16 @@ pub fn Inputs.new(scan: cli.File, table: cli.File, is_lit: Bool = false) -> Inpu
   Inputs { scan: scan.path(), table: table.path(), is_lit }
 }
 
-pub fn read_table(path: Path) -> Table {
+pub data Opened { lookup: Table, scan: Scan }
+
+// Reads the table, and then the scan's first slice.
+pub fn Inputs.open(self) -> Opened {
+  lookup = read_table(@table)
+  scan = reading_scan(() => Scan.open(@scan, @is_lit, max_density => lookup.materials(max_density)))
+  Opened { lookup, scan }
+}
+
+fn read_table(path: Path) -> Table {
   text = io.read(path) catch e { fail Failure.bad_input(e.unquoted()) }
   transfer.parse(text.utf8_lossy()) catch problem {
     fail Failure.bad_input(match problem {
@@ -40,10 +49,4 @@ pub fn reading_scan<T>(
       cover.ScanChanged(_) => "the scan changed while it was being measured"
     })
   }
-}
-
-pub fn Inputs.open(self) -> Scan { @open_scan(read_table(@table)) }
-
-pub fn Inputs.open_scan(self, lookup: Table) -> Scan {
-  reading_scan(() => Scan.open(@scan, @is_lit, max_density => lookup.materials(max_density)))
 }

@@ -9,7 +9,7 @@ import /src/raw { Range }
 import /src/relief { Face }
 import /src/stack { Scan }
 import ./failure { Failure }
-import ./inputs { Inputs, read_table, reading_scan }
+import ./inputs { Inputs, Opened, reading_scan }
 import ./options { CoverOptions }
 import ./outputs { save_picture, saving }
 import ./warnings
@@ -18,11 +18,7 @@ pub fn measure_cover(inputs: Inputs, options: CoverOptions, out: Setting) {
   CoverOptions { rock, bed, spacing, band, .. } = options
   folder: Path = "{out}"
   names = Face.all.map(map_name).sorted()
-  outputs.check_for_linked_table(folder, names, inputs)
-  lookup = read_table(inputs.table)
-  scan = inputs.open_scan(lookup)
-  outputs.check_way_to(out)
-  _ = outputs.check_folder(folder, names, inputs)
+  (Opened { lookup, scan }, _) = outputs.open_for_folder(inputs, out, names)
   check_bed(bed, scan.format.height)
   check_numbering(scan)
   measured = reading_scan(() => cover.measure(scan, lookup, rock, bed, spacing, band))

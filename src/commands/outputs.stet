@@ -4,7 +4,30 @@ import system { Setting }
 import /src/links
 import ./detours
 import ./failure { Failure }
-import ./inputs { Inputs }
+import ./inputs { Inputs, Opened }
+
+// Opens the inputs of a command that will write to `out`. They're opened first, so that the output
+// isn't blamed for their faults.
+pub fn open_for_output(inputs: Inputs, out: Setting) -> Opened {
+  opened = inputs.open()
+  check_way_to(out)
+  check_output("{out}", inputs)
+  opened
+}
+
+// The same, if `out` is a folder that will get these files. Also returns the names that it already
+// has. The order of the checks decides which of several faults is reported, as NOTES.md lists.
+pub fn open_for_folder(inputs: Inputs, out: Setting, names: [Text]) -> (Opened, List<Text>) {
+  folder: Path = "{out}"
+
+  // The runtime may not let such a table be read, so the links have to be refused without it.
+  if has_table_as_link_out(folder, names, inputs.table) { check_each(folder, names, link_at) }
+
+  opened = open_for_output(inputs, out)
+  present = names_already_in(folder)
+  check_each(folder, names, path => obstacle_at(path, inputs))
+  (opened, present)
+}
 
 // This has to come before the output is used, or the runtime denies it in a programmer's words.
 pub fn check_way_to(out: Setting) {
@@ -33,61 +56,36 @@ pub fn check_output(path: Path, inputs: Inputs) {
   }
 }
 
-// A picture can be drawn again, so it isn't worth the wait for it to reach the disk.
-pub fn save_picture(path: Path, inputs: Inputs, fill: fn(fn([u8]) fails io.Error) fails io.Error) {
-  check_output(path, inputs)
-  io.save_with(path, durable: false, fill)
-}
-
-// Once saving has begun it's too late to refuse the run, so whatever goes wrong is a failed write.
-pub fn saving(work: fn() fails io.Error | Failure) {
-  work() catch e {
-    fail Failure.write_failed(match e {
-      io.Error(reason) => reason.unquoted()
-      Failure(:bad_input(message) | :bad_usage(message) | :write_failed(message)) => message
-    })
-  }
-}
-
-// Refuses a folder that mustn't be given these files, and returns the names that it already has.
-pub fn check_folder(folder: Path, names: [Text], inputs: Inputs) -> List<Text> {
-  check_output(folder, inputs)
-  present = names_already_in(folder)
-  for name in names { check_file_in_folder("{folder}/{name}", inputs) }
-  present
-}
-
-// The runtime may refuse to read through a link out of --out. So if the table is such a link, and
-// is one of the files to write, links have to be refused before the inputs are opened.
-pub fn check_for_linked_table(folder: Path, names: [Text], inputs: Inputs) {
-  own_name = names.first_where(name => inputs.table.display().ends_with(name)) else return
+// Whether the table was given as one of these files, and that file is a link out of the folder.
+fn has_table_as_link_out(folder: Path, names: [Text], table: Path) -> Bool {
+  own_name = names.first_where(name => table.display().ends_with(name)) else return false
 
   // If either can't be looked up, the later checks say why.
-  is_link_out = {
-    io.stat_no_follow(inputs.table) == io.stat_no_follow("{folder}/{own_name}")
+  {
+    io.stat_no_follow(table) == io.stat_no_follow("{folder}/{own_name}")
       and links.leads_out(folder, own_name)
   } catch _ {
     false
   }
-
-  if not is_link_out { return }
-  for name in names {
-    path: Path = "{folder}/{name}"
-    found = io.stat_no_follow(path) catch e { fail Failure.write_failed(e.unquoted()) }
-    if found?.kind == :link { fail Failure.bad_usage("{path}: {Obstacle.link.message}") }
-  }
 }
 
-// Refuses the run if what's there mustn't be replaced by a picture.
-fn check_file_in_folder(path: Path, inputs: Inputs) {
-  fault = obstacle_at(path, inputs) catch e { fail Failure.write_failed(e.unquoted()) }
-  if fault is some(obstacle) { fail Failure.bad_usage("{path}: {obstacle.message}") }
+// Refuses the run at the first of these files that mustn't be replaced by a picture.
+fn check_each(folder: Path, names: [Text], find_obstacle: fn(Path) -> Obstacle? fails io.Error) {
+  for name in names {
+    path: Path = "{folder}/{name}"
+    fault = find_obstacle(path) catch e { fail Failure.write_failed(e.unquoted()) }
+    if fault is some(obstacle) { fail Failure.bad_usage("{path}: {obstacle.message}") }
+  }
 }
 
 table Obstacle | message: Str {
   link         | "it's a symbolic link, so remove it or choose another --out"
   table        | "it's the table, so move it or choose another --out"
   scan         | "it's the scan's folder, so move it or choose another --out"
+}
+
+fn link_at(path: Path) -> Obstacle? {
+  if io.stat_no_follow(path)?.kind == :link { :link } else { none }
 }
 
 fn obstacle_at(path: Path, inputs: Inputs) -> Obstacle? {
@@ -102,5 +100,21 @@ fn names_already_in(folder: Path) -> List<Text> {
   io.list_names(folder) catch e {
     if e.reason is :missing { return [] }
     fail Failure.write_failed(e.unquoted())
+  }
+}
+
+// A picture can be drawn again, so it isn't worth the wait for it to reach the disk.
+pub fn save_picture(path: Path, inputs: Inputs, fill: fn(fn([u8]) fails io.Error) fails io.Error) {
+  check_output(path, inputs)
+  io.save_with(path, durable: false, fill)
+}
+
+// Once saving has begun it's too late to refuse the run, so whatever goes wrong is a failed write.
+pub fn saving(work: fn() fails io.Error | Failure) {
+  work() catch e {
+    fail Failure.write_failed(match e {
+      io.Error(reason) => reason.unquoted()
+      Failure(:bad_input(message) | :bad_usage(message) | :write_failed(message)) => message
+    })
   }
 }
