@@ -24,19 +24,20 @@ pub fn turntable(inputs: Inputs, options: TurntableOptions, out: Setting) {
   (opened, present) = outputs.open_for_folder(inputs, out, names)
   check_for_old_frames(present, names)
   frames = draw_frames(opened.scan, options.turn, options.tilt, options.frames)
+
+  // The animation goes first, since it takes the longest.
+  files = [TurntableFile.animation] + List.filled_by(frames.size, n => TurntableFile.frame(n))
   saving(() => {
     io.make_folders(folder)
-
-    // The animation goes first, since it takes the longest.
-    _ = cores.map(List.filled_by(options.frames + 1, n => n - 1), n => {
-      if n < 0 {
+    _ = cores.map(files, file => match file {
+      :animation =>
         save_picture("{folder}/{animation_name}", inputs, add => png.animation(frames, add))
-      } else {
-        save_picture("{folder}/{names[n]}", inputs, add => add(png.still(frames[n])))
-      }
+      :frame(n) => save_picture("{folder}/{names[n]}", inputs, add => add(png.still(frames[n])))
     })
   })
 }
+
+type TurntableFile = animation | frame(Size)
 
 const animation_name = "turntable.png"
 
