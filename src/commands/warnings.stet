@@ -1,5 +1,9 @@
 // Every warning that the program gives.
-import system
+//
+// `Log.line` puts quotes around any text that isn't one plain word of at most 63 bytes. So a long
+// or odd file name is quoted in a warning, though a failure's message has it bare. Text that's all
+// the program's own goes through `unquoted_line`.
+import system { unquoted_line }
 import /src/raw { Range }
 import /src/relief { Face }
 
@@ -15,18 +19,19 @@ pub fn all_hidden(densities: Range) {
 }
 
 pub fn at_edge(faces: [Face]) {
-  warn(
-    "the block reaches the scan's edge: {faces.map(face => face.name).join(", ")}. Check that "
-      + "--rock is above the air's noise, that --bed covers the bed and that the scan is whole"
+  names = unquoted_line(faces.map(face => face.name).join(", "))
+  advice = unquoted_line(
+    "Check that --rock is above the air's noise, that --bed covers the bed and that the scan is whole"
   )
+
+  Log.line("fossil: the block reaches the scan's edge: {names}. {advice}")
 }
 
 pub fn in_pieces(splits: [(Face, Face)]) {
-  directions = splits.map(((near, far)) => "{near.name} to {far.name}").join(", ")
-  warn(
-    "the block is in pieces: {directions}. "
-      + "Check for crumbs, packing, a bed or blank slices, which can make a trim run through bone"
+  directions = unquoted_line(splits.map(((near, far)) => "{near.name} to {far.name}").join(", "))
+  advice = unquoted_line(
+    "Check for crumbs, packing, a bed or blank slices, which can make a trim run through bone"
   )
-}
 
-fn warn(message: Str) { Log.line("fossil: {system.unquoted_line(message)}") }
+  Log.line("fossil: the block is in pieces: {directions}. {advice}")
+}
