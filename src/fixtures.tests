@@ -4,11 +4,11 @@ import random
 import sim
 import ./stack { Scan }
 import ./blend { Color, Level, unit }
-import ./block { Block }
+import ./runs/block { Block }
 import ./legend { Legend }
 import ./light { Neighbors }
 import ./pgm { Format, Side, Slice }
-import ./runs { Sheet }
+import ./runs/sheet { Sheet }
 import ./transfer { Material }
 import ./view { Canvas, Extent, View }
 import ./picture { Patch, Rgb }

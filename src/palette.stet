@@ -3,7 +3,7 @@ import ./blend { Level, Paint, unit }
 import ./light { Brightness, full_brightness }
 import ./mixing
 import ./model
-import ./runs { Sample }
+import ./runs/sheet { Sample }
 import ./transfer { Material }
 import ./view { View }
 

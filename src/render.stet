@@ -1,13 +1,13 @@
 // Shear-warp rendering, from a block to its pictures.
 import cores
 import parallel
-import ./block { Block }
-import ./dense
-import ./haze
-import ./group { Group }
-import ./volume { Volume }
+import ./runs/block { Block }
+import ./streamed/streamed
+import ./haze/haze
+import ./haze/group { Group }
+import ./haze/volume { Volume }
 import ./stack { Scan }
-import ./composite
+import ./runs/runs
 import ./palette { Palette }
 import ./picture { Patch }
 import ./png { Frame }
@@ -15,7 +15,7 @@ import ./view { Axis, Canvas, Extent, Tilt, Turn, View }
 import ./warp
 import ./legend { Legend }
 import ./raw { block_size }
-import ./layer
+import ./runs/layer
 
 // An animated PNG numbers two chunks for each frame, and its numbers have to be below 2^31.
 pub type FrameCount = Int where 1 <= it <= 1 << 30, "has to be from 1 to 2^30"
@@ -28,35 +28,34 @@ pub fn turntable(scan: Scan, first: Turn, tilt: Tilt, count: FrameCount) -> Draw
   var canvas = views[0].canvas()
   for view in views { canvas = canvas.union(view.canvas()) }
 
-  draw(scan, views, canvas, quickest_method(scan, views)) catch e {
+  draw(scan, views, canvas, quickest_way(scan, views)) catch e {
     // Slices are read out of order, but it's the first bad one that should be named.
     scan.check()
     fail e
   }
 }
 
-// The ways to blend the slices, which all give the same pixels. They're in composite, dense and
-// haze.
-type Method = by_runs | streamed | in_groups
+// The ways to blend the slices, which all give the same pixels. Each has a folder of its name.
+type Way = runs | streamed | haze
 
-// Only `by_runs` notices that nothing is visible, so the others need a visible sample in the
+// Only `runs` notices that nothing is visible, so the others need a visible sample in the
 // survey.
-fn quickest_method(scan: Scan, views: [View]) -> Method {
+fn quickest_way(scan: Scan, views: [View]) -> Way {
   // The others take lines in blocks, which short ones wouldn't fill.
   [width, height, depth] = scan.extent()
-  if min(width, height) < block_size { return :by_runs }
+  if min(width, height) < block_size { return :runs }
 
   densities = scan.survey()
-  if depth >= block_size and suits_groups(scan.legend, views, densities) { return :in_groups }
+  if depth >= block_size and suits_haze(scan.legend, views, densities) { return :haze }
 
   // Runs are slow to make. They pay if they're few, and more so if several views use them.
   visible = densities.count(density => scan.legend.is_visible[density])
-  if visible > densities.size * min(views.size, 5) / 40 { :streamed } else { :by_runs }
+  if visible > densities.size * min(views.size, 5) / 40 { :streamed } else { :runs }
 }
 
 // A group takes about as long as three views do singly, and longer for each sample that isn't
 // faint.
-fn suits_groups(legend: Legend, views: [View], densities: [u16]) -> Bool {
+fn suits_haze(legend: Legend, views: [View], densities: [u16]) -> Bool {
   // At a slant, an opacity is often half as much again.
   range =
     legend.range_of(legend.materials.map(material => material.opacity > group.max_faint * 2 / 3))
@@ -69,16 +68,16 @@ fn suits_groups(legend: Legend, views: [View], densities: [u16]) -> Bool {
 // Frames are drawn in any order, so each comes with its view's number.
 type Numbered = List<(Int, Frame)>
 
-fn draw(scan: Scan, views: [View], canvas: Canvas, method: Method) -> Drawing {
+fn draw(scan: Scan, views: [View], canvas: Canvas, way: Way) -> Drawing {
   var is_all_hidden = false
-  var frames = match method {
-    :by_runs => {
+  var frames = match way {
+    :runs => {
       var block = scan.block()
       is_all_hidden = block.is_empty()
-      draw_by_runs(edit block, views, canvas)
+      draw_runs(edit block, views, canvas)
     }
     :streamed => draw_streamed(scan, views, canvas)
-    :in_groups => draw_in_groups(scan, views, canvas)
+    :haze => draw_haze(scan, views, canvas)
   }
 
   frames.sort_by(frame => frame.0)
@@ -87,7 +86,7 @@ fn draw(scan: Scan, views: [View], canvas: Canvas, method: Method) -> Drawing {
   drawing
 }
 
-fn draw_by_runs(edit block: Block, views: [View], canvas: Canvas) -> Numbered {
+fn draw_runs(edit block: Block, views: [View], canvas: Canvas) -> Numbered {
   // The block is only transposed once: the frames that can do without that are drawn first.
   var frames: Numbered = []
   for axis in reverse Axis.all {
@@ -97,7 +96,7 @@ fn draw_by_runs(edit block: Block, views: [View], canvas: Canvas) -> Numbered {
     layers = layer.all_across(block, axis)
     frames.append(parallel.map(numbers, n => {
       palette = Palette(block.legend.materials, views[n])
-      (n, frame_of(composite.sheared_image(layers, views[n], palette), views[n], canvas))
+      (n, frame_of(runs.sheared_image(layers, views[n], palette), views[n], canvas))
     }))
   }
 
@@ -106,8 +105,8 @@ fn draw_by_runs(edit block: Block, views: [View], canvas: Canvas) -> Numbered {
 
 fn draw_streamed(scan: Scan, views: [View], canvas: Canvas) -> Numbered {
   var frames: Numbered = []
-  for numbers in groups_of(views, dense.can_join) {
-    sheared = dense.sheared_images(scan, numbers.map(n => views[n]))
+  for numbers in groups_of(views, streamed.can_join) {
+    sheared = streamed.sheared_images(scan, numbers.map(n => views[n]))
     frames.append(parallel.filled_by(numbers.size, i => {
       (numbers[i], frame_of(sheared[i], views[numbers[i]], canvas))
     }))
@@ -116,7 +115,7 @@ fn draw_streamed(scan: Scan, views: [View], canvas: Canvas) -> Numbered {
   frames
 }
 
-fn draw_in_groups(scan: Scan, views: [View], canvas: Canvas) -> Numbered {
+fn draw_haze(scan: Scan, views: [View], canvas: Canvas) -> Numbered {
   var volume = Volume.read(scan), frames: Numbered = []
   (groups, core_count) = (groups_of(views, group.can_join), cores.count())
   for axis in reverse Axis.all {

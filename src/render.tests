@@ -14,8 +14,8 @@ with Fs, Disk, FileInfo, FileControl = FakeDisk.new()
 // Draws in all three ways, so that each test of a picture is a test of them all.
 fn picture_on(grid: Grid, view: View, canvas: Canvas) -> Picture {
   scan = grid.scan()
-  frames = Method.all.flat_map(method => draw(scan, [view], canvas, method).frames)
-  for method in Method.all { expect frames[Int(method)] == frames[0] }
+  frames = Way.all.flat_map(way => draw(scan, [view], canvas, way).frames)
+  for way in Way.all { expect frames[Int(way)] == frames[0] }
   decoding.picture_in(frames[0])
 }
 
@@ -99,7 +99,7 @@ test "a large block's turntable is the plain one, in each way" (turn: i8, tilt: 
   for view in views { canvas = canvas.union(view.canvas()) }
 
   frames = turntable(scan, around, above, 12).frames
-  for method in Method.all { expect draw(scan, views, canvas, method).frames == frames }
+  for way in Way.all { expect draw(scan, views, canvas, way).frames == frames }
   n = Sim.below(12)
   expect decoding.picture_in(frames[n])
     == fixtures.straightened(plain.sheared_image(grid, views[n]), views[n], canvas)
@@ -220,14 +220,14 @@ test "a faint ball is as bright from every side" {
   expect 122 <= brightness <= 138
 }
 
-test "a turntable's frames are its views in order, on one canvas" (tilt: Tilt, method: Method) {
+test "a turntable's frames are its views in order, on one canvas" (tilt: Tilt, way: Way) {
   grid = fixtures.any_grid()
   frames = turntable(grid.scan(), -350.0, tilt, 3).frames
 
   views = [10.0, 130.0, 250.0].map(turn => View(grid.extent, turn, tilt))
   canvas = views[0].canvas().union(views[1].canvas()).union(views[2].canvas())
   expect frames.size == 3
-  expect draw(grid.scan(), views, canvas, method).frames == frames
+  expect draw(grid.scan(), views, canvas, way).frames == frames
   for i, view in views {
     expect frames[i] == fixtures.frame_of(picture_on(grid, view, canvas))
   }
@@ -235,17 +235,17 @@ test "a turntable's frames are its views in order, on one canvas" (tilt: Tilt, m
 
 test "a scan is blended in the way that suits what's visible in it" {
   set_time_limit(120s)
-  cases: [(Material, Int, Method)] = [
-    (rock, 1, :by_runs),
-    (rock, 36, :by_runs),
+  cases: [(Material, Int, Way)] = [
+    (rock, 1, :runs),
+    (rock, 36, :runs),
     (mist, 1, :streamed),
-    (mist, 36, :in_groups),
+    (mist, 36, :haze),
     (green, 36, :streamed),
   ]
 
-  for (around, count, method) in cases {
+  for (around, count, way) in cases {
     grid = Grid.filled_by([32, 32, 32], [around, red], ([x, y, _]) => u16(Int(x < 3 and y < 3)))
-    expect quickest_method(grid.scan(), views_around(grid.extent, 0.0, 20.0, count)) == method
+    expect quickest_way(grid.scan(), views_around(grid.extent, 0.0, 20.0, count)) == way
   }
 }
 
@@ -278,22 +278,22 @@ test "each way refuses any damaged slice, even one that solid bone hides" (
   grid = Grid { ..Grid.filled_by([2, 3, 50], [rock, red], _ => 1), is_lit }
   (scan, view) = (grid.scan(), View(grid.extent, face.turn, face.tilt))
   problem = spoil(grid, 49 - Sim.below(49), damage)
-  for method in Method.all {
-    expect draw(scan, [view], view.canvas(), method) fails stack.Problem(found) and found == problem
+  for way in Way.all {
+    expect draw(scan, [view], view.canvas(), way) fails stack.Problem(found) and found == problem
   }
 }
 
 test "the first bad slice is named in each way, though the survey saw none of them" {
   set_time_limit(120s)
-  (around, count, method): (Material, Int, Method) =
-    each((rock, 1, Method.by_runs), (mist, 1, Method.streamed), (mist, 36, Method.in_groups))
+  (around, count, way): (Material, Int, Way) =
+    each((rock, 1, Way.runs), (mist, 1, Way.streamed), (mist, 36, Way.haze))
   turn = each(0.0, 90.0, 180.0)
   grid = Grid.filled_by([32, 32, 40], [around, red], ([x, y, _]) => u16(Int(x < 3 and y < 3)))
   scan = grid.scan()
   first = spoil(grid, 3, :cut_short)
   for z in [14, 20, 39] { _ = spoil(grid, z, :too_dense) }
 
-  expect quickest_method(scan, views_around(grid.extent, turn, 20.0, count)) == method
+  expect quickest_way(scan, views_around(grid.extent, turn, 20.0, count)) == way
   expect turntable(scan, turn, 20.0, count) fails stack.Problem(found) and found == first
 }
 
@@ -301,5 +301,5 @@ test "each way refuses a scan that has lost a slice since it was listed" {
   grid = Grid.filled_by([2, 3, 50], [rock, red], _ => 1)
   (scan, view) = (grid.scan(), View(grid.extent, 0.0, 0.0))
   io.remove("scan/40.pgm")
-  expect draw(scan, [view], view.canvas(), each(Method.all)) fails io.Error { reason: :missing, .. }
+  expect draw(scan, [view], view.canvas(), each(Way.all)) fails io.Error { reason: :missing, .. }
 }

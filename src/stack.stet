@@ -4,12 +4,12 @@ import cores
 import io
 import random
 import ./raw
-import ./block { Block }
+import ./runs/block { Block }
 import ./legend { Legend }
 import ./light { Neighbors }
 import ./links
 import ./pgm { Format, Slice }
-import ./runs { Sheet }
+import ./runs/sheet { Sheet }
 import ./transfer { Material }
 import ./transpose
 import ./view { Extent }

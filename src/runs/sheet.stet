@@ -1,11 +1,11 @@
 // A slice with its transparent runs taken out. Memory and time then depend on how much of the
 // block is visible, and not on how large it is.
-part runs_terms
+part sheet_terms
 
-import ./legend { Legend }
-import ./light { Facing, Neighbors, Surroundings }
-import ./pgm { Side, Slice, density_at, sample_count }
-import ./raw { lanes, row_of }
+import ../legend { Legend }
+import ../light { Facing, Neighbors, Surroundings }
+import ../pgm { Side, Slice, density_at, sample_count }
+import ../raw { lanes, row_of }
 
 pub data Sample { material: u16, facing: Facing = light.unlit }
 

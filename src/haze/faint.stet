@@ -5,13 +5,13 @@ import masks
 import ./group {
   Group, Lanes, Member, Shades, lane_count, max_faint, packed, shade_lanes, shade_scale, table_size,
 }
-import ./light { Surroundings }
-import ./mixing
-import ./model { Channel }
-import ./pgm
-import ./raw { Words, block_size, lanes }
-import ./shuffle
-import ./blend
+import ../light { Surroundings }
+import ../mixing
+import ../model { Channel }
+import ../pgm
+import ../raw { Words, block_size, lanes }
+import ../shuffle
+import ../blend
 
 // Block n has samples from `(n - 1) * block_size` on, so there's a clear one beyond each end. Each
 // block has a mask of the samples that may be visible, and one of those that may be strong.

@@ -1,20 +1,21 @@
-// Slides the slices sideways and blends them from front to back, into the sheared image.
+// The `runs` way, for a scan of which little is visible. It slides the slices sideways and blends
+// them from front to back, into the sheared image.
 //
 // A slice slides by a fraction of a pixel too, so each pixel mixes four of its samples: two from a
 // line, and two from the line above. Work is only done where one of those is in a visible run, and
 // the pixel isn't opaque yet.
-part composite_terms
+part runs_terms
 
 import masks
-import ./blend { Pixel, opacity }
+import ../blend { Pixel, opacity }
 import ./layer { Layer, Pair, Span, max_span }
-import ./palette { Palette }
-import ./picture { Patch, Rgb }
-import ./mixing
-import ./model { Channel, Tone }
-import ./raw { lanes }
-import ./shuffle
-import ./view { Placement, View }
+import ../palette { Palette }
+import ../picture { Patch, Rgb }
+import ../mixing
+import ../model { Channel, Tone }
+import ../raw { lanes }
+import ../shuffle
+import ../view { Placement, View }
 
 // Cores take bands of this many rows, which stay in the cache while all the slices pass over them.
 const band_rows = 48

@@ -1,5 +1,5 @@
-// The terms in which dense.stet makes its claims. None of this is compiled.
-part of dense
+// The terms in which streamed.stet makes its claims. None of this is compiled.
+part of streamed
 
 // One of the sums of the pixel whose red is at `at`.
 spec fn sum_of(band: [u32], stride: Int, at: Int, c: Channel) -> Int {

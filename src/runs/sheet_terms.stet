@@ -1,5 +1,5 @@
-// The terms in which runs.stet makes its claims. None of this is compiled.
-part of runs
+// The terms in which sheet.stet makes its claims. None of this is compiled.
+part of sheet
 
 spec fn density_in(slice: Slice, x: Int, y: Int) -> Int {
   density_at(slice.body(), slice.format.is_wide(), y * slice.format.width + x)

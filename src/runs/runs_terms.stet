@@ -1,6 +1,6 @@
-// The terms in which composite.stet makes its claims. None of this is compiled. A square is named
+// The terms in which runs.stet makes its claims. None of this is compiled. A square is named
 // by its first pair.
-part of composite
+part of runs
 
 spec fn are_opaque(flags: [Bool], pixels: [Pixel]) -> Bool {
   flags.size >= pixels.size

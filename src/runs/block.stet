@@ -2,10 +2,10 @@
 //
 // Slices across z or y are made of the scanned rows, and slices across x of the scanned columns. A
 // block holds just one of the two at a time, which halves its memory.
-import ./pgm { Format }
-import ./runs { Run, Sample, Sheet }
-import ./legend { Legend }
-import ./view { Axis, Extent }
+import ../pgm { Format }
+import ./sheet as runs { Run, Sample, Sheet }
+import ../legend { Legend }
+import ../view { Axis, Extent }
 
 pub type Block {
   pub readonly extent: Extent,

@@ -1,8 +1,8 @@
-import ./plain
-import ./legend
-import ./fixtures { Grid }
-import ./transfer { Material }
-import ./view { Tilt, Turn }
+import ../plain
+import ../legend
+import ../fixtures { Grid }
+import ../transfer { Material }
+import ../view { Tilt, Turn }
 
 fn fast_sheared_image(grid: Grid, view: View, palette: Palette) -> Patch {
   var scanned = grid.block()

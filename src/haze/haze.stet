@@ -1,19 +1,19 @@
-// Blends a group of views of a scan that's mostly a faint haze. Faint samples are blended 32 pixels
-// at a time, in 16-bit lanes, and the few squares that have a strong one are blended singly.
-// Transparent blocks and opaque pixels are skipped.
+// The `haze` way, for a group of views of a scan that's mostly a faint haze. Faint samples are
+// blended 32 pixels at a time, in 16-bit lanes, and the few squares that have a strong one are
+// blended singly. Transparent blocks and opaque pixels are skipped.
 part haze_terms
 
 import masks
 import parallel
-import ./blend { Pixel, opacity }
+import ../blend { Pixel, opacity }
 import ./faint { Line }
 import ./group { Group, Lanes, Member, max_faint }
-import ./picture { Patch }
-import ./mixing
-import ./model { Channel }
-import ./raw { Words, block_size, lanes }
+import ../picture { Patch }
+import ../mixing
+import ../model { Channel }
+import ../raw { Words, block_size, lanes }
 import ./sums { Row, Rows, Sums, sum_at, sum_in }
-import ./view { Placement, subpixels }
+import ../view { Placement, subpixels }
 import ./volume { Volume }
 
 // This many rows of each view stay in the cache while all the slices pass over them.

@@ -1,7 +1,7 @@
 import sim
-import ./fixtures { rock }
-import ./transfer { Material }
-import ./pgm { Format }
+import ../fixtures { rock }
+import ../transfer { Material }
+import ../pgm { Format }
 
 // Densities 0 and 2 are transparent, so not everything above the faintest one is visible.
 fn sheet_of(width: Side, densities: List<u16>) -> Sheet {

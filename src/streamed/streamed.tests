@@ -1,9 +1,9 @@
 import system { FakeDisk }
-import ./blend { unit }
-import ./fixtures { Grid }
-import ./plain
-import ./transfer { Material }
-import ./view { Tilt, Turn }
+import ../blend { unit }
+import ../fixtures { Grid }
+import ../plain
+import ../transfer { Material }
+import ../view { Tilt, Turn }
 
 with Fs, Disk, FileInfo, FileControl = FakeDisk.new()
 

@@ -1,8 +1,8 @@
 // The rows of one view's sheared image that a group is still blending, and those that are finished.
-import ./blend { full, opacity }
-import ./model { Channel }
-import ./picture { Patch, Rgb }
-import ./raw { Words, block_size, lanes }
+import ../blend { full, opacity }
+import ../model { Channel }
+import ../picture { Patch, Rgb }
+import ../raw { Words, block_size, lanes }
 
 // A block of pixels. Each of their four sums has a vector for the even pixels and one for the odd.
 pub type Sums = [[Words; 2]; 4]

@@ -1,10 +1,10 @@
 import sim
 import system { FakeDisk }
-import ./blend { Level, unit }
-import ./fixtures { Grid }
-import ./plain
-import ./transfer { Material }
-import ./view { View }
+import ../blend { Level, unit }
+import ../fixtures { Grid }
+import ../plain
+import ../transfer { Material }
+import ../view { View }
 
 with Fs, Disk, FileInfo, FileControl = FakeDisk.new()
 

@@ -1,23 +1,24 @@
-// Blends a scan that's too full to be worth keeping as runs. Its slices pass through memory a few
-// at a time, in the order that the rays meet them, and are blended straight from their bytes.
+// The `streamed` way, for a scan that's too full to be worth keeping as runs. Its slices pass
+// through memory a few at a time, in the order that the rays meet them, and are blended straight
+// from their bytes.
 //
 // A line is taken in blocks of 32 samples, and one is skipped if it's all transparent, or if the
 // pixels that it would reach are all opaque.
-part dense_terms
+part streamed_terms
 
 import masks
-import ./blend { Level, Light, Paint, nearly_opaque, opacity }
-import ./legend { Legend }
-import ./light { Neighbors, Surroundings, full_brightness }
-import ./mixing
-import ./model { Channel }
-import ./palette
-import ./pgm { Slice }
-import ./picture { Patch, Rgb }
-import ./raw { Range, block_size, lanes }
-import ./shuffle
-import ./stack { Scan }
-import ./view { Axis, Extent, Placement, View }
+import ../blend { Level, Light, Paint, nearly_opaque, opacity }
+import ../legend { Legend }
+import ../light { Neighbors, Surroundings, full_brightness }
+import ../mixing
+import ../model { Channel }
+import ../palette
+import ../pgm { Slice }
+import ../picture { Patch, Rgb }
+import ../raw { Range, block_size, lanes }
+import ../shuffle
+import ../stack { Scan }
+import ../view { Axis, Extent, Placement, View }
 
 // How many scanned slices are blended at once. They should all fit in the largest cache.
 const round_size = 16

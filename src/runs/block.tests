@@ -1,5 +1,5 @@
-import ./fixtures { Grid }
-import ./transfer { Material }
+import ../fixtures { Grid }
+import ../transfer { Material }
 
 test "a slice across any axis has the visible samples that lie there" (
   axes: [Axis; 3],

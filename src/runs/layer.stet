@@ -3,9 +3,9 @@
 part layer_terms
 
 import ./block { Block, Line }
-import ./light
-import ./runs { Run, Sample }
-import ./view { Axis }
+import ../light
+import ./sheet { Run, Sample }
+import ../view { Axis }
 
 // A sample, and the one in the line above it. Two pairs in a row make the square that a pixel
 // mixes.

@@ -2,13 +2,13 @@
 // faint paint's levels fit in 15 bits, so one vector holds all that they need of it: four lanes for
 // its paint at each slant, and one for its shade in each view. A turntable's views come in pairs of
 // one slant.
-import ./blend { Paint, opacity }
-import ./legend { Legend }
-import ./light { full_brightness }
-import ./model
-import ./palette
-import ./raw { Range }
-import ./view { Axis, Placement, View }
+import ../blend { Paint, opacity }
+import ../legend { Legend }
+import ../light { full_brightness }
+import ../model
+import ../palette
+import ../raw { Range }
+import ../view { Axis, Placement, View }
 import ./volume
 
 pub const lane_count = 32

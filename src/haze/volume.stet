@@ -4,12 +4,12 @@
 // stacked down y. A turntable's rays all slope down y by about as much, which keeps its views in
 // step.
 import vectors
-import ./light { Neighbors, Surroundings }
-import ./pgm { Format, Slice }
-import ./stack { Scan }
-import ./transpose
-import ./view { Axis, Extent }
-import ./raw
+import ../light { Neighbors, Surroundings }
+import ../pgm { Format, Slice }
+import ../stack { Scan }
+import ../transpose
+import ../view { Axis, Extent }
+import ../raw
 
 // A plane's rows run along x, or along z once it's transposed.
 pub type Volume { pub readonly extent: Extent, plane: Format, is_transposed: Bool, bytes: List<u8> }
