@@ -7,7 +7,7 @@ import ./commands/measuring
 import ./commands/options { Command }
 import ./commands/outputs { check_output }
 import ./commands/sampling
-import ./cover
+import ./cover/cover
 import ./render
 import ./stack { Scan }
 import ./transfer

@@ -4,11 +4,11 @@ import file_details
 import sim
 import system
 import server/scenarios { CommandResult, read_file, read_file_bytes, run_command, write_file }
-import ./lengths { Spacing }
+import ./cover/lengths { Spacing }
 import ./plain
 import ./png
-import ./relief { Face }
-import ./plain_cover { Find }
+import ./cover/relief { Face }
+import ./cover/plain_cover { Find }
 import ./view { View }
 import ./blend { Color }
 import ./fixtures { Grid, Picture }

@@ -2,10 +2,10 @@
 import cores
 import io
 import system { Setting }
-import /src/png { Frame }
-import /src/render { FrameCount }
-import /src/stack { Scan }
-import /src/view { Tilt, Turn }
+import ../png { Frame }
+import ../render { FrameCount }
+import ../stack { Scan }
+import ../view { Tilt, Turn }
 import ./failure { Failure }
 import ./inputs { Inputs, reading_scan }
 import ./options { DrawOptions, TurntableOptions }

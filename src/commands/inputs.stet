@@ -1,9 +1,9 @@
 // Opens the scan and the table that a command is given.
 import cli
 import io
-import /src/cover
-import /src/stack { Scan }
-import /src/transfer { Table }
+import ../cover/cover
+import ../stack { Scan }
+import ../transfer { Table }
 import ./failure { Failure }
 
 pub data Inputs { scan: Path, table: Path, is_lit: Bool }

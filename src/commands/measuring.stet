@@ -1,13 +1,13 @@
 // The command `cover`.
 import io
 import system { Setting }
-import /src/beds { Bed }
-import /src/cover { Measurement }
-import /src/pgm
-import /src/png
-import /src/raw { Range }
-import /src/relief { Face }
-import /src/stack { Scan }
+import ../cover/beds { Bed }
+import ../cover/cover { Measurement }
+import ../pgm
+import ../png
+import ../raw { Range }
+import ../cover/relief { Face }
+import ../stack { Scan }
 import ./failure { Failure }
 import ./inputs { Inputs, Opened, reading_scan }
 import ./options { CoverOptions }

@@ -1,10 +1,10 @@
 // The command line. The comments on these types and their fields are what --help prints.
 import cli
-import /src/beds { Bed }
-import /src/lengths { Band, Spacing }
-import /src/pgm
-import /src/render { FrameCount }
-import /src/view { Tilt, Turn }
+import ../cover/beds { Bed }
+import ../cover/lengths { Band, Spacing }
+import ../pgm
+import ../render { FrameCount }
+import ../view { Tilt, Turn }
 
 // Draws the bone inside a scanned block of rock. SCAN is a folder with a binary PGM file for each
 // slice. Each line of TABLE is DENSITY OPACITY, and perhaps RED GREEN BLUE.

@@ -1,7 +1,7 @@
 // Checks that a command's output can't harm its inputs, and saves it.
 import io
 import system { Setting }
-import /src/links
+import ../links
 import ./detours
 import ./failure { Failure }
 import ./inputs { Inputs, Opened }

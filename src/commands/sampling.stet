@@ -2,7 +2,7 @@
 import cores
 import io
 import system { Setting }
-import /src/sample { Specimen }
+import ../sample { Specimen }
 import ./options { SampleOptions, Width }
 import ./outputs
 

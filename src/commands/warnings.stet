@@ -4,8 +4,8 @@
 // or odd file name is quoted in a warning, though a failure's message has it bare. Text that's all
 // the program's own goes through `unquoted_line`.
 import system { unquoted_line }
-import /src/raw { Range }
-import /src/relief { Face }
+import ../raw { Range }
+import ../cover/relief { Face }
 
 pub fn uneven_numbers(a: Str, b: Str, c: Str) {
   Log.line(

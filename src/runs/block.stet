@@ -3,7 +3,7 @@
 // Slices across z or y are made of the scanned rows, and slices across x of the scanned columns. A
 // block holds just one of the two at a time, which halves its memory.
 import ../pgm { Format }
-import ./sheet as runs { Run, Sample, Sheet }
+import ./sheet { Run, Sample, Sheet }
 import ../legend { Legend }
 import ../view { Axis, Extent }
 

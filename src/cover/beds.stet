@@ -1,5 +1,5 @@
 // The scanner's bed, which lies under the block and isn't measured.
-import ./pgm { Side }
+import ../pgm { Side }
 import ./probe { Kind }
 
 // How many rows it takes up, at the bottom of every slice.

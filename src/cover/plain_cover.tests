@@ -3,13 +3,13 @@
 import sim
 import vectors { Vec3 }
 import ./beds { Bed }
-import ./blend { Color }
-import ./fixtures { Grid, Picture }
+import ../blend { Color }
+import ../fixtures { Grid, Picture }
 import ./lengths { Band, Spacing }
 import ./probe { Reading }
 import ./relief { Face }
-import ./transfer
-import ./view { Axis, Extent, Tilt, Turn, View }
+import ../transfer
+import ../view { Axis, Extent, Tilt, Turn, View }
 
 // A block, with the text of its table, the density of its rock and the rows to leave out.
 pub data Find { grid: Grid, lookup: Text, rock: u16, bed: Bed = beds.no_bed }

@@ -1,13 +1,13 @@
 // What lies under each of the block's six faces.
 import cores
 import ./beds { Bed }
-import ./pgm { Format, Side, Slice, density_at }
+import ../pgm { Format, Side, Slice, density_at }
 import ./probe { Depth, Kind, Probe, Reading }
-import ./raw
-import ./stack { Scan }
-import ./transfer { Table }
-import ./transpose
-import ./view { Axis, Extent }
+import ../raw
+import ../stack { Scan }
+import ../transfer { Table }
+import ../transpose
+import ../view { Axis, Extent }
 
 // A far face is at the high end of its axis.
 pub table Face | axis: Axis | is_far: Bool {

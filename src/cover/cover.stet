@@ -1,14 +1,14 @@
 // Measures the rock over the bone, as a report and a map of each face.
 import ./beds { Bed }
-import ./blend { Color }
+import ../blend { Color }
 import ./lengths { Band, Nanometers, Spacing, Step, millimeters }
-import ./picture
-import ./png { Frame }
+import ../picture
+import ../png { Frame }
 import ./probe { Depth, Reading }
 import ./relief { Face, Margin, Relief }
-import ./stack { Scan }
-import ./transfer { Table }
-import ./view { Extent }
+import ../stack { Scan }
+import ../transfer { Table }
+import ../view { Extent }
 
 // A column that has bone, and its pixel.
 data Spot { cover: Depth, x: Depth, y: Depth }

@@ -1,7 +1,7 @@
 // Follows columns of samples straight in, a layer at a time, to find how deep their bone lies.
 part probe_terms
 
-import ./pgm { max_side }
+import ../pgm { max_side }
 
 // What a sample is. The block is whatever is at least `rock`. It's a byte so that a slice of them
 // can be transposed like any other.

@@ -1,5 +1,5 @@
 // Exact lengths. A millimeter's six decimals make a whole number of nanometers.
-import ./view { Axis }
+import ../view { Axis }
 
 pub type Nanometers = Int where it >= 0
 

@@ -1,6 +1,6 @@
 import sim
 import system { FakeDisk }
-import ./fixtures { Grid }
+import ../fixtures { Grid }
 import ./plain_cover { Find }
 
 with Fs, Disk, FileInfo, FileControl = FakeDisk.new()
