@@ -103,13 +103,13 @@ pub fn any_grid() -> Grid {
 }
 
 // Makes a block that's large enough for the program to stream it or group its views. It's made of
-// boxes, so that whole blocks of a line are transparent or hidden, and has a few specks.
+// boxes, so that whole segments of a line are transparent or hidden, and has a few specks.
 pub fn any_large_grid() -> Grid {
   var extent: Extent = [31 + any_side(4), 31 + any_side(4), 31 + any_side(4)]
   extent[Sim.below(3)] += sim.one_of([0, 31, 50])
   by_density = any_materials()
 
-  // Each axis is cut in three, often right beside the edge of a block of samples.
+  // Each axis is cut in three, often right beside the edge of a segment.
   cuts = List.filled_by(6, n => sim.one_of([31, 32, 33, Sim.below(extent[n / 2])]))
   boxes = List.filled_by(27, _ => u16(Sim.below(by_density.size)))
   rarity = sim.one_of([5, 300, 10_000])

@@ -12,8 +12,8 @@ pub type Words = [u32; lanes]
 pub type Widened = [Short; lanes]
 pub type Short = u32 where it <= 0xffff
 
-// Twice as many 16-bit numbers fill a vector.
-pub const block_size = 2 * lanes
+// A line is taken in segments of this many samples, whose 16-bit numbers fill a vector.
+pub const segment_size = 2 * lanes
 
 pub inline fn density(bytes: [u8], is_wide: Bool, at: Int) -> u16 {
   claim result == density_at(bytes, is_wide, at)
@@ -104,12 +104,12 @@ pub fn Range.union(self, other: Range) -> Range {
   Range { low: min(@low, other.low), high: max(@high, other.high) }
 }
 
-// Returns a bit for each density of a block, which is set if it's in the range.
-pub inline fn Range.mask(self, block: [u16]) -> u32 {
-  require block.size == block_size
-  claim every k in 0..block_size { has_bit(result, k) == @has(block[k]) }
+// Returns a bit for each density of a segment, which is set if it's in the range.
+pub inline fn Range.mask(self, segment: [u16]) -> u32 {
+  require segment.size == segment_size
+  claim every k in 0..segment_size { has_bit(result, k) == @has(segment[k]) }
 
-  masks.bitmask_x32(k => (block[k] >= @low) & (block[k] <= @high))
+  masks.bitmask_x32(k => (segment[k] >= @low) & (segment[k] <= @high))
 }
 
 // Returns the first sample from `from` on that may be in the range, or else the number of samples.

@@ -14,7 +14,7 @@ import ./png { Frame }
 import ./view { Axis, Canvas, Extent, Tilt, Turn, View }
 import ./warp
 import ./legend { Legend }
-import ./raw { block_size }
+import ./raw { segment_size }
 import ./runs/layer
 
 // An animated PNG numbers two chunks for each frame, and its numbers have to be below 2^31.
@@ -41,12 +41,12 @@ type Way = runs | streamed | haze
 // Only `runs` notices that nothing is visible, so the others need a visible sample in the
 // survey.
 fn quickest_way(scan: Scan, views: [View]) -> Way {
-  // The others take lines in blocks, which short ones wouldn't fill.
+  // The others take lines in segments, which short ones wouldn't fill.
   [width, height, depth] = scan.extent()
-  if min(width, height) < block_size { return :runs }
+  if min(width, height) < segment_size { return :runs }
 
   densities = scan.survey()
-  if depth >= block_size and suits_haze(scan.legend, views, densities) { return :haze }
+  if depth >= segment_size and suits_haze(scan.legend, views, densities) { return :haze }
 
   // Runs are slow to make. They pay if they're few, and more so if several views use them.
   visible = densities.count(density => scan.legend.is_visible[density])

@@ -9,12 +9,12 @@ import ../light { Surroundings }
 import ../mixing
 import ../model { Channel }
 import ../pgm
-import ../raw { Words, block_size, lanes }
+import ../raw { Words, segment_size, lanes }
 import ../shuffle
 import ../blend
 
-// Block n has samples from `(n - 1) * block_size` on, so there's a clear one beyond each end. Each
-// block has a mask of the samples that may be visible, and one of those that may be strong.
+// Segment n has samples from `(n - 1) * segment_size` on, so there's a clear one beyond each end.
+// Each segment has a mask of the samples that may be visible, and one of those that may be strong.
 pub type Line {
   levels: List<u16>,  // A row for each of the group's lanes, with its value in each sample.
   stride: Size,
@@ -23,20 +23,20 @@ pub type Line {
   densities: List<u16>,
   facings: List<u16>,
   length: Size,
-  is_inside: ProofOnly<Bool> = proof_only(false),  // Whether it's one of the block's lines.
+  is_inside: ProofOnly<Bool> = proof_only(false),  // Whether it's one of the scan's lines.
 }
-  claim @visible.size == @length.ceil_div(block_size) + 2 and @strong.size == @visible.size
-  claim @densities.size == @visible.size * block_size and @facings.size == @densities.size
+  claim @visible.size == @length.ceil_div(segment_size) + 2 and @strong.size == @visible.size
+  claim @densities.size == @visible.size * segment_size and @facings.size == @densities.size
   claim @stride >= @densities.size and @levels.size == lane_count * @stride
 
 pub fn Line.new(length: Size) -> Line {
   claim result.is_blank() and result.sample_count() == length
 
-  blocks = length.ceil_div(block_size) + 2
+  segments = length.ceil_div(segment_size) + 2
 
-  // With an odd number of blocks, the rows don't all land in the same part of the cache.
-  stride = (blocks | 1) * block_size
-  (no_bits, zeros) = (List.filled(blocks, u32(0)), List.filled(blocks * block_size, u16(0)))
+  // With an odd number of segments, the rows don't all land in the same part of the cache.
+  stride = (segments | 1) * segment_size
+  (no_bits, zeros) = (List.filled(segments, u32(0)), List.filled(segments * segment_size, u16(0)))
   Line {
     levels: List.filled(lane_count * stride, u16(0)),
     stride,
@@ -57,20 +57,20 @@ pub inline fn Line.lane(self, lane: Size, from: Size, size: Size) -> [u16] {
   @levels[lane * @stride + from..][..size]
 }
 
-// Makes this a line that's outside the block.
+// Makes this a line that's outside the scan.
 pub fn Line.clear(edit self) {
   proved require @is_tidy()
   claim @is_blank() and @sample_count() == old @sample_count()
 
-  for b, bits in @visible {
+  for s, bits in @visible {
     invariant every i in 0..@size() {
       every lane in 0..lane_count {
-        (i >= b * block_size and @visible[i / block_size] != 0)
+        (i >= s * segment_size and @visible[i / segment_size] != 0)
           or value_in(@levels, @stride, lane, i) == 0
       }
     }
 
-    if bits != 0 { keep_only(0, b, @stride, edit @levels) }
+    if bits != 0 { keep_only(0, s, @stride, edit @levels) }
   }
 
   @visible.fill(0)
@@ -90,12 +90,12 @@ pub fn Line.read(edit self, around: Surroundings, group: Group) {
   while done < @visible.size {
     invariant is_looked_up(levels, @stride, @visible, @densities, facings, around, group, done)
 
-    (from, to) = next_stretch(done, @visible.size, b => @visible[b] != 0)
+    (from, to) = next_stretch(done, @visible.size, s => @visible[s] != 0)
     prove is_looked_up(levels, @stride, @visible, @densities, facings, around, group, from)
     done = to
     if from == to { break }
-    (start, end) = (from * block_size, to * block_size)
-    if group.is_lit { around.fill(start - block_size, edit facings[start..end]) }
+    (start, end) = (from * segment_size, to * segment_size)
+    if group.is_lit { around.fill(start - segment_size, edit facings[start..end]) }
     spec before = levels
     look_up(@densities[start..end], facings[start..end], group, @stride, edit levels[start..])
     prove every i in 0..@densities.size {
@@ -115,7 +115,7 @@ pub fn Line.read(edit self, around: Surroundings, group: Group) {
   if @visible[last] != 0 { keep_only(@visible[last], last, @stride, edit @levels) }
 }
 
-// Returns the first stretch of blocks in `start..count` that pass the test, or an empty one.
+// Returns the first stretch of segments in `start..count` that pass the test, or an empty one.
 inline fn next_stretch(start: Size, count: Size, passes: fn(Size) -> Bool) -> (Size, Size) {
   var from = start
   while from < count and not passes(from) { from += 1 }
@@ -128,31 +128,31 @@ simd fn Line.classify(edit self, around: Surroundings, group: Group) {
   proved require @is_tidy()
   claim @is_tidy() and @is_inside and @has_masks(group)
   claim every x in 0..@length {
-    @densities[block_size + x] == pgm.density_at(around.line, around.is_wide, x)
+    @densities[segment_size + x] == pgm.density_at(around.line, around.is_wide, x)
   }
 
   @is_inside = proof_only(true)
-  raw.unpack(around.line, around.is_wide, 0, edit @densities[block_size..block_size + @length])
+  raw.unpack(around.line, around.is_wide, 0, edit @densities[segment_size..segment_size + @length])
   (visible, strong) = (group.visible, group.strong)
-  for b in 1..@visible.size - 1 {
-    invariant every i in 0..b * block_size { @has_bits(group, i) }
+  for s in 1..@visible.size - 1 {
+    invariant every i in 0..s * segment_size { @has_bits(group, i) }
 
-    block = @densities.chunk(b, block_size)
-    inside = u32.max_value() >> max(b * block_size - @length, 0)
-    bits = visible.mask(block) & inside
-    if bits == 0 and @visible[b] != 0 { keep_only(0, b, @stride, edit @levels) }
-    (@visible[b], @strong[b]) = (bits, strong.mask(block) & inside)
+    segment = @densities.chunk(s, segment_size)
+    inside = u32.max_value() >> max(s * segment_size - @length, 0)
+    bits = visible.mask(segment) & inside
+    if bits == 0 and @visible[s] != 0 { keep_only(0, s, @stride, edit @levels) }
+    (@visible[s], @strong[s]) = (bits, strong.mask(segment) & inside)
   }
 }
 
-// Clears the samples of block b whose bits aren't set.
-simd fn keep_only(bits: u32, b: Size, stride: Size, edit levels: [u16]) {
-  proved require (b + 1) * block_size <= stride
-  claim keeps_only(levels, old levels, stride, bits, b, lane_count)
+// Clears the samples of segment s whose bits aren't set.
+simd fn keep_only(bits: u32, s: Size, stride: Size, edit levels: [u16]) {
+  proved require (s + 1) * segment_size <= stride
+  claim keeps_only(levels, old levels, stride, bits, s, lane_count)
 
   for row in 0..lane_count {
-    edit lane = levels[row * stride..].chunk(b, block_size)
-    for k in 0..block_size {
+    edit lane = levels[row * stride..].chunk(s, segment_size)
+    for k in 0..segment_size {
       lane[k] = if ((bits >> k) & 1) == 1 { lane[k] } else { 0 }
     }
   }
@@ -161,13 +161,13 @@ simd fn keep_only(bits: u32, b: Size, stride: Size, edit levels: [u16]) {
 // Loads each sample's lanes, and transposes them.
 simd fn look_up(densities: [u16], facings: [u16], group: Group, stride: Size, edit levels: [u16]) {
   require facings.size == densities.size, levels.size >= (lane_count - 1) * stride + densities.size
-  proved require densities.size % block_size == 0, densities.size <= stride
+  proved require densities.size % segment_size == 0, densities.size <= stride
   claim has_lanes(levels, old levels, stride, densities, facings, group, densities.size)
 
   numbers = group.numbers[..table_size]
   (paints, shades) = (group.paints[..table_size], group.shades[..table_size])
-  for b in 0..densities.size / block_size {
-    invariant has_lanes(levels, old levels, stride, densities, facings, group, b * block_size)
+  for s in 0..densities.size / segment_size {
+    invariant has_lanes(levels, old levels, stride, densities, facings, group, s * segment_size)
 
     // Each word gets a lane of two samples side by side.
     var pairs = [[[u32(0); lanes]; lanes]; 2]
@@ -179,22 +179,22 @@ simd fn look_up(densities: [u16], facings: [u16], group: Group, stride: Size, ed
           densities,
           facings,
           group,
-          b * block_size + 2 * done,
+          s * segment_size + 2 * done,
         )
       }
 
-      i = b * block_size + 2 * pair
+      i = s * segment_size + 2 * pair
       left = with_shades(paints[numbers[densities[i]]], shades[facings[i]])
       right = with_shades(paints[numbers[densities[i + 1]]], shades[facings[i + 1]])
       for half in 0..2 { pairs[half][pair] = zip(left, right, half) }
     }
 
-    store_half(pairs[0], 0, stride, b * block_size, edit levels)
-    store_half(pairs[1], 1, stride, b * block_size, edit levels)
+    store_half(pairs[0], 0, stride, s * segment_size, edit levels)
+    store_half(pairs[1], 1, stride, s * segment_size, edit levels)
   }
 }
 
-// Stores half of the lanes of the block of samples from `start` on.
+// Stores half of the lanes of the segment of samples from `start` on.
 inline fn store_half(
   pairs: [Words; lanes],
   half: Int,
@@ -202,7 +202,7 @@ inline fn store_half(
   start: Size,
   edit levels: [u16],
 ) {
-  proved require 0 <= half < 2, start + block_size <= stride
+  proved require 0 <= half < 2, start + segment_size <= stride
   claim has_half(levels, old levels, stride, start, pairs, half, lanes)
 
   rows = shuffle.transposed(pairs)
@@ -212,11 +212,11 @@ inline fn store_half(
 }
 
 inline fn store_row(row: Lanes, lane: Size, stride: Size, start: Size, edit levels: [u16]) {
-  proved require start + block_size <= stride
-  claim every i in start + block_size - stride..stride {
+  proved require start + segment_size <= stride
+  claim every i in start + segment_size - stride..stride {
     every other in 0..lane_count {
       value_in(levels, stride, other, i)
-        == if other == lane and 0 <= i - start < block_size {
+        == if other == lane and 0 <= i - start < segment_size {
           row[i - start]
         } else {
           value_in(old levels, stride, other, i)
@@ -225,7 +225,7 @@ inline fn store_row(row: Lanes, lane: Size, stride: Size, start: Size, edit leve
   }
 
   at = lane * stride + start
-  for k in 0..block_size { levels[at + k] = row[k] }
+  for k in 0..segment_size { levels[at + k] = row[k] }
 }
 
 inline fn with_shades(paints: Lanes, shades: Shades) -> Lanes {
@@ -270,7 +270,7 @@ pub inline fn halves_of(words: Words) -> Lanes {
   halves
 }
 
-// Returns any sample's shaded paint in one view. `at` counts from the start of the first block.
+// Returns any sample's shaded paint in one view. `at` counts from the start of the first segment.
 pub inline fn Line.paint(
   self,
   at: Size,
@@ -282,8 +282,8 @@ pub inline fn Line.paint(
   claim every c in 0..4 { result[c] == @level(group, member, at, c) }
 
   proof lanes_are_apart(group, member, @densities.get(at) else 0, @facings.get(at) else 0)
-  (b, k) = (at / block_size, at % block_size)
-  is_visible = (@visible[b] >> k) & 1
+  (s, k) = (at / segment_size, at % segment_size)
+  is_visible = (@visible[s] >> k) & 1
   brightness = u32(@levels[member.shade_lane * @stride + at]) / shade_scale * is_visible
   shade: [light.Brightness; 4] = [
     brightness,
@@ -297,10 +297,10 @@ pub inline fn Line.paint(
   shaded
 }
 
-// Lists the ranges of blocks that are visible in either of two lines.
+// Lists the ranges of segments that are visible in either of two lines.
 pub fn list_visible(upper: Line, lower: Line, edit stretches: List<(Size, Size)>) {
   proved require upper.is_tidy(), lower.is_tidy(), upper.size() == lower.size()
-  claim has_visible(stretches, upper, lower, lower.size() / block_size)
+  claim has_visible(stretches, upper, lower, lower.size() / segment_size)
 
   stretches.clear()
   var done: Size = 0
@@ -309,8 +309,8 @@ pub fn list_visible(upper: Line, lower: Line, edit stretches: List<(Size, Size)>
     invariant has_visible(stretches, upper, lower, done) and is_skipped(upper, lower, done)
 
     (from, to) =
-      next_stretch(done, lower.visible.size, b => (upper.visible[b] | lower.visible[b]) != 0)
-    prove every b in done..from { is_skipped(upper, lower, b) }
+      next_stretch(done, lower.visible.size, s => (upper.visible[s] | lower.visible[s]) != 0)
+    prove every s in done..from { is_skipped(upper, lower, s) }
     if from == to { return }
     stretches.push((from, to))
     done = to
@@ -324,26 +324,26 @@ pub fn list_strong(upper: Line, lower: Line, edit places: List<Size>) {
 
   places.clear()
   var before: u32 = 0
-  for b, bits in lower.strong {
-    invariant has_strong(places, upper, lower, b * block_size)
+  for s, bits in lower.strong {
+    invariant has_strong(places, upper, lower, s * segment_size)
     invariant has_bit(before, 31)
-      == (upper.is_strong(b * block_size - 1) or lower.is_strong(b * block_size - 1))
+      == (upper.is_strong(s * segment_size - 1) or lower.is_strong(s * segment_size - 1))
 
-    own = bits | upper.strong[b]
+    own = bits | upper.strong[s]
     var squares: u64 = own | (own <<% 1) | (before >> 31)
-    prove every k in 0..block_size {
+    prove every k in 0..segment_size {
       has_bit(squares, k)
         == (has_bit(own, k) or if k == 0 { has_bit(before, 31) } else { has_bit(own, k - 1) })
     }
 
     while squares != 0 {
-      invariant every at in 0..(b + 1) * block_size {
+      invariant every at in 0..(s + 1) * segment_size {
         not is_strong_square(upper, lower, at)
           or places.has(at)
-          or has_bit(squares, at - b * block_size)
+          or has_bit(squares, at - s * segment_size)
       }
 
-      places.push(b * block_size + masks.first_set_bit(squares))
+      places.push(s * segment_size + masks.first_set_bit(squares))
       squares = masks.clear_first_set_bit(squares)
     }
 

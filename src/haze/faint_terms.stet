@@ -3,10 +3,10 @@ part of faint
 
 pub spec fn Line.sample_count(self) -> Int { @length }
 
-// This counts the clear blocks at either end too, as do the places that the terms below take.
+// This counts the clear segments at either end too, as do the places that the terms below take.
 pub spec fn Line.size(self) -> Int { @densities.size }
 
-spec fn Line.has(self, at: Int) -> Bool { @is_inside and 0 <= at - block_size < @length }
+spec fn Line.has(self, at: Int) -> Bool { @is_inside and 0 <= at - segment_size < @length }
 
 // A sample's level in one view, as the plain blend takes it.
 pub spec fn Line.level(self, group: Group, member: Member, at: Int, c: Channel) -> Int {
@@ -17,10 +17,10 @@ pub spec fn Line.level(self, group: Group, member: Member, at: Int, c: Channel) 
 // It has each density of a line of the scan, and the facing of each that may be visible.
 pub spec fn Line.has_samples_of(self, around: Surroundings, group: Group) -> Bool {
   @is_inside and every x in 0..@length {
-    density = @densities[block_size + x]
+    density = @densities[segment_size + x]
     density == pgm.density_at(around.line, around.is_wide, x)
       and (not (group.is_lit and group.visible.has(density))
-        or @facings[block_size + x] == around.facing_at(x))
+        or @facings[segment_size + x] == around.facing_at(x))
   }
 }
 
@@ -30,14 +30,14 @@ spec fn value_in(levels: [u16], stride: Int, lane: Int, at: Int) -> Int {
 
 pub spec fn Line.value(self, lane: Int, at: Int) -> Int { value_in(@levels, @stride, lane, at) }
 
-spec fn is_set(masks_by_block: [u32], at: Int) -> Bool {
-  0 <= at < masks_by_block.size * block_size
-    and has_bit(masks_by_block[at / block_size], at % block_size)
+spec fn is_set(masks_by_segment: [u32], at: Int) -> Bool {
+  0 <= at < masks_by_segment.size * segment_size
+    and has_bit(masks_by_segment[at / segment_size], at % segment_size)
 }
 
 pub spec fn Line.is_strong(self, at: Int) -> Bool { is_set(@strong, at) }
 
-// Nothing is left over from an earlier line in a block that's skipped.
+// Nothing is left over from an earlier line in a segment that's skipped.
 pub spec fn Line.is_tidy(self) -> Bool {
   last = @visible.size - 1
   @visible[0] == 0
@@ -45,14 +45,14 @@ pub spec fn Line.is_tidy(self) -> Bool {
     and @strong[0] == 0
     and @strong[last] == 0
     and every i in 0..@size() {
-      every lane in 0..lane_count { @visible[i / block_size] != 0 or @value(lane, i) == 0 }
+      every lane in 0..lane_count { @visible[i / segment_size] != 0 or @value(lane, i) == 0 }
     }
 }
 
 pub spec fn Line.is_blank(self) -> Bool {
   not @is_inside
     and @is_tidy()
-    and every b in 0..@visible.size { @visible[b] == 0 and @strong[b] == 0 }
+    and every s in 0..@visible.size { @visible[s] == 0 and @strong[s] == 0 }
 }
 
 spec fn Line.has_bits(self, group: Group, at: Int) -> Bool {
@@ -84,18 +84,18 @@ spec fn lane_of(group: Group, density: u16, facing: u16, lane: Lane) -> Int {
   joined(group.paints[group.numbers[density]], group.shades[facing], lane)
 }
 
-// The first `rows` lanes have lost the samples of block b whose bits aren't set, and no others.
+// The first `rows` lanes have lost the samples of segment s whose bits aren't set, and no others.
 spec fn keeps_only(
   levels: [u16],
   before: [u16],
   stride: Int,
   bits: u32,
-  b: Int,
+  s: Int,
   rows: Int,
 ) -> Bool {
   every i in 0..stride {
     every lane in 0..lane_count {
-      is_cleared = lane < rows and i / block_size == b and not has_bit(bits, i % block_size)
+      is_cleared = lane < rows and i / segment_size == s and not has_bit(bits, i % segment_size)
       value_in(levels, stride, lane, i)
         == if is_cleared { 0 } else { value_in(before, stride, lane, i) }
     }
@@ -126,7 +126,8 @@ spec fn has_lanes(
   }
 }
 
-// The visible blocks before `end` have their facings and lanes, and the skipped ones have nothing.
+// The visible segments before `end` have their facings and lanes, and the skipped ones have
+// nothing.
 spec fn is_looked_up(
   levels: [u16],
   stride: Int,
@@ -137,16 +138,16 @@ spec fn is_looked_up(
   group: Group,
   end: Int,
 ) -> Bool {
-  require densities.size == visible.size * block_size and facings.size == densities.size
+  require densities.size == visible.size * segment_size and facings.size == densities.size
 
   every i in 0..densities.size {
     every lane in 0..lane_count {
-      if visible[i / block_size] == 0 {
+      if visible[i / segment_size] == 0 {
         value_in(levels, stride, lane, i) == 0
       } else {
-        i >= end * block_size
+        i >= end * segment_size
           or (value_in(levels, stride, lane, i) == lane_of(group, densities[i], facings[i], lane)
-            and (not group.is_lit or facings[i] == around.facing_at(i - block_size)))
+            and (not group.is_lit or facings[i] == around.facing_at(i - segment_size)))
       }
     }
   }
@@ -190,11 +191,11 @@ spec fn has_half(
   half: Int,
   words: Int,
 ) -> Bool {
-  every i in start + block_size - stride..stride {
+  every i in start + segment_size - stride..stride {
     every lane in 0..lane_count {
       k = i - start
       value_in(levels, stride, lane, i)
-        == if 0 <= k < block_size and half_of(lane) == half and word_of(lane) < words {
+        == if 0 <= k < segment_size and half_of(lane) == half and word_of(lane) < words {
           zipped(pairs[k / 2], lane, k % 2)
         } else {
           value_in(before, stride, lane, i)
@@ -247,9 +248,9 @@ proof fn lanes_are_apart(group: Group, member: Member, density: u16, facing: u16
   claim 0 <= group.brightness(member, facing) <= light.full_brightness
 }
 
-pub spec fn is_skipped(upper: Line, lower: Line, b: Int) -> Bool {
-  not (0 <= b < min(upper.visible.size, lower.visible.size))
-    or (upper.visible[b] | lower.visible[b]) == 0
+pub spec fn is_skipped(upper: Line, lower: Line, s: Int) -> Bool {
+  not (0 <= s < min(upper.visible.size, lower.visible.size))
+    or (upper.visible[s] | lower.visible[s]) == 0
 }
 
 // Where the first `count` stretches end.
@@ -257,13 +258,13 @@ pub spec fn end_of(stretches: [(Size, Size)], count: Int) -> Int {
   if 0 < count <= stretches.size { stretches[count - 1].1 } else { 0 }
 }
 
-// The stretches are in order, with gaps between them, and miss no visible block before `end`.
+// The stretches are in order, with gaps between them, and miss no visible segment before `end`.
 pub spec fn has_visible(stretches: [(Size, Size)], upper: Line, lower: Line, end: Int) -> Bool {
-  (every b in end_of(stretches, stretches.size)..end { is_skipped(upper, lower, b) })
+  (every s in end_of(stretches, stretches.size)..end { is_skipped(upper, lower, s) })
     and every n, stretch in stretches {
-      end_of(stretches, n) < stretch.0 < stretch.1 < lower.size() / block_size
+      end_of(stretches, n) < stretch.0 < stretch.1 < lower.size() / segment_size
         and is_skipped(upper, lower, stretch.1)
-        and every b in end_of(stretches, n)..stretch.0 { is_skipped(upper, lower, b) }
+        and every s in end_of(stretches, n)..stretch.0 { is_skipped(upper, lower, s) }
     }
 }
 

@@ -1,6 +1,6 @@
 // The `haze` way, for a group of views of a scan that's mostly a faint haze. Faint samples are
 // blended 32 pixels at a time, in 16-bit lanes, and the few squares that have a strong one are
-// blended singly. Transparent blocks and opaque pixels are skipped.
+// blended singly. Transparent segments and opaque pixels are skipped.
 part haze_terms
 
 import masks
@@ -11,7 +11,7 @@ import ./group { Group, Lanes, Member, max_faint }
 import ../picture { Patch }
 import ../mixing
 import ../model { Channel }
-import ../raw { Words, block_size, lanes }
+import ../raw { Words, segment_size, lanes }
 import ./sums { Row, Rows, Sums, sum_at, sum_in }
 import ../view { Placement, subpixels }
 import ./volume { Volume }
@@ -100,7 +100,7 @@ type Scratch {
   lower: Line,
   zeros: List<u8>,
   wanted: List<(Int, Int)> = [],       // The range of lines that each view blends.
-  stretches: List<(Size, Size)> = [],  // The ranges of blocks that are visible in either line.
+  stretches: List<(Size, Size)> = [],  // The ranges of segments that are visible in either line.
   strong: List<Size> = [],             // The squares that have a strong sample.
   pixels: List<(Size, Pixel)> = [],    // What those make of their pixels in one view.
 }
@@ -167,7 +167,7 @@ fn blend_line(
   proved require scratch.is_tidy(), scratch.is_sound(group), scratch.is_listed()
 
   // Skipping never changes a pixel: the whole row gets the plain blend of the two lines.
-  claim every x in 0..row.size * block_size {
+  claim every x in 0..row.size * segment_size {
     every c in 0..4 {
       sum_of(row, x, c) == (old scratch).blended(old row, group, member, placement, x, c)
     }
@@ -180,7 +180,7 @@ fn blend_line(
   if not scratch.strong.is_empty() { blend_strong(row, group, member, placement, edit scratch) }
   proof lines_are_faint(scratch, group, member)
   blend_stretches(edit row, scratch, member, placement)
-  prove every x in 0..row.size * block_size {
+  prove every x in 0..row.size * segment_size {
     every c in 0..4 {
       is_among(scratch.pixels, x)
         or sum_of(row, x, c) == scratch.blended(old row, group, member, placement, x, c)
@@ -201,7 +201,7 @@ inline fn store(pixels: [(Size, Pixel)], edit row: [Sums]) {
 }
 
 inline fn store_pixel(pixel: Pixel, at: Size, edit row: [Sums]) {
-  claim every x in 0..row.size * block_size {
+  claim every x in 0..row.size * segment_size {
     every c in 0..4 {
       sum_of(row, x, c) == if x == at { pixel[c] } else { sum_of(old row, x, c) }
     }
@@ -218,11 +218,11 @@ inline fn blend_stretches(
 ) {
   proved require sums.are_proper(row), scratch.is_tidy(), scratch.is_listed()
   proved require scratch.upper.is_faint_for(member), scratch.lower.is_faint_for(member)
-  claim every x in 0..row.size * block_size {
+  claim every x in 0..row.size * segment_size {
     has_faint(row, old row, scratch, member, placement, x, place_of(placement, x), 0)
   }
 
-  proof skipped_blocks_are_clear(scratch, member)
+  proof skipped_segments_are_clear(scratch, member)
   for n, (from, to) in scratch.stretches {
     invariant sums.are_proper(row)
     invariant has_faint_before(
@@ -231,13 +231,13 @@ inline fn blend_stretches(
       scratch,
       member,
       placement,
-      placement.along.whole / block_size + faint.end_of(scratch.stretches, n),
+      placement.along.whole / segment_size + faint.end_of(scratch.stretches, n),
     )
 
-    // Pixels are taken in whole blocks, so their samples start in the clear block before the
+    // Pixels are taken in whole segments, so their samples start in the clear segment before the
     // stretch.
-    start = placement.along.whole / block_size + from - 1
-    first = from * block_size - placement.along.whole % block_size
+    start = placement.along.whole / segment_size + from - 1
+    first = from * segment_size - placement.along.whole % segment_size
     end = start + to - from + 1
     prove has_faint_before(row, old row, scratch, member, placement, start)
     spec before = row
@@ -268,7 +268,7 @@ simd fn blend_strong(
       placement,
     )
 
-    x = place - block_size + placement.along.whole
+    x = place - segment_size + placement.along.whole
     if sum_at(row, x, opacity) > blend.nearly_opaque { continue }
     paint = mixing.square(placement, corner => {
       at = place - 1 + corner / 2
@@ -285,7 +285,7 @@ simd fn blend_strong(
   }
 }
 
-// Blends the two lines' samples from `first` on into blocks of pixels.
+// Blends the two lines' samples from `first` on into segments of pixels.
 simd fn blend_faint(
   edit row: [Sums],
   scratch: Scratch,
@@ -294,51 +294,51 @@ simd fn blend_faint(
   placement: Placement,
 ) {
   proved require sums.are_proper(row)
-  proved require first + row.size * block_size <= min(scratch.upper.size(), scratch.lower.size())
+  proved require first + row.size * segment_size <= min(scratch.upper.size(), scratch.lower.size())
   proved require scratch.upper.is_faint_for(member), scratch.lower.is_faint_for(member)
 
   // These are the plain blend's exact sums, so nothing has wrapped.
-  claim every x in 0..row.size * block_size {
+  claim every x in 0..row.size * segment_size {
     has_faint(row, old row, scratch, member, placement, x, first + x, first)
   }
 
   claim sums.are_proper(row)
 
-  size = row.size * block_size
+  size = row.size * segment_size
   upper = Paints(scratch.upper, member, first, size)
   lower = Paints(scratch.lower, member, first, size)
   weights = Weights(placement)
-  var upper_before = [[u16(0); block_size]; 4], lower_before = [[u16(0); block_size]; 4]
-  for b in 0..row.size {
+  var upper_before = [[u16(0); segment_size]; 4], lower_before = [[u16(0); segment_size]; 4]
+  for s in 0..row.size {
     invariant sums.are_proper(row)
-    invariant every later in b..row.size { row[later] == (old row)[later] }
-    invariant every x in 0..b * block_size {
+    invariant every later in s..row.size { row[later] == (old row)[later] }
+    invariant every x in 0..s * segment_size {
       has_faint(row, old row, scratch, member, placement, x, first + x, first)
     }
 
     invariant every c in 0..4 {
-      upper_before[c][block_size - 1]
-          == level_from(scratch.upper, member, first, first + b * block_size - 1, c)
-        and lower_before[c][block_size - 1]
-          == level_from(scratch.lower, member, first, first + b * block_size - 1, c)
+      upper_before[c][segment_size - 1]
+          == level_from(scratch.upper, member, first, first + s * segment_size - 1, c)
+        and lower_before[c][segment_size - 1]
+          == level_from(scratch.lower, member, first, first + s * segment_size - 1, c)
     }
 
-    (above, below) = (upper.shaded(b), lower.shaded(b))
+    (above, below) = (upper.shaded(s), lower.shaded(s))
     prove every c in 0..4 {
-      every k in 0..block_size {
-        above[c][k] == scratch.upper.faint_level(member, first + b * block_size + k, c)
-          and below[c][k] == scratch.lower.faint_level(member, first + b * block_size + k, c)
+      every k in 0..segment_size {
+        above[c][k] == scratch.upper.faint_level(member, first + s * segment_size + k, c)
+          and below[c][k] == scratch.lower.faint_level(member, first + s * segment_size + k, c)
       }
     }
 
-    add_block(edit row[b], Squares { upper_before, above, lower_before, below }, weights)
+    add_segment(edit row[s], Squares { upper_before, above, lower_before, below }, weights)
     (upper_before, lower_before) = (above, below)
   }
 }
 
 // The weights of a square's left and right samples, side by side in each word.
 type Weights { upper: Lanes, lower: Lanes, placement: ProofOnly<Placement> }
-  claim every k in 0..block_size {
+  claim every k in 0..segment_size {
     @upper[k] == @placement.weights()[k % 2 * 2]
       and @lower[k] == @placement.weights()[k % 2 * 2 + 1]
   }
@@ -352,7 +352,7 @@ inline fn Weights.new(placement: Placement) -> Weights {
   }
 }
 
-// The levels of a block of samples in each of two lines, and of the blocks before those.
+// The levels of a segment of samples in each of two lines, and of the segments before those.
 data Squares {
   upper_before: [Lanes; 4],
   above: [Lanes; 4],
@@ -360,21 +360,21 @@ data Squares {
   below: [Lanes; 4],
 }
 
-inline fn add_block(edit block: Sums, squares: Squares, weights: Weights) {
-  proved require sums.is_proper(block), squares.are_faint()
-  claim sums.is_proper(block)
-  claim every x in 0..block_size {
+inline fn add_segment(edit segment: Sums, squares: Squares, weights: Weights) {
+  proved require sums.is_proper(segment), squares.are_faint()
+  claim sums.is_proper(segment)
+  claim every x in 0..segment_size {
     every c in 0..4 {
-      sum_in(block, x, c)
-        == sum_in(old block, x, c)
-          + model.gain(sum_in(old block, x, opacity), squares.level(weights.placement, x, c))
+      sum_in(segment, x, c)
+        == sum_in(old segment, x, c)
+          + model.gain(sum_in(old segment, x, opacity), squares.level(weights.placement, x, c))
     }
   }
 
   var lights = [[u32(0); lanes]; 2]
   for side in 0..2 {
     for k in 0..lanes {
-      lights[side][k] = blend.light_behind(block[opacity][side][k])
+      lights[side][k] = blend.light_behind(segment[opacity][side][k])
     }
   }
 
@@ -382,16 +382,16 @@ inline fn add_block(edit block: Sums, squares: Squares, weights: Weights) {
   for c in 0..4 {
     for side in 0..2 {
       paint = squares.mixed(weights, c, side)
-      block[c][side] = add_lit(block[c][side], paint, lights[side])
+      segment[c][side] = add_lit(segment[c][side], paint, lights[side])
     }
   }
 
   prove every side in 0..2 {
     every k in 0..lanes {
       every c in 0..4 {
-        block[c][side][k]
-          == (old block)[c][side][k] + model.gain(
-            (old block)[opacity][side][k],
+        segment[c][side][k]
+          == (old segment)[c][side][k] + model.gain(
+            (old segment)[opacity][side][k],
             squares.level(weights.placement, 2 * k + side, c),
           )
       }
@@ -400,12 +400,14 @@ inline fn add_block(edit block: Sums, squares: Squares, weights: Weights) {
 
   prove every side in 0..2 {
     every k in 0..lanes {
-      every c in 0..4 { block[c][side][k] <= block[opacity][side][k] <= blend.full }
+      every c in 0..4 {
+        segment[c][side][k] <= segment[opacity][side][k] <= blend.full
+      }
     }
   } by {
     model.sums_stay_in_range(
-      (old block)[c][side][k],
-      (old block)[opacity][side][k],
+      (old segment)[c][side][k],
+      (old segment)[opacity][side][k],
       squares.level(weights.placement, 2 * k + side, c),
       squares.level(weights.placement, 2 * k + side, opacity),
     )
@@ -451,40 +453,40 @@ inline fn Paints.new(line: Line, member: Member, first: Size, size: Size) -> Pai
   }
 }
 
-inline fn Paints.shaded(self, b: Size) -> [Lanes; 4] {
+inline fn Paints.shaded(self, s: Size) -> [Lanes; 4] {
   claim every c in 0..4 {
-    every k in 0..block_size { result[c][k] == @level(b * block_size + k, c) }
+    every k in 0..segment_size { result[c][k] == @level(s * segment_size + k, c) }
   }
 
-  shades = block_of(@shades, b)
+  shades = segment_of(@shades, s)
   [
-    high_products(block_of(@red, b), shades),
-    high_products(block_of(@green, b), shades),
-    high_products(block_of(@blue, b), shades),
-    block_of(@opacities, b),
+    high_products(segment_of(@red, s), shades),
+    high_products(segment_of(@green, s), shades),
+    high_products(segment_of(@blue, s), shades),
+    segment_of(@opacities, s),
   ]
 }
 
-inline fn block_of(lane: [u16], b: Size) -> Lanes {
-  part = lane.chunk(b, block_size)
-  var block = [u16(0); block_size]
-  for k in 0..block_size { block[k] = part[k] }
-  block
+inline fn segment_of(lane: [u16], s: Size) -> Lanes {
+  part = lane.chunk(s, segment_size)
+  var segment = [u16(0); segment_size]
+  for k in 0..segment_size { segment[k] = part[k] }
+  segment
 }
 
 inline fn high_products(a: Lanes, b: Lanes) -> Lanes {
   var products = a
-  for k in 0..block_size { products[k] = u16((u32(a[k]) * u32(b[k])) >> 16) }
+  for k in 0..segment_size { products[k] = u16((u32(a[k]) * u32(b[k])) >> 16) }
   products
 }
 
 // Returns the lanes that are one place to the left of `own`'s.
 inline fn shifted(before: Lanes, own: Lanes) -> Lanes {
-  claim every k in 0..block_size { result[k] == left_of(before, own, k) }
+  claim every k in 0..segment_size { result[k] == left_of(before, own, k) }
 
   var moved = own
-  for k in 0..block_size {
-    moved[k] = if k == 0 { before[block_size - 1] } else { own[k - 1] }
+  for k in 0..segment_size {
+    moved[k] = if k == 0 { before[segment_size - 1] } else { own[k - 1] }
   }
 
   moved
@@ -493,14 +495,14 @@ inline fn shifted(before: Lanes, own: Lanes) -> Lanes {
 // Adds the products of each word's two halves to it. This is exactly what one instruction does,
 // which takes the halves as signed, so each has to fit in 15 bits.
 inline fn add_products(take words: Words, a: Lanes, b: Lanes) -> Words {
-  proved require every k in 0..block_size { a[k] < 1 << 15 and b[k] < 1 << 15 }
+  proved require every k in 0..segment_size { a[k] < 1 << 15 and b[k] < 1 << 15 }
   proved require every k in 0..lanes { words[k] <= blend.full }
   claim every k in 0..lanes {
     result[k] == (old words)[k] + a[2 * k] * b[2 * k] + a[2 * k + 1] * b[2 * k + 1]
   }
 
-  var x = [i16(0); block_size], y = [i16(0); block_size]
-  for k in 0..block_size { (x[k], y[k]) = (i16.wrap(a[k]), i16.wrap(b[k])) }
+  var x = [i16(0); segment_size], y = [i16(0); segment_size]
+  for k in 0..segment_size { (x[k], y[k]) = (i16.wrap(a[k]), i16.wrap(b[k])) }
   for k in 0..lanes {
     (low, high) = (i32(x[2 * k]) * i32(y[2 * k]), i32(x[2 * k + 1]) * i32(y[2 * k + 1]))
     words[k] = words[k] +% u32.wrap(low +% high)

@@ -46,7 +46,7 @@ test "blending views together never changes a pixel" (turn: i16, tilt: i8, is_li
   expect_same_as_plain(grid, turns, F64(tilt) * 90.0 / 128.0, 1 + Sim.below(3))
 }
 
-test "a full group changes no pixel across the edges of its blocks and bands" {
+test "a full group changes no pixel across the edges of its segments and bands" {
   set_time_limit(120s)
 
   // The fourth opacity is faint in some of the views, and not in the others.

@@ -10,7 +10,7 @@ spec fn Scratch.is_sound(self, group: Group) -> Bool {
 }
 
 spec fn Scratch.is_listed(self) -> Bool {
-  faint.has_visible(@stretches, @upper, @lower, @lower.size() / block_size)
+  faint.has_visible(@stretches, @upper, @lower, @lower.size() / segment_size)
     and faint.has_strong(@strong, @upper, @lower, @lower.size())
 }
 
@@ -19,14 +19,14 @@ spec fn is_in_order(scratch: Scratch, images: [Rows], group: Group) -> Bool {
   scratch.is_tidy() and scratch.is_sound(group) and every image in images { image.are_proper() }
 }
 
-type Place = Int where 0 <= it < block_size
+type Place = Int where 0 <= it < segment_size
 
 spec fn left_of(before: Lanes, own: Lanes, k: Place) -> Int {
-  if k == 0 { before[block_size - 1] } else { own[k - 1] }
+  if k == 0 { before[segment_size - 1] } else { own[k - 1] }
 }
 
 spec fn are_faint(levels: [Lanes; 4]) -> Bool {
-  every k in 0..block_size {
+  every k in 0..segment_size {
     every c in 0..4 { levels[c][k] <= levels[opacity][k] <= max_faint }
   }
 }
@@ -97,7 +97,11 @@ spec fn Scratch.faint_square(
 }
 
 spec fn sum_of(row: [Sums], x: Int, c: Channel) -> Int {
-  if 0 <= x < row.size * block_size { sum_in(row[x / block_size], x % block_size, c) } else { 0 }
+  if 0 <= x < row.size * segment_size {
+    sum_in(row[x / segment_size], x % segment_size, c)
+  } else {
+    0
+  }
 }
 
 // Pixel x has had the square of the lanes that ends at `at`.
@@ -121,9 +125,9 @@ spec fn has_faint(
 }
 
 // Where the square that lands on pixel x ends, in the lines.
-spec fn place_of(placement: Placement, x: Int) -> Int { x + block_size - placement.along.whole }
+spec fn place_of(placement: Placement, x: Int) -> Int { x + segment_size - placement.along.whole }
 
-// The blocks before `end` have had the lanes' squares, and the rest are as they were.
+// The segments before `end` have had the lanes' squares, and the rest are as they were.
 spec fn has_faint_before(
   row: [Sums],
   before: [Sums],
@@ -133,8 +137,8 @@ spec fn has_faint_before(
   end: Int,
 ) -> Bool {
   row.size == before.size
-    and (every b in max(end, 0)..row.size { row[b] == before[b] })
-    and every x in 0..min(end, row.size) * block_size {
+    and (every s in max(end, 0)..row.size { row[s] == before[s] })
+    and every x in 0..min(end, row.size) * segment_size {
       has_faint(row, before, scratch, member, placement, x, place_of(placement, x), 0)
     }
 }
@@ -196,13 +200,13 @@ spec fn has_singles(
     }
   })
     and every place in places {
-      x = place - block_size + placement.along.whole
+      x = place - segment_size + placement.along.whole
       sum_of(row, x, opacity) > blend.nearly_opaque or is_among(pixels, x)
     }
 }
 
 spec fn has_stored(row: [Sums], before: [Sums], pixels: [(Size, Pixel)]) -> Bool {
-  every x in 0..row.size * block_size {
+  every x in 0..row.size * segment_size {
     every c in 0..4 {
       (any entry in pixels { entry.0 == x and entry.1[c] == sum_of(row, x, c) })
         or (not is_among(pixels, x) and sum_of(row, x, c) == sum_of(before, x, c))
@@ -238,11 +242,11 @@ proof fn lanes_give_the_square(
   faint.lanes_give_the_level(scratch.lower, group, member, at, c)
 }
 
-proof fn skipped_blocks_are_clear(scratch: Scratch, member: Member) {
+proof fn skipped_segments_are_clear(scratch: Scratch, member: Member) {
   require scratch.is_tidy()
   claim every at in 0..scratch.lower.size() {
     every c in 0..4 {
-      if faint.is_skipped(scratch.upper, scratch.lower, at / block_size) {
+      if faint.is_skipped(scratch.upper, scratch.lower, at / segment_size) {
         scratch.upper.faint_level(member, at, c) == 0
           and scratch.lower.faint_level(member, at, c) == 0
       }
@@ -262,9 +266,9 @@ proof fn a_stretch_extends_the_row(
 ) {
   require 0 <= start <= end <= row.size, row.size == before.size
   require has_faint_before(before, original, scratch, member, placement, start)
-  require every b in 0..row.size { start <= b < end or row[b] == before[b] }
+  require every s in 0..row.size { start <= s < end or row[s] == before[s] }
 
-  spec first = place_of(placement, start * block_size)
+  spec first = place_of(placement, start * segment_size)
 
   require first > 0,
     every c in 0..4 {
@@ -272,13 +276,13 @@ proof fn a_stretch_extends_the_row(
         and scratch.lower.faint_level(member, first - 1, c) == 0
     }
 
-  require every x in 0..(end - start) * block_size {
+  require every x in 0..(end - start) * segment_size {
     has_faint(row[start..end], before[start..end], scratch, member, placement, x, first + x, first)
   }
 
   claim has_faint_before(row, original, scratch, member, placement, end)
 
-  prove every x in start * block_size..end * block_size {
+  prove every x in start * segment_size..end * segment_size {
     has_faint(row, original, scratch, member, placement, x, place_of(placement, x), 0)
   } by {
     prove has_faint(
@@ -287,7 +291,7 @@ proof fn a_stretch_extends_the_row(
       scratch,
       member,
       placement,
-      x - start * block_size,
+      x - start * segment_size,
       place_of(placement, x),
       first,
     )
@@ -303,7 +307,7 @@ proof fn a_blended_row_is_proper(
   placement: Placement,
 ) {
   require sums.are_proper(before), row.size == before.size, group.has(member)
-  require every x in 0..row.size * block_size {
+  require every x in 0..row.size * segment_size {
     every c in 0..4 {
       sum_of(row, x, c) == scratch.blended(before, group, member, placement, x, c)
     }
@@ -311,7 +315,7 @@ proof fn a_blended_row_is_proper(
 
   claim sums.are_proper(row)
 
-  prove every x in 0..row.size * block_size {
+  prove every x in 0..row.size * segment_size {
     every c in 0..4 { sum_of(row, x, c) <= sum_of(row, x, opacity) <= blend.full }
   } by {
     at = place_of(placement, x)
@@ -326,14 +330,14 @@ proof fn a_blended_row_is_proper(
     )
   }
 
-  prove every b in 0..row.size {
+  prove every s in 0..row.size {
     every side in 0..2 {
       every k in 0..lanes {
-        every c in 0..4 { row[b][c][side][k] <= row[b][opacity][side][k] <= blend.full }
+        every c in 0..4 { row[s][c][side][k] <= row[s][opacity][side][k] <= blend.full }
       }
     }
   } by {
-    x = b * block_size + 2 * k + side
+    x = s * segment_size + 2 * k + side
     prove sum_of(row, x, c) <= sum_of(row, x, opacity) <= blend.full
   }
 }

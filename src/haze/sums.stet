@@ -2,33 +2,34 @@
 import ../blend { full, opacity }
 import ../model { Channel }
 import ../picture { Patch, Rgb }
-import ../raw { Words, block_size, lanes }
+import ../raw { Words, segment_size, lanes }
 
-// A block of pixels. Each of their four sums has a vector for the even pixels and one for the odd.
+// A segment of pixels. Each of their four sums has a vector for the even pixels and one for the
+// odd.
 pub type Sums = [[Words; 2]; 4]
 const empty: Sums = [[[0; lanes]; 2]; 4]
 
 pub inline fn sum_at(row: [Sums], x: Size, channel: Size) -> edit u32 {
-  row[x / block_size][channel][x % 2][x % block_size / 2]
+  row[x / segment_size][channel][x % 2][x % segment_size / 2]
 }
 
 // No pixel is more than wholly opaque, and none has more color than opacity. So no sum can wrap.
-pub spec fn is_proper(block: Sums) -> Bool {
+pub spec fn is_proper(segment: Sums) -> Bool {
   every side in 0..2 {
     every k in 0..lanes {
-      every c in 0..4 { block[c][side][k] <= block[opacity][side][k] <= full }
+      every c in 0..4 { segment[c][side][k] <= segment[opacity][side][k] <= full }
     }
   }
 }
 
 pub spec fn are_proper(row: [Sums]) -> Bool {
-  every block in row { is_proper(block) }
+  every segment in row { is_proper(segment) }
 }
 
-pub spec fn sum_in(block: Sums, x: Int, c: Channel) -> Int {
+pub spec fn sum_in(segment: Sums, x: Int, c: Channel) -> Int {
   require x >= 0
 
-  block[c][x % 2][x % block_size / 2]
+  segment[c][x % 2][x % segment_size / 2]
 }
 
 // A finished row, without the black at its ends.
@@ -38,7 +39,7 @@ pub type Row { start: Size, pixels: List<Rgb> }
 pub type Rows {
   pub readonly top: Int,
   pub readonly bottom: Int,
-  blocks: Size,
+  segments: Size,
   room: Size,
   ring: List<Sums>,
   next: Int,  // The first unfinished row.
@@ -50,15 +51,15 @@ pub spec fn Rows.are_proper(self) -> Bool { are_proper(@ring) }
 pub fn Rows.new(width: Size, top: Int, bottom: Int, room: Size) -> Rows {
   claim result.are_proper()
 
-  blocks = width.ceil_div(block_size) + 1  // A line's last block may overhang.
-  ring = List.filled(min(room, bottom - top) * blocks, empty)
-  Rows { top, bottom, blocks, room, ring, next: top }
+  segments = width.ceil_div(segment_size) + 1  // A line's last segment may overhang.
+  ring = List.filled(min(room, bottom - top) * segments, empty)
+  Rows { top, bottom, segments, room, ring, next: top }
 }
 
 pub inline fn Rows.row(self, number: Int) -> edit [Sums] {
   require 0 <= number - @next < @room
 
-  @ring.chunk((number - @top) % @room, @blocks)
+  @ring.chunk((number - @top) % @room, @segments)
 }
 
 pub fn Rows.finish_above(edit self, end: Int, finish: fn([Sums])) {
@@ -74,7 +75,7 @@ pub fn Rows.finish_above(edit self, end: Int, finish: fn([Sums])) {
 }
 
 pub fn Row.of(row: [Sums]) -> Row {
-  var colors = List.filled(row.size * block_size, picture.black)
+  var colors = List.filled(row.size * segment_size, picture.black)
   color(row, edit colors)
   start = colors.find_where(rgb => rgb != picture.black) else 0
   last = colors.find_last_where(rgb => rgb != picture.black) else -1
@@ -82,8 +83,8 @@ pub fn Row.of(row: [Sums]) -> Row {
 }
 
 simd fn color(row: [Sums], edit colors: [Rgb]) {
-  for b, sums in row {
-    edit block = colors.chunk(b, block_size)
+  for s, sums in row {
+    edit segment = colors.chunk(s, segment_size)
     var words = [[picture.black; lanes]; 2]
     for side in 0..2 {
       for k in 0..lanes {
@@ -91,7 +92,7 @@ simd fn color(row: [Sums], edit colors: [Rgb]) {
       }
     }
 
-    for k in 0..block_size { block[k] = words[k % 2][k / 2] }
+    for k in 0..segment_size { segment[k] = words[k % 2][k / 2] }
   }
 }
 

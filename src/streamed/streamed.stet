@@ -2,7 +2,7 @@
 // through memory a few at a time, in the order that the rays meet them, and are blended straight
 // from their bytes.
 //
-// A line is taken in blocks of 32 samples, and one is skipped if it's all transparent, or if the
+// A line is taken in segments of 32 samples, and one is skipped if it's all transparent, or if the
 // pixels that it would reach are all opaque.
 part streamed_terms
 
@@ -15,7 +15,7 @@ import ../model { Channel }
 import ../palette
 import ../pgm { Slice }
 import ../picture { Patch, Rgb }
-import ../raw { Range, block_size, lanes }
+import ../raw { Range, segment_size, lanes }
 import ../shuffle
 import ../stack { Scan }
 import ../view { Axis, Extent, Placement, View }
@@ -23,7 +23,7 @@ import ../view { Axis, Extent, Placement, View }
 // How many scanned slices are blended at once. They should all fit in the largest cache.
 const round_size = 16
 
-const block_vectors = block_size / lanes
+const segment_vectors = segment_size / lanes
 
 // Cores take bands of at most this many rows.
 const max_band_rows = 16
@@ -108,7 +108,7 @@ fn Tables.new(legend: Legend, view: View) -> Tables {
 }
 
 // A sheared image as it's being blended. Each row has all its red sums, and then the green, the
-// blue and the opacity. Each of those takes up `stride`, which leaves room for a last block to
+// blue and the opacity. Each of those takes up `stride`, which leaves room for a last segment to
 // overhang.
 type Image {
   view: View,
@@ -119,7 +119,7 @@ type Image {
 }
 
 fn Image.new(scan: Scan, view: View) -> Image {
-  stride = view.shear(view.axis.along).size().round_up(lanes) + block_size + lanes
+  stride = view.shear(view.axis.along).size().round_up(lanes) + segment_size + lanes
   sums = List.filled(4 * stride * view.shear(view.axis.stacked).size(), u32(0))
   Image { view, placements: view.placements(), tables: Tables(scan.legend, view), stride, sums }
 }
@@ -169,28 +169,28 @@ type Pairs = [[mixing.Pair; lanes]; 4]
 const no_pairs: Pairs = [[0; lanes]; 4]
 
 // A line as it's being looked up, which is done in several short loops because that's much faster
-// than one long one. Each list has room for a last block to overhang.
+// than one long one. Each list has room for a last segment to overhang.
 type Scratch {
   densities: List<u16>,
   facings: List<u16>,
   shades: List<Shade>,
-  spills: List<Bool>,     // Whether each block of the line above has any paint.
-  is_needed: List<Bool>,  // Whether each block of pixels gets any paint.
+  spills: List<Bool>,     // Whether each segment of the line above has any paint.
+  is_needed: List<Bool>,  // Whether each segment of pixels gets any paint.
   upper: List<Pairs>,     // The line above, already mixed sideways.
 }
-  claim @densities.size == block_size * @is_needed.size and @spills.size == @is_needed.size
+  claim @densities.size == segment_size * @is_needed.size and @spills.size == @is_needed.size
   claim @facings.size == @densities.size and @shades.size == @densities.size
   claim @upper.size * lanes == @densities.size
 
 fn Scratch.new(length: Size) -> Scratch {
-  count = (length + 1).ceil_div(block_size)
+  count = (length + 1).ceil_div(segment_size)
   Scratch {
-    densities: List.filled(count * block_size, u16(0)),
-    facings: List.filled(count * block_size, u16(0)),
-    shades: List<Shade>.filled(count * block_size, full_brightness),
+    densities: List.filled(count * segment_size, u16(0)),
+    facings: List.filled(count * segment_size, u16(0)),
+    shades: List<Shade>.filled(count * segment_size, full_brightness),
     spills: List.filled(count, false),
     is_needed: List.filled(count, false),
-    upper: List.filled(count * block_vectors, no_pairs),
+    upper: List.filled(count * segment_vectors, no_pairs),
   }
 }
 
@@ -354,7 +354,7 @@ fn blend_line(
     or scratch.remembers(above, tables, placement, band, target.stride, target.at)
   spec size = old scratch.densities.size
 
-  // Skipping blocks changes no pixel of this row, and none that this line spills into.
+  // Skipping segments changes no pixel of this row, and none that this line spills into.
   claim has_line(band, old band, target, above, source, tables, placement, size)
   claim scratch.remembers(source, tables, placement, old band, target.stride, target.next_at)
   claim scratch.is_tidy(source.is_lit) and scratch.densities.size == size
@@ -362,7 +362,7 @@ fn blend_line(
   unpack(source.around.line, source.around.is_wide, edit scratch.densities)
   mark_needed(band, target, source, placement, edit scratch)
 
-  // The plain blend would add nothing to a block that isn't needed.
+  // The plain blend would add nothing to a segment that isn't needed.
   spec marked = scratch
   prove every x in 0..size {
     every c in 0..4 {
@@ -372,7 +372,7 @@ fn blend_line(
 
   prove every x in 0..size {
     every c in 0..4 {
-      scratch.spills[x / block_size]
+      scratch.spills[x / segment_size]
         or target.is_hidden(band, x)
         or source.pair(tables, placement, x, c) == 0
     }
@@ -380,7 +380,7 @@ fn blend_line(
 
   prove every x in 0..size {
     every c in 0..4 {
-      scratch.is_needed[x / block_size]
+      scratch.is_needed[x / segment_size]
         or not target.is_blended
         or gain_of(band, target, above, source, tables, placement, x, c) == 0
     }
@@ -390,7 +390,7 @@ fn blend_line(
   while scratch.is_needed[end..].find(true) is some(skipped) {
     invariant end <= scratch.is_needed.size and scratch.is_tidy(source.is_lit)
     invariant end == 0 or end == scratch.is_needed.size or not scratch.is_needed[end]
-    invariant has_line(band, old band, target, above, source, tables, placement, end * block_size)
+    invariant has_line(band, old band, target, above, source, tables, placement, end * segment_size)
     invariant has_pairs(
       scratch.upper,
       marked.upper,
@@ -399,18 +399,18 @@ fn blend_line(
       source,
       tables,
       placement,
-      end * block_size,
+      end * segment_size,
     )
 
     start = end + skipped
 
     // A stretch starts with nothing on its left, since the sample there is clear or hidden.
     prove every c in 0..4 {
-      source.level(tables, start * block_size - 1, c) == 0
-        or target.is_hidden(old band, start * block_size)
+      source.level(tables, start * segment_size - 1, c) == 0
+        or target.is_hidden(old band, start * segment_size)
     }
 
-    prove has_line(band, old band, target, above, source, tables, placement, start * block_size)
+    prove has_line(band, old band, target, above, source, tables, placement, start * segment_size)
     prove has_pairs(
       scratch.upper,
       marked.upper,
@@ -419,27 +419,27 @@ fn blend_line(
       source,
       tables,
       placement,
-      start * block_size,
+      start * segment_size,
     )
     end = start + (scratch.is_needed[start..].find(false) else (scratch.is_needed.size - start))
     if source.is_lit {
-      (from, to) = (start * block_size, end * block_size)
+      (from, to) = (start * segment_size, end * segment_size)
       source.around.fill(from, edit scratch.facings[from..to])
       light_up(scratch.facings[from..to], tables.shades, edit scratch.shades[from..to])
     }
 
     // The stretch's levels are those of the scan's own samples.
-    prove every x in start * block_size..end * block_size {
+    prove every x in start * segment_size..end * segment_size {
       every c in 0..4 {
-        scratch.level(tables.paints, start * block_size, source.length, x, c)
+        scratch.level(tables.paints, start * segment_size, source.length, x, c)
           == source.level(tables, x, c)
       }
     }
 
-    prove every x in start * block_size..end * block_size {
+    prove every x in start * segment_size..end * segment_size {
       every c in 0..4 {
         target.is_hidden(old band, x)
-          or scratch.pair(tables.paints, start * block_size, source.length, placement, x, c)
+          or scratch.pair(tables.paints, start * segment_size, source.length, placement, x, c)
             == source.pair(tables, placement, x, c)
       }
     }
@@ -447,8 +447,8 @@ fn blend_line(
     blend_stretch(
       edit band,
       target,
-      start * block_vectors,
-      end * block_vectors,
+      start * segment_vectors,
+      end * segment_vectors,
       source.length,
       placement,
       tables.paints,
@@ -483,35 +483,35 @@ simd fn mark_needed(
   (spills_right, spills_down) = (placement.along.spill > 0, placement.stacked.spill > 0)
   edit is_needed = scratch.is_needed[..]
   edit spills = scratch.spills[..is_needed.size]
-  densities = scratch.densities[..block_size * is_needed.size]
+  densities = scratch.densities[..segment_size * is_needed.size]
   own = band[target.at + opacity * target.stride..][..densities.size + 1]
   next = band[target.next_at + opacity * target.stride..][..densities.size + 1]
   var is_left_seen = false
-  for b in 0..is_needed.size {
-    // The blocks so far are marked, and the last of them spills nothing unless it was seen.
-    invariant every done in 0..b * block_size {
+  for s in 0..is_needed.size {
+    // The segments so far are marked, and the last of them spills nothing unless it was seen.
+    invariant every done in 0..s * segment_size {
       scratch.is_marked(old scratch, band, target, source, placement, done)
     }
 
     invariant is_left_seen
-      or not scratch.may_show(source, b * block_size - 1)
-      or target.is_hidden(band, b * block_size)
-    invariant every n in b * block_vectors..scratch.upper.size {
+      or not scratch.may_show(source, s * segment_size - 1)
+      or target.is_hidden(band, s * segment_size)
+    invariant every n in s * segment_vectors..scratch.upper.size {
       scratch.upper[n] == (old scratch).upper[n]
     }
 
-    x = b * block_size
+    x = s * segment_size
     is_seen = x < length
-      and visible.mask(densities[x..x + block_size]) != 0
+      and visible.mask(densities[x..x + segment_size]) != 0
       and not (is_opaque(own, x) and is_opaque(next, x))
     has_paint = is_seen | (is_left_seen & spills_right)
-    was_needed = is_needed[b]
-    is_needed[b] = has_paint | (spills[b] & spills_down)
-    if was_needed and not is_needed[b] {
-      for n in 0..block_vectors { scratch.upper[b * block_vectors + n] = no_pairs }
+    was_needed = is_needed[s]
+    is_needed[s] = has_paint | (spills[s] & spills_down)
+    if was_needed and not is_needed[s] {
+      for n in 0..segment_vectors { scratch.upper[s * segment_vectors + n] = no_pairs }
     }
 
-    (spills[b], is_left_seen) = (has_paint, is_seen)
+    (spills[s], is_left_seen) = (has_paint, is_seen)
   }
 }
 
@@ -597,17 +597,17 @@ inline fn mix(edit paint: Channels, edit left: Channels, edit upper: Pairs, plac
   }
 }
 
-// A block reaches one more pixel than it has samples.
+// A segment reaches one more pixel than it has samples.
 inline fn is_opaque(opacities: [u32], at: Size) -> Bool {
   claim if result {
-    every x in at..at + block_size + 1 { opacities[x] > nearly_opaque }
+    every x in at..at + segment_size + 1 { opacities[x] > nearly_opaque }
   }
 
-  sums = opacities[at..at + block_size + 1]
-  sums[block_size] > nearly_opaque and masks.bitmask_x32(k => sums[k] <= nearly_opaque) == 0
+  sums = opacities[at..at + segment_size + 1]
+  sums[segment_size] > nearly_opaque and masks.bitmask_x32(k => sums[k] <= nearly_opaque) == 0
 }
 
-// Only the first `count` samples are inside the block.
+// Only the first `count` samples are inside the scan.
 inline fn look_up(densities: [u16], shades: [Shade], paints: [Paint], count: Int) -> Channels {
   proved require densities.size == lanes, shades.size == lanes, paints.size == table_size
   claim every c in 0..4 {

@@ -186,11 +186,11 @@ spec fn has_pairs(
   }
 }
 
-// Nothing is left over from an earlier line: no pairs in a skipped block, and no shade if unlit.
+// Nothing is left over from an earlier line: no pairs in a skipped segment, and no shade if unlit.
 spec fn Scratch.is_tidy(self, is_lit: Bool) -> Bool {
   (is_lit or every shade in @shades { shade == full_brightness })
     and every x in 0..@densities.size {
-      every c in 0..4 { @is_needed[x / block_size] or pair_in(@upper, x, c) == 0 }
+      every c in 0..4 { @is_needed[x / segment_size] or pair_in(@upper, x, c) == 0 }
     }
 }
 
@@ -208,7 +208,7 @@ spec fn Scratch.remembers(
     every c in 0..4 {
       sum_of(band, stride, at + x, opacity) > nearly_opaque
         or (pair_in(@upper, x, c) == line.pair(tables, placement, x, c)
-          and (@spills[x / block_size] or pair_in(@upper, x, c) == 0))
+          and (@spills[x / segment_size] or pair_in(@upper, x, c) == 0))
     }
   }
 }
@@ -217,7 +217,7 @@ spec fn Scratch.may_show(self, source: Source, x: Int) -> Bool {
   0 <= x < min(source.length, @densities.size) and source.visible.has(@densities[x])
 }
 
-// The block of pixel x is needed if this line or the last could give it any paint.
+// The segment of pixel x is needed if this line or the last could give it any paint.
 spec fn Scratch.is_marked(
   self,
   was: Scratch,
@@ -229,12 +229,12 @@ spec fn Scratch.is_marked(
 ) -> Bool {
   require 0 <= x < @densities.size and was.densities.size == @densities.size
 
-  b = x / block_size
+  s = x / segment_size
   is_reached = @may_show(source, x) or (placement.along.spill > 0 and @may_show(source, x - 1))
-  (@spills[b] or not is_reached or target.is_hidden(band, x))
-    and (@spills[b] or not @may_show(source, x) or target.is_hidden(band, x + 1))
-    and @is_needed[b] == (@spills[b] or (was.spills[b] and placement.stacked.spill > 0))
-    and (not @is_needed[b] or every c in 0..4 { pair_in(@upper, x, c) == pair_in(was.upper, x, c) })
+  (@spills[s] or not is_reached or target.is_hidden(band, x))
+    and (@spills[s] or not @may_show(source, x) or target.is_hidden(band, x + 1))
+    and @is_needed[s] == (@spills[s] or (was.spills[s] and placement.stacked.spill > 0))
+    and (not @is_needed[s] or every c in 0..4 { pair_in(@upper, x, c) == pair_in(was.upper, x, c) })
 }
 
 spec fn Window.line_at(self, axis: Axis, slice: Int, number: Int, zeros: [u8]) -> [u8] {
