@@ -4,7 +4,7 @@ import random
 import sim
 import ./stack { Scan }
 import ./blend { Color, Level, unit }
-import ./runs/block { Block }
+import ./runs/encoded { EncodedScan }
 import ./legend { Legend }
 import ./light { Neighbors }
 import ./pgm { Format, Side, Slice }
@@ -71,7 +71,7 @@ pub fn Grid.files(self) -> List<List<u8>> {
 
 pub fn Grid.slices(self) -> List<Slice> { @files().map(file => pgm.decode(file)) }
 
-pub fn Grid.block(self) -> Block {
+pub fn Grid.encoded(self) -> EncodedScan {
   (slices, key) = (@slices(), Legend(@materials))
   sheets = List.filled_by(slices.size, z => {
     around = Neighbors {
@@ -82,7 +82,7 @@ pub fn Grid.block(self) -> Block {
     Sheet.of(slices[z], key, if @is_lit { around } else { none })
   })
 
-  Block(@format(), key, sheets)
+  EncodedScan(@format(), key, sheets)
 }
 
 pub const rock = Material { color: [90, 80, 70], opacity: 0 }

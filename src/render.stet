@@ -1,7 +1,7 @@
 // Shear-warp rendering, from a block to its pictures.
 import cores
 import parallel
-import ./runs/block { Block }
+import ./runs/encoded { EncodedScan }
 import ./streamed/streamed
 import ./haze/haze
 import ./haze/group { Group }
@@ -72,9 +72,9 @@ fn draw(scan: Scan, views: [View], canvas: Canvas, way: Way) -> Drawing {
   var is_all_hidden = false
   var frames = match way {
     :runs => {
-      var block = scan.block()
-      is_all_hidden = block.is_empty()
-      draw_runs(edit block, views, canvas)
+      var encoded = EncodedScan.read(scan)
+      is_all_hidden = encoded.is_empty()
+      draw_runs(edit encoded, views, canvas)
     }
     :streamed => draw_streamed(scan, views, canvas)
     :haze => draw_haze(scan, views, canvas)
@@ -86,16 +86,16 @@ fn draw(scan: Scan, views: [View], canvas: Canvas, way: Way) -> Drawing {
   drawing
 }
 
-fn draw_runs(edit block: Block, views: [View], canvas: Canvas) -> Numbered {
-  // The block is only transposed once: the frames that can do without that are drawn first.
+fn draw_runs(edit encoded: EncodedScan, views: [View], canvas: Canvas) -> Numbered {
+  // The scan is only transposed once: the frames that can do without that are drawn first.
   var frames: Numbered = []
   for axis in reverse Axis.all {
     numbers = List.filled_by(views.size, n => n).filter(n => views[n].axis == axis)
     if numbers.is_empty() { continue }
-    block.prepare_for(axis)
-    layers = layer.all_across(block, axis)
+    encoded.prepare_for(axis)
+    layers = layer.all_across(encoded, axis)
     frames.append(parallel.map(numbers, n => {
-      palette = Palette(block.legend.materials, views[n])
+      palette = Palette(encoded.legend.materials, views[n])
       (n, frame_of(runs.sheared_image(layers, views[n], palette), views[n], canvas))
     }))
   }

@@ -4,12 +4,9 @@ import cores
 import io
 import random
 import ./raw
-import ./runs/block { Block }
 import ./legend { Legend }
-import ./light { Neighbors }
 import ./links
 import ./pgm { Format, Slice }
-import ./runs/sheet { Sheet }
 import ./transfer { Material }
 import ./transpose
 import ./view { Extent }
@@ -156,46 +153,6 @@ fn refill(edit bytes: List<u8>, path: Path) {
   bytes.truncate(before.size)
   count = file.read_at(0, edit bytes)
   if count != before.size or file.stat() != before { fail file.error(:changed) }
-}
-
-// A core reads up to this many slices in a row, and the one at either end for their lighting.
-const max_batch_size = 40
-
-// Each slice is turned into runs as it's read, so the whole scan is never in memory.
-pub fn Scan.block(self) -> Block {
-  depth = @names.size
-  count = min(depth.ceil_div(max_batch_size).round_up(cores.count()), depth.ceil_div(4))
-  batches = cores.map(List.filled_by(count, n => n), n => {
-    @sheets(n * depth / count, (n + 1) * depth / count)
-  })
-
-  var sheets = List<Sheet>()
-  for batch in take batches { sheets.append(batch) }
-  Block(@format, @legend, sheets)
-}
-
-fn Scan.sheets(self, from: Int, to: Int) -> List<Sheet> {
-  var sheets = List<Sheet>(), spare: Slice? = none
-  if not @is_lit {
-    for z in from..to {
-      slice = @slice(z, spare.take())
-      sheets.push(Sheet.of(slice, @legend, none))
-      spare = slice
-    }
-
-    return sheets
-  }
-
-  var before: Slice? = if from > 0 { @slice(from - 1) } else { none }
-  var slice = @slice(from)
-  for z in from..to {
-    after: Slice? = if z + 1 < @names.size { @slice(z + 1, spare.take()) } else { none }
-    around = Neighbors { before: before?.body() else [], after: after?.body() else [] }
-    sheets.push(Sheet.of(slice, @legend, around))
-    if take after is some(next) { spare = replace(edit before, replace(edit slice, next)) }
-  }
-
-  sheets
 }
 
 // Picks out the slices, and puts them in order. Hidden files are left out, since a Mac leaves one

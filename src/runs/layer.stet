@@ -2,7 +2,7 @@
 // empty lines without looking at them. All the views across that axis share it.
 part layer_terms
 
-import ./block { Block, Line }
+import ./encoded { EncodedScan, Line }
 import ../light
 import ./sheet { Run, Sample }
 import ../view { Axis }
@@ -48,19 +48,19 @@ inline fn Layer.start_of(self, line: Int) -> Size {
 // Layers are made this many at a time, since their lines are side by side in each sheet.
 const batch_size = 8
 
-pub fn all_across(block: Block, axis: Axis) -> List<Layer> {
-  require block.is_ready_for(axis)
+pub fn all_across(scan: EncodedScan, axis: Axis) -> List<Layer> {
+  require scan.is_ready_for(axis)
 
-  var layers = List.filled(block.extent[axis.index], Layer { left: block.extent[axis.along] })
+  var layers = List.filled(scan.extent[axis.index], Layer { left: scan.extent[axis.along] })
   layers.parallel_chunks(batch_size, (first, edit batch) => {
     // One list grows, and each layer gets a copy of just the right size.
     var pairs = List<Pair>()
     for n, edit layer in batch {
       pairs.clear()
       pairs.push(gap)
-      var upper = block.line(axis, first + n, -1)
-      for number in 0..=block.extent[axis.stacked] {
-        lower = block.line(axis, first + n, number)
+      var upper = scan.line(axis, first + n, -1)
+      for number in 0..=scan.extent[axis.stacked] {
+        lower = scan.line(axis, first + n, number)
         if upper.runs.size + lower.runs.size > 0 {
           layer.add_line(number, upper, lower, edit pairs)
         }

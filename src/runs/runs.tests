@@ -5,7 +5,7 @@ import ../transfer { Material }
 import ../view { Tilt, Turn }
 
 fn fast_sheared_image(grid: Grid, view: View, palette: Palette) -> Patch {
-  var scanned = grid.block()
+  var scanned = grid.encoded()
   scanned.prepare_for(view.axis)
   plain.whole(sheared_image(layer.all_across(scanned, view.axis), view, palette), view)
 }

@@ -6,7 +6,7 @@ test "a slice across any axis has the visible samples that lie there" (
   is_lit: Bool,
 ) {
   grid = Grid { ..fixtures.any_grid(), is_lit }
-  var scanned = grid.block()
+  var scanned = grid.encoded()
   for axis in axes {
     scanned.prepare_for(axis)
     for slice in 0..grid.extent[axis.index] {
