@@ -12,7 +12,7 @@ pub inline fn shaded(level: Level, brightness: Brightness) -> u32 {
 }
 
 // The sum of two levels, whose weights add up to `subpixels`.
-pub type Pair = u32 where it <= unit * subpixels
+pub type MixedPair = u32 where it <= unit * subpixels
 
 pub inline fn pair_of(left: Level, right: Level, left_weight: Weight) -> u32 {
   claim result <= unit * subpixels
@@ -20,7 +20,7 @@ pub inline fn pair_of(left: Level, right: Level, left_weight: Weight) -> u32 {
   left * left_weight + right * (subpixels - left_weight)
 }
 
-pub inline fn level_of(upper: Pair, lower: Pair, upper_weight: Weight) -> u32 {
+pub inline fn level_of(upper: MixedPair, lower: MixedPair, upper_weight: Weight) -> u32 {
   claim result <= unit
 
   (upper * upper_weight + lower * (subpixels - upper_weight)) / (subpixels * subpixels)

@@ -8,9 +8,10 @@ import ./transfer { Material }
 import ./view { View }
 
 // A factor for each lane of a paint.
-type Shade = [Brightness; 4]
+type ShadeFactors = [Brightness; 4]
 
-pub type Palette { paints: List<Paint>, shades: List<Shade> } where shades.size > light.absent
+pub type Palette { paints: List<Paint>, shades: List<ShadeFactors> }
+  where shades.size > light.absent
 
 pub fn Palette.new(materials: [Material], view: View) -> Palette {
   claim result.paints.size == materials.size
@@ -26,7 +27,7 @@ pub fn Palette.new(materials: [Material], view: View) -> Palette {
   }
 
   // Shade darkens a paint, but leaves its opacity alone.
-  var shades = List<Shade>.filled(light.absent + 1, [0; 4])
+  var shades = List<ShadeFactors>.filled(light.absent + 1, [0; 4])
   for facing, b in light.brightnesses(view) { shades[facing] = [b, b, b, full_brightness] }
   Palette { paints: paints_of(materials, view.ray_step()), shades }
 }

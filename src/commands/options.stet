@@ -1,7 +1,7 @@
 // The command line. The comments on these types and their fields are what --help prints.
 import cli
 import ../cover/beds { Bed }
-import ../cover/lengths { Band, Spacing }
+import ../cover/lengths { CoverBand, Spacing }
 import ../pgm
 import ../render { FrameCount }
 import ../view { Tilt, Turn }
@@ -47,7 +47,7 @@ pub data CoverOptions {
   out: cli.File,  // the folder for the six maps
   rock: u16,  // the least density that's part of the block
   spacing: Spacing,  // a sample's width and height, and a slice's thickness if that differs
-  band: Band = lengths.default_band,  // the thickness of one band of cover
+  band: CoverBand = lengths.default_band,  // the thickness of one band of cover
   bed: Bed = beds.no_bed,  // the rows at the bottom of each slice that hold the scanner's bed
 }
 

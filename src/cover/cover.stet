@@ -1,7 +1,7 @@
 // Measures the rock over the bone, as a report and a map of each face.
 import ./beds { Bed }
 import ../blend { Color }
-import ./lengths { Band, Nanometers, Spacing, Step, millimeters }
+import ./lengths { CoverBand, Nanometers, Spacing, Step, millimeters }
 import ../picture
 import ../png { Frame }
 import ./probe { Depth, Reading }
@@ -39,7 +39,7 @@ pub fn measure(
   rock: u16,
   bed: Bed,
   spacing: Spacing,
-  band: Band,
+  band: CoverBand,
 ) -> Measurement? {
   // Nothing is measured unless a sweep has found no bone in any of the bed's rows.
   claim if succeeds and result is not none {
@@ -127,7 +127,7 @@ table Tint  | bands: Int | color: Color {
   dark_blue | 16         | [0, 40, 200]
 }
 
-fn tint_of(cover: Nanometers, band: Band) -> Tint {
+fn tint_of(cover: Nanometers, band: CoverBand) -> Tint {
   // A color never promises more cover than there is, and no deeper color would do.
   claim result.bands * band.width <= cover
   claim every tint: Tint {
@@ -142,7 +142,7 @@ fn tint_of(cover: Nanometers, band: Band) -> Tint {
   deepest
 }
 
-fn color_of(reading: Reading, step: Step, band: Band) -> Color {
+fn color_of(reading: Reading, step: Step, band: CoverBand) -> Color {
   match reading {
     :all_air => [0, 0, 0]
     :boneless => [90, 90, 90]
@@ -150,7 +150,7 @@ fn color_of(reading: Reading, step: Step, band: Band) -> Color {
   }
 }
 
-fn map_of(side: Relief, step: Step, band: Band) -> Frame {
+fn map_of(side: Relief, step: Step, band: CoverBand) -> Frame {
   var encoder = png.Encoder(side.width()), row = List.filled(side.width(), picture.black)
   for y in 0..side.height() {
     for x in 0..row.size { row[x] = picture.rgb_of(color_of(side.at(x, y), step, band)) }

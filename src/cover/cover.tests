@@ -10,7 +10,7 @@ fn any_step() -> Step {
   sim.one_of([1, 9999, 87_500, 333_333, 350_000, 700_000, 1_000_000_000])
 }
 
-fn measure_find(find: Find, spacing: Spacing, band: Band) -> Measurement? {
+fn measure_find(find: Find, spacing: Spacing, band: CoverBand) -> Measurement? {
   measure(find.grid.scan(), transfer.parse(find.lookup), find.rock, find.bed, spacing, band)
 }
 
@@ -19,7 +19,7 @@ test "the report and the maps are the plain version's" (is_cubic: Bool, has_bed:
   find = if has_bed { whole.with_any_bed() } else { whole }
   sample = any_step()
   spacing = Spacing { sample, slice: if is_cubic { sample } else { any_step() } }
-  band = Band { width: any_step() }
+  band = CoverBand { width: any_step() }
   boneless_rows = find.rows_below_bone()
   if boneless_rows < find.bed.rows and find.report(spacing) is not none {
     _ = measure_find(find, spacing, band) catch BoneInBed(found) {

@@ -26,17 +26,17 @@ fn parse_step(text: Str) -> Step? {
 fn step_text(step: Step) -> Text { Millionths.units(step).text().without_trailing_zeros() }
 
 // How much cover the maps' first color stands for.
-pub data Band { width: Step }
+pub data CoverBand { width: Step }
 
-pub const default_band = Band { width: 5 * per_millimeter }
+pub const default_band = CoverBand { width: 5 * per_millimeter }
 
-pub Band is Shown {
+pub CoverBand is Shown {
   fn text(self) -> Text { step_text(@width) }
 }
 
-pub Band is FromText {
+pub CoverBand is FromText {
   misfit = "has to be above 0 and at most 1000, with up to six decimals"
-  fn read(text: Str) -> Band? { Band { width: try parse_step(text) } }
+  fn read(text: Str) -> CoverBand? { CoverBand { width: try parse_step(text) } }
 }
 
 // A sample's width and height, and a slice's thickness.

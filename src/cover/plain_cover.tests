@@ -5,7 +5,7 @@ import vectors { Vec3 }
 import ./beds { Bed }
 import ../blend { Color }
 import ../fixtures { Grid, Picture }
-import ./lengths { Band, Spacing }
+import ./lengths { CoverBand, Spacing }
 import ./probe { Reading }
 import ./relief { Face }
 import ../transfer
@@ -163,7 +163,7 @@ pub fn Find.report(self, spacing: Spacing) -> Text? {
   "block {sizes[..3].join(" x ")} mm\n" + if lines == "" { "no bone\n" } else { lines }
 }
 
-pub fn Find.map(self, face: Face, spacing: Spacing, band: Band) -> Picture {
+pub fn Find.map(self, face: Face, spacing: Spacing, band: CoverBand) -> Picture {
   angle = @view(face)
   pixels: List<Color> = @columns(face).map(column => match column.reading() {
     :all_air => fixtures.black

@@ -3,7 +3,8 @@ part faint_terms
 
 import masks
 import ./group {
-  Group, Lanes, Member, Shades, lane_count, max_faint, packed, shade_lanes, shade_scale, table_size,
+  Group, Lanes, Member, ShadeLanes, lane_count, max_faint, packed, shade_lanes, shade_scale,
+  table_size,
 }
 import ../light { Surroundings }
 import ../mixing
@@ -15,7 +16,7 @@ import ../blend
 
 // Segment n has samples from `(n - 1) * segment_size` on, so there's a clear one beyond each end.
 // Each segment has a mask of the samples that may be visible, and one of those that may be strong.
-pub type Line {
+pub type FaintLine {
   levels: List<u16>,  // A row for each of the group's lanes, with its value in each sample.
   stride: Size,
   visible: List<u32>,
@@ -29,7 +30,7 @@ pub type Line {
   claim @densities.size == @visible.size * segment_size and @facings.size == @densities.size
   claim @stride >= @densities.size and @levels.size == lane_count * @stride
 
-pub fn Line.new(length: Size) -> Line {
+pub fn FaintLine.new(length: Size) -> FaintLine {
   claim result.is_blank() and result.sample_count() == length
 
   segments = length.ceil_div(segment_size) + 2
@@ -37,7 +38,7 @@ pub fn Line.new(length: Size) -> Line {
   // With an odd number of segments, the rows don't all land in the same part of the cache.
   stride = (segments | 1) * segment_size
   (no_bits, zeros) = (List.filled(segments, u32(0)), List.filled(segments * segment_size, u16(0)))
-  Line {
+  FaintLine {
     levels: List.filled(lane_count * stride, u16(0)),
     stride,
     visible: no_bits,
@@ -49,7 +50,7 @@ pub fn Line.new(length: Size) -> Line {
 }
 
 // Returns `size` values of a lane, from any sample on.
-pub inline fn Line.lane(self, lane: Size, from: Size, size: Size) -> [u16] {
+pub inline fn FaintLine.lane(self, lane: Size, from: Size, size: Size) -> [u16] {
   proved require from + size <= @size()
   claim result.size == size
   claim every i in 0..size { result[i] == @value(lane, from + i) }
@@ -58,7 +59,7 @@ pub inline fn Line.lane(self, lane: Size, from: Size, size: Size) -> [u16] {
 }
 
 // Makes this a line that's outside the scan.
-pub fn Line.clear(edit self) {
+pub fn FaintLine.clear(edit self) {
   proved require @is_tidy()
   claim @is_blank() and @sample_count() == old @sample_count()
 
@@ -78,7 +79,7 @@ pub fn Line.clear(edit self) {
   @is_inside = proof_only(false)
 }
 
-pub fn Line.read(edit self, around: Surroundings, group: Group) {
+pub fn FaintLine.read(edit self, around: Surroundings, group: Group) {
   proved require @is_tidy()
   claim @is_tidy() and @is_sound(group) and @sample_count() == old @sample_count()
   claim @has_samples_of(around, group)
@@ -124,7 +125,7 @@ inline fn next_stretch(start: Size, count: Size, passes: fn(Size) -> Bool) -> (S
   (from, to)
 }
 
-simd fn Line.classify(edit self, around: Surroundings, group: Group) {
+simd fn FaintLine.classify(edit self, around: Surroundings, group: Group) {
   proved require @is_tidy()
   claim @is_tidy() and @is_inside and @has_masks(group)
   claim every x in 0..@length {
@@ -228,7 +229,7 @@ inline fn store_row(row: Lanes, lane: Size, stride: Size, start: Size, edit leve
   for k in 0..segment_size { levels[at + k] = row[k] }
 }
 
-inline fn with_shades(paints: Lanes, shades: Shades) -> Lanes {
+inline fn with_shades(paints: Lanes, shades: ShadeLanes) -> Lanes {
   claim every lane in 0..lane_count { result[lane] == joined(paints, shades, lane) }
 
   var twice = [u16(0); lane_count], all = paints
@@ -271,7 +272,7 @@ pub inline fn halves_of(words: Words) -> Lanes {
 }
 
 // Returns any sample's shaded paint in one view. `at` counts from the start of the first segment.
-pub inline fn Line.paint(
+pub inline fn FaintLine.paint(
   self,
   at: Size,
   group: Group,
@@ -298,7 +299,7 @@ pub inline fn Line.paint(
 }
 
 // Lists the ranges of segments that are visible in either of two lines.
-pub fn list_visible(upper: Line, lower: Line, edit stretches: List<(Size, Size)>) {
+pub fn list_visible(upper: FaintLine, lower: FaintLine, edit stretches: List<(Size, Size)>) {
   proved require upper.is_tidy(), lower.is_tidy(), upper.size() == lower.size()
   claim has_visible(stretches, upper, lower, lower.size() / segment_size)
 
@@ -318,7 +319,7 @@ pub fn list_visible(upper: Line, lower: Line, edit stretches: List<(Size, Size)>
 }
 
 // Lists where each square of two lines that has a strong sample ends.
-pub fn list_strong(upper: Line, lower: Line, edit places: List<Size>) {
+pub fn list_strong(upper: FaintLine, lower: FaintLine, edit places: List<Size>) {
   proved require upper.size() == lower.size()
   claim has_strong(places, upper, lower, lower.size())
 

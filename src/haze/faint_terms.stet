@@ -1,21 +1,21 @@
 // The terms in which faint.stet makes its claims. None of this is compiled.
 part of faint
 
-pub spec fn Line.sample_count(self) -> Int { @length }
+pub spec fn FaintLine.sample_count(self) -> Int { @length }
 
 // This counts the clear segments at either end too, as do the places that the terms below take.
-pub spec fn Line.size(self) -> Int { @densities.size }
+pub spec fn FaintLine.size(self) -> Int { @densities.size }
 
-spec fn Line.has(self, at: Int) -> Bool { @is_inside and 0 <= at - segment_size < @length }
+spec fn FaintLine.has(self, at: Int) -> Bool { @is_inside and 0 <= at - segment_size < @length }
 
 // A sample's level in one view, as the plain blend takes it.
-pub spec fn Line.level(self, group: Group, member: Member, at: Int, c: Channel) -> Int {
+pub spec fn FaintLine.level(self, group: Group, member: Member, at: Int, c: Channel) -> Int {
   if not @has(at) { return 0 }
   model.lit(group.paint(member.slant, @densities[at]), group.brightness(member, @facings[at]), c)
 }
 
 // It has each density of a line of the scan, and the facing of each that may be visible.
-pub spec fn Line.has_samples_of(self, around: Surroundings, group: Group) -> Bool {
+pub spec fn FaintLine.has_samples_of(self, around: Surroundings, group: Group) -> Bool {
   @is_inside and every x in 0..@length {
     density = @densities[segment_size + x]
     density == pgm.density_at(around.line, around.is_wide, x)
@@ -28,17 +28,19 @@ spec fn value_in(levels: [u16], stride: Int, lane: Int, at: Int) -> Int {
   levels.get(lane * stride + at) else 0
 }
 
-pub spec fn Line.value(self, lane: Int, at: Int) -> Int { value_in(@levels, @stride, lane, at) }
+pub spec fn FaintLine.value(self, lane: Int, at: Int) -> Int {
+  value_in(@levels, @stride, lane, at)
+}
 
 spec fn is_set(masks_by_segment: [u32], at: Int) -> Bool {
   0 <= at < masks_by_segment.size * segment_size
     and has_bit(masks_by_segment[at / segment_size], at % segment_size)
 }
 
-pub spec fn Line.is_strong(self, at: Int) -> Bool { is_set(@strong, at) }
+pub spec fn FaintLine.is_strong(self, at: Int) -> Bool { is_set(@strong, at) }
 
 // Nothing is left over from an earlier line in a segment that's skipped.
-pub spec fn Line.is_tidy(self) -> Bool {
+pub spec fn FaintLine.is_tidy(self) -> Bool {
   last = @visible.size - 1
   @visible[0] == 0
     and @visible[last] == 0
@@ -49,23 +51,23 @@ pub spec fn Line.is_tidy(self) -> Bool {
     }
 }
 
-pub spec fn Line.is_blank(self) -> Bool {
+pub spec fn FaintLine.is_blank(self) -> Bool {
   not @is_inside
     and @is_tidy()
     and every s in 0..@visible.size { @visible[s] == 0 and @strong[s] == 0 }
 }
 
-spec fn Line.has_bits(self, group: Group, at: Int) -> Bool {
+spec fn FaintLine.has_bits(self, group: Group, at: Int) -> Bool {
   is_set(@visible, at) == (@has(at) and group.visible.has(@densities[at]))
     and is_set(@strong, at) == (@has(at) and group.strong.has(@densities[at]))
 }
 
-spec fn Line.has_masks(self, group: Group) -> Bool {
+spec fn FaintLine.has_masks(self, group: Group) -> Bool {
   every i in 0..@size() { @has_bits(group, i) }
 }
 
 // The masks are right, and each sample has its own lanes, or has none and isn't visible.
-pub spec fn Line.is_sound(self, group: Group) -> Bool {
+pub spec fn FaintLine.is_sound(self, group: Group) -> Bool {
   @has_masks(group) and every i in 0..@size() {
     every lane in 0..lane_count {
       (@has(i) and @value(lane, i) == lane_of(group, @densities[i], @facings[i], lane))
@@ -76,7 +78,7 @@ pub spec fn Line.is_sound(self, group: Group) -> Bool {
 
 type Lane = Int where 0 <= it < lane_count
 
-spec fn joined(paints: Lanes, shades: Shades, lane: Lane) -> Int {
+spec fn joined(paints: Lanes, shades: ShadeLanes, lane: Lane) -> Int {
   if lane < shade_lanes { paints[lane] } else { paints[lane] | shades[lane - shade_lanes] }
 }
 
@@ -205,7 +207,7 @@ spec fn has_half(
 }
 
 // A sample's level as the vectors work it out from its lanes.
-pub spec fn Line.faint_level(self, member: Member, at: Int, c: Channel) -> Int {
+pub spec fn FaintLine.faint_level(self, member: Member, at: Int, c: Channel) -> Int {
   opaque
 
   if not (0 <= at < @size()) { return 0 }
@@ -214,7 +216,7 @@ pub spec fn Line.faint_level(self, member: Member, at: Int, c: Channel) -> Int {
 }
 
 // Each of those fits in 15 bits, and no color is more than its opacity.
-pub spec fn Line.is_faint_for(self, member: Member) -> Bool {
+pub spec fn FaintLine.is_faint_for(self, member: Member) -> Bool {
   every at in 0..@size() {
     every c in 0..4 {
       0 <= @faint_level(member, at, c) <= @faint_level(member, at, blend.opacity) <= max_faint
@@ -223,7 +225,13 @@ pub spec fn Line.is_faint_for(self, member: Member) -> Bool {
 }
 
 // The lanes give the plain level of every sample that isn't marked as strong.
-pub proof fn lanes_give_the_level(line: Line, group: Group, member: Member, at: Int, c: Channel) {
+pub proof fn lanes_give_the_level(
+  line: FaintLine,
+  group: Group,
+  member: Member,
+  at: Int,
+  c: Channel,
+) {
   require line.is_sound(group), group.has(member)
   claim line.is_strong(at) or line.faint_level(member, at, c) == line.level(group, member, at, c)
   claim 0
@@ -248,7 +256,7 @@ proof fn lanes_are_apart(group: Group, member: Member, density: u16, facing: u16
   claim 0 <= group.brightness(member, facing) <= light.full_brightness
 }
 
-pub spec fn is_skipped(upper: Line, lower: Line, s: Int) -> Bool {
+pub spec fn is_skipped(upper: FaintLine, lower: FaintLine, s: Int) -> Bool {
   not (0 <= s < min(upper.visible.size, lower.visible.size))
     or (upper.visible[s] | lower.visible[s]) == 0
 }
@@ -259,7 +267,12 @@ pub spec fn end_of(stretches: [(Size, Size)], count: Int) -> Int {
 }
 
 // The stretches are in order, with gaps between them, and miss no visible segment before `end`.
-pub spec fn has_visible(stretches: [(Size, Size)], upper: Line, lower: Line, end: Int) -> Bool {
+pub spec fn has_visible(
+  stretches: [(Size, Size)],
+  upper: FaintLine,
+  lower: FaintLine,
+  end: Int,
+) -> Bool {
   (every s in end_of(stretches, stretches.size)..end { is_skipped(upper, lower, s) })
     and every n, stretch in stretches {
       end_of(stretches, n) < stretch.0 < stretch.1 < lower.size() / segment_size
@@ -268,15 +281,15 @@ pub spec fn has_visible(stretches: [(Size, Size)], upper: Line, lower: Line, end
     }
 }
 
-pub spec fn is_strong_square(upper: Line, lower: Line, at: Int) -> Bool {
+pub spec fn is_strong_square(upper: FaintLine, lower: FaintLine, at: Int) -> Bool {
   upper.is_strong(at - 1) or upper.is_strong(at) or lower.is_strong(at - 1) or lower.is_strong(at)
 }
 
-pub spec fn has_strong(places: [Size], upper: Line, lower: Line, end: Size) -> Bool {
+pub spec fn has_strong(places: [Size], upper: FaintLine, lower: FaintLine, end: Size) -> Bool {
   every at in 0..end { not is_strong_square(upper, lower, at) or places.has(at) }
 }
 
-pub proof fn a_sound_line_is_faint(line: Line, group: Group, member: Member) {
+pub proof fn a_sound_line_is_faint(line: FaintLine, group: Group, member: Member) {
   require line.is_sound(group), group.has(member)
   claim line.is_faint_for(member)
 
@@ -292,7 +305,7 @@ pub proof fn a_sound_line_is_faint(line: Line, group: Group, member: Member) {
   }
 }
 
-pub proof fn a_level_is_proper(line: Line, group: Group, member: Member, at: Int, c: Channel) {
+pub proof fn a_level_is_proper(line: FaintLine, group: Group, member: Member, at: Int, c: Channel) {
   require group.has(member)
   claim 0
     <= line.level(group, member, at, c)

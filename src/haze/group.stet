@@ -24,7 +24,7 @@ pub const shade_scale = (1 << 15) / full_brightness
 
 // Shades go in the upper half of the lanes.
 pub const shade_lanes = lane_count / 2
-pub type Shades = [u16; shade_lanes]
+pub type ShadeLanes = [u16; shade_lanes]
 
 // A group's views need the same slices, in the same order.
 pub fn can_join(views: [View], view: View) -> Bool {
@@ -60,7 +60,7 @@ pub type Group {
   pub readonly visible: Range,
   pub readonly numbers: List<u16>,                // By density.
   pub readonly paints: List<Lanes>,               // By material.
-  pub readonly shades: List<Shades>,              // By facing.
+  pub readonly shades: List<ShadeLanes>,          // By facing.
   pub readonly strong: Range,                     // Densities that may be too opaque for the lanes.
   pub readonly strong_paints: List<List<Paint>>,  // By slant, and then by material.
 }
@@ -116,7 +116,7 @@ spec fn are_packed(paints: [Lanes], by_slant: [List<Paint>]) -> Bool {
 }
 
 // The last `count` lanes each have a brightness, and the rest have nothing.
-spec fn are_scaled(shades: [Shades], count: Int) -> Bool {
+spec fn are_scaled(shades: [ShadeLanes], count: Int) -> Bool {
   every facing in 0..shades.size {
     every lane in 0..shade_lanes {
       shades[facing][lane] % shade_scale == 0
@@ -202,10 +202,10 @@ fn lanes_of(by_slant: [List<Paint>]) -> List<Lanes> {
   paints
 }
 
-fn shades_of(views: [View]) -> List<Shades> {
+fn shades_of(views: [View]) -> List<ShadeLanes> {
   claim result.size == table_size and are_scaled(result, views.size)
 
-  var shades = List<Shades>.filled(table_size, [0; shade_lanes])
+  var shades = List<ShadeLanes>.filled(table_size, [0; shade_lanes])
   for n, view in views {
     for facing, brightness in light.brightnesses(view) {
       shades[facing][shade_lanes - 1 - n] = u16(brightness * shade_scale)

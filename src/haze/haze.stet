@@ -6,7 +6,7 @@ part haze_terms
 import masks
 import parallel
 import ../blend { Pixel, opacity }
-import ./faint { Line }
+import ./faint { FaintLine }
 import ./group { Group, Lanes, Member, max_faint }
 import ../picture { Patch }
 import ../mixing
@@ -57,7 +57,12 @@ fn blend_part(volume: Volume, group: Group, part: Int, count: Int, finish: fn(In
     images.push(Rows(width, from, to, band_rows + last[n] - first[n]))
   }
 
-  var scratch = Scratch { upper: Line(length), lower: Line(length), zeros: volume.zeros() }
+  var scratch = Scratch {
+    upper: FaintLine(length),
+    lower: FaintLine(length),
+    zeros: volume.zeros(),
+  }
+
   for band in top..bottom by band_rows {
     invariant is_in_order(scratch, images, group)
 
@@ -96,8 +101,8 @@ fn lags_of(group: Group) -> List<List<Int>> {
 }
 
 type Scratch {
-  upper: Line,
-  lower: Line,
+  upper: FaintLine,
+  lower: FaintLine,
   zeros: List<u8>,
   wanted: List<(Int, Int)> = [],       // The range of lines that each view blends.
   stretches: List<(Size, Size)> = [],  // The ranges of segments that are visible in either line.
@@ -440,7 +445,7 @@ inline fn add_lit(words: Words, paint: Words, lights: Words) -> Words {
 // The lanes of a line that one view needs.
 data Paints { red: [u16], green: [u16], blue: [u16], opacities: [u16], shades: [u16] }
 
-inline fn Paints.new(line: Line, member: Member, first: Size, size: Size) -> Paints {
+inline fn Paints.new(line: FaintLine, member: Member, first: Size, size: Size) -> Paints {
   proved require first + size <= line.size()
   claim result.are_of(line, member, first, size)
 

@@ -62,14 +62,14 @@ spec fn Paints.level(self, at: Int, c: Channel) -> Int {
   if c == opacity { level } else { level * (@shades.get(at) else 0) / (1 << 16) }
 }
 
-spec fn Paints.are_of(self, line: Line, member: Member, first: Int, size: Int) -> Bool {
+spec fn Paints.are_of(self, line: FaintLine, member: Member, first: Int, size: Int) -> Bool {
   every i in 0..size {
     every c in 0..4 { @level(i, c) == line.faint_level(member, first + i, c) }
   }
 }
 
 // A sample's level in the lanes, if those before `first` are left out.
-spec fn level_from(line: Line, member: Member, first: Int, at: Int, c: Channel) -> Int {
+spec fn level_from(line: FaintLine, member: Member, first: Int, at: Int, c: Channel) -> Int {
   if at < first { 0 } else { line.faint_level(member, at, c) }
 }
 

@@ -82,14 +82,14 @@ pub fn EncodedScan.prepare_for(edit self, axis: Axis) {
 }
 
 // A line's runs, and the samples that they refer to.
-pub data Line { runs: [Run], samples: [Sample] }
+pub data RunLine { runs: [Run], samples: [Sample] }
 
 // Returns a line of a slice across the axis. A line outside the slice is empty.
-pub inline fn EncodedScan.line(self, axis: Axis, slice: Int, number: Int) -> Line {
+pub inline fn EncodedScan.line(self, axis: Axis, slice: Int, number: Int) -> RunLine {
   require @is_ready_for(axis)
 
-  if not (0 <= number < @extent[axis.stacked]) { return Line { runs: [], samples: [] } }
+  if not (0 <= number < @extent[axis.stacked]) { return RunLine { runs: [], samples: [] } }
   (z, in_sheet) = if axis == :z { (slice, number) } else { (number, slice) }
   sheet = @sheets[z]
-  Line { runs: sheet.line(in_sheet), samples: sheet.samples }
+  RunLine { runs: sheet.line(in_sheet), samples: sheet.samples }
 }

@@ -28,7 +28,7 @@ test "a slice across any axis has the visible samples that lie there" (
   }
 }
 
-fn places_in(line: Line, key: Legend) -> List<(Int, Material, u16)> {
+fn places_in(line: RunLine, key: Legend) -> List<(Int, Material, u16)> {
   line.runs.flat_map(run => {
     List.filled_by(run.end - run.start, i => {
       sample = line.samples[run.first + i]

@@ -2,15 +2,15 @@
 // empty lines without looking at them. All the views across that axis share it.
 part layer_terms
 
-import ./encoded { EncodedScan, Line }
+import ./encoded { EncodedScan, RunLine }
 import ../light
 import ./sheet { Run, Sample }
 import ../view { Axis }
 
 // A sample, and the one in the line above it. Two pairs in a row make the square that a pixel
 // mixes.
-pub type Pair = [Sample; 2]
-const gap: Pair = [Sample { material: 0, facing: light.absent }; 2]
+pub type SamplePair = [Sample; 2]
+const gap: SamplePair = [Sample { material: 0, facing: light.absent }; 2]
 
 pub const max_span = 16
 
@@ -25,7 +25,7 @@ pub type Layer {
   pub readonly right: Size = 0,
   line_starts: List<Size> = [],
   spans: List<Span> = [],
-  pub readonly pairs: List<Pair> = [],
+  pub readonly pairs: List<SamplePair> = [],
 }
 
 pub fn Layer.is_empty(self) -> Bool { @spans.is_empty() }
@@ -54,7 +54,7 @@ pub fn all_across(scan: EncodedScan, axis: Axis) -> List<Layer> {
   var layers = List.filled(scan.extent[axis.index], Layer { left: scan.extent[axis.along] })
   layers.parallel_chunks(batch_size, (first, edit batch) => {
     // One list grows, and each layer gets a copy of just the right size.
-    var pairs = List<Pair>()
+    var pairs = List<SamplePair>()
     for n, edit layer in batch {
       pairs.clear()
       pairs.push(gap)
@@ -78,11 +78,11 @@ pub fn all_across(scan: EncodedScan, axis: Axis) -> List<Layer> {
 fn Layer.add_line(
   edit self,
   number: Size,
-  take upper: Line,
-  take lower: Line,
-  edit pairs: List<Pair>,
+  take upper: RunLine,
+  take lower: RunLine,
+  edit pairs: List<SamplePair>,
 ) {
-  spec lines = Lines { upper: old upper, lower: old lower }
+  spec lines = RunLines { upper: old upper, lower: old lower }
   spec is_valid =
     are_apart(old upper.runs) and are_apart(old lower.runs) and (old pairs).last() == gap
 
@@ -190,7 +190,7 @@ inline fn first_stretch(upper: [Run], lower: [Run]) -> (Size, Size) {
 
 // Takes the runs that lie in the pairs off the line, and puts their samples in one side of each
 // pair.
-inline fn move_runs(edit line: Line, side: Int, start: Size, edit pairs: [Pair]) {
+inline fn move_runs(edit line: RunLine, side: Int, start: Size, edit pairs: [SamplePair]) {
   proved require 0 <= side < 2
   spec is_valid = are_apart(old line.runs)
     and starts_with(old line.runs, start, start + pairs.size - 1)

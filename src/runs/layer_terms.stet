@@ -16,7 +16,7 @@ spec fn sample_in(runs: [Run], samples: [Sample], x: Int) -> Sample {
   samples.get(first.first + x - first.start) else gap[0]
 }
 
-spec fn sample_at(line: Line, x: Int) -> Sample { sample_in(line.runs, line.samples, x) }
+spec fn sample_at(line: RunLine, x: Int) -> Sample { sample_in(line.runs, line.samples, x) }
 
 // No run is before `start`, and none has sample `end`, or starts there.
 spec fn starts_with(runs: [Run], start: Int, end: Int) -> Bool {
@@ -24,34 +24,36 @@ spec fn starts_with(runs: [Run], start: Int, end: Int) -> Bool {
 }
 
 // It's what a whole line has from `from` on, and the sample before that is transparent.
-spec fn is_rest_of(rest: Line, whole: Line, from: Int) -> Bool {
+spec fn is_rest_of(rest: RunLine, whole: RunLine, from: Int) -> Bool {
   are_apart(rest.runs)
     and (every run in rest.runs { run.start >= from })
     and every x: Int { x < from - 1 or sample_at(rest, x) == sample_at(whole, x) }
 }
 
-spec data Lines { upper: Line, lower: Line }
+spec data RunLines { upper: RunLine, lower: RunLine }
 
-spec fn Lines.pair_at(self, x: Int) -> Pair { [sample_at(@upper, x), sample_at(@lower, x)] }
+spec fn RunLines.pair_at(self, x: Int) -> SamplePair {
+  [sample_at(@upper, x), sample_at(@lower, x)]
+}
 
 // How many of the spans have the square that ends at sample x.
 spec fn times_in(spans: [Span], x: Int) -> Int {
   spans.count(span => has_bit(span.bits, x - span.start))
 }
 
-spec fn Lines.is_placed_once(self, x: Int, spans: [Span]) -> Bool {
+spec fn RunLines.is_placed_once(self, x: Int, spans: [Span]) -> Bool {
   times_in(spans, x) == 1
     or (times_in(spans, x) == 0 and @pair_at(x - 1) == gap and @pair_at(x) == gap)
 }
 
 // Each new span's squares have the lines' own samples, and the old spans and pairs are unchanged.
-spec fn Lines.are_added(
+spec fn RunLines.are_added(
   self,
   number: Int,
   spans: [Span],
   old_spans: [Span],
-  pairs: [Pair],
-  old_pairs: [Pair],
+  pairs: [SamplePair],
+  old_pairs: [SamplePair],
 ) -> Bool {
   old_spans.is_prefix_of(spans)
     and old_pairs.is_prefix_of(pairs)

@@ -8,7 +8,7 @@ part runs_terms
 
 import masks
 import ../blend { Pixel, opacity }
-import ./layer { Layer, Pair, Span, max_span }
+import ./layer { Layer, SamplePair, Span, max_span }
 import ../palette { Palette }
 import ../picture { Patch, Rgb }
 import ../mixing
@@ -27,7 +27,7 @@ pub fn sheared_image(layers: [Layer], view: View, palette: Palette) -> Patch {
   if patch.pixels.is_empty() { return patch }
   (left, top, width) = (patch.left, patch.top, patch.width)
   patch.pixels.parallel_chunks(width * band_rows, (start, edit colors) => {
-    var band = Band(colors.size)
+    var band = RowBand(colors.size)
     for rank, placement in front_to_back {
       if front_to_back.get(rank + 2) is some(later) {
         line = top + start / width - later.stacked.whole
@@ -60,7 +60,7 @@ fn black_patch(layers: [Layer], placements: [Placement]) -> Patch {
 
 // Rows of the sheared image. A slice's squares are listed first and blended afterward, so that
 // neither loop has a branch that's hard to predict.
-type Band {
+type RowBand {
   pixels: List<Pixel>,
   is_opaque: List<Bool>,
   sources: List<Int>,  // Each listed square's first pair.
@@ -69,8 +69,8 @@ type Band {
   // A pixel is only skipped if it really is opaque.
   claim are_opaque(@is_opaque, @pixels)
 
-fn Band.new(size: Size) -> Band {
-  Band {
+fn RowBand.new(size: Size) -> RowBand {
+  RowBand {
     pixels: List.filled(size, blend.empty),
     is_opaque: List.filled(size + max_span, false),
     sources: [],
@@ -78,10 +78,10 @@ fn Band.new(size: Size) -> Band {
   }
 }
 
-inline fn Band.blend_spans(
+inline fn RowBand.blend_spans(
   edit self,
   spans: [Span],
-  pairs: [Pair],
+  pairs: [SamplePair],
   width: Size,
   origin: Int,
   placement: Placement,
@@ -115,10 +115,10 @@ const set_bits: List<[u8; 8]> = List.filled_by(256, byte => {
 })
 
 // Lists the squares whose pixels aren't opaque yet, and returns how many there are.
-simd fn Band.list_squares(
+simd fn RowBand.list_squares(
   edit self,
   spans: [Span],
-  pairs: [Pair],
+  pairs: [SamplePair],
   width: Size,
   origin: Int,
 ) -> Size {
@@ -184,10 +184,10 @@ inline fn add_to_each(places: [u8; 8], offset: Size, edit out: [Int]) {
   out.copy_from(sums)
 }
 
-simd fn Band.blend_squares(
+simd fn RowBand.blend_squares(
   edit self,
   count: Size,
-  pairs: [Pair],
+  pairs: [SamplePair],
   placement: Placement,
   palette: Palette,
 ) {

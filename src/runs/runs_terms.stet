@@ -9,7 +9,7 @@ spec fn are_opaque(flags: [Bool], pixels: [Pixel]) -> Bool {
 
 spec fn level_of(
   first: Int,
-  pairs: [Pair],
+  pairs: [SamplePair],
   placement: Placement,
   palette: Palette,
   c: Channel,
@@ -32,7 +32,7 @@ spec fn tone_of(pixel: Pixel, c: Channel) -> Tone {
 spec fn blended(
   pixel: Pixel,
   squares: [Int],
-  pairs: [Pair],
+  pairs: [SamplePair],
   placement: Placement,
   palette: Palette,
   c: Channel,
@@ -50,7 +50,7 @@ spec fn has_squares(
   pixel: Pixel,
   before: Pixel,
   squares: [Int],
-  pairs: [Pair],
+  pairs: [SamplePair],
   placement: Placement,
   palette: Palette,
 ) -> Bool {

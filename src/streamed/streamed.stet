@@ -165,8 +165,8 @@ type Channels = [Levels; 4]
 const nothing: Channels = [[0; lanes]; 4]
 
 // The same, once each sample is mixed with the one on its left.
-type Pairs = [[mixing.Pair; lanes]; 4]
-const no_pairs: Pairs = [[0; lanes]; 4]
+type MixedPairs = [[mixing.MixedPair; lanes]; 4]
+const no_pairs: MixedPairs = [[0; lanes]; 4]
 
 // A line as it's being looked up, which is done in several short loops because that's much faster
 // than one long one. Each list has room for a last segment to overhang.
@@ -174,9 +174,9 @@ type Scratch {
   densities: List<u16>,
   facings: List<u16>,
   shades: List<Shade>,
-  spills: List<Bool>,     // Whether each segment of the line above has any paint.
-  is_needed: List<Bool>,  // Whether each segment of pixels gets any paint.
-  upper: List<Pairs>,     // The line above, already mixed sideways.
+  spills: List<Bool>,       // Whether each segment of the line above has any paint.
+  is_needed: List<Bool>,    // Whether each segment of pixels gets any paint.
+  upper: List<MixedPairs>,  // The line above, already mixed sideways.
 }
   claim @densities.size == segment_size * @is_needed.size and @spills.size == @is_needed.size
   claim @facings.size == @densities.size and @shades.size == @densities.size
@@ -570,7 +570,12 @@ simd fn blend_stretch(
 }
 
 // Mixes a vector with the one on its left and the one above, and then takes their places.
-inline fn mix(edit paint: Channels, edit left: Channels, edit upper: Pairs, placement: Placement) {
+inline fn mix(
+  edit paint: Channels,
+  edit left: Channels,
+  edit upper: MixedPairs,
+  placement: Placement,
+) {
   claim left == old paint
   claim every c in 0..4 {
     every k in 0..lanes {

@@ -47,13 +47,13 @@ spec fn Scratch.square(
   model.square(placement, pair_in(@upper, x, c), @pair(paints, from, length, placement, x, c))
 }
 
-spec fn pair_in(upper: [Pairs], x: Int, c: Channel) -> Int {
+spec fn pair_in(upper: [MixedPairs], x: Int, c: Channel) -> Int {
   if 0 <= x < upper.size * lanes { upper[x / lanes][c][x % lanes] } else { 0 }
 }
 
 // The vectors in `start..end` are kept for the next line, if it needs them.
 spec fn has_upper(
-  upper: [Pairs],
+  upper: [MixedPairs],
   was: Scratch,
   paints: [Paint],
   length: Int,
@@ -164,8 +164,8 @@ spec fn Target.is_hidden(self, band: [u32], x: Int) -> Bool {
 
 // The first `count` pairs are this line's, wherever they could be seen, and the rest are as before.
 spec fn has_pairs(
-  upper: [Pairs],
-  before: [Pairs],
+  upper: [MixedPairs],
+  before: [MixedPairs],
   band: [u32],
   target: Target,
   source: Source,
