@@ -8,7 +8,7 @@ import ./haze/group { Group }
 import ./haze/volume { Volume }
 import ./stack { Scan }
 import ./runs/runs
-import ./palette { Palette }
+import ./runs/palette { Palette }
 import ./picture { Patch }
 import ./png { Frame }
 import ./view { Axis, Canvas, Extent, Tilt, Turn, View }

@@ -6,7 +6,7 @@ import ../blend { Paint, opacity }
 import ../legend { Legend }
 import ../light { full_brightness }
 import ../model
-import ../palette
+import ../painting
 import ../raw { Range }
 import ../view { Axis, Placement, View }
 import ./volume
@@ -131,7 +131,7 @@ pub fn Group.new(views: [View], legend: Legend, is_lit: Bool) -> Group {
   claim result.members.size == views.size
   claim every n, view in views {
     every density, number in legend.numbers {
-      palette.is_paint_of(
+      painting.is_paint_of(
         legend.materials[number],
         view.ray_step(),
         result.paint(result.members[n].slant, density),
@@ -156,7 +156,7 @@ pub fn Group.new(views: [View], legend: Legend, is_lit: Bool) -> Group {
     density => legend.numbers.get(density) else u16(legend.materials.size),
   )
 
-  strong_paints = steps.map(step => palette.paints_of(legend.materials, step))
+  strong_paints = steps.map(step => painting.paints_of(legend.materials, step))
   is_strong = List.filled_by(legend.materials.size, number => {
     strong_paints.any(paints => paints[number][opacity] > max_faint)
   })

@@ -9,7 +9,7 @@ part runs_terms
 import masks
 import ../blend { Pixel, opacity }
 import ./layer { Layer, SamplePair, Span, max_span }
-import ../palette { Palette }
+import ./palette { Palette }
 import ../picture { Patch, Rgb }
 import ../mixing
 import ../model { Channel, Tone }

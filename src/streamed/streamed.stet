@@ -12,7 +12,7 @@ import ../legend { Legend }
 import ../light { Neighbors, Surroundings, full_brightness }
 import ../mixing
 import ../model { Channel }
-import ../palette
+import ../painting
 import ../pgm { Slice }
 import ../picture { Patch, Rgb }
 import ../raw { Range, segment_size, lanes }
@@ -97,10 +97,10 @@ type Tables { paints: List<Paint>, shades: List<Shade>, visible: Range }
 
 fn Tables.new(legend: Legend, view: View) -> Tables {
   claim every density, number in legend.numbers {
-    palette.is_paint_of(legend.materials[number], view.ray_step(), result.paints[density])
+    painting.is_paint_of(legend.materials[number], view.ray_step(), result.paints[density])
   }
 
-  by_material = palette.paints_of(legend.materials, view.ray_step())
+  by_material = painting.paints_of(legend.materials, view.ray_step())
   var paints = List.filled(table_size, blend.clear), shades = List<Shade>.filled(table_size, 0)
   for density, number in legend.numbers { paints[density] = by_material[number] }
   for facing, brightness in light.brightnesses(view) { shades[facing] = u16(brightness) }
