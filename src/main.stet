@@ -72,7 +72,7 @@ fn run(command: Command) {
   }
 }
 
-fn main() -> u8 {
+pub fn main() -> u8 {
   command = cli.read<Command>("fossil") catch e { return cli.report(e) }
   run(command) catch failure { return failure.report() }
   0

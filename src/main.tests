@@ -2,9 +2,13 @@
 import big { Nat }
 import file_details
 import sim
-import system
 import server/scenarios { CommandResult, read_file, read_file_bytes, run_command, write_file }
 import ./cover/lengths { Spacing }
+import ./commands/harness {
+  all_files, lookup, make_link, map_names, names_in, on_machine, refusal, report_of, row_of,
+  run_cover, run_harmlessly, success_with, with_block, with_tool,
+}
+import ./commands/messages
 import ./plain
 import ./png
 import ./cover/relief { Face }
@@ -12,40 +16,6 @@ import ./cover/plain_cover { Find }
 import ./view { View }
 import ./blend { Color }
 import ./fixtures { Grid, Picture }
-
-// The densities are letters: a is rock, h is half-clear red, and x is solid blue.
-const lookup = "97 0\n104 0.5 200 0 0\n120 1 0 0 100\n"
-
-fn with_tool(scene: fn()) {
-  files: [(Str, [u8])] = [
-    ("table", lookup.bytes),
-    ("scan/s9.pgm", "P5 3 1 255 ahx".bytes),
-    ("scan/s10.pgm", "P5 3 1 255 axh".bytes),
-    ("scan/notes.txt", "Found in the east trench".bytes),
-  ]
-
-  scenarios.run(main, autostart: false, files: files, scene)
-}
-
-fn row_of(pixels: List<Color>) -> List<u8> {
-  png.still(fixtures.frame_of(Picture { width: pixels.size, height: 1, pixels }))
-}
-
-fn refusal(exit_code: u8, message: Str) -> CommandResult {
-  CommandResult { exit_code, stderr: "fossil: {message}\n" }
-}
-
-fn on_machine<T>(work: fn() -> T) -> T { scenarios.main_host().run_function(work) }
-
-fn make_link(target: Str, at: Str) {
-  on_machine(() => file_details.make_symlink(system.any_path(target), system.any_path(at)))
-}
-
-fn names_in(folder: Path) -> List<Text> { on_machine(() => io.list_names(folder)) }
-
-fn all_files() -> List<(Text, io.Stat)> {
-  on_machine(() => io.walk(".", _ => true)).map(entry => (entry.name, entry.stat))
-}
 
 test "draws a block from the front, the back and the side" with scenarios {
   with_tool(() => {
@@ -61,21 +31,19 @@ test "draws a block from the front, the back and the side" with scenarios {
 test "says so if the table hides everything" with scenarios {
   with_tool(() => {
     write_file("table", "1000 0\n2000 1\n")
-    expect run_command("draw scan table -o a.png")
-      == refusal(0, "the table hides every sample. This scan's densities are from 97 to 120")
+    expect run_command("draw scan table -o a.png") == success_with(messages.all_hidden(97, 120))
   })
 }
 
 test "that warning gives any scan's lowest and highest densities" (is_lit: Bool) with scenarios {
   grid = fixtures.any_grid()
   densities = grid.densities.sorted()
-  range = "from {densities[0]} to {densities[densities.size - 1]}"
+  warning = messages.all_hidden(densities[0], densities[densities.size - 1])
   with_tool(() => {
     write_file("table", "0 0\n")
     for z, file in grid.files() { write_file("any/{z}.pgm", file) }
     flag = if is_lit { "--light" } else { "" }
-    expect run_command("draw any table -o a.png {flag}")
-      == refusal(0, "the table hides every sample. This scan's densities are {range}")
+    expect run_command("draw any table -o a.png {flag}") == success_with(warning)
   })
 }
 
@@ -83,7 +51,7 @@ test "a damaged scan or table is refused, and nothing is drawn" with scenarios {
   with_tool(() => {
     command = "draw scan table -o a.png"
     write_file("scan/s10.pgm", "P5 3 1 255 ax")
-    expect run_command(command) == refusal(1, "s10.pgm: it ends before its last sample")
+    expect run_command(command) == refusal(1, "s10.pgm: {messages.cut_short}")
     for unlike in ["P5 1 3 255 axh", "P5 3 1 254 axh"] {
       write_file("scan/s10.pgm", unlike)
       expect run_command(command)
@@ -91,8 +59,7 @@ test "a damaged scan or table is refused, and nothing is drawn" with scenarios {
     }
 
     write_file("empty/notes.txt", "")
-    expect run_command("draw empty table -o a.png")
-      == refusal(1, "the scan's folder has no .pgm files")
+    expect run_command("draw empty table -o a.png") == refusal(1, messages.no_slices)
     expect run_command("draw lost table -o a.png") == refusal(1, "lost: no such file or folder")
     expect run_command("draw scan lost -o a.png") == refusal(1, "lost: no such file or folder")
     write_file("table", "0 0\n5 2\n")
@@ -105,10 +72,8 @@ test "a damaged scan or table is refused, and nothing is drawn" with scenarios {
 test "warns if a slice is missing from the middle of the stack" with scenarios {
   with_tool(() => {
     write_file("scan/s12.pgm", "P5 3 1 255 aaa")
-    expect run_command("draw scan table -o a.png") == refusal(
-      0,
-      "s9.pgm, s10.pgm and s12.pgm aren't evenly numbered, so a slice may be missing or misplaced",
-    )
+    expect run_command("draw scan table -o a.png")
+      == success_with(messages.uneven_warning(["s9.pgm", "s10.pgm", "s12.pgm"]))
 
     expect read_file_bytes("a.png") == row_of([[0, 0, 0], [100, 0, 50], [0, 0, 100]])
   })
@@ -117,8 +82,7 @@ test "warns if a slice is missing from the middle of the stack" with scenarios {
 test "a scan in another format is refused" with scenarios {
   with_tool(() => {
     write_file("tiff/s1.tif", "II*")
-    expect run_command("draw tiff table -o a.png")
-      == refusal(1, "the scan's folder has no .pgm files")
+    expect run_command("draw tiff table -o a.png") == refusal(1, messages.no_slices)
   })
 }
 
@@ -162,17 +126,16 @@ test "the first bad slice is named, whichever way the scan is read" with scenari
     }
 
     expect run_command("draw long table -o a.png --turn 180")
-      == refusal(1, "3.pgm: it ends before its last sample")
+      == refusal(1, "3.pgm: {messages.cut_short}")
   })
 }
-
-const is_link_out = "it's a link out of the folder, so copy the slices or use hard links"
 
 test "a folder of links to another scan's slices is refused in one line" with scenarios {
   with_tool(() => {
     write_file("links/notes.txt", "")
     for name in ["s9.pgm", "s10.pgm"] { make_link("../scan/{name}", "links/{name}") }
-    expect run_command("draw links table -o a.png") == refusal(1, "s9.pgm: {is_link_out}")
+    expect run_command("draw links table -o a.png")
+      == refusal(1, "s9.pgm: it's a link out of the folder, so copy the slices or use hard links")
     expect read_file_bytes("a.png") is none
   })
 }
@@ -188,7 +151,7 @@ test "a large hazy scan with a damaged slice is refused too, and nothing is draw
       )
     }
 
-    refused = refusal(1, "3.pgm: it ends before its last sample")
+    refused = refusal(1, "3.pgm: {messages.cut_short}")
     expect run_command("draw long table -o a.png --turn 180") == refused
     expect run_command("turntable long table -o spin") == refused
     expect read_file_bytes("a.png") is none and read_file_bytes("spin/frame-000.png") is none
@@ -211,8 +174,7 @@ test "a hazy 16-bit turntable is drawn with a table that fades over every densit
 test "a picture never replaces an input" with scenarios {
   with_tool(() => {
     for out in ["table", "./table", "scan/s9.pgm", "scan/s11.pgm"] {
-      expect run_command("draw scan table -o {out}")
-        == refusal(2, "--out can't be the table, or be in the scan's folder")
+      expect run_command("draw scan table -o {out}") == refusal(2, messages.out_is_input)
     }
 
     expect read_file("table") == lookup and read_file("scan/s9.pgm") == "P5 3 1 255 ahx"
@@ -251,17 +213,14 @@ test "a turntable isn't mixed up with an earlier one, or with its inputs" with s
     expect run_command("turntable scan table -o spin -n 0").exit_code == 2
     expect run_command("turntable scan table -o spin -n 9000000000000000000").exit_code == 2
 
-    is_input = refusal(2, "--out can't be the table, or be in the scan's folder")
+    is_input = refusal(2, messages.out_is_input)
     expect run_command("turntable scan table -o scan/spin") == is_input
     write_file("spin/turntable.png", lookup)
     expect run_command("turntable scan spin/turntable.png -o spin")
-      == refusal(2, "spin/turntable.png: {is_table}")
+      == refusal(2, "spin/turntable.png: {messages.is_table}")
     expect read_file("spin/turntable.png") == lookup
   })
 }
-
-const is_link = "it's a symbolic link, so remove it or choose another --out"
-const is_table = "it's the table, so move it or choose another --out"
 
 test "a turntable that would replace its table saves nothing" with scenarios {
   (name, count) = each(("frame-002.png", 4), ("turntable.png", 2))
@@ -269,7 +228,7 @@ test "a turntable that would replace its table saves nothing" with scenarios {
     write_file("spin/{name}", "0 1\n")
     refused = run_command("turntable scan spin/{name} -n {count} -o spin")
     expect names_in("spin") == [name] and read_file("spin/{name}") == "0 1\n"
-    expect refused == refusal(2, "spin/{name}: {is_table}")
+    expect refused == refusal(2, "spin/{name}: {messages.is_table}")
 
     // With another table, it's just an old picture.
     expect run_command("turntable scan table -n 3 -o spin") == CommandResult {}
@@ -284,7 +243,7 @@ test "a turntable that would write to a link saves nothing" with scenarios {
     refused = run_command("turntable scan table -n 4 -o spin")
     expect names_in("spin") == ["frame-000.png", "frame-002.png"]
     expect read_file("spin/frame-000.png") == "old"
-    expect refused == refusal(2, "spin/frame-002.png: {is_link}")
+    expect refused == refusal(2, "spin/frame-002.png: {messages.is_link}")
   })
 }
 
@@ -318,11 +277,11 @@ test "a turntable saves all of its files, or else none and names the first that'
         :symbolic_link => {
           outside = sim.one_of(["../gone", "/gone", "../table", "../scan", "../scan/s11.pgm"])
           make_link(sim.one_of([outside, sim.one_of(names), "notes.txt", "gone", "."]), path)
-          faults.push("{path}: {is_link}")
+          faults.push("{path}: {messages.is_link}")
         }
         :the_table => {
           on_machine(() => file_details.make_hard_link("table", "spin/{name}"))
-          faults.push("{path}: {is_table}")
+          faults.push("{path}: {messages.is_table}")
         }
       }
     }
@@ -376,41 +335,12 @@ test "a stack of several batches is read in order, with or without light" with s
   })
 }
 
-// In these blocks . is air, R and a are rock, and b and x are bone.
-fn with_block(header: Str, slices: [Str], scene: fn()) {
-  with_tool(() => {
-    write_file("table", "97 0\n120 1\n")
-    for z, body in slices { write_file("block/s{z + 1}.pgm", "P5 {header} 255 {body}") }
-    scene()
-  })
-}
-
-fn run_cover(options: Str) -> CommandResult { run_command("cover block table -o maps {options}") }
-
-fn report_of(warnings: [Text], lines: [Str]) -> CommandResult {
-  stderr = warnings.map(warning => "fossil: {warning}\n").join("")
-  CommandResult { stdout: lines.join("\n") + "\n", stderr }
-}
-
-const every_face = "front, right, back, left, top, bottom"
-
-fn at_edge(faces: Str) -> Text {
-  "the block reaches the scan's edge: {faces}. "
-    + "Check that --rock is above the air's noise, that --bed covers the bed and that the scan is whole"
-}
-
-fn in_pieces(directions: Str) -> Text {
-  "the block is in pieces: {directions}. "
-    + "Check for crumbs, packing, a bed or blank slices, which can make a trim run through bone"
-}
-
-fn all_hidden(low: u16, high: u16) -> Text {
-  "the table hides every sample. This scan's densities are from {low} to {high}"
-}
-
 test "cover counts a hollow, and its lengths are exact" with scenarios {
   with_block("1 1", [".", "R", ".", "R", "b", "R"], () => {
-    warnings = [at_edge("right, back, left, top, bottom"), in_pieces("front to back")]
+    warnings = [
+      messages.at_edge("right, back, left, top, bottom"),
+      messages.in_pieces("front to back"),
+    ]
     expect run_cover("--rock 82 --spacing 0.7") == report_of(warnings, [
       "block 0.70 x 0.70 x 3.50 mm",
       "front cover 2.10 across 0.35 down 0.35 trim 2.10",
@@ -433,7 +363,7 @@ test "cover measures a ragged block with thick slices" with scenarios {
   ]
 
   with_block("5 4", slices, () => {
-    warnings = [at_edge("front, right, back, bottom")]
+    warnings = [messages.at_edge("front, right, back, bottom")]
     expect run_cover("--rock 60 --spacing 0.333,1.25 --band 0.5") == report_of(warnings, [
       "block 1.33 x 0.99 x 6.25 mm",
       "front cover 1.25 across 0.83 down 0.49 trim 1.25",
@@ -446,15 +376,11 @@ test "cover measures a ragged block with thick slices" with scenarios {
   })
 }
 
-const map_names: List<Text> = [
-  "back.png", "bottom.png", "front.png", "left.png", "right.png", "top.png",
-]
-
 test "a block with no bone still gets its maps, and frames beside them don't matter"
     with scenarios {
   with_block("2 2", [".R.a", ".R.."], () => {
     write_file("maps/frame-000.png", "old")
-    warnings = [at_edge("front, right, back, top, bottom"), all_hidden(46, 97)]
+    warnings = [messages.at_edge("front, right, back, top, bottom"), messages.all_hidden(46, 97)]
     expect run_cover("--rock 60 --spacing 2,3")
       == report_of(warnings, ["block 2.00 x 4.00 x 6.00 mm", "no bone"])
     (black, gray): (Color, Color) = ([0, 0, 0], [90, 90, 90])
@@ -475,35 +401,20 @@ test "a band is 5 mm unless it's given, and colors go by the exact cover" with s
   })
 }
 
-// Returns how the run ended, once it's known to have changed nothing.
-fn run_harmlessly(command: Str) -> CommandResult {
-  before = all_files()
-  outcome = run_command(command)
-  expect all_files() == before
-  outcome
-}
-
 test "cover refuses a scan that's all air" with scenarios {
   with_block("2 1", [".R", "R."], () => {
     expect run_harmlessly("cover block table --rock 83 --spacing 1 -o maps")
-      == refusal(1, "the scan is all air: it has no bone, and nothing as dense as --rock")
+      == refusal(1, messages.all_air)
   })
 }
 
 test "cover refuses a scan that has lost a slice" with scenarios {
   with_block("1 1", ["R", "x"], () => {
     write_file("block/s4.pgm", "P5 1 1 255 R")
-    expect run_harmlessly("cover block table --rock 60 --spacing 1 -o maps") == refusal(
-      1,
-      "s1.pgm, s2.pgm and s4.pgm aren't evenly numbered, and a lost slice would make the lengths wrong",
-    )
+    expect run_harmlessly("cover block table --rock 60 --spacing 1 -o maps")
+      == refusal(1, messages.uneven_refusal(["s1.pgm", "s2.pgm", "s4.pgm"]))
   })
 }
-
-const may_be_missing = "aren't evenly numbered, so a slice may be missing or misplaced"
-const would_be_wrong = "aren't evenly numbered, and a lost slice would make the lengths wrong"
-
-fn first_three(names: [Text]) -> Text { "{names[0]}, {names[1]} and {names[2]}" }
 
 // Returns the names of three slices, of which the last is bone.
 fn write_numbered(numbers: [Str]) -> List<Text> {
@@ -521,17 +432,16 @@ test "uneven numbers are noticed even if they're too long for an Int" with scena
       write_numbered(["30000000000000000001", "30000000000000000002", "30000000000000000004"])
     }
 
-    three = first_three(names)
     expect run_harmlessly("cover block table --rock 60 --spacing 1 -o maps")
-      == refusal(1, "{three} {would_be_wrong}")
-    expect run_command("draw block table -o a.png") == refusal(0, "{three} {may_be_missing}")
+      == refusal(1, messages.uneven_refusal(names))
+    expect run_command("draw block table -o a.png") == success_with(messages.uneven_warning(names))
   })
 }
 
 test "evenly numbered slices are measured, however long their step" with scenarios {
   with_block("1 1", [], () => {
     _ = write_numbered(["9".repeat(40), "2{"0".repeat(40)}", "3{"0".repeat(39)}1"])
-    warnings = [at_edge(every_face)]
+    warnings = [messages.at_edge(messages.every_face)]
     expect run_cover("--rock 60 --spacing 1") == report_of(warnings, [
       "block 1.00 x 1.00 x 3.00 mm",
       "front cover 2.00 across 0.50 down 0.50 trim 2.00",
@@ -569,11 +479,11 @@ test "slices are measured just if they're evenly numbered, with numbers of any l
     (drawn, measured) = (run_command(command), run_cover("--rock 60 --spacing 1"))
     if has_gap {
       uneven = names[max(after_gap - 2, 0)..]
-      expect measured == refusal(1, "{first_three(uneven)} {would_be_wrong}")
+      expect measured == refusal(1, messages.uneven_refusal(uneven))
 
       // A warning puts a long name in quotes.
       quoted = uneven.map(name => if name.size > 63 { "\"{name}\"" } else { name })
-      expect drawn == refusal(0, "{first_three(quoted)} {may_be_missing}")
+      expect drawn == success_with(messages.uneven_warning(quoted))
     } else {
       expect measured.exit_code == 0 and drawn == CommandResult {}
       expect measured.stdout.starts_with("block 1.00 x 1.00 x {count}.00 mm\n")
@@ -590,15 +500,14 @@ test "cover refuses a scan or a table just as draw does" with scenarios {
       expect refused.exit_code == 1 and refused == run_command("draw {inputs} -o a.png")
     }
 
-    expect run_cover("--rock 60 --spacing 1")
-      == refusal(1, "s2.pgm: it ends before its last sample")
+    expect run_cover("--rock 60 --spacing 1") == refusal(1, "s2.pgm: {messages.cut_short}")
   })
 }
 
 // In these blocks H is the scanner's bed, which is as dense as --rock.
 test "the bed is left out of the report, and is black on maps of the same size" with scenarios {
   with_block("3 5", [".R..x..R....HHH"], () => {
-    warnings = [at_edge("front, back, top, bottom")]
+    warnings = [messages.at_edge("front, back, top, bottom")]
     expect run_cover("--rock 60 --spacing 2 --bed 2") == report_of(warnings, [
       "block 2.00 x 6.00 x 2.00 mm",
       "front cover 0.00 across 1.00 down 3.00 trim 0.00",
@@ -620,7 +529,7 @@ test "the bed is left out of the report, and is black on maps of the same size" 
 
 test "without --bed, or with 0, the bed counts as block" with scenarios {
   with_block("3 5", [".R..x..R....HHH"], () => {
-    warnings = [at_edge(every_face), in_pieces("top to bottom")]
+    warnings = [messages.at_edge(messages.every_face), messages.in_pieces("top to bottom")]
     expect run_cover("--rock 60 --spacing 2 --bed 0") == report_of(warnings, [
       "block 6.00 x 10.00 x 2.00 mm",
       "front cover 0.00 across 3.00 down 3.00 trim 0.00",
@@ -643,7 +552,7 @@ test "a curved bed is left out from under a ragged block" with scenarios {
   ]
 
   with_block("4 6", slices, () => {
-    warnings = [at_edge(every_face)]
+    warnings = [messages.at_edge(messages.every_face)]
     expect run_cover("--rock 60 --spacing 0.7,1.25 --band 1 --bed 2") == report_of(warnings, [
       "block 2.80 x 2.80 x 3.75 mm",
       "front cover 1.25 across 1.75 down 1.05 trim 1.25",
@@ -658,7 +567,7 @@ test "a curved bed is left out from under a ragged block" with scenarios {
 
 test "rock that --bed reaches is left out too" with scenarios {
   with_block("2 6", ["RRRxRRRRRRHH", "RRRxRRRRRRHH"], () => {
-    warnings = [at_edge(every_face)]
+    warnings = [messages.at_edge(messages.every_face)]
     expect run_cover("--rock 60 --spacing 1 --bed 3") == report_of(warnings, [
       "block 2.00 x 3.00 x 2.00 mm",
       "front cover 0.00 across 1.50 down 1.50 trim 0.00",
@@ -688,10 +597,8 @@ test "a --bed that reaches bone is refused, however faint the bone is" with scen
 test "a scan with no block above its bed is all air" with scenarios {
   slice = each("....HH", "....Hx")
   with_block("2 3", [slice, slice], () => {
-    expect run_harmlessly("cover block table --rock 60 --spacing 1 --bed 1 -o maps") == refusal(
-      1,
-      "the scan is all air: it has no bone, and nothing as dense as --rock, above the bed",
-    )
+    expect run_harmlessly("cover block table --rock 60 --spacing 1 --bed 1 -o maps")
+      == refusal(1, "{messages.all_air}, above the bed")
   })
 }
 
@@ -706,13 +613,13 @@ test "a --bed as high as the slices is refused, and their height is given" with 
 test "a slice that's damaged is named, even in the bed or after bone there" with scenarios {
   with_block("1 2", ["Rx", "R"], () => {
     expect run_harmlessly("cover block table --rock 60 --spacing 1 --bed 1 -o maps")
-      == refusal(1, "s2.pgm: it ends before its last sample")
+      == refusal(1, "s2.pgm: {messages.cut_short}")
   })
 }
 
 test "cover warns of a block at the scan's edge, or right on its bed" with scenarios {
   with_block("3 4", [".........HHH", "....xR.R.HHH", ".........HHH"], () => {
-    warnings = [at_edge("right, bottom")]
+    warnings = [messages.at_edge("right, bottom")]
     expect run_cover("--rock 60 --spacing 1 --bed 1") == report_of(warnings, [
       "block 2.00 x 2.00 x 1.00 mm",
       "front cover 0.00 across 0.50 down 0.50 trim 0.00",
@@ -729,7 +636,7 @@ test "cover warns of a block that's in pieces" with scenarios {
   air = ".".repeat(15)
   slices: [Str] = [air, "....R..........", air, "..........R....", "..........x....", air]
   with_block("3 5", slices, () => {
-    warnings = [in_pieces("front to back, top to bottom")]
+    warnings = [messages.in_pieces("front to back, top to bottom")]
     expect run_cover("--rock 60 --spacing 1") == report_of(warnings, [
       "block 1.00 x 3.00 x 4.00 mm",
       "front cover 1.00 across 0.50 down 2.50 trim 3.00",
@@ -746,17 +653,17 @@ test "no bone comes with the scan's densities, bed included" with scenarios {
   with_block("3 4", [".........HHH", "....R....H#H", ".........HHz"], () => {
     write_file("table", "32000 0\n37000 1\n")
     expect run_cover("--rock 60 --spacing 1 --bed 1")
-      == report_of([all_hidden(35, 122)], ["block 1.00 x 1.00 x 1.00 mm", "no bone"])
+      == report_of([messages.all_hidden(35, 122)], ["block 1.00 x 1.00 x 1.00 mm", "no bone"])
   })
 }
 
 fn warnings_of(find: Find, report: Str) -> List<Text> {
   var warnings = List<Text>()
-  if find.faces_at_edge() != "" { warnings.push(at_edge(find.faces_at_edge())) }
-  if find.splits() != "" { warnings.push(in_pieces(find.splits())) }
+  if find.faces_at_edge() != "" { warnings.push(messages.at_edge(find.faces_at_edge())) }
+  if find.splits() != "" { warnings.push(messages.in_pieces(find.splits())) }
   if report.ends_with("no bone\n") {
     densities = find.grid.densities.sorted()
-    warnings.push(all_hidden(densities[0], densities[densities.size - 1]))
+    warnings.push(messages.all_hidden(densities[0], densities[densities.size - 1]))
   }
 
   warnings
@@ -819,12 +726,12 @@ test "no map replaces a link or the table, or goes in the scan's folder" with sc
   with_block("1 1", ["R", "x", "R"], () => {
     command = "cover --rock 60 --spacing 1 block"
     write_file("maps/{name}", "97 0\n120 1\n")
-    expect run_harmlessly("{command} maps/{name} -o maps") == refusal(2, "maps/{name}: {is_table}")
+    expect run_harmlessly("{command} maps/{name} -o maps")
+      == refusal(2, "maps/{name}: {messages.is_table}")
     make_link("block/s1.pgm", name)
-    expect run_harmlessly("{command} table -o .") == refusal(2, "./{name}: {is_link}")
+    expect run_harmlessly("{command} table -o .") == refusal(2, "./{name}: {messages.is_link}")
     for out in ["block", "block/maps"] {
-      expect run_harmlessly("{command} table -o {out}")
-        == refusal(2, "--out can't be the table, or be in the scan's folder")
+      expect run_harmlessly("{command} table -o {out}") == refusal(2, messages.out_is_input)
     }
   })
 }
