@@ -25,6 +25,14 @@ test "a damaged scan or table is refused, and nothing is drawn" with scenarios {
   })
 }
 
+test "a table whose densities fall is refused, and the line is named" with scenarios {
+  with_block("2 1", ["Rx"], () => {
+    write_file("table", "120 1\n97 0\n")
+    expect run_harmlessly("draw block table -o a.png")
+      == refusal(1, "line 2 of the table: each density should be higher than the one before it")
+  })
+}
+
 test "a scan in another format is refused" with scenarios {
   with_tool(() => {
     write_file("tiff/s1.tif", "II*")

@@ -4,7 +4,7 @@ import ../blend { Color }
 import ../fixtures { Picture }
 import ../png
 import ./harness {
-  map_names, names_in, refusal, report_of, row_of, run_cover, run_harmlessly, with_block,
+  map_names, names_in, refusal, report_of, row_of, run_cover, run_harmlessly, with_block, with_tool,
 }
 import ./messages
 
@@ -46,6 +46,30 @@ test "cover measures a ragged block with thick slices" with scenarios {
       "top cover 0.33 across 0.49 down 3.12 trim 0.33",
       "bottom cover 0.00 across 1.16 down 3.12 trim 0.00",
     ])
+  })
+}
+
+test "cover measures a 16-bit scan among other files, and 1,5 is two lengths" with scenarios {
+  with_tool(() => {
+    for (z, body) in [(9, "Rx"), (10, "Rx"), (11, "xR")] {
+      write_file("block/s{z}.pgm", "P5 1 1 65535 {body}")
+    }
+
+    write_file("block/._s9.pgm", "junk")
+    write_file("block/notes.txt", "east trench")
+    write_file("table", "# 16 bits\r25000 0\r30000 1\r")
+    warnings = [messages.at_edge(messages.every_face)]
+    expect run_cover("--rock 20000 --spacing 1,5") == report_of(warnings, [
+      "block 1.00 x 1.00 x 15.00 mm",
+      "front cover 10.00 across 0.50 down 0.50 trim 10.00",
+      "right cover 0.00 across 12.50 down 0.50 trim 0.00",
+      "back cover 0.00 across 0.50 down 0.50 trim 0.00",
+      "left cover 0.00 across 2.50 down 0.50 trim 0.00",
+      "top cover 0.00 across 0.50 down 2.50 trim 0.00",
+      "bottom cover 0.00 across 0.50 down 12.50 trim 0.00",
+    ])
+
+    expect names_in("maps") == map_names
   })
 }
 

@@ -7,6 +7,10 @@ pub const out_is_input = "--out can't be the table, or be in the scan's folder"
 pub const is_link = "it's a symbolic link, so remove it or choose another --out"
 pub const is_table = "it's the table, so move it or choose another --out"
 
+pub fn old_frame(name: Str) -> Text {
+  "--out has frames that this turntable wouldn't replace, such as {name}"
+}
+
 pub fn uneven_refusal(names: [Text]) -> Text {
   "{first_three(names)} aren't evenly numbered, and a lost slice would make the lengths wrong"
 }

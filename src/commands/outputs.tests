@@ -18,6 +18,12 @@ test "a picture never replaces an input" with scenarios {
   })
 }
 
+test "a picture isn't added to the scan's folder" with scenarios {
+  with_block("2 1", ["Rx"], () => {
+    expect run_harmlessly("draw block table -o block/a.png") == refusal(2, messages.out_is_input)
+  })
+}
+
 test "an output with .. after a missing folder is refused, until the folder is made"
     with scenarios {
   command = each(
@@ -39,7 +45,7 @@ test "a turntable isn't mixed up with an earlier one, or with its inputs" with s
     expect run_command("turntable scan table -o spin -n 3") == CommandResult {}
     expect run_command("turntable scan table -o spin -n 3 --tilt 5") == CommandResult {}
     expect run_command("turntable scan table -o spin -n 2")
-      == refusal(2, "--out has frames that this turntable wouldn't replace, such as frame-002.png")
+      == refusal(2, messages.old_frame("frame-002.png"))
     expect run_command("turntable scan table -o spin -n 0").exit_code == 2
     expect run_command("turntable scan table -o spin -n 9000000000000000000").exit_code == 2
 
@@ -49,6 +55,14 @@ test "a turntable isn't mixed up with an earlier one, or with its inputs" with s
     expect run_command("turntable scan spin/turntable.png -o spin")
       == refusal(2, "spin/turntable.png: {messages.is_table}")
     expect read_file("spin/turntable.png") == lookup
+  })
+}
+
+test "a turntable that would leave an old frame saves nothing" with scenarios {
+  with_block("2 1", ["Rx"], () => {
+    write_file("spin/frame-002.png", "old")
+    expect run_harmlessly("turntable block table -n 2 -o spin")
+      == refusal(2, messages.old_frame("frame-002.png"))
   })
 }
 

@@ -5,13 +5,20 @@ import ../cover/plain_cover { Find }
 import ../cover/relief { Face }
 import ../fixtures
 import ../png
-import ./harness { report_of, run_cover, success_with, with_block, with_tool }
+import ./harness { report_of, row_of, run_cover, success_with, with_block, with_tool }
 import ./messages
 
 test "says so if the table hides everything" with scenarios {
   with_tool(() => {
     write_file("table", "1000 0\n2000 1\n")
     expect run_command("draw scan table -o a.png") == success_with(messages.all_hidden(97, 120))
+  })
+}
+
+test "the picture that comes with that warning is black" with scenarios {
+  with_block("2 1", [".R"], () => {
+    expect run_command("draw block table -o a.png") == success_with(messages.all_hidden(46, 82))
+    expect read_file_bytes("a.png") == row_of([fixtures.black, fixtures.black])
   })
 }
 
