@@ -10,7 +10,7 @@ import ./light { Neighbors }
 import ./pgm { Format, Side, Slice }
 import ./runs/sheet { Sheet }
 import ./transfer { Material }
-import ./view { Canvas, Extent, View }
+import ./view { Canvas, Extent, Tilt, View }
 import ./picture { Patch, Rgb }
 import ./png { Frame }
 import ./warp
@@ -139,6 +139,9 @@ fn any_materials() -> List<Material> {
 }
 
 fn any_side(longest: Int) -> Side { 1 + Sim.below(longest) }
+
+// Spreads a generated number evenly over the tilts.
+pub fn tilt_of(drawn: i8) -> Tilt { F64(drawn) * 90.0 / 128.0 }
 
 // A finished picture, which the program never holds whole. The pixels are in rows, from the top
 // left.

@@ -92,7 +92,7 @@ test "a large block's view along an axis is the blend of each column" (face: Fac
 
 test "a large block's turntable is the plain one, in each way" (turn: i8, tilt: i8, is_lit: Bool) {
   set_time_limit(120s)
-  (around, above) = (F64(turn) * 7.5, F64(tilt) * 90.0 / 128.0)
+  (around, above) = (F64(turn) * 7.5, fixtures.tilt_of(tilt))
   grid = Grid { ..fixtures.any_large_grid(), is_lit }
   (scan, views) = (grid.scan(), views_around(grid.extent, around, above, 12))
   var canvas = views[0].canvas()
@@ -155,7 +155,7 @@ test "a speck of bone is drawn where it lies, even in a corner" (
   turn: i16,
   tilt: i8,
 ) {
-  (around, above) = (F64(turn) * 7.3, F64(tilt) * 90.0 / 128.0)
+  (around, above) = (F64(turn) * 7.3, fixtures.tilt_of(tilt))
   at = [speck[0], speck[1] * 2, speck[2] * 3]
   grid = Grid.filled_by([7, 13, 19], [rock, red], place => u16(Int(place == at)))
   drawn = picture_of(grid, around, above)
@@ -185,7 +185,7 @@ fn expect_nothing_cut_off(grid: Grid, turn: Turn, tilt: Tilt) {
 }
 
 test "no edge of the block is cut off" (turn: i16, tilt: i8) {
-  expect_nothing_cut_off(fixtures.any_grid(), F64(turn) * 7.5, F64(tilt) * 90.0 / 128.0)
+  expect_nothing_cut_off(fixtures.any_grid(), F64(turn) * 7.5, fixtures.tilt_of(tilt))
 }
 
 test "the blur of a speck in a corner isn't cut off" {
@@ -200,7 +200,7 @@ fn color_at_pivot(grid: Grid, turn: Turn, tilt: Tilt) -> Color {
 }
 
 test "nearer bone covers farther bone" (turn: i16, tilt: i8) {
-  (around, above) = (F64(turn) * 7.3, F64(tilt) * 90.0 / 128.0)
+  (around, above) = (F64(turn) * 7.3, fixtures.tilt_of(tilt))
   grid = Grid.filled_by([9, 9, 9], [red, green], at => {
     [_, _, away] = rotate([F64(at[0] - 4), F64(at[1] - 4), F64(at[2] - 4)], around, above)
     if away < 0.0 { 0 } else { 1 }

@@ -1,4 +1,5 @@
 import math { pi }
+import ./fixtures
 
 fn axis_at(turn: Turn, tilt: Tilt) -> Axis { View([4, 5, 6], turn, tilt).axis }
 
@@ -24,7 +25,7 @@ test "toward a corner, where all three axes are equally close, z comes first" {
 }
 
 test "the axis is the closest one, by plain trigonometry" (turn: i16, tilt: i8) {
-  (around, above) = (F64(turn) / 16.0, F64(tilt) * 90.0 / 128.0)
+  (around, above) = (F64(turn) / 16.0, fixtures.tilt_of(tilt))
   (a, b) = (around * pi / 180.0, above * pi / 180.0)
   closeness = [(a.sin() * b.cos()).abs(), b.sin().abs(), (a.cos() * b.cos()).abs()]
   chosen = closeness[axis_at(around, above).index]

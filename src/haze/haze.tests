@@ -43,7 +43,7 @@ test "blending views together never changes a pixel" (turn: i16, tilt: i8, is_li
   first = F64(turn) * 7.5
   turns = [first, -first, 180.0 - first, first + F64(Sim.below(90) - 45)]
   grid = Grid { ..fixtures.any_grid(), is_lit }
-  expect_same_as_plain(grid, turns, F64(tilt) * 90.0 / 128.0, 1 + Sim.below(3))
+  expect_same_as_plain(grid, turns, fixtures.tilt_of(tilt), 1 + Sim.below(3))
 }
 
 test "a full group changes no pixel across the edges of its segments and bands" {

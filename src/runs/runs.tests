@@ -18,7 +18,7 @@ fn expect_same_as_plain(grid: Grid, turn: Turn, tilt: Tilt) {
 
 test "skipping runs never changes a pixel" (turn: i16, tilt: i8, is_lit: Bool) {
   grid = Grid { ..fixtures.any_grid(), is_lit }
-  expect_same_as_plain(grid, F64(turn) * 7.3, F64(tilt) * 90.0 / 128.0)
+  expect_same_as_plain(grid, F64(turn) * 7.3, fixtures.tilt_of(tilt))
 }
 
 const solid = Material { color: [250, 240, 200], opacity: blend.unit }

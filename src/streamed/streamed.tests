@@ -14,7 +14,7 @@ fn expect_same_as_plain(grid: Grid, turn: Turn, tilt: Tilt) {
 
 test "streaming the slices never changes a pixel" (turn: i16, tilt: i8, is_lit: Bool) {
   grid = Grid { ..fixtures.any_grid(), is_lit }
-  expect_same_as_plain(grid, F64(turn) * 7.5, F64(tilt) * 90.0 / 128.0)
+  expect_same_as_plain(grid, F64(turn) * 7.5, fixtures.tilt_of(tilt))
 }
 
 test "skipping changes no pixel where whole vectors are transparent or hidden" {
