@@ -4,56 +4,45 @@ import os
 import subprocess
 from pathlib import Path
 
-subprocess.run([os.environ["PROGRAM"], "sample", "-o", "demo"], check=True)
-DEPTH = len(os.listdir("demo/scan"))
-SLICES = [Path(f"demo/scan/slice-{z}.pgm").read_bytes() for z in range(DEPTH)]
-HEADER, AREA = b"P5 500 300 255\n", 500 * 300
+from sample_block import HEIGHT, WIDTH, cover, make_sample, report_of, write_scan
 
-
-def cover(slices, rock=50, table="demo/bone.txt", stderr=subprocess.PIPE):
-    Path("scan").mkdir(exist_ok=True)
-    for path in Path("scan").iterdir():
-        path.unlink()
-    for z, file in enumerate(slices):
-        Path(f"scan/{z}.pgm").write_bytes(file)
-    words = [os.environ["PROGRAM"], "cover", "scan", table, f"--rock={rock}", "--spacing=0.5"]
-    return subprocess.run(
-        [*words, "-o", "maps"], stdout=subprocess.PIPE, stderr=stderr, text=True, check=True
-    )
+SLICES = make_sample()
+AREA = WIDTH * HEIGHT
+AT_EVERY_EDGE = "the block reaches the scan's edge: front, right, back, left, top, bottom"
+IN_PIECES = "the block is in pieces: front to back"
 
 
 def check(result, front_trim, warnings):
-    assert result.stdout.splitlines()[1].endswith(f"trim {front_trim}"), result
-    first_sentences = [line.split(". ")[0] for line in result.stderr.splitlines()]
-    assert first_sentences == [f"fossil: the block {warning}" for warning in warnings], result
+    assert report_of(result, warnings).splitlines()[1].endswith(f"trim {front_trim}"), result
 
 
-check(cover(SLICES), "29.50", [])
+check(cover("demo/scan"), "29.50", [])
 
 # The sample's first slice is all air, with the air's noise.
 air = [SLICES[0]] * 60
-every_face = "front, right, back, left, top, bottom"
-check(cover(air + SLICES, rock=14), "61.50", [f"reaches the scan's edge: {every_face}"])
+write_scan("more-air", air + SLICES)
+check(cover("more-air", rock=14), "61.50", [AT_EVERY_EDGE])
 
 crumb = bytearray(AREA)
 crumb[AREA // 2 + 250] = 90
-air[10] = HEADER + crumb
-check(cover(air + SLICES), "56.50", ["is in pieces: front to back"])
+write_scan("crumb", air[:10] + [crumb] + air[11:] + SLICES)
+check(cover("crumb"), "56.50", [IN_PIECES])
 
-blanked = SLICES[:40] + [HEADER + bytes(AREA)] * 40 + SLICES[80:]
-warned = cover(blanked)
-check(warned, "38.00", ["is in pieces: front to back"])
-
-# This table is for a 16-bit scan.
-Path("wide.txt").write_text("32000 0\n37000 1\n")
-boneless = cover(SLICES, table="wide.txt")
-words = [os.environ["PROGRAM"], "draw", "scan", "wide.txt", "-o", "black.png"]
-drawn = subprocess.run(words, capture_output=True, text=True, check=True)
-assert boneless.stdout.endswith("no bone\n"), boneless
-assert boneless.stderr == drawn.stderr and "hides every sample" in drawn.stderr, boneless
+write_scan("blanked", SLICES[:40] + [bytes(AREA)] * 40 + SLICES[80:])
+warned = cover("blanked")
+check(warned, "38.00", [IN_PIECES])
 
 # A warning that can't be printed changes neither the report nor the exit code.
 reader, closed_pipe = os.pipe()
 os.close(reader)
 for lost in (closed_pipe, os.open("/dev/full", os.O_WRONLY)):
-    assert cover(blanked, stderr=lost).stdout == warned.stdout
+    unwarned = cover("blanked", stderr=lost)
+    assert (unwarned.returncode, unwarned.stdout) == (0, warned.stdout), unwarned
+
+# This table is for a 16-bit scan.
+Path("wide.txt").write_text("32000 0\n37000 1\n")
+boneless = cover("demo/scan", table="wide.txt")
+assert report_of(boneless, ["the table hides every sample"]).endswith("no bone\n"), boneless
+words = [os.environ["PROGRAM"], "draw", "demo/scan", "wide.txt", "-o", "black.png"]
+drawn = subprocess.run(words, capture_output=True, text=True, check=True)
+assert boneless.stderr == drawn.stderr, boneless
