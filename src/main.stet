@@ -40,7 +40,7 @@ fn run(command: Command) {
 
   // Nothing is saved from a scan or a table that was refused.
   claim before io.save_with(_, _, _) {
-    transfer.parse returned _ and (render.turntable returned _ or cover.measure returned some(_))
+    transfer.parse returned _ and (render.turntable returned _ or cover.measure returned _)
   }
 
   // A report is only printed for evenly numbered slices, and after six saves that all succeeded.

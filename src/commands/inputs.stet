@@ -1,7 +1,6 @@
 // Opens the scan and the table that a command is given.
 import cli
 import io
-import ../cover/cover
 import ../stack { Scan }
 import ../transfer { Table }
 import ./failure { Failure }
@@ -31,22 +30,22 @@ fn read_table(path: Path) -> Table {
   }
 }
 
-// Puts whatever goes wrong with the scan in the user's words.
-pub fn reading_scan<T>(
-  work: fn() -> T fails io.Error | stack.Problem | cover.BoneInBed | cover.ScanChanged,
-) -> T {
+// Puts whatever goes wrong with the scan's files in the user's words.
+pub fn reading_scan<T>(work: fn() -> T fails io.Error | stack.Problem | Failure) -> T {
   work() catch e {
-    fail Failure.bad_input(match e {
-      io.Error(reason) => reason.unquoted()
-      stack.Problem(:no_slices) => "the scan's folder has no .pgm files"
-      stack.Problem(:damaged(name, problem)) => "{name}: {problem.message}"
-      stack.Problem(:unlike(name, first)) =>
-        "{name}: its size or maximum density differs from {first}'s"
-      stack.Problem(:link_out(name)) =>
-        "{name}: it's a link out of the folder, so copy the slices or use hard links"
-      cover.BoneInBed(found) =>
-        "--bed would leave out bone. With this table, it can be at most {found.boneless_rows}"
-      cover.ScanChanged(_) => "the scan changed while it was being measured"
-    })
+    fail match e {
+      io.Error(reason) => Failure.bad_input(reason.unquoted())
+      stack.Problem(problem) => Failure.bad_input(message_for(problem))
+      Failure(failure) => failure
+    }
+  }
+}
+
+fn message_for(problem: stack.Problem) -> Text {
+  match problem {
+    :no_slices => "the scan's folder has no .pgm files"
+    :damaged(name, damage) => "{name}: {damage.message}"
+    :unlike(name, first) => "{name}: its size or maximum density differs from {first}'s"
+    :link_out(name) => "{name}: it's a link out of the folder, so copy the slices or use hard links"
   }
 }

@@ -21,11 +21,11 @@ pub fn measure_cover(inputs: Inputs, options: CoverOptions, out: Setting) {
   (Opened { lookup, scan }, _) = outputs.open_for_folder(inputs, out, names)
   check_bed(bed, scan.format.height)
   check_numbering(scan)
-  measured = reading_scan(() => cover.measure(scan, lookup, rock, bed, spacing, band))
-    else fail Failure.bad_input(
-      "the scan is all air: it has no bone, and nothing as dense as --rock"
-        + if bed.rows > 0 { ", above the bed" } else { "" }
-    )
+  measured = reading_scan(() => {
+    cover.measure(scan, lookup, rock, bed, spacing, band) catch cover.Refusal(refusal) {
+      fail Failure.bad_input(message_for(refusal, bed))
+    }
+  })
 
   // A read can get the run refused, so this one comes before anything is saved.
   hidden: Range? = if measured.has_bone() { none } else { reading_scan(() => scan.density_range()) }
@@ -58,6 +58,16 @@ fn check_numbering(scan: Scan) {
   fail Failure.bad_input(
     "{a}, {b} and {c} aren't evenly numbered, and a lost slice would make the lengths wrong"
   )
+}
+
+fn message_for(refusal: cover.Refusal, bed: Bed) -> Text {
+  match refusal {
+    :all_air => "the scan is all air: it has no bone, and nothing as dense as --rock"
+      + if bed.rows > 0 { ", above the bed" } else { "" }
+    :bone_in_bed(boneless_rows) =>
+      "--bed would leave out bone. With this table, it can be at most {boneless_rows}"
+    :scan_changed => "the scan changed while it was being measured"
+  }
 }
 
 const opposite_faces: List<(Face, Face)> = [(:front, :back), (:left, :right), (:top, :bottom)]

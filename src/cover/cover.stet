@@ -25,14 +25,14 @@ data Finding {
 // There's a finding for each face, in order.
 pub type Measurement { extent: Extent, spacing: Spacing, findings: List<Finding> }
 
-// Bone that was measured as air could be sawn through, so a bed mustn't reach any. This says how
-// many rows could be left out.
-pub data BoneInBed { boneless_rows: Size }
+// Why a scan that can be read may still not be measured.
+pub type Refusal =
+  | all_air  // There's no block above the bed.
+  // Bone that was measured as air could be sawn through, so a bed mustn't reach any. This says how
+  // many rows could be left out.
+  | bone_in_bed(boneless_rows: Size)
+  | scan_changed  // The two sweeps can't have read the same slices.
 
-// The two sweeps can't have read the same slices.
-pub data ScanChanged {}
-
-// Returns none if the scan is all air above the bed.
 pub fn measure(
   scan: Scan,
   lookup: Table,
@@ -40,9 +40,9 @@ pub fn measure(
   bed: Bed,
   spacing: Spacing,
   band: CoverBand,
-) -> Measurement? {
+) -> Measurement {
   // Nothing is measured unless a sweep has found no bone in any of the bed's rows.
-  claim if succeeds and result is not none {
+  claim if succeeds {
     last relief.sweep(bed: bed) returned swept and swept.boneless_rows >= bed.rows
   }
 
@@ -54,7 +54,7 @@ pub fn measure(
     swept = relief.sweep(scan, by_density, bed, is_far)
     for side in swept.sides {
       (face, margin) = (side.face, side.margin())
-      if margin.air == scan.extent()[face.axis.index] { return none }
+      if margin.air == scan.extent()[face.axis.index] { fail Refusal.all_air }
       map = map_of(side, spacing.along(face.axis), band)
       findings.push(Finding {
         face,
@@ -66,12 +66,12 @@ pub fn measure(
       })
     }
 
-    if swept.boneless_rows < bed.rows { fail BoneInBed { boneless_rows: swept.boneless_rows } }
+    if swept.boneless_rows < bed.rows { fail Refusal.bone_in_bed(swept.boneless_rows) }
   }
 
   findings.sort_by(finding => Int(finding.face))
   measured = Measurement { extent: scan.extent(), spacing, findings }
-  if not measured.has_lengths() { fail ScanChanged {} }
+  if not measured.has_lengths() { fail Refusal.scan_changed }
   measured
 }
 

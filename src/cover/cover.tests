@@ -10,8 +10,10 @@ fn any_step() -> Step {
   sim.one_of([1, 9999, 87_500, 333_333, 350_000, 700_000, 1_000_000_000])
 }
 
+// Returns none if it's all air, as the plain version does.
 fn measure_find(find: Find, spacing: Spacing, band: CoverBand) -> Measurement? {
-  measure(find.grid.scan(), transfer.parse(find.lookup), find.rock, find.bed, spacing, band)
+  (scan, lookup) = (find.grid.scan(), transfer.parse(find.lookup))
+  measure(scan, lookup, find.rock, find.bed, spacing, band) catch :all_air { return none }
 }
 
 test "the report and the maps are the plain version's" (is_cubic: Bool, has_bed: Bool) {
@@ -22,8 +24,8 @@ test "the report and the maps are the plain version's" (is_cubic: Bool, has_bed:
   band = CoverBand { width: any_step() }
   boneless_rows = find.rows_below_bone()
   if boneless_rows < find.bed.rows and find.report(spacing) is not none {
-    _ = measure_find(find, spacing, band) catch BoneInBed(found) {
-      expect found.boneless_rows == boneless_rows
+    _ = measure_find(find, spacing, band) catch :bone_in_bed(found) {
+      expect found == boneless_rows
       return
     }
 
@@ -54,7 +56,11 @@ test "a block on a bed that's left out has the same report as the block alone" (
 test "no bed hides a face's bone, or adds to its cover or its trim" (spacing: Spacing) {
   find = plain_cover.any_find()
   whole = measure_find(find, spacing, lengths.default_band) else return
-  measured = measure_find(find.with_any_bed(), spacing, lengths.default_band) catch BoneInBed(_) {
+  measured = measure_find(
+    find.with_any_bed(),
+    spacing,
+    lengths.default_band,
+  ) catch :bone_in_bed(_) {
     return
   }
 
