@@ -6,7 +6,7 @@ import ../cover/cover { Measurement }
 import ../pgm
 import ../png
 import ../raw { Range }
-import ../cover/relief { Face }
+import ../cover/relief { Dimension, Face }
 import ../stack { Scan }
 import ./failure { Failure }
 import ./inputs { Inputs, Opened, reading_scan }
@@ -70,13 +70,11 @@ fn message_for(refusal: cover.Refusal, bed: Bed) -> Text {
   }
 }
 
-const opposite_faces: List<(Face, Face)> = [(:front, :back), (:left, :right), (:top, :bottom)]
-
 // These are signs that what was measured isn't just the block, or isn't all of it.
 fn warn_of_doubts(measured: Measurement) {
   at_edge = Face.all.filter(face => measured.reaches_edge(face))
   if not at_edge.is_empty() { warnings.at_edge(at_edge) }
 
-  splits = opposite_faces.filter(((near, _)) => measured.is_in_pieces(near))
+  splits = Dimension.all.filter(dimension => measured.is_in_pieces(dimension))
   if not splits.is_empty() { warnings.in_pieces(splits) }
 }

@@ -5,7 +5,7 @@
 // the program's own goes through `unquoted_line`.
 import system { unquoted_line }
 import ../raw { Range }
-import ../cover/relief { Face }
+import ../cover/relief { Dimension, Face }
 
 pub fn uneven_numbers(a: Str, b: Str, c: Str) {
   Log.line(
@@ -27,8 +27,9 @@ pub fn at_edge(faces: [Face]) {
   Log.line("fossil: the block reaches the scan's edge: {names}. {advice}")
 }
 
-pub fn in_pieces(splits: [(Face, Face)]) {
-  directions = unquoted_line(splits.map(((near, far)) => "{near.name} to {far.name}").join(", "))
+pub fn in_pieces(splits: [Dimension]) {
+  directions =
+    unquoted_line(splits.map(split => "{split.near.name} to {split.far.name}").join(", "))
   advice = unquoted_line(
     "Check for crumbs, packing, a bed or blank slices, which can make a trim run through bone"
   )

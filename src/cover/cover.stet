@@ -5,7 +5,7 @@ import ./lengths { CoverBand, Nanometers, Spacing, Step, millimeters }
 import ../picture
 import ../png { Frame }
 import ./probe { Depth, Reading }
-import ./relief { Face, Margin, Relief }
+import ./relief { Dimension, Face, Margin, Relief }
 import ../stack { Scan }
 import ../transfer { Table }
 import ../view { Extent }
@@ -71,20 +71,17 @@ pub fn measure(
 
   findings.sort_by(finding => Int(finding.face))
   measured = Measurement { extent: scan.extent(), spacing, findings }
-  if not measured.has_lengths() { fail Refusal.scan_changed }
+  if measured.shows_changed_scan() { fail Refusal.scan_changed }
   measured
 }
 
-// The report's lengths join a face from each sweep, so they may be negative if the scan has
-// changed.
-fn Measurement.has_lengths(self) -> Bool {
-  @findings.all(finding => {
-    axis = finding.face.axis
-    air = Face.all.filter(face => face.axis == axis).sum(face => @air_before(face))
-    if air >= @extent[axis.index] { return false }
-    spot = finding.thinnest else return true
-    (left, top) = relief.neighbors(finding.face)
-    spot.x >= @air_before(left) and spot.y >= @air_before(top)
+// The report's lengths join a face from each sweep. So if the scan changed between them, the block
+// may seem to have no size, or its bone to lie outside it.
+fn Measurement.shows_changed_scan(self) -> Bool {
+  Dimension.all.any(dimension => @layers_in(dimension) <= 0) or @findings.any(finding => {
+    spot = finding.thinnest else return false
+    (across, down) = @place_in_block(finding.face, spot)
+    across < 0 or down < 0
   })
 }
 
@@ -166,13 +163,15 @@ pub fn Measurement.has_bone(self) -> Bool { @findings.any(finding => finding.thi
 
 pub fn Measurement.reaches_edge(self, face: Face) -> Bool { @findings[Int(face)].reaches_edge }
 
-// Whether the block is split by a layer of air that's parallel to this face.
-pub fn Measurement.is_in_pieces(self, face: Face) -> Bool { @findings[Int(face)].is_in_pieces }
+// Whether the block is split by a layer of air between the dimension's two faces.
+pub fn Measurement.is_in_pieces(self, dimension: Dimension) -> Bool {
+  @findings[Int(dimension.near)].is_in_pieces
+}
 
 pub fn Measurement.report(self) -> Text {
-  width = millimeters(@block_between(:left, :right))
-  height = millimeters(@block_between(:top, :bottom))
-  depth = millimeters(@block_between(:front, :back))
+  width = millimeters(@length_of(:width))
+  height = millimeters(@length_of(:height))
+  depth = millimeters(@length_of(:depth))
   lines = @findings.filter_map(finding => @line(finding))
   "block {width} x {height} x {depth} mm\n" + if @has_bone() { lines.join("") } else { "no bone\n" }
 }
@@ -182,18 +181,30 @@ fn Measurement.line(self, finding: Finding) -> Text? {
   (left, top) = relief.neighbors(finding.face)
   step = @spacing.along(finding.face.axis)
   (cover, trim) = (millimeters(spot.cover * step), millimeters(finding.margin.trim * step))
-  (across, down) = (millimeters(@to_center(left, spot.x)), millimeters(@to_center(top, spot.y)))
+  (x, y) = @place_in_block(finding.face, spot)
+  (across, down) = (millimeters(@to_center(left, x)), millimeters(@to_center(top, y)))
   "{finding.face.name} cover {cover} across {across} down {down} trim {trim}\n"
 }
 
 fn Measurement.air_before(self, face: Face) -> Depth { @findings[Int(face)].margin.air }
 
-fn Measurement.block_between(self, near: Face, far: Face) -> Nanometers {
-  (@extent[near.axis.index] - @air_before(near) - @air_before(far)) * @spacing.along(near.axis)
+// How many layers of samples the block spans.
+fn Measurement.layers_in(self, dimension: Dimension) -> Int {
+  @extent[dimension.near.axis.index] - @air_before(dimension.near) - @air_before(dimension.far)
 }
 
-// From the block's outermost point on one side to the center of a layer, which is counted from the
-// scan's edge on that side.
+// Counts a spot's pixel from the block's left and top edges, in place of the scan's.
+fn Measurement.place_in_block(self, face: Face, spot: Spot) -> (Int, Int) {
+  (left, top) = relief.neighbors(face)
+  (spot.x - @air_before(left), spot.y - @air_before(top))
+}
+
+fn Measurement.length_of(self, dimension: Dimension) -> Nanometers {
+  @layers_in(dimension) * @spacing.along(dimension.near.axis)
+}
+
+// From the block's outermost point on one side to the center of a layer, which is counted from
+// there.
 fn Measurement.to_center(self, from: Face, layer: Depth) -> Nanometers {
-  (2 * (layer - @air_before(from)) + 1) * @spacing.along(from.axis) / 2
+  (2 * layer + 1) * @spacing.along(from.axis) / 2
 }

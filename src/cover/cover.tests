@@ -86,7 +86,7 @@ test "sweeps of different slices are noticed if they'd give a negative length" {
   (first, second) = each((".x", "x."), ("..R", "R.."), (".xR", "xRR"))
   (near, far) = (measure_row(first), measure_row(second))
   findings = Face.all.map(face => (if face.is_far { far } else { near }).findings[Int(face)])
-  expect not Measurement { ..near, findings }.has_lengths()
+  expect Measurement { ..near, findings }.shows_changed_scan()
 }
 
 test "a color starts exactly at its number of bands" {

@@ -19,6 +19,14 @@ pub table Face | axis: Axis | is_far: Bool {
   bottom       | :y         | true
 }
 
+// Each of the block's dimensions runs between two opposite faces. A warning lists them in this
+// order.
+pub table Dimension | near: Face | far: Face {
+  depth             | :front     | :back
+  width             | :left      | :right
+  height            | :top       | :bottom
+}
+
 // The faces that meet a face's left and top edges, as it's seen.
 pub table neighbors(face: Face) -> (Face, Face) {
   :front  => (:left, :top)
