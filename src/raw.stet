@@ -15,6 +15,9 @@ pub type Short = u32 where it <= 0xffff
 // A line is taken in segments of this many samples, whose 16-bit numbers fill a vector.
 pub const segment_size = 2 * lanes
 
+// A table of this size has room for any u16, so that an index needs no check.
+pub const table_size = 1 << 16
+
 pub inline fn density(bytes: [u8], is_wide: Bool, at: Int) -> u16 {
   claim result == density_at(bytes, is_wide, at)
 

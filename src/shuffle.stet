@@ -1,6 +1,20 @@
 // Rearranges vectors of words. Each of the zips is one instruction.
 import ./raw { Words, lanes }
 
+// Returns the lanes that are one place to the left of `own`'s.
+pub inline fn shifted<T: Plain + Equal, n>(before: [T; n], own: [T; n]) -> [T; n] {
+  claim every k in 0..n {
+    result[k] == if k == 0 { before[n - 1] } else { own[k - 1] }
+  }
+
+  var moved = own
+  for k in 0..n {
+    moved[k] = if k == 0 { before[n - 1] } else { own[k - 1] }
+  }
+
+  moved
+}
+
 // These two interleave the low or the high half of each group of four lanes, in ones or in twos.
 inline fn zip_ones<T: Plain>(a: [T; lanes], b: [T; lanes], half: Int) -> [T; lanes] {
   var zipped = a

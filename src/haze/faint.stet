@@ -4,13 +4,12 @@ part faint_terms
 import masks
 import ./group {
   Group, Lanes, Member, ShadeLanes, lane_count, max_faint, packed, shade_lanes, shade_scale,
-  table_size,
 }
 import ../light { Surroundings }
 import ../mixing
 import ../model { Channel }
 import ../pgm
-import ../raw { Words, segment_size, lanes }
+import ../raw { Words, lanes, segment_size, table_size }
 import ../shuffle
 import ../blend
 

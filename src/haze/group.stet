@@ -7,7 +7,7 @@ import ../legend { Legend }
 import ../light { full_brightness }
 import ../model
 import ../painting
-import ../raw { Range }
+import ../raw { Range, table_size }
 import ../view { Axis, Placement, View }
 import ./volume
 
@@ -49,9 +49,6 @@ pub data Member {
   slant: Int where 0 <= it < lane_count / 4,
   shade_lane: Int where 0 <= it < lane_count,
 }
-
-// These tables have room for any u16, so that an index needs no check.
-pub const table_size = 1 << 16
 
 pub type Group {
   pub readonly axis: Axis,

@@ -12,6 +12,7 @@ import ../picture { Patch }
 import ../mixing
 import ../model { Channel }
 import ../raw { Words, segment_size, lanes }
+import ../shuffle { shifted }
 import ./sums { Row, Rows, Sums, sum_at, sum_in }
 import ../view { Placement, subpixels }
 import ./volume { Volume }
@@ -483,18 +484,6 @@ inline fn high_products(a: Lanes, b: Lanes) -> Lanes {
   var products = a
   for k in 0..segment_size { products[k] = u16((u32(a[k]) * u32(b[k])) >> 16) }
   products
-}
-
-// Returns the lanes that are one place to the left of `own`'s.
-inline fn shifted(before: Lanes, own: Lanes) -> Lanes {
-  claim every k in 0..segment_size { result[k] == left_of(before, own, k) }
-
-  var moved = own
-  for k in 0..segment_size {
-    moved[k] = if k == 0 { before[segment_size - 1] } else { own[k - 1] }
-  }
-
-  moved
 }
 
 // Adds the products of each word's two halves to it. This is exactly what one instruction does,

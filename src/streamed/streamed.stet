@@ -15,7 +15,7 @@ import ../model { Channel }
 import ../painting
 import ../pgm { Slice }
 import ../picture { Patch, Rgb }
-import ../raw { Range, segment_size, lanes }
+import ../raw { Range, lanes, segment_size, table_size }
 import ../shuffle
 import ../stack { Scan }
 import ../view { Axis, Extent, Placement, View }
@@ -84,9 +84,6 @@ inline fn Window.line(self, axis: Axis, slice: Int, number: Int, zeros: [u8]) ->
   scanned = @slices.get(z - @first) else return zeros
   raw.row_of(scanned.body(), row, zeros)
 }
-
-// Both tables have room for any u16, so that an index needs no check.
-const table_size = 1 << 16
 
 type Shade = u16 where it <= full_brightness
 
@@ -588,7 +585,7 @@ inline fn mix(
   }
 
   for c in 0..4 {
-    (own, on_left, above) = (paint[c], shifted(left[c], paint[c]), upper[c])
+    (own, on_left, above) = (paint[c], shuffle.shifted(left[c], paint[c]), upper[c])
     var pairs = no_pairs[c]
     for k in 0..lanes {
       pairs[k] = mixing.pair_of(on_left[k], own[k], placement.along.spill)
@@ -636,20 +633,6 @@ inline fn look_up(densities: [u16], shades: [Shade], paints: [Paint], count: Int
   }
 
   own
-}
-
-// Returns the lanes that are one place to the left of `own`'s.
-inline fn shifted(left: Levels, own: Levels) -> Levels {
-  claim every k in 0..lanes {
-    result[k] == if k == 0 { left[lanes - 1] } else { own[k - 1] }
-  }
-
-  var moved = own
-  for k in 0..lanes {
-    moved[k] = if k == 0 { left[lanes - 1] } else { own[k - 1] }
-  }
-
-  moved
 }
 
 inline fn add_behind(edit band: [u32], at: Size, stride: Size, paint: Channels) {
