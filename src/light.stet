@@ -4,7 +4,7 @@
 import vectors { vec3 }
 import ./pgm { density_at }
 import ./raw { Widened, lanes }
-import ./view { View }
+import ./view { Axis, View }
 
 // Opposite directions are lit alike, and share a code. It says which axis is nearest, and how far
 // the direction leans toward each of the other two, in this many steps either way.
@@ -31,6 +31,27 @@ pub data Surroundings {
 }
 
 pub data Neighbors { before: [u8], after: [u8] }
+
+// Gathers a line of a slice across the axis, and those beside it. `line_at` takes a slice and the
+// number of a line in it.
+pub inline fn Surroundings.gather(
+  axis: Axis,
+  along: vectors.Axis,
+  is_wide: Bool,
+  slice: Int,
+  number: Int,
+  line_at: fn(Int, Int) -> [u8],
+) -> Surroundings {
+  across = Neighbors { before: line_at(slice - 1, number), after: line_at(slice + 1, number) }
+  beside = Neighbors { before: line_at(slice, number - 1), after: line_at(slice, number + 1) }
+  Surroundings {
+    is_wide,
+    along,
+    line: line_at(slice, number),
+    first: if axis == :z { beside } else { across },
+    second: if axis == :z { across } else { beside },
+  }
+}
 
 // A sample's facing depends only on its six neighbors, and not on what was skipped around it.
 pub spec fn Surroundings.facing_at(self, at: Int) -> raw.Short {

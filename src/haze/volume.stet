@@ -4,7 +4,7 @@
 // stacked down y. A turntable's rays all slope down y by about as much, which keeps its views in
 // step.
 import vectors
-import ../light { Neighbors, Surroundings }
+import ../light { Surroundings }
 import ../pgm { Format, Slice }
 import ../stack { Scan }
 import ../transpose
@@ -82,21 +82,7 @@ pub inline fn Volume.surroundings(
   number: Int,
   zeros: [u8],
 ) -> Surroundings {
-  across = Neighbors {
-    before: @line(axis, slice - 1, number, zeros),
-    after: @line(axis, slice + 1, number, zeros),
-  }
-
-  beside = Neighbors {
-    before: @line(axis, slice, number - 1, zeros),
-    after: @line(axis, slice, number + 1, zeros),
-  }
-
-  Surroundings {
-    is_wide: @plane.is_wide(),
-    along: directions(axis).0,
-    line: @line(axis, slice, number, zeros),
-    first: if axis == :z { beside } else { across },
-    second: if axis == :z { across } else { beside },
-  }
+  Surroundings.gather(axis, directions(axis).0, @plane.is_wide(), slice, number, (in_slice, n) => {
+    @line(axis, in_slice, n, zeros)
+  })
 }

@@ -206,24 +206,12 @@ inline fn Round.source(self, slice: Int, number: Int) -> Source {
   claim identical(result, @source_at(slice, number))
 
   (window, axis, zeros) = (@window, @axis, @zeros)
-  across = Neighbors {
-    before: window.line(axis, slice - 1, number, zeros),
-    after: window.line(axis, slice + 1, number, zeros),
-  }
-
-  beside = Neighbors {
-    before: window.line(axis, slice, number - 1, zeros),
-    after: window.line(axis, slice, number + 1, zeros),
-  }
+  around = Surroundings.gather(axis, axis.along, @is_wide, slice, number, (in_slice, n) => {
+    window.line(axis, in_slice, n, zeros)
+  })
 
   Source {
-    around: Surroundings {
-      is_wide: @is_wide,
-      along: axis.along,
-      line: window.line(axis, slice, number, zeros),
-      first: if axis == :z { beside } else { across },
-      second: if axis == :z { across } else { beside },
-    },
+    around,
     length: if 0 <= number < @extent[axis.stacked] { @extent[axis.along] } else { 0 },
     visible: @tables.visible,
     is_lit: @is_lit,
