@@ -428,7 +428,22 @@ inline fn Squares.mixed(self, weights: Weights, c: Channel, side: Int) -> Words 
   // A word already has an odd pixel's two samples. An even pixel's are one place earlier.
   top = if side == 0 { shifted(@upper_before[c], @above[c]) } else { @above[c] }
   bottom = if side == 0 { shifted(@lower_before[c], @below[c]) } else { @below[c] }
+
+  // So each word now has its pixel's left and right samples.
+  prove every k in 0..lanes {
+    top[2 * k] == left_of(@upper_before[c], @above[c], 2 * k + side)
+      and top[2 * k + 1] == @above[c][2 * k + side]
+      and bottom[2 * k] == left_of(@lower_before[c], @below[c], 2 * k + side)
+      and bottom[2 * k + 1] == @below[c][2 * k + side]
+  }
+
   var paint = add_products(add_products([0; lanes], top, weights.upper), bottom, weights.lower)
+  prove every k in 0..lanes {
+    paint[k] / (subpixels * subpixels) == @level(weights.placement, 2 * k + side, c)
+  } by {
+    weights_give_the_square(weights, top, bottom, k)
+  }
+
   for k in 0..lanes { paint[k] /= subpixels * subpixels }
   paint
 }

@@ -50,6 +50,23 @@ proof fn a_mix_stays_faint(squares: Squares, placement: Placement, x: Place, c: 
   claim 0 <= squares.level(placement, x, c) <= squares.level(placement, x, opacity) <= max_faint
 }
 
+// Weighing the four samples in word k at once is the same as mixing them sideways and then down.
+proof fn weights_give_the_square(weights: Weights, top: Lanes, bottom: Lanes, k: Int) {
+  require 0 <= k < lanes
+
+  spec left = 2 * k
+  spec right = 2 * k + 1
+  spec sum = top[left] * weights.upper[left]
+    + top[right] * weights.upper[right]
+    + bottom[left] * weights.lower[left]
+    + bottom[right] * weights.lower[right]
+  claim sum / (subpixels * subpixels) == model.square(
+    weights.placement,
+    model.pair(weights.placement, top[left], top[right]),
+    model.pair(weights.placement, bottom[left], bottom[right]),
+  )
+}
+
 spec fn Paints.level(self, at: Int, c: Channel) -> Int {
   lane = match c {
     0 => @red
