@@ -1,7 +1,9 @@
 # Notes
 
 ## Open questions
-None.
+- Is exit code 2 right for `-o old/../link/out`, where old exists and the link's own target is
+  `missing/../old`? It gets the refusal of `..` after a missing folder. It used to be denied with exit code
+  3, as `-o link/out` still is, but telling that case apart took the lookup that the limits deny.
 
 ## Rules that must always hold
 1. Skipping runs never changes a pixel.
